@@ -1,0 +1,11 @@
+// The values that people type. A form shows the message that follows each `where`.
+
+pub type Name = Text
+  where not it.is_blank() and it.char_count() <= 100, "Enter a name of up to 100 characters."
+
+pub type Line = Text where it.char_count() <= 200, "Keep this to 200 characters."
+
+pub type RoomCount = Int where 0 <= it <= 500, "Enter a number of rooms from 0 to 500."
+
+pub type Money = Decimal(2)
+pub type Price = Money where 0 <= it <= 1_000_000, "Enter a price from 0 to 1,000,000."

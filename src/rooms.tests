@@ -1,0 +1,60 @@
+import test_tabs { css }
+import server/scenarios { TestClient }
+import ./account { signed_in }
+import ./main { play }
+import ./people { clerk }
+
+pub fn add_room(manager: TestClient, name: Str, count: Int, price: Price) -> Text {
+  manager.send(Server.rooms.add(RoomDetails { name, description: "", count, price }))
+}
+
+pub fn listed_room(client: TestClient, id: Str) -> ListedRoom {
+  client.send(Server.rooms.list()).first_where(room => room.id == id) else panic("not listed")
+}
+
+test "a manager adds, edits and removes a room type" with scenarios, test_tabs {
+  play(() => {
+    tab = signed_in("manager").open_tab("/rooms")
+    tab.click("Add room type")
+    tab.type("Name", "Double")
+    tab.type("Number of rooms", "8")
+    tab.type("Price a night", "-1")
+    tab.click("Save")
+    expect tab.is_visible("Enter a price from 0 to 1,000,000.")
+    tab.type("Price a night", "120.50")
+    tab.click("Save")
+    expect tab.texts(css("tbody td"))[..3] == ["Double", "8", "$120.50"]
+
+    tab.click("Edit Double")
+    tab.type("Number of rooms", "9")
+    tab.click("Save")
+    expect tab.texts(css("tbody td"))[..3] == ["Double", "9", "$120.50"]
+
+    tab.click("Remove Double")
+    tab.click("Remove")
+    expect not tab.is_visible("Double")
+  })
+}
+
+test "two room types can't share a name" with scenarios {
+  play(() => {
+    manager = signed_in("manager")
+    _ = add_room(manager, "Double", 2, 100)
+    expect add_room(manager, " double", 3, 90) fails e and e.message.contains("already a room type")
+  })
+}
+
+test "a clerk sees the room types, but can't change them" with scenarios, test_tabs {
+  play(() => {
+    (id, ann) = (add_room(signed_in("manager"), "Double", 2, 100), clerk("ann"))
+    tab = ann.open_tab("/rooms")
+    expect tab.is_visible("Double")
+    expect not tab.is_visible("Add room type") and not tab.is_visible("Edit Double")
+
+    room = listed_room(ann, id)
+    cheaper = Edit.of(room.details, RoomDetails { ..room.details, price: 1 })
+    expect add_room(ann, "Suite", 1, 200) fails e and e.kind is :forbidden
+    expect ann.send(Server.rooms.update(id, cheaper)) fails e and e.kind is :forbidden
+    expect ann.send(Server.rooms.remove(Seen.of(room))) fails e and e.kind is :forbidden
+  })
+}
