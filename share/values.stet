@@ -9,3 +9,17 @@ pub type RoomCount = Int where 0 <= it <= 500, "Enter a number of rooms from 0 t
 
 pub type Money = Decimal(2)
 pub type Price = Money where 0 <= it <= 1_000_000, "Enter a price from 0 to 1,000,000."
+
+// Each of these is written with two decimals, as Money is.
+pub table Currency | code: Str | title: Str {
+  usd              | "USD"     | "US dollar"
+  eur              | "EUR"     | "Euro"
+  gbp              | "GBP"     | "Pound sterling"
+  cad              | "CAD"     | "Canadian dollar"
+  aud              | "AUD"     | "Australian dollar"
+  nzd              | "NZD"     | "New Zealand dollar"
+  chf              | "CHF"     | "Swiss franc"
+  inr              | "INR"     | "Indian rupee"
+  mxn              | "MXN"     | "Mexican peso"
+  zar              | "ZAR"     | "South African rand"
+}

@@ -22,6 +22,9 @@ h1 { font-size: 1.9rem }
 .brand { font-family: var(--font-heading) }
 .me { display: flex; align-items: center; gap: 0.5rem; color: inherit; text-decoration: none }
 .under { display: block; color: var(--muted-foreground); font-weight: 400 }
+.sections { display: flex; gap: 1.5rem; border-bottom: 1px solid var(--border) }
+.sections a { padding-block: 0.5rem; color: var(--muted-foreground); font-weight: 500; text-decoration: none }
+.sections a[aria-current] { box-shadow: 0 2px var(--primary); color: var(--foreground) }
 .short-form { max-width: 30rem }
 .fields { display: grid; grid-template-columns: repeat(auto-fit, minmax(9rem, 1fr)); gap: 1rem; align-items: start }
 .with-aside { display: grid; grid-template-columns: minmax(0, 1fr); gap: 2rem; align-items: start }

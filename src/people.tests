@@ -23,7 +23,7 @@ fn id_of(staff: TestClient, name: Str) -> Text {
 
 test "a manager invites another, demotes them, and disables them" with scenarios, test_tabs {
   play(() => {
-    (office, since) = (signed_in("manager").open_tab("/account"), checkpoint())
+    (office, since) = (signed_in("manager").open_tab("/settings"), checkpoint())
     office.click("People")
     office.type("Their name", "ann")
     office.type("Their email", "ann@example.com")

@@ -29,3 +29,8 @@ test "only a manager changes room types" {
   expect broken_by(:clerk, db => db.room_types.put("double", cheaper)).contains("only a manager")
   expect broken_by(:manager, db => db.room_types.put("double", cheaper)) == ""
 }
+
+test "only a manager changes the settings" {
+  expect broken_by(:clerk, db => { db.hotel.name = "Ann's" }).contains("only a manager")
+  expect broken_by(:manager, db => { db.hotel.name = "Ann's" }) == ""
+}

@@ -7,6 +7,7 @@ import ./layout { Layout }
 import ./people_screen
 import ./reset_screens
 import ./rooms_screen
+import ./settings_screen
 import ./sign_in { SignInForm }
 
 // The page's settings, which an ordinary app leaves as they are.

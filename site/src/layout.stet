@@ -5,6 +5,7 @@ import router
 import widgets/dialog
 import widgets/toasts
 import ../../src/account
+import ../../src/hotel
 import ./sign_in { SignInAgain }
 
 // Goes around every screen.
@@ -25,6 +26,7 @@ pub view Lobby(children: view()) in Layout { <main class="lobby">children()</mai
 // Goes around the screens that need an account.
 pub view Desk(children: view()) in Layout {
   live name = await Server.account.my_name()
+  live settings = await Server.hotel.settings()
   live is_manager = await Server.account.is_manager()
 
   // Every screen shows what the other clerks have done meanwhile.
@@ -32,11 +34,13 @@ pub view Desk(children: view()) in Layout {
 
   <div class="shell side">
     <header>
-      <a class="brand" href="/"><Icon name={icons.concierge_bell}/>"Stay Desk"</a>
+      <a class="brand" href="/"><Icon name={icons.concierge_bell}/>{@settings.name}</a>
       <nav>
         <a href="/rooms" aria-current={current("rooms")}><Icon name={icons.bed_double}/>"Rooms"</a>
         if @is_manager {
-          <a href="/people" aria-current={current("people")}><Icon name={icons.users}/>"People"</a>
+          <a href="/settings" aria-current={current("settings")}>
+            <Icon name={icons.settings}/>"Settings"
+          </a>
         }
       </nav>
       <div class="row">
@@ -52,6 +56,22 @@ pub view Desk(children: view()) in Layout {
   </div>
   <dialog.ConfirmDialog/>
   <toasts.ToastList/>
+}
+
+// Goes around the manager's settings.
+pub view Office(children: view()) in Desk {
+  live is_people = router.segments().has("people")
+
+  <h1>"Settings"</h1>
+  <nav class="sections" aria-label="Settings">
+    <a href="/settings" aria-current={if not @is_people { "page" }}>
+      "Hotel"
+    </a>
+    <a href="/settings/people" aria-current={if @is_people { "page" }}>
+      "People"
+    </a>
+  </nav>
+  children()
 }
 
 fn current(section: Str) -> Literal? {

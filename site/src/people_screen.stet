@@ -3,13 +3,12 @@ import avatar { Avatar }
 import widgets/toasts
 import ../../src/people { Person }
 import ../../src/roles { Role }
-import ./layout { Desk, Field }
+import ./layout { Field, Office }
 
-view PeopleScreen() at "/people" in Desk {
+view PeopleScreen() at "/settings/people" in Office {
   live everyone = await Server.people.list()
 
   <title>"People"</title>
-  <hgroup><h1>"People"</h1><p>"Everyone who can open the book."</p></hgroup>
   <div class="with-aside">
     <ul class="list">
       for person in @everyone { <PersonRow person={person}/> }

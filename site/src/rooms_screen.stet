@@ -2,12 +2,12 @@
 import calls
 import editing { Draft }
 import icons { Icon }
-import locale
 import extra/data_table
 import widgets/dialog
 import ../../src/account
 import ../../src/rooms { ListedRoom, RoomDetails }
 import ./layout { Desk, Field }
+import ./parts { Amount }
 
 view Home() at "/" in Desk { <a href="/rooms">"List the hotel's rooms"</a> }
 
@@ -40,7 +40,7 @@ view RoomsScreen() at "/rooms" in Desk {
           <small class="under">{room.details.description}</small>
         }
         "details.count" => "{room.details.count}"
-        "details.price" => "{locale.money(room.details.price, "USD")}"
+        "details.price" => <Amount of={room.details.price}/>
         else => <RoomButtons room={room}/>
       }
     }

@@ -1,0 +1,29 @@
+// The hotel's name, time zone and currency.
+import calls { Edit }
+import time { Date }
+import tzdata
+import server/backend { Now, Staff, User }
+import ../share/values { Currency, Name }
+import ./hotel_clock
+import ./state { Hotel, State }
+
+// `zone` is none while its field is blank.
+pub data Settings { name: Name, zone: Text?, currency: Currency }
+
+fn Settings.new(saved: Hotel) -> Settings {
+  Settings { name: saved.name, zone: saved.zone, currency: saved.currency }
+}
+
+export query settings(_: User, db: State) -> Settings { Settings(db.hotel) }
+
+export query tonight(_: User, db: State, now: Now) -> Date { db.tonight(now) }
+
+export query zones(_: Staff) -> List<Text> { tzdata.names() }
+
+export mutation update(_: Staff, edit db: State, change: Edit<Settings>) -> Settings {
+  typed = change.over(Settings(db.hotel))
+  zone = typed.zone else ""
+  if not hotel_clock.is_zone(zone) { fail calls.invalid("Choose a time zone from the list.") }
+  db.hotel = Hotel { name: typed.name, zone, currency: typed.currency }
+  typed
+}

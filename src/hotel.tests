@@ -1,0 +1,38 @@
+import test_tabs { css, role }
+import server/scenarios { TestClient }
+import ./account { signed_in }
+import ./main { play }
+import ./people { clerk }
+import ./rooms { add_room }
+
+pub fn set_hotel(client: TestClient, zone: Str, currency: Currency = :usd) {
+  saved = client.send(Server.hotel.settings())
+  _ = client.send(Server.hotel.update(Edit.of(saved, Settings { ..saved, zone, currency })))
+}
+
+test "a manager names the hotel, and picks its zone and currency" with scenarios, test_tabs {
+  play(() => {
+    manager = signed_in("manager")
+    _ = add_room(manager, "Double", 2, 100)
+    tab = manager.open_tab("/settings")
+    tab.type("Hotel name", "The Heron")
+    tab.type("Time zone", "Honolulu")
+    tab.click(role(:option, "Pacific/Honolulu"))
+    tab.type("Currency", "Euro")
+    tab.click("Save")
+    expect tab.texts(css(".brand")) == ["The Heron"]
+
+    // It's 09:00 on March 1 in UTC, which is 23:00 the day before in Honolulu.
+    expect "{manager.send(Server.hotel.tonight())}" == "2027-02-28"
+    tab.visit("/rooms")
+    expect tab.is_visible("€100.00")
+  })
+}
+
+test "a zone has to exist, and only a manager sets it" with scenarios {
+  play(() => {
+    expect set_hotel(signed_in("manager"), "Mars/Olympus") fails e
+      and e.message.contains("time zone")
+    expect set_hotel(clerk("ann"), "Europe/Rome") fails e and e.kind is :forbidden
+  })
+}
