@@ -3,10 +3,15 @@
 import calls
 import server/backend { User }
 import ./roles
-import ./state { RoomType, State }
+import ./rows { Block, RoomType }
+import ./state { State }
 
 pub fn is_manager(user: User) -> Bool { roles.with_rank(user.role) is :manager }
 
 pub fn room_type(db: State, id: Str) -> RoomType {
   db.room_types.get(id) else fail calls.not_found("That room type has been removed.")
+}
+
+pub fn block(db: State, id: Str) -> Block {
+  db.blocks.get(id) else fail calls.not_found("That block has been deleted.")
 }

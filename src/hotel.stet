@@ -5,7 +5,8 @@ import tzdata
 import server/backend { Now, Staff, User }
 import ../share/values { Currency, Name }
 import ./hotel_clock
-import ./state { Hotel, State }
+import ./rows { Hotel }
+import ./state { State }
 
 // `zone` is none while its field is blank.
 pub data Settings { name: Name, zone: Text?, currency: Currency }

@@ -1,5 +1,5 @@
 // The time at the hotel, which may not be the server's or the browser's.
-import time { Date }
+import time { Date, TimeOfDay }
 import tzdata
 import zone { LocalTime, Zone }
 
@@ -14,6 +14,13 @@ fn zone_named(name: Str) -> Zone {
 
 pub fn local_time(zone_name: Str, moment: Moment) -> LocalTime {
   zone_named(zone_name).to_local(moment)
+}
+
+// If the clocks skip or repeat this time, it's the later reading, so a deadline is never early.
+pub fn moment_at(zone_name: Str, date: Date, time_of_day: TimeOfDay) -> Moment {
+  match zone_named(zone_name).to_moment(LocalTime { date, time: time_of_day }) {
+    :unique(moment) | :ambiguous(_, moment) | :skipped(_, moment) => moment
+  }
 }
 
 // The earliest night that hasn't passed.

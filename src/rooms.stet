@@ -5,7 +5,9 @@ import unicode
 import server/backend { Staff, Tx, User }
 import ../share/values { Line, Name, Price, RoomCount }
 import ./access
-import ./state { RoomType, State }
+import ./rows { EarlierCount, RoomType }
+import ./state { State }
+import ./wording
 
 pub data RoomDetails { name: Name, description: Line, count: RoomCount, price: Price }
 pub data ListedRoom { key id: Text, details: RoomDetails }
@@ -33,6 +35,7 @@ export mutation add(_: Staff, edit db: State, edit tx: Tx, details: RoomDetails)
 export mutation update(
   _: Staff,
   edit db: State,
+  edit tx: Tx,
   id: Text,
   change: Edit<RoomDetails>,
 ) -> RoomDetails {
@@ -40,14 +43,36 @@ export mutation update(
   details = change.over(RoomDetails(saved))
   RoomDetails { name, description, count, price } = details
   check_name_is_free(db, id, name)
-  db.room_types.put(id, RoomType { name, description, count, price })
+  var room = RoomType { ..saved, name, description, count, price }
+  if count != saved.count {
+    room.earlier_counts.push(EarlierCount { before: db.tonight(tx.now), count: saved.count })
+  }
+
+  db.room_types.put(id, room)
+  check_enough_rooms(db, id)
   details
 }
 
 export mutation remove(_: Staff, edit db: State, seen: Seen<ListedRoom>) {
   id = seen.value.id
   seen.check_unchanged(ListedRoom { id, details: RoomDetails(access.room_type(db, id)) })
+  if db.uses_room_type(id) {
+    fail calls.invalid(
+      "That room type is in the book, so it can't be removed. Set its count to 0 instead."
+    )
+  }
+
   db.room_types.remove(id)
+}
+
+fn check_enough_rooms(db: State, id: Str) {
+  date = db.oversold_night(id) else return
+  tally = db.tally(id, date)
+  needed = wording.rooms(tally.blocked + tally.booked, db.room_name(id))
+  fail calls.invalid(
+    "The hotel needs {needed} on {wording.day(date)} for its stays and blocks.",
+    field: "count",
+  )
 }
 
 fn check_name_is_free(db: State, id: Str, name: Str) {

@@ -12,6 +12,11 @@ pub fn listed_room(client: TestClient, id: Str) -> ListedRoom {
   client.send(Server.rooms.list()).first_where(room => room.id == id) else panic("not listed")
 }
 
+pub fn set_room(manager: TestClient, id: Str, count: Int, price: Price) {
+  saved = listed_room(manager, id).details
+  _ = manager.send(Server.rooms.update(id, Edit.of(saved, RoomDetails { ..saved, count, price })))
+}
+
 test "a manager adds, edits and removes a room type" with scenarios, test_tabs {
   play(() => {
     tab = signed_in("manager").open_tab("/rooms")

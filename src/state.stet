@@ -1,28 +1,31 @@
 // What the server saves. Rows are held in memory, and each change is synced to a log on disk before
 // the reply is sent. rules.stet has what every change has to keep true.
+part counting
 part rules
 
 import time { Date }
 import server/members
 import server/saved_state
 import server/store
-import ../share/values { Currency, Line, Name, Price, RoomCount }
+import ../share/tally { Tally }
+import ../share/values { Name, RoomCount }
 import ./hotel_clock
 import ./roles { Role }
-
-pub data Hotel { name: Name = "Stay Desk", zone: Text = "UTC", currency: Currency = :usd }
-
-pub data RoomType { name: Name, description: Line, count: RoomCount, price: Price }
+import ./rows { Block, Hold, HoldIndexes, Hotel, RoomType }
 
 pub type State {
   pub hotel: Hotel = Hotel {},
   pub names: store.Table<Text, Name> = store.Table(),           // by user id
   pub room_types: store.Table<Text, RoomType> = store.Table(),  // by id
+  pub blocks: store.Table<Text, Block> = store.Table(),
+  pub holds: store.Table<Text, Hold, store.InMemory, HoldIndexes> = store.Table(),
 }
 
 pub State is store.Tables
 
 pub fn State.tonight(self, now: Moment) -> Date { hotel_clock.tonight(@hotel.zone, now) }
+
+pub fn State.room_name(self, id: Str) -> Text { @room_types.get(id)?.name else "" }
 
 pub const database = saved_state.Database<State>.new()
 

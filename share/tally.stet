@@ -1,0 +1,3 @@
+// How the rooms stand on one night.
+
+pub data Tally { total: Int, free: Int, blocked: Int, booked: Int }

@@ -1,0 +1,111 @@
+// How the manager sets rooms aside for a wedding.
+import calls { Edit }
+import time { Date, TimeOfDay }
+import server/backend { Staff, Tx }
+import ../share/dates { Dates }
+import ../share/values { Line, Name, Price, RoomCount }
+import ./access
+import ./hotel_clock
+import ./rows { Allotment, Block }
+import ./state { State }
+import ./stock
+
+const max_nights = 31
+
+// A block as its form has it. The deadline is on the hotel's clock.
+pub data Terms {
+  name: Name,
+  note: Line = "",
+  arrival: Date,
+  departure: Date,
+  deadline_date: Date,
+  deadline_time: TimeOfDay = TimeOfDay { hour: 18, minute: 0, second: 0, ms: 0 },
+  lines: List<TermsLine>,
+}
+
+// The form has a line for every room type, with 0 rooms for those that the block leaves alone.
+pub data TermsLine { key room_type: Text, rooms: RoomCount, rate: Price }
+
+fn lines_of(db: State, allotments: Map<Text, Allotment>) -> List<TermsLine> {
+  db.room_types.all().map(row => {
+    allotment = allotments.get(row.key()) else Allotment { rooms: 0, rate: row.value().price }
+    TermsLine { room_type: row.key(), rooms: allotment.rooms, rate: allotment.rate }
+  })
+}
+
+pub fn terms_of(db: State, block: Block) -> Terms {
+  deadline = hotel_clock.local_time(db.hotel.zone, block.deadline)
+  Terms {
+    name: block.name,
+    note: block.note,
+    arrival: block.dates.arrival,
+    departure: block.dates.departure,
+    deadline_date: deadline.date,
+    deadline_time: deadline.time,
+    lines: lines_of(db, block.allotments),
+  }
+}
+
+export query blank_lines(_: Staff, db: State) -> List<TermsLine> { lines_of(db, Map()) }
+
+export query terms(_: Staff, db: State, id: Text) -> Terms { terms_of(db, access.block(db, id)) }
+
+export mutation add(_: Staff, edit db: State, edit tx: Tx, typed: Terms) -> Text {
+  id = tx.new_id()
+  block = block_from(db, typed, tx.now)
+  save(edit db, edit tx, id, block)
+  id
+}
+
+export mutation update(
+  _: Staff,
+  edit db: State,
+  edit tx: Tx,
+  id: Text,
+  change: Edit<Terms>,
+) -> Terms {
+  block = block_from(db, change.over(terms_of(db, access.block(db, id))), tx.now)
+  save(edit db, edit tx, id, block)
+  terms_of(db, block)
+}
+
+fn save(edit db: State, edit tx: Tx, id: Str, block: Block) {
+  stock.hold_block(edit db, edit tx, id, block)
+  db.blocks.put(id, block)
+}
+
+fn block_from(db: State, typed: Terms, now: Moment) -> Block {
+  Terms { name, note, arrival, departure, deadline_date, deadline_time, lines } = typed
+  if departure <= arrival {
+    fail calls.invalid("The departure has to be after the arrival.", field: "departure")
+  }
+
+  dates = Dates { arrival, departure }
+  if dates.night_count() > max_nights {
+    fail calls.invalid("A block can be up to {max_nights} nights long.", field: "departure")
+  }
+
+  deadline = hotel_clock.moment_at(db.hotel.zone, deadline_date, deadline_time)
+  if deadline <= now {
+    fail calls.invalid("That deadline has already passed.", field: "deadline_date")
+  }
+
+  if deadline_date > arrival {
+    fail calls.invalid("The deadline can't be after the day of arrival.", field: "deadline_date")
+  }
+
+  Block { name, note, dates, deadline, allotments: allotments_from(db, lines) }
+}
+
+fn allotments_from(db: State, lines: [TermsLine]) -> Map<Text, Allotment> {
+  var allotments = Map<Text, Allotment>()
+  for line in lines {
+    if line.rooms == 0 { continue }
+    room = access.room_type(db, line.room_type)
+    if allotments.has(line.room_type) { fail calls.invalid("{room.name} is listed twice.") }
+    allotments[line.room_type] = Allotment { rooms: line.rooms, rate: line.rate }
+  }
+
+  if allotments.is_empty() { fail calls.invalid("Set aside at least one room.") }
+  allotments
+}

@@ -1,0 +1,67 @@
+import server/scenarios
+import ./inn { Inn, march, open_inn }
+import ./main { play }
+import ./people { clerk }
+import ./rooms { listed_room, set_room }
+
+pub fn edit_block(inn: Inn, id: Str, make_edit: fn(edit Terms)) {
+  saved = inn.manager.send(Server.blocks.terms(id))
+  var typed = copy saved
+  make_edit(edit typed)
+  _ = inn.manager.send(Server.blocks.update(id, Edit.of(saved, typed)))
+}
+
+test "two weddings can't hold the same room" with scenarios {
+  play(() => {
+    inn = open_inn()
+    first = inn.add_wedding(rooms: 2)
+    expect inn.add_wedding(rooms: 2) fails e
+      and e.message
+        == "The hotel has 1 Double room to spare on Fri, Mar 12, and this block needs 2."
+    edit_block(inn, first, typed => { typed.lines[0].rooms = 1 })
+    _ = inn.add_wedding(rooms: 2)
+    expect edit_block(inn, first, typed => { typed.lines[0].rooms = 2 }) fails e
+      and e.message.contains("to spare")
+  })
+}
+
+test "each mistake in a block is explained" with scenarios {
+  play(() => {
+    inn = open_inn()
+    usual = inn.wedding_terms()
+    mistakes = [
+      (Terms { ..usual, departure: march(12) }, "after the arrival"),
+      (Terms { ..usual, departure: Date { year: 9999, month: 12, day: 31 } }, "up to 31 nights"),
+      (Terms { ..usual, deadline_date: Date { year: 2027, month: 2, day: 28 } }, "already passed"),
+      (Terms { ..usual, deadline_date: march(13) }, "after the day of arrival"),
+      (Terms { ..usual, lines: usual.lines + usual.lines }, "listed twice"),
+      (Terms { ..usual, lines: [TermsLine { room_type: "attic", rooms: 1, rate: 5 }] }, "removed"),
+      (inn.wedding_terms(rooms: 0), "at least one room"),
+    ]
+    for (typed, reason) in mistakes {
+      expect inn.manager.send(Server.blocks.add(typed)) fails e and e.message.contains(reason)
+    }
+  })
+}
+
+test "rooms that are blocked can't be taken off the list" with scenarios {
+  play(() => {
+    inn = open_inn()
+    _ = inn.add_wedding(rooms: 2)
+    expect set_room(inn.manager, inn.double, 1, 100) fails e
+      and e.message == "The hotel needs 2 Double rooms on Fri, Mar 12 for its stays and blocks."
+    removing = Server.rooms.remove(calls.Seen.of(listed_room(inn.manager, inn.double)))
+    expect inn.manager.send(removing) fails e and e.message.contains("can't be removed")
+    set_room(inn.manager, inn.double, 2, 100)
+  })
+}
+
+test "a clerk can't add or edit a block" with scenarios {
+  play(() => {
+    (inn, ann) = (open_inn(), clerk("ann"))
+    (id, typed) = (inn.add_wedding(), inn.wedding_terms(rooms: 1))
+    change = Edit.of(inn.manager.send(Server.blocks.terms(id)), typed)
+    expect ann.send(Server.blocks.add(typed)) fails e and e.kind is :forbidden
+    expect ann.send(Server.blocks.update(id, change)) fails e and e.kind is :forbidden
+  })
+}

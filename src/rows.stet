@@ -1,0 +1,56 @@
+// The rows that the server saves, and how they're found. state.stet puts them in tables.
+import time { Date }
+import server/store
+import ../share/dates { Dates }
+import ../share/values { Currency, Line, Name, Price, RoomCount }
+
+pub data Hotel { name: Name = "Stay Desk", zone: Text = "UTC", currency: Currency = :usd }
+
+// ## Room types
+
+pub data RoomType {
+  name: Name,
+  description: Line,
+  count: RoomCount,
+  price: Price,
+  earlier_counts: List<EarlierCount> = [],  // oldest first
+}
+
+// A past night keeps the total that it had, so it still adds up after the hotel gives up a room.
+pub data EarlierCount { before: Date, count: RoomCount }
+
+pub fn RoomType.count_on(self, date: Date) -> RoomCount {
+  @earlier_counts.first_where(earlier => date < earlier.before)?.count else @count
+}
+
+// ## Blocks
+
+// The rooms of one type that a block promises on each of its nights, and what its party pays.
+pub data Allotment { rooms: RoomCount, rate: Price }
+
+pub data Block {
+  name: Name,
+  note: Line,
+  dates: Dates,
+  deadline: Moment,
+  allotments: Map<Text, Allotment>,  // by room type
+  is_released: Bool = false,
+}
+
+pub fn Block.is_open(self, now: Moment) -> Bool { not @is_released and now < @deadline }
+
+pub fn Block.promised(self, room_type: Str, date: Date) -> RoomCount {
+  if @dates.has_night(date) { @allotments.get(room_type)?.rooms else 0 } else { 0 }
+}
+
+// One room that's blocked for one night.
+pub data Hold { block_id: Text, room_type: Text, date: Date }
+
+pub data HoldIndexes { night: store.Index<(Text, Date)>, block: store.Index<(Text, Text, Date)> }
+
+pub HoldIndexes is store.Indexes<Text, Hold> {
+  fn add_keys(edit self, _id: Text, hold: Hold) {
+    @night.add((hold.room_type, hold.date))
+    @block.add((hold.block_id, hold.room_type, hold.date))
+  }
+}
