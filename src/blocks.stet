@@ -1,16 +1,31 @@
 // How the manager sets rooms aside for a wedding.
-import calls { Edit }
+import calls { Edit, Seen }
 import time { Date, TimeOfDay }
 import server/backend { Staff, Tx }
 import ../share/dates { Dates }
 import ../share/values { Line, Name, Price, RoomCount }
 import ./access
+import ./deadlines
 import ./hotel_clock
 import ./rows { Allotment, Block }
 import ./state { State }
 import ./stock
 
 const max_nights = 31
+
+// What the screens say of a block wherever it appears.
+pub data BlockHead { key id: Text, name: Text, dates: Dates, deadline: Moment, is_open: Bool }
+
+pub fn BlockHead.new(id: Str, block: Block, now: Moment) -> BlockHead {
+  Block { name, dates, deadline, .. } = block
+  BlockHead { id, name, dates, deadline, is_open: block.is_open(now) }
+}
+
+// Every block, in the order that their parties arrive.
+pub fn heads(db: State, now: Moment) -> List<BlockHead> {
+  all = db.blocks.all().map(row => BlockHead(row.key(), row.value(), now))
+  all.sorted_by(block => block.dates.arrival)
+}
 
 // A block as its form has it. The deadline is on the hotel's clock.
 pub data Terms {
@@ -57,6 +72,7 @@ export mutation add(_: Staff, edit db: State, edit tx: Tx, typed: Terms) -> Text
   id
 }
 
+// A block that has been released holds its rooms again, since the new deadline has to be ahead.
 export mutation update(
   _: Staff,
   edit db: State,
@@ -69,7 +85,25 @@ export mutation update(
   terms_of(db, block)
 }
 
+// Brings the deadline forward to now.
+export mutation release(_: Staff, edit db: State, edit tx: Tx, seen: Seen<BlockHead>) {
+  id = seen.value.id
+  block = access.block(db, id)
+  if not block.is_open(tx.now) { fail calls.invalid("That block has already been released.") }
+  seen.check_unchanged(BlockHead(id, block, tx.now))
+  stock.drop_holds(edit db, id)
+  db.blocks.put(id, Block { ..block, deadline: tx.now, is_released: true })
+}
+
+export mutation delete(_: Staff, edit db: State, edit tx: Tx, seen: Seen<BlockHead>) {
+  id = seen.value.id
+  seen.check_unchanged(BlockHead(id, access.block(db, id), tx.now))
+  stock.drop_holds(edit db, id)
+  db.blocks.remove(id)
+}
+
 fn save(edit db: State, edit tx: Tx, id: Str, block: Block) {
+  deadlines.catch_up(edit db, edit tx)
   stock.hold_block(edit db, edit tx, id, block)
   db.blocks.put(id, block)
 }

@@ -2,7 +2,8 @@
 import time { Date }
 import server/scenarios { TestClient }
 import ./account { signed_in }
-import ./blocks { Terms, TermsLine }
+import ./blocks { BlockHead, Terms, TermsLine }
+import ./calendar
 import ./rooms { add_room }
 
 pub data Inn { manager: TestClient, double: Text, suite: Text }
@@ -29,4 +30,14 @@ pub fn Inn.wedding_terms(self, rooms: Int = 2) -> Terms {
 
 pub fn Inn.add_wedding(self, rooms: Int = 2) -> Text {
   @manager.send(Server.blocks.add(@wedding_terms(rooms)))
+}
+
+pub fn Inn.wedding_head(self) -> BlockHead {
+  copy @manager.send(Server.calendar.fortnight(march(12))).blocks[0]
+}
+
+// The Doubles that are "free blocked booked" on each night from `first` through `last` of March.
+pub fn Inn.doubles(self, first: Int, last: Int) -> List<Text> {
+  tallies = copy @manager.send(Server.calendar.fortnight(march(first))).rows[0].tallies
+  tallies[..last - first + 1].map(tally => "{tally.free} {tally.blocked} {tally.booked}")
 }

@@ -4,6 +4,8 @@ import server/http
 import ./account
 import ./account_mail
 import ./blocks
+import ./calendar
+import ./deadlines
 import ./hotel
 import ./people
 import ./reset
@@ -21,11 +23,13 @@ pub fn config() -> http.Config {
 pub fn add(edit router: backend.Router) {
   account.add_routes(edit router)
   blocks.add_routes(edit router)
+  calendar.add_routes(edit router)
   hotel.add_routes(edit router)
   people.add_routes(edit router)
   reset.add_routes(edit router)
   rooms.add_routes(edit router)
   backend.add_sign_out(edit router, database)
+  router.background(() => deadlines.watch())
   router.background(() => account_mail.send_links(database))
 }
 

@@ -43,6 +43,16 @@ pub fn Block.promised(self, room_type: Str, date: Date) -> RoomCount {
   if @dates.has_night(date) { @allotments.get(room_type)?.rooms else 0 } else { 0 }
 }
 
+pub data BlockIndexes { deadline: store.Due, holding_until: store.Index<Moment> }
+
+pub BlockIndexes is store.Indexes<Text, Block> {
+  fn add_keys(edit self, _id: Text, block: Block) {
+    if block.is_released { return }
+    @deadline.add(block.deadline)
+    @holding_until.add(block.deadline)
+  }
+}
+
 // One room that's blocked for one night.
 pub data Hold { block_id: Text, room_type: Text, date: Date }
 

@@ -22,8 +22,13 @@ pub State is saved_state.Stored {
     kept_rooms = tx.keeps_rule("only a manager changes room types", is_manager or same_rooms)
     proved require kept_rooms
 
-    same_blocks = blocks.all_changes(before.blocks, (_, _, _) => false)
-    tx.guard_rule("only a manager changes blocks", is_manager or same_blocks)
+    only_releases = blocks.all_changes(before.blocks, (_, old_block, new_block) => {
+      old_block is some(was)
+        and was.deadline <= tx.now
+        and new_block == Block { ..was, is_released: true }
+    })
+
+    tx.guard_rule("only a manager or its deadline changes a block", is_manager or only_releases)
   }
 
   // These are about how the rows agree, so a new release also tests them on the rows it starts

@@ -11,13 +11,13 @@ import ../share/tally { Tally }
 import ../share/values { Name, RoomCount }
 import ./hotel_clock
 import ./roles { Role }
-import ./rows { Block, Hold, HoldIndexes, Hotel, RoomType }
+import ./rows { Block, BlockIndexes, Hold, HoldIndexes, Hotel, RoomType }
 
 pub type State {
   pub hotel: Hotel = Hotel {},
   pub names: store.Table<Text, Name> = store.Table(),           // by user id
   pub room_types: store.Table<Text, RoomType> = store.Table(),  // by id
-  pub blocks: store.Table<Text, Block> = store.Table(),
+  pub blocks: store.Table<Text, Block, store.InMemory, BlockIndexes> = store.Table(),
   pub holds: store.Table<Text, Hold, store.InMemory, HoldIndexes> = store.Table(),
 }
 
