@@ -8,6 +8,7 @@ import ./calendar
 import ./deadlines
 import ./hotel
 import ./people
+import ./quotes
 import ./reset
 import ./rooms
 import ./state { database }
@@ -26,6 +27,7 @@ pub fn add(edit router: backend.Router) {
   calendar.add_routes(edit router)
   hotel.add_routes(edit router)
   people.add_routes(edit router)
+  quotes.add_routes(edit router)
   reset.add_routes(edit router)
   rooms.add_routes(edit router)
   backend.add_sign_out(edit router, database)

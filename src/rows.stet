@@ -64,3 +64,14 @@ pub HoldIndexes is store.Indexes<Text, Hold> {
     @block.add((hold.block_id, hold.room_type, hold.date))
   }
 }
+
+// ## Stays
+
+// `party` is the block of the wedding that the guest has come for, whichever stock their nights
+// use.
+pub data Stay { room_type: Text, dates: Dates, party: Text?, is_canceled: Bool = false }
+
+pub type Stock = general | block(Text)
+
+// One room that's booked for one night, at the price that was agreed.
+pub data Night { date: Date, room_type: Text, stock: Stock, price: Price }

@@ -1,0 +1,63 @@
+// What a stay would cost, night by night, before the clerk commits to it.
+import time { Date }
+import server/backend { Now, User }
+import ../share/bill { Item }
+import ./access
+import ./pricing
+import ./rows { Night, Stay }
+import ./state { State }
+import ./stay_dates
+
+// One room type's offer. It can be booked if no night is `sold_out`.
+pub data Quote {
+  key room_type: Text,
+  name: Text,
+  description: Text,
+  items: List<Item> = [],
+  sold_out: List<Date> = [],
+}
+
+pub fn item(db: State, night: Night) -> Item {
+  block_name = match night.stock {
+    :general => none
+    :block(id) => db.blocks.get(id)?.name
+  }
+
+  Item {
+    date: night.date,
+    room_name: db.room_name(night.room_type),
+    block_name,
+    price: night.price,
+  }
+}
+
+// Gives a quote for each room type.
+export query for_booking(
+  _: User,
+  db: State,
+  now: Now,
+  arrival: Date,
+  departure: Date,
+  party: Text?,
+) -> List<Quote> {
+  dates = stay_dates.for_booking(arrival, departure, db.tonight(now))
+  if party is some(id) { _ = access.block(db, id) }
+  db.room_types.all().keys().map(room_type => {
+    stay = Stay { room_type, dates, party }
+    quote(db, stay, date => pricing.offer(db, now, stay, date))
+  })
+}
+
+fn quote(db: State, stay: Stay, night_on: fn(Date) -> Night?) -> Quote {
+  room = access.room_type(db, stay.room_type)
+  var made = Quote { room_type: stay.room_type, name: room.name, description: room.description }
+  for date in stay.dates.nights() {
+    if night_on(date) is some(night) {
+      made.items.push(item(db, night))
+    } else {
+      made.sold_out.push(date)
+    }
+  }
+
+  made
+}
