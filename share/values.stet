@@ -4,6 +4,7 @@ pub type Name = Text
   where not it.is_blank() and it.char_count() <= 100, "Enter a name of up to 100 characters."
 
 pub type Line = Text where it.char_count() <= 200, "Keep this to 200 characters."
+pub type Notes = Text where it.char_count() <= 2_000, "Keep the notes to 2,000 characters."
 
 pub type RoomCount = Int where 0 <= it <= 500, "Enter a number of rooms from 0 to 500."
 

@@ -29,7 +29,7 @@ test "only a manager can tell what a clerk's email address is" with scenarios {
 
 // What a clerk may use comes after `except`, so a route that's added later has to refuse them.
 const only_for_managers = """
-  /_calls/* except /_calls/account/* /_calls/reset/* /_calls/session /_calls/sign_out
+  /_calls/* except /_calls/account/* /_calls/reset/* /_calls/session /_calls/sign_out /_calls/stays/*
   /_calls/calendar/* /_calls/quotes/* /_calls/rooms/list /_calls/hotel/settings /_calls/hotel/tonight
   """
 

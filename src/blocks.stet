@@ -10,6 +10,7 @@ import ./hotel_clock
 import ./rows { Allotment, Block }
 import ./state { State }
 import ./stock
+import ./wording
 
 const max_nights = 31
 
@@ -98,14 +99,33 @@ export mutation release(_: Staff, edit db: State, edit tx: Tx, seen: Seen<BlockH
 export mutation delete(_: Staff, edit db: State, edit tx: Tx, seen: Seen<BlockHead>) {
   id = seen.value.id
   seen.check_unchanged(BlockHead(id, access.block(db, id), tx.now))
+  if db.uses_block(id) {
+    fail calls.invalid(
+      "Guests have booked for this wedding, so its block can't be deleted. Release it instead."
+    )
+  }
+
   stock.drop_holds(edit db, id)
   db.blocks.remove(id)
 }
 
 fn save(edit db: State, edit tx: Tx, id: Str, block: Block) {
+  check_covers_bookings(db, id, block)
   deadlines.catch_up(edit db, edit tx)
   stock.hold_block(edit db, edit tx, id, block)
   db.blocks.put(id, block)
+}
+
+fn check_covers_bookings(db: State, id: Str, block: Block) {
+  for night in db.nights.all_by(it => it.block).under(id).values() {
+    booked = db.booked_from(id, night.room_type, night.date)
+    if booked > block.promised(night.room_type, night.date) {
+      rooms = wording.rooms(booked, db.room_name(night.room_type))
+      fail calls.invalid(
+        "The party has already booked {rooms} from this block on {wording.day(night.date)}."
+      )
+    }
+  }
 }
 
 fn block_from(db: State, typed: Terms, now: Moment) -> Block {

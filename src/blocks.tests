@@ -1,8 +1,10 @@
-import server/scenarios
+import server/scenarios { wait }
+import ./deadlines { until_deadline }
 import ./inn { Inn, march, open_inn }
 import ./main { play }
 import ./people { clerk }
 import ./rooms { listed_room, set_room }
+import ./stays { booked, nights_of }
 
 pub fn edit_block(inn: Inn, id: Str, make_edit: fn(edit Terms)) {
   saved = inn.manager.send(Server.blocks.terms(id))
@@ -50,9 +52,44 @@ test "rooms that are blocked can't be taken off the list" with scenarios {
     _ = inn.add_wedding(rooms: 2)
     expect set_room(inn.manager, inn.double, 1, 100) fails e
       and e.message == "The hotel needs 2 Double rooms on Fri, Mar 12 for its stays and blocks."
-    removing = Server.rooms.remove(calls.Seen.of(listed_room(inn.manager, inn.double)))
+    removing = Server.rooms.remove(Seen.of(listed_room(inn.manager, inn.double)))
     expect inn.manager.send(removing) fails e and e.message.contains("can't be removed")
     set_room(inn.manager, inn.double, 2, 100)
+  })
+}
+
+test "a block can't shrink, move or go from under its guests, who keep their rate" with scenarios {
+  play(() => {
+    inn = open_inn()
+    id = inn.add_wedding()
+    (number, _) =
+      (booked(inn.manager, inn.double, 12, 13, id), booked(inn.manager, inn.double, 12, 13, id))
+    reason = "The party has already booked 2 Double rooms from this block on Fri, Mar 12."
+    expect edit_block(inn, id, typed => { typed.lines[0].rooms = 1 }) fails e
+      and e.message == reason
+    expect edit_block(inn, id, typed => { typed.arrival = march(13) }) fails e
+      and e.message == reason
+    expect inn.manager.send(Server.blocks.delete(Seen.of(inn.wedding_head()))) fails e
+      and e.message.contains("can't be deleted")
+
+    edit_block(inn, id, typed => {
+      typed.lines[0] = TermsLine { room_type: inn.double, rooms: 3, rate: 95 }
+    })
+
+    expect inn.doubles(12, 13) == ["0 1 2", "0 3 0"]
+    expect nights_of(inn.manager, number) == ["12 Lee wedding 80.00"]
+  })
+}
+
+test "a released block can't take back rooms that have been sold" with scenarios {
+  play(() => {
+    inn = open_inn()
+    id = inn.add_wedding(rooms: 3)
+    wait(until_deadline)
+    _ = booked(inn.manager, inn.double, 13, 14)
+    expect edit_block(inn, id, typed => { typed.deadline_date = march(9) }) fails e
+      and e.message.contains("to spare on Sat, Mar 13")
+    expect inn.doubles(12, 13) == ["3 0 0", "2 0 1"]
   })
 }
 

@@ -25,6 +25,13 @@ export mutation update(_: Staff, edit db: State, change: Edit<Settings>) -> Sett
   typed = change.over(Settings(db.hotel))
   zone = typed.zone else ""
   if not hotel_clock.is_zone(zone) { fail calls.invalid("Choose a time zone from the list.") }
+  if typed.currency != db.hotel.currency and db.stays.size() > 0 {
+    fail calls.invalid(
+      "Stays have been priced in {db.hotel.currency.code}, so the currency can't change.",
+      field: "currency",
+    )
+  }
+
   db.hotel = Hotel { name: typed.name, zone, currency: typed.currency }
   typed
 }

@@ -10,10 +10,15 @@ import server/compression
 import server/config
 import server/earlier_pages
 import server/http
+import server/private_rows
 import server/saved_state
+import ./access
 import ./people
 import ./routes
 import ./state { database }
+
+// Only access.guest can read a guest's details, and it takes someone who has signed in.
+claim never uses private_rows.read_as except [access.guest]
 
 fn main() {
   system.private_file_modes()  // so that this machine's other users can't read what it saves

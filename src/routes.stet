@@ -12,6 +12,7 @@ import ./quotes
 import ./reset
 import ./rooms
 import ./state { database }
+import ./stays
 
 // To keep one user from filling the server, add `calls_per_tenant` (`stet doc OVERLOAD`).
 pub fn config() -> http.Config {
@@ -30,6 +31,7 @@ pub fn add(edit router: backend.Router) {
   quotes.add_routes(edit router)
   reset.add_routes(edit router)
   rooms.add_routes(edit router)
+  stays.add_routes(edit router)
   backend.add_sign_out(edit router, database)
   router.background(() => deadlines.watch())
   router.background(() => account_mail.send_links(database))

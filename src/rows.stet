@@ -2,7 +2,7 @@
 import time { Date }
 import server/store
 import ../share/dates { Dates }
-import ../share/values { Currency, Line, Name, Price, RoomCount }
+import ../share/values { Currency, Line, Name, Notes, Price, RoomCount }
 
 pub data Hotel { name: Name = "Stay Desk", zone: Text = "UTC", currency: Currency = :usd }
 
@@ -71,7 +71,29 @@ pub HoldIndexes is store.Indexes<Text, Hold> {
 // use.
 pub data Stay { room_type: Text, dates: Dates, party: Text?, is_canceled: Bool = false }
 
+pub fn Stay.wants(self, date: Date) -> Bool { not @is_canceled and @dates.has_night(date) }
+
+pub data StayIndexes { party: store.Index<Text>, room_type: store.Index<Text> }
+
+pub StayIndexes is store.Indexes<Int, Stay> {
+  fn add_keys(edit self, _number: Int, stay: Stay) {
+    if stay.party is some(block_id) { @party.add(block_id) }
+    @room_type.add(stay.room_type)
+  }
+}
+
+pub data Guest { name: Name, contact: Line, notes: Notes }
+
 pub type Stock = general | block(Text)
 
 // One room that's booked for one night, at the price that was agreed.
 pub data Night { date: Date, room_type: Text, stock: Stock, price: Price }
+
+pub data NightIndexes { night: store.Index<(Text, Date)>, block: store.Index<(Text, Text, Date)> }
+
+pub NightIndexes is store.Indexes<(Int, Date), Night> {
+  fn add_keys(edit self, _key: (Int, Date), night: Night) {
+    @night.add((night.room_type, night.date))
+    if night.stock is :block(id) { @block.add((id, night.room_type, night.date)) }
+  }
+}

@@ -8,7 +8,7 @@ pub State is saved_state.Stored {
   staff_role = Role.manager.rank()
 
   fn rules(before: State, after: State, edit tx: saved_state.Tx) {
-    State { hotel, names, room_types, blocks, holds: _ } = after
+    State { hotel, names, room_types, blocks, holds: _, stays: _, guests: _, nights } = after
     is_manager = tx.role >= Role.manager.rank()
 
     only_own_name = names.all_changes(before.names, (id, _, _) => id == tx.user_id)
@@ -29,6 +29,15 @@ pub State is saved_state.Stored {
     })
 
     tx.guard_rule("only a manager or its deadline changes a block", is_manager or only_releases)
+
+    from_own_stock = nights.all_changes(before.nights, (key, _, night) => {
+      may_use_stock(before, after, tx.now, key.0, night else return true)
+    })
+
+    tx.guard_rule("only its party books from a block, and before its deadline", from_own_stock)
+
+    same_currency = hotel.currency == before.hotel.currency or before.stays.size() == 0
+    tx.guard_rule("an agreed price keeps its currency", same_currency)
   }
 
   // These are about how the rows agree, so a new release also tests them on the rows it starts
@@ -36,55 +45,22 @@ pub State is saved_state.Stored {
   fn invariants(before: State, after: State, edit checks: saved_state.Checks) {
     checks.guard_rule("no night is oversold", nothing_is_oversold(before, after))
     checks.guard_rule("a block holds what its party hasn't booked", blocks_add_up(before, after))
-    checks.guard_rule("a room type that's in the book stays", room_types_stay(before, after))
-  }
-}
-
-fn nothing_is_oversold(before: State, after: State) -> Bool {
-  after.holds.all_new_values(
-    before.holds,
-    hold => (hold.room_type, hold.date),
-    ((room_type, date)) => after.free(room_type, date) >= 0,
-  )
-    and after.room_types.all_changes(
-      before.room_types,
-      (id, _, _) => after.oversold_night(id) is none,
+    checks.guard_rule(
+      "a stay has a room on just its nights",
+      stays_have_their_nights(before, after),
     )
-}
-
-fn room_types_stay(before: State, after: State) -> Bool {
-  after.room_types.all_changes(
-    before.room_types,
-    (id, _, room) => room is not none or not after.uses_room_type(id),
-  )
-}
-
-fn blocks_add_up(before: State, after: State) -> Bool {
-  var touched = Set<Text>()
-  _ = after.blocks.all_changes(before.blocks, (id, _, _) => {
-    touched.add(id)
-    true
-  })
-
-  _ = after.holds.all_changes(before.holds, (_, old_hold, new_hold) => {
-    if old_hold is some(hold) { touched.add(hold.block_id) }
-    if new_hold is some(hold) { touched.add(hold.block_id) }
-    true
-  })
-
-  touched.all(id => after.block_adds_up(id))
-}
-
-fn State.block_adds_up(self, id: Str) -> Bool {
-  var unexplained = @holds.all_by(it => it.block).under(id).count()
-  block = @blocks.get(id) else return unexplained == 0
-  for room_type, allotment in block.allotments {
-    for date in block.dates.nights() {
-      held = @held_by(id, room_type, date)
-      if held != (if block.is_released { 0 } else { allotment.rooms }) { return false }
-      unexplained -= held
-    }
+    checks.guard_rule(
+      "what the book refers to isn't removed",
+      nothing_in_use_is_removed(before, after),
+    )
   }
+}
 
-  unexplained == 0
+// Whether this night could be booked from its stock when the change began.
+fn may_use_stock(before: State, after: State, now: Moment, number: Int, night: Night) -> Bool {
+  :block(id) = night.stock else return true
+  before.blocks.get(id) is some(block)
+    and now < block.deadline
+    and after.stays.get(number) is some(stay)
+    and stay.party == id
 }

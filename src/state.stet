@@ -1,17 +1,22 @@
 // What the server saves. Rows are held in memory, and each change is synced to a log on disk before
 // the reply is sent. rules.stet has what every change has to keep true.
 part counting
+part invariants
 part rules
 
 import time { Date }
 import server/members
+import server/private_rows { Private }
 import server/saved_state
 import server/store
 import ../share/tally { Tally }
 import ../share/values { Name, RoomCount }
 import ./hotel_clock
 import ./roles { Role }
-import ./rows { Block, BlockIndexes, Hold, HoldIndexes, Hotel, RoomType }
+import ./rows {
+  Block, BlockIndexes, Guest, Hold, HoldIndexes, Hotel, Night, NightIndexes, RoomType, Stay,
+  StayIndexes,
+}
 
 pub type State {
   pub hotel: Hotel = Hotel {},
@@ -19,6 +24,11 @@ pub type State {
   pub room_types: store.Table<Text, RoomType> = store.Table(),  // by id
   pub blocks: store.Table<Text, Block, store.InMemory, BlockIndexes> = store.Table(),
   pub holds: store.Table<Text, Hold, store.InMemory, HoldIndexes> = store.Table(),
+
+  // Each of these keys begins with the stay's number.
+  pub stays: store.Table<Int, Stay, store.InMemory, StayIndexes> = store.Table(),
+  pub guests: store.Table<Int, Private<Guest>> = store.Table(),
+  pub nights: store.Table<(Int, Date), Night, store.InMemory, NightIndexes> = store.Table(),
 }
 
 pub State is store.Tables

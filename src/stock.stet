@@ -1,8 +1,10 @@
 // Moves rooms between free, blocked and booked. No other module adds or removes a hold or a night.
 // A function here may fail halfway through its edits, since a mutation that fails saves nothing.
 import calls
+import time { Date }
 import server/backend { Tx }
-import ./rows { Block, Hold }
+import ./pricing
+import ./rows { Block, Hold, Night, Stay }
 import ./state { State }
 import ./wording
 
@@ -11,7 +13,8 @@ pub fn hold_block(edit db: State, edit tx: Tx, block_id: Str, block: Block) {
   drop_holds(edit db, block_id)
   for room_type, allotment in block.allotments {
     for date in block.dates.nights() {
-      hold_rooms(edit db, edit tx, Hold { block_id, room_type, date }, allotment.rooms)
+      unbooked = allotment.rooms - db.booked_from(block_id, room_type, date)
+      hold_rooms(edit db, edit tx, Hold { block_id, room_type, date }, unbooked)
     }
   }
 }
@@ -30,4 +33,26 @@ fn hold_rooms(edit db: State, edit tx: Tx, hold: Hold, count: Int) {
 
 pub fn drop_holds(edit db: State, block_id: Str) {
   for id in db.holds.all_by(it => it.block).under(block_id).keys() { db.holds.remove(id) }
+}
+
+// Books each night that the stay doesn't have yet.
+pub fn take_nights(edit db: State, now: Moment, number: Int, stay: Stay) {
+  for date in stay.dates.nights() {
+    if db.nights.has((number, date)) { continue }
+    night = pricing.offer(db, now, stay, date) else fail sold_out(db, stay.room_type, date)
+    take_night(edit db, number, night)
+  }
+}
+
+fn take_night(edit db: State, number: Int, night: Night) {
+  if night.stock is :block(block_id) {
+    held = db.holds.all_with_key(it => it.block, (block_id, night.room_type, night.date)).keys()
+    db.holds.remove(held.first() else panic("a block's room is only offered while it's held"))
+  }
+
+  db.nights.insert((number, night.date), night)
+}
+
+fn sold_out(db: State, room_type: Str, date: Date) -> calls.CallError {
+  calls.invalid("No {db.room_name(room_type)} room is free on {wording.day(date)}.")
 }

@@ -1,0 +1,94 @@
+// How a clerk books, changes and cancels a stay. Each mutation is one transaction, so two clerks
+// can't both take the last room, and a refusal saves nothing, however late it comes.
+import calls { Edit, Seen }
+import time { Date }
+import server/backend { Tx, User }
+import ../share/bill { Item }
+import ../share/dates { Dates }
+import ../share/values { Line, Name, Notes }
+import ./access
+import ./deadlines
+import ./quotes
+import ./rows { Guest, Stay }
+import ./state { State }
+import ./stay_dates
+import ./stock
+
+const first_number = 1001
+
+// What the clerk asks for.
+pub data Request { room_type: Text, arrival: Date, departure: Date }
+
+pub data GuestDetails { name: Name, contact: Line = "", notes: Notes = "" }
+
+pub fn GuestDetails.new(saved: Guest) -> GuestDetails {
+  GuestDetails { name: saved.name, contact: saved.contact, notes: saved.notes }
+}
+
+fn GuestDetails.to_save(self) -> Guest { Guest { name: @name, contact: @contact, notes: @notes } }
+
+// A stay as a clerk sees it. They can only change or cancel it while this is still true.
+pub data Booking {
+  number: Int,
+  room_type: Text,
+  dates: Dates,
+  is_canceled: Bool,
+  items: List<Item>,
+}
+
+pub fn booking_of(db: State, number: Int) -> Booking {
+  Stay { room_type, dates, is_canceled, .. } = access.stay(db, number)
+  items = db.nights.all().under(number).values().map(night => quotes.item(db, night))
+  Booking { number, room_type, dates, is_canceled, items }
+}
+
+export query booking(_: User, db: State, number: Int) -> Booking { booking_of(db, number) }
+
+export query guest(user: User, db: State, number: Int) -> GuestDetails {
+  GuestDetails(access.guest(db, user, number))
+}
+
+// Returns the new stay's number.
+export mutation book(
+  _: User,
+  edit db: State,
+  edit tx: Tx,
+  request: Request,
+  party: Text?,
+  quoted: Seen<List<Item>>,
+  details: GuestDetails,
+) -> Int {
+  dates = stay_dates.for_booking(request.arrival, request.departure, db.tonight(tx.now))
+  _ = access.room_type(db, request.room_type)
+  if party is some(id) { _ = access.block(db, id) }
+
+  number = first_number + db.stays.size()
+  stay = Stay { room_type: request.room_type, dates, party }
+  deadlines.catch_up(edit db, edit tx)
+  stock.take_nights(edit db, tx.now, number, stay)
+  db.stays.insert(number, stay)
+  db.guests.insert(number, access.for_desk(details.to_save()))
+  check_as_quoted(db, number, quoted)
+  number
+}
+
+// This compares the nights as they're about to be saved, so no slip in a quote can get past it.
+fn check_as_quoted(db: State, number: Int, quoted: Seen<List<Item>>) {
+  quoted.check_unchanged(
+    booking_of(db, number).items,
+    message: "The price or the stock has changed since you saw it. Check the nights, and try again.",
+  )
+}
+
+export mutation update_guest(
+  user: User,
+  edit db: State,
+  number: Int,
+  change: Edit<GuestDetails>,
+) -> GuestDetails {
+  saved = GuestDetails(access.guest(db, user, number))
+  details = change.over(saved)
+  if details != saved { db.guests.put(number, access.for_desk(details.to_save())) }
+
+  details
+}
