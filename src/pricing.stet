@@ -4,6 +4,12 @@ import ../share/values { Price }
 import ./rows { Night, Stay }
 import ./state { State }
 
+// Whether a night that's booked stays as it is when its stay becomes `changed`. A guest who moves
+// to another room type has still spent the past nights in the old one.
+pub fn is_unchanged(date: Date, night: Night, changed: Stay, tonight: Date) -> Bool {
+  changed.wants(date) and (night.room_type == changed.room_type or date < tonight)
+}
+
 // What a stay would get if it booked this night now, or none if there's no room for it.
 pub fn offer(db: State, now: Moment, stay: Stay, date: Date) -> Night? {
   room_type = stay.room_type

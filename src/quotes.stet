@@ -48,6 +48,26 @@ export query for_booking(
   })
 }
 
+// The same for a stay that's already booked, which keeps its unchanged nights.
+export query for_change(
+  _: User,
+  db: State,
+  now: Now,
+  number: Int,
+  arrival: Date,
+  departure: Date,
+) -> List<Quote> {
+  (saved, tonight) = (access.stay(db, number), db.tonight(now))
+  dates = stay_dates.for_change(saved.dates, arrival, departure, tonight)
+  db.room_types.all().keys().map(room_type => {
+    stay = Stay { ..saved, room_type, dates }
+    quote(db, stay, date => match db.nights.get((number, date)) {
+      some(night) if pricing.is_unchanged(date, night, stay, tonight) => some(night)
+      else => pricing.offer(db, now, stay, date)
+    })
+  })
+}
+
 fn quote(db: State, stay: Stay, night_on: fn(Date) -> Night?) -> Quote {
   room = access.room_type(db, stay.room_type)
   var made = Quote { room_type: stay.room_type, name: room.name, description: room.description }

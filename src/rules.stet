@@ -36,6 +36,17 @@ pub State is saved_state.Stored {
 
     tx.guard_rule("only its party books from a block, and before its deadline", from_own_stock)
 
+    same_prices = nights.all_changes(before.nights, (_, old_night, new_night) => {
+      (some(was), some(night)) = (old_night, new_night) else return true
+      night.room_type != was.room_type or (night.price == was.price and night.stock == was.stock)
+    })
+
+    tx.guard_rule("an unchanged night keeps its price and its stock", same_prices)
+
+    tonight = before.tonight(tx.now)
+    same_past = nights.all_changes(before.nights, (key, _, _) => key.1 >= tonight)
+    tx.guard_rule("a night that has passed never changes", same_past)
+
     same_currency = hotel.currency == before.hotel.currency or before.stays.size() == 0
     tx.guard_rule("an agreed price keeps its currency", same_currency)
   }

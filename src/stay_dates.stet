@@ -10,6 +10,23 @@ pub fn for_booking(arrival: Date, departure: Date, tonight: Date) -> Dates {
   in_order(arrival, departure)
 }
 
+pub fn for_change(booked: Dates, arrival: Date, departure: Date, tonight: Date) -> Dates {
+  if booked.arrival >= tonight { return for_booking(arrival, departure, tonight) }
+  if booked.departure < tonight {
+    fail calls.invalid("That stay is over, so it can't be changed.")
+  }
+
+  if arrival != booked.arrival {
+    fail calls.invalid("That stay has begun, so its arrival can't change.")
+  }
+
+  if departure < tonight {
+    fail calls.invalid("That departure date has already passed.")
+  }
+
+  in_order(arrival, departure)
+}
+
 fn in_order(arrival: Date, departure: Date) -> Dates {
   if departure <= arrival {
     fail calls.invalid("The departure has to be after the arrival.")

@@ -63,13 +63,57 @@ export mutation book(
   if party is some(id) { _ = access.block(db, id) }
 
   number = first_number + db.stays.size()
-  stay = Stay { room_type: request.room_type, dates, party }
-  deadlines.catch_up(edit db, edit tx)
-  stock.take_nights(edit db, tx.now, number, stay)
-  db.stays.insert(number, stay)
+  save(edit db, edit tx, number, Stay { room_type: request.room_type, dates, party })
   db.guests.insert(number, access.for_desk(details.to_save()))
   check_as_quoted(db, number, quoted)
   number
+}
+
+export mutation change(
+  _: User,
+  edit db: State,
+  edit tx: Tx,
+  seen: Seen<Booking>,
+  request: Request,
+  quoted: Seen<List<Item>>,
+) {
+  (number, tonight) = (seen.value.number, db.tonight(tx.now))
+  saved = stay_as_seen(db, seen)
+  dates = stay_dates.for_change(saved.dates, request.arrival, request.departure, tonight)
+  _ = access.room_type(db, request.room_type)
+
+  // A guest who leaves today has no night left to spend in another room type.
+  room_type = if dates.departure > tonight { request.room_type } else { saved.room_type }
+  stay = Stay { ..saved, room_type, dates }
+  save(edit db, edit tx, number, stay)
+  check_as_quoted(db, number, quoted)
+}
+
+export mutation cancel(_: User, edit db: State, edit tx: Tx, seen: Seen<Booking>) {
+  number = seen.value.number
+  saved = stay_as_seen(db, seen)
+  if saved.dates.arrival < db.tonight(tx.now) {
+    fail calls.invalid("That stay has begun, so it can't be canceled. Shorten it instead.")
+  }
+
+  save(edit db, edit tx, number, Stay { ..saved, is_canceled: true })
+}
+
+fn stay_as_seen(db: State, seen: Seen<Booking>) -> Stay {
+  saved = access.stay(db, seen.value.number)
+  if saved.is_canceled { fail calls.invalid("That stay has been canceled.") }
+  seen.check_unchanged(
+    booking_of(db, seen.value.number),
+    message: "Someone has changed this stay since you saw it. Check it, and try again.",
+  )
+  saved
+}
+
+fn save(edit db: State, edit tx: Tx, number: Int, stay: Stay) {
+  deadlines.catch_up(edit db, edit tx)
+  stock.give_back_nights(edit db, edit tx, number, stay)
+  if not stay.is_canceled { stock.take_nights(edit db, tx.now, number, stay) }
+  db.stays.put(number, stay)
 }
 
 // This compares the nights as they're about to be saved, so no slip in a quote can get past it.

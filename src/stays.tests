@@ -40,6 +40,24 @@ pub fn booked(
   client.send(to_book(client, room_type, arrival, departure, party, name))
 }
 
+// Gets a quote for new dates, and returns the call that would change the stay.
+pub fn to_change(
+  client: TestClient,
+  number: Int,
+  room_type: Str,
+  arrival: Int,
+  departure: Int,
+) -> ExportCall<()> {
+  request = Request { room_type, arrival: march(arrival), departure: march(departure) }
+  offered = client.send(Server.quotes.for_change(number, request.arrival, request.departure))
+  seen = Seen.of(client.send(Server.stays.booking(number)))
+  Server.stays.change(seen, request, items_for(room_type, offered))
+}
+
+pub fn to_cancel(client: TestClient, number: Int) -> ExportCall<()> {
+  Server.stays.cancel(Seen.of(client.send(Server.stays.booking(number))))
+}
+
 pub fn nights_of(client: TestClient, number: Int) -> List<Text> {
   in_brief(client.send(Server.stays.booking(number)).items)
 }
@@ -113,5 +131,118 @@ test "the currency is fixed once a price has been agreed" with scenarios {
     inn = open_inn()
     _ = booked(inn.manager, inn.double, 3, 4)
     expect set_hotel(inn.manager, "UTC", :eur) fails e and e.message.contains("currency")
+  })
+}
+
+// ## Changing and canceling
+
+test "unchanged nights keep their price, and a night that comes back is priced afresh"
+    with scenarios {
+  play(() => {
+    (inn, ann) = (open_inn(), clerk("ann"))
+    number = booked(ann, inn.double, 11, 13, inn.add_wedding())
+    set_room(inn.manager, inn.double, 3, 130)
+    wait(until_deadline)
+    ann.send(to_change(ann, number, inn.double, 10, 14))
+    expect nights_of(ann, number)
+      == ["10 general 130.00", "11 general 100.00", "12 Lee wedding 80.00", "13 general 130.00"]
+
+    ann.send(to_change(ann, number, inn.double, 12, 13))
+    ann.send(to_change(ann, number, inn.double, 11, 13))
+    expect nights_of(ann, number) == ["11 general 130.00", "12 Lee wedding 80.00"]
+  })
+}
+
+test "a move that's refused at its last night leaves the stay and the rooms as they were"
+    with scenarios {
+  play(() => {
+    (inn, ann) = (open_inn(), clerk("ann"))
+    number = booked(ann, inn.double, 11, 14, inn.add_wedding())
+    (as_it_was, moving) =
+      (ann.send(Server.stays.booking(number)), to_change(ann, number, inn.suite, 12, 16))
+    _ = booked(inn.manager, inn.suite, 15, 16)
+
+    expect ann.send(moving) fails e and e.message == "No Suite room is free on Mon, Mar 15."
+    expect ann.send(Server.stays.booking(number)) == as_it_was
+    expect inn.doubles(11, 13) == ["2 0 1", "1 1 1", "1 1 1"]
+    _ = booked(ann, inn.suite, 12, 15)
+  })
+}
+
+test "of an extension and a booking that race for one room, just one is saved" with scenarios {
+  set_time_limit(2m)
+  play(() => {
+    inn = open_inn()
+    (ann, bo, number) = (clerk("ann"), clerk("bo"), booked(inn.manager, inn.suite, 3, 4))
+    (extending, other) = (to_change(ann, number, inn.suite, 3, 5), to_book(bo, inn.suite, 4, 5))
+    replies = simulate(only: [], () => {
+      tasks.map_index(2, i => if i == 0 { ann.post_call(extending) } else { bo.post_call(other) })
+    })
+
+    is_extended = nights_of(ann, number).size == 2
+    expect replies.map(reply => reply.status() == 200) == [is_extended, not is_extended]
+  })
+}
+
+test "a canceled room returns to its block before the deadline, and to sale after it"
+    with scenarios {
+  play(() => {
+    (inn, ann) = (open_inn(), clerk("ann"))
+    wedding = inn.add_wedding()
+    (early, late) =
+      (booked(ann, inn.double, 11, 13, wedding), booked(ann, inn.double, 12, 13, wedding))
+    ann.send(to_cancel(ann, early))
+    expect inn.doubles(11, 12) == ["3 0 0", "1 1 1"]
+    expect ann.send(to_cancel(ann, early)) fails e and e.message == "That stay has been canceled."
+    expect ann.send(to_change(ann, early, inn.double, 3, 4)) fails e
+      and e.message == "That stay has been canceled."
+
+    wait(until_deadline)
+    ann.send(to_cancel(ann, late))
+    expect inn.doubles(11, 12) == ["3 0 0", "3 0 0"]
+  })
+}
+
+test "a screen that's behind can't undo or cancel another clerk's change" with scenarios {
+  play(() => {
+    (inn, ann) = (open_inn(), clerk("ann"))
+    number = booked(ann, inn.double, 3, 5)
+    stale = [to_change(ann, number, inn.double, 2, 5), to_cancel(ann, number)]
+    inn.manager.send(to_change(inn.manager, number, inn.double, 3, 6))
+    for call in stale {
+      expect ann.send(call) fails e and e.message.contains("Someone has changed")
+    }
+
+    expect inn.doubles(2, 5) == ["3 0 0", "2 0 1", "2 0 1", "2 0 1"]
+  })
+}
+
+test "a guest who has arrived can move or leave early, but their past nights stand" with scenarios {
+  play(() => {
+    (inn, ann) = (open_inn(), clerk("ann"))
+    number = booked(ann, inn.double, 1, 6)
+    wait(48h)
+    expect ann.send(to_cancel(ann, number)) fails e and e.message.contains("Shorten it instead")
+    expect to_change(ann, number, inn.double, 2, 6) fails e and e.message.contains("has begun")
+    expect to_change(ann, number, inn.double, 1, 2) fails e and e.message.contains("already passed")
+
+    ann.send(to_change(ann, number, inn.suite, 1, 4))
+    expect nights_of(ann, number) == ["1 general 100.00", "2 general 100.00", "3 general 250.00"]
+
+    extending = to_change(ann, number, inn.suite, 1, 9)
+    wait(48h)
+    expect ann.send(extending) fails e and e.message.contains("is over")
+  })
+}
+
+test "a past night keeps its total when the hotel gives up rooms" with scenarios {
+  play(() => {
+    inn = open_inn()
+    _ = booked(inn.manager, inn.double, 1, 2)
+    expect set_room(inn.manager, inn.double, 0, 100) fails e
+      and e.message.contains("needs 1 Double room on")
+    wait(24h)
+    set_room(inn.manager, inn.double, 0, 100)
+    expect inn.doubles(1, 2) == ["2 0 1", "0 0 0"]
   })
 }

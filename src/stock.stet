@@ -56,3 +56,22 @@ fn take_night(edit db: State, number: Int, night: Night) {
 fn sold_out(db: State, room_type: Str, date: Date) -> calls.CallError {
   calls.invalid("No {db.room_name(room_type)} room is free on {wording.day(date)}.")
 }
+
+// Gives up each night that the stay no longer needs as it is.
+pub fn give_back_nights(edit db: State, edit tx: Tx, number: Int, stay: Stay) {
+  tonight = db.tonight(tx.now)
+  for key in db.nights.all().under(number).keys() {
+    night = db.nights.get(key) else continue
+    if pricing.is_unchanged(key.1, night, stay, tonight) { continue }
+    db.nights.remove(key)
+    return_to_block(edit db, edit tx, night)
+  }
+}
+
+// A room goes back to the block that supplied it. If that has been released, it's simply free.
+fn return_to_block(edit db: State, edit tx: Tx, night: Night) {
+  :block(block_id) = night.stock else return
+  if db.blocks.get(block_id)?.is_released == false {
+    hold_rooms(edit db, edit tx, Hold { block_id, room_type: night.room_type, date: night.date }, 1)
+  }
+}
