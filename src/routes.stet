@@ -6,6 +6,7 @@ import ./account_mail
 import ./blocks
 import ./calendar
 import ./deadlines
+import ./history
 import ./hotel
 import ./people
 import ./quotes
@@ -26,6 +27,7 @@ pub fn add(edit router: backend.Router) {
   account.add_routes(edit router)
   blocks.add_routes(edit router)
   calendar.add_routes(edit router)
+  history.add_routes(edit router)
   hotel.add_routes(edit router)
   people.add_routes(edit router)
   quotes.add_routes(edit router)

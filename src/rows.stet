@@ -2,7 +2,7 @@
 import time { Date }
 import server/store
 import ../share/dates { Dates }
-import ../share/values { Currency, Line, Name, Notes, Price, RoomCount }
+import ../share/values { Currency, Line, Money, Name, Notes, Price, RoomCount }
 
 pub data Hotel { name: Name = "Stay Desk", zone: Text = "UTC", currency: Currency = :usd }
 
@@ -96,4 +96,16 @@ pub NightIndexes is store.Indexes<(Int, Date), Night> {
     @night.add((night.room_type, night.date))
     if night.stock is :block(id) { @block.add((id, night.room_type, night.date)) }
   }
+}
+
+pub type Event = booked | changed | canceled | guest_edited
+
+// A line of a stay's history.
+pub data Entry {
+  at: Moment,
+  user_id: Text,
+  event: Event,
+  room_name: Text,
+  dates: Dates,
+  total: Money,
 }

@@ -8,7 +8,7 @@ pub State is saved_state.Stored {
   staff_role = Role.manager.rank()
 
   fn rules(before: State, after: State, edit tx: saved_state.Tx) {
-    State { hotel, names, room_types, blocks, holds: _, stays: _, guests: _, nights } = after
+    State { hotel, names, room_types, blocks, holds: _, stays, guests, nights, history } = after
     is_manager = tx.role >= Role.manager.rank()
 
     only_own_name = names.all_changes(before.names, (id, _, _) => id == tx.user_id)
@@ -49,6 +49,20 @@ pub State is saved_state.Stored {
 
     same_currency = hotel.currency == before.hotel.currency or before.stays.size() == 0
     tx.guard_rule("an agreed price keeps its currency", same_currency)
+
+    is_recorded = stays.all_changes(
+      before.stays,
+      (number, _, _) => has_new_entry(before, after, number),
+    )
+      and guests.all_changes(before.guests, (number, _, _) => has_new_entry(before, after, number))
+      and nights.all_changes(before.nights, (key, _, _) => has_new_entry(before, after, key.0))
+    tx.guard_rule("every change to a stay is recorded", is_recorded)
+
+    is_honest = history.all_changes(before.history, (_, old_entry, entry) => {
+      old_entry is none and entry?.user_id == tx.user_id
+    })
+
+    tx.guard_rule("the history is only added to, in one's own name", is_honest)
   }
 
   // These are about how the rows agree, so a new release also tests them on the rows it starts
@@ -74,4 +88,8 @@ fn may_use_stock(before: State, after: State, now: Moment, number: Int, night: N
     and now < block.deadline
     and after.stays.get(number) is some(stay)
     and stay.party == id
+}
+
+fn has_new_entry(before: State, after: State, number: Int) -> Bool {
+  after.history.count_under(number) > before.history.count_under(number)
 }

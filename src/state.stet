@@ -10,11 +10,11 @@ import server/private_rows { Private }
 import server/saved_state
 import server/store
 import ../share/tally { Tally }
-import ../share/values { Name, RoomCount }
+import ../share/values { Money, Name, RoomCount }
 import ./hotel_clock
 import ./roles { Role }
 import ./rows {
-  Block, BlockIndexes, Guest, Hold, HoldIndexes, Hotel, Night, NightIndexes, RoomType, Stay,
+  Block, BlockIndexes, Entry, Guest, Hold, HoldIndexes, Hotel, Night, NightIndexes, RoomType, Stay,
   StayIndexes,
 }
 
@@ -29,6 +29,7 @@ pub type State {
   pub stays: store.Table<Int, Stay, store.InMemory, StayIndexes> = store.Table(),
   pub guests: store.Table<Int, Private<Guest>> = store.Table(),
   pub nights: store.Table<(Int, Date), Night, store.InMemory, NightIndexes> = store.Table(),
+  pub history: store.Table<(Int, Text), Entry> = store.Table(),
 }
 
 pub State is store.Tables
@@ -36,6 +37,10 @@ pub State is store.Tables
 pub fn State.tonight(self, now: Moment) -> Date { hotel_clock.tonight(@hotel.zone, now) }
 
 pub fn State.room_name(self, id: Str) -> Text { @room_types.get(id)?.name else "" }
+
+pub fn State.price_of(self, number: Int) -> Money {
+  Money.units(@nights.all().under(number).values().sum(night => night.price.units))
+}
 
 pub const database = saved_state.Database<State>.new()
 

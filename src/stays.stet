@@ -8,8 +8,9 @@ import ../share/dates { Dates }
 import ../share/values { Line, Name, Notes }
 import ./access
 import ./deadlines
+import ./history
 import ./quotes
-import ./rows { Guest, Stay }
+import ./rows { Event, Guest, Stay }
 import ./state { State }
 import ./stay_dates
 import ./stock
@@ -63,7 +64,7 @@ export mutation book(
   if party is some(id) { _ = access.block(db, id) }
 
   number = first_number + db.stays.size()
-  save(edit db, edit tx, number, Stay { room_type: request.room_type, dates, party })
+  save(edit db, edit tx, number, Stay { room_type: request.room_type, dates, party }, :booked)
   db.guests.insert(number, access.for_desk(details.to_save()))
   check_as_quoted(db, number, quoted)
   number
@@ -85,7 +86,7 @@ export mutation change(
   // A guest who leaves today has no night left to spend in another room type.
   room_type = if dates.departure > tonight { request.room_type } else { saved.room_type }
   stay = Stay { ..saved, room_type, dates }
-  save(edit db, edit tx, number, stay)
+  if stay != saved { save(edit db, edit tx, number, stay, :changed) }
   check_as_quoted(db, number, quoted)
 }
 
@@ -96,7 +97,7 @@ export mutation cancel(_: User, edit db: State, edit tx: Tx, seen: Seen<Booking>
     fail calls.invalid("That stay has begun, so it can't be canceled. Shorten it instead.")
   }
 
-  save(edit db, edit tx, number, Stay { ..saved, is_canceled: true })
+  save(edit db, edit tx, number, Stay { ..saved, is_canceled: true }, :canceled)
 }
 
 fn stay_as_seen(db: State, seen: Seen<Booking>) -> Stay {
@@ -109,11 +110,12 @@ fn stay_as_seen(db: State, seen: Seen<Booking>) -> Stay {
   saved
 }
 
-fn save(edit db: State, edit tx: Tx, number: Int, stay: Stay) {
+fn save(edit db: State, edit tx: Tx, number: Int, stay: Stay, event: Event) {
   deadlines.catch_up(edit db, edit tx)
   stock.give_back_nights(edit db, edit tx, number, stay)
   if not stay.is_canceled { stock.take_nights(edit db, tx.now, number, stay) }
   db.stays.put(number, stay)
+  history.record(edit db, edit tx, number, stay, event)
 }
 
 // This compares the nights as they're about to be saved, so no slip in a quote can get past it.
@@ -127,12 +129,16 @@ fn check_as_quoted(db: State, number: Int, quoted: Seen<List<Item>>) {
 export mutation update_guest(
   user: User,
   edit db: State,
+  edit tx: Tx,
   number: Int,
   change: Edit<GuestDetails>,
 ) -> GuestDetails {
   saved = GuestDetails(access.guest(db, user, number))
   details = change.over(saved)
-  if details != saved { db.guests.put(number, access.for_desk(details.to_save())) }
+  if details != saved {
+    db.guests.put(number, access.for_desk(details.to_save()))
+    history.record(edit db, edit tx, number, access.stay(db, number), :guest_edited)
+  }
 
   details
 }
