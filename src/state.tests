@@ -1,18 +1,61 @@
 // These tests break each rule on purpose. The mutations never do, so nothing else would notice if a
 // rule were weakened or removed.
+import ../share/dates { Dates }
+import ./inn { march }
+import ./rows { Allotment, Stock }
 
 const double = RoomType { name: "Double", description: "", count: 3, price: 100 }
 
-fn sample_state() -> State {
-  var sample = State {}
-  sample.room_types.insert("double", double)
-  sample
+fn one_night() -> Dates { Dates { arrival: march(12), departure: march(13) } }
+
+fn wedding(rooms: Int) -> Block {
+  allotments = Map.of(["double"], id => (Text(id), Allotment { rooms, rate: 80 }))
+  Block { name: "Lee", note: "", dates: one_night(), deadline: march(5).start_of_day(), allotments }
 }
 
-// Returns the name of the rule that stops Ann from making this edit, or "" if none does.
-fn broken_by(role: Role, make_edit: fn(edit State)) -> Text {
+fn hold() -> Hold {
+  Hold { block_id: "lee", room_type: "double", date: march(12) }
+}
+
+fn note(edit db: State, number: Int, user_id: Str = "ann") {
+  entry = Entry {
+    at: Moment.epoch(),
+    user_id,
+    event: :changed,
+    room_name: "",
+    dates: one_night(),
+    total: 0,
+  }
+
+  db.history.put((number, "{db.history.size()}"), entry)
+}
+
+fn put_night(edit db: State, number: Int, stock: Stock, price: Int = 100) {
+  night = Night { date: march(12), room_type: "double", stock, price: Money.units(price * 100) }
+  db.nights.put((number, march(12)), night)
+  note(edit db, number)
+}
+
+fn force_stay(edit db: State, number: Int, stock: Stock = :general, party: Text? = none) {
+  db.stays.put(number, Stay { room_type: "double", dates: one_night(), party })
+  put_night(edit db, number, stock)
+}
+
+// Of three Doubles on March 12, one is free, one is blocked and stay 1 has the third.
+fn sample_state() -> State {
+  var db = State {}
+  db.room_types.insert("double", double)
+  db.blocks.insert("lee", wedding(1))
+  db.holds.insert("first", hold())
+  force_stay(edit db, 1)
+  db
+}
+
+// Returns the rule that stops Ann from making this edit on a day in March, or "" if none does.
+fn broken_by(role: Role, day: Int = 1, make_edit: fn(edit State)) -> Text {
   before = sample_state()
-  var after = copy before, tx = saved_state.fake_tx("ann", Moment.epoch(), role.rank())
+  var after = copy before
+  var tx = saved_state.fake_tx("ann", march(day).start_of_day() + 12h, role.rank())
   make_edit(edit after)
   saved_state.run_rules(before, after, edit tx)
   if tx.broken_rule is some(rule) { "{rule.text()}" } else { "" }
@@ -33,4 +76,94 @@ test "only a manager changes room types" {
 test "only a manager changes the settings" {
   expect broken_by(:clerk, db => { db.hotel.name = "Ann's" }).contains("only a manager")
   expect broken_by(:manager, db => { db.hotel.name = "Ann's" }) == ""
+}
+
+fn release(edit db: State) {
+  db.blocks.put("lee", Block { ..wedding(1), is_released: true })
+  db.holds.remove("first")
+}
+
+test "only a manager or its deadline releases a block" {
+  expect broken_by(:clerk, 4, release).contains("only a manager")
+  expect broken_by(:clerk, 5, release) == "" and broken_by(:manager, 4, release) == ""
+}
+
+test "no night is oversold by a stay, a block or a lower count" {
+  expect broken_by(:clerk, db => force_stay(edit db, 2)) == ""
+  expect broken_by(:clerk, db => {
+    for number in 2..=3 { force_stay(edit db, number) }
+  }).contains("oversold")
+
+  expect broken_by(:manager, db => db.room_types.put("double", RoomType { ..double, count: 1 }))
+    .contains("oversold")
+
+  by_a_block = broken_by(:manager, db => {
+    db.blocks.put("lee", wedding(3))
+    for id in ["second", "third"] { db.holds.put(id, hold()) }
+  })
+
+  expect by_a_block.contains("oversold")
+}
+
+test "a block holds just what its party hasn't booked, and nothing once it's released" {
+  released = Block { ..wedding(1), is_released: true }
+  expect broken_by(:manager, db => db.holds.remove("first")).contains("a block holds")
+  expect broken_by(:manager, db => db.holds.put("stray", Hold { ..hold(), date: march(20) }))
+    .contains("a block holds")
+  expect broken_by(:manager, db => db.blocks.put("lee", released)).contains("a block holds")
+  expect broken_by(:manager, db => force_stay(edit db, 2, :block("lee"), "lee"))
+    .contains("a block holds")
+}
+
+fn book_from_block(edit db: State, party: Text?) {
+  db.holds.remove("first")
+  force_stay(edit db, 2, :block("lee"), party)
+}
+
+test "only its party books from a block, and only before the deadline" {
+  expect broken_by(:clerk, 4, db => book_from_block(edit db, "lee")) == ""
+  expect broken_by(:clerk, 5, db => book_from_block(edit db, "lee")).contains("only its party")
+  expect broken_by(:clerk, 4, db => book_from_block(edit db, none)).contains("only its party")
+}
+
+test "an agreed price doesn't change, and nor does its currency" {
+  expect broken_by(:manager, db => put_night(edit db, 1, :general, 130)).contains("keeps its price")
+  expect broken_by(:manager, db => { db.hotel.currency = :eur }).contains("currency")
+}
+
+test "a night that has passed isn't booked" {
+  expect broken_by(:clerk, 12, db => force_stay(edit db, 2)) == ""
+  expect broken_by(:clerk, 13, db => force_stay(edit db, 2)).contains("has passed")
+}
+
+test "a stay has a room on each of its nights, and none once it's canceled" {
+  edit_stay = each(true, false)
+  rule = broken_by(:clerk, db => {
+    if edit_stay {
+      _ = db.stays.update(1, stay => { stay.is_canceled = true })
+    } else {
+      db.nights.remove((1, march(12)))
+    }
+
+    note(edit db, 1)
+  })
+
+  expect rule.contains("just its nights")
+}
+
+test "a block isn't removed from under a member of its party" {
+  rule = broken_by(:manager, db => {
+    force_stay(edit db, 2, party: "lee")
+    db.holds.remove("first")
+    db.blocks.remove("lee")
+  })
+
+  expect rule.contains("isn't removed")
+}
+
+test "the history can't be skipped, forged or erased" {
+  guest = Private("desk", Guest { name: "Ida", contact: "", notes: "" })
+  expect broken_by(:manager, db => db.guests.put(1, guest)).contains("is recorded")
+  expect broken_by(:manager, db => note(edit db, 1, "bo")).contains("the history")
+  expect broken_by(:manager, db => db.history.remove((1, "0"))).contains("the history")
 }
