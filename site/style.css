@@ -4,6 +4,14 @@
 
 :root {
   --font-heading: "Iowan Old Style", "Palatino Linotype", Palatino, Charter, Georgia, serif;
+
+  /* Each kind of room has its color on every screen. */
+  --free: light-dark(#1d6f4c, #7fd6ac);
+  --free-fill: light-dark(#a5d6bc, #3f7d60);
+  --blocked: light-dark(#a32f5c, #f5a3c3);
+  --blocked-fill: light-dark(#e283a8, #d3729a);
+  --blocked-wash: light-dark(#fbeaf1, #42202e);
+  --booked: light-dark(#24476b, #9fc3ea);
 }
 
 /* Signing in */
@@ -25,6 +33,13 @@ h1 { font-size: 1.9rem }
 .sections { display: flex; gap: 1.5rem; border-bottom: 1px solid var(--border) }
 .sections a { padding-block: 0.5rem; color: var(--muted-foreground); font-weight: 500; text-decoration: none }
 .sections a[aria-current] { box-shadow: 0 2px var(--primary); color: var(--foreground) }
+.notes { white-space: pre-line; overflow-wrap: anywhere }
+.facts { display: flex; flex-wrap: wrap; gap: 1rem 3rem }
+.facts dt { color: var(--muted-foreground); font-size: 0.85rem }
+.facts dd { margin: 0; font-size: 1.1rem; font-weight: 550 }
+.stock { display: inline-flex; align-items: center; gap: 0.35em; padding: 0.15em 0.65em; border-radius: 0.8em; background: var(--muted); font-size: 0.8rem }
+.stock svg { flex: none; width: 0.95em; height: 0.95em; fill: currentColor }
+.stock.from-block { background: var(--blocked-wash); color: var(--blocked) }
 .short-form { max-width: 30rem }
 .fields { display: grid; grid-template-columns: repeat(auto-fit, minmax(9rem, 1fr)); gap: 1rem; align-items: start }
 .with-aside { display: grid; grid-template-columns: minmax(0, 1fr); gap: 2rem; align-items: start }
@@ -34,3 +49,7 @@ h1 { font-size: 1.9rem }
 
 /* A dialog that opens from a table's cell would otherwise inherit the cell's alignment. */
 dialog { text-align: start; white-space: normal }
+
+@media print {
+  .screen-only { display: none }
+}

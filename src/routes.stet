@@ -8,6 +8,7 @@ import ./calendar
 import ./deadlines
 import ./history
 import ./hotel
+import ./listing
 import ./people
 import ./quotes
 import ./reset
@@ -29,6 +30,7 @@ pub fn add(edit router: backend.Router) {
   calendar.add_routes(edit router)
   history.add_routes(edit router)
   hotel.add_routes(edit router)
+  listing.add_routes(edit router)
   people.add_routes(edit router)
   quotes.add_routes(edit router)
   reset.add_routes(edit router)

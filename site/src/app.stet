@@ -9,6 +9,7 @@ import ./reset_screens
 import ./rooms_screen
 import ./settings_screen
 import ./sign_in { SignInForm }
+import ./stay_screen
 
 // The page's settings, which an ordinary app leaves as they are.
 const config = site.Config {}
