@@ -43,7 +43,9 @@ h1 { font-size: 1.9rem }
 .short-form { max-width: 30rem }
 .fields { display: grid; grid-template-columns: repeat(auto-fit, minmax(9rem, 1fr)); gap: 1rem; align-items: start }
 .with-aside { display: grid; grid-template-columns: minmax(0, 1fr); gap: 2rem; align-items: start }
+.with-quote { --aside-width: 28rem }
 @media (width >= 70rem) {
+  .with-quote > aside { position: sticky; top: 1rem }
   .with-aside { grid-template-columns: minmax(0, 1fr) var(--aside-width, 21rem) }
 }
 

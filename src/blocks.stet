@@ -1,7 +1,7 @@
 // How the manager sets rooms aside for a wedding.
 import calls { Edit, Seen }
 import time { Date, TimeOfDay }
-import server/backend { Staff, Tx }
+import server/backend { Now, Staff, Tx, User }
 import ../share/dates { Dates }
 import ../share/values { Line, Name, Price, RoomCount }
 import ./access
@@ -60,6 +60,12 @@ pub fn terms_of(db: State, block: Block) -> Terms {
     deadline_time: deadline.time,
     lines: lines_of(db, block.allotments),
   }
+}
+
+// The weddings that a guest could still come for.
+export query upcoming(_: User, db: State, now: Now) -> List<BlockHead> {
+  tonight = db.tonight(now)
+  heads(db, now).filter(block => block.dates.departure > tonight)
 }
 
 export query blank_lines(_: Staff, db: State) -> List<TermsLine> { lines_of(db, Map()) }

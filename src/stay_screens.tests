@@ -1,9 +1,10 @@
 // What a clerk sees and does on the screens for one stay.
 import test_tabs { BrowserTab, css }
 import server/scenarios { wait }
-import ./inn { open_inn }
+import ./inn { march, open_inn }
 import ./main { play }
 import ./people { clerk }
+import ./rooms { set_room }
 import ./stays { booked, to_change }
 
 fn bill_rows(tab: BrowserTab) -> List<Text> { tab.texts(css(".bill tbody tr, .bill tfoot tr")) }
@@ -56,5 +57,102 @@ test "a cancellation is stopped if the stay was extended while the clerk was bei
     tab.click("Cancel it")
     expect tab.has_text(css("body"), "has changed since")
     expect inn.doubles(3, 4) == ["2 0 1", "2 0 1"]
+  })
+}
+
+// ## Booking
+
+fn fill_in(tab: BrowserTab, arrival: Int, departure: Int, room_name: Str) {
+  tab.type("Arrival", "{march(arrival)}")
+  tab.type("Departure", "{march(departure)}")
+  tab.click(room_name)
+  tab.type("Guest's name", "Ida Marsh")
+}
+
+test "a clerk books a wedding guest who stays on, once, even if the reply is lost"
+    with scenarios, test_tabs {
+  play(() => {
+    inn = open_inn()
+    _ = (inn.add_wedding(), booked(inn.manager, inn.suite, 14, 15))
+    tab = clerk("ann").open_tab("/book")
+    fill_in(tab, 13, 15, "Double")
+    tab.type("Wedding party", "Lee wedding")
+    expect tab.texts(css(".offer-price")) == ["$180.00 1 night from the block", "Sold out Mar 14"]
+    quoted: List<Text> = [
+      "Sat, Mar 13 Double Lee wedding $80.00",
+      "Sun, Mar 14 Double General stock $100.00",
+      "Total for 2 nights $180.00",
+    ]
+    expect bill_rows(tab) == quoted
+
+    tab.set_network(each(:ok, :lost_reply(1)))
+    tab.click("Book this stay")
+    wait(45s)
+    expect tab.address() == "/stays/1002" and bill_rows(tab) == quoted
+    expect inn.doubles(13, 14) == ["1 1 1", "2 0 1"]
+  })
+}
+
+test "of two clerks who both see the last room, the second is told, and keeps what they typed"
+    with scenarios, test_tabs {
+  play(() => {
+    _ = open_inn()
+    (ann, bo) = (clerk("ann").open_tab("/book"), clerk("bo").open_tab("/book"))
+    for tab in [ann, bo] { fill_in(tab, 3, 4, "Suite") }
+    bo.set_network(:late_request(2s))
+    bo.click("Book this stay")
+    ann.click("Book this stay")
+    bo.set_network(:ok)
+    wait(5s)
+    expect ann.address() == "/stays/1001"
+    expect bo.is_visible("No Suite room is free on Wed, Mar 3.")
+
+    bo.click("Double")
+    bo.click("Book this stay")
+    expect bo.address() == "/stays/1002" and bo.texts(css("h1")) == ["Ida Marsh"]
+  })
+}
+
+test "a price that changes while the clerk is typing stops the booking until they've seen it"
+    with scenarios, test_tabs {
+  play(() => {
+    inn = open_inn()
+    tab = clerk("ann").open_tab("/book")
+    fill_in(tab, 3, 4, "Double")
+    set_room(inn.manager, inn.double, 3, 130)
+    wait(3s)
+    tab.click("Book this stay")
+    expect tab.has_text(css("body"), "has changed since") and inn.doubles(3, 3) == ["3 0 0"]
+    tab.click("Book this stay")
+    expect tab.address() == "/stays/1001" and tab.texts(css(".total")) == ["$130.00"]
+  })
+}
+
+test "a date that has passed is explained, and can't be booked" with scenarios, test_tabs {
+  play(() => {
+    tab = open_inn().manager.open_tab("/book")
+    tab.click("Double")
+    tab.type("Arrival", "2027-02-28")
+    expect tab.is_visible("That arrival date has already passed.")
+    expect not tab.is_visible("Book this stay")
+  })
+}
+
+test "a quote can't be booked until it has come, and the next booking starts blank"
+    with scenarios, test_tabs {
+  play(() => {
+    tab = open_inn().manager.open_tab("/book")
+    fill_in(tab, 3, 4, "Double")
+    tab.set_network(:late_request(2s), only: "for_booking")
+    tab.type("Departure", "2027-03-05")
+    expect tab.is_disabled("Book this stay")
+    tab.set_network(:ok)
+    wait(5s)
+    tab.click("Book this stay")
+    expect tab.address() == "/stays/1001" and tab.texts(css(".total")) == ["$200.00"]
+
+    tab.visit("/book")
+    expect tab.value("Guest's name") == "" and tab.value("Arrival") == "2027-03-01"
+    expect not tab.has_text(css("body"), "Ida") and not tab.has_text(css("body"), "saved")
   })
 }

@@ -1,0 +1,121 @@
+// Booking a stay. A link can fill in the dates, the room type or the wedding.
+import calls
+import router
+import time { Date }
+import widgets/toasts
+import ../../share/bill { Item }
+import ../../share/dates { days_after }
+import ../../src/blocks { BlockHead }
+import ../../src/hotel
+import ../../src/quotes
+import ../../src/stays { GuestDetails, Request }
+import ./bill_table { BillTable }
+import ./layout { Desk, Field }
+import ./quote_views { RoomPicker, WhenBookable }
+import ./words
+
+view BookScreen(
+  arrival: Date? = none,
+  departure: Date? = none,
+  room: Text = "",
+  wedding: Text? = none,
+) at "/book" in Desk {
+  live tonight = await Server.hotel.tonight()
+  live weddings = await Server.blocks.upcoming()
+  live first = arrival else @tonight
+
+  <title>"Book a stay"</title>
+  <h1>"Book a stay"</h1>
+  <BookingForm
+    start={Request {
+      room_type: room,
+      arrival: @first,
+      departure: departure else days_after(@first, 1),
+    }}
+    start_party={wedding}
+    weddings={@weddings}
+  />
+}
+
+view BookingForm(start: Request, start_party: Text?, weddings: List<BlockHead>) {
+  var request = start
+  var party = start_party
+  live latest = Server.quotes.for_booking(@request.arrival, @request.departure, @party)
+  live offered = calls.keep_previous(@latest)
+  live quote = @offered.value?.first_where(it => it.room_type == @request.room_type)
+
+  <div class="with-aside with-quote">
+    <div class="stack">
+      <div class="fields">
+        <Field
+          label="Arrival"
+          type="date"
+          required
+          value={edit @request.arrival}
+          on.blur={@request.departure = max(@request.departure, days_after(@request.arrival, 1))}
+        />
+        <Field label="Departure" type="date" required value={edit @request.departure}/>
+      </div>
+      <PartyField party={edit @party} weddings={weddings}/>
+      if @latest.failure is none {
+        <RoomPicker offered={@offered.value else []} room_type={edit @request.room_type}/>
+      }
+      <div class="fields">
+        <Field label="Guest's name" form="booking" name="name" required autocomplete="off"/>
+        <Field label="Phone or email" form="booking" name="contact" autocomplete="off"/>
+      </div>
+      <label>"Notes" <textarea form="booking" name="notes"></textarea></label>
+    </div>
+    <aside class="card stack">
+      <h2>"Nights and price"</h2>
+      <WhenBookable quote={@quote} failure={@latest.failure}>
+        <Confirmation
+          key="{@request.room_type} {@request.arrival} {@request.departure} {@party else ""}"
+          request={@request}
+          party={@party}
+          items={@quote?.items else []}
+          is_stale={@offered.is_stale}
+        />
+      </WhenBookable>
+    </aside>
+  </div>
+}
+
+// A price that changes under the clerk's eyes stops their next press. This view starts over when
+// they ask for something else, so that a quote that they've left behind stops nothing.
+view Confirmation(request: Request, party: Text?, items: List<Item>, is_stale: Bool) {
+  live price = calls.deciding_on(items)
+
+  <form
+    id="booking"
+    on.submit={
+      number = await Server.stays.book(request, party, @price.seen, form)
+      toasts.show("Stay {number} is booked.", kind: :success)
+      router.push("/stays/{number}")
+    }
+  >
+    <BillTable items={items}/>
+    <button class="primary" disabled={is_stale}>"Book this stay"</button>
+  </form>
+}
+
+view PartyField(edit party: Text?, weddings: List<BlockHead>) {
+  <div>
+    <label>
+      "Wedding party"
+      <select value={edit @party}>
+        <option value="">"None"</option>
+        for wedding in weddings { <option value={wedding.id}>{wedding.name}</option> }
+      </select>
+    </label>
+    if weddings.first_where(it => it.id == @party) is some(wedding) {
+      <small class="under">
+        if wedding.is_open {
+          "Its block covers {words.span(wedding.dates.arrival, wedding.dates.departure)}. Other nights come from general stock."
+        } else {
+          "Its block has been released, so every night comes from general stock."
+        }
+      </small>
+    }
+  </div>
+}

@@ -1,0 +1,18 @@
+.offers { display: grid; gap: 0.5rem }
+.offer {
+  display: grid;
+  grid-template-columns: auto 1fr auto;
+  align-items: center;
+  gap: 0.9rem;
+  width: 100%;
+  padding: 0.6rem 1rem;
+  border: 1px solid var(--border);
+  border-radius: var(--radius);
+  background: var(--card);
+  cursor: pointer;
+}
+.offer:hover { border-color: var(--primary) }
+.offer:has(:checked) { border-color: var(--primary); box-shadow: 0 0 0 1px var(--primary) }
+.is-sold-out { background: var(--muted); color: var(--muted-foreground) }
+.offer-price { text-align: end; font-variant-numeric: tabular-nums }
+.under.from-block { color: var(--blocked) }

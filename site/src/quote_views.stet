@@ -1,0 +1,59 @@
+// The parts of a quote that booking and changing a stay both show.
+import calls { CallError }
+import locale
+import ../../share/bill
+import ../../src/quotes { Quote }
+import ./parts { Amount }
+import ./words
+
+pub view RoomPicker(offered: List<Quote>, edit room_type: Text) {
+  <fieldset class="offers">
+    <legend>"Room type"</legend>
+    for quote in offered {
+      <label class="offer" class.is-sold-out={not quote.sold_out.is_empty()}>
+        <input
+          type="radio"
+          name="room_type"
+          aria-label={quote.name}
+          checked={@room_type == quote.room_type}
+          on.change={@room_type = quote.room_type}
+        />
+        <span><strong>{quote.name}</strong><small class="under">{quote.description}</small></span>
+        <span class="offer-price"><OfferPrice quote={quote}/></span>
+      </label>
+    }
+  </fieldset>
+}
+
+view OfferPrice(quote: Quote) {
+  if quote.sold_out.first() is some(date) {
+    <strong>"Sold out"</strong>
+    <small class="under">
+      {locale.date(date, :month_and_day)}
+      if quote.sold_out.size > 1 { " and {quote.sold_out.size - 1} more" }
+    </small>
+  } else {
+    <strong><Amount of={bill.total(quote.items)}/></strong>
+    from_block = quote.items.count(item => item.block_name is not none)
+    if from_block > 0 {
+      <small class="under from-block">
+        "{from_block.with_noun("night", "nights")} from the block"
+      </small>
+    }
+  }
+}
+
+// Says why there's nothing to save yet, or else draws `children`.
+pub view WhenBookable(quote: Quote?, failure: CallError?, children: view()) {
+  if failure is some(refusal) {
+    <p class="alert warning" role="alert">{refusal.message}</p>
+  } else if quote is none {
+    <p class="empty">"Choose the dates and a room type to see each night's price."</p>
+  } else if quote?.sold_out.first() is some(date) {
+    <p class="alert warning" role="alert">
+      "No {quote?.name else ""} room is free on {words.day(date)}. Try other dates, or another room type."
+    </p>
+  } else {
+    children()
+  }
+}
