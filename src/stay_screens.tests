@@ -156,3 +156,69 @@ test "a quote can't be booked until it has come, and the next booking starts bla
     expect not tab.has_text(css("body"), "Ida") and not tab.has_text(css("body"), "saved")
   })
 }
+
+// ## Changing
+
+test "a change shows which nights are kept, added and given up, and the difference"
+    with scenarios, test_tabs {
+  play(() => {
+    (inn, ann) = (open_inn(), clerk("ann"))
+    tab = ann.open_tab("/stays/{booked(ann, inn.double, 3, 5)}")
+    set_room(inn.manager, inn.double, 3, 130)
+    tab.click("Extend or change")
+    expect tab.is_disabled("Save the change")
+    tab.type("Arrival", "2027-03-04")
+    expect tab.texts(css(".difference")) == ["$100.00 less than the $200.00 that was agreed."]
+    tab.click("One more night")
+    expect tab.texts(css(".difference")) == ["$30.00 more than the $200.00 that was agreed."]
+    expect bill_rows(tab) == [
+      "Wed, Mar 3 Double General stock $100.00 Given up",
+      "Thu, Mar 4 Double General stock $100.00 As agreed",
+      "Fri, Mar 5 Double General stock $130.00 New",
+      "Total for 2 nights $230.00",
+    ]
+
+    tab.click("Save the change")
+    expect tab.address() == "/stays/1001" and tab.texts(css(".total")) == ["$230.00"]
+  })
+}
+
+test "a change into a full night is explained, and can't be saved" with scenarios, test_tabs {
+  play(() => {
+    (inn, ann) = (open_inn(), clerk("ann"))
+    (number, _) = (booked(ann, inn.suite, 3, 5), booked(ann, inn.suite, 5, 6))
+    tab = ann.open_tab("/stays/{number}/change")
+    tab.click("One more night")
+    expect tab.has_text(css("aside"), "No Suite room is free on Fri, Mar 5.")
+    expect not tab.is_visible("Save the change")
+  })
+}
+
+test "an open change form follows another clerk's change, and doesn't undo it"
+    with scenarios, test_tabs {
+  play(() => {
+    (inn, ann) = (open_inn(), clerk("ann"))
+    number = booked(ann, inn.double, 3, 5)
+    tab = ann.open_tab("/stays/{number}/change")
+    inn.manager.send(to_change(inn.manager, number, inn.double, 2, 5))
+    wait(3s)
+    expect tab.has_text(css("main"), "This stay has just been changed")
+    tab.click("One more night")
+    tab.click("Save the change")
+    expect inn.doubles(2, 6) == ["2 0 1", "2 0 1", "2 0 1", "2 0 1", "3 0 0"]
+  })
+}
+
+test "a stay that has begun has no Cancel, and one that's over has no Change"
+    with scenarios, test_tabs {
+  play(() => {
+    inn = open_inn()
+    address = "/stays/{booked(inn.manager, inn.double, 1, 2)}"
+    wait(24h)
+    tab = inn.manager.open_tab(address)
+    expect tab.is_visible("Extend or change") and not tab.is_visible("Cancel stay")
+    tab.close()
+    wait(24h)
+    expect not inn.manager.open_tab(address).is_visible("Extend or change")
+  })
+}

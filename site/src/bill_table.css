@@ -4,3 +4,7 @@
 .bill :is(td, th):last-child { padding-inline-end: 0 }
 tfoot :is(td, th) { border-bottom: 0 }
 .total { font-size: 1.3rem; font-weight: 650 }
+.fate { white-space: nowrap }
+.added .fate { color: var(--free); font-weight: 600 }
+.dropped { color: var(--muted-foreground) }
+.dropped .price, .dropped td:first-child { text-decoration: line-through }

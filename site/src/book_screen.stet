@@ -70,7 +70,7 @@ view BookingForm(start: Request, start_party: Text?, weddings: List<BlockHead>) 
       <h2>"Nights and price"</h2>
       <WhenBookable quote={@quote} failure={@latest.failure}>
         <Confirmation
-          key="{@request.room_type} {@request.arrival} {@request.departure} {@party else ""}"
+          key={(@request, @party)}
           request={@request}
           party={@party}
           items={@quote?.items else []}

@@ -79,6 +79,9 @@ view StayButtons(stay: ListedStay, booking: Booking) {
         "Cancel stay"
       </button>
     }
+    if stay.status is not :past | :canceled {
+      <a class="button primary" href="/stays/{stay.number}/change">"Extend or change"</a>
+    }
   </div>
 }
 
