@@ -3,7 +3,9 @@ import time { Date }
 import server/backend { Now, User }
 import ../share/dates { days_after }
 import ../share/tally { Tally }
+import ./access
 import ./blocks { BlockHead }
+import ./quotes
 import ./state { State }
 
 const nights_shown = 14
@@ -25,4 +27,25 @@ export query fortnight(_: User, db: State, now: Now, start: Date?) -> Calendar {
 
   in_view = blocks.heads(db, now).filter(block => nights.any(date => block.dates.has_night(date)))
   Calendar { nights, rows, blocks: in_view }
+}
+
+// Who has the rooms of one type on one night.
+pub data NightDetails { tally: Tally, holders: List<Holder>, sleepers: List<Sleeper> }
+pub data Holder { block: BlockHead, rooms: Int }
+pub data Sleeper { key number: Int, guest: Text, block_name: Text? }
+
+export query night(user: User, db: State, now: Now, room_type: Text, date: Date) -> NightDetails {
+  holders = blocks.heads(db, now)
+    .map(block => Holder { block, rooms: db.held_by(block.id, room_type, date) })
+  var sleepers = List<Sleeper>()
+  for row in db.nights.all_with_key(it => it.night, (room_type, date)) {
+    (number, block_name) = (row.key().0, quotes.item(db, row.value()).block_name)
+    sleepers.push(Sleeper { number, guest: access.guest(db, user, number).name, block_name })
+  }
+
+  NightDetails {
+    tally: db.tally(room_type, date),
+    holders: holders.filter(it => it.rooms > 0),
+    sleepers,
+  }
 }

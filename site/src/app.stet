@@ -4,6 +4,7 @@ import calls { CallError }
 import site
 import ./account_screen
 import ./book_screen
+import ./calendar_screen
 import ./change_screen
 import ./layout { Layout }
 import ./people_screen

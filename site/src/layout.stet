@@ -36,6 +36,9 @@ pub view Desk(children: view()) in Layout {
     <header>
       <a class="brand" href="/"><Icon name={icons.concierge_bell}/>{@settings.name}</a>
       <nav>
+        <a href="/calendar" aria-current={current("calendar")}>
+          <Icon name={icons.calendar_days}/>"Calendar"
+        </a>
         <a href="/rooms" aria-current={current("rooms")}><Icon name={icons.bed_double}/>"Rooms"</a>
         if @is_manager {
           <a href="/settings" aria-current={current("settings")}>

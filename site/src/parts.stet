@@ -38,3 +38,7 @@ pub view StockTag(block_name: Text?) {
     <span class="stock">"General stock"</span>
   }
 }
+
+pub view BookLink() {
+  <a class="button primary" href="/book"><Icon name={icons.plus}/>"Book a stay"</a>
+}
