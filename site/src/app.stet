@@ -13,6 +13,7 @@ import ./rooms_screen
 import ./settings_screen
 import ./sign_in { SignInForm }
 import ./stay_screen
+import ./stays_screen
 
 // The page's settings, which an ordinary app leaves as they are.
 const config = site.Config {}

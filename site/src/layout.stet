@@ -39,6 +39,7 @@ pub view Desk(children: view()) in Layout {
         <a href="/calendar" aria-current={current("calendar")}>
           <Icon name={icons.calendar_days}/>"Calendar"
         </a>
+        <a href="/stays" aria-current={current("stays")}><Icon name={icons.book_open}/>"Stays"</a>
         <a href="/rooms" aria-current={current("rooms")}><Icon name={icons.bed_double}/>"Rooms"</a>
         if @is_manager {
           <a href="/settings" aria-current={current("settings")}>
