@@ -40,6 +40,9 @@ h1 { font-size: 1.9rem }
 .stock { display: inline-flex; align-items: center; gap: 0.35em; padding: 0.15em 0.65em; border-radius: 0.8em; background: var(--muted); font-size: 0.8rem }
 .stock svg { flex: none; width: 0.95em; height: 0.95em; fill: currentColor }
 .stock.from-block { background: var(--blocked-wash); color: var(--blocked) }
+.tiles { display: grid; grid-template-columns: repeat(auto-fill, minmax(min(19rem, 100%), 1fr)); gap: 1rem }
+.tile { --gap: 0.75rem; color: inherit; text-decoration: none }
+.tile:hover { border-color: var(--primary) }
 .short-form { max-width: 30rem }
 .fields { display: grid; grid-template-columns: repeat(auto-fit, minmax(9rem, 1fr)); gap: 1rem; align-items: start }
 .with-aside { display: grid; grid-template-columns: minmax(0, 1fr); gap: 2rem; align-items: start }

@@ -15,6 +15,7 @@ import ./reset
 import ./rooms
 import ./state { database }
 import ./stays
+import ./weddings
 
 // To keep one user from filling the server, add `calls_per_tenant` (`stet doc OVERLOAD`).
 pub fn config() -> http.Config {
@@ -36,6 +37,7 @@ pub fn add(edit router: backend.Router) {
   reset.add_routes(edit router)
   rooms.add_routes(edit router)
   stays.add_routes(edit router)
+  weddings.add_routes(edit router)
   backend.add_sign_out(edit router, database)
   router.background(() => deadlines.watch())
   router.background(() => account_mail.send_links(database))

@@ -14,6 +14,8 @@ import ./settings_screen
 import ./sign_in { SignInForm }
 import ./stay_screen
 import ./stays_screen
+import ./wedding_screen
+import ./weddings_screen
 
 // The page's settings, which an ordinary app leaves as they are.
 const config = site.Config {}

@@ -40,6 +40,9 @@ pub view Desk(children: view()) in Layout {
           <Icon name={icons.calendar_days}/>"Calendar"
         </a>
         <a href="/stays" aria-current={current("stays")}><Icon name={icons.book_open}/>"Stays"</a>
+        <a href="/weddings" aria-current={current("weddings")}>
+          <Icon name={icons.heart}/>"Weddings"
+        </a>
         <a href="/rooms" aria-current={current("rooms")}><Icon name={icons.bed_double}/>"Rooms"</a>
         if @is_manager {
           <a href="/settings" aria-current={current("settings")}>

@@ -10,6 +10,15 @@ pub view TallyBar(tally: Tally) {
   </span>
 }
 
+// A block's rooms. Those that it has released are left blank.
+pub view PickupBar(promised: Int, booked: Int, held: Int) {
+  <span class="tally-bar" aria-hidden="true">
+    <span class="booked" style.flex-grow="{booked}"></span>
+    <span class="blocked" style.flex-grow="{held}"></span>
+    <span style.flex-grow="{promised - booked - held}"></span>
+  </span>
+}
+
 // The free rooms in large type, over the booked and the blocked.
 pub view TallyFigures(tally: Tally) {
   <span class="figures" role="img" aria-label={tally.in_words()}>
