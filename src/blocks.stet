@@ -57,7 +57,7 @@ pub fn terms_of(db: State, block: Block) -> Terms {
     arrival: block.dates.arrival,
     departure: block.dates.departure,
     deadline_date: deadline.date,
-    deadline_time: deadline.time,
+    deadline_time: TimeOfDay { ..deadline.time, second: 0, ms: 0 },
     lines: lines_of(db, block.allotments),
   }
 }

@@ -24,7 +24,7 @@ test "a wedding shows how much of its block is booked, and by whom" with scenari
       "Ida Marsh Double · 2 nights from Mar 11 $180.00",
       "Cal Double · 2 nights from Mar 12 Canceled",
     ]
-    expect not tab.is_visible("Release now")
+    expect not tab.is_visible("Release now") and not tab.is_visible("Edit block")
 
     tab.click("Book a guest")
     tab.click("Double")
@@ -44,5 +44,48 @@ test "a manager releases a block early, and then deletes it" with scenarios, tes
     tab.click("Delete")
     tab.click("Delete it")
     expect tab.is_visible("No weddings are coming up.")
+  })
+}
+
+test "a manager sets rooms aside, is told of mistakes, and edits the block"
+    with scenarios, test_tabs {
+  play(() => {
+    tab = open_inn().manager.open_tab("/weddings")
+    tab.click("Set rooms aside")
+    tab.type("Wedding", "Okafor")
+    tab.type("Arrival", "2027-03-12")
+    tab.type("Departure", "2027-03-13")
+    tab.type("Deadline", "2027-02-05")
+    tab.type("Double rooms", "4")
+    tab.type("Double rate", "85.50")
+    tab.click("Hold these rooms")
+    expect tab.texts(css(".field-error")) == ["That deadline has already passed."]
+    tab.type("Deadline", "2027-03-05")
+    tab.click("Hold these rooms")
+    expect tab.is_visible(
+      "The hotel has 3 Double rooms to spare on Fri, Mar 12, and this block needs 4."
+    )
+    tab.type("Double rooms", "3")
+    tab.click("Hold these rooms")
+    expect tab.texts(css(".pickup tbody th")) == ["Double 3 at $85.50"]
+
+    tab.click("Edit block")
+    tab.type("Suite rooms", "1")
+    tab.click("Hold these rooms")
+    expect tab.texts(css(".pickup tbody th")) == ["Double 3 at $85.50", "Suite 1 at $250.00"]
+  })
+}
+
+test "a manager holds a released block's rooms again" with scenarios, test_tabs {
+  play(() => {
+    inn = open_inn()
+    tab = inn.manager.open_tab("/weddings/{inn.add_wedding()}")
+    tab.click("Release now")
+    tab.click("Release it")
+    tab.click("Hold rooms again")
+    expect tab.value("Time (UTC)") == "09:00"
+    tab.type("Deadline", "2027-03-08")
+    tab.click("Hold these rooms")
+    expect tab.texts(css(".pickup td")) == ["0 booked, 2 blocked", "0 booked, 2 blocked"]
   })
 }

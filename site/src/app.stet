@@ -3,6 +3,7 @@
 import calls { CallError }
 import site
 import ./account_screen
+import ./block_screens
 import ./book_screen
 import ./calendar_screen
 import ./change_screen

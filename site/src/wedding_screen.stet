@@ -89,6 +89,9 @@ view BlockButtons(block: BlockHead, has_guests: Bool) {
       "Release now"
     </button>
   }
+  <a class="button" href="/weddings/{block.id}/edit">
+    if block.is_open { "Edit block" } else { "Hold rooms again" }
+  </a>
 }
 
 view PickupTable(rooms: List<RoomPickup>, nights: List<Date>) {

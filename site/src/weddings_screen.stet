@@ -1,6 +1,7 @@
 // The list of weddings.
 import icons { Icon }
 import widgets/relative_time { RelativeTime }
+import ../../src/account
 import ../../src/blocks { BlockHead }
 import ../../src/hotel
 import ../../src/weddings { Pickup }
@@ -12,6 +13,7 @@ import ./words
 view WeddingsScreen() at "/weddings" in Desk {
   live all = await Server.weddings.list()
   live tonight = await Server.hotel.tonight()
+  live is_manager = await Server.account.is_manager()
   live coming = @all.filter(it => it.block.dates.departure >= @tonight)
   live past = @all.filter(it => it.block.dates.departure < @tonight).reversed()
 
@@ -23,6 +25,9 @@ view WeddingsScreen() at "/weddings" in Desk {
         "A block holds rooms for a party. At its deadline, those that aren't booked go back on sale."
       </p>
     </hgroup>
+    if @is_manager {
+      <a class="button primary" href="/new-block"><Icon name={icons.plus}/>"Set rooms aside"</a>
+    }
   </header>
   if @coming.is_empty() {
     <p class="empty"><Icon name={icons.heart}/>"No weddings are coming up."</p>
