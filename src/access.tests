@@ -31,7 +31,7 @@ test "only a manager can tell what a clerk's email address is" with scenarios {
 const only_for_managers = """
   /_calls/* except /_calls/account/* /_calls/reset/* /_calls/session /_calls/sign_out /_calls/stays/*
   /_calls/calendar/* /_calls/quotes/* /_calls/rooms/list /_calls/hotel/settings /_calls/hotel/tonight
-  /_calls/history/* /_calls/listing/* /_calls/weddings/* /_calls/blocks/upcoming
+  /_calls/history/* /_calls/listing/* /_calls/today/* /_calls/weddings/* /_calls/blocks/upcoming
   """
 
 // This is called for each of two users, on one server.

@@ -15,6 +15,7 @@ import ./reset
 import ./rooms
 import ./state { database }
 import ./stays
+import ./today
 import ./weddings
 
 // To keep one user from filling the server, add `calls_per_tenant` (`stet doc OVERLOAD`).
@@ -37,6 +38,7 @@ pub fn add(edit router: backend.Router) {
   reset.add_routes(edit router)
   rooms.add_routes(edit router)
   stays.add_routes(edit router)
+  today.add_routes(edit router)
   weddings.add_routes(edit router)
   backend.add_sign_out(edit router, database)
   router.background(() => deadlines.watch())

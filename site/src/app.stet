@@ -15,6 +15,7 @@ import ./settings_screen
 import ./sign_in { SignInForm }
 import ./stay_screen
 import ./stays_screen
+import ./today_screen
 import ./wedding_screen
 import ./weddings_screen
 

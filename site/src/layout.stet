@@ -36,6 +36,7 @@ pub view Desk(children: view()) in Layout {
     <header>
       <a class="brand" href="/"><Icon name={icons.concierge_bell}/>{@settings.name}</a>
       <nav>
+        <a href="/" aria-current={current("")}><Icon name={icons.sun}/>"Today"</a>
         <a href="/calendar" aria-current={current("calendar")}>
           <Icon name={icons.calendar_days}/>"Calendar"
         </a>

@@ -9,8 +9,6 @@ import ../../src/rooms { ListedRoom, RoomDetails }
 import ./layout { Desk, Field }
 import ./parts { Amount }
 
-view Home() at "/" in Desk { <a href="/rooms">"List the hotel's rooms"</a> }
-
 view RoomsScreen() at "/rooms" in Desk {
   live room_types = await Server.rooms.list()
   live is_manager = await Server.account.is_manager()

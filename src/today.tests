@@ -1,0 +1,37 @@
+import test_tabs { css }
+import server/scenarios { becomes_true, wait }
+import ./inn { open_inn }
+import ./listing { busy_inn }
+import ./main { play }
+import ./stays { booked }
+
+test "today has who comes, goes and stays, and follows another clerk's booking"
+    with scenarios, test_tabs {
+  play(() => {
+    inn = busy_inn()
+    tab = inn.manager.open_tab("/")
+    expect tab.is_visible("Thursday, March 4, 2027")
+    expect tab.texts(css(".stats dd")) == ["1", "1", "2 of 4", "2"]
+    expect tab.texts(css("[aria-label=Arriving] a")) == ["Áda Arriving"]
+    expect tab.texts(css("[aria-label=Leaving] a")) == ["Lou Leaving"]
+    expect tab.texts(css("[aria-label='Staying on'] li"))
+      == ["Sam Staying Suite · 3 nights from Mar 3 $750.00"]
+    expect tab.texts(css(".room-line small"))
+      == ["2 free, 0 blocked, 1 booked", "0 free, 0 blocked, 1 booked"]
+    expect tab.texts(css(".room-line .number")) == ["$100.00", "$250.00"]
+    expect tab.texts(css(".tile h2")) == ["Lee wedding"]
+
+    _ = booked(inn.manager, inn.double, 4, 5)
+    expect becomes_true(3s, () => tab.texts(css(".stats dd")) == ["2", "1", "3 of 4", "1"])
+  })
+}
+
+test "a guest who walks in after midnight can have that night, until 4:00" with scenarios {
+  play(() => {
+    inn = open_inn()
+    wait(18h + 59m)
+    _ = booked(inn.manager, inn.double, 1, 2)
+    wait(1m)
+    expect booked(inn.manager, inn.double, 1, 2) fails e and e.message.contains("already passed")
+  })
+}
