@@ -73,6 +73,10 @@ export query blank_lines(_: Staff, db: State) -> List<TermsLine> { lines_of(db, 
 export query terms(_: Staff, db: State, id: Text) -> Terms { terms_of(db, access.block(db, id)) }
 
 export mutation add(_: Staff, edit db: State, edit tx: Tx, typed: Terms) -> Text {
+  set_aside(edit db, edit tx, typed)
+}
+
+pub fn set_aside(edit db: State, edit tx: Tx, typed: Terms) -> Text {
   id = tx.new_id()
   block = block_from(db, typed, tx.now)
   save(edit db, edit tx, id, block)

@@ -13,6 +13,7 @@ import ./people
 import ./quotes
 import ./reset
 import ./rooms
+import ./sample
 import ./state { database }
 import ./stays
 import ./today
@@ -37,6 +38,7 @@ pub fn add(edit router: backend.Router) {
   quotes.add_routes(edit router)
   reset.add_routes(edit router)
   rooms.add_routes(edit router)
+  sample.add_routes(edit router)
   stays.add_routes(edit router)
   today.add_routes(edit router)
   weddings.add_routes(edit router)

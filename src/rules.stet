@@ -31,7 +31,7 @@ pub State is saved_state.Stored {
     tx.guard_rule("only a manager or its deadline changes a block", is_manager or only_releases)
 
     from_own_stock = nights.all_changes(before.nights, (key, _, night) => {
-      may_use_stock(before, after, tx.now, key.0, night else return true)
+      after.may_use_stock(tx.now, key.0, night else return true)
     })
 
     tx.guard_rule("only its party books from a block, and before its deadline", from_own_stock)
@@ -81,12 +81,11 @@ pub State is saved_state.Stored {
   }
 }
 
-// Whether this night could be booked from its stock when the change began.
-fn may_use_stock(before: State, after: State, now: Moment, number: Int, night: Night) -> Bool {
+fn State.may_use_stock(self, now: Moment, number: Int, night: Night) -> Bool {
   :block(id) = night.stock else return true
-  before.blocks.get(id) is some(block)
+  @blocks.get(id) is some(block)
     and now < block.deadline
-    and after.stays.get(number) is some(stay)
+    and @stays.get(number) is some(stay)
     and stay.party == id
 }
 

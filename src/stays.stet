@@ -63,10 +63,15 @@ export mutation book(
   _ = access.room_type(db, request.room_type)
   if party is some(id) { _ = access.block(db, id) }
 
-  number = first_number + db.stays.size()
-  save(edit db, edit tx, number, Stay { room_type: request.room_type, dates, party }, :booked)
-  db.guests.insert(number, access.for_desk(details.to_save()))
+  number = add(edit db, edit tx, Stay { room_type: request.room_type, dates, party }, details)
   check_as_quoted(db, number, quoted)
+  number
+}
+
+pub fn add(edit db: State, edit tx: Tx, stay: Stay, details: GuestDetails) -> Int {
+  number = first_number + db.stays.size()
+  save(edit db, edit tx, number, stay, :booked)
+  db.guests.insert(number, access.for_desk(details.to_save()))
   number
 }
 

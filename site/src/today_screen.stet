@@ -1,9 +1,11 @@
 // The first screen: who comes and goes today, what's left for tonight, and the next deadlines.
 import icons { Icon }
 import locale
+import widgets/dialog
 import ../../share/tally { Tally }
 import ../../src/account
 import ../../src/listing { ListedStay, Status }
+import ../../src/sample
 import ../../src/today { RoomTonight, Today }
 import ./layout { Desk }
 import ./parts { Amount, BookLink }
@@ -102,9 +104,23 @@ view EmptyBook(is_manager: Bool) {
       <div class="row">
         <a class="button primary" href="/settings">"Set up the hotel"</a>
         <a class="button" href="/rooms">"List the rooms"</a>
+        <SampleButton/>
       </div>
     } else {
       <p>"You can book stays as soon as the manager has listed the rooms."</p>
     }
   </div>
+}
+
+view SampleButton() {
+  <button
+    on.click={
+      detail = "It adds made-up rooms, weddings and stays, which stay in the book for good. So don't load it into the book that you'll really use."
+      if await dialog.confirm("Load a sample hotel?", detail: detail, accept: "Load it") {
+        await Server.sample.load()
+      }
+    }
+  >
+    "Load a sample hotel"
+  </button>
 }
