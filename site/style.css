@@ -25,8 +25,18 @@
 .sign-in-again > .row { order: -1 }
 .sign-in-again::backdrop { background: var(--background) }
 
+/* The bar is navy on a screen, and plain on paper. */
+@media screen {
+  .shell > header { --background: #182c42; --sidebar: #182c42; --muted-foreground: #c3d0de; background: var(--background) }
+  .shell > header nav a:is(:hover, [aria-current]) { background: #ffffff1f; color: white }
+  .shell > header nav a[aria-current] svg { color: #f2c879 }
+}
+
 /* What the screens share */
 h1 { font-size: 1.9rem }
+.stack > :is(h2, h3) + .list { margin-block: -0.6rem }
+.list a { font-weight: 550; text-decoration: none }
+.list a:hover { text-decoration: underline }
 .brand { font-family: var(--font-heading) }
 .me { display: flex; align-items: center; gap: 0.5rem; color: inherit; text-decoration: none }
 .under { display: block; color: var(--muted-foreground); font-weight: 400 }
@@ -34,6 +44,7 @@ h1 { font-size: 1.9rem }
 .sections a { padding-block: 0.5rem; color: var(--muted-foreground); font-weight: 500; text-decoration: none }
 .sections a[aria-current] { box-shadow: 0 2px var(--primary); color: var(--foreground) }
 .notes { white-space: pre-line; overflow-wrap: anywhere }
+.facts, .stats { margin-bottom: 0.9rem }
 .facts { display: flex; flex-wrap: wrap; gap: 1rem 3rem }
 .facts dt { color: var(--muted-foreground); font-size: 0.85rem }
 .facts dd { margin: 0; font-size: 1.1rem; font-weight: 550 }
@@ -41,12 +52,14 @@ h1 { font-size: 1.9rem }
 .stock svg { flex: none; width: 0.95em; height: 0.95em; fill: currentColor }
 .stock.from-block { background: var(--blocked-wash); color: var(--blocked) }
 .tiles { display: grid; grid-template-columns: repeat(auto-fill, minmax(min(19rem, 100%), 1fr)); gap: 1rem }
+.pair { display: grid; grid-template-columns: repeat(auto-fit, minmax(min(17rem, 100%), 1fr)); gap: 1.25rem }
 .tile { --gap: 0.75rem; color: inherit; text-decoration: none }
 .tile:hover { border-color: var(--primary) }
 .short-form { max-width: 30rem }
 .fields { display: grid; grid-template-columns: repeat(auto-fit, minmax(9rem, 1fr)); gap: 1rem; align-items: start }
-.with-aside { display: grid; grid-template-columns: minmax(0, 1fr); gap: 2rem; align-items: start }
-.with-quote { --aside-width: 28rem }
+.with-aside { display: grid; grid-template-columns: minmax(0, 1fr); gap: 1.25rem; align-items: start }
+.with-quote { --aside-width: 28rem; column-gap: 2rem }
+.with-quote aside button { justify-self: stretch; min-height: 2.6rem }
 @media (width >= 70rem) {
   .with-quote > aside { position: sticky; top: 1rem }
   .with-aside { grid-template-columns: minmax(0, 1fr) var(--aside-width, 21rem) }
@@ -57,4 +70,5 @@ dialog { text-align: start; white-space: normal }
 
 @media print {
   .screen-only { display: none }
+  .shell > header .brand { color: black }
 }

@@ -31,7 +31,9 @@ test "the calendar draws each night's rooms, and frees a block at its deadline"
       == ["1", "2", "11"]
     for (kind, rooms) in [("free", 0), ("blocked", 3), ("booked", 1)] {
       bar = css("tfoot td:nth-child(4) .tally-bar .{kind}")
-      expect (tab.attribute(bar, "style") else "").contains("flex-grow: {rooms}")
+      (part, whole) =
+        (tab.bounding_box(bar), tab.bounding_box(css("tfoot td:nth-child(4) .tally-bar")))
+      expect (part.width / whole.width * 4.0).round() == F64(rooms) and part.height == whole.height
     }
 
     wait(65s)

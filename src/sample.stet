@@ -58,19 +58,13 @@ export mutation load(_: Staff, edit db: State, edit tx: Tx) {
   for room in room_types { db.room_types.insert(tx.new_id(), room) }
 
   tonight = db.tonight(tx.now)
-  add_wedding(
-    edit db,
-    edit tx,
-    "Okafor & Lind",
-    days_after(tonight, 8),
-    days_after(tonight, 2),
-    guests: 5,
-  )
+  friday = days_after(tonight.monday(), 11)  // of next week
+  add_wedding(edit db, edit tx, "Okafor & Lind", friday, days_after(tonight, 2), guests: 5)
   add_wedding(
     edit db,
     edit tx,
     "Romero & Chen",
-    days_after(tonight, 22),
+    days_after(friday, 14),
     days_after(tonight, 12),
     guests: 2,
   )

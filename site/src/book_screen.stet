@@ -4,7 +4,7 @@ import router
 import time { Date }
 import widgets/toasts
 import ../../share/bill { Item }
-import ../../share/dates { days_after }
+import ../../share/dates { Dates, days_after }
 import ../../src/blocks { BlockHead }
 import ../../src/hotel
 import ../../src/quotes
@@ -111,7 +111,8 @@ view PartyField(edit party: Text?, weddings: List<BlockHead>) {
     if weddings.first_where(it => it.id == @party) is some(wedding) {
       <small class="under">
         if wedding.is_open {
-          "Its block covers {words.span(wedding.dates.arrival, wedding.dates.departure)}. Other nights come from general stock."
+          Dates { arrival, departure } = wedding.dates
+          "Its block covers {words.nights(arrival, departure)} from {words.day(arrival)}. Other nights come from general stock."
         } else {
           "Its block has been released, so every night comes from general stock."
         }

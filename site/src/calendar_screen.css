@@ -5,9 +5,10 @@
 .calendar th:first-child { position: sticky; inset-inline-start: 0; z-index: 1; width: 8rem; padding: 0.25rem 0.75rem; border-inline-end: 1px solid var(--border); background: var(--card); text-align: start; white-space: normal; overflow-wrap: anywhere }
 .calendar thead th { padding-block: 0.5rem; line-height: 1.2 }
 thead small { display: block; font-weight: 400 }
-thead b { display: inline-grid; place-items: center; width: 1.8rem; height: 1.8rem; border-radius: 50%; color: var(--foreground); font-size: 1.05rem }
+thead b { display: inline-grid; place-items: center; width: 1.8rem; height: 1.8rem; margin-block: 0.15rem; border-radius: 50%; color: var(--foreground); font-size: 1.05rem }
 [aria-current] b { background: var(--primary); color: var(--primary-foreground) }
 .weekend { background: color-mix(in oklab, var(--muted) 70%, transparent) }
+.has-block { background: var(--blocked-wash) }
 
 .room th, tfoot th { color: var(--foreground); font-weight: 600 }
 .room button { display: block; width: 100%; padding: 0; cursor: pointer }

@@ -129,7 +129,7 @@ view RoomRow(row: CalendarRow, nights: List<Date>, on.pick: PickedNight) {
   <tr class="room">
     <RowHeading name={row.name} totals={row.tallies.map(it => it.total)}/>
     for i, date in nights key date {
-      <td class.weekend={is_weekend(date)}>
+      <td class.weekend={is_weekend(date)} class.has-block={row.tallies[i].blocked > 0}>
         <button
           class="plain"
           aria-label="{row.name}, {words.day(date)}: {row.tallies[i].in_words()}"

@@ -33,7 +33,7 @@ pub view Desk(children: view()) in Layout {
   task live { await Server.follow_changes() }
 
   <div class="shell side">
-    <header>
+    <header class="dark">
       <a class="brand" href="/"><Icon name={icons.concierge_bell}/>{@settings.name}</a>
       <nav>
         <a href="/" aria-current={current("")}><Icon name={icons.sun}/>"Today"</a>
@@ -51,9 +51,9 @@ pub view Desk(children: view()) in Layout {
           </a>
         }
       </nav>
-      <div class="row">
+      <div class="row screen-only">
         <a class="me" href="/account" aria-label="Your account">
-          <Avatar name={@name}/><span class="wide-only">{@name}</span>
+          <Avatar name={@name} class="light"/><span class="wide-only">{@name}</span>
         </a>
         <button class="ghost icon end" aria-label="Sign out" on.click={Server.sign_out("/")}>
           <Icon name={icons.log_out}/>

@@ -46,8 +46,10 @@ view Overview(summary: Today) {
   />
   <div class="with-aside">
     <div class="stack">
-      <StayCard title="Arriving" stays={@arriving} empty="Nobody arrives today."/>
-      <StayCard title="Leaving" stays={@leaving} empty="Nobody leaves today."/>
+      <div class="pair">
+        <StayCard title="Arriving" stays={@arriving} empty="Nobody arrives today."/>
+        <StayCard title="Leaving" stays={@leaving} empty="Nobody leaves today."/>
+      </div>
       <StayCard
         title="Staying on"
         stays={with_status(summary.stays, :staying)}
