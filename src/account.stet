@@ -1,11 +1,19 @@
 // Signing in, and a user's own account. Accounts are made by invitation, in people.stet.
-import server/backend { Password, Session, User }
+import calls { Edit }
+import server/backend { Password, Session, Tx, User }
+import ../share/values { Name }
 import ./access
 import ./state { database, State }
 
-pub fn name_of(db: State, user_id: Str) -> Text { db.names.get(user_id) else "" }
+pub fn name_of(db: State, user_id: Str) -> Name { db.names.get(user_id) else "Someone" }
 
-export query my_name(user: User, db: State) -> Text { name_of(db, user.id) }
+export query my_name(user: User, db: State) -> Name { name_of(db, user.id) }
+
+export mutation rename(_: User, edit db: State, edit tx: Tx, change: Edit<Name>) -> Name {
+  name = change.over(name_of(db, tx.user_id))
+  db.names.put(tx.user_id, name)
+  name
+}
 
 export query is_manager(user: User) -> Bool { access.is_manager(user) }
 

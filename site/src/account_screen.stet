@@ -1,12 +1,35 @@
 // A user's own account.
+import editing { Draft }
+import ../../share/values { Name }
 import ../../src/account
 import ./layout { Desk, Field }
 
 view AccountScreen() at "/account" in Desk {
-  var is_changed = false
+  live name = await Server.account.my_name()
 
   <title>"Your account"</title>
   <h1>"Your account"</h1>
+  <NameForm name={@name}/>
+  <PasswordForm/>
+}
+
+view NameForm(name: Name) {
+  var draft = Draft.of(name)
+
+  <form
+    class="card short-form"
+    edits={edit @draft}
+    key={1}
+    on.submit={await Server.account.rename(form)}
+  >
+    <Field label="Your name" value={edit @draft} required autocomplete="name"/>
+    <button>"Change name"</button>
+  </form>
+}
+
+view PasswordForm() {
+  var is_changed = false
+
   <form
     class="card short-form"
     on.submit={
