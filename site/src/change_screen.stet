@@ -1,5 +1,5 @@
 // Extending, shortening or moving a stay, with what that does to its price.
-import calls { Seen }
+import calls
 import router
 import time { Date }
 import widgets/toasts
@@ -109,18 +109,19 @@ view NightButtons(arrival: Date, edit departure: Date) {
 }
 
 view Confirmation(booking: Booking, request: Request, items: List<Item>, is_stale: Bool) {
+  live stay = calls.deciding_on(booking)
   live price = calls.deciding_on(items)
   live difference = bill.total(items) - bill.total(booking.items)
   live is_changed = request != as_booked(booking)
 
   <form
     on.submit={
-      await Server.stays.change(Seen.of(booking), request, @price.seen)
+      await Server.stays.change(@stay.seen, request, @price.seen)
       toasts.show("Stay {booking.number} has been changed.", kind: :success)
       router.push("/stays/{booking.number}")
     }
   >
-    <BillTable items={items} agreed={booking.items}/>
+    <BillTable items={items} agreed={copy booking.items}/>
     if @difference != 0 {
       <p class="difference">
         <strong>
