@@ -120,6 +120,8 @@ export mutation delete(_: Staff, edit db: State, edit tx: Tx, seen: Seen<BlockHe
 }
 
 fn save(edit db: State, edit tx: Tx, id: Str, block: Block) {
+  claim if succeeds and (old db).is_valid() { db.is_valid() }
+
   check_covers_bookings(db, id, block)
   deadlines.catch_up(edit db, edit tx)
   stock.hold_block(edit db, edit tx, id, block)

@@ -7,6 +7,11 @@ pub fn State.total(self, room_type: Str, date: Date) -> RoomCount {
 }
 
 pub fn State.tally(self, room_type: Str, date: Date) -> Tally {
+  claim result.free + result.blocked + result.booked == result.total
+  claim result.total == @capacity(room_type, date)
+  claim result.blocked == min(@holds_on(room_type, date).size(), 1 << 50)
+  claim result.booked == min(@nights_on(room_type, date).size(), 1 << 50)
+
   total = @total(room_type, date)
   blocked = @holds.count_by(it => it.night, (room_type, date))
   booked = @nights.count_by(it => it.night, (room_type, date))
@@ -25,21 +30,35 @@ pub fn State.booked_from(self, block_id: Str, room_type: Str, date: Date) -> Int
 
 // Returns a night on which more rooms of this type are taken than the hotel has, if there is one.
 pub fn State.oversold_night(self, room_type: Str) -> Date? {
-  for hold in @holds.all_by(it => it.night).under(room_type).values() {
-    if @free(room_type, hold.date) < 0 { return hold.date }
+  claim if result is none {
+    every date: Date { @taken(room_type, date) <= @capacity(room_type, date) }
   }
 
-  for night in @nights.all_by(it => it.night).under(room_type).values() {
-    if @free(room_type, night.date) < 0 { return night.date }
+  holds = @holds.all_by(it => it.night).under(room_type).values()
+  prove every id: Text {
+    if @holds.row(id) is some(hold) and hold.room_type == room_type { holds.has(hold) }
   }
 
-  none
+  if holds.first_where(it => @free(room_type, it.date) < 0) is some(hold) { return hold.date }
+  nights = @nights.all_by(it => it.night).under(room_type).values()
+  prove every key: (Int, Date) {
+    if @nights.row(key) is some(night) and night.room_type == room_type { nights.has(night) }
+  }
+
+  prove every date: Date {
+    if @taken(room_type, date) > 0 {
+      (any hold in holds { hold.date == date }) or (any night in nights { night.date == date })
+    }
+  } by {
+    taken_has_a_row(self, room_type, date)
+  }
+
+  nights.first_where(it => @free(room_type, it.date) < 0)?.date
 }
 
 pub fn State.uses_room_type(self, id: Str) -> Bool {
   @blocks.all().values().any(block => block.allotments.has(id))
     or @stays.count_by(it => it.room_type, id) > 0
-    or @nights.all_by(it => it.night).under(id).count() > 0
 }
 
 pub fn State.uses_block(self, id: Str) -> Bool { @stays.count_by(it => it.party, id) > 0 }

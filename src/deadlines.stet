@@ -13,12 +13,18 @@ pub fn watch() {
 // The job can be a moment late, so a mutation that takes rooms calls this first. Otherwise it could
 // turn a guest away because of a block whose deadline has passed.
 pub fn catch_up(edit db: State, edit tx: Tx) {
+  claim if (old db).is_valid() { db.is_valid() }
+
   for id in db.blocks.all_by(it => it.holding_until).through(tx.now).keys() {
+    invariant if (old db).is_valid() { db.is_valid() }
+
     release_if_due(edit db, edit tx, id)
   }
 }
 
 fn release_if_due(edit db: State, edit tx: Tx, id: Str) {
+  claim if (old db).is_valid() { db.is_valid() }
+
   block = db.blocks.get(id) else return
   if tx.now < block.deadline { return }
   stock.drop_holds(edit db, id)

@@ -12,6 +12,12 @@ pub fn is_unchanged(date: Date, night: Night, changed: Stay, tonight: Date) -> B
 
 // What a stay would get if it booked this night now, or none if there's no room for it.
 pub fn offer(db: State, now: Moment, stay: Stay, date: Date) -> Night? {
+  claim if result is some(night) {
+    night.date == date
+      and night.room_type == stay.room_type
+      and (night.stock is :block(_) or db.free(stay.room_type, date) >= 1)
+  }
+
   room_type = stay.room_type
   if stay.party is some(id) and block_rate(db, now, id, room_type, date) is some(rate) {
     return Night { date, room_type, stock: :block(id), price: rate }

@@ -56,13 +56,14 @@ export mutation update(
 export mutation remove(_: Staff, edit db: State, seen: Seen<ListedRoom>) {
   id = seen.value.id
   seen.check_unchanged(ListedRoom { id, details: RoomDetails(access.room_type(db, id)) })
-  if db.uses_room_type(id) {
+  db.room_types.remove(id)
+
+  // A guest who has moved to another type still has their past nights in this one.
+  if db.uses_room_type(id) or db.oversold_night(id) is not none {
     fail calls.invalid(
       "That room type is in the book, so it can't be removed. Set its count to 0 instead."
     )
   }
-
-  db.room_types.remove(id)
 }
 
 fn check_enough_rooms(db: State, id: Str) {

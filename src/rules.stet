@@ -8,6 +8,10 @@ pub State is saved_state.Stored {
   staff_role = Role.manager.rank()
 
   fn rules(before: State, after: State, edit tx: saved_state.Tx) {
+    if not tx.skips_proof {
+      proved require if before.is_valid() { after.is_valid() }
+    }
+
     State { hotel, names, room_types, blocks, holds: _, stays, guests, nights, history } = after
     is_manager = tx.role >= Role.manager.rank()
 

@@ -51,11 +51,17 @@ const notes: List<Text> = [
 ]
 
 export mutation load(_: Staff, edit db: State, edit tx: Tx) {
+  claim if succeeds and (old db).is_valid() { db.is_valid() }
+
   if db.room_types.size() > 0 {
     fail calls.invalid("The sample can only be loaded into an empty book.")
   }
 
-  for room in room_types { db.room_types.insert(tx.new_id(), room) }
+  for room in room_types {
+    invariant if (old db).is_valid() { db.is_valid() }
+
+    db.room_types.insert(tx.new_id(), room)
+  }
 
   tonight = db.tonight(tx.now)
   friday = days_after(tonight.monday(), 11)  // of next week
@@ -72,6 +78,8 @@ export mutation load(_: Staff, edit db: State, edit tx: Tx) {
 }
 
 fn add_wedding(edit db: State, edit tx: Tx, name: Str, arrival: Date, deadline: Date, guests: Int) {
+  claim if succeeds and (old db).is_valid() { db.is_valid() }
+
   ids = db.room_types.all().keys()
   terms = Terms {
     name,
@@ -88,6 +96,8 @@ fn add_wedding(edit db: State, edit tx: Tx, name: Str, arrival: Date, deadline: 
 
   party = blocks.set_aside(edit db, edit tx, terms)
   for i in 0..guests {
+    invariant if (old db).is_valid() { db.is_valid() }
+
     // Every third guest comes a night early and leaves a night late.
     extra = if i % 3 == 0 { 1 } else { 0 }
     dates = Dates {
@@ -100,10 +110,16 @@ fn add_wedding(edit db: State, edit tx: Tx, name: Str, arrival: Date, deadline: 
 }
 
 fn add_other_guests(edit db: State, edit tx: Tx, tonight: Date) {
+  claim if succeeds and (old db).is_valid() { db.is_valid() }
+
   ids = db.room_types.all().keys()
   var rng = random.new(7)
   for day in 0..28 {
+    invariant if (old db).is_valid() { db.is_valid() }
+
     for _ in 0..6 - day / 5 {
+      invariant if (old db).is_valid() { db.is_valid() }
+
       dates = Dates {
         arrival: days_after(tonight, day),
         departure: days_after(tonight, day + 1 + rng.below(4)),
@@ -116,6 +132,8 @@ fn add_other_guests(edit db: State, edit tx: Tx, tonight: Date) {
 }
 
 fn book_if_free(edit db: State, edit tx: Tx, stay: Stay) {
+  claim if succeeds and (old db).is_valid() { db.is_valid() }
+
   if stay.dates.nights().any(date => pricing.offer(db, tx.now, stay, date) is none) { return }
   _ = stays.add(edit db, edit tx, stay, made_up_guest(db.stays.size()))
 }

@@ -1,8 +1,10 @@
 // What the server saves. Rows are held in memory, and each change is synced to a log on disk before
 // the reply is sent. rules.stet has what every change has to keep true.
 part counting
+part editing_rows
 part invariants
 part rules
+part validity
 
 import time { Date }
 import server/members

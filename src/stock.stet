@@ -10,9 +10,15 @@ import ./wording
 
 // Sets aside what a block promises and its party hasn't booked, in place of what it held before.
 pub fn hold_block(edit db: State, edit tx: Tx, block_id: Str, block: Block) {
+  claim if succeeds and (old db).is_valid() { db.is_valid() }
+
   drop_holds(edit db, block_id)
   for room_type, allotment in block.allotments {
+    invariant if (old db).is_valid() { db.is_valid() }
+
     for date in block.dates.nights() {
+      invariant if (old db).is_valid() { db.is_valid() }
+
       unbooked = allotment.rooms - db.booked_from(block_id, room_type, date)
       hold_rooms(edit db, edit tx, Hold { block_id, room_type, date }, unbooked)
     }
@@ -20,6 +26,8 @@ pub fn hold_block(edit db: State, edit tx: Tx, block_id: Str, block: Block) {
 }
 
 fn hold_rooms(edit db: State, edit tx: Tx, hold: Hold, count: Int) {
+  claim if succeeds and (old db).is_valid() { db.is_valid() }
+
   free = db.free(hold.room_type, hold.date)
   if free < count {
     rooms = wording.rooms(free, db.room_name(hold.room_type))
@@ -28,16 +36,32 @@ fn hold_rooms(edit db: State, edit tx: Tx, hold: Hold, count: Int) {
     )
   }
 
-  for _ in 0..count { db.holds.insert(tx.new_id(), hold) }
+  for done in 0..count {
+    invariant if (old db).is_valid() { db.is_valid() }
+    invariant db.taken(hold.room_type, hold.date)
+      <= (old db).taken(hold.room_type, hold.date) + done
+
+    db.add_hold(tx.new_id(), hold)
+  }
 }
 
 pub fn drop_holds(edit db: State, block_id: Str) {
-  for id in db.holds.all_by(it => it.block).under(block_id).keys() { db.holds.remove(id) }
+  claim if (old db).is_valid() { db.is_valid() }
+
+  for id in db.holds.all_by(it => it.block).under(block_id).keys() {
+    invariant if (old db).is_valid() { db.is_valid() }
+
+    db.remove_hold(id)
+  }
 }
 
 // Books each night that the stay doesn't have yet.
 pub fn take_nights(edit db: State, now: Moment, number: Int, stay: Stay) {
+  claim if succeeds and (old db).is_valid() { db.is_valid() }
+
   for date in stay.dates.nights() {
+    invariant if (old db).is_valid() { db.is_valid() }
+
     if db.nights.has((number, date)) { continue }
     night = pricing.offer(db, now, stay, date) else fail sold_out(db, stay.room_type, date)
     take_night(edit db, number, night)
@@ -45,12 +69,15 @@ pub fn take_nights(edit db: State, now: Moment, number: Int, stay: Stay) {
 }
 
 fn take_night(edit db: State, number: Int, night: Night) {
+  proved require night.stock is :block(_) or db.free(night.room_type, night.date) >= 1
+  claim if (old db).is_valid() { db.is_valid() }
+
   if night.stock is :block(block_id) {
     held = db.holds.all_with_key(it => it.block, (block_id, night.room_type, night.date)).keys()
-    db.holds.remove(held.first() else panic("a block's room is only offered while it's held"))
+    db.remove_hold(held.first() else panic("a block's room is only offered while it's held"))
   }
 
-  db.nights.insert((number, night.date), night)
+  db.add_night(number, night)
 }
 
 fn sold_out(db: State, room_type: Str, date: Date) -> calls.CallError {
@@ -59,17 +86,23 @@ fn sold_out(db: State, room_type: Str, date: Date) -> calls.CallError {
 
 // Gives up each night that the stay no longer needs as it is.
 pub fn give_back_nights(edit db: State, edit tx: Tx, number: Int, stay: Stay) {
+  claim if succeeds and (old db).is_valid() { db.is_valid() }
+
   tonight = db.tonight(tx.now)
   for key in db.nights.all().under(number).keys() {
+    invariant if (old db).is_valid() { db.is_valid() }
+
     night = db.nights.get(key) else continue
     if pricing.is_unchanged(key.1, night, stay, tonight) { continue }
-    db.nights.remove(key)
+    db.remove_night(key)
     return_to_block(edit db, edit tx, night)
   }
 }
 
 // A room goes back to the block that supplied it. If that has been released, it's simply free.
 fn return_to_block(edit db: State, edit tx: Tx, night: Night) {
+  claim if succeeds and (old db).is_valid() { db.is_valid() }
+
   :block(block_id) = night.stock else return
   if db.blocks.get(block_id)?.is_released == false {
     hold_rooms(edit db, edit tx, Hold { block_id, room_type: night.room_type, date: night.date }, 1)

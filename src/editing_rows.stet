@@ -1,0 +1,49 @@
+// The four edits that take a room or give one back, and what each does to the counts.
+part of state
+
+pub fn State.add_hold(edit self, id: Text, hold: Hold) {
+  claim @takes_at_most_one_more(old self, hold.room_type, hold.date)
+
+  @holds.insert(id, hold)
+  proof one_hold_changed(old self, self, id)
+}
+
+pub fn State.add_night(edit self, number: Int, night: Night) {
+  claim @takes_at_most_one_more(old self, night.room_type, night.date)
+
+  @nights.insert((number, night.date), night)
+  proof one_night_changed(old self, self, (number, night.date))
+}
+
+pub fn State.remove_hold(edit self, id: Text) {
+  claim @takes_no_more(old self)
+  claim if (old self).holds.row(id) is some(hold) {
+    @taken(hold.room_type, hold.date) < (old self).taken(hold.room_type, hold.date)
+  }
+
+  @holds.remove(id)
+  proof one_hold_changed(old self, self, id)
+}
+
+pub fn State.remove_night(edit self, key: (Int, Date)) {
+  claim @takes_no_more(old self)
+
+  @nights.remove(key)
+  proof one_night_changed(old self, self, key)
+}
+
+pub spec fn State.takes_no_more(self, was: State) -> Bool {
+  every room_type: Text {
+    every date: Date { @taken(room_type, date) <= was.taken(room_type, date) }
+  }
+}
+
+pub spec fn State.takes_at_most_one_more(self, was: State, of_type: Text, on_date: Date) -> Bool {
+  every room_type: Text {
+    every date: Date {
+      @taken(room_type, date)
+        <= was.taken(room_type, date)
+          + (if room_type == of_type and date == on_date { 1 } else { 0 })
+    }
+  }
+}

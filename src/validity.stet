@@ -1,0 +1,80 @@
+// What it means that no night is oversold, for the proofs. None of this runs. It counts the rows
+// themselves, and not through the indexes that the code uses.
+part of state
+
+pub spec fn State.is_valid(self) -> Bool {
+  every room_type: Text {
+    every date: Date { @taken(room_type, date) <= @capacity(room_type, date) }
+  }
+}
+
+pub spec fn State.capacity(self, room_type: Text, date: Date) -> Int {
+  if @room_types.row(room_type) is some(room) { room.count_on(date) } else { 0 }
+}
+
+pub spec fn State.taken(self, room_type: Text, date: Date) -> Int {
+  @holds_on(room_type, date).size() + @nights_on(room_type, date).size()
+}
+
+pub spec fn State.holds_on(self, room_type: Text, date: Date) -> SpecMap<Text, Hold> {
+  @holds.contents().filter((_, hold) => hold.room_type == room_type and hold.date == date)
+}
+
+pub spec fn State.nights_on(self, room_type: Text, date: Date) -> SpecMap<(Int, Date), Night> {
+  @nights.contents().filter((_, night) => night.room_type == room_type and night.date == date)
+}
+
+pub proof fn new_state_is_valid() { claim State {}.is_valid() }
+
+proof fn taken_has_a_row(db: State, room_type: Text, date: Date) {
+  claim if db.taken(room_type, date) > 0 {
+    (any id: Text {
+      db.holds.row(id) is some(hold) and hold.room_type == room_type and hold.date == date
+    })
+      or (any key: (Int, Date) {
+        db.nights.row(key) is some(night) and night.room_type == room_type and night.date == date
+      })
+  }
+
+  (holds, nights) = (db.holds_on(room_type, date), db.nights_on(room_type, date))
+  prove if holds.size() > 0 { holds.has(holds.keys()[0]) }
+  prove if nights.size() > 0 { nights.has(nights.keys()[0]) }
+}
+
+proof fn same_size_but_for<K: Key, V>(was: SpecMap<K, V>, now: SpecMap<K, V>, key: K) {
+  require every other: K { other == key or was.has(other) == now.has(other) }
+  claim was.size() - (if was.has(key) { 1 } else { 0 })
+    == now.size() - (if now.has(key) { 1 } else { 0 })
+
+  pigeonhole(was.without(key).keys(), it => it, now.without(key).keys())
+  pigeonhole(now.without(key).keys(), it => it, was.without(key).keys())
+}
+
+// An edit to one hold changes no count but by that hold.
+pub proof fn one_hold_changed(was: State, db: State, id: Text) {
+  require db.holds.differs_only_at(was.holds, id)
+  claim every room_type: Text {
+    every date: Date {
+      db.holds_on(room_type, date).size()
+          - (if db.holds_on(room_type, date).has(id) { 1 } else { 0 })
+        == was.holds_on(room_type, date).size()
+          - (if was.holds_on(room_type, date).has(id) { 1 } else { 0 })
+    }
+  } by {
+    same_size_but_for(was.holds_on(room_type, date), db.holds_on(room_type, date), id)
+  }
+}
+
+pub proof fn one_night_changed(was: State, db: State, key: (Int, Date)) {
+  require db.nights.differs_only_at(was.nights, key)
+  claim every room_type: Text {
+    every date: Date {
+      db.nights_on(room_type, date).size()
+          - (if db.nights_on(room_type, date).has(key) { 1 } else { 0 })
+        == was.nights_on(room_type, date).size()
+          - (if was.nights_on(room_type, date).has(key) { 1 } else { 0 })
+    }
+  } by {
+    same_size_but_for(was.nights_on(room_type, date), db.nights_on(room_type, date), key)
+  }
+}
