@@ -18,6 +18,18 @@ pub fn offer(db: State, now: Moment, stay: Stay, date: Date) -> Night? {
       and (night.stock is :block(_) or db.free(stay.room_type, date) >= 1)
   }
 
+  // Nobody is turned away while a room is free.
+  claim if db.free(stay.room_type, date) >= 1 { result is not none }
+
+  // A blocked room only goes to its own party, before the deadline, and at the block's rate.
+  claim if result is some(night) and night.stock is :block(id) {
+    stay.party == id
+      and db.blocks.row(id) is some(block)
+      and now < block.deadline
+      and not block.is_released
+      and block.allotments.get(stay.room_type)?.rate == night.price
+  }
+
   room_type = stay.room_type
   if stay.party is some(id) and block_rate(db, now, id, room_type, date) is some(rate) {
     return Night { date, room_type, stock: :block(id), price: rate }

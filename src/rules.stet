@@ -1,5 +1,5 @@
 // The rules of NOTES.md. They run after every change, whichever mutation or job made it, and if one
-// is broken, nothing is saved.
+// is broken, nothing is saved. Those with a `proved require` are also proved never to be broken.
 part of state
 
 pub State is saved_state.Stored {
@@ -8,15 +8,32 @@ pub State is saved_state.Stored {
   staff_role = Role.manager.rank()
 
   fn rules(before: State, after: State, edit tx: saved_state.Tx) {
+    // A new table won't compile until it's listed here. The holds' rules are all invariants.
+    State {
+      hotel,
+      names,
+      room_types,
+      blocks: _,
+      holds: _,
+      stays: _,
+      guests: _,
+      nights,
+      history: _,
+    } = after
+
+    is_manager = tx.role >= Role.manager.rank()
+
     if not tx.skips_proof {
       proved require if before.is_valid() { after.is_valid() }
     }
 
-    State { hotel, names, room_types, blocks, holds: _, stays, guests, nights, history } = after
-    is_manager = tx.role >= Role.manager.rank()
+    kept_prices =
+      tx.keeps_rule("an unchanged night keeps its price and its stock", prices_stand(before, after))
+    proved require kept_prices
 
-    only_own_name = names.all_changes(before.names, (id, _, _) => id == tx.user_id)
-    tx.guard_rule("only a manager sets someone else's name", is_manager or only_own_name)
+    same_currency = hotel.currency == before.hotel.currency or before.stays.size() == 0
+    kept_currency = tx.keeps_rule("an agreed price keeps its currency", same_currency)
+    proved require kept_currency
 
     kept_hotel =
       tx.keeps_rule("only a manager changes the settings", is_manager or hotel == before.hotel)
@@ -26,13 +43,12 @@ pub State is saved_state.Stored {
     kept_rooms = tx.keeps_rule("only a manager changes room types", is_manager or same_rooms)
     proved require kept_rooms
 
-    only_releases = blocks.all_changes(before.blocks, (_, old_block, new_block) => {
-      old_block is some(was)
-        and was.deadline <= tx.now
-        and new_block == Block { ..was, is_released: true }
-    })
+    may_change_blocks = is_manager or only_deadlines_pass(before, after, tx.now)
+    kept_blocks = tx.keeps_rule("only a manager or its deadline changes a block", may_change_blocks)
+    proved require kept_blocks
 
-    tx.guard_rule("only a manager or its deadline changes a block", is_manager or only_releases)
+    only_own_name = names.all_changes(before.names, (id, _, _) => id == tx.user_id)
+    tx.guard_rule("only a manager sets someone else's name", is_manager or only_own_name)
 
     from_own_stock = nights.all_changes(before.nights, (key, _, night) => {
       after.may_use_stock(tx.now, key.0, night else return true)
@@ -40,37 +56,18 @@ pub State is saved_state.Stored {
 
     tx.guard_rule("only its party books from a block, and before its deadline", from_own_stock)
 
-    same_prices = nights.all_changes(before.nights, (_, old_night, new_night) => {
-      (some(was), some(night)) = (old_night, new_night) else return true
-      night.room_type != was.room_type or (night.price == was.price and night.stock == was.stock)
-    })
-
-    tx.guard_rule("an unchanged night keeps its price and its stock", same_prices)
-
-    tonight = before.tonight(tx.now)
+    tonight = after.tonight(tx.now)
     same_past = nights.all_changes(before.nights, (key, _, _) => key.1 >= tonight)
     tx.guard_rule("a night that has passed never changes", same_past)
 
-    same_currency = hotel.currency == before.hotel.currency or before.stays.size() == 0
-    tx.guard_rule("an agreed price keeps its currency", same_currency)
-
-    is_recorded = stays.all_changes(
-      before.stays,
-      (number, _, _) => has_new_entry(before, after, number),
+    tx.guard_rule("every change to a stay is recorded", changes_are_recorded(before, after))
+    tx.guard_rule(
+      "the history is only added to, in one's own name",
+      history_is_honest(before, after, tx.user_id),
     )
-      and guests.all_changes(before.guests, (number, _, _) => has_new_entry(before, after, number))
-      and nights.all_changes(before.nights, (key, _, _) => has_new_entry(before, after, key.0))
-    tx.guard_rule("every change to a stay is recorded", is_recorded)
-
-    is_honest = history.all_changes(before.history, (_, old_entry, entry) => {
-      old_entry is none and entry?.user_id == tx.user_id
-    })
-
-    tx.guard_rule("the history is only added to, in one's own name", is_honest)
   }
 
-  // These are about how the rows agree, so a new release also tests them on the rows it starts
-  // with.
+  // A new release also tests these on the rows that it starts with.
   fn invariants(before: State, after: State, edit checks: saved_state.Checks) {
     checks.guard_rule("no night is oversold", nothing_is_oversold(before, after))
     checks.guard_rule("a block holds what its party hasn't booked", blocks_add_up(before, after))
@@ -85,6 +82,21 @@ pub State is saved_state.Stored {
   }
 }
 
+fn prices_stand(before: State, after: State) -> Bool {
+  after.nights.all_changes(before.nights, (_, old_night, new_night) => {
+    (some(was), some(night)) = (old_night, new_night) else return true
+    night.room_type != was.room_type or (night.price == was.price and night.stock == was.stock)
+  })
+}
+
+fn only_deadlines_pass(before: State, after: State, now: Moment) -> Bool {
+  after.blocks.all_changes(before.blocks, (_, old_block, new_block) => {
+    old_block is some(was)
+      and was.deadline <= now
+      and new_block == Block { ..was, is_released: true }
+  })
+}
+
 fn State.may_use_stock(self, now: Moment, number: Int, night: Night) -> Bool {
   :block(id) = night.stock else return true
   @blocks.get(id) is some(block)
@@ -93,6 +105,19 @@ fn State.may_use_stock(self, now: Moment, number: Int, night: Night) -> Bool {
     and stay.party == id
 }
 
+fn changes_are_recorded(before: State, after: State) -> Bool {
+  after.stays.all_changes(before.stays, (number, _, _) => has_new_entry(before, after, number))
+    and after.guests.all_changes(before.guests, (key, _, _) => has_new_entry(before, after, key))
+    and after.nights.all_changes(before.nights, (key, _, _) => has_new_entry(before, after, key.0))
+}
+
 fn has_new_entry(before: State, after: State, number: Int) -> Bool {
   after.history.count_under(number) > before.history.count_under(number)
+}
+
+fn history_is_honest(before: State, after: State, user_id: Str) -> Bool {
+  after.history.all_changes(
+    before.history,
+    (_, was, entry) => was is none and entry?.user_id == user_id,
+  )
 }

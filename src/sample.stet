@@ -51,9 +51,13 @@ const notes: List<Text> = [
 ]
 
 export mutation load(_: Staff, edit db: State, edit tx: Tx) {
+  claim if succeeds {
+    every key: (Int, Date) { (old db).nights.row(key) is none }
+  }
+
   claim if succeeds and (old db).is_valid() { db.is_valid() }
 
-  if db.room_types.size() > 0 {
+  if db.room_types.size() > 0 or db.nights.size() > 0 {
     fail calls.invalid("The sample can only be loaded into an empty book.")
   }
 

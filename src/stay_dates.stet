@@ -11,6 +11,13 @@ pub fn for_booking(arrival: Date, departure: Date, tonight: Date) -> Dates {
 }
 
 pub fn for_change(booked: Dates, arrival: Date, departure: Date, tonight: Date) -> Dates {
+  // No night that has passed is added or dropped.
+  claim if succeeds {
+    every date: Date {
+      date >= tonight or result.has_night(date) == booked.has_night(date)
+    }
+  }
+
   if booked.arrival >= tonight { return for_booking(arrival, departure, tonight) }
   if booked.departure < tonight {
     fail calls.invalid("That stay is over, so it can't be changed.")

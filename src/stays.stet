@@ -116,11 +116,19 @@ fn stay_as_seen(db: State, seen: Seen<Booking>) -> Stay {
 }
 
 fn save(edit db: State, edit tx: Tx, number: Int, stay: Stay, event: Event) {
+  claim if succeeds {
+    every key: (Int, Date) {
+      if (old db).nights.row(key) is some(was) and db.nights.row(key) is some(night) {
+        night.room_type != was.room_type or identical(night, was)
+      }
+    }
+  }
+
   claim if succeeds and (old db).is_valid() { db.is_valid() }
 
   deadlines.catch_up(edit db, edit tx)
   stock.give_back_nights(edit db, edit tx, number, stay)
-  if not stay.is_canceled { stock.take_nights(edit db, tx.now, number, stay) }
+  stock.take_nights(edit db, tx.now, number, stay)
   db.stays.put(number, stay)
   history.record(edit db, edit tx, number, stay, event)
 }

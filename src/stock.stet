@@ -57,12 +57,14 @@ pub fn drop_holds(edit db: State, block_id: Str) {
 
 // Books each night that the stay doesn't have yet.
 pub fn take_nights(edit db: State, now: Moment, number: Int, stay: Stay) {
+  claim if succeeds { only_adds_nights(old db, db, stay) }
   claim if succeeds and (old db).is_valid() { db.is_valid() }
 
   for date in stay.dates.nights() {
+    invariant only_adds_nights(old db, db, stay)
     invariant if (old db).is_valid() { db.is_valid() }
 
-    if db.nights.has((number, date)) { continue }
+    if not stay.wants(date) or db.nights.has((number, date)) { continue }
     night = pricing.offer(db, now, stay, date) else fail sold_out(db, stay.room_type, date)
     take_night(edit db, number, night)
   }
@@ -86,10 +88,12 @@ fn sold_out(db: State, room_type: Str, date: Date) -> calls.CallError {
 
 // Gives up each night that the stay no longer needs as it is.
 pub fn give_back_nights(edit db: State, edit tx: Tx, number: Int, stay: Stay) {
+  claim if succeeds { only_drops_changed_nights(old db, db, stay) }
   claim if succeeds and (old db).is_valid() { db.is_valid() }
 
   tonight = db.tonight(tx.now)
   for key in db.nights.all().under(number).keys() {
+    invariant only_drops_changed_nights(old db, db, stay)
     invariant if (old db).is_valid() { db.is_valid() }
 
     night = db.nights.get(key) else continue
@@ -106,5 +110,31 @@ fn return_to_block(edit db: State, edit tx: Tx, night: Night) {
   :block(block_id) = night.stock else return
   if db.blocks.get(block_id)?.is_released == false {
     hold_rooms(edit db, edit tx, Hold { block_id, room_type: night.room_type, date: night.date }, 1)
+  }
+}
+
+// ## What the proof of agreed prices rests on
+// A night that's dropped is one that the stay doesn't ask for, and one that's added is one that it
+// does. So the same night is never dropped and then added at another price.
+
+pub spec fn asks_for(stay: Stay, date: Date, night: Night) -> Bool {
+  stay.wants(date) and night.room_type == stay.room_type
+}
+
+pub spec fn only_adds_nights(was: State, db: State, stay: Stay) -> Bool {
+  every key: (Int, Date) {
+    identical(db.nights.row(key), was.nights.row(key))
+      or (was.nights.row(key) is none
+        and db.nights.row(key) is some(night)
+        and asks_for(stay, key.1, night))
+  }
+}
+
+pub spec fn only_drops_changed_nights(was: State, db: State, stay: Stay) -> Bool {
+  every key: (Int, Date) {
+    identical(db.nights.row(key), was.nights.row(key))
+      or (db.nights.row(key) is none
+        and was.nights.row(key) is some(night)
+        and not asks_for(stay, key.1, night))
   }
 }
