@@ -61,11 +61,7 @@ export mutation load(_: Staff, edit db: State, edit tx: Tx) {
     fail calls.invalid("The sample can only be loaded into an empty book.")
   }
 
-  for room in room_types {
-    invariant if (old db).is_valid() { db.is_valid() }
-
-    db.room_types.insert(tx.new_id(), room)
-  }
+  for room in room_types { db.room_types.insert(tx.new_id(), room) }
 
   tonight = db.tonight(tx.now)
   friday = days_after(tonight.monday(), 11)  // of next week
@@ -100,8 +96,6 @@ fn add_wedding(edit db: State, edit tx: Tx, name: Str, arrival: Date, deadline: 
 
   party = blocks.set_aside(edit db, edit tx, terms)
   for i in 0..guests {
-    invariant if (old db).is_valid() { db.is_valid() }
-
     // Every third guest comes a night early and leaves a night late.
     extra = if i % 3 == 0 { 1 } else { 0 }
     dates = Dates {
@@ -122,8 +116,6 @@ fn add_other_guests(edit db: State, edit tx: Tx, tonight: Date) {
     invariant if (old db).is_valid() { db.is_valid() }
 
     for _ in 0..6 - day / 5 {
-      invariant if (old db).is_valid() { db.is_valid() }
-
       dates = Dates {
         arrival: days_after(tonight, day),
         departure: days_after(tonight, day + 1 + rng.below(4)),

@@ -17,8 +17,6 @@ pub fn hold_block(edit db: State, edit tx: Tx, block_id: Str, block: Block) {
     invariant if (old db).is_valid() { db.is_valid() }
 
     for date in block.dates.nights() {
-      invariant if (old db).is_valid() { db.is_valid() }
-
       unbooked = allotment.rooms - db.booked_from(block_id, room_type, date)
       hold_rooms(edit db, edit tx, Hold { block_id, room_type, date }, unbooked)
     }

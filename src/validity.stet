@@ -46,6 +46,7 @@ proof fn same_size_but_for<K: Key, V>(was: SpecMap<K, V>, now: SpecMap<K, V>, ke
   claim was.size() - (if was.has(key) { 1 } else { 0 })
     == now.size() - (if now.has(key) { 1 } else { 0 })
 
+  // Each has no more other keys than the other does.
   pigeonhole(was.without(key).keys(), it => it, now.without(key).keys())
   pigeonhole(now.without(key).keys(), it => it, was.without(key).keys())
 }
