@@ -1,0 +1,92 @@
+#!/usr/bin/env python3
+"""Runs the built server with the largest block and the longest stay that it allows, and then has
+many real threads race for a few rooms."""
+import json
+import os
+import subprocess
+import time
+import urllib.error
+import urllib.request
+import uuid
+from concurrent.futures import ThreadPoolExecutor
+from datetime import date, timedelta
+
+URL = os.environ["URL"].rstrip("/")
+LOGIN = {"email": "manager@example.com", "password": "a-long-test-password"}
+browser = urllib.request.build_opener(
+    urllib.request.ProxyHandler({}), urllib.request.HTTPCookieProcessor()
+)
+
+
+def call(export, **arguments):
+    headers = {"Content-Type": "application/json", "Idempotency-Key": str(uuid.uuid4()), "Origin": URL}
+    request = urllib.request.Request(f"{URL}/_calls/{export}", json.dumps(arguments).encode(), headers)
+    with browser.open(request, timeout=60) as reply:
+        return json.loads(reply.read() or "null")
+
+
+def wait_for_server():
+    for _ in range(300):
+        try:
+            return browser.open(f"{URL}/healthz", timeout=5).close()
+        except OSError:
+            time.sleep(0.1)
+    raise SystemExit("The server didn't start.")
+
+
+def day(offset, start=date.today() + timedelta(days=10)):
+    return str(start + timedelta(days=offset))
+
+
+def add_rooms(name, count, price):
+    return call("rooms/add", details={"name": name, "description": "", "count": count, "price": price})
+
+
+def quoted_booking(room_type, nights, party=None):
+    dates = {"arrival": day(0), "departure": day(nights)}
+    quotes = call("quotes/for_booking", party=party, **dates)
+    items = next(quote["items"] for quote in quotes if quote["room_type"] == room_type)
+    request = {"room_type": room_type, **dates}
+    return {"request": request, "party": party, "quoted": items, "details": {"name": "Ida"}}
+
+
+def first_night(room_type):
+    tally = call("calendar/night", room_type=room_type, date=day(0))["tally"]
+    return tally["free"], tally["blocked"], tally["booked"]
+
+
+def check_largest_input():
+    tower = add_rooms("Tower", 500, 1_000_000)
+    terms = {"name": "Royal", "arrival": day(0), "departure": day(31), "deadline_date": day(0)}
+    party = call("blocks/add", typed={**terms, "lines": [{"room_type": tower, "rooms": 500, "rate": 1}]})
+    number = call("stays/book", **quoted_booking(tower, 365, party))
+    assert float(call("listing/one", number=number)["total"]) == 31 + 334 * 1_000_000
+    assert first_night(tower) == (0, 499, 1)
+
+
+def check_race():
+    suite = add_rooms("Suite", 3, 250)
+    booking = quoted_booking(suite, 2)
+
+    def is_booked(_):
+        try:
+            call("stays/book", **booking)
+            return True
+        except urllib.error.HTTPError as refusal:
+            assert "No Suite room is free" in refusal.read().decode()
+            return False
+
+    with ThreadPoolExecutor(12) as clerks:
+        assert sum(clerks.map(is_booked, range(12))) == 3
+    assert first_night(suite) == (0, 0, 3)
+
+
+settings = {**os.environ, "ADMIN_EMAIL": LOGIN["email"], "ADMIN_PASSWORD": LOGIN["password"]}
+with subprocess.Popen([os.environ["PROGRAM"]], env=settings) as server:
+    try:
+        wait_for_server()
+        call("account/sign_in", **LOGIN)
+        check_largest_input()
+        check_race()
+    finally:
+        server.terminate()
