@@ -2,8 +2,10 @@ import server/access_test { Customer }
 import server/scenarios { anonymous }
 import server/two_worlds
 import ./account { signed_in }
+import ./inn { open_inn }
 import ./main { play }
 import ./people { clerk, invited }
+import ./stays { to_book }
 
 // This finds each export by itself, and fails if a visitor or a former employee can use one, or if
 // a clerk can use one that's for managers. Everything is `:shared`, since they all keep one book.
@@ -27,11 +29,26 @@ test "only a manager can tell what a clerk's email address is" with scenarios {
   })
 }
 
+test "a visitor can't tell who is staying" with scenarios {
+  set_time_limit(5m)
+  two_worlds.run(play, worlds => {
+    inn = open_inn()
+    desk = inn.manager
+    _ = worlds.secretly_either(
+      owner: desk,
+      outsiders: [anonymous()],
+      () => desk.post_call(to_book(desk, inn.double, 1, 2, name: "Ida Marsh")),
+      () => desk.post_call(to_book(desk, inn.double, 1, 2, name: "Eve Stone")),
+    )
+  })
+}
+
 // What a clerk may use comes after `except`, so a route that's added later has to refuse them.
 const only_for_managers = """
-  /_calls/* except /_calls/account/* /_calls/reset/* /_calls/session /_calls/sign_out /_calls/stays/*
-  /_calls/calendar/* /_calls/quotes/* /_calls/rooms/list /_calls/hotel/settings /_calls/hotel/tonight
-  /_calls/history/* /_calls/listing/* /_calls/today/* /_calls/weddings/* /_calls/blocks/upcoming
+  /_calls/* except /_calls/account/* /_calls/reset/* /_calls/session /_calls/sign_out
+  /_calls/calendar/* /_calls/history/* /_calls/listing/* /_calls/quotes/* /_calls/stays/*
+  /_calls/today/* /_calls/weddings/* /_calls/blocks/upcoming /_calls/rooms/list
+  /_calls/hotel/settings /_calls/hotel/tonight
   """
 
 // This is called for each of two users, on one server.

@@ -1,10 +1,15 @@
 import calls { Seen }
+import server/saved_state
 import server/scenarios { kill, move_clock, start, wait }
+import ../share/dates { Dates }
 import ./blocks { edit_block }
 import ./hotel { set_hotel }
 import ./inn { march, open_inn }
 import ./main { play }
 import ./people { clerk }
+import ./rows { Stay }
+import ./state { sample_state }
+import ./stays { GuestDetails }
 
 // A scene starts at 09:00 on March 1, and the wedding's deadline is at 18:00 on March 5.
 pub const until_deadline = 105h
@@ -83,4 +88,19 @@ test "only a manager releases a block early, or deletes it" with scenarios {
     inn.manager.send(ending)
     expect inn.doubles(12, 13) == ["3 0 0", "3 0 0"]
   })
+}
+
+// The sample has one free room on March 12, and one that's blocked until March 5 begins.
+test "a booking gets an overdue block's room, even if the job hasn't released it yet" {
+  lateness = each(-1ms, 0ms)
+  var db = sample_state(), tx = saved_state.fake_tx("ann", march(5).start_of_day() + lateness)
+  stay = Stay {
+    room_type: "double",
+    dates: Dates { arrival: march(12), departure: march(13) },
+    party: none,
+  }
+
+  guest = GuestDetails { name: "Ida" }
+  _ = stays.add(edit db, edit tx, stay, guest)
+  expect (stays.add(edit db, edit tx, stay, guest) fails _) == (lateness < 0ms)
 }

@@ -42,7 +42,7 @@ fn force_stay(edit db: State, number: Int, stock: Stock = :general, party: Text?
 }
 
 // Of three Doubles on March 12, one is free, one is blocked and stay 1 has the third.
-fn sample_state() -> State {
+pub fn sample_state() -> State {
   var db = State {}
   db.room_types.insert("double", double)
   db.blocks.insert("lee", wedding(1))

@@ -7,7 +7,7 @@ import ./inn { march, open_inn }
 import ./main { play }
 import ./people { clerk }
 import ./quotes { Quote, in_brief }
-import ./rooms { set_room }
+import ./rooms { listed_room, set_room }
 
 fn items_for(room_type: Str, offered: [Quote]) -> Seen<List<Item>> {
   Seen.of(
@@ -228,6 +228,9 @@ test "a guest who has arrived can move or leave early, but their past nights sta
 
     ann.send(to_change(ann, number, inn.suite, 1, 4))
     expect nights_of(ann, number) == ["1 general 100.00", "2 general 100.00", "3 general 250.00"]
+
+    removing = Server.rooms.remove(Seen.of(listed_room(ann, inn.double)))
+    expect inn.manager.send(removing) fails e and e.message.contains("can't be removed")
 
     extending = to_change(ann, number, inn.suite, 1, 9)
     wait(48h)
