@@ -55,6 +55,8 @@ h1 { font-size: 1.9rem }
 .pair { display: grid; grid-template-columns: repeat(auto-fit, minmax(min(17rem, 100%), 1fr)); gap: 1.25rem }
 .tile { --gap: 0.75rem; color: inherit; text-decoration: none }
 .tile:hover { border-color: var(--primary) }
+.card.empty { padding-block: 4rem }
+.empty > .row { justify-content: center; max-width: none; margin-top: 1.25rem }
 .short-form { max-width: 30rem }
 .fields { display: grid; grid-template-columns: repeat(auto-fit, minmax(9rem, 1fr)); gap: 1rem; align-items: start }
 .with-aside { display: grid; grid-template-columns: minmax(0, 1fr); gap: 1.25rem; align-items: start }

@@ -1,6 +1,7 @@
 import test_tabs { css }
 import server/scenarios { becomes_true, wait }
-import ./inn { open_inn }
+import ./blocks { Terms }
+import ./inn { march, open_inn }
 import ./listing { busy_inn }
 import ./main { play }
 import ./stays { booked }
@@ -33,5 +34,24 @@ test "a guest who walks in after midnight can have that night, until 4:00" with 
     _ = booked(inn.manager, inn.double, 1, 2)
     wait(1m)
     expect booked(inn.manager, inn.double, 1, 2) fails e and e.message.contains("already passed")
+  })
+}
+
+test "the next deadlines are those still ahead, soonest first" with scenarios, test_tabs {
+  play(() => {
+    inn = open_inn()
+    for (name, arrival, deadline) in [("Later", 10, 9), ("Sooner", 13, 4), ("Passed", 12, 1)] {
+      terms = Terms {
+        ..inn.wedding_terms(rooms: 1),
+        name,
+        arrival: march(arrival),
+        deadline_date: march(deadline),
+      }
+
+      _ = inn.manager.send(Server.blocks.add(terms))
+    }
+
+    wait(24h)
+    expect inn.manager.open_tab("/").texts(css(".tile h2")) == ["Sooner", "Later"]
   })
 }
