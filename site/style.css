@@ -72,5 +72,6 @@ dialog { text-align: start; white-space: normal }
 
 @media print {
   .screen-only { display: none }
+  .shell > header { background: none }
   .shell > header .brand { color: black }
 }

@@ -39,7 +39,7 @@ test "the calendar draws each night's rooms, and frees a block at its deadline"
     wait(65s)
     expect figures(tab, ".room", "free") == "2 2 3 3"
       and figures(tab, ".room", "blocked") == "0 0 0 0"
-    expect tab.is_visible("Released block")
+    expect tab.texts(css(".wedding")) == ["Lee wedding Released"]
   })
 }
 

@@ -15,6 +15,6 @@ thead b { display: inline-grid; place-items: center; width: 1.8rem; height: 1.8r
 .room button:hover { box-shadow: inset 0 0 0 2px var(--primary); border-radius: var(--radius) }
 tfoot :is(td, th) { border-top: 2px solid var(--border); border-bottom: 0 }
 
-.wedding th { color: var(--muted-foreground); font-size: 0.8rem; font-weight: 400 }
-.wedding a { display: block; margin: 0.3rem 0.15rem; padding: 0.2rem 0.5rem; overflow: hidden; border-radius: 1rem; background: var(--blocked-wash); color: var(--blocked); font-size: 0.8rem; font-weight: 550; text-decoration: none; text-overflow: ellipsis; white-space: nowrap }
+.wedding th { color: var(--blocked); font-size: 0.8rem; font-weight: 550 }
+.wedding a { display: block; margin: 0.3rem 0.15rem; padding: 0.2rem 0; overflow: hidden; border-radius: 1rem; background: var(--blocked-wash); color: var(--blocked); font-size: 0.72rem; font-weight: 550; text-decoration: none; text-overflow: ellipsis; white-space: nowrap }
 .wedding a.is-released { background: var(--muted); color: var(--muted-foreground) }

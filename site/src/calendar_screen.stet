@@ -112,13 +112,11 @@ view WeddingRow(block: BlockHead, nights: List<Date>) {
   live after = nights.count(date => date >= block.dates.departure)
 
   <tr class="wedding">
-    <th scope="row">
-      if block.is_open { "Block" } else { "Released block" }
-    </th>
+    <th scope="row">{block.name}</th>
     if @before > 0 { <td colspan={@before}></td> }
     <td colspan={nights.size - @before - @after}>
-      <a href="/weddings/{block.id}" title={block.name} class.is-released={not block.is_open}>
-        {block.name}
+      <a href="/weddings/{block.id}" class.is-released={not block.is_open}>
+        if block.is_open { "Held" } else { "Released" }
       </a>
     </td>
     if @after > 0 { <td colspan={@after}></td> }
