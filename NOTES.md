@@ -5,6 +5,8 @@ The brief is silent on these. Each says what the app does today.
 - **Does a wedding party pay its own price?** Yes. A block has a rate for each room type that it holds, and nights from general stock cost the room type's price.
 - **What if the block is used up on a night?** The guest gets a room from general stock at the usual price, and the clerk sees that before booking.
 - **Is a night "unchanged" if the room type changes?** No. It's priced afresh. So is a night that's dropped and later added again.
+- **Can a stay join or leave a wedding party later?** No, since its unchanged nights have to keep their price. Cancel it and book again.
+- **What about a guest who never comes?** Once the first night has passed, the stay can be shortened but not canceled, so that night stays on the bill.
 - **Is there a fee for canceling, or any tax?** No. A price is the sum of its nights, and the app takes no payments.
 
 ## Rules that always hold
@@ -30,3 +32,12 @@ The brief is silent on these. Each says what the app does today.
 ## Other rules
 - A stay's nights run from its arrival up to the night before its departure. A stay is for one room.
 - The hotel's day turns at 4:00 in the morning, in its own time zone, so that someone who walks in after midnight can have that night.
+- A stay can be changed until the end of its day of departure. Once its first night has passed, its arrival is fixed, and a new room type applies from tonight. A canceled stay can't be brought back.
+- A night that's given up goes back to the block that supplied it, or to general stock if that has been released. A night from general stock doesn't move into a block when the block gets a room back.
+- A deadline is a date and a time on the hotel's clock, no later than the day that the party arrives. Changing the time zone doesn't move the moment that it stands for.
+- A manager can release a block early. She can hold a released block's rooms again by giving it a new deadline, if they're still free.
+- A block can't be made smaller than what its party has booked from it, or be deleted once a stay has been booked for its wedding.
+- A room type's new count applies from tonight, and earlier nights keep their total. Two room types can't share a name, and one that a stay or a block uses can't be removed.
+- The currency is fixed once a stay has been booked.
+- A stay has up to 365 nights, a block up to 31, and a room type up to 500 rooms. A night costs up to 1,000,000.
+- The sample hotel can only be loaded into an empty book, and can't be taken out again.
