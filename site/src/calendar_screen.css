@@ -1,6 +1,6 @@
 .jump { width: auto }
 .scroller { overflow-x: auto; border: 1px solid var(--border); border-radius: var(--radius); background: var(--card) }
-.calendar { width: 100%; min-width: 62rem; table-layout: fixed; border-collapse: separate; border-spacing: 0 }
+.calendar { width: 100%; min-width: 59.5rem; table-layout: fixed; border-collapse: separate; border-spacing: 0 }
 .calendar :is(td, th) { padding: 0; text-align: center; vertical-align: middle }
 .calendar th:first-child { position: sticky; inset-inline-start: 0; z-index: 1; width: 8rem; padding: 0.25rem 0.75rem; border-inline-end: 1px solid var(--border); background: var(--card); text-align: start; white-space: normal; overflow-wrap: anywhere }
 .calendar thead th { padding-block: 0.5rem; line-height: 1.2 }

@@ -7,7 +7,7 @@
 .tally-bar .blocked { background: var(--blocked-fill) }
 .tally-bar .booked { background: var(--booked) }
 
-.figures { display: grid; grid-template-columns: 1fr 1fr; gap: 0.25rem 0.15rem; justify-items: center; width: 100%; padding: 0.8rem 0.4rem 0.7rem; font-size: 0.75rem; font-weight: 600 }
+.figures { display: grid; grid-template-columns: 1fr 1fr; gap: 0.25rem 0.15rem; justify-items: center; width: 100%; padding: 0.8rem 0.3rem 0.7rem; font-size: 0.75rem; font-weight: 600 }
 .figures > :is(b, .tally-bar) { grid-column: 1 / -1 }
 .figures > b { font-size: 1.35rem; line-height: 1.2; white-space: nowrap }
 .figures > b::after { content: " free"; font-size: 0.7rem; font-weight: 400 }
