@@ -21,6 +21,8 @@ pub fn State.tally(self, room_type: Str, date: Date) -> Tally {
 pub fn State.free(self, room_type: Str, date: Date) -> Int { @tally(room_type, date).free }
 
 pub fn State.held_by(self, block_id: Str, room_type: Str, date: Date) -> Int {
+  claim result == min(@holds_of(block_id, room_type, date).size(), 1 << 50)
+
   @holds.count_by(it => it.block, (block_id, room_type, date))
 }
 

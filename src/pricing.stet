@@ -18,8 +18,19 @@ pub fn offer(db: State, now: Moment, stay: Stay, date: Date) -> Night? {
       and (night.stock is :block(_) or db.free(stay.room_type, date) >= 1)
   }
 
-  // Nobody is turned away while a room is free.
-  claim if db.free(stay.room_type, date) >= 1 { result is not none }
+  // A guest is turned away just when no room is free and none is waiting for them.
+  claim (result is none)
+    == (db.free(stay.room_type, date) < 1 and not has_room_waiting(db, now, stay, date))
+
+  // They get a room that's waiting for them, and never one from general stock in its place.
+  claim if result is some(night) {
+    (night.stock is :block(_)) == has_room_waiting(db, now, stay, date)
+  }
+
+  // A night from general stock costs its room type's price.
+  claim if result is some(night) and night.stock is :general {
+    db.room_types.row(stay.room_type)?.price == night.price
+  }
 
   // A blocked room only goes to its own party, before the deadline, and at the block's rate.
   claim if result is some(night) and night.stock is :block(id) {
@@ -38,6 +49,16 @@ pub fn offer(db: State, now: Moment, stay: Stay, date: Date) -> Night? {
   room = try db.room_types.get(room_type)
   if db.free(room_type, date) < 1 { return none }
   Night { date, room_type, stock: :general, price: room.price }
+}
+
+// Whether the stay's party has a block that's still open, and that holds such a room that night.
+pub spec fn has_room_waiting(db: State, now: Moment, stay: Stay, date: Date) -> Bool {
+  stay.party is some(id)
+    and db.blocks.row(id) is some(block)
+    and now < block.deadline
+    and not block.is_released
+    and block.allotments.has(stay.room_type)
+    and db.holds_of(id, stay.room_type, date).size() >= 1
 }
 
 // Returns none unless the block is open and still holds such a room.

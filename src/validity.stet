@@ -24,6 +24,17 @@ pub spec fn State.nights_on(self, room_type: Text, date: Date) -> SpecMap<(Int, 
   @nights.contents().filter((_, night) => night.room_type == room_type and night.date == date)
 }
 
+pub spec fn State.holds_of(
+  self,
+  block_id: Text,
+  room_type: Text,
+  date: Date,
+) -> SpecMap<Text, Hold> {
+  @holds.contents().filter(
+    (_, hold) => hold.block_id == block_id and hold.room_type == room_type and hold.date == date
+  )
+}
+
 pub proof fn new_state_is_valid() { claim State {}.is_valid() }
 
 proof fn taken_has_a_row(db: State, room_type: Text, date: Date) {
