@@ -18,6 +18,7 @@ The brief is silent on these. Each says what the app does today.
 
 ### Rooms
 - On every night, the free, blocked and booked rooms of each type add up to its total, and none of them is below zero. That holds when two clerks book at once, and when the manager changes a count or a block.
+- A room type's total is the count that the manager set. A new count applies from tonight, and earlier nights keep their total.
 - A stay has exactly one room on each of its nights, and a canceled stay has none.
 - Until its deadline, a block holds every room that it promised and that its party hasn't booked. Only that party's stays get those rooms.
 - Once the deadline passes, a block's unbooked rooms are on general sale, and nobody books from it.
@@ -37,7 +38,7 @@ The brief is silent on these. Each says what the app does today.
 - A deadline is a date and a time on the hotel's clock, no later than the day that the party arrives. Changing the time zone doesn't move the moment that it stands for.
 - A manager can release a block early. She can hold a released block's rooms again by giving it a new deadline, if they're still free.
 - A block can't be made smaller than what its party has booked from it, or be deleted once a stay has been booked for its wedding.
-- A room type's new count applies from tonight, and earlier nights keep their total. Two room types can't share a name, and one that a stay or a block uses can't be removed.
+- A room type that's added shows its count on earlier nights too, and one that's removed is gone from those as well. Two room types can't share a name, and one that a stay or a block uses can't be removed.
 - The currency is fixed once a stay has been booked.
 - A stay has up to 365 nights, a block up to 31, and a room type up to 500 rooms. A night costs up to 1,000,000.
 - The sample hotel can only be loaded into an empty book, and can't be taken out again.

@@ -1,11 +1,12 @@
 // The hotel's room types, which the manager lists.
 import calls { Edit, Seen }
 import fields
+import time { Date }
 import unicode
 import server/backend { Staff, Tx, User }
 import ../share/values { Line, Name, Price, RoomCount }
 import ./access
-import ./rows { EarlierCount, RoomType }
+import ./rows { RoomType }
 import ./state { State }
 import ./wording
 
@@ -25,6 +26,8 @@ export query list(_: User, db: State) -> List<ListedRoom> {
 }
 
 export mutation add(_: Staff, edit db: State, edit tx: Tx, details: RoomDetails) -> Text {
+  claim if succeeds { is_as_typed(db, result, details, db.tonight(tx.now)) }
+
   RoomDetails { name, description, count, price } = details
   id = tx.new_id()
   check_name_is_free(db, id, name)
@@ -39,18 +42,27 @@ export mutation update(
   id: Text,
   change: Edit<RoomDetails>,
 ) -> RoomDetails {
+  claim if succeeds {
+    result == change.over(RoomDetails(access.room_type(old db, id)))
+  }
+
+  claim if succeeds { is_as_typed(db, id, result, db.tonight(tx.now)) }
+
   saved = access.room_type(db, id)
   details = change.over(RoomDetails(saved))
   RoomDetails { name, description, count, price } = details
   check_name_is_free(db, id, name)
-  var room = RoomType { ..saved, name, description, count, price }
-  if count != saved.count {
-    room.earlier_counts.push(EarlierCount { before: db.tonight(tx.now), count: saved.count })
-  }
-
+  var room = RoomType { ..saved, name, description, price }
+  room.set_count(count, db.tonight(tx.now))
   db.room_types.put(id, room)
   check_enough_rooms(db, id)
   details
+}
+
+// The room type has the manager's price, and her count on every night from tonight.
+spec fn is_as_typed(db: State, id: Text, typed: RoomDetails, tonight: Date) -> Bool {
+  db.room_types.row(id)?.price == typed.price
+    and every date: Date { date < tonight or db.capacity(id, date) == typed.count }
 }
 
 export mutation remove(_: Staff, edit db: State, seen: Seen<ListedRoom>) {

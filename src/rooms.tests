@@ -1,6 +1,8 @@
 import test_tabs { css }
-import server/scenarios { TestClient }
+import server/scenarios { TestClient, wait }
 import ./account { signed_in }
+import ./hotel { set_hotel }
+import ./inn { open_inn }
 import ./main { play }
 import ./people { clerk }
 
@@ -61,5 +63,21 @@ test "a clerk sees the room types, but can't change them" with scenarios, test_t
     expect add_room(ann, "Suite", 1, 200) fails e and e.kind is :forbidden
     expect ann.send(Server.rooms.update(id, cheaper)) fails e and e.kind is :forbidden
     expect ann.send(Server.rooms.remove(Seen.of(room))) fails e and e.kind is :forbidden
+  })
+}
+
+test "a new count applies from tonight, even if a new time zone has turned the day back"
+    with scenarios {
+  play(() => {
+    inn = open_inn()
+    wait(48h)
+    set_room(inn.manager, inn.double, 5, 100)
+    expect inn.doubles(1, 3) == ["3 0 0", "3 0 0", "5 0 0"]
+
+    // It's 09:00 on March 3 in UTC, which is still the night of March 2 in Los Angeles.
+    set_hotel(inn.manager, "America/Los_Angeles")
+    count = each(1, 5)
+    set_room(inn.manager, inn.double, count, 100)
+    expect inn.doubles(1, 3) == ["3 0 0", "{count} 0 0", "{count} 0 0"]
   })
 }

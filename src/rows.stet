@@ -23,6 +23,23 @@ pub fn RoomType.count_on(self, date: Date) -> RoomCount {
   @earlier_counts.first_where(earlier => date < earlier.before)?.count else @count
 }
 
+pub fn RoomType.set_count(edit self, count: RoomCount, tonight: Date) {
+  claim every date: Date {
+    @count_on(date) == if date < tonight { (old self).count_on(date) } else { count }
+  }
+
+  // The day turns back if the hotel's clock does, so an earlier count may reach past tonight.
+  for edit earlier in @earlier_counts {
+    if earlier.before > tonight { earlier.before = tonight }
+  }
+
+  if count != @count {
+    @earlier_counts.push(EarlierCount { before: tonight, count: @count })
+  }
+
+  @count = count
+}
+
 // ## Blocks
 
 // The rooms of one type that a block promises on each of its nights, and what its party pays.

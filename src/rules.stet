@@ -60,6 +60,10 @@ pub State is saved_state.Stored {
     same_past = nights.all_changes(before.nights, (key, _, _) => key.1 >= tonight)
     tx.guard_rule("a night that has passed never changes", same_past)
 
+    if not tx.skips_proof {
+      proved require counts_apply_from(before, after, tonight)
+    }
+
     tx.guard_rule("every change to a stay is recorded", changes_are_recorded(before, after))
     tx.guard_rule(
       "the history is only added to, in one's own name",
@@ -87,6 +91,20 @@ fn prices_stand(before: State, after: State) -> Bool {
     (some(was), some(night)) = (old_night, new_night) else return true
     night.room_type != was.room_type or (night.price == was.price and night.stock == was.stock)
   })
+}
+
+// When a room type is edited, past nights keep their total, and the others get its count.
+spec fn counts_apply_from(before: State, after: State, tonight: Date) -> Bool {
+  every id: Text {
+    if before.room_types.row(id) is some(was)
+        and after.room_types.row(id) is some(room)
+        and not identical(room, was) {
+      every date: Date {
+        after.capacity(id, date)
+          == if date < tonight { before.capacity(id, date) } else { room.count }
+      }
+    }
+  }
 }
 
 fn only_deadlines_pass(before: State, after: State, now: Moment) -> Bool {

@@ -55,6 +55,10 @@ export mutation load(_: Staff, edit db: State, edit tx: Tx) {
     every key: (Int, Date) { (old db).nights.row(key) is none }
   }
 
+  claim if succeeds {
+    every id: Text { (old db).room_types.row(id) is none }
+  }
+
   claim if succeeds and (old db).is_valid() { db.is_valid() }
 
   if db.room_types.size() > 0 or db.nights.size() > 0 {
