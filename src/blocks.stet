@@ -98,6 +98,9 @@ export mutation update(
 
 // Brings the deadline forward to now.
 export mutation release(_: Staff, edit db: State, edit tx: Tx, seen: Seen<BlockHead>) {
+  claim if succeeds { db.blocks.row(seen.value.id)?.is_released == true }
+  claim if succeeds { stock.frees_its_rooms(old db, db, seen.value.id) }
+
   id = seen.value.id
   block = access.block(db, id)
   if not block.is_open(tx.now) { fail calls.invalid("That block has already been released.") }

@@ -11,6 +11,7 @@ pub fn State.tally(self, room_type: Str, date: Date) -> Tally {
   claim result.total == @capacity(room_type, date)
   claim result.blocked == min(@holds_on(room_type, date).size(), 1 << 50)
   claim result.booked == min(@nights_on(room_type, date).size(), 1 << 50)
+  claim if @on_sale(room_type, date) >= 0 { result.free == @on_sale(room_type, date) }
 
   total = @total(room_type, date)
   blocked = @holds.count_by(it => it.night, (room_type, date))

@@ -13,20 +13,63 @@ pub fn watch() {
 // The job can be a moment late, so a mutation that takes rooms calls this first. Otherwise it could
 // turn a guest away because of a block whose deadline has passed.
 pub fn catch_up(edit db: State, edit tx: Tx) {
+  claim releases_just(old db, db, id => is_due(old db, id, tx.now))
   claim if (old db).is_valid() { db.is_valid() }
 
-  for id in db.blocks.all_by(it => it.holding_until).through(tx.now).keys() {
+  due = db.blocks.all_by(it => it.holding_until).through(tx.now).keys()
+  prove every id: Text { due.has(id) == is_due(db, id, tx.now) }
+  for done, id in due {
+    invariant releases_just(old db, db, it => due[..done].has(it))
     invariant if (old db).is_valid() { db.is_valid() }
 
     release_if_due(edit db, edit tx, id)
   }
 }
 
-fn release_if_due(edit db: State, edit tx: Tx, id: Str) {
+fn release_if_due(edit db: State, edit tx: Tx, id: Str) fails nothing {
+  claim releases_just(
+    old db,
+    db,
+    it => it == id and (old db).blocks.row(id) is some(block) and block.deadline <= tx.now,
+  )
+
+  claim if is_due(old db, id, tx.now) { stock.frees_its_rooms(old db, db, id) }
   claim if (old db).is_valid() { db.is_valid() }
 
   block = db.blocks.get(id) else return
   if tx.now < block.deadline { return }
   stock.drop_holds(edit db, id)
   db.blocks.put(id, Block { ..block, is_released: true })
+}
+
+// ## What a release is
+
+spec fn is_due(db: State, id: Text, now: Moment) -> Bool {
+  db.blocks.row(id) is some(block) and not block.is_released and block.deadline <= now
+}
+
+// The chosen blocks are released and hold nothing. Every other block keeps its rooms, and nothing
+// else changes.
+spec fn releases_just(was: State, db: State, is_chosen: fn(Text) -> Bool) -> Bool {
+  identical(db, State { ..was, blocks: db.blocks, holds: db.holds })
+    and every id: Text {
+      if is_chosen(id) and was.blocks.row(id) is some(block) {
+        identical(db.blocks.row(id), some(Block { ..block, is_released: true }))
+      } else {
+        identical(db.blocks.row(id), was.blocks.row(id))
+      }
+    }
+    and every key: Text {
+      if was.holds.row(key) is some(hold) and is_chosen(hold.block_id) {
+        db.holds.row(key) is none
+      } else {
+        identical(db.holds.row(key), was.holds.row(key))
+      }
+    }
+}
+
+// The job is given each block that hasn't been released, at its deadline.
+pub proof fn every_deadline_is_watched(db: State, id: Text, at: Moment) {
+  claim db.blocks.rows_with(it => it.deadline.index, at).has(id)
+    == (db.blocks.row(id) is some(block) and not block.is_released and block.deadline == at)
 }

@@ -16,10 +16,7 @@ pub fn State.add_night(edit self, number: Int, night: Night) {
 }
 
 pub fn State.remove_hold(edit self, id: Text) {
-  claim @takes_no_more(old self)
-  claim if (old self).holds.row(id) is some(hold) {
-    @taken(hold.room_type, hold.date) < (old self).taken(hold.room_type, hold.date)
-  }
+  claim @holds_change_by(old self, (old self).holds.row(id), -1)
 
   @holds.remove(id)
   proof one_hold_changed(old self, self, id)
@@ -46,4 +43,28 @@ pub spec fn State.takes_at_most_one_more(self, was: State, of_type: Text, on_dat
           + (if room_type == of_type and date == on_date { 1 } else { 0 })
     }
   }
+}
+
+// Each count that includes such a hold has moved by `step`, and no other count of holds has.
+pub spec fn State.holds_change_by(self, was: State, changed: Hold?, step: Int) -> Bool {
+  every room_type: Text {
+    every date: Date {
+      @holds_on(room_type, date).size()
+        == was.holds_on(room_type, date).size()
+          + (if changed is some(hold) and hold.room_type == room_type and hold.date == date {
+            step
+          } else {
+            0
+          })
+    }
+  }
+    and every block_id: Text {
+      every room_type: Text {
+        every date: Date {
+          @holds_of(block_id, room_type, date).size()
+            == was.holds_of(block_id, room_type, date).size()
+              + (if changed == Hold { block_id, room_type, date } { step } else { 0 })
+        }
+      }
+    }
 }

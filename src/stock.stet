@@ -44,12 +44,54 @@ fn hold_rooms(edit db: State, edit tx: Tx, hold: Hold, count: Int) {
 }
 
 pub fn drop_holds(edit db: State, block_id: Str) {
+  claim every id: Text {
+    if (old db).holds.row(id)?.block_id == block_id {
+      db.holds.row(id) is none
+    } else {
+      identical(db.holds.row(id), (old db).holds.row(id))
+    }
+  }
+
+  claim frees_its_rooms(old db, db, block_id)
   claim if (old db).is_valid() { db.is_valid() }
 
-  for id in db.holds.all_by(it => it.block).under(block_id).keys() {
+  ids = db.holds.all_by(it => it.block).under(block_id).keys()
+  prove every id: Text {
+    ids.has(id) == (db.holds.row(id) is some(hold) and hold.block_id == block_id)
+  }
+
+  for done, id in ids {
+    invariant every it: Text {
+      if ids[..done].has(it) {
+        db.holds.row(it) is none
+      } else {
+        identical(db.holds.row(it), (old db).holds.row(it))
+      }
+    }
+
+    invariant every room_type: Text {
+      every date: Date {
+        db.taken(room_type, date) - db.holds_of(block_id, room_type, date).size()
+          == (old db).taken(room_type, date) - (old db).holds_of(block_id, room_type, date).size()
+      }
+    }
+
     invariant if (old db).is_valid() { db.is_valid() }
 
     db.remove_hold(id)
+  }
+
+  proof state.no_holds_count_as_none(db, block_id)
+}
+
+// The block holds nothing, and each room that it held is free.
+pub spec fn frees_its_rooms(was: State, db: State, block_id: Text) -> Bool {
+  every room_type: Text {
+    every date: Date {
+      db.holds_of(block_id, room_type, date).size() == 0
+        and db.on_sale(room_type, date)
+          == was.on_sale(room_type, date) + was.holds_of(block_id, room_type, date).size()
+    }
   }
 }
 

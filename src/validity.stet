@@ -12,6 +12,10 @@ pub spec fn State.capacity(self, room_type: Text, date: Date) -> Int {
   if @room_types.row(room_type) is some(room) { room.count_on(date) } else { 0 }
 }
 
+pub spec fn State.on_sale(self, room_type: Text, date: Date) -> Int {
+  @capacity(room_type, date) - @taken(room_type, date)
+}
+
 pub spec fn State.taken(self, room_type: Text, date: Date) -> Int {
   @holds_on(room_type, date).size() + @nights_on(room_type, date).size()
 }
@@ -52,6 +56,16 @@ proof fn taken_has_a_row(db: State, room_type: Text, date: Date) {
   prove if nights.size() > 0 { nights.has(nights.keys()[0]) }
 }
 
+pub proof fn no_holds_count_as_none(db: State, block_id: Text) {
+  require every id: Text { db.holds.row(id)?.block_id != block_id }
+  claim every room_type: Text {
+    every date: Date { db.holds_of(block_id, room_type, date).size() == 0 }
+  } by {
+    holds = db.holds_of(block_id, room_type, date)
+    prove if holds.size() > 0 { holds.has(holds.keys()[0]) }
+  }
+}
+
 proof fn same_size_but_for<K: Key, V>(was: SpecMap<K, V>, now: SpecMap<K, V>, key: K) {
   require every other: K { other == key or was.has(other) == now.has(other) }
   claim was.size() - (if was.has(key) { 1 } else { 0 })
@@ -74,6 +88,23 @@ pub proof fn one_hold_changed(was: State, db: State, id: Text) {
     }
   } by {
     same_size_but_for(was.holds_on(room_type, date), db.holds_on(room_type, date), id)
+  }
+
+  claim every block_id: Text {
+    every room_type: Text {
+      every date: Date {
+        db.holds_of(block_id, room_type, date).size()
+            - (if db.holds_of(block_id, room_type, date).has(id) { 1 } else { 0 })
+          == was.holds_of(block_id, room_type, date).size()
+            - (if was.holds_of(block_id, room_type, date).has(id) { 1 } else { 0 })
+      }
+    }
+  } by {
+    same_size_but_for(
+      was.holds_of(block_id, room_type, date),
+      db.holds_of(block_id, room_type, date),
+      id,
+    )
   }
 }
 
