@@ -123,7 +123,7 @@ export mutation delete(_: Staff, edit db: State, edit tx: Tx, seen: Seen<BlockHe
 }
 
 fn save(edit db: State, edit tx: Tx, id: Str, block: Block) {
-  claim if succeeds and (old db).is_valid() { db.is_valid() }
+  claim if succeeds and (old db).rooms_fit() { db.rooms_fit() }
 
   check_covers_bookings(db, id, block)
   deadlines.catch_up(edit db, edit tx)

@@ -14,13 +14,13 @@ pub fn watch() {
 // turn a guest away because of a block whose deadline has passed.
 pub fn catch_up(edit db: State, edit tx: Tx) {
   claim releases_just(old db, db, id => is_due(old db, id, tx.now))
-  claim if (old db).is_valid() { db.is_valid() }
+  claim if (old db).rooms_fit() { db.rooms_fit() }
 
   due = db.blocks.all_by(it => it.holding_until).through(tx.now).keys()
   prove every id: Text { due.has(id) == is_due(db, id, tx.now) }
   for done, id in due {
     invariant releases_just(old db, db, it => due[..done].has(it))
-    invariant if (old db).is_valid() { db.is_valid() }
+    invariant if (old db).rooms_fit() { db.rooms_fit() }
 
     release_if_due(edit db, edit tx, id)
   }
@@ -34,7 +34,7 @@ fn release_if_due(edit db: State, edit tx: Tx, id: Str) fails nothing {
   )
 
   claim if is_due(old db, id, tx.now) { stock.frees_its_rooms(old db, db, id) }
-  claim if (old db).is_valid() { db.is_valid() }
+  claim if (old db).rooms_fit() { db.rooms_fit() }
 
   block = db.blocks.get(id) else return
   if tx.now < block.deadline { return }

@@ -24,7 +24,7 @@ pub State is saved_state.Stored {
     is_manager = tx.role >= Role.manager.rank()
 
     if not tx.skips_proof {
-      proved require if before.is_valid() { after.is_valid() }
+      proved require if before.rooms_fit() { after.rooms_fit() }
     }
 
     kept_prices =

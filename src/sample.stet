@@ -59,7 +59,7 @@ export mutation load(_: Staff, edit db: State, edit tx: Tx) {
     every id: Text { (old db).room_types.row(id) is none }
   }
 
-  claim if succeeds and (old db).is_valid() { db.is_valid() }
+  claim if succeeds and (old db).rooms_fit() { db.rooms_fit() }
 
   if db.room_types.size() > 0 or db.nights.size() > 0 {
     fail calls.invalid("The sample can only be loaded into an empty book.")
@@ -82,7 +82,7 @@ export mutation load(_: Staff, edit db: State, edit tx: Tx) {
 }
 
 fn add_wedding(edit db: State, edit tx: Tx, name: Str, arrival: Date, deadline: Date, guests: Int) {
-  claim if succeeds and (old db).is_valid() { db.is_valid() }
+  claim if succeeds and (old db).rooms_fit() { db.rooms_fit() }
 
   ids = db.room_types.all().keys()
   terms = Terms {
@@ -112,12 +112,12 @@ fn add_wedding(edit db: State, edit tx: Tx, name: Str, arrival: Date, deadline: 
 }
 
 fn add_other_guests(edit db: State, edit tx: Tx, tonight: Date) {
-  claim if succeeds and (old db).is_valid() { db.is_valid() }
+  claim if succeeds and (old db).rooms_fit() { db.rooms_fit() }
 
   ids = db.room_types.all().keys()
   var rng = random.new(7)
   for day in 0..28 {
-    invariant if (old db).is_valid() { db.is_valid() }
+    invariant if (old db).rooms_fit() { db.rooms_fit() }
 
     for _ in 0..6 - day / 5 {
       dates = Dates {
@@ -132,7 +132,7 @@ fn add_other_guests(edit db: State, edit tx: Tx, tonight: Date) {
 }
 
 fn book_if_free(edit db: State, edit tx: Tx, stay: Stay) {
-  claim if succeeds and (old db).is_valid() { db.is_valid() }
+  claim if succeeds and (old db).rooms_fit() { db.rooms_fit() }
 
   if stay.dates.nights().any(date => pricing.offer(db, tx.now, stay, date) is none) { return }
   _ = stays.add(edit db, edit tx, stay, made_up_guest(db.stays.size()))

@@ -124,7 +124,7 @@ fn save(edit db: State, edit tx: Tx, number: Int, stay: Stay, event: Event) {
     }
   }
 
-  claim if succeeds and (old db).is_valid() { db.is_valid() }
+  claim if succeeds and (old db).rooms_fit() { db.rooms_fit() }
 
   deadlines.catch_up(edit db, edit tx)
   stock.give_back_nights(edit db, edit tx, number, stay)

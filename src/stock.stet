@@ -10,11 +10,11 @@ import ./wording
 
 // Sets aside what a block promises and its party hasn't booked, in place of what it held before.
 pub fn hold_block(edit db: State, edit tx: Tx, block_id: Str, block: Block) {
-  claim if succeeds and (old db).is_valid() { db.is_valid() }
+  claim if succeeds and (old db).rooms_fit() { db.rooms_fit() }
 
   drop_holds(edit db, block_id)
   for room_type, allotment in block.allotments {
-    invariant if (old db).is_valid() { db.is_valid() }
+    invariant if (old db).rooms_fit() { db.rooms_fit() }
 
     for date in block.dates.nights() {
       unbooked = allotment.rooms - db.booked_from(block_id, room_type, date)
@@ -24,7 +24,7 @@ pub fn hold_block(edit db: State, edit tx: Tx, block_id: Str, block: Block) {
 }
 
 fn hold_rooms(edit db: State, edit tx: Tx, hold: Hold, count: Int) {
-  claim if succeeds and (old db).is_valid() { db.is_valid() }
+  claim if succeeds and (old db).rooms_fit() { db.rooms_fit() }
 
   free = db.free(hold.room_type, hold.date)
   if free < count {
@@ -35,7 +35,7 @@ fn hold_rooms(edit db: State, edit tx: Tx, hold: Hold, count: Int) {
   }
 
   for done in 0..count {
-    invariant if (old db).is_valid() { db.is_valid() }
+    invariant if (old db).rooms_fit() { db.rooms_fit() }
     invariant db.taken(hold.room_type, hold.date)
       <= (old db).taken(hold.room_type, hold.date) + done
 
@@ -53,7 +53,7 @@ pub fn drop_holds(edit db: State, block_id: Str) {
   }
 
   claim frees_its_rooms(old db, db, block_id)
-  claim if (old db).is_valid() { db.is_valid() }
+  claim if (old db).rooms_fit() { db.rooms_fit() }
 
   ids = db.holds.all_by(it => it.block).under(block_id).keys()
   prove every id: Text {
@@ -76,7 +76,7 @@ pub fn drop_holds(edit db: State, block_id: Str) {
       }
     }
 
-    invariant if (old db).is_valid() { db.is_valid() }
+    invariant if (old db).rooms_fit() { db.rooms_fit() }
 
     db.remove_hold(id)
   }
@@ -98,11 +98,11 @@ pub spec fn frees_its_rooms(was: State, db: State, block_id: Text) -> Bool {
 // Books each night that the stay doesn't have yet.
 pub fn take_nights(edit db: State, now: Moment, number: Int, stay: Stay) {
   claim if succeeds { only_adds_nights(old db, db, stay) }
-  claim if succeeds and (old db).is_valid() { db.is_valid() }
+  claim if succeeds and (old db).rooms_fit() { db.rooms_fit() }
 
   for date in stay.dates.nights() {
     invariant only_adds_nights(old db, db, stay)
-    invariant if (old db).is_valid() { db.is_valid() }
+    invariant if (old db).rooms_fit() { db.rooms_fit() }
 
     if not stay.wants(date) or db.nights.has((number, date)) { continue }
     night = pricing.offer(db, now, stay, date) else fail sold_out(db, stay.room_type, date)
@@ -112,7 +112,7 @@ pub fn take_nights(edit db: State, now: Moment, number: Int, stay: Stay) {
 
 fn take_night(edit db: State, number: Int, night: Night) {
   proved require night.stock is :block(_) or db.free(night.room_type, night.date) >= 1
-  claim if (old db).is_valid() { db.is_valid() }
+  claim if (old db).rooms_fit() { db.rooms_fit() }
 
   if night.stock is :block(block_id) {
     held = db.holds.all_with_key(it => it.block, (block_id, night.room_type, night.date)).keys()
@@ -129,12 +129,12 @@ fn sold_out(db: State, room_type: Str, date: Date) -> calls.CallError {
 // Gives up each night that the stay no longer needs as it is.
 pub fn give_back_nights(edit db: State, edit tx: Tx, number: Int, stay: Stay) {
   claim if succeeds { only_drops_changed_nights(old db, db, stay) }
-  claim if succeeds and (old db).is_valid() { db.is_valid() }
+  claim if succeeds and (old db).rooms_fit() { db.rooms_fit() }
 
   tonight = db.tonight(tx.now)
   for key in db.nights.all().under(number).keys() {
     invariant only_drops_changed_nights(old db, db, stay)
-    invariant if (old db).is_valid() { db.is_valid() }
+    invariant if (old db).rooms_fit() { db.rooms_fit() }
 
     night = db.nights.get(key) else continue
     if pricing.is_unchanged(key.1, night, stay, tonight) { continue }
@@ -145,7 +145,7 @@ pub fn give_back_nights(edit db: State, edit tx: Tx, number: Int, stay: Stay) {
 
 // A room goes back to the block that supplied it. If that has been released, it's simply free.
 fn return_to_block(edit db: State, edit tx: Tx, night: Night) {
-  claim if succeeds and (old db).is_valid() { db.is_valid() }
+  claim if succeeds and (old db).rooms_fit() { db.rooms_fit() }
 
   :block(block_id) = night.stock else return
   if db.blocks.get(block_id)?.is_released == false {

@@ -2,7 +2,7 @@
 // themselves, and not through the indexes that the code uses.
 part of state
 
-pub spec fn State.is_valid(self) -> Bool {
+pub spec fn State.rooms_fit(self) -> Bool {
   every room_type: Text {
     every date: Date { @taken(room_type, date) <= @capacity(room_type, date) }
   }
@@ -39,7 +39,7 @@ pub spec fn State.holds_of(
   )
 }
 
-pub proof fn new_state_is_valid() { claim State {}.is_valid() }
+pub proof fn new_state_is_valid() { claim State {}.rooms_fit() }
 
 proof fn taken_has_a_row(db: State, room_type: Text, date: Date) {
   claim if db.taken(room_type, date) > 0 {
