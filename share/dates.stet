@@ -8,6 +8,9 @@ pub fn Dates.has_night(self, date: Date) -> Bool { @arrival <= date < @departure
 pub fn Dates.night_count(self) -> Int { time.days_between(@arrival, @departure) }
 
 pub fn Dates.nights(self) -> List<Date> {
+  claim every date: Date { result.has(date) == (@arrival <= date < @departure) }
+  claim result.all_distinct(date => date)
+
   @arrival.through(@departure).filter(date => @has_night(date))
 }
 

@@ -110,6 +110,8 @@ export mutation release(_: Staff, edit db: State, edit tx: Tx, seen: Seen<BlockH
 }
 
 export mutation delete(_: Staff, edit db: State, edit tx: Tx, seen: Seen<BlockHead>) {
+  claim if succeeds { stock.frees_its_rooms(old db, db, seen.value.id) }
+
   id = seen.value.id
   seen.check_unchanged(BlockHead(id, access.block(db, id), tx.now))
   if db.uses_block(id) {
@@ -118,12 +120,22 @@ export mutation delete(_: Staff, edit db: State, edit tx: Tx, seen: Seen<BlockHe
     )
   }
 
+  prove every room_type: Text {
+    every date: Date {
+      if db.blocks_serve_their_parties() { db.nights_from(id, room_type, date).size() == 0 }
+    }
+  } by {
+    state.booked_has_a_row(db, id, room_type, date)
+  }
+
   stock.drop_holds(edit db, id)
   db.blocks.remove(id)
 }
 
 fn save(edit db: State, edit tx: Tx, id: Str, block: Block) {
+  proved require not block.is_released
   claim if succeeds and (old db).rooms_fit() { db.rooms_fit() }
+  claim if succeeds and (old db).blocks_are_held() { db.blocks_are_held() }
 
   check_covers_bookings(db, id, block)
   deadlines.catch_up(edit db, edit tx)
@@ -132,7 +144,35 @@ fn save(edit db: State, edit tx: Tx, id: Str, block: Block) {
 }
 
 fn check_covers_bookings(db: State, id: Str, block: Block) {
-  for night in db.nights.all_by(it => it.block).under(id).values() {
+  claim if succeeds {
+    every room_type: Text {
+      every date: Date {
+        db.nights_from(id, room_type, date).size() <= state.promised_by(block, room_type, date)
+      }
+    }
+  }
+
+  nights = db.nights.all_by(it => it.block).under(id).values()
+  prove every key: (Int, Date) {
+    if db.nights.row(key) is some(night) and night.stock == :block(id) { nights.has(night) }
+  }
+
+  prove every room_type: Text {
+    every date: Date {
+      if db.nights_from(id, room_type, date).size() > 0 {
+        any night in nights { night.room_type == room_type and night.date == date }
+      }
+    }
+  } by {
+    state.booked_has_a_row(db, id, room_type, date)
+  }
+
+  for done, night in nights {
+    invariant every it in nights[..done] {
+      db.nights_from(id, it.room_type, it.date).size()
+        <= state.promised_by(block, it.room_type, it.date)
+    }
+
     booked = db.booked_from(id, night.room_type, night.date)
     if booked > block.promised(night.room_type, night.date) {
       rooms = wording.rooms(booked, db.room_name(night.room_type))

@@ -28,6 +28,8 @@ pub fn State.held_by(self, block_id: Str, room_type: Str, date: Date) -> Int {
 }
 
 pub fn State.booked_from(self, block_id: Str, room_type: Str, date: Date) -> Int {
+  claim result == min(@nights_from(block_id, room_type, date).size(), 1 << 50)
+
   @nights.count_by(it => it.block, (block_id, room_type, date))
 }
 
@@ -64,4 +66,10 @@ pub fn State.uses_room_type(self, id: Str) -> Bool {
     or @stays.count_by(it => it.room_type, id) > 0
 }
 
-pub fn State.uses_block(self, id: Str) -> Bool { @stays.count_by(it => it.party, id) > 0 }
+pub fn State.uses_block(self, id: Str) -> Bool {
+  claim every number: Int {
+    if @stays.row(number) is some(stay) and stay.party == id { result }
+  }
+
+  @stays.count_by(it => it.party, id) > 0
+}

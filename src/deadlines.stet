@@ -15,12 +15,14 @@ pub fn watch() {
 pub fn catch_up(edit db: State, edit tx: Tx) {
   claim releases_just(old db, db, id => is_due(old db, id, tx.now))
   claim if (old db).rooms_fit() { db.rooms_fit() }
+  claim if (old db).blocks_are_held() { db.blocks_are_held() }
 
   due = db.blocks.all_by(it => it.holding_until).through(tx.now).keys()
   prove every id: Text { due.has(id) == is_due(db, id, tx.now) }
   for done, id in due {
     invariant releases_just(old db, db, it => due[..done].has(it))
     invariant if (old db).rooms_fit() { db.rooms_fit() }
+    invariant if (old db).blocks_are_held() { db.blocks_are_held() }
 
     release_if_due(edit db, edit tx, id)
   }
@@ -35,6 +37,7 @@ fn release_if_due(edit db: State, edit tx: Tx, id: Str) fails nothing {
 
   claim if is_due(old db, id, tx.now) { stock.frees_its_rooms(old db, db, id) }
   claim if (old db).rooms_fit() { db.rooms_fit() }
+  claim if (old db).blocks_are_held() { db.blocks_are_held() }
 
   block = db.blocks.get(id) else return
   if tx.now < block.deadline { return }

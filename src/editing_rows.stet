@@ -2,14 +2,14 @@
 part of state
 
 pub fn State.add_hold(edit self, id: Text, hold: Hold) {
-  claim @takes_at_most_one_more(old self, hold.room_type, hold.date)
+  claim @holds_change_by(old self, hold, 1)
 
   @holds.insert(id, hold)
   proof one_hold_changed(old self, self, id)
 }
 
 pub fn State.add_night(edit self, number: Int, night: Night) {
-  claim @takes_at_most_one_more(old self, night.room_type, night.date)
+  claim @nights_change_by(old self, night, 1)
 
   @nights.insert((number, night.date), night)
   proof one_night_changed(old self, self, (number, night.date))
@@ -23,26 +23,10 @@ pub fn State.remove_hold(edit self, id: Text) {
 }
 
 pub fn State.remove_night(edit self, key: (Int, Date)) {
-  claim @takes_no_more(old self)
+  claim @nights_change_by(old self, (old self).nights.row(key), -1)
 
   @nights.remove(key)
   proof one_night_changed(old self, self, key)
-}
-
-pub spec fn State.takes_no_more(self, was: State) -> Bool {
-  every room_type: Text {
-    every date: Date { @taken(room_type, date) <= was.taken(room_type, date) }
-  }
-}
-
-pub spec fn State.takes_at_most_one_more(self, was: State, of_type: Text, on_date: Date) -> Bool {
-  every room_type: Text {
-    every date: Date {
-      @taken(room_type, date)
-        <= was.taken(room_type, date)
-          + (if room_type == of_type and date == on_date { 1 } else { 0 })
-    }
-  }
 }
 
 // Each count that includes such a hold has moved by `step`, and no other count of holds has.
@@ -64,6 +48,36 @@ pub spec fn State.holds_change_by(self, was: State, changed: Hold?, step: Int) -
           @holds_of(block_id, room_type, date).size()
             == was.holds_of(block_id, room_type, date).size()
               + (if changed == Hold { block_id, room_type, date } { step } else { 0 })
+        }
+      }
+    }
+}
+
+pub spec fn State.nights_change_by(self, was: State, changed: Night?, step: Int) -> Bool {
+  every room_type: Text {
+    every date: Date {
+      @nights_on(room_type, date).size()
+        == was.nights_on(room_type, date).size()
+          + (if changed is some(night) and night.room_type == room_type and night.date == date {
+            step
+          } else {
+            0
+          })
+    }
+  }
+    and every block_id: Text {
+      every room_type: Text {
+        every date: Date {
+          @nights_from(block_id, room_type, date).size()
+            == was.nights_from(block_id, room_type, date).size()
+              + (if changed is some(night)
+                  and night.stock == :block(block_id)
+                  and night.room_type == room_type
+                  and night.date == date {
+                    step
+                  } else {
+                    0
+                  })
         }
       }
     }

@@ -25,6 +25,10 @@ pub State is saved_state.Stored {
 
     if not tx.skips_proof {
       proved require if before.rooms_fit() { after.rooms_fit() }
+      proved require if before.blocks_serve_their_parties() { after.blocks_serve_their_parties() }
+      proved require if before.blocks_serve_their_parties() and before.blocks_are_held() {
+        after.blocks_are_held()
+      }
     }
 
     kept_prices =

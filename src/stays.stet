@@ -70,6 +70,7 @@ export mutation book(
 
 pub fn add(edit db: State, edit tx: Tx, stay: Stay, details: GuestDetails) -> Int {
   number = first_number + db.stays.size()
+  if db.stays.has(number) { panic("stays are numbered in order, and never removed") }
   save(edit db, edit tx, number, stay, :booked)
   db.guests.insert(number, access.for_desk(details.to_save()))
   number
@@ -116,6 +117,7 @@ fn stay_as_seen(db: State, seen: Seen<Booking>) -> Stay {
 }
 
 fn save(edit db: State, edit tx: Tx, number: Int, stay: Stay, event: Event) {
+  proved require if db.stays.row(number) is some(saved) { saved.party == stay.party }
   claim if succeeds {
     every key: (Int, Date) {
       if (old db).nights.row(key) is some(was) and db.nights.row(key) is some(night) {
@@ -125,6 +127,8 @@ fn save(edit db: State, edit tx: Tx, number: Int, stay: Stay, event: Event) {
   }
 
   claim if succeeds and (old db).rooms_fit() { db.rooms_fit() }
+  claim if succeeds and (old db).blocks_are_held() { db.blocks_are_held() }
+  claim if succeeds and (old db).blocks_serve_their_parties() { db.blocks_serve_their_parties() }
 
   deadlines.catch_up(edit db, edit tx)
   stock.give_back_nights(edit db, edit tx, number, stay)

@@ -3,6 +3,7 @@
 import calls
 import time { Date }
 import server/backend { Tx }
+import ../share/values { RoomCount }
 import ./pricing
 import ./rows { Block, Hold, Night, Stay }
 import ./state { State }
@@ -10,20 +11,95 @@ import ./wording
 
 // Sets aside what a block promises and its party hasn't booked, in place of what it held before.
 pub fn hold_block(edit db: State, edit tx: Tx, block_id: Str, block: Block) {
+  claim if succeeds { holds_for(old db, db, block_id, block, _ => true) }
   claim if succeeds and (old db).rooms_fit() { db.rooms_fit() }
 
   drop_holds(edit db, block_id)
+  nights = block.dates.nights()
   for room_type, allotment in block.allotments {
+    invariant holds_for(old db, db, block_id, block, of_type => not _rest.has(of_type))
     invariant if (old db).rooms_fit() { db.rooms_fit() }
 
-    for date in block.dates.nights() {
-      unbooked = allotment.rooms - db.booked_from(block_id, room_type, date)
-      hold_rooms(edit db, edit tx, Hold { block_id, room_type, date }, unbooked)
+    hold_allotment(edit db, edit tx, block_id, room_type, allotment.rooms, nights)
+  }
+}
+
+// Of the room types that are done, the block holds what it promises and its party hasn't booked.
+// Other blocks hold what they did.
+spec fn holds_for(
+  was: State,
+  db: State,
+  block_id: Text,
+  block: Block,
+  is_done: fn(Text) -> Bool,
+) -> Bool {
+  every id: Text {
+    every room_type: Text {
+      every date: Date {
+        db.holds_of(id, room_type, date).size()
+          == if id != block_id {
+            was.holds_of(id, room_type, date).size()
+          } else if is_done(room_type) {
+            max(
+              0,
+              state.promised_by(block, room_type, date)
+                - was.nights_from(id, room_type, date).size(),
+            )
+          } else {
+            0
+          }
+      }
+    }
+  }
+}
+
+fn hold_allotment(
+  edit db: State,
+  edit tx: Tx,
+  block_id: Str,
+  room_type: Str,
+  rooms: RoomCount,
+  nights: [Date],
+) {
+  proved require nights.all_distinct(date => date)
+  claim if succeeds { holds_more(old db, db, block_id, room_type, rooms, nights) }
+  claim if succeeds and (old db).rooms_fit() { db.rooms_fit() }
+
+  for done, date in nights {
+    invariant holds_more(old db, db, block_id, room_type, rooms, nights[..done])
+    invariant if (old db).rooms_fit() { db.rooms_fit() }
+
+    prove not nights[..done].has(date)
+    unbooked = rooms - db.booked_from(block_id, room_type, date)
+    hold_rooms(edit db, edit tx, Hold { block_id, room_type, date }, unbooked)
+  }
+}
+
+spec fn holds_more(
+  was: State,
+  db: State,
+  block_id: Text,
+  of_type: Text,
+  rooms: Int,
+  nights: [Date],
+) -> Bool {
+  every id: Text {
+    every room_type: Text {
+      every date: Date {
+        db.holds_of(id, room_type, date).size()
+          == was.holds_of(id, room_type, date).size()
+            + (if id == block_id and room_type == of_type and nights.has(date) {
+              max(0, rooms - was.nights_from(id, room_type, date).size())
+            } else {
+              0
+            })
+      }
     }
   }
 }
 
 fn hold_rooms(edit db: State, edit tx: Tx, hold: Hold, count: Int) {
+  claim if succeeds { db.holds_change_by(old db, hold, max(count, 0)) }
   claim if succeeds and (old db).rooms_fit() { db.rooms_fit() }
 
   free = db.free(hold.room_type, hold.date)
@@ -36,8 +112,7 @@ fn hold_rooms(edit db: State, edit tx: Tx, hold: Hold, count: Int) {
 
   for done in 0..count {
     invariant if (old db).rooms_fit() { db.rooms_fit() }
-    invariant db.taken(hold.room_type, hold.date)
-      <= (old db).taken(hold.room_type, hold.date) + done
+    invariant db.holds_change_by(old db, hold, done)
 
     db.add_hold(tx.new_id(), hold)
   }
@@ -53,6 +128,7 @@ pub fn drop_holds(edit db: State, block_id: Str) {
   }
 
   claim frees_its_rooms(old db, db, block_id)
+  claim others_hold_the_same(old db, db, block_id)
   claim if (old db).rooms_fit() { db.rooms_fit() }
 
   ids = db.holds.all_by(it => it.block).under(block_id).keys()
@@ -61,6 +137,7 @@ pub fn drop_holds(edit db: State, block_id: Str) {
   }
 
   for done, id in ids {
+    invariant others_hold_the_same(old db, db, block_id)
     invariant every it: Text {
       if ids[..done].has(it) {
         db.holds.row(it) is none
@@ -95,13 +172,26 @@ pub spec fn frees_its_rooms(was: State, db: State, block_id: Text) -> Bool {
   }
 }
 
+spec fn others_hold_the_same(was: State, db: State, block_id: Text) -> Bool {
+  every id: Text {
+    every room_type: Text {
+      every date: Date {
+        id == block_id
+          or db.holds_of(id, room_type, date).size() == was.holds_of(id, room_type, date).size()
+      }
+    }
+  }
+}
+
 // Books each night that the stay doesn't have yet.
 pub fn take_nights(edit db: State, now: Moment, number: Int, stay: Stay) {
-  claim if succeeds { only_adds_nights(old db, db, stay) }
+  claim if succeeds { only_adds_nights(old db, db, number, stay) }
+  claim if succeeds and (old db).blocks_are_held() { db.blocks_are_held() }
   claim if succeeds and (old db).rooms_fit() { db.rooms_fit() }
 
   for date in stay.dates.nights() {
-    invariant only_adds_nights(old db, db, stay)
+    invariant only_adds_nights(old db, db, number, stay)
+    invariant if (old db).blocks_are_held() { db.blocks_are_held() }
     invariant if (old db).rooms_fit() { db.rooms_fit() }
 
     if not stay.wants(date) or db.nights.has((number, date)) { continue }
@@ -112,6 +202,7 @@ pub fn take_nights(edit db: State, now: Moment, number: Int, stay: Stay) {
 
 fn take_night(edit db: State, number: Int, night: Night) {
   proved require night.stock is :block(_) or db.free(night.room_type, night.date) >= 1
+  claim if (old db).blocks_are_held() { db.blocks_are_held() }
   claim if (old db).rooms_fit() { db.rooms_fit() }
 
   if night.stock is :block(block_id) {
@@ -128,25 +219,34 @@ fn sold_out(db: State, room_type: Str, date: Date) -> calls.CallError {
 
 // Gives up each night that the stay no longer needs as it is.
 pub fn give_back_nights(edit db: State, edit tx: Tx, number: Int, stay: Stay) {
-  claim if succeeds { only_drops_changed_nights(old db, db, stay) }
+  claim if succeeds { only_drops_changed_nights(old db, db, number, stay) }
+  claim if succeeds and (old db).blocks_are_held() { db.blocks_are_held() }
   claim if succeeds and (old db).rooms_fit() { db.rooms_fit() }
 
   tonight = db.tonight(tx.now)
-  for key in db.nights.all().under(number).keys() {
-    invariant only_drops_changed_nights(old db, db, stay)
+  keys = db.nights.all().under(number).keys()
+  prove every key: (Int, Date) {
+    keys.has(key) == (key.0 == number and db.nights.row(key) is not none)
+  }
+
+  for key in keys {
+    invariant only_drops_changed_nights(old db, db, number, stay)
+    invariant if (old db).blocks_are_held() { db.blocks_are_held() }
     invariant if (old db).rooms_fit() { db.rooms_fit() }
 
     night = db.nights.get(key) else continue
     if pricing.is_unchanged(key.1, night, stay, tonight) { continue }
-    db.remove_night(key)
-    return_to_block(edit db, edit tx, night)
+    give_back_night(edit db, edit tx, key, night)
   }
 }
 
 // A room goes back to the block that supplied it. If that has been released, it's simply free.
-fn return_to_block(edit db: State, edit tx: Tx, night: Night) {
+fn give_back_night(edit db: State, edit tx: Tx, key: (Int, Date), night: Night) {
+  proved require identical(db.nights.row(key), some(night))
+  claim if succeeds and (old db).blocks_are_held() { db.blocks_are_held() }
   claim if succeeds and (old db).rooms_fit() { db.rooms_fit() }
 
+  db.remove_night(key)
   :block(block_id) = night.stock else return
   if db.blocks.get(block_id)?.is_released == false {
     hold_rooms(edit db, edit tx, Hold { block_id, room_type: night.room_type, date: night.date }, 1)
@@ -161,19 +261,22 @@ pub spec fn asks_for(stay: Stay, date: Date, night: Night) -> Bool {
   stay.wants(date) and night.room_type == stay.room_type
 }
 
-pub spec fn only_adds_nights(was: State, db: State, stay: Stay) -> Bool {
+pub spec fn only_adds_nights(was: State, db: State, number: Int, stay: Stay) -> Bool {
   every key: (Int, Date) {
     identical(db.nights.row(key), was.nights.row(key))
-      or (was.nights.row(key) is none
+      or (key.0 == number
+        and was.nights.row(key) is none
         and db.nights.row(key) is some(night)
-        and asks_for(stay, key.1, night))
+        and asks_for(stay, key.1, night)
+        and if night.stock is :block(id) { stay.party == id })
   }
 }
 
-pub spec fn only_drops_changed_nights(was: State, db: State, stay: Stay) -> Bool {
+pub spec fn only_drops_changed_nights(was: State, db: State, number: Int, stay: Stay) -> Bool {
   every key: (Int, Date) {
     identical(db.nights.row(key), was.nights.row(key))
-      or (db.nights.row(key) is none
+      or (key.0 == number
+        and db.nights.row(key) is none
         and was.nights.row(key) is some(night)
         and not asks_for(stay, key.1, night))
   }

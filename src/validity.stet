@@ -39,7 +39,57 @@ pub spec fn State.holds_of(
   )
 }
 
-pub proof fn new_state_is_valid() { claim State {}.rooms_fit() }
+pub spec fn State.nights_from(
+  self,
+  block_id: Text,
+  room_type: Text,
+  date: Date,
+) -> SpecMap<(Int, Date), Night> {
+  @nights.contents().filter(
+    (_, night) => night.stock == :block(block_id)
+      and night.room_type == room_type
+      and night.date == date
+  )
+}
+
+// Each block holds just what it promised and its party hasn't booked, and nothing once it's
+// released.
+pub spec fn State.blocks_are_held(self) -> Bool {
+  every block_id: Text {
+    every room_type: Text {
+      every date: Date { @holds_the_rest(block_id, room_type, date) }
+    }
+  }
+}
+
+pub spec fn State.holds_the_rest(self, block_id: Text, room_type: Text, date: Date) -> Bool {
+  block = @blocks.row(block_id)
+  unbooked = promised_by(block, room_type, date) - @nights_from(block_id, room_type, date).size()
+  unbooked >= 0
+    and @holds_of(block_id, room_type, date).size()
+      == if block?.is_released == false { unbooked } else { 0 }
+}
+
+pub spec fn promised_by(saved: Block?, room_type: Text, date: Date) -> Int {
+  block = saved else return 0
+  allotment = block.allotments.get(room_type) else return 0
+  if block.dates.arrival <= date < block.dates.departure { allotment.rooms } else { 0 }
+}
+
+// A night from a block belongs to a stay of that block's party.
+pub spec fn State.blocks_serve_their_parties(self) -> Bool {
+  every key: (Int, Date) {
+    if @nights.row(key) is some(night) and night.stock is :block(id) {
+      @stays.row(key.0) is some(stay) and stay.party == id
+    }
+  }
+}
+
+pub proof fn new_state_is_valid() {
+  claim State {}.rooms_fit()
+    and State {}.blocks_are_held()
+    and State {}.blocks_serve_their_parties()
+}
 
 proof fn taken_has_a_row(db: State, room_type: Text, date: Date) {
   claim if db.taken(room_type, date) > 0 {
@@ -64,6 +114,20 @@ pub proof fn no_holds_count_as_none(db: State, block_id: Text) {
     holds = db.holds_of(block_id, room_type, date)
     prove if holds.size() > 0 { holds.has(holds.keys()[0]) }
   }
+}
+
+pub proof fn booked_has_a_row(db: State, block_id: Text, room_type: Text, date: Date) {
+  claim if db.nights_from(block_id, room_type, date).size() > 0 {
+    any key: (Int, Date) {
+      db.nights.row(key) is some(night)
+        and night.stock == :block(block_id)
+        and night.room_type == room_type
+        and night.date == date
+    }
+  }
+
+  nights = db.nights_from(block_id, room_type, date)
+  prove if nights.size() > 0 { nights.has(nights.keys()[0]) }
 }
 
 proof fn same_size_but_for<K: Key, V>(was: SpecMap<K, V>, now: SpecMap<K, V>, key: K) {
@@ -119,5 +183,22 @@ pub proof fn one_night_changed(was: State, db: State, key: (Int, Date)) {
     }
   } by {
     same_size_but_for(was.nights_on(room_type, date), db.nights_on(room_type, date), key)
+  }
+
+  claim every block_id: Text {
+    every room_type: Text {
+      every date: Date {
+        db.nights_from(block_id, room_type, date).size()
+            - (if db.nights_from(block_id, room_type, date).has(key) { 1 } else { 0 })
+          == was.nights_from(block_id, room_type, date).size()
+            - (if was.nights_from(block_id, room_type, date).has(key) { 1 } else { 0 })
+      }
+    }
+  } by {
+    same_size_but_for(
+      was.nights_from(block_id, room_type, date),
+      db.nights_from(block_id, room_type, date),
+      key,
+    )
   }
 }
