@@ -30,38 +30,57 @@ fn nothing_in_use_is_removed(before: State, after: State) -> Bool {
 }
 
 fn blocks_add_up(before: State, after: State) -> Bool {
-  // One change can touch hundreds of a block's rows, so this collects the ids and counts once.
-  var touched = Set<Text>()
-  _ = after.holds.all_changes(before.holds, (_, old_hold, new_hold) => {
-    if old_hold is some(hold) { touched.add(hold.block_id) }
-    if new_hold is some(hold) { touched.add(hold.block_id) }
-    true
+  // Every change is proved to keep the blocks held, so this never refuses a clerk's work.
+  claim if after.blocks_are_held() { result }
+
+  holds_add_up = after.holds.all_new_values(
+    before.holds,
+    hold => hold,
+    hold => after.adds_up(hold.block_id, hold.room_type, hold.date),
+  )
+    and after.holds.all_old_rows(
+      before.holds,
+      hold => after.adds_up(hold.block_id, hold.room_type, hold.date),
+    )
+  nights_add_up = after.nights.all_changes(before.nights, (_, old_night, new_night) => {
+    after.adds_up_around(old_night) and after.adds_up_around(new_night)
   })
 
-  _ = after.nights.all_changes(before.nights, (_, old_night, new_night) => {
-    if old_night?.stock is some(:block(id)) { touched.add(id) }
-    if new_night?.stock is some(:block(id)) { touched.add(id) }
-    true
+  promises_add_up = after.blocks.all_changes(before.blocks, (id, old_block, new_block) => {
+    after.adds_up_throughout(id, old_block) and after.adds_up_throughout(id, new_block)
   })
 
-  touched.all(id => after.block_adds_up(id))
-    and after.blocks.all_changes(before.blocks, (id, _, _) => after.block_adds_up(id))
+  holds_add_up and nights_add_up and promises_add_up
 }
 
-fn State.block_adds_up(self, id: Str) -> Bool {
-  var unexplained = @holds.all_by(it => it.block).under(id).count()
-    + @nights.all_by(it => it.block).under(id).count()
-  block = @blocks.get(id) else return unexplained == 0
-  for room_type, allotment in block.allotments {
-    for date in block.dates.nights() {
-      (held, booked) = (@held_by(id, room_type, date), @booked_from(id, room_type, date))
-      should_hold = if block.is_released { 0 } else { allotment.rooms - booked }
-      if booked > allotment.rooms or held != should_hold { return false }
-      unexplained -= held + booked
+fn State.adds_up_around(self, changed: Night?) -> Bool {
+  night = changed else return true
+  :block(id) = night.stock else return true
+  @adds_up(id, night.room_type, night.date)
+}
+
+fn State.adds_up_throughout(self, id: Str, changed: Block?) -> Bool {
+  claim if @blocks_are_held() { result }
+  claim every room_type: Text {
+    every date: Date {
+      if result and promised_by(changed, room_type, date) > 0 {
+        @holds_the_rest(id, room_type, date)
+      }
     }
   }
 
-  unexplained == 0
+  block = changed else return true
+  nights = block.dates.nights()
+  block.allotments.all((room_type, _) => nights.all(date => @adds_up(id, room_type, date)))
+}
+
+fn State.adds_up(self, id: Str, room_type: Str, date: Date) -> Bool {
+  claim result == @holds_the_rest(id, room_type, date)
+
+  (held, booked) = (@held_by(id, room_type, date), @booked_from(id, room_type, date))
+  block = @blocks.get(id) else return held == 0 and booked == 0
+  unbooked = block.promised(room_type, date) - booked
+  unbooked >= 0 and held == if block.is_released { 0 } else { unbooked }
 }
 
 fn stays_have_their_nights(before: State, after: State) -> Bool {

@@ -115,6 +115,92 @@ test "a block holds just what its party hasn't booked, and nothing once it's rel
     .contains("a block holds")
 }
 
+// With so few rows to choose from, generated edits often meet.
+type Pick = Int where 0 <= it <= 1
+data Place { block: Pick, room_type: Pick, night: Pick }
+
+type BlockEdit =
+  | put_hold(Pick, Place)
+  | remove_hold(Pick)
+  | put_night(Pick, Place)
+  | remove_night(Pick)
+  | put_block(Place, rooms: Pick, is_released: Bool)
+  | remove_block(Pick)
+
+fn Place.hold(self) -> Hold {
+  Hold {
+    block_id: ["lee", "kim"][@block],
+    room_type: ["double", "suite"][@room_type],
+    date: march(12 + @night),
+  }
+}
+
+fn apply(edit db: State, step: BlockEdit) {
+  match step {
+    :put_hold(id, place) => db.holds.put(["first", "second"][id], place.hold())
+    :remove_hold(id) => db.holds.remove(["first", "second"][id])
+    :put_night(number, place) => {
+      Hold { block_id, room_type, date } = place.hold()
+      db.nights.put((number, march(12)), Night {
+        date,
+        room_type,
+        stock: :block(block_id),
+        price: 80,
+      })
+    }
+    :remove_night(number) => db.nights.remove((number, march(12)))
+    :put_block(place, rooms, is_released) => {
+      Hold { block_id, room_type, date } = place.hold()
+      allotments = Map.of([room_type], id => (Text(id), Allotment { rooms: rooms + 1, rate: 80 }))
+      dates = Dates { arrival: date, departure: march(date.day + 1) }
+      db.blocks.put(block_id, Block { ..wedding(1), dates, allotments, is_released })
+    }
+    :remove_block(id) => db.blocks.remove(["lee", "kim"][id])
+  }
+}
+
+fn adds_up_by_recount(db: State) -> Bool {
+  for i in 0..8 {
+    room = Place { block: i % 2, room_type: i / 2 % 2, night: i / 4 }.hold()
+    held = db.holds.all().values().count(it => it == room)
+    booked = db.nights.all().values().count(it => {
+      it.stock == :block(room.block_id) and it.room_type == room.room_type and it.date == room.date
+    })
+
+    block = db.blocks.get(room.block_id) else wedding(0)
+    promised = if block.dates.arrival == room.date {
+      block.allotments.get(room.room_type)?.rooms else 0
+    } else {
+      0
+    }
+
+    is_right = if block.is_released {
+      held == 0 and booked <= promised
+    } else {
+      held + booked == promised
+    }
+
+    if not is_right { return false }
+  }
+
+  true
+}
+
+type BlockEdits = List<BlockEdit> where it.size <= 3
+
+test "checking the rows that changed finds just what a recount of every block does" (
+  steps: BlockEdits,
+) {
+  // The party has booked one of its block's two rooms.
+  var before = sample_state()
+  before.blocks.put("lee", wedding(2))
+  force_stay(edit before, 1, :block("lee"), "lee")
+
+  var after = copy before
+  for step in steps { apply(edit after, step) }
+  expect blocks_add_up(before, after) == adds_up_by_recount(after)
+}
+
 fn book_from_block(edit db: State, party: Text?) {
   db.holds.remove("first")
   force_stay(edit db, 2, :block("lee"), party)
