@@ -7,6 +7,7 @@ The brief is silent on these. Each says what the app does today.
 - **Is a night "unchanged" if the room type changes?** No. It's priced afresh. So is a night that's dropped and later added again.
 - **Can a stay join or leave a wedding party later?** No, since its unchanged nights have to keep their price. Cancel it and book again.
 - **What about a guest who never comes?** Once the first night has passed, the stay can be shortened but not canceled, so that night stays on the bill.
+- **Can a new time zone bring back last night?** Only if nobody had booked that night, so that a new hotel can correct its zone. That night can then be booked. Otherwise the manager has to wait until it has passed in the new zone too.
 - **Is there a fee for canceling, or any tax?** No. A price is the sum of its nights, and the app takes no payments.
 
 ## Rules that always hold
@@ -27,7 +28,7 @@ The brief is silent on these. Each says what the app does today.
 - Changing a stay keeps the agreed price of its unchanged nights. A new price for a room type or a block never touches a night that's already booked.
 - A refused change leaves the stay as it was.
 - A stay is saved at the price that the clerk was shown, or not at all.
-- A night that has passed is never booked, changed or given back.
+- A night that has passed is never booked, changed or given back, and a new time zone never brings back one that was booked.
 - Every change to a stay is recorded under the name of whoever made it, and the record is never rewritten.
 
 ## Other rules

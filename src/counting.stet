@@ -61,6 +61,19 @@ pub fn State.oversold_night(self, room_type: Str) -> Date? {
   nights.first_where(it => @free(room_type, it.date) < 0)?.date
 }
 
+// Returns a night that someone has booked, from `first` up to but not including `end`.
+pub fn State.booked_night_in(self, first: Date, end: Date) -> Date? {
+  claim if result is some(date) { first <= date < end }
+  claim if result is none {
+    every key: (Int, Date) {
+      if first <= key.1 < end { @nights.row(key) is none }
+    }
+  }
+
+  if first >= end { return none }
+  @nights.all().keys().first_where(key => first <= key.1 < end)?.1
+}
+
 pub fn State.uses_room_type(self, id: Str) -> Bool {
   @blocks.all().values().any(block => block.allotments.has(id))
     or @stays.count_by(it => it.room_type, id) > 0

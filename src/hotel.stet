@@ -2,11 +2,12 @@
 import calls { Edit }
 import time { Date }
 import tzdata
-import server/backend { Now, Staff, User }
+import server/backend { Now, Staff, Tx, User }
 import ../share/values { Currency, Name }
 import ./hotel_clock
 import ./rows { Hotel }
 import ./state { State }
+import ./wording
 
 // `zone` is none while its field is blank.
 pub data Settings { name: Name, zone: Text?, currency: Currency }
@@ -21,7 +22,7 @@ export query tonight(_: User, db: State, now: Now) -> Date { db.tonight(now) }
 
 export query zones(_: Staff) -> List<Text> { tzdata.names() }
 
-export mutation update(_: Staff, edit db: State, change: Edit<Settings>) -> Settings {
+export mutation update(_: Staff, edit db: State, edit tx: Tx, change: Edit<Settings>) -> Settings {
   typed = change.over(Settings(db.hotel))
   zone = typed.zone else ""
   if not hotel_clock.is_zone(zone) { fail calls.invalid("Choose a time zone from the list.") }
@@ -29,6 +30,12 @@ export mutation update(_: Staff, edit db: State, change: Edit<Settings>) -> Sett
     fail calls.invalid(
       "Stays have been priced in {db.hotel.currency.code}, so the currency can't change.",
       field: "currency",
+    )
+  }
+
+  if db.booked_night_in(hotel_clock.tonight(zone, tx.now), db.tonight(tx.now)) is some(date) {
+    fail calls.invalid(
+      "The night of {wording.day(date)} has passed here, but not in that time zone. Try again later."
     )
   }
 

@@ -1,9 +1,11 @@
 import test_tabs { css, role }
-import server/scenarios { TestClient }
+import server/scenarios { TestClient, wait }
 import ./account { signed_in }
+import ./inn { open_inn }
 import ./main { play }
 import ./people { clerk }
 import ./rooms { add_room }
+import ./stays { booked, to_cancel }
 
 pub fn set_hotel(client: TestClient, zone: Str, currency: Currency = :usd) {
   saved = client.send(Server.hotel.settings())
@@ -34,5 +36,22 @@ test "a zone has to exist, and only a manager sets it" with scenarios {
     expect set_hotel(signed_in("manager"), "Mars/Olympus") fails e
       and e.message.contains("time zone")
     expect set_hotel(clerk("ann"), "Europe/Rome") fails e and e.kind is :forbidden
+  })
+}
+
+test "a new time zone can't be used to cancel a night that has passed" with scenarios {
+  play(() => {
+    inn = open_inn()
+    number = booked(inn.manager, inn.double, 1, 3)
+
+    // At 09:00 on March 2 in UTC, the night of March 1 has three hours left in Los Angeles.
+    wait(24h)
+    expect set_hotel(inn.manager, "America/Los_Angeles") fails e
+      and e.message.contains("The night of Mon, Mar 1 has passed here")
+
+    wait(3h)
+    set_hotel(inn.manager, "America/Los_Angeles")
+    expect inn.manager.send(to_cancel(inn.manager, number)) fails e
+      and e.message.contains("has begun")
   })
 }

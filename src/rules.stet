@@ -64,6 +64,11 @@ pub State is saved_state.Stored {
     same_past = nights.all_changes(before.nights, (key, _, _) => key.1 >= tonight)
     tx.guard_rule("a night that has passed never changes", same_past)
 
+    stays_past = hotel.zone == before.hotel.zone
+      or after.booked_night_in(tonight, before.tonight(tx.now)) is none
+    kept_day = tx.keeps_rule("a new time zone brings back no booked night", stays_past)
+    proved require kept_day
+
     if not tx.skips_proof {
       proved require counts_apply_from(before, after, tonight)
     }

@@ -222,6 +222,13 @@ test "a night that has passed isn't booked" {
   expect broken_by(:clerk, 13, db => force_stay(edit db, 2)).contains("has passed")
 }
 
+// At noon in UTC, it's still the night before in Honolulu.
+test "a new time zone brings back no booked night" {
+  day = each(12, 13, 14)
+  rule = broken_by(:manager, day, db => { db.hotel.zone = "Pacific/Honolulu" })
+  expect if day == 13 { rule.contains("brings back") } else { rule == "" }
+}
+
 test "a stay has a room on each of its nights, and none once it's canceled" {
   edit_stay = each(true, false)
   rule = broken_by(:clerk, db => {
