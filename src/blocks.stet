@@ -122,7 +122,7 @@ export mutation delete(_: Staff, edit db: State, edit tx: Tx, seen: Seen<BlockHe
 
   prove every room_type: Text {
     every date: Date {
-      if db.blocks_serve_their_parties() { db.nights_from(id, room_type, date).size() == 0 }
+      if db.nights_match_stays() { db.nights_from(id, room_type, date).size() == 0 }
     }
   } by {
     state.booked_has_a_row(db, id, room_type, date)

@@ -61,6 +61,17 @@ pub spec fn has_room_waiting(db: State, now: Moment, stay: Stay, date: Date) -> 
     and db.holds_of(id, stay.room_type, date).size() >= 1
 }
 
+// A night of the stay's room type, at today's price for its stock.
+pub spec fn is_priced_afresh(db: State, now: Moment, stay: Stay, date: Date, night: Night) -> Bool {
+  night.date == date and night.room_type == stay.room_type and match night.stock {
+    :general => db.room_types.row(stay.room_type)?.price == night.price
+    :block(id) => stay.party == id
+      and db.blocks.row(id) is some(block)
+      and now < block.deadline
+      and block.allotments.get(stay.room_type)?.rate == night.price
+  }
+}
+
 // Returns none unless the block is open and still holds such a room.
 fn block_rate(db: State, now: Moment, id: Str, room_type: Str, date: Date) -> Price? {
   block = try db.blocks.get(id)

@@ -88,7 +88,11 @@ pub HoldIndexes is store.Indexes<Text, Hold> {
 // use.
 pub data Stay { room_type: Text, dates: Dates, party: Text?, is_canceled: Bool = false }
 
-pub fn Stay.wants(self, date: Date) -> Bool { not @is_canceled and @dates.has_night(date) }
+pub fn Stay.wants(self, date: Date) -> Bool {
+  claim result == (not @is_canceled and @dates.arrival <= date < @dates.departure)
+
+  not @is_canceled and @dates.has_night(date)
+}
 
 pub data StayIndexes { party: store.Index<Text>, room_type: store.Index<Text> }
 

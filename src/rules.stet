@@ -25,8 +25,8 @@ pub State is saved_state.Stored {
 
     if not tx.skips_proof {
       proved require if before.rooms_fit() { after.rooms_fit() }
-      proved require if before.blocks_serve_their_parties() { after.blocks_serve_their_parties() }
-      proved require if before.blocks_serve_their_parties() and before.blocks_are_held() {
+      proved require if before.nights_match_stays() { after.nights_match_stays() }
+      proved require if before.nights_match_stays() and before.blocks_are_held() {
         after.blocks_are_held()
       }
     }

@@ -61,7 +61,7 @@ export mutation load(_: Staff, edit db: State, edit tx: Tx) {
 
   claim if succeeds and (old db).rooms_fit() { db.rooms_fit() }
   claim if succeeds and (old db).blocks_are_held() { db.blocks_are_held() }
-  claim if succeeds and (old db).blocks_serve_their_parties() { db.blocks_serve_their_parties() }
+  claim if succeeds and (old db).nights_match_stays() { db.nights_match_stays() }
 
   if db.room_types.size() > 0 or db.nights.size() > 0 {
     fail calls.invalid("The sample can only be loaded into an empty book.")
@@ -86,7 +86,7 @@ export mutation load(_: Staff, edit db: State, edit tx: Tx) {
 fn add_wedding(edit db: State, edit tx: Tx, name: Str, arrival: Date, deadline: Date, guests: Int) {
   claim if succeeds and (old db).rooms_fit() { db.rooms_fit() }
   claim if succeeds and (old db).blocks_are_held() { db.blocks_are_held() }
-  claim if succeeds and (old db).blocks_serve_their_parties() { db.blocks_serve_their_parties() }
+  claim if succeeds and (old db).nights_match_stays() { db.nights_match_stays() }
 
   ids = db.room_types.all().keys()
   terms = Terms {
@@ -118,14 +118,14 @@ fn add_wedding(edit db: State, edit tx: Tx, name: Str, arrival: Date, deadline: 
 fn add_other_guests(edit db: State, edit tx: Tx, tonight: Date) {
   claim if succeeds and (old db).rooms_fit() { db.rooms_fit() }
   claim if succeeds and (old db).blocks_are_held() { db.blocks_are_held() }
-  claim if succeeds and (old db).blocks_serve_their_parties() { db.blocks_serve_their_parties() }
+  claim if succeeds and (old db).nights_match_stays() { db.nights_match_stays() }
 
   ids = db.room_types.all().keys()
   var rng = random.new(7)
   for day in 0..28 {
     invariant if (old db).rooms_fit() { db.rooms_fit() }
     invariant if (old db).blocks_are_held() { db.blocks_are_held() }
-    invariant if (old db).blocks_serve_their_parties() { db.blocks_serve_their_parties() }
+    invariant if (old db).nights_match_stays() { db.nights_match_stays() }
 
     for _ in 0..6 - day / 5 {
       dates = Dates {
@@ -142,7 +142,7 @@ fn add_other_guests(edit db: State, edit tx: Tx, tonight: Date) {
 fn book_if_free(edit db: State, edit tx: Tx, stay: Stay) {
   claim if succeeds and (old db).rooms_fit() { db.rooms_fit() }
   claim if succeeds and (old db).blocks_are_held() { db.blocks_are_held() }
-  claim if succeeds and (old db).blocks_serve_their_parties() { db.blocks_serve_their_parties() }
+  claim if succeeds and (old db).nights_match_stays() { db.nights_match_stays() }
 
   if stay.dates.nights().any(date => pricing.offer(db, tx.now, stay, date) is none) { return }
   _ = stays.add(edit db, edit tx, stay, made_up_guest(db.stays.size()))

@@ -14,6 +14,7 @@ import ./rows { Event, Guest, Stay }
 import ./state { State }
 import ./stay_dates
 import ./stock
+import ./pricing
 
 const first_number = 1001
 
@@ -119,22 +120,42 @@ fn stay_as_seen(db: State, seen: Seen<Booking>) -> Stay {
 fn save(edit db: State, edit tx: Tx, number: Int, stay: Stay, event: Event) {
   proved require if db.stays.row(number) is some(saved) { saved.party == stay.party }
   claim if succeeds {
-    every key: (Int, Date) {
-      if (old db).nights.row(key) is some(was) and db.nights.row(key) is some(night) {
-        night.room_type != was.room_type or identical(night, was)
-      }
-    }
+    has_nights_for(old db, db, tx.now, db.tonight(tx.now), number, stay)
   }
 
   claim if succeeds and (old db).rooms_fit() { db.rooms_fit() }
   claim if succeeds and (old db).blocks_are_held() { db.blocks_are_held() }
-  claim if succeeds and (old db).blocks_serve_their_parties() { db.blocks_serve_their_parties() }
+  claim if succeeds and (old db).nights_match_stays() { db.nights_match_stays() }
 
   deadlines.catch_up(edit db, edit tx)
   stock.give_back_nights(edit db, edit tx, number, stay)
   stock.take_nights(edit db, tx.now, number, stay)
   db.stays.put(number, stay)
   history.record(edit db, edit tx, number, stay, event)
+}
+
+// The stay keeps each night that it still wants, if that has passed or is in the right room type.
+// The others that it wants are booked at today's prices. No other stay's night changes.
+spec fn has_nights_for(
+  was: State,
+  db: State,
+  now: Moment,
+  tonight: Date,
+  number: Int,
+  stay: Stay,
+) -> Bool {
+  every key: (Int, Date) {
+    if key.0 != number {
+      identical(db.nights.row(key), was.nights.row(key))
+    } else if not stay.wants(key.1) {
+      db.nights.row(key) is none
+    } else if was.nights.row(key) is some(agreed)
+        and (agreed.room_type == stay.room_type or key.1 < tonight) {
+      identical(db.nights.row(key), was.nights.row(key))
+    } else {
+      db.nights.row(key) is some(night) and pricing.is_priced_afresh(db, now, stay, key.1, night)
+    }
+  }
 }
 
 // This compares the nights as they're about to be saved, so no slip in a quote can get past it.

@@ -185,12 +185,16 @@ spec fn others_hold_the_same(was: State, db: State, block_id: Text) -> Bool {
 
 // Books each night that the stay doesn't have yet.
 pub fn take_nights(edit db: State, now: Moment, number: Int, stay: Stay) {
-  claim if succeeds { only_adds_nights(old db, db, number, stay) }
+  claim if succeeds {
+    adds_missing_nights(old db, db, now, number, stay, _ => true)
+  }
+
   claim if succeeds and (old db).blocks_are_held() { db.blocks_are_held() }
   claim if succeeds and (old db).rooms_fit() { db.rooms_fit() }
 
-  for date in stay.dates.nights() {
-    invariant only_adds_nights(old db, db, number, stay)
+  dates = stay.dates.nights()
+  for done, date in dates {
+    invariant adds_missing_nights(old db, db, now, number, stay, it => dates[..done].has(it))
     invariant if (old db).blocks_are_held() { db.blocks_are_held() }
     invariant if (old db).rooms_fit() { db.rooms_fit() }
 
@@ -219,7 +223,10 @@ fn sold_out(db: State, room_type: Str, date: Date) -> calls.CallError {
 
 // Gives up each night that the stay no longer needs as it is.
 pub fn give_back_nights(edit db: State, edit tx: Tx, number: Int, stay: Stay) {
-  claim if succeeds { only_drops_changed_nights(old db, db, number, stay) }
+  claim if succeeds {
+    drops_changed_nights(old db, db, db.tonight(tx.now), stay, key => key.0 == number)
+  }
+
   claim if succeeds and (old db).blocks_are_held() { db.blocks_are_held() }
   claim if succeeds and (old db).rooms_fit() { db.rooms_fit() }
 
@@ -229,8 +236,8 @@ pub fn give_back_nights(edit db: State, edit tx: Tx, number: Int, stay: Stay) {
     keys.has(key) == (key.0 == number and db.nights.row(key) is not none)
   }
 
-  for key in keys {
-    invariant only_drops_changed_nights(old db, db, number, stay)
+  for done, key in keys {
+    invariant drops_changed_nights(old db, db, tonight, stay, it => keys[..done].has(it))
     invariant if (old db).blocks_are_held() { db.blocks_are_held() }
     invariant if (old db).rooms_fit() { db.rooms_fit() }
 
@@ -253,31 +260,41 @@ fn give_back_night(edit db: State, edit tx: Tx, key: (Int, Date), night: Night) 
   }
 }
 
-// ## What the proof of agreed prices rests on
-// A night that's dropped is one that the stay doesn't ask for, and one that's added is one that it
-// does. So the same night is never dropped and then added at another price.
+// ## What becomes of a stay's nights
 
-pub spec fn asks_for(stay: Stay, date: Date, night: Night) -> Bool {
-  stay.wants(date) and night.room_type == stay.room_type
-}
-
-pub spec fn only_adds_nights(was: State, db: State, number: Int, stay: Stay) -> Bool {
+// Of the nights that are done, each that the stay wanted and lacked is now booked. The rest are as
+// they were.
+spec fn adds_missing_nights(
+  was: State,
+  db: State,
+  now: Moment,
+  number: Int,
+  stay: Stay,
+  is_done: fn(Date) -> Bool,
+) -> Bool {
   every key: (Int, Date) {
-    identical(db.nights.row(key), was.nights.row(key))
-      or (key.0 == number
-        and was.nights.row(key) is none
-        and db.nights.row(key) is some(night)
-        and asks_for(stay, key.1, night)
-        and if night.stock is :block(id) { stay.party == id })
+    if key.0 == number and is_done(key.1) and stay.wants(key.1) and was.nights.row(key) is none {
+      db.nights.row(key) is some(night) and pricing.is_priced_afresh(was, now, stay, key.1, night)
+    } else {
+      identical(db.nights.row(key), was.nights.row(key))
+    }
   }
 }
 
-pub spec fn only_drops_changed_nights(was: State, db: State, number: Int, stay: Stay) -> Bool {
+spec fn drops_changed_nights(
+  was: State,
+  db: State,
+  tonight: Date,
+  stay: Stay,
+  is_done: fn((Int, Date)) -> Bool,
+) -> Bool {
   every key: (Int, Date) {
-    identical(db.nights.row(key), was.nights.row(key))
-      or (key.0 == number
-        and db.nights.row(key) is none
+    if is_done(key)
         and was.nights.row(key) is some(night)
-        and not asks_for(stay, key.1, night))
+        and not pricing.is_unchanged(key.1, night, stay, tonight) {
+      db.nights.row(key) is none
+    } else {
+      identical(db.nights.row(key), was.nights.row(key))
+    }
   }
 }

@@ -76,19 +76,21 @@ pub spec fn promised_by(saved: Block?, room_type: Text, date: Date) -> Int {
   if block.dates.arrival <= date < block.dates.departure { allotment.rooms } else { 0 }
 }
 
-// A night from a block belongs to a stay of that block's party.
-pub spec fn State.blocks_serve_their_parties(self) -> Bool {
+// A stay has a room on just its nights, and any that's from a block is from its own party's.
+pub spec fn State.nights_match_stays(self) -> Bool {
   every key: (Int, Date) {
-    if @nights.row(key) is some(night) and night.stock is :block(id) {
-      @stays.row(key.0) is some(stay) and stay.party == id
+    if @stays.row(key.0) is some(stay) and stay.wants(key.1) {
+      @nights.row(key) is some(night)
+        and night.date == key.1
+        and if night.stock is :block(id) { stay.party == id }
+    } else {
+      @nights.row(key) is none
     }
   }
 }
 
 pub proof fn new_state_is_valid() {
-  claim State {}.rooms_fit()
-    and State {}.blocks_are_held()
-    and State {}.blocks_serve_their_parties()
+  claim State {}.rooms_fit() and State {}.blocks_are_held() and State {}.nights_match_stays()
 }
 
 proof fn taken_has_a_row(db: State, room_type: Text, date: Date) {
