@@ -77,6 +77,15 @@ export mutation add(_: Staff, edit db: State, edit tx: Tx, typed: Terms) -> Text
 }
 
 pub fn set_aside(edit db: State, edit tx: Tx, typed: Terms) -> Text {
+  // No block that's still to reach its deadline goes past it.
+  claim if succeeds {
+    every id: Text {
+      if (old db).blocks.row(id) is some(was) and tx.now < was.deadline {
+        db.blocks.row(id) is some(block) and tx.now < block.deadline
+      }
+    }
+  }
+
   id = tx.new_id()
   block = block_from(db, typed, tx.now)
   save(edit db, edit tx, id, block)

@@ -23,12 +23,22 @@ pub State is saved_state.Stored {
 
     is_manager = tx.role >= Role.manager.rank()
 
+    tonight = after.tonight(tx.now)
+    old_tonight = if hotel.zone == before.hotel.zone { tonight } else { before.tonight(tx.now) }
+
     if not tx.skips_proof {
       proved require if before.rooms_fit() { after.rooms_fit() }
       proved require if before.nights_match_stays() { after.nights_match_stays() }
       proved require if before.nights_match_stays() and before.blocks_are_held() {
         after.blocks_are_held()
       }
+
+      proved require if before.nights_match_stays() { past_nights_stand(before, after, tonight) }
+      proved require if before.stays_are_in_their_rooms(old_tonight) {
+        after.stays_are_in_their_rooms(tonight)
+      }
+
+      proved require counts_apply_from(before, after, tonight)
     }
 
     kept_prices =
@@ -58,20 +68,31 @@ pub State is saved_state.Stored {
       after.may_use_stock(tx.now, key.0, night else return true)
     })
 
-    tx.guard_rule("only its party books from a block, and before its deadline", from_own_stock)
+    kept_stock =
+      tx.keeps_rule("only its party books from a block, and before its deadline", from_own_stock)
+    proved require kept_stock
 
-    tonight = after.tonight(tx.now)
     same_past = nights.all_changes(before.nights, (key, _, _) => key.1 >= tonight)
     tx.guard_rule("a night that has passed never changes", same_past)
 
-    stays_past = hotel.zone == before.hotel.zone
-      or after.booked_night_in(tonight, before.tonight(tx.now)) is none
+    stays_past = after.booked_night_in(tonight, old_tonight) is none
     kept_day = tx.keeps_rule("a new time zone brings back no booked night", stays_past)
     proved require kept_day
 
-    if not tx.skips_proof {
-      proved require counts_apply_from(before, after, tonight)
-    }
+    tx.guard_rule(
+      "a stay's nights from tonight are in its room type",
+      room_types_match(before, after, tonight),
+    )
+
+    same_standing = after.stays.all_changes(before.stays, (_, old_stay, stay) => {
+      was = old_stay else return true
+      stay is some(saved)
+        and saved.party == was.party
+        and (saved.is_canceled or not was.is_canceled)
+    })
+
+    kept_standing = tx.keeps_rule("a stay keeps its party, and stays canceled", same_standing)
+    proved require kept_standing
 
     tx.guard_rule("every change to a stay is recorded", changes_are_recorded(before, after))
     tx.guard_rule(
@@ -96,10 +117,26 @@ pub State is saved_state.Stored {
 }
 
 fn prices_stand(before: State, after: State) -> Bool {
-  after.nights.all_changes(before.nights, (_, old_night, new_night) => {
+  after.nights.all_changes(before.nights, (key, old_night, new_night) => {
     (some(was), some(night)) = (old_night, new_night) else return true
-    night.room_type != was.room_type or (night.price == was.price and night.stock == was.stock)
+    follows_its_stay =
+      night.room_type != was.room_type and after.stays.get(key.0)?.room_type == night.room_type
+    follows_its_stay or night == was
   })
+}
+
+fn room_types_match(before: State, after: State, tonight: Date) -> Bool {
+  claim if after.stays_are_in_their_rooms(tonight) { result }
+
+  after.nights.all_changes(before.nights, (key, _, _) => after.is_in_its_room(key, tonight))
+    and after.stays.all_changes(before.stays, (number, _, _) => {
+      after.nights.all().under(number).keys().all(key => after.is_in_its_room(key, tonight))
+    })
+}
+
+fn State.is_in_its_room(self, key: (Int, Date), tonight: Date) -> Bool {
+  night = @nights.get(key) else return true
+  key.1 < tonight or @stays.get(key.0)?.room_type == night.room_type
 }
 
 // When a room type is edited, past nights keep their total, and the others get its count.

@@ -59,9 +59,7 @@ export mutation load(_: Staff, edit db: State, edit tx: Tx) {
     every id: Text { (old db).room_types.row(id) is none }
   }
 
-  claim if succeeds and (old db).rooms_fit() { db.rooms_fit() }
-  claim if succeeds and (old db).blocks_are_held() { db.blocks_are_held() }
-  claim if succeeds and (old db).nights_match_stays() { db.nights_match_stays() }
+  claim if succeeds { only_adds_to(old db, db, tx.now, db.tonight(tx.now)) }
 
   if db.room_types.size() > 0 or db.nights.size() > 0 {
     fail calls.invalid("The sample can only be loaded into an empty book.")
@@ -84,9 +82,7 @@ export mutation load(_: Staff, edit db: State, edit tx: Tx) {
 }
 
 fn add_wedding(edit db: State, edit tx: Tx, name: Str, arrival: Date, deadline: Date, guests: Int) {
-  claim if succeeds and (old db).rooms_fit() { db.rooms_fit() }
-  claim if succeeds and (old db).blocks_are_held() { db.blocks_are_held() }
-  claim if succeeds and (old db).nights_match_stays() { db.nights_match_stays() }
+  claim if succeeds { only_adds_to(old db, db, tx.now, db.tonight(tx.now)) }
 
   ids = db.room_types.all().keys()
   terms = Terms {
@@ -104,6 +100,8 @@ fn add_wedding(edit db: State, edit tx: Tx, name: Str, arrival: Date, deadline: 
 
   party = blocks.set_aside(edit db, edit tx, terms)
   for i in 0..guests {
+    invariant only_adds_to(old db, db, tx.now, db.tonight(tx.now))
+
     // Every third guest comes a night early and leaves a night late.
     extra = if i % 3 == 0 { 1 } else { 0 }
     dates = Dates {
@@ -116,16 +114,12 @@ fn add_wedding(edit db: State, edit tx: Tx, name: Str, arrival: Date, deadline: 
 }
 
 fn add_other_guests(edit db: State, edit tx: Tx, tonight: Date) {
-  claim if succeeds and (old db).rooms_fit() { db.rooms_fit() }
-  claim if succeeds and (old db).blocks_are_held() { db.blocks_are_held() }
-  claim if succeeds and (old db).nights_match_stays() { db.nights_match_stays() }
+  claim if succeeds { only_adds_to(old db, db, tx.now, db.tonight(tx.now)) }
 
   ids = db.room_types.all().keys()
   var rng = random.new(7)
   for day in 0..28 {
-    invariant if (old db).rooms_fit() { db.rooms_fit() }
-    invariant if (old db).blocks_are_held() { db.blocks_are_held() }
-    invariant if (old db).nights_match_stays() { db.nights_match_stays() }
+    invariant only_adds_to(old db, db, tx.now, db.tonight(tx.now))
 
     for _ in 0..6 - day / 5 {
       dates = Dates {
@@ -140,10 +134,9 @@ fn add_other_guests(edit db: State, edit tx: Tx, tonight: Date) {
 }
 
 fn book_if_free(edit db: State, edit tx: Tx, stay: Stay) {
-  claim if succeeds and (old db).rooms_fit() { db.rooms_fit() }
-  claim if succeeds and (old db).blocks_are_held() { db.blocks_are_held() }
-  claim if succeeds and (old db).nights_match_stays() { db.nights_match_stays() }
+  claim if succeeds { only_adds_to(old db, db, tx.now, db.tonight(tx.now)) }
 
+  if stay.dates.arrival < db.tonight(tx.now) { panic("the sample begins tonight") }
   if stay.dates.nights().any(date => pricing.offer(db, tx.now, stay, date) is none) { return }
   _ = stays.add(edit db, edit tx, stay, made_up_guest(db.stays.size()))
 }
@@ -153,5 +146,30 @@ fn made_up_guest(index: Int) -> GuestDetails {
     name: "{first_names[index * 5 % first_names.size]} {last_names[index * 7 % last_names.size]}",
     contact: "555-01{(index % 100).zero_pad(2)}",
     notes: notes.get(index % 9) else "",
+  }
+}
+
+// The rules compare the start of a change with its end, so each step has to carry them along.
+spec fn only_adds_to(was: State, db: State, now: Moment, tonight: Date) -> Bool {
+  (if was.rooms_fit() { db.rooms_fit() })
+    and (if was.blocks_are_held() { db.blocks_are_held() })
+    and (if was.nights_match_stays() {
+      db.nights_match_stays() and state.past_nights_stand(was, db, tonight)
+    })
+    and (if was.stays_are_in_their_rooms(tonight) { db.stays_are_in_their_rooms(tonight) })
+    and (if is_all_in_time(was, now) { is_all_in_time(db, now) })
+    and every number: Int {
+      was.stays.row(number) is none or identical(db.stays.row(number), was.stays.row(number))
+    }
+}
+
+spec fn is_all_in_time(db: State, now: Moment) -> Bool {
+  every key: (Int, Date) {
+    if db.nights.row(key) is some(night) and night.stock is :block(id) {
+      db.blocks.row(id) is some(block)
+        and now < block.deadline
+        and db.stays.row(key.0) is some(stay)
+        and stay.party == id
+    }
   }
 }

@@ -41,13 +41,15 @@ fn force_stay(edit db: State, number: Int, stock: Stock = :general, party: Text?
   put_night(edit db, number, stock)
 }
 
-// Of three Doubles on March 12, one is free, one is blocked and stay 1 has the third.
+// Of three Doubles on March 12, one is free, one is blocked and stay 1 has the third. Stay 9 has
+// been canceled.
 pub fn sample_state() -> State {
   var db = State {}
   db.room_types.insert("double", double)
   db.blocks.insert("lee", wedding(1))
   db.holds.insert("first", hold())
   force_stay(edit db, 1)
+  db.stays.put(9, Stay { room_type: "double", dates: one_night(), party: none, is_canceled: true })
   db
 }
 
@@ -215,6 +217,45 @@ test "only its party books from a block, and only before the deadline" {
 test "an agreed price doesn't change, and nor does its currency" {
   expect broken_by(:manager, db => put_night(edit db, 1, :general, 130)).contains("keeps its price")
   expect broken_by(:manager, db => { db.hotel.currency = :eur }).contains("currency")
+}
+
+fn move_to_suite(edit db: State, moves_stay: Bool = true, moves_night: Bool = true) {
+  db.room_types.put("suite", RoomType { ..double, name: "Suite", price: 250 })
+  if moves_stay {
+    _ = db.stays.update(1, stay => { stay.room_type = "suite" })
+  }
+
+  if moves_night {
+    db.nights.put((1, march(12)), Night {
+      date: march(12),
+      room_type: "suite",
+      stock: :general,
+      price: 250,
+    })
+  }
+
+  note(edit db, 1)
+}
+
+test "a stay and its nights from tonight move to another room type together" {
+  expect broken_by(:manager, 12, db => move_to_suite(edit db)) == ""
+  expect broken_by(:manager, 12, db => move_to_suite(edit db, moves_stay: false))
+    .contains("keeps its price")
+  expect broken_by(:manager, 12, db => move_to_suite(edit db, moves_night: false))
+    .contains("in its room type")
+  expect broken_by(:manager, 13, db => move_to_suite(edit db, moves_night: false)) == ""
+
+  in_the_wrong_room = broken_by(:manager, db => {
+    force_stay(edit db, 2)
+    _ = db.stays.update(2, stay => { stay.room_type = "suite" })
+  })
+
+  expect in_the_wrong_room.contains("in its room type")
+}
+
+test "a stay doesn't join a party later, or come back once it's canceled" {
+  expect broken_by(:manager, db => force_stay(edit db, 1, party: "lee")).contains("keeps its party")
+  expect broken_by(:manager, db => force_stay(edit db, 9)).contains("stays canceled")
 }
 
 test "a night that has passed isn't booked" {

@@ -89,8 +89,24 @@ pub spec fn State.nights_match_stays(self) -> Bool {
   }
 }
 
-pub proof fn new_state_is_valid() {
-  claim State {}.rooms_fit() and State {}.blocks_are_held() and State {}.nights_match_stays()
+// A guest who has moved spent their past nights in another room type, but has no more there.
+pub spec fn State.stays_are_in_their_rooms(self, tonight: Date) -> Bool {
+  every key: (Int, Date) {
+    if @nights.row(key) is some(night) and key.1 >= tonight {
+      @stays.row(key.0)?.room_type == night.room_type
+    }
+  }
+}
+
+pub spec fn past_nights_stand(was: State, db: State, tonight: Date) -> Bool {
+  every key: (Int, Date) {
+    key.1 >= tonight or identical(db.nights.row(key), was.nights.row(key))
+  }
+}
+
+pub proof fn new_state_is_valid(tonight: Date) {
+  claim State {}.rooms_fit() and State {}.blocks_are_held()
+  claim State {}.nights_match_stays() and State {}.stays_are_in_their_rooms(tonight)
 }
 
 proof fn taken_has_a_row(db: State, room_type: Text, date: Date) {
