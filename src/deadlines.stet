@@ -14,6 +14,7 @@ pub fn watch() {
 // turn a guest away because of a block whose deadline has passed.
 pub fn catch_up(edit db: State, edit tx: Tx) {
   claim releases_just(old db, db, id => is_due(old db, id, tx.now))
+  claim stock.offers_no_less(old db, db, tx.now)
   claim if (old db).rooms_fit() { db.rooms_fit() }
   claim if (old db).blocks_are_held() { db.blocks_are_held() }
 
@@ -21,6 +22,7 @@ pub fn catch_up(edit db: State, edit tx: Tx) {
   prove every id: Text { due.has(id) == is_due(db, id, tx.now) }
   for done, id in due {
     invariant releases_just(old db, db, it => due[..done].has(it))
+    invariant stock.offers_no_less(old db, db, tx.now)
     invariant if (old db).rooms_fit() { db.rooms_fit() }
     invariant if (old db).blocks_are_held() { db.blocks_are_held() }
 
@@ -36,6 +38,7 @@ fn release_if_due(edit db: State, edit tx: Tx, id: Str) fails nothing {
   )
 
   claim if is_due(old db, id, tx.now) { stock.frees_its_rooms(old db, db, id) }
+  claim stock.offers_no_less(old db, db, tx.now)
   claim if (old db).rooms_fit() { db.rooms_fit() }
   claim if (old db).blocks_are_held() { db.blocks_are_held() }
 

@@ -19,8 +19,7 @@ pub fn offer(db: State, now: Moment, stay: Stay, date: Date) -> Night? {
   }
 
   // A guest is turned away just when no room is free and none is waiting for them.
-  claim (result is none)
-    == (db.free(stay.room_type, date) < 1 and not has_room_waiting(db, now, stay, date))
+  claim (result is none) == not has_room(db, now, stay, date)
 
   // They get a room that's waiting for them, and never one from general stock in its place.
   claim if result is some(night) {
@@ -49,6 +48,10 @@ pub fn offer(db: State, now: Moment, stay: Stay, date: Date) -> Night? {
   room = try db.room_types.get(room_type)
   if db.free(room_type, date) < 1 { return none }
   Night { date, room_type, stock: :general, price: room.price }
+}
+
+pub spec fn has_room(db: State, now: Moment, stay: Stay, date: Date) -> Bool {
+  db.on_sale(stay.room_type, date) >= 1 or has_room_waiting(db, now, stay, date)
 }
 
 // Whether the stay's party has a block that's still open, and that holds such a room that night.

@@ -60,6 +60,13 @@ export mutation book(
   quoted: Seen<List<Item>>,
   details: GuestDetails,
 ) -> Int {
+  claim if succeeds { (old db).stays.row(result) is none }
+  claim if succeeds {
+    db.stays.row(result) is some(stay)
+      and is_as_requested(stay, request, db.tonight(tx.now))
+      and stay.party == party
+  }
+
   dates = stay_dates.for_booking(request.arrival, request.departure, db.tonight(tx.now))
   _ = access.room_type(db, request.room_type)
   if party is some(id) { _ = access.block(db, id) }
@@ -85,6 +92,11 @@ export mutation change(
   request: Request,
   quoted: Seen<List<Item>>,
 ) {
+  claim if succeeds {
+    db.stays.row(seen.value.number) is some(changed)
+      and is_as_requested(changed, request, db.tonight(tx.now))
+  }
+
   (number, tonight) = (seen.value.number, db.tonight(tx.now))
   saved = stay_as_seen(db, seen)
   dates = stay_dates.for_change(saved.dates, request.arrival, request.departure, tonight)
@@ -97,7 +109,16 @@ export mutation change(
   check_as_quoted(db, number, quoted)
 }
 
+spec fn is_as_requested(stay: Stay, request: Request, tonight: Date) -> Bool {
+  not stay.is_canceled
+    and stay.dates.arrival == request.arrival
+    and stay.dates.departure == request.departure
+    and (stay.room_type == request.room_type or request.departure == tonight)
+}
+
 export mutation cancel(_: User, edit db: State, edit tx: Tx, seen: Seen<Booking>) {
+  claim if succeeds { db.stays.row(seen.value.number)?.is_canceled == true }
+
   number = seen.value.number
   saved = stay_as_seen(db, seen)
   if saved.dates.arrival < db.tonight(tx.now) {
@@ -119,6 +140,16 @@ fn stay_as_seen(db: State, seen: Seen<Booking>) -> Stay {
 
 fn save(edit db: State, edit tx: Tx, number: Int, stay: Stay, event: Event) {
   proved require if db.stays.row(number) is some(saved) { saved.party == stay.party }
+
+  // A stay is only refused for a night that it doesn't have yet, and that has no room for it.
+  claim if fails and (old db).rooms_fit() {
+    any date: Date {
+      stay.wants(date)
+        and (old db).nights.row((number, date))?.room_type != stay.room_type
+        and not pricing.has_room(old db, tx.now, stay, date)
+    }
+  }
+
   claim if succeeds {
     has_nights_for(old db, db, tx.now, db.tonight(tx.now), number, stay)
   }

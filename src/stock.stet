@@ -185,6 +185,14 @@ spec fn others_hold_the_same(was: State, db: State, block_id: Text) -> Bool {
 
 // Books each night that the stay doesn't have yet.
 pub fn take_nights(edit db: State, now: Moment, number: Int, stay: Stay) {
+  claim if fails {
+    any date: Date {
+      stay.wants(date)
+        and (old db).nights.row((number, date)) is none
+        and not pricing.has_room(old db, now, stay, date)
+    }
+  }
+
   claim if succeeds {
     adds_missing_nights(old db, db, now, number, stay, _ => true)
   }
@@ -194,10 +202,15 @@ pub fn take_nights(edit db: State, now: Moment, number: Int, stay: Stay) {
 
   dates = stay.dates.nights()
   for done, date in dates {
+    invariant every later: Date {
+      dates[..done].has(later) or has_same_rooms(old db, db, later)
+    }
+
     invariant adds_missing_nights(old db, db, now, number, stay, it => dates[..done].has(it))
     invariant if (old db).blocks_are_held() { db.blocks_are_held() }
     invariant if (old db).rooms_fit() { db.rooms_fit() }
 
+    prove not dates[..done].has(date)
     if not stay.wants(date) or db.nights.has((number, date)) { continue }
     night = pricing.offer(db, now, stay, date) else fail sold_out(db, stay.room_type, date)
     take_night(edit db, number, night)
@@ -206,6 +219,7 @@ pub fn take_nights(edit db: State, now: Moment, number: Int, stay: Stay) {
 
 fn take_night(edit db: State, number: Int, night: Night) {
   proved require night.stock is :block(_) or db.free(night.room_type, night.date) >= 1
+  claim every date: Date { date == night.date or has_same_rooms(old db, db, date) }
   claim if (old db).blocks_are_held() { db.blocks_are_held() }
   claim if (old db).rooms_fit() { db.rooms_fit() }
 
@@ -217,12 +231,23 @@ fn take_night(edit db: State, number: Int, night: Night) {
   db.add_night(number, night)
 }
 
+spec fn has_same_rooms(was: State, db: State, date: Date) -> Bool {
+  every room_type: Text { db.on_sale(room_type, date) == was.on_sale(room_type, date) }
+    and every id: Text {
+      every room_type: Text {
+        db.holds_of(id, room_type, date).size() == was.holds_of(id, room_type, date).size()
+      }
+    }
+}
+
 fn sold_out(db: State, room_type: Str, date: Date) -> calls.CallError {
   calls.invalid("No {db.room_name(room_type)} room is free on {wording.day(date)}.")
 }
 
 // Gives up each night that the stay no longer needs as it is.
 pub fn give_back_nights(edit db: State, edit tx: Tx, number: Int, stay: Stay) {
+  claim if (old db).rooms_fit() { succeeds }
+  claim if succeeds { offers_no_less(old db, db, tx.now) }
   claim if succeeds {
     drops_changed_nights(old db, db, db.tonight(tx.now), stay, key => key.0 == number)
   }
@@ -237,6 +262,7 @@ pub fn give_back_nights(edit db: State, edit tx: Tx, number: Int, stay: Stay) {
   }
 
   for done, key in keys {
+    invariant offers_no_less(old db, db, tx.now)
     invariant drops_changed_nights(old db, db, tonight, stay, it => keys[..done].has(it))
     invariant if (old db).blocks_are_held() { db.blocks_are_held() }
     invariant if (old db).rooms_fit() { db.rooms_fit() }
@@ -250,6 +276,8 @@ pub fn give_back_nights(edit db: State, edit tx: Tx, number: Int, stay: Stay) {
 // A room goes back to the block that supplied it. If that has been released, it's simply free.
 fn give_back_night(edit db: State, edit tx: Tx, key: (Int, Date), night: Night) {
   proved require identical(db.nights.row(key), some(night))
+  claim if (old db).rooms_fit() { succeeds }
+  claim if succeeds { offers_no_less(old db, db, tx.now) }
   claim if succeeds and (old db).blocks_are_held() { db.blocks_are_held() }
   claim if succeeds and (old db).rooms_fit() { db.rooms_fit() }
 
@@ -258,6 +286,22 @@ fn give_back_night(edit db: State, edit tx: Tx, key: (Int, Date), night: Night) 
   if db.blocks.get(block_id)?.is_released == false {
     hold_rooms(edit db, edit tx, Hold { block_id, room_type: night.room_type, date: night.date }, 1)
   }
+}
+
+// Each night has as many free rooms as it had, and so does each block whose deadline is ahead.
+pub spec fn offers_no_less(was: State, db: State, now: Moment) -> Bool {
+  every room_type: Text {
+    every date: Date { db.on_sale(room_type, date) >= was.on_sale(room_type, date) }
+  }
+    and every id: Text {
+      every room_type: Text {
+        every date: Date {
+          if was.blocks.row(id) is some(block) and now < block.deadline {
+            db.holds_of(id, room_type, date).size() >= was.holds_of(id, room_type, date).size()
+          }
+        }
+      }
+    }
 }
 
 // ## What becomes of a stay's nights
