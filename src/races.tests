@@ -1,0 +1,129 @@
+// A clerk races a deadline or the manager. Whichever comes first, each caller's answer has to fit
+// the book that's left. Each outcome has its own `expect`, so `stet test` says if one is never met.
+import calls { Edit, ExportCall, Seen }
+import tasks
+import server/scenarios
+import ./blocks { Terms }
+import ./inn { Inn, march, open_inn }
+import ./main { play }
+import ./rooms { RoomDetails, listed_room }
+import ./stays { nights_of, to_book }
+
+// Returns "ok", or why the call was refused. Signing a clerk in would leave time for fewer orders,
+// so the manager makes every call.
+fn Inn.answer<T: Owned>(self, call: ExportCall<T>) -> Text {
+  _ = @manager.send(call) catch refusal { return refusal.message }
+  "ok"
+}
+
+fn Inn.race<A: Owned, B: Owned>(self, first: ExportCall<A>, second: ExportCall<B>) -> List<Text> {
+  tasks.map_index(2, i => if i == 0 { @answer(first) } else { @answer(second) })
+}
+
+fn Inn.to_edit_block(self, id: Str, typed: Terms) -> ExportCall<Terms> {
+  Server.blocks.update(id, Edit.of(@manager.send(Server.blocks.terms(id)), typed))
+}
+
+const sold_out = "No Double room is free on Fri, Mar 12."
+
+const quote_is_old =
+  "The price or the stock has changed since you saw it. Check the nights, and try again."
+
+// ## Against the manager
+
+test "a booking races the manager, who is giving up its room" with scenarios {
+  set_time_limit(2m)
+  play(() => {
+    inn = open_inn()
+    _ = inn.add_wedding(rooms: 2)
+    saved = listed_room(inn.manager, inn.double).details
+    lowering = Server.rooms.update(inn.double, Edit.of(saved, RoomDetails { ..saved, count: 2 }))
+    booking = to_book(inn.manager, inn.double, 12, 13)
+
+    answers = simulate(only: [], () => inn.race(booking, lowering))
+    if answers[0] == "ok" {
+      expect answers[1] == "The hotel needs 3 Double rooms on Fri, Mar 12 for its stays and blocks."
+      expect inn.doubles(12, 13) == ["0 2 1", "1 2 0"]
+    } else {
+      expect answers == [sold_out, "ok"]
+      expect inn.doubles(12, 13) == ["0 2 0", "0 2 0"]
+    }
+  })
+}
+
+test "a booking races the manager, who is adding its room to a block" with scenarios {
+  set_time_limit(2m)
+  play(() => {
+    inn = open_inn()
+    growing = inn.to_edit_block(inn.add_wedding(rooms: 2), inn.wedding_terms(rooms: 3))
+    booking = to_book(inn.manager, inn.double, 12, 13)
+
+    answers = simulate(only: [], () => inn.race(booking, growing))
+    if answers[0] == "ok" {
+      expect answers[1].contains("2 Double rooms to spare on Fri, Mar 12")
+      expect inn.doubles(12, 13) == ["0 2 1", "1 2 0"]
+    } else {
+      expect answers == [sold_out, "ok"]
+      expect inn.doubles(12, 13) == ["0 3 0", "0 3 0"]
+    }
+  })
+}
+
+test "a wedding guest races the manager, who is taking their night out of the block"
+    with scenarios {
+  set_time_limit(2m)
+  play(() => {
+    inn = open_inn()
+    wedding = inn.add_wedding()
+    shrinking = inn.to_edit_block(wedding, Terms { ..inn.wedding_terms(), arrival: march(13) })
+    booking = to_book(inn.manager, inn.double, 12, 13, wedding)
+
+    answers = simulate(only: [], () => inn.race(booking, shrinking))
+    if answers[0] == "ok" {
+      expect answers[1].contains("already booked 1 Double room from this block on Fri, Mar 12")
+      expect inn.doubles(12, 13) == ["1 1 1", "1 2 0"]
+    } else {
+      expect answers == [quote_is_old, "ok"]
+      expect inn.doubles(12, 13) == ["3 0 0", "1 2 0"]
+    }
+  })
+}
+
+test "a wedding guest races the manager, who is raising the block's rate" with scenarios {
+  set_time_limit(2m)
+  play(() => {
+    inn = open_inn()
+    wedding = inn.add_wedding()
+    var dearer = inn.wedding_terms()
+    dearer.lines[0].rate = 95
+    raising = inn.to_edit_block(wedding, dearer)
+    booking = to_book(inn.manager, inn.double, 12, 13, wedding)
+
+    answers = simulate(only: [], () => inn.race(booking, raising))
+    if answers == ["ok", "ok"] {
+      expect nights_of(inn.manager, 1001) == ["12 Lee wedding 80.00"]
+      expect inn.doubles(12, 13) == ["1 1 1", "1 2 0"]
+    } else {
+      expect answers == [quote_is_old, "ok"]
+      expect inn.doubles(12, 13) == ["1 2 0", "1 2 0"]
+    }
+  })
+}
+
+test "a wedding guest races the manager, who is deleting the block" with scenarios {
+  set_time_limit(2m)
+  play(() => {
+    inn = open_inn()
+    booking = to_book(inn.manager, inn.double, 12, 13, inn.add_wedding())
+    deleting = Server.blocks.delete(Seen.of(inn.wedding_head()))
+
+    answers = simulate(only: [], () => inn.race(booking, deleting))
+    if answers[0] == "ok" {
+      expect answers[1].contains("its block can't be deleted")
+      expect inn.doubles(12, 13) == ["1 1 1", "1 2 0"]
+    } else {
+      expect answers == ["That block has been deleted.", "ok"]
+      expect inn.doubles(12, 13) == ["3 0 0", "3 0 0"]
+    }
+  })
+}
