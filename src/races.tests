@@ -1,13 +1,15 @@
 // A clerk races a deadline or the manager. Whichever comes first, each caller's answer has to fit
 // the book that's left. Each outcome has its own `expect`, so `stet test` says if one is never met.
 import calls { Edit, ExportCall, Seen }
+import sim
 import tasks
-import server/scenarios
+import server/scenarios { becomes_true, checkpoint, move_clock, wait }
 import ./blocks { Terms }
+import ./history
 import ./inn { Inn, march, open_inn }
 import ./main { play }
-import ./rooms { RoomDetails, listed_room }
-import ./stays { nights_of, to_book }
+import ./rooms { RoomDetails, listed_room, set_room }
+import ./stays { booked, nights_of, to_book, to_cancel }
 
 // Returns "ok", or why the call was refused. Signing a clerk in would leave time for fewer orders,
 // so the manager makes every call.
@@ -125,5 +127,96 @@ test "a wedding guest races the manager, who is deleting the block" with scenari
       expect answers == ["That block has been deleted.", "ok"]
       expect inn.doubles(12, 13) == ["3 0 0", "3 0 0"]
     }
+  })
+}
+
+// ## Against a deadline
+
+fn deadline() -> Moment { march(5).start_of_day() + 18h }
+
+// The job takes up to 2 s to notice that the clock has moved. So with no warning, it's late.
+fn go_to(moment: Moment, warning: Duration) {
+  move_clock(Duration.from_ms(moment.ms() - checkpoint().at) - warning)
+  wait(warning)
+}
+
+fn Inn.booked_at(self, number: Int) -> Moment {
+  @manager.send(Server.history.of_stay(number))[0].at
+}
+
+test "at the deadline, a wedding guest and a stranger race for the only room" with scenarios {
+  set_time_limit(3m)
+  play(() => {
+    inn = open_inn()
+    set_room(inn.manager, inn.double, 1, 100)
+    stranger = to_book(inn.manager, inn.double, 12, 13)
+    guest = to_book(inn.manager, inn.double, 12, 13, inn.add_wedding(rooms: 1))
+
+    lead = each(1s, 3ms, 2ms, 1ms, 0ms)
+    go_to(deadline() - lead, each(3s, 0s))
+    sim.set_max_delay(2ms)
+    answers = simulate(only: [], () => inn.race(guest, stranger))
+    if lead == 1s { expect answers[0] == "ok" }
+    if lead == 0ms { expect answers[1] == "ok" }
+
+    wait(4s)
+    if answers[0] == "ok" {
+      expect answers[1] == sold_out and inn.booked_at(1001) < deadline()
+      expect nights_of(inn.manager, 1001) == ["12 Lee wedding 80.00"]
+    } else if answers[1] == "ok" {
+      expect [sold_out, quote_is_old].has(answers[0]) and inn.booked_at(1001) >= deadline()
+      expect nights_of(inn.manager, 1001) == ["12 general 100.00"]
+    } else {
+      expect answers == [quote_is_old, sold_out]  // One came too late, and the other too soon.
+    }
+
+    expect inn.doubles(12, 13) == [if answers.has("ok") { "0 0 1" } else { "1 0 0" }, "1 0 0"]
+  })
+}
+
+test "a room that's given back at the deadline ends up on sale" with scenarios {
+  set_time_limit(3m)
+  play(() => {
+    inn = open_inn()
+    number = booked(inn.manager, inn.double, 12, 14, inn.add_wedding())
+    (canceling, other) = (to_cancel(inn.manager, number), to_book(inn.manager, inn.double, 12, 13))
+
+    go_to(deadline() - each(1s, 2ms, 0ms), each(3s, 0s))
+    expect simulate(only: [], () => inn.race(canceling, other)) == ["ok", "ok"]
+    wait(4s)
+    expect inn.doubles(12, 13) == ["2 0 1", "3 0 0"]
+  })
+}
+
+test "at the deadline, a stranger races the manager, who is putting it off" with scenarios {
+  set_time_limit(3m)
+  play(() => {
+    inn = open_inn()
+    stranger = to_book(inn.manager, inn.double, 12, 13)
+    later = Terms { ..inn.wedding_terms(rooms: 3), deadline_date: march(6) }
+    postponing = inn.to_edit_block(inn.add_wedding(rooms: 3), later)
+
+    go_to(deadline(), each(3s, 0s))
+    answers = simulate(only: [], () => inn.race(stranger, postponing))
+    wait(4s)
+    if answers[0] == "ok" {
+      expect answers[1].contains("2 Double rooms to spare on Fri, Mar 12")
+      expect inn.doubles(12, 13) == ["2 0 1", "3 0 0"] and not inn.wedding_head().is_open
+    } else {
+      expect answers == [sold_out, "ok"]
+      expect inn.doubles(12, 13) == ["0 3 0", "0 3 0"] and inn.wedding_head().is_open
+    }
+  })
+}
+
+test "a block is released even if the server crashes or its disk fails at the deadline"
+    with scenarios {
+  set_time_limit(3m)
+  play(() => {
+    inn = open_inn()
+    _ = booked(inn.manager, inn.double, 12, 13, inn.add_wedding())
+    go_to(deadline() - 1s, 3s)
+    simulate(() => wait(2s))
+    expect becomes_true(2m, () => inn.doubles(12, 13) == ["2 0 1", "3 0 0"])
   })
 }
