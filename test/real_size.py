@@ -1,6 +1,6 @@
 #!/usr/bin/env python3
 """Runs the built server with the largest block and the longest stay that it allows, and then has
-many real threads race for a few rooms."""
+many real threads race for a few rooms, against each other and against the manager."""
 import json
 import os
 import subprocess
@@ -10,6 +10,7 @@ import urllib.request
 import uuid
 from concurrent.futures import ThreadPoolExecutor
 from datetime import date, timedelta
+from functools import partial
 
 URL = os.environ["URL"].rstrip("/")
 LOGIN = {"email": "manager@example.com", "password": "a-long-test-password"}
@@ -64,21 +65,46 @@ def check_largest_input():
     assert first_night(tower) == (0, 499, 1)
 
 
+def is_accepted(export, or_refused_with, **arguments):
+    try:
+        call(export, **arguments)
+        return True
+    except urllib.error.HTTPError as refusal:
+        assert or_refused_with in refusal.read().decode()
+        return False
+
+
 def check_race():
     suite = add_rooms("Suite", 3, 250)
     booking = quoted_booking(suite, 2)
 
     def is_booked(_):
-        try:
-            call("stays/book", **booking)
-            return True
-        except urllib.error.HTTPError as refusal:
-            assert "No Suite room is free" in refusal.read().decode()
-            return False
+        return is_accepted("stays/book", "No Suite room is free", **booking)
 
     with ThreadPoolExecutor(12) as clerks:
         assert sum(clerks.map(is_booked, range(12))) == 3
     assert first_night(suite) == (0, 0, 3)
+
+
+def check_race_with_manager(head_start):
+    """Ten clerks want six rooms, while the manager gives up one of those and blocks two."""
+    details = {"name": f"Twin {head_start}", "description": "", "count": 6, "price": 90}
+    twin = call("rooms/add", details=details)
+    lowering = {"was": details, "now": {**details, "count": 5}}
+    terms = {"name": "Late", "arrival": day(0), "departure": day(1), "deadline_date": day(0)}
+    terms["lines"] = [{"room_type": twin, "rooms": 2, "rate": 70}]
+
+    racers = [partial(is_accepted, "stays/book", "room is free", **quoted_booking(twin, 1))] * 10
+    racers[head_start:head_start] = [
+        partial(is_accepted, "rooms/update", "The hotel needs 6", id=twin, change=lowering),
+        partial(is_accepted, "blocks/add", "this block needs 2", typed=terms),
+    ]
+    with ThreadPoolExecutor(len(racers)) as desk:
+        accepted = list(desk.map(lambda racer: racer(), racers))
+
+    is_lowered, is_blocked = accepted.pop(head_start), accepted.pop(head_start)
+    assert sum(accepted) == 6 - is_lowered - 2 * is_blocked
+    assert first_night(twin) == (0, 2 * is_blocked, sum(accepted))
 
 
 settings = {**os.environ, "ADMIN_EMAIL": LOGIN["email"], "ADMIN_PASSWORD": LOGIN["password"]}
@@ -88,5 +114,7 @@ with subprocess.Popen([os.environ["PROGRAM"]], env=settings) as server:
         call("account/sign_in", **LOGIN)
         check_largest_input()
         check_race()
+        for head_start in range(10):
+            check_race_with_manager(head_start)
     finally:
         server.terminate()
