@@ -95,10 +95,11 @@ pub State is saved_state.Stored {
     proved require kept_standing
 
     tx.guard_rule("every change to a stay is recorded", changes_are_recorded(before, after))
-    tx.guard_rule(
+    kept_history = tx.keeps_rule(
       "the history is only added to, in one's own name",
       history_is_honest(before, after, tx.user_id),
     )
+    proved require kept_history
   }
 
   // A new release also tests these on the rows that it starts with.

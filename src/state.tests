@@ -295,6 +295,19 @@ test "a block isn't removed from under a member of its party" {
   expect rule.contains("isn't removed")
 }
 
+test "a room type isn't removed from under a stay, even a canceled one" {
+  rule = broken_by(:manager, db => {
+    release(edit db)
+    db.blocks.remove("lee")
+    _ = db.stays.update(1, stay => { stay.is_canceled = true })
+    db.nights.remove((1, march(12)))
+    note(edit db, 1)
+    db.room_types.remove("double")
+  })
+
+  expect rule.contains("isn't removed")
+}
+
 test "the history can't be skipped, forged or erased" {
   guest = Private("desk", Guest { name: "Ida", contact: "", notes: "" })
   expect broken_by(:manager, db => db.guests.put(1, guest)).contains("is recorded")
