@@ -35,9 +35,6 @@ pub proof fn booked_has_a_row(db: State, block_id: Text, room_type: Text, date: 
         and night.date == date
     }
   }
-
-  nights = db.nights_from(block_id, room_type, date)
-  prove if nights.size() > 0 { nights.has(nights.keys()[0]) }
 }
 
 proof fn same_size_but_for<K: Key, V>(was: SpecMap<K, V>, now: SpecMap<K, V>, key: K) {

@@ -103,7 +103,6 @@ fn add_wedding(edit db: State, edit tx: Tx, name: Str, arrival: Date, deadline: 
   party = blocks.set_aside(edit db, edit tx, terms)
   for i in 0..guests {
     invariant only_adds_to(old db, db, tx.now, db.tonight(tx.now))
-    invariant only_adds_history(old db, db, tx.user_id)
 
     // Every third guest comes a night early and leaves a night late.
     extra = if i % 3 == 0 { 1 } else { 0 }
@@ -124,7 +123,6 @@ fn add_other_guests(edit db: State, edit tx: Tx, tonight: Date) {
   var rng = random.new(7)
   for day in 0..28 {
     invariant only_adds_to(old db, db, tx.now, db.tonight(tx.now))
-    invariant only_adds_history(old db, db, tx.user_id)
 
     for _ in 0..6 - day / 5 {
       dates = Dates {

@@ -141,6 +141,7 @@ pub fn take_nights(edit db: State, now: Moment, number: Int, stay: Stay) {
     prove not dates[..done].has(date)
     if not stay.wants(date) or db.nights.has((number, date)) { continue }
     night = pricing.offer(db, now, stay, date) else fail sold_out(db, stay.room_type, date)
+    prove pricing.is_priced_afresh(old db, now, stay, date, night)
     take_night(edit db, number, night)
   }
 }
