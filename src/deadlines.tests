@@ -7,6 +7,7 @@ import ./hotel { set_hotel }
 import ./inn { march, open_inn }
 import ./main { play }
 import ./people { clerk }
+import ./quotes
 import ./rows { Stay }
 import ./state { sample_state }
 import ./stays { GuestDetails }
@@ -103,4 +104,16 @@ test "a booking gets an overdue block's room, even if the job hasn't released it
   guest = GuestDetails { name: "Ida" }
   _ = stays.add(edit db, edit tx, stay, guest)
   expect (stays.add(edit db, edit tx, stay, guest) fails _) == (lateness < 0ms)
+}
+
+// The job takes up to 2 s to notice that the clock has moved.
+test "a quote offers an overdue block's rooms, even if the job hasn't released them yet"
+    with scenarios {
+  play(() => {
+    inn = open_inn()
+    _ = inn.add_wedding(rooms: 3)
+    move_clock(until_deadline)
+    offered = inn.manager.send(Server.quotes.for_booking(march(12), march(14), none))
+    expect offered[0].sold_out == []
+  })
 }
