@@ -1,16 +1,20 @@
-import calls { Seen }
+import calls { ExportCall, Seen }
 import server/saved_state
 import server/scenarios { kill, move_clock, start, wait }
 import ../share/dates { Dates }
-import ./blocks { edit_block }
+import ./blocks { Terms, edit_block }
+import ./calendar
 import ./hotel { set_hotel }
-import ./inn { march, open_inn }
+import ./inn { Inn, march, open_inn }
 import ./main { play }
 import ./people { clerk }
 import ./quotes
+import ./rooms { set_room }
 import ./rows { Stay }
 import ./state { sample_state }
-import ./stays { GuestDetails }
+import ./stays { GuestDetails, booked }
+import ./today
+import ./weddings
 
 // A scene starts at 09:00 on March 1, and the wedding's deadline is at 18:00 on March 5.
 pub const until_deadline = 105h
@@ -115,5 +119,67 @@ test "a quote offers an overdue block's rooms, even if the job hasn't released t
     move_clock(until_deadline)
     offered = inn.manager.send(Server.quotes.for_booking(march(12), march(14), none))
     expect offered[0].sold_out == []
+  })
+}
+
+fn Inn.reply<T: Owned>(self, call: ExportCall<T>) -> Text {
+  reply = @manager.post_call(call)
+  expect reply.status() == 200
+  copy reply.body
+}
+
+// All that the desk can ask about the rooms of March 5.
+fn Inn.every_answer(self, wedding: Str, number: Int) -> List<Text> {
+  [
+    @reply(Server.today.summary()),
+    @reply(Server.calendar.fortnight(march(5))),
+    @reply(Server.calendar.night(@double, march(5))),
+    @reply(Server.quotes.for_booking(march(5), march(7), none)),
+    @reply(Server.quotes.for_booking(march(5), march(7), wedding)),
+    @reply(Server.quotes.for_change(number, march(5), march(7))),
+    @reply(Server.blocks.upcoming()),
+    @reply(Server.weddings.list()),
+    @reply(Server.weddings.one(wedding)),
+  ]
+}
+
+test "nobody can tell whether the job has got to an overdue block yet" with scenarios {
+  play(() => {
+    inn = open_inn()
+    terms = Terms { ..inn.wedding_terms(rooms: each(1, 2, 3)), arrival: march(5) }
+    wedding = inn.manager.send(Server.blocks.add(terms))
+    number = booked(inn.manager, inn.double, 6, 7, wedding)
+
+    move_clock(until_deadline + each(0s, 1h))
+    before_the_job = inn.every_answer(wedding, number)
+    wait(4s)
+    expect before_the_job == inn.every_answer(wedding, number)
+  })
+}
+
+test "the manager can use an overdue block's rooms in any way, before the job gets to it"
+    with scenarios {
+  play(() => {
+    inn = open_inn()
+    other = Terms { ..inn.wedding_terms(rooms: 1), name: "Kim wedding", deadline_date: march(9) }
+    (_, other_id) = (inn.add_wedding(rooms: 2), inn.manager.send(Server.blocks.add(other)))
+
+    move_clock(until_deadline)
+    rooms = match each(1, 2, 3) {
+      1 => {
+        _ = inn.manager.send(Server.blocks.add(other))
+        "1 2 0"
+      }
+      2 => {
+        edit_block(inn, other_id, typed => { typed.lines[0].rooms = 3 })
+        "0 3 0"
+      }
+      else => {
+        set_room(inn.manager, inn.double, 1, 100)
+        "0 1 0"
+      }
+    }
+
+    expect inn.doubles(12, 12) == [rooms]
   })
 }
