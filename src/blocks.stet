@@ -147,7 +147,7 @@ fn save(edit db: State, edit tx: Tx, id: Str, block: Block) {
   claim if succeeds and (old db).blocks_are_held() { db.blocks_are_held() }
 
   check_covers_bookings(db, id, block)
-  deadlines.catch_up(edit db, edit tx)
+  deadlines.catch_up(edit db, tx.now)
   stock.hold_block(edit db, edit tx, id, block)
   db.blocks.put(id, block)
 }

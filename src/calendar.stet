@@ -5,6 +5,7 @@ import ../share/dates { days_after }
 import ../share/tally { Tally }
 import ./access
 import ./blocks { BlockHead }
+import ./deadlines
 import ./quotes
 import ./state { State }
 
@@ -16,7 +17,8 @@ pub data Calendar { nights: List<Date>, rows: List<CalendarRow>, blocks: List<Bl
 pub data CalendarRow { key id: Text, name: Text, tallies: List<Tally> }
 
 // Begins with tonight, unless it's given another night.
-export query fortnight(_: User, db: State, now: Now, start: Date?) -> Calendar {
+export query fortnight(_: User, stored: State, now: Now, start: Date?) -> Calendar {
+  db = deadlines.caught_up(stored, now)
   first = start else db.tonight(now)
   nights = first.through(days_after(first, nights_shown - 1))
   rows = db.room_types.all().to_list().map(((id, room)) => CalendarRow {
@@ -34,7 +36,14 @@ pub data NightDetails { tally: Tally, holders: List<Holder>, sleepers: List<Slee
 pub data Holder { block: BlockHead, rooms: Int }
 pub data Sleeper { key number: Int, guest: Text, block_name: Text? }
 
-export query night(user: User, db: State, now: Now, room_type: Text, date: Date) -> NightDetails {
+export query night(
+  user: User,
+  stored: State,
+  now: Now,
+  room_type: Text,
+  date: Date,
+) -> NightDetails {
+  db = deadlines.caught_up(stored, now)
   holders = blocks.heads(db, now)
     .map(block => Holder { block, rooms: db.held_by(block.id, room_type, date) })
   var sleepers = List<Sleeper>()

@@ -7,43 +7,56 @@ import ./stock
 
 // Runs until the server stops. It also catches up on deadlines that passed while it was down.
 pub fn watch() {
-  jobs.when_due(database, db => db.blocks.times(it => it.deadline), release_if_due)
+  jobs.when_due(database, db => db.blocks.times(it => it.deadline), on_deadline)
 }
 
-// The job can be a moment late, so a mutation that takes rooms calls this first. Otherwise it could
-// turn a guest away because of a block whose deadline has passed.
-pub fn catch_up(edit db: State, edit tx: Tx) {
-  claim releases_just(old db, db, id => is_due(old db, id, tx.now))
-  claim stock.offers_no_less(old db, db, tx.now)
+fn on_deadline(edit db: State, edit tx: Tx, id: Str) fails nothing {
+  release_if_due(edit db, tx.now, id)
+}
+
+// The job can be a moment late, so a query that counts rooms reads the book through this.
+pub fn caught_up(saved: State, now: Moment) -> State {
+  claim releases_just(saved, result, id => is_due(saved, id, now))
+
+  var db = copy saved
+  catch_up(edit db, now)
+  db
+}
+
+// A mutation that counts rooms calls this first. Otherwise it could turn a guest away because of a
+// block whose deadline has passed.
+pub fn catch_up(edit db: State, now: Moment) {
+  claim releases_just(old db, db, id => is_due(old db, id, now))
+  claim stock.offers_no_less(old db, db, now)
   claim if (old db).rooms_fit() { db.rooms_fit() }
   claim if (old db).blocks_are_held() { db.blocks_are_held() }
 
-  due = db.blocks.all_by(it => it.holding_until).through(tx.now).keys()
-  prove every id: Text { due.has(id) == is_due(db, id, tx.now) }
+  due = db.blocks.all_by(it => it.holding_until).through(now).keys()
+  prove every id: Text { due.has(id) == is_due(db, id, now) }
   for done, id in due {
     invariant releases_just(old db, db, it => due[..done].has(it))
-    invariant stock.offers_no_less(old db, db, tx.now)
+    invariant stock.offers_no_less(old db, db, now)
     invariant if (old db).rooms_fit() { db.rooms_fit() }
     invariant if (old db).blocks_are_held() { db.blocks_are_held() }
 
-    release_if_due(edit db, edit tx, id)
+    release_if_due(edit db, now, id)
   }
 }
 
-fn release_if_due(edit db: State, edit tx: Tx, id: Str) fails nothing {
+fn release_if_due(edit db: State, now: Moment, id: Str) fails nothing {
   claim releases_just(
     old db,
     db,
-    it => it == id and (old db).blocks.row(id) is some(block) and block.deadline <= tx.now,
+    it => it == id and (old db).blocks.row(id) is some(block) and block.deadline <= now,
   )
 
-  claim if is_due(old db, id, tx.now) { stock.frees_its_rooms(old db, db, id) }
-  claim stock.offers_no_less(old db, db, tx.now)
+  claim if is_due(old db, id, now) { stock.frees_its_rooms(old db, db, id) }
+  claim stock.offers_no_less(old db, db, now)
   claim if (old db).rooms_fit() { db.rooms_fit() }
   claim if (old db).blocks_are_held() { db.blocks_are_held() }
 
   block = db.blocks.get(id) else return
-  if tx.now < block.deadline { return }
+  if now < block.deadline { return }
   stock.drop_holds(edit db, id)
   db.blocks.put(id, Block { ..block, is_released: true })
 }

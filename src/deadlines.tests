@@ -19,6 +19,12 @@ import ./weddings
 // A scene starts at 09:00 on March 1, and the wedding's deadline is at 18:00 on March 5.
 pub const until_deadline = 105h
 
+// A query counts an overdue block as released, so this asks from before the deadline.
+pub fn is_release_saved(inn: Inn) -> Bool {
+  move_clock(-2h)
+  not inn.wedding_head().is_open
+}
+
 test "a block's rooms go on sale at its deadline, and no sooner" with scenarios {
   play(() => {
     inn = open_inn()
@@ -28,6 +34,7 @@ test "a block's rooms go on sale at its deadline, and no sooner" with scenarios 
     expect inn.doubles(12, 13) == ["1 2 0", "1 2 0"]
     wait(1m)
     expect inn.doubles(12, 13) == ["3 0 0", "3 0 0"]
+    expect is_release_saved(inn)
   })
 }
 
@@ -52,6 +59,7 @@ test "a deadline that passes while the server is down is kept when it starts" wi
     start([])
     wait(1s)
     expect inn.doubles(12, 13) == ["3 0 0", "3 0 0"]
+    expect is_release_saved(inn)
   })
 }
 

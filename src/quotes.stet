@@ -3,6 +3,7 @@ import time { Date }
 import server/backend { Now, User }
 import ../share/bill { Item }
 import ./access
+import ./deadlines
 import ./pricing
 import ./rows { Night, Stay }
 import ./state { State }
@@ -34,12 +35,13 @@ pub fn item(db: State, night: Night) -> Item {
 // Gives a quote for each room type.
 export query for_booking(
   _: User,
-  db: State,
+  stored: State,
   now: Now,
   arrival: Date,
   departure: Date,
   party: Text?,
 ) -> List<Quote> {
+  db = deadlines.caught_up(stored, now)
   dates = stay_dates.for_booking(arrival, departure, db.tonight(now))
   if party is some(id) { _ = access.block(db, id) }
   db.room_types.all().keys().map(room_type => {
@@ -51,12 +53,13 @@ export query for_booking(
 // The same for a stay that's already booked, which keeps its unchanged nights.
 export query for_change(
   _: User,
-  db: State,
+  stored: State,
   now: Now,
   number: Int,
   arrival: Date,
   departure: Date,
 ) -> List<Quote> {
+  db = deadlines.caught_up(stored, now)
   (saved, tonight) = (access.stay(db, number), db.tonight(now))
   dates = stay_dates.for_change(saved.dates, arrival, departure, tonight)
   db.room_types.all().keys().map(room_type => {

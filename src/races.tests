@@ -5,6 +5,7 @@ import sim
 import tasks
 import server/scenarios { becomes_true, checkpoint, move_clock, wait }
 import ./blocks { Terms }
+import ./deadlines { is_release_saved }
 import ./history
 import ./inn { Inn, march, open_inn }
 import ./main { play }
@@ -218,5 +219,7 @@ test "a block is released even if the server crashes or its disk fails at the de
     go_to(deadline() - 1s, 3s)
     simulate(() => wait(2s))
     expect becomes_true(2m, () => inn.doubles(12, 13) == ["2 0 1", "3 0 0"])
+    wait(2m)
+    expect is_release_saved(inn)
   })
 }

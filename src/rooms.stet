@@ -6,6 +6,7 @@ import unicode
 import server/backend { Staff, Tx, User }
 import ../share/values { Line, Name, Price, RoomCount }
 import ./access
+import ./deadlines
 import ./rows { RoomType }
 import ./state { State }
 import ./wording
@@ -52,6 +53,7 @@ export mutation update(
   details = change.over(RoomDetails(saved))
   RoomDetails { name, description, count, price } = details
   check_name_is_free(db, id, name)
+  deadlines.catch_up(edit db, tx.now)
   var room = RoomType { ..saved, name, description, price }
   room.set_count(count, db.tonight(tx.now))
   db.room_types.put(id, room)

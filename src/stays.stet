@@ -158,7 +158,7 @@ fn save(edit db: State, edit tx: Tx, number: Int, stay: Stay, event: Event) {
   claim if succeeds and (old db).blocks_are_held() { db.blocks_are_held() }
   claim if succeeds and (old db).nights_match_stays() { db.nights_match_stays() }
 
-  deadlines.catch_up(edit db, edit tx)
+  deadlines.catch_up(edit db, tx.now)
   stock.give_back_nights(edit db, edit tx, number, stay)
   stock.take_nights(edit db, tx.now, number, stay)
   db.stays.put(number, stay)

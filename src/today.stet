@@ -5,6 +5,7 @@ import ../share/dates { days_after }
 import ../share/tally { Tally }
 import ../share/values { Price }
 import ./blocks
+import ./deadlines
 import ./listing { ListedStay }
 import ./state { State }
 import ./weddings { Pickup }
@@ -20,7 +21,8 @@ pub data RoomTonight { key id: Text, name: Text, price: Price, tally: Tally }
 
 const deadlines_shown = 3
 
-export query summary(user: User, db: State, now: Now) -> Today {
+export query summary(user: User, stored: State, now: Now) -> Today {
+  db = deadlines.caught_up(stored, now)
   tonight = db.tonight(now)
   rooms = db.room_types.all().to_list().map(((id, room)) => {
     RoomTonight { id, name: room.name, price: room.price, tally: db.tally(id, tonight) }

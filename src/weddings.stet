@@ -3,6 +3,7 @@ import server/backend { Now, User }
 import ../share/values { Price }
 import ./access
 import ./blocks { BlockHead }
+import ./deadlines
 import ./listing { ListedStay }
 import ./state { State }
 
@@ -30,11 +31,13 @@ pub fn pickup(db: State, block: BlockHead) -> Pickup {
   }
 }
 
-export query list(_: User, db: State, now: Now) -> List<Pickup> {
+export query list(_: User, stored: State, now: Now) -> List<Pickup> {
+  db = deadlines.caught_up(stored, now)
   blocks.heads(db, now).map(block => pickup(db, block))
 }
 
-export query one(user: User, db: State, now: Now, id: Text) -> Wedding {
+export query one(user: User, stored: State, now: Now, id: Text) -> Wedding {
+  db = deadlines.caught_up(stored, now)
   block = access.block(db, id)
   nights = block.dates.nights()
   rooms = block.allotments.map((room_type, allotment) => RoomPickup {
