@@ -4,8 +4,9 @@ import ./account { signed_in }
 import ./inn { open_inn }
 import ./main { play }
 import ./people { clerk }
-import ./rooms { add_room }
+import ./rooms { add_room, set_room }
 import ./stays { booked, to_cancel }
+import ./today
 
 pub fn set_hotel(client: TestClient, zone: Str, currency: Currency = :usd) {
   saved = client.send(Server.hotel.settings())
@@ -53,5 +54,16 @@ test "a new time zone can't be used to cancel a night that has passed" with scen
     set_hotel(inn.manager, "America/Los_Angeles")
     expect inn.manager.send(to_cancel(inn.manager, number)) fails e
       and e.message.contains("has begun")
+  })
+}
+
+test "a new time zone doesn't put rooms on sale that the hotel doesn't have" with scenarios {
+  play(() => {
+    inn = open_inn()
+    set_room(inn.manager, inn.double, 1, 100)
+
+    // It's still the night of February 28 in Los Angeles.
+    set_hotel(inn.manager, "America/Los_Angeles")
+    expect inn.manager.send(Server.today.summary()).rooms[0].tally.free == 1
   })
 }
