@@ -39,6 +39,7 @@ pub State is saved_state.Stored {
       }
 
       proved require counts_apply_from(before, after, tonight)
+      proved require if before.totals_are_current(old_tonight) { after.totals_are_current(tonight) }
     }
 
     kept_prices =

@@ -12,6 +12,15 @@ pub spec fn State.capacity(self, room_type: Text, date: Date) -> Int {
   if @room_types.row(room_type) is some(room) { room.count_on(date) } else { 0 }
 }
 
+// From tonight on, each room type's total is the count that the manager sees.
+pub spec fn State.totals_are_current(self, tonight: Date) -> Bool {
+  every id: Text {
+    if @room_types.row(id) is some(room) {
+      every date: Date { date < tonight or @capacity(id, date) == room.count }
+    }
+  }
+}
+
 pub spec fn State.on_sale(self, room_type: Text, date: Date) -> Int {
   @capacity(room_type, date) - @taken(room_type, date)
 }
@@ -106,5 +115,6 @@ pub spec fn past_nights_stand(was: State, db: State, tonight: Date) -> Bool {
 
 pub proof fn new_state_is_valid(tonight: Date) {
   claim State {}.rooms_fit() and State {}.blocks_are_held()
+  claim State {}.totals_are_current(tonight)
   claim State {}.nights_match_stays() and State {}.stays_are_in_their_rooms(tonight)
 }
