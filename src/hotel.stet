@@ -4,7 +4,9 @@ import time { Date }
 import tzdata
 import server/backend { Now, Staff, Tx, User }
 import ../share/values { Currency, Name }
+import ./deadlines
 import ./hotel_clock
+import ./rooms
 import ./rows { Hotel }
 import ./state { State }
 import ./wording
@@ -33,10 +35,16 @@ export mutation update(_: Staff, edit db: State, edit tx: Tx, change: Edit<Setti
     )
   }
 
-  if db.booked_night_in(hotel_clock.tonight(zone, tx.now), db.tonight(tx.now)) is some(date) {
+  (old_tonight, new_tonight) = (db.tonight(tx.now), hotel_clock.tonight(zone, tx.now))
+  if db.booked_night_in(new_tonight, old_tonight) is some(date) {
     fail calls.invalid(
       "The night of {wording.day(date)} has passed here, but not in that time zone. Try again later."
     )
+  }
+
+  if new_tonight < old_tonight {
+    deadlines.catch_up(edit db, tx.now)
+    rooms.apply_counts_from(edit db, new_tonight)
   }
 
   db.hotel = Hotel { name: typed.name, zone, currency: typed.currency }

@@ -67,6 +67,37 @@ spec fn is_as_typed(db: State, id: Text, typed: RoomDetails, tonight: Date) -> B
     and every date: Date { date < tonight or db.capacity(id, date) == typed.count }
 }
 
+// Gives each room type its count on the nights that a new time zone has brought back.
+pub fn apply_counts_from(edit db: State, tonight: Date) {
+  claim if succeeds { has_counts_from(old db, db, tonight, _ => true) }
+  claim if succeeds and (old db).rooms_fit() { db.rooms_fit() }
+
+  ids = db.room_types.all().keys()
+  for done, id in ids {
+    invariant has_counts_from(old db, db, tonight, it => ids[..done].has(it))
+    invariant if (old db).rooms_fit() { db.rooms_fit() }
+
+    var room = access.room_type(db, id)
+    room.set_count(room.count, tonight)
+    db.room_types.put(id, room)
+    check_enough_rooms(db, id)
+  }
+}
+
+spec fn has_counts_from(was: State, db: State, tonight: Date, is_done: fn(Text) -> Bool) -> Bool {
+  every id: Text {
+    if is_done(id) and was.room_types.row(id) is some(saved) {
+      db.room_types.row(id) is some(room)
+        and identical(room, RoomType { ..saved, earlier_counts: room.earlier_counts })
+        and every date: Date {
+          room.count_on(date) == if date < tonight { saved.count_on(date) } else { saved.count }
+        }
+    } else {
+      identical(db.room_types.row(id), was.room_types.row(id))
+    }
+  }
+}
+
 export mutation remove(_: Staff, edit db: State, seen: Seen<ListedRoom>) {
   id = seen.value.id
   seen.check_unchanged(ListedRoom { id, details: RoomDetails(access.room_type(db, id)) })

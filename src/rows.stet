@@ -24,6 +24,7 @@ pub fn RoomType.count_on(self, date: Date) -> RoomCount {
 }
 
 pub fn RoomType.set_count(edit self, count: RoomCount, tonight: Date) {
+  claim @count == count
   claim every date: Date {
     @count_on(date) == if date < tonight { (old self).count_on(date) } else { count }
   }

@@ -61,14 +61,19 @@ export mutation load(_: Staff, edit db: State, edit tx: Tx) {
 
   claim if succeeds { only_adds_to(old db, db, tx.now, db.tonight(tx.now)) }
   claim if succeeds { only_adds_history(old db, db, tx.user_id) }
+  claim if succeeds { db.totals_are_current(db.tonight(tx.now)) }
 
   if db.room_types.size() > 0 or db.nights.size() > 0 {
     fail calls.invalid("The sample can only be loaded into an empty book.")
   }
 
-  for room in room_types { db.room_types.insert(tx.new_id(), room) }
-
   tonight = db.tonight(tx.now)
+  for room in room_types {
+    invariant db.totals_are_current(tonight)
+
+    db.room_types.insert(tx.new_id(), room)
+  }
+
   friday = days_after(tonight.monday(), 11)  // of next week
   add_wedding(edit db, edit tx, "Okafor & Lind", friday, days_after(tonight, 2), guests: 5)
   add_wedding(
