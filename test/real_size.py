@@ -74,6 +74,17 @@ def is_accepted(export, or_refused_with, **arguments):
         return False
 
 
+def check_that_any_block_can_be_released():
+    wings = [add_rooms(f"Wing {i}", 500, 100) for i in range(24)]
+    terms = {"name": "Vast", "arrival": day(0), "departure": day(31), "deadline_date": day(0)}
+    for room_types in [wings[:1], wings]:
+        terms["lines"] = [{"room_type": wing, "rooms": 500, "rate": 1} for wing in room_types]
+        if is_accepted("blocks/add", "A block can hold up to", typed=terms):
+            seen = next(it for it in call("blocks/upcoming") if it["name"] == "Vast" and it["is_open"])
+            call("blocks/release", seen=seen)
+        assert first_night(wings[0]) == (500, 0, 0)
+
+
 def check_race():
     suite = add_rooms("Suite", 3, 250)
     booking = quoted_booking(suite, 2)
@@ -116,5 +127,6 @@ with subprocess.Popen([os.environ["PROGRAM"]], env=settings) as server:
         check_race()
         for head_start in range(10):
             check_race_with_manager(head_start)
+        check_that_any_block_can_be_released()
     finally:
         server.terminate()
