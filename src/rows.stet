@@ -57,6 +57,10 @@ pub data Block {
 
 pub fn Block.is_open(self, now: Moment) -> Bool { not @is_released and now < @deadline }
 
+pub fn Block.room_nights(self) -> Int {
+  @allotments.values().sum(it => it.rooms) * @dates.night_count()
+}
+
 pub fn Block.promised(self, room_type: Str, date: Date) -> RoomCount {
   if @dates.has_night(date) { @allotments.get(room_type)?.rooms else 0 } else { 0 }
 }

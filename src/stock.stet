@@ -11,8 +11,12 @@ import ./rows { Block, Hold, Night, Stay }
 import ./state { State }
 import ./wording
 
+// A block is released in one change, which the desk waits for. This many take under half a second.
+pub const max_room_nights = 15_500
+
 // Sets aside what a block promises and its party hasn't booked, in place of what it held before.
 pub fn hold_block(edit db: State, edit tx: Tx, block_id: Str, block: Block) {
+  proved require block.room_nights() <= max_room_nights
   claim if succeeds { holds_for(old db, db, block_id, block, _ => true) }
   claim if succeeds and (old db).rooms_fit() { db.rooms_fit() }
 

@@ -22,10 +22,9 @@ pub data RoomPickup {
 }
 
 pub fn pickup(db: State, block: BlockHead) -> Pickup {
-  rooms = access.block(db, block.id).allotments.values().sum(it => it.rooms)
   Pickup {
     block,
-    promised: rooms * block.dates.night_count(),
+    promised: access.block(db, block.id).room_nights(),
     booked: db.nights.all_by(it => it.block).under(block.id).count(),
     held: db.holds.all_by(it => it.block).under(block.id).count(),
   }
