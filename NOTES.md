@@ -41,5 +41,5 @@ The brief is silent on these. Each says what the app does today.
 - A block can't be made smaller than what its party has booked from it, or be deleted once a stay has been booked for its wedding.
 - A room type that's added shows its count on earlier nights too, and one that's removed is gone from those as well. Two room types can't share a name, and one that a stay or a block uses can't be removed.
 - The currency is fixed once a stay has been booked.
-- A stay has up to 365 nights, a block up to 31, and a room type up to 500 rooms. A night costs up to 1,000,000.
+- A stay has up to 365 nights, a block up to 31, and a room type up to 500 rooms. A block holds up to 15,500 room nights in all. A night costs up to 1,000,000.
 - The sample hotel can only be loaded into an empty book, and can't be taken out again.

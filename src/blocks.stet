@@ -146,6 +146,10 @@ fn save(edit db: State, edit tx: Tx, id: Str, block: Block) {
   claim if succeeds and (old db).rooms_fit() { db.rooms_fit() }
   claim if succeeds and (old db).blocks_are_held() { db.blocks_are_held() }
 
+  if block.room_nights() > stock.max_room_nights {
+    fail calls.invalid("A block can hold up to {stock.max_room_nights.with_commas()} room nights.")
+  }
+
   check_covers_bookings(db, id, block)
   deadlines.catch_up(edit db, tx.now)
   stock.hold_block(edit db, edit tx, id, block)

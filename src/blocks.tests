@@ -1,9 +1,10 @@
 import server/scenarios { wait }
+import ../share/dates { days_after }
 import ./deadlines { until_deadline }
 import ./inn { Inn, march, open_inn }
 import ./main { play }
 import ./people { clerk }
-import ./rooms { listed_room, set_room }
+import ./rooms { add_room, listed_room, set_room }
 import ./stays { booked, nights_of }
 
 pub fn edit_block(inn: Inn, id: Str, make_edit: fn(edit Terms)) {
@@ -43,6 +44,17 @@ test "each mistake in a block is explained" with scenarios {
     for (typed, reason) in mistakes {
       expect inn.manager.send(Server.blocks.add(typed)) fails e and e.message.contains(reason)
     }
+  })
+}
+
+test "a block's limit counts the rooms of all its types" with scenarios {
+  play(() => {
+    inn = open_inn()
+    var typed = Terms { ..inn.wedding_terms(rooms: 1), departure: days_after(march(12), 31) }
+    tower = add_room(inn.manager, "Tower", 500, 100)
+    typed.lines.push(TermsLine { room_type: tower, rooms: 500, rate: 80 })
+    expect inn.manager.send(Server.blocks.add(typed)) fails e
+      and e.message == "A block can hold up to 15,500 room nights."
   })
 }
 
