@@ -1,5 +1,6 @@
 import calls { Edit }
 import server/scenarios
+import ./account
 import ./inn { open_inn }
 import ./main { play }
 import ./people { clerk }
@@ -21,5 +22,15 @@ test "a stay's history has each change, but not a save that changed nothing" wit
     entries = ann.send(Server.history.of_stay(number))
     expect entries.map(entry => "{entry.clerk} {entry.event.name} {entry.total}")
       == ["bo canceled 0.00", "ann guest_edited 300.00", "bo changed 300.00", "ann booked 200.00"]
+  })
+}
+
+test "a clerk can't put their cancellation under a colleague's name" with scenarios {
+  play(() => {
+    (inn, ann, bo) = (open_inn(), clerk("ann"), clerk("bo"))
+    number = booked(bo, inn.double, 3, 5)
+    ann.send(to_cancel(ann, number))
+    _ = ann.post_call(Server.account.rename(Edit.of("ann", "bo")))
+    expect bo.send(Server.history.of_stay(number)).map(entry => entry.clerk) == ["ann", "bo"]
   })
 }
