@@ -1,5 +1,5 @@
 import test_tabs { open_tab }
-import server/scenarios { TestClient, anonymous, checkpoint }
+import server/scenarios { TestClient, anonymous, checkpoint, kill, start }
 import ./account { mailed_code, signed_in }
 import ./main { play }
 import ./people
@@ -56,5 +56,26 @@ test "a manager can disable another, even the first, but not themselves" with sc
     ann.send(Server.people.set_disabled(id_of(ann, "manager"), true))
     expect first.send(Server.people.list()) fails e and e.kind is :signed_out
     expect ann.send(Server.people.set_disabled(ann_id, true)) fails e and e.kind is :forbidden
+  })
+}
+
+test "an invitation can be sent again, but can't give someone a name that's in use" with scenarios {
+  play(() => {
+    manager = signed_in("manager")
+    for _ in 0..2 {
+      manager.send(Server.people.invite("Ann", "ann@example.com", :clerk))
+    }
+
+    expect manager.send(Server.people.invite("ann", "ann.b@example.com", :clerk)) fails e
+      and e.message.contains("already has that name")
+  })
+}
+
+test "a manager who takes over by a new ADMIN_EMAIL gets a name of her own" with scenarios {
+  play(() => {
+    kill()
+    start(["ADMIN_EMAIL=heir@example.com"])
+    expect signed_in("heir").send(Server.people.list()).map(it => it.name).sorted()
+      == ["Manager", "Manager 2"]
   })
 }

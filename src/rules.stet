@@ -65,6 +65,13 @@ pub State is saved_state.Stored {
     only_own_name = names.all_changes(before.names, (id, _, _) => id == tx.user_id)
     tx.guard_rule("only a manager sets someone else's name", is_manager or only_own_name)
 
+    // The history shows only a name, so that has to tell people apart.
+    names_differ = names.all_changes(before.names, (id, _, name) => {
+      not after.is_someone_elses_name(id, name else return true)
+    })
+
+    tx.guard_rule("nobody is given a name that's in use", names_differ)
+
     from_own_stock = nights.all_changes(before.nights, (key, _, night) => {
       after.may_use_stock(tx.now, key.0, night else return true)
     })

@@ -8,6 +8,7 @@ part rules
 part validity
 
 import time { Date }
+import unicode
 import server/members
 import server/private_rows { Private }
 import server/saved_state
@@ -40,6 +41,11 @@ pub State is store.Tables
 pub fn State.tonight(self, now: Moment) -> Date { hotel_clock.tonight(@hotel.zone, now) }
 
 pub fn State.room_name(self, id: Str) -> Text { @room_types.get(id)?.name else "" }
+
+pub fn State.is_someone_elses_name(self, user_id: Str, name: Str) -> Bool {
+  wanted = unicode.name_key(name)
+  @names.all().to_list().any(((id, taken)) => id != user_id and unicode.name_key(taken) == wanted)
+}
 
 pub fn State.price_of(self, number: Int) -> Money {
   Money.units(@nights.all().under(number).values().sum(night => night.price.units))

@@ -69,6 +69,16 @@ test "only a manager sets someone else's name" {
   expect broken_by(:manager, db => db.names.put("bo", "Bo")) == ""
 }
 
+test "nobody is given a name that's in use, however it's typed" {
+  name = each("Ann", "ANN", " ann ", "Ann B.")
+  rule = broken_by(:manager, db => {
+    db.names.put("ann", "Ann")
+    db.names.put("bo", name)
+  })
+
+  expect if name == "Ann B." { rule == "" } else { rule.contains("in use") }
+}
+
 test "only a manager changes room types" {
   cheaper = RoomType { ..double, price: 1 }
   expect broken_by(:clerk, db => db.room_types.put("double", cheaper)).contains("only a manager")
