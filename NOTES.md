@@ -29,7 +29,7 @@ The brief is silent on these. Each says what the app does today.
 - A refused change leaves the stay as it was.
 - A stay is saved at the price that the clerk was shown, or not at all.
 - A night that has passed is never booked, changed or given back, and a new time zone never brings back one that was booked.
-- Every change to a stay is recorded under the name of whoever made it, and the record is never rewritten.
+- Every change to a stay is recorded under the name of whoever made it, and the record is never rewritten. Nobody can take a name that someone else has, even someone who has left.
 
 ## Other rules
 - A stay's nights run from its arrival up to the night before its departure. A stay is for one room.

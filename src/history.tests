@@ -30,7 +30,8 @@ test "a clerk can't put their cancellation under a colleague's name" with scenar
     (inn, ann, bo) = (open_inn(), clerk("ann"), clerk("bo"))
     number = booked(bo, inn.double, 3, 5)
     ann.send(to_cancel(ann, number))
-    _ = ann.post_call(Server.account.rename(Edit.of("ann", "bo")))
+    expect ann.send(Server.account.rename(Edit.of("ann", "bo"))) fails e
+      and e.message.contains("already has that name")
     expect bo.send(Server.history.of_stay(number)).map(entry => entry.clerk) == ["ann", "bo"]
   })
 }
