@@ -238,6 +238,19 @@ test "a guest who has arrived can move or leave early, but their past nights sta
   })
 }
 
+test "a guest who was to move today, but leaves instead, is listed in the room that they had"
+    with scenarios {
+  play(() => {
+    inn = open_inn()
+    (desk, number) = (inn.manager, booked(inn.manager, inn.double, 1, 5))
+    wait(48h)
+    desk.send(to_change(desk, number, inn.suite, 1, 5))
+    desk.send(to_change(desk, number, each(inn.suite, inn.double), 1, 3))
+    expect desk.send(Server.stays.booking(number)).room_type == inn.double
+    expect nights_of(desk, number) == ["1 general 100.00", "2 general 100.00"]
+  })
+}
+
 test "a past night keeps its total when the hotel gives up rooms" with scenarios {
   play(() => {
     inn = open_inn()
