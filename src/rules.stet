@@ -92,6 +92,14 @@ pub State is saved_state.Stored {
       room_types_match(before, after, tonight),
     )
 
+    ends_in_its_room = after.stays.all_changes(before.stays, (number, _, changed) => {
+      stay = changed else return true
+      last = nights.all().under(number).values().last() else return true
+      last.room_type == stay.room_type
+    })
+
+    tx.guard_rule("a stay has the room type of its last night", ends_in_its_room)
+
     same_standing = after.stays.all_changes(before.stays, (_, old_stay, stay) => {
       was = old_stay else return true
       stay is some(saved)

@@ -253,7 +253,8 @@ test "a stay and its nights from tonight move to another room type together" {
     .contains("keeps its price")
   expect broken_by(:manager, 12, db => move_to_suite(edit db, moves_night: false))
     .contains("in its room type")
-  expect broken_by(:manager, 13, db => move_to_suite(edit db, moves_night: false)) == ""
+  expect broken_by(:manager, 13, db => move_to_suite(edit db, moves_night: false))
+    .contains("of its last night")
 
   in_the_wrong_room = broken_by(:manager, db => {
     force_stay(edit db, 2)
