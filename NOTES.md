@@ -20,7 +20,7 @@ The brief is silent on these. Each says what the app does today.
 ### Rooms
 - On every night, the free, blocked and booked rooms of each type add up to its total, and none of them is below zero. That holds when two clerks book at once, and when the manager changes a count or a block.
 - A room type's total is the count that the manager set. A new count applies from tonight, and earlier nights keep their total.
-- A stay has exactly one room on each of its nights, and a canceled stay has none. Its nights from tonight on are in its room type.
+- A stay has exactly one room on each of its nights, and a canceled stay has none. Its nights from tonight on are in its room type, and so is its last night.
 - Until its deadline, a block holds every room that it promised and that its party hasn't booked. Only that party's stays get those rooms.
 - Once the deadline passes, a block's unbooked rooms are on general sale, and nobody books from it.
 

@@ -4,7 +4,7 @@ import calls { Edit, Seen }
 import time { Date }
 import server/backend { Tx, User }
 import ../share/bill { Item }
-import ../share/dates { Dates }
+import ../share/dates { Dates, days_after }
 import ../share/values { Line, Name, Notes }
 import ./access
 import ./deadlines
@@ -103,7 +103,13 @@ export mutation change(
   _ = access.room_type(db, request.room_type)
 
   // A guest who leaves today has no night left to spend in another room type.
-  room_type = if dates.departure > tonight { request.room_type } else { saved.room_type }
+  room_type = if dates.departure > tonight {
+    request.room_type
+  } else {
+    db.nights.get((number, days_after(tonight, -1)))?.room_type
+      else panic("they were here last night")
+  }
+
   stay = Stay { ..saved, room_type, dates }
   if stay != saved { save(edit db, edit tx, number, stay, :changed) }
   check_as_quoted(db, number, quoted)
