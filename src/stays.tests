@@ -102,6 +102,15 @@ test "a stay isn't booked at a price that the clerk wasn't shown" with scenarios
   })
 }
 
+test "a stay that was quoted in dollars isn't booked in rupees" with scenarios {
+  play(() => {
+    inn = open_inn()
+    call = to_book(inn.manager, inn.double, 3, 4)
+    set_hotel(inn.manager, "UTC", :inr)
+    expect inn.manager.send(call) fails e and e.message.contains("has changed since you saw it")
+  })
+}
+
 test "a stay is booked once, even if the server crashes or its disk fails" with scenarios {
   set_time_limit(3m)
   play(() => {
