@@ -1,6 +1,8 @@
 // What a clerk sees and does on the screens for one stay.
 import test_tabs { BrowserTab, css }
 import server/scenarios { wait }
+import ./blocks { edit_block }
+import ./hotel { set_hotel }
 import ./inn { march, open_inn }
 import ./main { play }
 import ./people { clerk }
@@ -125,6 +127,31 @@ test "a price that changes while the clerk is typing stops the booking until the
     expect tab.has_text(css("body"), "has changed since") and inn.doubles(3, 3) == ["3 0 0"]
     tab.click("Book this stay")
     expect tab.address() == "/stays/1001" and tab.texts(css(".total")) == ["$130.00"]
+  })
+}
+
+test "whatever the manager changes, a press books just if the bill still reads the same"
+    with scenarios, test_tabs {
+  play(() => {
+    inn = open_inn()
+    wedding = inn.add_wedding()
+    tab = inn.manager.open_tab("/book?wedding={wedding}")
+    fill_in(tab, 11, 13, "Double")
+    shown = bill_rows(tab)
+    match each(0..7) {
+      0 => set_hotel(inn.manager, "UTC", :inr)
+      1 => set_hotel(inn.manager, "Europe/Rome")
+      2 => set_room(inn.manager, inn.double, 3, 130)
+      3 => set_room(inn.manager, inn.double, 4, 100)
+      4 => edit_block(inn, wedding, typed => { typed.lines[0].rate = 95 })
+      5 => edit_block(inn, wedding, typed => { typed.lines[0].rooms = 1 })
+      else => edit_block(inn, wedding, typed => { typed.arrival = march(13) })
+    }
+
+    wait(3s)
+    is_the_same = bill_rows(tab) == shown
+    tab.click("Book this stay")
+    expect (tab.address() == "/stays/1001") == is_the_same
   })
 }
 
