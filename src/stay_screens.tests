@@ -184,6 +184,18 @@ test "a quote can't be booked until it has come, and the next booking starts bla
   })
 }
 
+test "a clerk looks at the calendar halfway through a booking, and then finishes it"
+    with scenarios, test_tabs {
+  play(() => {
+    tab = open_inn().manager.open_tab("/book")
+    fill_in(tab, 3, 5, "Suite")
+    tab.click("Calendar")
+    tab.back()
+    tab.click("Book this stay")
+    expect tab.texts(css("h1, .total")) == ["Ida Marsh", "$500.00"]
+  })
+}
+
 // ## Changing
 
 test "a change shows which nights are kept, added and given up, and the difference"
