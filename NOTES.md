@@ -35,6 +35,7 @@ The brief is silent on these. Each says what the app does today.
 - A stay's nights run from its arrival up to the night before its departure. A stay is for one room.
 - The hotel's day turns at 4:00 in the morning, in its own time zone, so that someone who walks in after midnight can have that night.
 - A stay can be changed until the end of its day of departure. Once its first night has passed, its arrival is fixed, and a new room type applies from tonight. A canceled stay can't be brought back.
+- A half-made booking is still there after Back or a reload. A half-made change starts over from the stay as it's saved.
 - A night that's given up goes back to the block that supplied it, or to general stock if that has been released. A night from general stock doesn't move into a block when the block gets a room back.
 - A deadline is a date and a time on the hotel's clock, no later than the day that the party arrives. Changing the time zone doesn't move the moment that it stands for.
 - A manager can release a block early. She can hold a released block's rooms again by giving it a new deadline, if they're still free.

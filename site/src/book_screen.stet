@@ -1,4 +1,5 @@
-// Booking a stay. A link can fill in the dates, the room type or the wedding.
+// Booking a stay. The address has the dates, the room type and the wedding, so a link can fill them
+// in, and Back or a reload finds them again. The `key={1}` lets Stet put the guest's details back.
 import calls
 import router
 import time { Date }
@@ -15,50 +16,39 @@ import ./quote_views { RoomPicker, WhenBookable }
 import ./words
 
 view BookScreen(
-  arrival: Date? = none,
-  departure: Date? = none,
-  room: Text = "",
-  wedding: Text? = none,
+  edit arrival: Date? = none,
+  edit departure: Date? = none,
+  edit room: Text = "",
+  edit wedding: Text? = none,
 ) at "/book" in Desk {
   live tonight = await Server.hotel.tonight()
   live weddings = await Server.blocks.upcoming()
-  live first = arrival else @tonight
+  var opened_on = @tonight  // so that the dates don't move under the clerk when the day turns
+  live first = @arrival else @opened_on
+  live last = @departure else days_after(@first, 1)
+  live request = Request { room_type: @room, arrival: @first, departure: @last }
+  live latest = Server.quotes.for_booking(@first, @last, @wedding)
+  live offered = calls.keep_previous(@latest)
+  live quote = @offered.value?.first_where(it => it.room_type == @room)
 
   <title>"Book a stay"</title>
   <h1>"Book a stay"</h1>
-  <BookingForm
-    start={Request {
-      room_type: room,
-      arrival: @first,
-      departure: departure else days_after(@first, 1),
-    }}
-    start_party={wedding}
-    weddings={@weddings}
-  />
-}
-
-view BookingForm(start: Request, start_party: Text?, weddings: List<BlockHead>) {
-  var request = start
-  var party = start_party
-  live latest = Server.quotes.for_booking(@request.arrival, @request.departure, @party)
-  live offered = calls.keep_previous(@latest)
-  live quote = @offered.value?.first_where(it => it.room_type == @request.room_type)
-
   <div class="with-aside with-quote">
-    <div class="stack">
+    <div class="stack" key={1}>
       <div class="fields">
         <Field
           label="Arrival"
           type="date"
           required
-          value={edit @request.arrival}
-          on.blur={@request.departure = max(@request.departure, days_after(@request.arrival, 1))}
+          value={@first}
+          on.change={@arrival = value}
+          on.blur={@departure = max(@last, days_after(@first, 1))}
         />
-        <Field label="Departure" type="date" required value={edit @request.departure}/>
+        <Field label="Departure" type="date" required value={@last} on.change={@departure = value}/>
       </div>
-      <PartyField party={edit @party} weddings={weddings}/>
+      <PartyField party={edit @wedding} weddings={@weddings}/>
       if @latest.failure is none {
-        <RoomPicker offered={@offered.value else []} room_type={edit @request.room_type}/>
+        <RoomPicker offered={@offered.value else []} room_type={edit @room}/>
       }
       <div class="fields">
         <Field label="Guest's name" form="booking" name="name" required autocomplete="off"/>
@@ -70,9 +60,9 @@ view BookingForm(start: Request, start_party: Text?, weddings: List<BlockHead>) 
       <h2>"Nights and price"</h2>
       <WhenBookable quote={@quote} failure={@latest.failure}>
         <Confirmation
-          key={(@request, @party)}
+          key={(@request, @wedding)}
           request={@request}
-          party={@party}
+          party={@wedding}
           items={@quote?.items else []}
           is_stale={@offered.is_stale}
         />
