@@ -1,5 +1,5 @@
-// What someone has entered is still there when they come back to it.
-import test_tabs
+// What someone enters isn't lost, and isn't taken for something else.
+import test_tabs { BrowserTab }
 import server/scenarios { wait }
 import ./inn { open_inn }
 import ./main { play }
@@ -40,5 +40,24 @@ test "each form is as it was left, after Back or a reload" with scenarios, test_
 
     wait(2s)
     expect tab.screen().lines() == as_left.lines()
+  })
+}
+
+// Asking for a box moves the test to Chromium, whose date fields take one key at a time.
+fn press_keys(tab: BrowserTab, label: Str, keys: [Str]) {
+  _ = tab.bounding_box(label)
+  tab.press_in(label, keys[0])
+  for key in keys[1..] { tab.press(key) }
+}
+
+test "a departure of April 31 isn't booked as April 3" with scenarios, test_tabs {
+  set_time_limit(2m)
+  play(() => {
+    tab = open_inn().manager.open_tab("/book?arrival=2027-04-01")
+    tab.click("Double")
+    press_keys(tab, "Departure", ["0", "4", "3", "1"])
+    tab.type("Guest's name", "Ida")
+    tab.click("Book this stay")
+    expect tab.address().starts_with("/book")
   })
 }
