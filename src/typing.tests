@@ -3,6 +3,7 @@ import test_tabs { BrowserTab }
 import server/scenarios { wait }
 import ./inn { open_inn }
 import ./main { play }
+import ./stays { booked }
 
 data Form { address: Text, entries: List<(Text, Text)>, choice: Text? = none }
 
@@ -59,5 +60,31 @@ test "a departure of April 31 isn't booked as April 3" with scenarios, test_tabs
     tab.type("Guest's name", "Ida")
     tab.click("Book this stay")
     expect tab.address().starts_with("/book")
+  })
+}
+
+test "no form is saved until each of its dates is whole" with scenarios, test_tabs {
+  set_time_limit(3m)
+  play(() => {
+    inn = open_inn()
+    screens: List<(Text, Text)> = [
+      ("/stays/{booked(inn.manager, inn.double, 3, 5)}/change", "Save the change"),
+      ("/book?room={inn.double}", "Book this stay"),
+      ("/weddings/{inn.add_wedding()}/edit", "Hold these rooms"),
+    ]
+    (address, button) = screens[each(0..screens.size)]
+    tab = inn.manager.open_tab(address)
+    if button == "Book this stay" { tab.type("Guest's name", "Ida") }
+    tab.type("Departure", "2027-03-15")
+
+    label = each("Arrival", "Departure")
+    whole = tab.value(label)
+    press_keys(tab, label, ["backspace"])
+    tab.click(button)
+    expect tab.is_visible(button)
+
+    tab.type(label, whole)
+    tab.click(button)
+    expect not tab.is_visible(button)
   })
 }
