@@ -76,6 +76,7 @@ test "no form is saved until each of its dates is whole" with scenarios, test_ta
     tab = inn.manager.open_tab(address)
     if button == "Book this stay" { tab.type("Guest's name", "Ida") }
     tab.type("Departure", "2027-03-15")
+    tab.type("Arrival", "2027-03-11")
 
     label = each("Arrival", "Departure")
     whole = tab.value(label)

@@ -38,13 +38,21 @@ view BookScreen(
       <div class="fields">
         <Field
           label="Arrival"
+          form="booking"
           type="date"
           required
           value={@first}
           on.change={@arrival = value}
           on.blur={@departure = max(@last, days_after(@first, 1))}
         />
-        <Field label="Departure" type="date" required value={@last} on.change={@departure = value}/>
+        <Field
+          label="Departure"
+          form="booking"
+          type="date"
+          required
+          value={@last}
+          on.change={@departure = value}
+        />
       </div>
       <PartyField party={edit @wedding} weddings={@weddings}/>
       if @latest.failure is none {

@@ -66,12 +66,19 @@ view ChangeForm(booking: Booking, has_begun: Bool) {
       <div class="fields">
         <Field
           label="Arrival"
+          form="change"
           type="date"
           required
           disabled={has_begun}
           value={edit @request.arrival}
         />
-        <Field label="Departure" type="date" required value={edit @request.departure}/>
+        <Field
+          label="Departure"
+          form="change"
+          type="date"
+          required
+          value={edit @request.departure}
+        />
       </div>
       <NightButtons arrival={@request.arrival} departure={edit @request.departure}/>
       if @latest.failure is none {
@@ -115,6 +122,7 @@ view Confirmation(booking: Booking, request: Request, items: List<Item>, is_stal
   live is_changed = request != as_booked(booking)
 
   <form
+    id="change"
     on.submit={
       await Server.stays.change(@stay.seen, request, @price.seen)
       toasts.show("Stay {booking.number} has been changed.", kind: :success)
