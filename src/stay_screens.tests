@@ -248,6 +248,20 @@ test "an open change form follows another clerk's change, and doesn't undo it"
   })
 }
 
+test "a new room type for a guest who leaves today is no change, and can't be saved"
+    with scenarios, test_tabs {
+  play(() => {
+    inn = open_inn()
+    number = booked(inn.manager, inn.double, 1, 2)
+    wait(24h)
+    tab = inn.manager.open_tab("/stays/{number}/change")
+    tab.click("Suite")
+    expect tab.is_disabled("Save the change")
+    tab.click("One more night")
+    expect not tab.is_disabled("Save the change")
+  })
+}
+
 test "a stay that has begun has no Cancel, and one that's over has no Change"
     with scenarios, test_tabs {
   play(() => {
