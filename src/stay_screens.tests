@@ -2,6 +2,7 @@
 import test_tabs { BrowserTab, css }
 import server/scenarios { wait }
 import ./blocks { edit_block }
+import ./history
 import ./hotel { set_hotel }
 import ./inn { march, open_inn }
 import ./main { play }
@@ -259,6 +260,30 @@ test "a new room type for a guest who leaves today is no change, and can't be sa
     expect tab.is_disabled("Save the change")
     tab.click("One more night")
     expect not tab.is_disabled("Save the change")
+  })
+}
+
+test "the clerk is told that a stay has been changed just when its history says so"
+    with scenarios, test_tabs {
+  play(() => {
+    inn = open_inn()
+    (desk, wedding) = (inn.manager, inn.add_wedding())
+    number = booked(desk, inn.double, 12, 13, wedding)
+    step = each(0..5)
+    if step >= 3 { wait(24h * 12) }
+    tab = desk.open_tab("/stays/{number}/change")
+    match step {
+      0 => edit_block(inn, wedding, typed => { typed.name = "Li wedding" })
+      1 => set_room(desk, inn.double, 4, 130)
+      2 => desk.send(to_change(desk, number, inn.suite, 12, 13))
+      3 => tab.click("Suite")
+      else => tab.click("One more night")
+    }
+
+    wait(3s)
+    if not tab.is_disabled("Save the change") { tab.click("Save the change") }
+    is_changed = desk.send(Server.history.of_stay(number)).size > 1
+    expect tab.has_text(css("body"), "been changed") == is_changed
   })
 }
 
