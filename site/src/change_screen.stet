@@ -17,7 +17,7 @@ import ./words
 view ChangeScreen(number: Int) at "/stays/{number}/change" in Desk {
   live stay = await Server.listing.one(number)
   live booking = await Server.stays.booking(number)
-  var first_seen = @booking
+  var first_seen = as_booked(@booking)
 
   <title>"Change stay {number}"</title>
   <header>
@@ -33,7 +33,7 @@ view ChangeScreen(number: Int) at "/stays/{number}/change" in Desk {
     <p class="alert warning" role="alert">"This stay has been canceled."</p>
     return
   }
-  if @booking != @first_seen {
+  if as_booked(@booking) != @first_seen {
     <p class="alert warning" role="alert">
       "This stay has just been changed, so the form has started over from how it is now."
     </p>
@@ -119,7 +119,7 @@ view Confirmation(booking: Booking, request: Request, items: List<Item>, is_stal
   live stay = calls.deciding_on(booking)
   live price = calls.deciding_on(items)
   live difference = bill.total(items) - bill.total(booking.items)
-  live is_changed = request != as_booked(booking)
+  live is_changed = items != booking.items
 
   <form
     id="change"
