@@ -1,8 +1,10 @@
-import test_tabs { css }
-import server/scenarios
+import calls { Seen }
+import test_tabs { BrowserTab, css }
+import server/scenarios { wait }
 import ./inn { open_inn }
 import ./main { play }
 import ./people { clerk }
+import ./rooms { listed_room }
 import ./stays { booked, to_cancel }
 
 test "a wedding shows how much of its block is booked, and by whom" with scenarios, test_tabs {
@@ -87,5 +89,28 @@ test "a manager holds a released block's rooms again" with scenarios, test_tabs 
     tab.type("Deadline", "2027-03-08")
     tab.click("Hold these rooms")
     expect tab.texts(css(".pickup td")) == ["0 booked, 2 blocked", "0 booked, 2 blocked"]
+  })
+}
+
+fn fill_in(tab: BrowserTab) {
+  tab.type("Wedding", "Okafor")
+  tab.type("Arrival", "2027-03-12")
+  tab.type("Departure", "2027-03-13")
+  tab.type("Deadline", "2027-03-05")
+  tab.type("Double rooms", "1")
+  tab.type("Double rate", "90")
+  tab.type("Suite rooms", "1")
+}
+
+test "a new block can still be saved if one of its room types has just been removed"
+    with scenarios, test_tabs {
+  play(() => {
+    inn = open_inn()
+    tab = inn.manager.open_tab("/new-block")
+    fill_in(tab)
+    inn.manager.send(Server.rooms.remove(Seen.of(listed_room(inn.manager, inn.suite))))
+    wait(3s)
+    tab.click("Hold these rooms")
+    expect tab.texts(css(".pickup tbody th")) == ["Double 1 at $90.00"]
   })
 }
