@@ -4,7 +4,7 @@ import server/scenarios { wait }
 import ./inn { open_inn }
 import ./main { play }
 import ./people { clerk }
-import ./rooms { listed_room }
+import ./rooms { add_room, listed_room }
 import ./stays { booked, to_cancel }
 
 test "a wedding shows how much of its block is booked, and by whom" with scenarios, test_tabs {
@@ -112,5 +112,34 @@ test "a new block can still be saved if one of its room types has just been remo
     wait(3s)
     tab.click("Hold these rooms")
     expect tab.texts(css(".pickup tbody th")) == ["Double 1 at $90.00"]
+  })
+}
+
+test "a block's form has a line for each room type, and saves just the lines that it shows"
+    with scenarios, test_tabs {
+  play(() => {
+    inn = open_inn()
+    edit_address = "/weddings/{inn.add_wedding()}/edit"
+    tab = inn.manager.open_tab(each("/new-block", edit_address))
+    fill_in(tab)
+    if each(true, false) {
+      _ = add_room(inn.manager, "Twin", 2, 70)
+    } else {
+      inn.manager.send(Server.rooms.remove(Seen.of(listed_room(inn.manager, inn.suite))))
+    }
+
+    wait(3s)
+    names = inn.manager.send(Server.rooms.list()).map(room => Text(room.details.name))
+    expect tab.texts(css(".allotment strong")) == names
+    for name in names { tab.type("{name} rooms", "1") }
+
+    // A form that edits stops one press, and may ask about what someone else has changed.
+    if tab.address() == edit_address {
+      tab.click("Hold these rooms")
+      if tab.is_visible("Keep mine") { tab.click("Keep mine") }
+    }
+
+    tab.click("Hold these rooms")
+    expect tab.texts(css(".pickup tbody th")).map(line => Text(line.cut(' ').0)) == names
   })
 }
