@@ -12,6 +12,17 @@ view NewBlockScreen() at "/new-block" in Desk {
   live lines = await Server.blocks.blank_lines()
   var draft = Draft<Terms>.blank().preset((edit new) => new.lines.set(@lines))
 
+  // A new preset is ignored once she has begun, and a room type may be added after that.
+  task add_new_room_types {
+    restart on @lines
+
+    for line in @lines {
+      if not @draft.lines.any(typed => typed.room_type.text() == line.room_type) {
+        @draft.lines.push(Draft.of(line))
+      }
+    }
+  }
+
   <title>"Set rooms aside"</title>
   <h1>"Set rooms aside"</h1>
   <form
@@ -59,6 +70,14 @@ view EditBlockScreen(id: Text) at "/weddings/{id}/edit" in Desk {
 view BlockFields(edit terms: Draft<Terms>) {
   live room_types = Server.rooms.list()
   live settings = Server.hotel.settings()
+
+  // A line that isn't drawn would still be sent, and would get the whole block refused.
+  task drop_removed_room_types {
+    restart on @room_types
+
+    listed = @room_types else return
+    @terms.lines.retain(line => listed.any(room => room.id == line.room_type.text()))
+  }
 
   <Field label="Wedding" value={edit @terms.name} required placeholder="Okafor & Lind"/>
   <Field
