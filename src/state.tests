@@ -211,6 +211,9 @@ test "checking the rows that changed finds just what a recount of every block do
   var after = copy before
   for step in steps { apply(edit after, step) }
   expect blocks_add_up(before, after) == adds_up_by_recount(after)
+
+  // When the server starts on rows that another release saved, every row counts as changed.
+  expect blocks_add_up(State {}, after) == adds_up_by_recount(after)
 }
 
 fn book_from_block(edit db: State, party: Text?) {
