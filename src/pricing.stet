@@ -71,6 +71,7 @@ pub spec fn is_priced_afresh(db: State, now: Moment, stay: Stay, date: Date, nig
     :block(id) => stay.party == id
       and db.blocks.row(id) is some(block)
       and now < block.deadline
+      and not block.is_released
       and block.allotments.get(stay.room_type)?.rate == night.price
   }
 }

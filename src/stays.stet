@@ -172,7 +172,8 @@ fn save(edit db: State, edit tx: Tx, number: Int, stay: Stay, event: Event) {
 }
 
 // The stay keeps each night that it still wants, if that has passed or is in the right room type.
-// The others that it wants are booked at today's prices. No other stay's night changes.
+// The others that it wants are booked at today's prices, and from its party's block wherever a room
+// was waiting there. No other stay's night changes.
 spec fn has_nights_for(
   was: State,
   db: State,
@@ -190,7 +191,9 @@ spec fn has_nights_for(
         and (agreed.room_type == stay.room_type or key.1 < tonight) {
       identical(db.nights.row(key), was.nights.row(key))
     } else {
-      db.nights.row(key) is some(night) and pricing.is_priced_afresh(db, now, stay, key.1, night)
+      db.nights.row(key) is some(night)
+        and pricing.is_priced_afresh(db, now, stay, key.1, night)
+        and if pricing.has_room_waiting(was, now, stay, key.1) { night.stock is :block(_) }
     }
   }
 }

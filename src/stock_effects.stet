@@ -112,7 +112,9 @@ spec fn adds_missing_nights(
 ) -> Bool {
   every key: (Int, Date) {
     if key.0 == number and is_done(key.1) and stay.wants(key.1) and was.nights.row(key) is none {
-      db.nights.row(key) is some(night) and pricing.is_priced_afresh(was, now, stay, key.1, night)
+      db.nights.row(key) is some(night)
+        and pricing.is_priced_afresh(was, now, stay, key.1, night)
+        and if pricing.has_room_waiting(was, now, stay, key.1) { night.stock is :block(_) }
     } else {
       identical(db.nights.row(key), was.nights.row(key))
     }
