@@ -1,6 +1,7 @@
 import calls { Seen }
 import test_tabs { BrowserTab, css }
 import server/scenarios { wait }
+import ./blocks { edit_block }
 import ./inn { open_inn }
 import ./main { play }
 import ./people { clerk }
@@ -141,5 +142,28 @@ test "a block's form has a line for each room type, and saves just the lines tha
 
     tab.click("Hold these rooms")
     expect tab.texts(css(".pickup tbody th")).map(line => Text(line.cut(' ').0)) == names
+  })
+}
+
+test "an old list of room types doesn't take a line out of a block" with scenarios, test_tabs {
+  play(() => {
+    inn = open_inn()
+    id = inn.add_wedding()
+    tab = inn.manager.open_tab("/weddings/{id}/edit")
+    tab.click("Weddings")
+    _ = add_room(inn.manager, "Twin", 2, 70)
+    edit_block(inn, id, typed => { typed.lines[2].rooms = 2 })
+    wait(each(0s, 3s))
+
+    tab.set_network(:late_request(2s), only: each("rooms/list", "blocks/terms"))
+    if each(true, false) {
+      tab.back()
+    } else {
+      tab.click("Lee wedding")
+      tab.click("Edit block")
+    }
+
+    wait(10s)
+    expect tab.value("Twin rooms") == "2"
   })
 }
