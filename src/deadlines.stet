@@ -11,6 +11,9 @@ pub fn watch() {
 }
 
 fn on_deadline(edit db: State, edit tx: Tx, id: Str) fails nothing {
+  claim releases_just(old db, db, it => it == id and has_passed(old db, id, tx.now))
+  claim if is_due(old db, id, tx.now) { stock.frees_its_rooms(old db, db, id) }
+
   release_if_due(edit db, tx.now, id)
 }
 
@@ -44,12 +47,7 @@ pub fn catch_up(edit db: State, now: Moment) {
 }
 
 fn release_if_due(edit db: State, now: Moment, id: Str) fails nothing {
-  claim releases_just(
-    old db,
-    db,
-    it => it == id and (old db).blocks.row(id) is some(block) and block.deadline <= now,
-  )
-
+  claim releases_just(old db, db, it => it == id and has_passed(old db, id, now))
   claim if is_due(old db, id, now) { stock.frees_its_rooms(old db, db, id) }
   claim stock.offers_no_less(old db, db, now)
   claim if (old db).rooms_fit() { db.rooms_fit() }
@@ -62,6 +60,10 @@ fn release_if_due(edit db: State, now: Moment, id: Str) fails nothing {
 }
 
 // ## What a release is
+
+spec fn has_passed(db: State, id: Text, now: Moment) -> Bool {
+  db.blocks.row(id) is some(block) and block.deadline <= now
+}
 
 spec fn is_due(db: State, id: Text, now: Moment) -> Bool {
   db.blocks.row(id) is some(block) and not block.is_released and block.deadline <= now
