@@ -75,7 +75,6 @@ pub fn apply_counts_from(edit db: State, tonight: Date) {
   ids = db.room_types.all().keys()
   for done, id in ids {
     invariant has_counts_from(old db, db, tonight, it => ids[..done].has(it))
-    invariant if (old db).rooms_fit() { db.rooms_fit() }
 
     var room = access.room_type(db, id)
     room.set_count(room.count, tonight)

@@ -67,13 +67,9 @@ export mutation load(_: Staff, edit db: State, edit tx: Tx) {
     fail calls.invalid("The sample can only be loaded into an empty book.")
   }
 
+  for room in room_types { db.room_types.insert(tx.new_id(), room) }
+
   tonight = db.tonight(tx.now)
-  for room in room_types {
-    invariant db.totals_are_current(tonight)
-
-    db.room_types.insert(tx.new_id(), room)
-  }
-
   friday = days_after(tonight.monday(), 11)  // of next week
   add_wedding(edit db, edit tx, "Okafor & Lind", friday, days_after(tonight, 2), guests: 5)
   add_wedding(

@@ -146,12 +146,18 @@ pub fn take_nights(edit db: State, now: Moment, number: Int, stay: Stay) {
     if not stay.wants(date) or db.nights.has((number, date)) { continue }
     night = pricing.offer(db, now, stay, date) else fail sold_out(db, stay.room_type, date)
     prove pricing.is_priced_afresh(old db, now, stay, date, night)
+    prove if pricing.has_room_waiting(old db, now, stay, date) { night.stock is :block(_) }
     take_night(edit db, number, night)
+    prove every it: Date {
+      dates[..done + 1].has(it) == (it == date or dates[..done].has(it))
+    }
   }
 }
 
 fn take_night(edit db: State, number: Int, night: Night) {
   proved require night.stock is :block(_) or db.free(night.room_type, night.date) >= 1
+  claim db.nights.differs_only_at((old db).nights, (number, night.date))
+  claim identical(db.nights.row((number, night.date)), some(night))
   claim every date: Date { date == night.date or has_same_rooms(old db, db, date) }
   claim if (old db).blocks_are_held() { db.blocks_are_held() }
   claim if (old db).rooms_fit() { db.rooms_fit() }
