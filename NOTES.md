@@ -1,25 +1,17 @@
 # Notes
 
 ## Open questions
-The brief is silent on these. Each says what the app does today.
-- **Does a wedding party pay its own price?** Yes. A block has a rate for each room type that it holds, and nights from general stock cost the room type's price.
-- **What if the block is used up on a night?** The guest gets a room from general stock at the usual price, and the clerk sees that before booking.
-- **Is a night "unchanged" if the room type changes?** No. It's priced afresh. So is a night that's dropped and later added again.
-- **Can a stay join or leave a wedding party later?** No, since its unchanged nights have to keep their price. Cancel it and book again.
-- **What about a guest who never comes?** Once the first night has passed, the stay can be shortened but not canceled, so that night stays on the bill.
-- **Can a new time zone bring back last night?** Only if nobody had booked that night, so that a new hotel can correct its zone. That night can then be booked, up to today's counts, and a guest who left the day before can be extended into it. Otherwise the manager has to wait until it has passed in the new zone too. She could be made to wait in both cases.
-- **Can a new time zone end tonight early?** Yes. If the manager picks one by mistake where it's already tomorrow, tonight's rooms can't be sold, its arrivals can't be canceled, and she can't go back until the night has really passed. It could be refused while anyone has booked tonight, which would also delay a real correction.
-- **What if the server's clock is put back past 4:00?** Last night is tonight again. It can be canceled, and if a guest has moved to another room type, their next change prices it afresh. The clerk sees that price first. The book could remember the latest night instead, but then a clock that once ran fast would shut the desk out of real nights.
-- **Did a room type exist before it was listed?** Yes. Its count shows on earlier nights too, and one that's removed is gone from those. So listing a new wing raises last month's total on the calendar. It could count from the night that it's listed instead.
-- **Can people choose their own names?** Yes, and the history shows the name that they have now. One that's in use is refused, but not one that only looks like it, or that a colleague has given up. Names could be left to the manager instead.
-- **Is there a fee for canceling, or any tax?** No. A price is the sum of its nights, and the app takes no payments.
+The ticket on prices is silent on these. Each says what the app does today.
+- **Does an outer season's minimum apply inside a shorter one?** No. A night has only the minimum of the season that prices it, so a regatta with a minimum of 1 lifts the summer's 7 on its nights.
+- **Can two seasons share a name?** Yes, so that each year can have its Summer. A refused overlap gives the other season's nights as well as its name.
+- **Does renaming a season stop a booking that's half made?** For one press, as a new price does, since the wording is part of what's agreed.
 
 ## Rules that always hold
 
 ### Who may do what
 - A visitor sees nothing but the sign-in form. Nobody joins without a manager's invitation.
-- A clerk sees the whole book, and books, changes and cancels any stay.
-- A manager does all that a clerk does. Only a manager changes room types, blocks, the hotel's settings and other people's accounts.
+- A clerk sees the whole book, seasons included, and books, changes and cancels any stay.
+- A manager does all that a clerk does. Only a manager changes room types, seasons, blocks, the hotel's settings and other people's accounts.
 
 ### Rooms
 - On every night, the free, blocked and booked rooms of each type add up to its total, and none of them is below zero. That holds when two clerks book at once, and when the manager changes a count or a block.
@@ -29,22 +21,53 @@ The brief is silent on these. Each says what the app does today.
 - Once the deadline passes, a block's unbooked rooms are on general sale, and nobody books from it.
 
 ### Prices and changes
-- Changing a stay keeps the agreed price of its unchanged nights. A new price for a room type or a block never touches a night that's already booked.
+- Each room type has exactly one general price on each night, whatever order the seasons were entered in. The calendar, Today, a quote and a newly booked night agree on it.
+- Two seasons that price the same room type share a night only if one lies wholly within the other and is shorter.
+- Changing a stay keeps the agreed price of its unchanged nights, and their wording. Nothing done to a room type's prices, a season or a block alters a night that's already booked.
+- No booking or change gets past a minimum that applies to it, even one that was set while the clerk's form was open.
 - A refused change leaves the stay as it was.
 - A stay is saved at the price that the clerk was shown, or not at all.
 - A night that has passed is never booked, changed or given back, and a new time zone never brings back one that was booked.
 - Every change to a stay is recorded under the name of whoever made it, and the record is never rewritten. Nobody can take a name that someone else has, even someone who has left.
 
 ## Other rules
+
+### A night's price
+- A new night from general stock is priced by the shortest season that covers it for that room type, or else by the room type. That gives its weekend price on Friday and Saturday if it has one, and otherwise its nightly price. A blank weekend price is none, and 0 is a price.
+- A block has a rate for each room type that it holds, and a night from it costs that in any season. If the block is used up on a night, the guest gets a room from general stock, and the clerk sees that before booking.
+- Quotes and bills say beside each night which season priced it, and whether at a weekend price. A night that was booked before the app had seasons says neither.
+- A night is priced afresh if its room type changes, or if it's dropped and later added again.
+- A price is the sum of its nights. There's no tax and no fee for canceling, and the app takes no payments.
+- The calendar shows the seasons, and the general prices from tonight on. Today shows tonight's.
+
+### Seasons and minimum stays
+- A season has a name, a first and a last night, a minimum stay, and prices for one or more room types. It doesn't affect the others. The manager can add, edit or delete one at any time.
+- A minimum applies through each date that a booking or a change adds to a stay, if that's after tonight, comes from general stock and is priced by the season. All the stay's nights count toward it, including past ones and those from a block.
+- So a minimum never stops a walk-in for tonight alone, shortening, canceling, or a new room type on the same dates, and a new one leaves booked stays alone.
+- An offer that's too short names the season and its minimum, the longest if there are several. If a night has no room, it says that instead.
+
+### Stays
 - A stay's nights run from its arrival up to the night before its departure. A stay is for one room.
 - The hotel's day turns at 4:00 in the morning, in its own time zone, so that someone who walks in after midnight can have that night.
 - A stay can be changed until the end of its day of departure. Once its first night has passed, its arrival is fixed, and a new room type applies from tonight. A canceled stay can't be brought back.
+- If a guest never comes, their first night stays on the bill once it has passed, since the stay can then be shortened but not canceled.
+- A stay can't join or leave a wedding party later. Cancel it and book again.
+- An offer says "Held" in place of "Sold out" if every night that lacks a room has one of that type held. It names each wedding that holds one on those nights, with its deadline.
 - A half-made booking is still there after Back or a reload. A half-made change starts over from the stay as it's saved.
+
+### Blocks and room types
 - A night that's given up goes back to the block that supplied it, or to general stock if that has been released. A night from general stock doesn't move into a block when the block gets a room back.
 - A deadline is a date and a time on the hotel's clock, no later than the day that the party arrives. Changing the time zone doesn't move the moment that it stands for. If that's then after the day of arrival, the block's next edit has to bring it forward.
 - A manager can release a block early. She can hold a released block's rooms again by giving it a new deadline, if they're still free.
 - A block can't be made smaller than what its party has booked from it, or be deleted once a stay has been booked for its wedding.
-- Two room types can't share a name, and one that a stay or a block uses can't be removed.
+- Two room types can't share a name, and one that a stay or a block uses, or that a season prices, can't be removed.
+- A room type's count also shows on the nights before it was listed, and one that's removed is gone from those. So listing a new wing raises last month's total on the calendar.
+
+### Limits
 - The currency is fixed once a stay has been booked.
-- A stay has up to 365 nights, a block up to 31, and a room type up to 500 rooms. A block holds up to 15,500 room nights in all. A night costs up to 1,000,000.
+- A stay has up to 365 nights, a block up to 31, a season up to 366, and a room type up to 500 rooms. A minimum stay is 1 to 14 nights. A block holds up to 15,500 room nights in all. A night costs up to 1,000,000.
 - The sample hotel can only be loaded into an empty book, and can't be taken out again.
+- A new time zone brings back last night only if nobody had booked it. That night can then be booked, up to today's counts, and a guest who left the day before can be extended into it. Otherwise the manager has to wait until it has passed in the new zone too.
+- A new time zone where it's already tomorrow ends tonight early. Tonight's rooms then can't be sold, and its arrivals can't be canceled. If anyone had booked it, the manager can't go back until it has really passed.
+- If the server's clock is put back past 4:00, last night is tonight again. It can be canceled, and if a guest has moved to another room type, their next change prices it afresh. The clerk sees that price first.
+- People choose their own names, and the history shows the name that they have now. One that's in use is refused, but not one that only looks like it, or that a colleague has given up.
