@@ -2,6 +2,20 @@
 import time { Date }
 import ./values { Currency, Money, Price }
 
+// Which of a room type's prices a night from general stock was given. It has the season's name and
+// not its id, so that a bill reads as it was agreed, whatever becomes of the season.
+pub data Basis { season_name: Text? = none, is_weekend: Bool = false }
+
+// There's nothing to say of a room type's nightly price, or of a block's rate.
+pub fn Basis.in_words(self) -> Text? {
+  match (@season_name, @is_weekend) {
+    (some(name), true) => "{name}, weekend"
+    (some(name), false) => name
+    (none, true) => "Weekend"
+    (none, false) => none
+  }
+}
+
 // One night. `block_name` is none if general stock supplies it. The currency is here so that a
 // quote goes out of date when that changes.
 pub data Item {
@@ -9,6 +23,7 @@ pub data Item {
   room_name: Text,
   block_name: Text?,
   price: Price,
+  basis: Basis,
   currency: Currency,
 }
 

@@ -14,6 +14,8 @@ pub fn Dates.nights(self) -> List<Date> {
   @arrival.through(@departure).filter(date => @has_night(date))
 }
 
+pub fn is_weekend(night: Date) -> Bool { night.weekday() is 5 | 6 }  // Friday or Saturday
+
 // Anyone can type a date at the very end of the calendar, so this stays put and doesn't fail there.
 pub fn days_after(date: Date, days: Int) -> Date { date.plus_days(days) else date }
 

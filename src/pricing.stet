@@ -2,7 +2,7 @@
 import time { Date }
 import ../share/values { Price }
 import ./rows { Night, Stay }
-import ./state { State }
+import ./state { GeneralPrice, State }
 
 // Whether a night that's booked stays as it is when its stay becomes `changed`. A guest who moves
 // to another room type has still spent the past nights in the old one.
@@ -26,10 +26,8 @@ pub fn offer(db: State, now: Moment, stay: Stay, date: Date) -> Night? {
     (night.stock is :block(_)) == has_room_waiting(db, now, stay, date)
   }
 
-  // A night from general stock costs its room type's price.
-  claim if result is some(night) and night.stock is :general {
-    db.room_types.row(stay.room_type)?.price == night.price
-  }
+  // A night from general stock has that night's general price.
+  claim if result is some(night) and night.stock is :general { has_general_price(db, night) }
 
   // A blocked room only goes to its own party, before the deadline, and at the block's rate.
   claim if result is some(night) and night.stock is :block(id) {
@@ -45,9 +43,9 @@ pub fn offer(db: State, now: Moment, stay: Stay, date: Date) -> Night? {
     return Night { date, room_type, stock: :block(id), price: rate }
   }
 
-  room = try db.room_types.get(room_type)
+  GeneralPrice { price, basis } = try db.general_price(room_type, date)
   if db.free(room_type, date) < 1 { return none }
-  Night { date, room_type, stock: :general, price: room.price }
+  Night { date, room_type, stock: :general, price, basis }
 }
 
 pub spec fn has_room(db: State, now: Moment, stay: Stay, date: Date) -> Bool {
@@ -67,13 +65,19 @@ pub spec fn has_room_waiting(db: State, now: Moment, stay: Stay, date: Date) -> 
 // A night of the stay's room type, at today's price for its stock.
 pub spec fn is_priced_afresh(db: State, now: Moment, stay: Stay, date: Date, night: Night) -> Bool {
   night.date == date and night.room_type == stay.room_type and match night.stock {
-    :general => db.room_types.row(stay.room_type)?.price == night.price
+    :general => has_general_price(db, night)
     :block(id) => stay.party == id
       and db.blocks.row(id) is some(block)
       and now < block.deadline
       and not block.is_released
       and block.allotments.get(stay.room_type)?.rate == night.price
   }
+}
+
+spec fn has_general_price(db: State, night: Night) -> Bool {
+  db.general_price(night.room_type, night.date) is some(general)
+    and general.price == night.price
+    and general.basis == night.basis
 }
 
 // Returns none unless the block is open and still holds such a room.

@@ -11,15 +11,22 @@ import ./rows { RoomType }
 import ./state { State }
 import ./wording
 
-pub data RoomDetails { name: Name, description: Line, count: RoomCount, price: Price }
+pub data RoomDetails {
+  name: Name,
+  description: Line,
+  count: RoomCount,
+  price: Price,
+  weekend_price: Price? = none,
+}
+
 pub data ListedRoom { key id: Text, details: RoomDetails }
 
 pub RoomDetails is fields.Fields
 pub ListedRoom is fields.Fields
 
 fn RoomDetails.new(saved: RoomType) -> RoomDetails {
-  RoomType { name, description, count, price, .. } = saved
-  RoomDetails { name, description, count, price }
+  RoomType { name, description, count, price, weekend_price, .. } = saved
+  RoomDetails { name, description, count, price, weekend_price }
 }
 
 export query list(_: User, db: State) -> List<ListedRoom> {
@@ -29,10 +36,10 @@ export query list(_: User, db: State) -> List<ListedRoom> {
 export mutation add(_: Staff, edit db: State, edit tx: Tx, details: RoomDetails) -> Text {
   claim if succeeds { is_as_typed(db, result, details, db.tonight(tx.now)) }
 
-  RoomDetails { name, description, count, price } = details
+  RoomDetails { name, description, count, price, weekend_price } = details
   id = tx.new_id()
   check_name_is_free(db, id, name)
-  db.room_types.insert(id, RoomType { name, description, count, price })
+  db.room_types.insert(id, RoomType { name, description, count, price, weekend_price })
   id
 }
 
@@ -51,19 +58,21 @@ export mutation update(
 
   saved = access.room_type(db, id)
   details = change.over(RoomDetails(saved))
-  RoomDetails { name, description, count, price } = details
+  RoomDetails { name, description, count, price, weekend_price } = details
   check_name_is_free(db, id, name)
   deadlines.catch_up(edit db, tx.now)
-  var room = RoomType { ..saved, name, description, price }
+  var room = RoomType { ..saved, name, description, price, weekend_price }
   room.set_count(count, db.tonight(tx.now))
   db.room_types.put(id, room)
   check_enough_rooms(db, id)
   details
 }
 
-// The room type has the manager's price, and her count on every night from tonight.
+// The room type has the manager's prices, and her count on every night from tonight.
 spec fn is_as_typed(db: State, id: Text, typed: RoomDetails, tonight: Date) -> Bool {
-  db.room_types.row(id)?.price == typed.price
+  db.room_types.row(id) is some(room)
+    and room.price == typed.price
+    and room.weekend_price == typed.weekend_price
     and every date: Date { date < tonight or db.capacity(id, date) == typed.count }
 }
 

@@ -1,4 +1,4 @@
-import test_tabs { css }
+import test_tabs { css, role }
 import server/scenarios { TestClient, wait }
 import ./account { signed_in }
 import ./hotel { set_hotel }
@@ -17,6 +17,11 @@ pub fn listed_room(client: TestClient, id: Str) -> ListedRoom {
 pub fn set_room(manager: TestClient, id: Str, count: Int, price: Price) {
   saved = listed_room(manager, id).details
   _ = manager.send(Server.rooms.update(id, Edit.of(saved, RoomDetails { ..saved, count, price })))
+}
+
+pub fn set_weekend_price(manager: TestClient, id: Str, weekend_price: Price?) {
+  saved = listed_room(manager, id).details
+  _ = manager.send(Server.rooms.update(id, Edit.of(saved, RoomDetails { ..saved, weekend_price })))
 }
 
 test "a manager adds, edits and removes a room type" with scenarios, test_tabs {
@@ -40,6 +45,28 @@ test "a manager adds, edits and removes a room type" with scenarios, test_tabs {
     tab.click("Remove Double")
     tab.click("Remove")
     expect not tab.is_visible("Double")
+  })
+}
+
+test "a manager gives a room type a weekend price, and clears it" with scenarios, test_tabs {
+  play(() => {
+    tab = signed_in("manager").open_tab("/rooms")
+    tab.click("Add room type")
+    for (label, text) in [
+      ("Name", "Double"), ("Number of rooms", "4"), ("Price a night", "100"),
+      ("Weekend price", "130"),
+    ] {
+      tab.type(role(:field, label), text)
+    }
+
+    tab.click("Save")
+    expect tab.texts(css("tbody td"))[2..4] == ["$100.00", "$130.00"]
+    for (typed, shown) in [("0", "$0.00"), ("", "Same")] {
+      tab.click("Edit Double")
+      tab.type(role(:field, "Weekend price"), typed)
+      tab.click("Save")
+      expect tab.texts(css("tbody td"))[2..4] == ["$100.00", shown]
+    }
   })
 }
 

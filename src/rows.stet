@@ -1,6 +1,7 @@
 // The rows that the server saves, and how they're found. state.stet puts them in tables.
 import time { Date }
 import server/store
+import ../share/bill { Basis }
 import ../share/dates { Dates }
 import ../share/values { Currency, Line, Money, Name, Notes, Price, RoomCount }
 
@@ -14,6 +15,7 @@ pub data RoomType {
   count: RoomCount,
   price: Price,
   earlier_counts: List<EarlierCount> = [],  // oldest first
+  weekend_price: Price? = none,
 }
 
 // A past night keeps the total that it had, so it still adds up after the hotel gives up a room.
@@ -113,7 +115,7 @@ pub data Guest { name: Name, contact: Line, notes: Notes }
 pub type Stock = general | block(Text)
 
 // One room that's booked for one night, at the price that was agreed.
-pub data Night { date: Date, room_type: Text, stock: Stock, price: Price }
+pub data Night { date: Date, room_type: Text, stock: Stock, price: Price, basis: Basis = Basis {} }
 
 pub data NightIndexes { night: store.Index<(Text, Date)>, block: store.Index<(Text, Text, Date)> }
 

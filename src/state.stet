@@ -3,6 +3,7 @@
 part counting
 part counting_lemmas
 part editing_rows
+part general_prices
 part invariants
 part rules
 part validity
@@ -13,8 +14,10 @@ import server/members
 import server/private_rows { Private }
 import server/saved_state
 import server/store
+import ../share/bill { Basis }
+import ../share/dates { is_weekend }
 import ../share/tally { Tally }
-import ../share/values { Money, Name, RoomCount }
+import ../share/values { Money, Name, Price, RoomCount }
 import ./hotel_clock
 import ./roles { Role }
 import ./rows {

@@ -25,8 +25,17 @@ pub fn to_book(
   name: Str = "Ida Marsh",
 ) -> ExportCall<Int> {
   request = Request { room_type, arrival: march(arrival), departure: march(departure) }
+  to_book_as(client, request, party, name)
+}
+
+pub fn to_book_as(
+  client: TestClient,
+  request: Request,
+  party: Text?,
+  name: Str = "Ida Marsh",
+) -> ExportCall<Int> {
   offered = client.send(Server.quotes.for_booking(request.arrival, request.departure, party))
-  Server.stays.book(request, party, items_for(room_type, offered), GuestDetails { name })
+  Server.stays.book(request, party, items_for(request.room_type, offered), GuestDetails { name })
 }
 
 pub fn booked(
@@ -49,9 +58,13 @@ pub fn to_change(
   departure: Int,
 ) -> ExportCall<()> {
   request = Request { room_type, arrival: march(arrival), departure: march(departure) }
+  to_change_as(client, number, request)
+}
+
+pub fn to_change_as(client: TestClient, number: Int, request: Request) -> ExportCall<()> {
   offered = client.send(Server.quotes.for_change(number, request.arrival, request.departure))
   seen = Seen.of(client.send(Server.stays.booking(number)))
-  Server.stays.change(seen, request, items_for(room_type, offered))
+  Server.stays.change(seen, request, items_for(request.room_type, offered))
 }
 
 pub fn to_cancel(client: TestClient, number: Int) -> ExportCall<()> {

@@ -25,7 +25,8 @@ export query summary(user: User, stored: State, now: Now) -> Today {
   db = deadlines.caught_up(stored, now)
   tonight = db.tonight(now)
   rooms = db.room_types.all().to_list().map(((id, room)) => {
-    RoomTonight { id, name: room.name, price: room.price, tally: db.tally(id, tonight) }
+    general = db.general_price(id, tonight) else panic("a listed room type has a price")
+    RoomTonight { id, name: room.name, price: general.price, tally: db.tally(id, tonight) }
   })
 
   var open = blocks.heads(db, now).filter(block => block.is_open).sorted_by(block => block.deadline)

@@ -38,7 +38,10 @@ pub view BillTable(items: List<Item>, agreed: List<Item>? = none) {
 view BillRow(item: Item, fate: Fate?) {
   <tr class.added={fate == :added} class.dropped={fate == :dropped}>
     <td>{words.day(item.date)}<small class="under">{item.room_name}</small></td>
-    <td><StockTag block_name={item.block_name}/></td>
+    <td>
+      <StockTag block_name={item.block_name}/>
+      if item.basis.in_words() is some(basis) { <small class="under basis">{basis}</small> }
+    </td>
     <td class="number">
       <span class="price"><Amount of={item.price}/></span>
       if fate is some(outcome) { <small class="under fate">{outcome.label}</small> }

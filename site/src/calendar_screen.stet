@@ -2,7 +2,7 @@
 import icons { Icon }
 import locale
 import time { Date }
-import ../../share/dates { days_after }
+import ../../share/dates { days_after, is_weekend }
 import ../../share/tally
 import ../../src/blocks { BlockHead }
 import ../../src/calendar { Calendar, CalendarRow }
@@ -84,8 +84,6 @@ view Grid(shown: Calendar, tonight: Date, on.pick: PickedNight) {
     </table>
   </div>
 }
-
-fn is_weekend(night: Date) -> Bool { night.weekday() is 5 | 6 }
 
 view NightHeading(date: Date, is_tonight: Bool) {
   <th class.weekend={is_weekend(date)} aria-current={if is_tonight { "date" }}>

@@ -39,6 +39,11 @@ view RoomsScreen() at "/rooms" in Desk {
         }
         "details.count" => "{room.details.count}"
         "details.price" => <Amount of={room.details.price}/>
+        "details.weekend_price" => if room.details.weekend_price is some(price) {
+          <Amount of={price}/>
+        } else {
+          <span class="muted">"Same"</span>
+        }
         else => <RoomButtons room={room}/>
       }
     }
@@ -51,6 +56,7 @@ fn columns(is_manager: Bool) -> List<data_table.Column> {
     data_table.column("details.name", "Room type", cell_class: "wrap"),
     data_table.column("details.count", "Count"),
     data_table.column("details.price", "Nightly price"),
+    data_table.column("details.weekend_price", "Weekend price"),
   ]
   if is_manager { shown.push(data_table.actions_column("Actions", width: 104)) }
   shown
@@ -126,6 +132,12 @@ view RoomFields(edit room: Draft<RoomDetails>, on.cancel) {
   <div class="fields">
     <Field label="Number of rooms" type="number" value={edit @room.count} required/>
     <Field label="Price a night" inputmode="decimal" value={edit @room.price} required/>
+  </div>
+  <div>
+    <Field label="Weekend price" inputmode="decimal" value={edit @room.weekend_price}/>
+    <small class="under">
+      "For Friday and Saturday nights. Leave it blank to charge the nightly price."
+    </small>
   </div>
   <footer>
     <button type="button" on.click={on.cancel()}>"Cancel"</button>

@@ -1,0 +1,15 @@
+// What a room from general stock costs on each night. The calendar, Today, quotes and bookings all
+// ask here, so they agree.
+part of state
+
+pub data GeneralPrice { price: Price, basis: Basis }
+
+// Returns none if there's no such room type.
+pub fn State.general_price(self, room_type: Str, date: Date) -> GeneralPrice? {
+  room = try @room_types.get(room_type)
+  if is_weekend(date) and room.weekend_price is some(price) {
+    return GeneralPrice { price, basis: Basis { is_weekend: true } }
+  }
+
+  GeneralPrice { price: room.price, basis: Basis {} }
+}
