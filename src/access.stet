@@ -4,13 +4,17 @@ import calls
 import server/backend { User }
 import server/private_rows { Private }
 import ./roles
-import ./rows { Block, Guest, RoomType, Stay }
+import ./rows { Block, Guest, RoomType, Season, Stay }
 import ./state { State }
 
 pub fn is_manager(user: User) -> Bool { roles.with_rank(user.role) is :manager }
 
 pub fn room_type(db: State, id: Str) -> RoomType {
   db.room_types.get(id) else fail calls.not_found("That room type has been removed.")
+}
+
+pub fn season(db: State, id: Str) -> Season {
+  db.seasons.get(id) else fail calls.not_found("That season has been deleted.")
 }
 
 pub fn block(db: State, id: Str) -> Block {

@@ -48,7 +48,7 @@ const only_for_managers = """
   /_calls/* except /_calls/account/* /_calls/reset/* /_calls/session /_calls/sign_out
   /_calls/calendar/* /_calls/history/* /_calls/listing/* /_calls/quotes/* /_calls/stays/*
   /_calls/today/* /_calls/weddings/* /_calls/blocks/upcoming /_calls/rooms/list
-  /_calls/hotel/settings /_calls/hotel/tonight
+  /_calls/hotel/settings /_calls/hotel/tonight /_calls/seasons/list
   """
 
 // This is called for each of two users, on one server.

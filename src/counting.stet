@@ -77,6 +77,7 @@ pub fn State.booked_night_in(self, first: Date, end: Date) -> Date? {
 pub fn State.uses_room_type(self, id: Str) -> Bool {
   @blocks.all().values().any(block => block.allotments.has(id))
     or @stays.count_by(it => it.room_type, id) > 0
+    or @season_that_prices(id) is not none
 }
 
 pub fn State.uses_block(self, id: Str) -> Bool {

@@ -13,3 +13,12 @@ pub fn State.general_price(self, room_type: Str, date: Date) -> GeneralPrice? {
 
   GeneralPrice { price: room.price, basis: Basis {} }
 }
+
+// Returns a season that would leave some night with two prices, if `season` were saved under `id`.
+pub fn State.clashing_season(self, id: Str, season: Season) -> Season? {
+  @seasons.all().to_list().first_where(row => row.0 != id and season.clashes_with(row.1))?.1
+}
+
+pub fn State.season_that_prices(self, room_type: Str) -> Season? {
+  @seasons.all().values().first_where(season => season.rates.has(room_type))
+}

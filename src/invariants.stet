@@ -29,6 +29,12 @@ fn nothing_in_use_is_removed(before: State, after: State) -> Bool {
     )
 }
 
+fn no_seasons_clash(before: State, after: State) -> Bool {
+  after.seasons.all_changes(before.seasons, (id, _, season) => {
+    after.clashing_season(id, season else return true) is none
+  })
+}
+
 fn blocks_add_up(before: State, after: State) -> Bool {
   // Every change is proved to keep the blocks held, so this never refuses a clerk's work.
   claim if after.blocks_are_held() { result }

@@ -109,6 +109,12 @@ spec fn has_counts_from(was: State, db: State, tonight: Date, is_done: fn(Text) 
 export mutation remove(_: Staff, edit db: State, seen: Seen<ListedRoom>) {
   id = seen.value.id
   seen.check_unchanged(ListedRoom { id, details: RoomDetails(access.room_type(db, id)) })
+  if db.season_that_prices(id) is some(season) {
+    fail calls.invalid(
+      "{season.name} prices that room type, so it can't be removed. Take it out of the season first."
+    )
+  }
+
   db.room_types.remove(id)
 
   // A guest who has moved to another type still has their past nights in this one.

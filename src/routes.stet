@@ -14,6 +14,7 @@ import ./quotes
 import ./reset
 import ./rooms
 import ./sample
+import ./seasons
 import ./state { database }
 import ./stays
 import ./today
@@ -39,6 +40,7 @@ pub fn add(edit router: backend.Router) {
   reset.add_routes(edit router)
   rooms.add_routes(edit router)
   sample.add_routes(edit router)
+  seasons.add_routes(edit router)
   stays.add_routes(edit router)
   today.add_routes(edit router)
   weddings.add_routes(edit router)

@@ -3,7 +3,7 @@ import time { Date }
 import server/store
 import ../share/bill { Basis }
 import ../share/dates { Dates }
-import ../share/values { Currency, Line, Money, Name, Notes, Price, RoomCount }
+import ../share/values { Currency, Line, MinimumStay, Money, Name, Notes, Price, RoomCount }
 
 pub data Hotel { name: Name = "Stay Desk", zone: Text = "UTC", currency: Currency = :usd }
 
@@ -41,6 +41,35 @@ pub fn RoomType.set_count(edit self, count: RoomCount, tonight: Date) {
   }
 
   @count = count
+}
+
+// ## Seasons
+
+pub data Rates { nightly: Price, weekend: Price? }
+
+pub data Season {
+  name: Name,
+  first_night: Date,
+  last_night: Date,
+  minimum: MinimumStay,
+  rates: Map<Text, Rates>,  // by room type
+} where @first_night <= @last_night
+
+pub fn Season.covers(self, date: Date) -> Bool { @first_night <= date <= @last_night }
+
+pub fn Season.night_count(self) -> Int { time.days_between(@first_night, @last_night) + 1 }
+
+// Whether they'd both price some room type on some night, with neither giving way to the other.
+pub fn Season.clashes_with(self, other: Season) -> Bool {
+  @first_night <= other.last_night
+    and other.first_night <= @last_night
+    and not @is_inside(other)
+    and not other.is_inside(self)
+    and @rates.any((room_type, _) => other.rates.has(room_type))
+}
+
+fn Season.is_inside(self, other: Season) -> Bool {
+  other.covers(@first_night) and other.covers(@last_night) and @night_count() < other.night_count()
 }
 
 // ## Blocks

@@ -13,6 +13,7 @@ pub State is saved_state.Stored {
       hotel,
       names,
       room_types,
+      seasons,
       blocks: _,
       holds: _,
       stays: _,
@@ -57,6 +58,10 @@ pub State is saved_state.Stored {
     same_rooms = room_types.all_changes(before.room_types, (_, _, _) => false)
     kept_rooms = tx.keeps_rule("only a manager changes room types", is_manager or same_rooms)
     proved require kept_rooms
+
+    same_seasons = seasons.all_changes(before.seasons, (_, _, _) => false)
+    kept_seasons = tx.keeps_rule("only a manager changes seasons", is_manager or same_seasons)
+    proved require kept_seasons
 
     may_change_blocks = is_manager or only_deadlines_pass(before, after, tx.now)
     kept_blocks = tx.keeps_rule("only a manager or its deadline changes a block", may_change_blocks)
@@ -126,6 +131,7 @@ pub State is saved_state.Stored {
       "a stay has a room on just its nights",
       stays_have_their_nights(before, after),
     )
+    checks.guard_rule("a night has one general price", no_seasons_clash(before, after))
     checks.guard_rule(
       "what the book refers to isn't removed",
       nothing_in_use_is_removed(before, after),

@@ -2,7 +2,7 @@
 // rule were weakened or removed.
 import ../share/dates { Dates }
 import ./inn { march }
-import ./rows { Allotment, Stock }
+import ./rows { Allotment, Rates, Stock }
 
 const double = RoomType { name: "Double", description: "", count: 3, price: 100 }
 
@@ -83,6 +83,35 @@ test "only a manager changes room types" {
   cheaper = RoomType { ..double, price: 1 }
   expect broken_by(:clerk, db => db.room_types.put("double", cheaper)).contains("only a manager")
   expect broken_by(:manager, db => db.room_types.put("double", cheaper)) == ""
+}
+
+fn season(first: Int, last: Int, room_type: Str = "double") -> Season {
+  rates = Map.of([room_type], id => (Text(id), Rates { nightly: 100, weekend: none }))
+  Season { name: "Spring", first_night: march(first), last_night: march(last), minimum: 2, rates }
+}
+
+test "only a manager changes seasons" {
+  expect broken_by(:clerk, db => db.seasons.put("spring", season(1, 9))).contains("only a manager")
+  expect broken_by(:manager, db => db.seasons.put("spring", season(1, 9))) == ""
+}
+
+test "no night is left with two general prices" {
+  (first, last, is_allowed) = each((3, 9, false), (9, 10, false), (3, 8, true), (10, 11, true))
+  rule = broken_by(:manager, db => {
+    db.seasons.put("spring", season(3, 9))
+    db.seasons.put("other", season(first, last))
+  })
+
+  expect if is_allowed { rule == "" } else { rule.contains("one general price") }
+}
+
+test "a room type isn't removed from under a season" {
+  var before = State {}
+  before.room_types.put("double", double)
+  before.seasons.put("spring", season(1, 9))
+  var after = copy before
+  after.room_types.remove("double")
+  expect not nothing_in_use_is_removed(before, after)
 }
 
 test "only a manager changes the settings" {

@@ -1,0 +1,170 @@
+import calls { ExportCall }
+import server/scenarios
+import ./main { play }
+import ./people { clerk }
+import ./resort { Resort, on, open_resort }
+import ./rooms { listed_room }
+
+// A season in which one room type is $200 a night.
+pub fn season(
+  name: Name,
+  first: Str,
+  last: Str,
+  room_type: Str,
+  minimum: MinimumStay = 1,
+) -> SeasonTerms {
+  lines: List<SeasonLine> = [SeasonLine { room_type, nightly: 200 }]
+  SeasonTerms { name, first_night: on(first), last_night: on(last), minimum, lines }
+}
+
+pub fn add_season(resort: Resort, typed: SeasonTerms) -> Text {
+  resort.manager.send(Server.seasons.add(typed))
+}
+
+// Summer is July and August, with Doubles at $150, or $180 on weekends. Within it, the Regatta has
+// the nights of July 9 to 11, a Friday to a Sunday, at $220 and with a minimum of 3. This returns
+// their ids. The order shouldn't matter, so it can be turned round.
+pub fn add_seasons(resort: Resort, is_regatta_first: Bool = false) -> (Text, Text) {
+  var summer = season("Summer", "07-01", "08-31", resort.double)
+  var regatta = season("Regatta", "07-09", "07-11", resort.double, minimum: 3)
+  summer.lines[0] = SeasonLine { room_type: resort.double, nightly: 150, weekend: 180 }
+  regatta.lines[0].nightly = 220
+  if not is_regatta_first {
+    return (add_season(resort, summer), add_season(resort, regatta))
+  }
+
+  regatta_id = add_season(resort, regatta)
+  (add_season(resort, summer), regatta_id)
+}
+
+pub fn to_edit_season(
+  resort: Resort,
+  id: Str,
+  make_edit: fn(edit SeasonTerms),
+) -> ExportCall<SeasonTerms> {
+  saved = resort.manager.send(Server.seasons.terms(id))
+  var typed = copy saved
+  make_edit(edit typed)
+  Server.seasons.update(id, Edit.of(saved, typed))
+}
+
+pub fn edit_season(resort: Resort, id: Str, make_edit: fn(edit SeasonTerms)) {
+  _ = resort.manager.send(to_edit_season(resort, id, make_edit))
+}
+
+pub fn to_delete_season(resort: Resort, id: Str) -> ExportCall<()> {
+  all = resort.manager.send(Server.seasons.list())
+  Server.seasons.delete(Seen.of(all.first_where(it => it.id == id) else panic("not listed")))
+}
+
+test "two seasons for a room type only overlap if one is within the other, and shorter"
+    with scenarios {
+  play(() => {
+    resort = open_resort()
+    _ = add_seasons(resort, is_regatta_first: each(false, true))
+    for (first, last, other) in [
+      ("08-25", "09-05", "Summer (Thu, Jul 1 to Tue, Aug 31)"),
+      ("08-31", "09-01", "Summer"),
+      ("06-30", "07-01", "Summer"),
+      ("07-01", "08-31", "Summer"),
+      ("07-09", "07-11", "Regatta"),
+      ("07-11", "07-12", "Regatta"),
+    ] {
+      expect add_season(resort, season("New", first, last, resort.double)) fails e
+        and e.message.contains("overlaps {other}")
+    }
+
+    _ = add_season(resort, season("New", "08-25", "09-05", resort.suite))
+    for (first, last) in [
+      ("09-01", "09-05"), ("07-11", "07-11"), ("07-09", "07-12"), ("01-01", "12-31"),
+    ] {
+      _ = add_season(resort, season("New", first, last, resort.double))
+    }
+  })
+}
+
+test "an edit can't make an overlap, by its nights or by its room types" with scenarios {
+  play(() => {
+    resort = open_resort()
+    (summer, _) = add_seasons(resort)
+    expect edit_season(resort, summer, typed => { typed.first_night = on("07-10") }) fails e
+      and e.message.contains("overlaps Regatta")
+    edit_season(resort, summer, typed => { typed.first_night = on("07-09") })
+
+    _ = add_season(resort, season("Harvest", "08-25", "09-05", resort.suite))
+    expect edit_season(resort, summer, typed => { typed.lines[1].nightly = 300 }) fails e
+      and e.message.contains("overlaps Harvest")
+  })
+}
+
+test "a clerk reads the seasons, but can't add, edit or delete one" with scenarios {
+  play(() => {
+    (resort, ann) = (open_resort(), clerk("ann"))
+    (summer, _) = add_seasons(resort, is_regatta_first: true)
+    adding = Server.seasons.add(season("Fall", "09-01", "09-05", resort.double))
+    editing = to_edit_season(resort, summer, typed => { typed.first_night = on("07-09") })
+    expect ann.send(adding) fails e and e.kind is :forbidden
+    expect ann.send(editing) fails e and e.kind is :forbidden
+    expect ann.send(to_delete_season(resort, summer)) fails e and e.kind is :forbidden
+    expect ann.send(Server.seasons.list()).map(it => it.name) == ["Summer", "Regatta"]
+  })
+}
+
+test "each mistake in a season is explained" with scenarios {
+  play(() => {
+    resort = open_resort()
+    usual = season("Year", "01-01", "12-31", resort.double)
+    for (typed, reason) in [
+      (season("Year", "07-02", "07-01", resort.double), "can't be before the first"),
+      (
+        SeasonTerms { ..usual, last_night: Date { year: 2028, month: 1, day: 2 } },
+        "up to 366 nights",
+      ),
+      (SeasonTerms { ..usual, lines: [SeasonLine { room_type: resort.double }] }, "at least one"),
+      (
+        SeasonTerms { ..usual, lines: [SeasonLine { room_type: resort.suite, weekend: 0 }] },
+        "Suite needs a nightly price",
+      ),
+      (SeasonTerms { ..usual, lines: usual.lines + usual.lines }, "listed twice"),
+      (season("Year", "01-01", "12-31", "gone"), "has been removed"),
+    ] {
+      expect add_season(resort, typed) fails e and e.message.contains(reason)
+    }
+
+    _ = add_season(resort, SeasonTerms {
+      ..usual,
+      last_night: Date { year: 2028, month: 1, day: 1 },
+    })
+
+    end_of_time = Date { year: 9999, month: 12, day: 31 }
+    _ = add_season(resort, SeasonTerms {
+      ..usual,
+      first_night: end_of_time,
+      last_night: end_of_time,
+    })
+  })
+}
+
+test "a screen that's behind can't undo an edit to a season, or delete it" with scenarios {
+  play(() => {
+    resort = open_resort()
+    (summer, _) = add_seasons(resort)
+    renaming = to_edit_season(resort, summer, typed => { typed.name = "High Summer" })
+    deleting = to_delete_season(resort, summer)
+    edit_season(resort, summer, typed => { typed.lines[0].weekend = none })
+    expect resort.manager.send(renaming) fails e and e.message.contains("changed")
+    expect resort.manager.send(deleting) fails e and e.message.contains("changed")
+  })
+}
+
+test "a room type can't be removed while a season prices it" with scenarios {
+  play(() => {
+    resort = open_resort()
+    id = add_season(resort, season("Winter", "01-01", "01-31", resort.suite))
+    removing = Server.rooms.remove(Seen.of(listed_room(resort.manager, resort.suite)))
+    expect resort.manager.send(removing) fails e
+      and e.message.contains("Winter prices that room type")
+    resort.manager.send(to_delete_season(resort, id))
+    resort.manager.send(removing)
+  })
+}
