@@ -6,12 +6,26 @@ pub data GeneralPrice { price: Price, basis: Basis }
 
 // Returns none if there's no such room type.
 pub fn State.general_price(self, room_type: Str, date: Date) -> GeneralPrice? {
-  room = try @room_types.get(room_type)
-  if is_weekend(date) and room.weekend_price is some(price) {
-    return GeneralPrice { price, basis: Basis { is_weekend: true } }
+  if @season_on(room_type, date) is some(season) {
+    return priced_by(try season.rates.get(room_type), season.name, date)
   }
 
-  GeneralPrice { price: room.price, basis: Basis {} }
+  room = try @room_types.get(room_type)
+  priced_by(Rates { nightly: room.price, weekend: room.weekend_price }, none, date)
+}
+
+fn priced_by(rates: Rates, season_name: Text?, date: Date) -> GeneralPrice {
+  if is_weekend(date) and rates.weekend is some(price) {
+    return GeneralPrice { price, basis: Basis { season_name, is_weekend: true } }
+  }
+
+  GeneralPrice { price: rates.nightly, basis: Basis { season_name } }
+}
+
+// The shortest season that covers this night for this room type.
+pub fn State.season_on(self, room_type: Str, date: Date) -> Season? {
+  covering = @seasons.all_with_key(it => it.night, date).values()
+  covering.filter(season => season.rates.has(room_type)).min_by(season => season.night_count())
 }
 
 // Returns a season that would leave some night with two prices, if `season` were saved under `id`.

@@ -2,7 +2,10 @@ import test_tabs { css }
 import server/scenarios { wait }
 import ./main { play }
 import ./resort { itemized, open_resort }
+import ./people { clerk }
 import ./rooms { set_weekend_price }
+import ./seasons { SeasonLine, add_seasons, edit_season, to_delete_season }
+import ./stays
 
 // ## Weekends
 
@@ -53,5 +56,65 @@ test "a quote and a bill say which nights are at a weekend price" with scenarios
     tab.type("Guest's name", "Ida")
     tab.click("Book this stay")
     expect tab.address() == "/stays/1001" and tab.texts(css(".bill tbody tr")) == nights
+  })
+}
+
+// ## Seasons
+
+test "the shortest season prices a night, whichever was entered first" with scenarios {
+  play(() => {
+    resort = open_resort()
+    _ = add_seasons(resort, is_regatta_first: each(false, true))
+    for (arrival, departure, nights) in [
+      ("06-24", "06-28", "100, 130 (Weekend), 130 (Weekend), 100 = 460"),
+      ("06-30", "07-03", "100, 150 (Summer), 180 (Summer, weekend) = 430"),
+      ("08-31", "09-02", "150 (Summer), 100 = 250"),
+      (
+        "07-08",
+        "07-13",
+        "150 (Summer), 220 (Regatta), 220 (Regatta), 220 (Regatta), 150 (Summer) = 960",
+      ),
+      ("07-11", "07-14", "220 (Regatta), 150 (Summer), 150 (Summer) = 520"),
+    ] {
+      expect itemized(resort.quote(resort.double, arrival, departure).items) == nights
+      expect resort.bill(resort.book(resort.double, arrival, departure)) == nights
+    }
+
+    expect resort.bill(resort.book(resort.suite, "07-10", "07-11")) == "250 = 250"
+  })
+}
+
+test "a booked night keeps its price and its wording when its season is edited or deleted"
+    with scenarios {
+  play(() => {
+    (resort, bo) = (open_resort(), clerk("bo"))
+    (double, (summer, _)) = (resort.double, add_seasons(resort))
+    number = resort.book(double, "07-01", "07-03")
+    shown_at_330 = resort.to_book(double, "07-01", "07-03")
+    edit_season(resort, summer, typed => {
+      typed.name = "High Summer"
+      typed.lines[0] = SeasonLine { room_type: double, nightly: 160, weekend: 200 }
+    })
+
+    expect bo.send(shown_at_330) fails e and e.message.contains("has changed since you saw it")
+    expect bo.send(Server.stays.booking(number + 1)) fails e and e.kind is :not_found
+
+    agreed = "150 (Summer), 180 (Summer, weekend), 200 (High Summer, weekend), 160 (High Summer)"
+    resort.change(number, double, "07-01", "07-05")
+    expect resort.bill(number) == "{agreed} = 690"
+    resort.manager.send(to_delete_season(resort, summer))
+    resort.change(number, double, "07-01", "07-06")
+    expect resort.bill(number) == "{agreed}, 100 = 790"
+  })
+}
+
+test "a night that was booked before its season gets no wording, and nor does one from a block"
+    with scenarios {
+  play(() => {
+    resort = open_resort()
+    number = resort.book(resort.double, "07-08", "07-09", resort.add_wedding())
+    _ = add_seasons(resort)
+    resort.change(number, resort.double, "07-08", "07-12")
+    expect resort.bill(number) == "100, 90, 90, 220 (Regatta) = 500"
   })
 }

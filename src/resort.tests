@@ -4,6 +4,7 @@ import time { Date }
 import server/scenarios { TestClient }
 import ../share/bill { Item }
 import ./account { signed_in }
+import ./blocks { Terms, TermsLine }
 import ./quotes { Quote }
 import ./rooms { add_room, set_weekend_price }
 import ./stays { Request, to_book_as, to_change_as }
@@ -16,6 +17,19 @@ pub fn open_resort() -> Resort {
   (double, suite) = (add_room(manager, "Double", 4, 100), add_room(manager, "Suite", 2, 250))
   set_weekend_price(manager, double, 130)
   Resort { manager, double, suite }
+}
+
+// The Lee wedding holds one Double from July 9 to 11 at $90, until June 1.
+pub fn Resort.add_wedding(self) -> Text {
+  terms = Terms {
+    name: "Lee wedding",
+    arrival: on("07-09"),
+    departure: on("07-11"),
+    deadline_date: on("06-01"),
+    lines: [TermsLine { room_type: @double, rooms: 1, rate: 90 }],
+  }
+
+  @manager.send(Server.blocks.add(terms))
 }
 
 // Takes a month and a day of 2027, as in "07-09".

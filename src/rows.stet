@@ -72,6 +72,14 @@ fn Season.is_inside(self, other: Season) -> Bool {
   other.covers(@first_night) and other.covers(@last_night) and @night_count() < other.night_count()
 }
 
+pub data SeasonIndexes { night: store.Index<Date> }
+
+pub SeasonIndexes is store.Indexes<Text, Season> {
+  fn add_keys(edit self, _id: Text, season: Season) {
+    for date in season.first_night.through(season.last_night) { @night.add(date) }
+  }
+}
+
 // ## Blocks
 
 // The rooms of one type that a block promises on each of its nights, and what its party pays.

@@ -21,15 +21,15 @@ import ../share/values { Money, Name, Price, RoomCount }
 import ./hotel_clock
 import ./roles { Role }
 import ./rows {
-  Block, BlockIndexes, Entry, Guest, Hold, HoldIndexes, Hotel, Night, NightIndexes, RoomType,
-  Season, Stay, StayIndexes,
+  Block, BlockIndexes, Entry, Guest, Hold, HoldIndexes, Hotel, Night, NightIndexes, Rates, RoomType,
+  Season, SeasonIndexes, Stay, StayIndexes,
 }
 
 pub type State {
   pub hotel: Hotel = Hotel {},
   pub names: store.Table<Text, Name> = store.Table(),           // by user id
   pub room_types: store.Table<Text, RoomType> = store.Table(),  // by id
-  pub seasons: store.Table<Text, Season> = store.Table(),
+  pub seasons: store.Table<Text, Season, store.InMemory, SeasonIndexes> = store.Table(),
   pub blocks: store.Table<Text, Block, store.InMemory, BlockIndexes> = store.Table(),
   pub holds: store.Table<Text, Hold, store.InMemory, HoldIndexes> = store.Table(),
 
