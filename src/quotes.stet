@@ -2,20 +2,24 @@
 import time { Date }
 import server/backend { Now, User }
 import ../share/bill { Item }
+import ../share/dates { Dates }
+import ../share/minimum { Minimum }
 import ./access
 import ./deadlines
+import ./minimums
 import ./pricing
 import ./rows { Night, Stay }
 import ./state { State }
 import ./stay_dates
 
-// One room type's offer. It can be booked if no night is `sold_out`.
+// One room type's offer. It can be booked if no night is `sold_out`, and it isn't `too_short`.
 pub data Quote {
   key room_type: Text,
   name: Text,
   description: Text,
   items: List<Item> = [],
   sold_out: List<Date> = [],
+  too_short: Minimum? = none,  // none if a night is sold out
 }
 
 pub fn item(db: State, night: Night) -> Item {
@@ -44,11 +48,12 @@ export query for_booking(
   party: Text?,
 ) -> List<Quote> {
   db = deadlines.caught_up(stored, now)
-  dates = stay_dates.for_booking(arrival, departure, db.tonight(now))
+  tonight = db.tonight(now)
+  dates = stay_dates.for_booking(arrival, departure, tonight)
   if party is some(id) { _ = access.block(db, id) }
   db.room_types.all().keys().map(room_type => {
     stay = Stay { room_type, dates, party }
-    quote(db, stay, date => pricing.offer(db, now, stay, date))
+    quote(db, tonight, stay, none, date => pricing.offer(db, now, stay, date))
   })
 }
 
@@ -66,23 +71,27 @@ export query for_change(
   dates = stay_dates.for_change(saved.dates, arrival, departure, tonight)
   db.room_types.all().keys().map(room_type => {
     stay = Stay { ..saved, room_type, dates }
-    quote(db, stay, date => match db.nights.get((number, date)) {
+    quote(db, tonight, stay, saved.dates, date => match db.nights.get((number, date)) {
       some(night) if pricing.is_unchanged(date, night, stay, tonight) => some(night)
       else => pricing.offer(db, now, stay, date)
     })
   })
 }
 
-fn quote(db: State, stay: Stay, night_on: fn(Date) -> Night?) -> Quote {
+// `had` is the dates of the stay before the change, if it is one.
+fn quote(db: State, tonight: Date, stay: Stay, had: Dates?, night_on: fn(Date) -> Night?) -> Quote {
   room = access.room_type(db, stay.room_type)
   var made = Quote { room_type: stay.room_type, name: room.name, description: room.description }
+  var added = List<Night>()
   for date in stay.dates.nights() {
     if night_on(date) is some(night) {
       made.items.push(item(db, night))
+      if had?.has_night(date) != true { added.push(night) }
     } else {
       made.sold_out.push(date)
     }
   }
 
+  if made.sold_out.is_empty() { made.too_short = minimums.unmet(db, tonight, stay.dates, added) }
   made
 }

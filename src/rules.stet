@@ -85,6 +85,14 @@ pub State is saved_state.Stored {
       tx.keeps_rule("only its party books from a block, and before its deadline", from_own_stock)
     proved require kept_stock
 
+    long_enough = nights.all_changes(before.nights, (key, old_night, night) => {
+      old_night is not none or after.meets_minimum(tonight, key, night else return true)
+    })
+
+    kept_minimums =
+      tx.keeps_rule("a date is only added to a stay that meets its minimum", long_enough)
+    proved require kept_minimums
+
     same_past = nights.all_changes(before.nights, (key, _, _) => key.1 >= tonight)
     tx.guard_rule("a night that has passed never changes", same_past)
 
@@ -190,6 +198,12 @@ fn State.may_use_stock(self, now: Moment, number: Int, night: Night) -> Bool {
     and now < block.deadline
     and @stays.get(number) is some(stay)
     and stay.party == id
+}
+
+fn State.meets_minimum(self, tonight: Date, key: (Int, Date), night: Night) -> Bool {
+  if key.1 <= tonight or night.stock != :general { return true }
+  season = @season_on(night.room_type, key.1) else return true
+  @stays.get(key.0) is some(stay) and stay.dates.night_count() >= season.minimum
 }
 
 fn changes_are_recorded(before: State, after: State) -> Bool {

@@ -256,6 +256,16 @@ test "only its party books from a block, and only before the deadline" {
   expect broken_by(:clerk, 4, db => book_from_block(edit db, none)).contains("only its party")
 }
 
+test "a date is only added to a stay that meets its minimum, unless it's tonight or from a block" {
+  (day, is_from_block) = each((11, false), (12, false), (4, true))
+  rule = broken_by(:manager, day, db => {
+    db.seasons.put("spring", season(12, 12))
+    if is_from_block { book_from_block(edit db, "lee") } else { force_stay(edit db, 2) }
+  })
+
+  expect if is_from_block or day == 12 { rule == "" } else { rule.contains("its minimum") }
+}
+
 test "an agreed price doesn't change, and nor does its currency" {
   expect broken_by(:manager, db => put_night(edit db, 1, :general, 130)).contains("keeps its price")
   expect broken_by(:manager, db => { db.hotel.currency = :eur }).contains("currency")

@@ -9,6 +9,7 @@ import ../share/values { Line, Name, Notes }
 import ./access
 import ./deadlines
 import ./history
+import ./minimums
 import ./quotes
 import ./rows { Event, Guest, Stay }
 import ./state { State }
@@ -147,12 +148,14 @@ fn stay_as_seen(db: State, seen: Seen<Booking>) -> Stay {
 fn save(edit db: State, edit tx: Tx, number: Int, stay: Stay, event: Event) {
   proved require if db.stays.row(number) is some(saved) { saved.party == stay.party }
 
-  // A stay is only refused for a night that it doesn't have yet, and that has no room for it.
+  // A stay is only refused for a night that it doesn't have yet, and that has no room for it or
+  // has a minimum that it doesn't meet.
   claim if fails and (old db).rooms_fit() {
     any date: Date {
       stay.wants(date)
         and (old db).nights.row((number, date))?.room_type != stay.room_type
-        and not pricing.has_room(old db, tx.now, stay, date)
+        and (not pricing.has_room(old db, tx.now, stay, date)
+          or is_too_short_for(old db, tx.now, number, stay, date))
     }
   }
 
@@ -164,11 +167,29 @@ fn save(edit db: State, edit tx: Tx, number: Int, stay: Stay, event: Event) {
   claim if succeeds and (old db).blocks_are_held() { db.blocks_are_held() }
   claim if succeeds and (old db).nights_match_stays() { db.nights_match_stays() }
 
+  new_dates = stay.dates.nights().filter(date => not db.nights.has((number, date)))
   deadlines.catch_up(edit db, tx.now)
   stock.give_back_nights(edit db, edit tx, number, stay)
   stock.take_nights(edit db, tx.now, number, stay)
+
+  // Only now is it known which stock supplies each night, and that none lacks a room.
+  added = new_dates.filter_map(date => db.nights.get((number, date)))
+  if minimums.unmet(db, db.tonight(tx.now), stay.dates, added) is some(minimum) {
+    fail calls.invalid(minimum.refusal())
+  }
+
   db.stays.put(number, stay)
   history.record(edit db, edit tx, number, stay, event)
+}
+
+// The date is new to the stay, is after tonight, and would come from general stock in a season
+// whose minimum is longer than the whole stay.
+spec fn is_too_short_for(was: State, now: Moment, number: Int, stay: Stay, date: Date) -> Bool {
+  was.nights.row((number, date)) is none
+    and date > was.tonight(now)
+    and not pricing.has_room_waiting(was, now, stay, date)
+    and was.season_on(stay.room_type, date) is some(season)
+    and stay.dates.night_count() < season.minimum
 }
 
 // The stay keeps each night that it still wants, if that has passed or is in the right room type.

@@ -13,6 +13,6 @@
 }
 .offer:hover { border-color: var(--primary) }
 .offer:has(:checked) { border-color: var(--primary); box-shadow: 0 0 0 1px var(--primary) }
-.is-sold-out { background: var(--muted); color: var(--muted-foreground) }
+.is-refused { background: var(--muted); color: var(--muted-foreground) }
 .offer-price { text-align: end; font-variant-numeric: tabular-nums }
 .under.from-block { color: var(--blocked) }

@@ -10,7 +10,7 @@ pub view RoomPicker(offered: List<Quote>, edit room_type: Text) {
   <fieldset class="offers">
     <legend>"Room type"</legend>
     for quote in offered {
-      <label class="offer" class.is-sold-out={not quote.sold_out.is_empty()}>
+      <label class="offer" class.is-refused={not quote.sold_out.is_empty() or quote.too_short is not none}>
         <input
           type="radio"
           name="room_type"
@@ -32,6 +32,9 @@ view OfferPrice(quote: Quote) {
       {locale.date(date, :month_and_day)}
       if quote.sold_out.size > 1 { " and {quote.sold_out.size - 1} more" }
     </small>
+  } else if quote.too_short is some(minimum) {
+    <strong>"Too short"</strong>
+    <small class="under">"{minimum.season_name}: at least {minimum.nights} nights"</small>
   } else {
     <strong><Amount of={bill.total(quote.items)}/></strong>
     from_block = quote.items.count(item => item.block_name is not none)
@@ -53,6 +56,8 @@ pub view WhenBookable(quote: Quote?, failure: CallError?, children: view()) {
     <p class="alert warning" role="alert">
       "No {quote?.name else ""} room is free on {words.day(date)}. Try other dates, or another room type."
     </p>
+  } else if quote?.too_short is some(minimum) {
+    <p class="alert warning" role="alert">{minimum.refusal()}</p>
   } else {
     children()
   }

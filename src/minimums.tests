@@ -1,0 +1,140 @@
+import test_tabs { css }
+import server/scenarios { wait }
+import ./account { signed_in }
+import ./main { play }
+import ./people { clerk }
+import ./resort { Resort, open_resort }
+import ./seasons { add_season, add_seasons, edit_season, season }
+import ./stays { to_cancel }
+
+const too_short = "That stay is too short. Regatta has a minimum of 3 nights."
+
+test "a stay with a night in the regatta needs three, which may lie outside it" with scenarios {
+  play(() => {
+    resort = open_resort()
+    _ = add_seasons(resort)
+    for (arrival, departure) in [("07-10", "07-12"), ("07-08", "07-10"), ("07-11", "07-12")] {
+      expect resort.book(resort.double, arrival, departure) fails e and e.message == too_short
+    }
+
+    for (arrival, departure) in [("07-11", "07-14"), ("07-08", "07-09"), ("07-12", "07-13")] {
+      _ = resort.book(resort.double, arrival, departure)
+    }
+  })
+}
+
+test "a night has the minimum of the season that prices it, and the longest is named"
+    with scenarios {
+  play(() => {
+    resort = open_resort()
+    (summer, _) = add_seasons(resort)
+    edit_season(resort, summer, typed => { typed.minimum = 7 })
+    _ = resort.book(resort.double, "07-09", "07-12")
+    for (arrival, departure) in [("07-08", "07-10"), ("07-11", "07-13")] {
+      expect resort.quote(resort.double, arrival, departure).too_short
+        == Minimum { season_name: "Summer", nights: 7 }
+      expect resort.book(resort.double, arrival, departure) fails e
+        and e.message.contains("Summer has a minimum of 7 nights")
+    }
+  })
+}
+
+test "a block's nights have no minimum, but count toward one" with scenarios {
+  play(() => {
+    resort = open_resort()
+    (double, wedding, _) = (resort.double, resort.add_wedding(), add_seasons(resort))
+    first = resort.book(double, "07-09", "07-11", wedding)
+    expect resort.bill(first) == "90, 90 = 180"
+    expect resort.book(double, "07-09", "07-11", wedding) fails e and e.message == too_short
+    expect resort.bill(resort.book(double, "07-09", "07-12", wedding))
+      == "220 (Regatta), 220 (Regatta), 220 (Regatta) = 660"
+    resort.change(first, double, "07-09", "07-12")
+    expect resort.bill(first) == "90, 90, 220 (Regatta) = 400"
+  })
+}
+
+test "a minimum stops an extension, but not shortening, a new room type or canceling"
+    with scenarios {
+  play(() => {
+    resort = open_resort()
+    (double, _) = (resort.double, add_seasons(resort))
+    number = resort.book(double, "07-09", "07-12")
+    resort.change(number, double, "07-09", "07-10")
+    expect resort.change(number, double, "07-09", "07-11") fails e and e.message == too_short
+    expect resort.bill(number) == "220 (Regatta) = 220"
+
+    // The date that this adds is Summer's.
+    resort.change(number, double, "07-08", "07-10")
+    resort.manager.send(to_cancel(resort.manager, number))
+
+    moved = resort.book(resort.suite, "07-10", "07-11")
+    expect resort.change(moved, double, "07-10", "07-12") fails e and e.message == too_short
+    resort.change(moved, double, "07-10", "07-11")
+    expect resort.bill(moved) == "220 (Regatta) = 220"
+  })
+}
+
+test "a walk-in can have tonight alone, and past nights count when they stay on"
+    with scenarios, test_tabs {
+  play(() => {
+    resort = open_resort()
+    _ = add_seasons(resort)
+    early = resort.book(resort.double, "07-08", "07-11")
+    resort.change(early, resort.double, "07-08", "07-10")
+
+    // It's now 2:00 on Sunday, July 11, and the manager's session has ended.
+    wait(24h * 132 - 7h)
+    desk = Resort { ..resort, manager: signed_in("manager") }
+    expect desk.manager.open_tab("/").texts(css(".room-line .number")) == ["$220.00", "$250.00"]
+    expect desk.bill(desk.book(desk.double, "07-10", "07-11")) == "220 (Regatta) = 220"
+    expect desk.book(desk.double, "07-10", "07-12") fails e and e.message == too_short
+    desk.change(early, desk.double, "07-08", "07-12")
+  })
+}
+
+test "a night with no room is named ahead of a minimum" with scenarios {
+  play(() => {
+    resort = open_resort()
+    for _ in 0..2 { _ = resort.book(resort.suite, "07-10", "07-11") }
+    _ = add_season(resort, season("Regatta", "07-09", "07-11", resort.suite, minimum: 3))
+    expect resort.quote(resort.suite, "07-09", "07-11").too_short is none
+    expect resort.book(resort.suite, "07-09", "07-11") fails e
+      and e.message == "No Suite room is free on Sat, Jul 10."
+  })
+}
+
+test "an offer says that the stay is too short, and can't be booked or saved"
+    with scenarios, test_tabs {
+  play(() => {
+    resort = open_resort()
+    _ = (resort.book(resort.double, "07-10", "07-11"), add_seasons(resort))
+    (address, button) = each(
+      ("/book?arrival=2027-07-10&room={resort.double}", "Book this stay"),
+      ("/stays/1001/change", "Save the change"),
+    )
+    tab = clerk("ann").open_tab(address)
+    tab.type("Departure", "2027-07-12")
+    expect tab.texts(css(".offer-price")) == ["Too short Regatta: at least 3 nights", "$500.00"]
+    expect tab.texts(css("aside .alert")) == [too_short] and not tab.is_visible(button)
+    tab.type("Departure", "2027-07-13")
+    expect not tab.is_disabled(button)
+  })
+}
+
+test "a minimum that's set while the clerk's form is open stops their press"
+    with scenarios, test_tabs {
+  play(() => {
+    resort = open_resort()
+    (summer, _) = add_seasons(resort)
+    tab = clerk("ann")
+      .open_tab("/book?arrival=2027-07-01&departure=2027-07-03&room={resort.double}")
+    tab.type("Guest's name", "Ida")
+    tab.set_network(:late_request(2s))
+    tab.click("Book this stay")
+    edit_season(resort, summer, typed => { typed.minimum = 3 })
+    tab.set_network(:ok)
+    wait(5s)
+    expect tab.has_text(css("aside"), "Summer has a minimum of 3 nights.")
+    expect resort.bill(1001) fails e and e.kind is :not_found
+  })
+}
