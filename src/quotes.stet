@@ -92,6 +92,9 @@ fn quote(db: State, tonight: Date, stay: Stay, had: Dates?, night_on: fn(Date) -
     }
   }
 
-  if made.sold_out.is_empty() { made.too_short = minimums.unmet(db, tonight, stay.dates, added) }
+  if made.sold_out.is_empty() {
+    made.too_short = minimums.unmet(db, tonight, stay.dates, added)
+  }
+
   made
 }

@@ -17,6 +17,7 @@ fn forms(wedding: Str) -> List<Form> {
     Form { address: "/book?arrival=2027-03-20", entries: booking, choice: "Suite" },
     Form { address: "/new-block", entries: block },
     Form { address: "/weddings/{wedding}/edit", entries: block },
+    Form { address: "/seasons/new", entries: [("Name", "Summer"), ("Suite nightly price", "300")] },
     Form { address: "/settings/people", entries: [("Their name", "Ann")] },
   ]
 }

@@ -11,6 +11,8 @@ import ./layout { Layout }
 import ./people_screen
 import ./reset_screens
 import ./rooms_screen
+import ./season_forms
+import ./seasons_screen
 import ./settings_screen
 import ./sign_in { SignInForm }
 import ./stay_screen

@@ -45,6 +45,7 @@ pub view Desk(children: view()) in Layout {
           <Icon name={icons.heart}/>"Weddings"
         </a>
         <a href="/rooms" aria-current={current("rooms")}><Icon name={icons.bed_double}/>"Rooms"</a>
+        <a href="/seasons" aria-current={current("seasons")}><Icon name={icons.tags}/>"Seasons"</a>
         if @is_manager {
           <a href="/settings" aria-current={current("settings")}>
             <Icon name={icons.settings}/>"Settings"

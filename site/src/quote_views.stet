@@ -10,7 +10,10 @@ pub view RoomPicker(offered: List<Quote>, edit room_type: Text) {
   <fieldset class="offers">
     <legend>"Room type"</legend>
     for quote in offered {
-      <label class="offer" class.is-refused={not quote.sold_out.is_empty() or quote.too_short is not none}>
+      <label
+        class="offer"
+        class.is-refused={not quote.sold_out.is_empty() or quote.too_short is not none}
+      >
         <input
           type="radio"
           name="room_type"

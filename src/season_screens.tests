@@ -1,0 +1,98 @@
+// What the manager and a clerk see and do on the screens for seasons.
+import calls { Seen }
+import test_tabs { BrowserTab, css }
+import server/scenarios { wait }
+import ./main { play }
+import ./people { clerk }
+import ./resort { open_resort }
+import ./rooms { add_room, listed_room }
+import ./seasons { add_season, add_seasons, season }
+
+fn rows(tab: BrowserTab) -> List<Text> { tab.texts(css("tbody tr")) }
+
+fn fill_in(tab: BrowserTab) {
+  tab.type("Name", "Harvest")
+  tab.type("First night", "2027-08-25")
+  tab.type("Last night", "2027-09-05")
+  tab.type("Suite nightly price", "300")
+}
+
+test "a manager adds a season, is told of mistakes, and edits and deletes it"
+    with scenarios, test_tabs {
+  play(() => {
+    resort = open_resort()
+    _ = add_seasons(resort)
+    tab = resort.manager.open_tab("/")
+    tab.click("Seasons")
+    tab.click("Add season")
+    fill_in(tab)
+    tab.type("Double nightly price", "140")
+    tab.type("Minimum stay, in nights", "15")
+    tab.click("Save")
+    expect tab.texts(css(".field-error")) == ["Enter a number of nights from 1 to 14."]
+    tab.type("Minimum stay, in nights", "2")
+    tab.click("Save")
+    expect tab.has_text(css("form"), "That overlaps Summer")
+    tab.type("Double nightly price", "")
+    tab.click("Save")
+    expect rows(tab)[2] == "Harvest Aug 25 – Sep 5, 2027 2 nights Suite $300.00"
+
+    tab.click("Edit Harvest")
+    tab.type("First night", "2027-09-01")
+    tab.type("Double nightly price", "140")
+    tab.type("Double weekend price", "0")
+    tab.type("Suite nightly price", "")
+    tab.click("Save")
+    expect rows(tab)[2] == "Harvest Sep 1 – Sep 5, 2027 2 nights Double $140.00, weekends $0.00"
+
+    tab.click("Delete Harvest")
+    tab.click("Delete")
+    expect tab.texts(css("tbody strong")) == ["Summer", "Regatta"]
+  })
+}
+
+test "a clerk reads the seasons, with those that are over at the end" with scenarios, test_tabs {
+  play(() => {
+    resort = open_resort()
+    tab = clerk("ann").open_tab("/seasons")
+    expect tab.is_visible("No seasons have been added yet.")
+    _ = (add_season(resort, season("Winter", "01-01", "02-28", resort.suite)), add_seasons(resort))
+    wait(3s)
+    expect rows(tab) == [
+      "Summer Jul 1 – Aug 31, 2027 1 night Double $150.00, weekends $180.00",
+      "Regatta Jul 9 – Jul 11, 2027 3 nights Double $220.00",
+      "Winter Jan 1 – Feb 28, 2027 1 night Suite $200.00",
+    ]
+    for label in ["Add season", "Edit Summer", "Delete Summer"] { expect not tab.is_visible(label) }
+    tab.visit("/seasons/new")
+    expect not tab.is_visible("Save")
+  })
+}
+
+test "a season's form follows the room types that are added and removed" with scenarios, test_tabs {
+  play(() => {
+    resort = open_resort()
+    edit_address =
+      "/seasons/{add_season(resort, season("Fall", "09-01", "09-05", resort.double))}/edit"
+    tab = resort.manager.open_tab(each("/seasons/new", edit_address))
+    fill_in(tab)
+    _ = add_room(resort.manager, "Twin", 2, 70)
+    resort.manager.send(Server.rooms.remove(Seen.of(listed_room(resort.manager, resort.suite))))
+    wait(3s)
+    expect tab.texts(css(".season-line strong")) == ["Double", "Twin"]
+
+    // The field that she was in has gone, so the page drops her keys until she picks another.
+    tab.click("Double nightly price")
+    tab.type("Double nightly price", "")
+    tab.type("Twin nightly price", "80")
+
+    // A form that edits stops one press, and may ask about what someone else has changed.
+    if tab.address() == edit_address {
+      tab.click("Save")
+      if tab.is_visible("Keep mine") { tab.click("Keep mine") }
+    }
+
+    tab.click("Save")
+    expect rows(tab)[0] == "Harvest Aug 25 – Sep 5, 2027 1 night Twin $80.00"
+  })
+}
