@@ -12,6 +12,9 @@
   --blocked-fill: light-dark(#e283a8, #d3729a);
   --blocked-wash: light-dark(#fbeaf1, #42202e);
   --booked: light-dark(#24476b, #9fc3ea);
+
+  --season: light-dark(#7d4e00, #f2c879);
+  --season-wash: light-dark(#fbeed0, #40321a);
 }
 
 /* Signing in */

@@ -7,28 +7,36 @@ import ./access
 import ./blocks { BlockHead }
 import ./deadlines
 import ./quotes
-import ./state { State }
+import ./seasons { ListedSeason }
+import ./state { GeneralPrice, State }
 
 const nights_shown = 14
 
-pub data Calendar { nights: List<Date>, rows: List<CalendarRow>, blocks: List<BlockHead> }
+pub data Calendar {
+  nights: List<Date>,
+  rows: List<CalendarRow>,
+  seasons: List<ListedSeason>,
+  blocks: List<BlockHead>,
+}
 
-// A room type, with a tally for each of the calendar's nights.
-pub data CalendarRow { key id: Text, name: Text, tallies: List<Tally> }
+// A room type, with a tally for each of the calendar's nights, and a price unless that has passed.
+pub data CalendarRow { key id: Text, name: Text, tallies: List<Tally>, prices: List<GeneralPrice?> }
 
 // Begins with tonight, unless it's given another night.
 export query fortnight(_: User, stored: State, now: Now, start: Date?) -> Calendar {
   db = deadlines.caught_up(stored, now)
-  first = start else db.tonight(now)
+  tonight = db.tonight(now)
+  first = start else tonight
   nights = first.through(days_after(first, nights_shown - 1))
   rows = db.room_types.all().to_list().map(((id, room)) => CalendarRow {
     id,
     name: room.name,
     tallies: nights.map(date => db.tally(id, date)),
+    prices: nights.map(date => if date < tonight { none } else { db.general_price(id, date) }),
   })
 
   in_view = blocks.heads(db, now).filter(block => nights.any(date => block.dates.has_night(date)))
-  Calendar { nights, rows, blocks: in_view }
+  Calendar { nights, rows, seasons: seasons.covering(db, nights), blocks: in_view }
 }
 
 // Who has the rooms of one type on one night.

@@ -4,6 +4,9 @@ import ./deadlines { until_deadline }
 import ./inn { open_inn }
 import ./main { play }
 import ./people { clerk }
+import ./resort { open_resort }
+import ./rooms { set_room }
+import ./seasons { add_season, add_seasons, season }
 import ./stays { booked }
 
 // The figures of one kind that a row draws for its first four nights.
@@ -61,5 +64,55 @@ test "a night lists who has its rooms, and leads to booking it" with scenarios, 
     tab.click("Book from this night")
     expect tab.value("Arrival") == "2027-03-12" and tab.value("Departure") == "2027-03-13"
     expect tab.is_checked("Double")
+  })
+}
+
+test "the calendar has the seasons in view, and each night's general price"
+    with scenarios, test_tabs {
+  play(() => {
+    resort = open_resort()
+    _ = (add_seasons(resort, is_regatta_first: each(false, true)), resort.add_wedding())
+    for (name, first, last) in [
+      ("Gone", "07-01", "07-07"), ("Ending", "06-01", "07-08"), ("To come", "07-22", "07-23"),
+    ] {
+      _ = add_season(resort, season(name, first, last, resort.suite))
+    }
+
+    tab = clerk("ann").open_tab("/calendar?start=2027-07-08")
+    expect tab.texts(css(".season"))
+      == ["Ending Suite", "Summer Double", "Regatta At least 3 nights Double"]
+    expect [2, 3, 4].map(
+      n => tab.attribute(css(".season:nth-child(3) td:nth-child({n})"), "colspan") else ""
+    ) == ["1", "3", "10"]
+    prices = tab.texts(css(".room .price"))
+    expect prices[..5] == ["$150.00", "$220.00", "$220.00", "$220.00", "$150.00"]
+    expect prices[7..11] == ["$150.00", "$180.00", "$180.00", "$150.00"]
+    expect prices[14..17] == ["$200.00", "$250.00", "$250.00"]
+  })
+}
+
+test "a night that has passed has no price" with scenarios, test_tabs {
+  play(() => {
+    resort = open_resort()
+    wait(24h * 4)
+    tab = resort.manager.open_tab("/calendar?start=2027-03-01")
+    expect tab.count(css(".room .price")) == 20
+    expect tab.texts(css(".room td:nth-child(6) .price")) == ["$130.00", "$250.00"]
+  })
+}
+
+test "on a phone, even the highest price is whole on the calendar and on Today"
+    with scenarios, test_tabs {
+  set_time_limit(2m)
+  play(() => {
+    resort = open_resort()
+    set_room(resort.manager, resort.suite, 2, 1_000_000)
+    tab = resort.manager.open_tab("/calendar")
+    tab.resize(360, 740)
+    expect not tab.overflows_horizontally(css(".room:last-child td:nth-child(2) .price"))
+    expect not tab.overflows_horizontally(css("html"))
+    tab.click("Today")
+    expect not tab.overflows_horizontally(css(".room-line:last-child .row"))
+    expect not tab.overflows_horizontally(css("html"))
   })
 }

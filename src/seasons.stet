@@ -35,11 +35,22 @@ fn listed(db: State, id: Str, season: Season) -> ListedSeason {
   ListedSeason { id, name, first_night, last_night, minimum, rooms }
 }
 
-// In order, with each season ahead of those that lie within it, and those that are over at the end.
+// Puts each season ahead of those that lie within it.
+fn in_order(all: [ListedSeason]) -> List<ListedSeason> {
+  all.sorted_by(it => (it.first_night, -it.last_night.day_number()))
+}
+
+// The seasons that have any of these nights.
+pub fn covering(db: State, nights: [Date]) -> List<ListedSeason> {
+  found = db.seasons.all().to_list().filter(row => nights.any(date => row.1.covers(date)))
+  in_order(found.map(((id, season)) => listed(db, id, season)))
+}
+
+// Those that are over come last.
 export query list(_: User, db: State, now: Now) -> List<ListedSeason> {
   tonight = db.tonight(now)
   all = db.seasons.all().map(row => listed(db, row.key(), row.value()))
-  all.sorted_by(it => (it.last_night < tonight, it.first_night, -it.last_night.day_number()))
+  in_order(all).sorted_by(it => it.last_night < tonight)
 }
 
 // A season as its form has it.

@@ -1,4 +1,4 @@
-// Two weeks of free, blocked and booked rooms.
+// Two weeks of free, blocked and booked rooms, with their prices.
 import icons { Icon }
 import locale
 import time { Date }
@@ -7,9 +7,10 @@ import ../../share/tally
 import ../../src/blocks { BlockHead }
 import ../../src/calendar { Calendar, CalendarRow }
 import ../../src/hotel
+import ../../src/seasons { ListedSeason }
 import ./layout { Desk }
 import ./night_sheet { NightSheet, PickedNight }
-import ./parts { BookLink }
+import ./parts { Amount, BookLink }
 import ./tally_views { Legend, TallyFigures }
 import ./words
 
@@ -66,6 +67,7 @@ view Grid(shown: Calendar, tonight: Date, on.pick: PickedNight) {
         </tr>
       </thead>
       <tbody>
+        for season in shown.seasons { <SeasonRow season={season} nights={shown.nights}/> }
         for block in shown.blocks { <WeddingRow block={block} nights={shown.nights}/> }
         for row in shown.rows {
           <RoomRow row={row} nights={shown.nights} on.pick={on.pick(value)}/>
@@ -105,6 +107,25 @@ view RowHeading(name: Str, totals: List<Int>) {
   </th>
 }
 
+view SeasonRow(season: ListedSeason, nights: List<Date>) {
+  live before = nights.count(date => date < season.first_night)
+  live after = nights.count(date => date > season.last_night)
+
+  <tr class="season">
+    <th scope="row">
+      {season.name}
+      if season.minimum > 1 {
+        <small class="under">"At least {season.minimum} nights"</small>
+      }
+    </th>
+    if @before > 0 { <td colspan={@before}></td> }
+    <td colspan={nights.size - @before - @after}>
+      <a href="/seasons">{season.rooms.map(room => room.name).join(", ")}</a>
+    </td>
+    if @after > 0 { <td colspan={@after}></td> }
+  </tr>
+}
+
 view WeddingRow(block: BlockHead, nights: List<Date>) {
   live before = nights.count(date => date < block.dates.arrival)
   live after = nights.count(date => date >= block.dates.departure)
@@ -133,6 +154,11 @@ view RoomRow(row: CalendarRow, nights: List<Date>, on.pick: PickedNight) {
         >
           <TallyFigures tally={row.tallies[i]}/>
         </button>
+        if row.prices[i] is some(general) {
+          <span class="price" class.in-season={general.basis.season_name is not none}>
+            <Amount of={general.price}/>
+          </span>
+        }
       </td>
     }
   </tr>
