@@ -5,6 +5,7 @@ import ../share/bill { Item }
 import ../share/dates { Dates }
 import ../share/minimum { Minimum }
 import ./access
+import ./blocks { BlockHead }
 import ./deadlines
 import ./minimums
 import ./pricing
@@ -19,7 +20,8 @@ pub data Quote {
   description: Text,
   items: List<Item> = [],
   sold_out: List<Date> = [],
-  too_short: Minimum? = none,  // none if a night is sold out
+  held_for: List<BlockHead> = [],  // empty unless each of those nights has a room that's held
+  too_short: Minimum? = none,      // none if a night is sold out
 }
 
 pub fn item(db: State, night: Night) -> Item {
@@ -48,12 +50,11 @@ export query for_booking(
   party: Text?,
 ) -> List<Quote> {
   db = deadlines.caught_up(stored, now)
-  tonight = db.tonight(now)
-  dates = stay_dates.for_booking(arrival, departure, tonight)
+  dates = stay_dates.for_booking(arrival, departure, db.tonight(now))
   if party is some(id) { _ = access.block(db, id) }
   db.room_types.all().keys().map(room_type => {
     stay = Stay { room_type, dates, party }
-    quote(db, tonight, stay, none, date => pricing.offer(db, now, stay, date))
+    quote(db, now, stay, none, date => pricing.offer(db, now, stay, date))
   })
 }
 
@@ -71,7 +72,7 @@ export query for_change(
   dates = stay_dates.for_change(saved.dates, arrival, departure, tonight)
   db.room_types.all().keys().map(room_type => {
     stay = Stay { ..saved, room_type, dates }
-    quote(db, tonight, stay, saved.dates, date => match db.nights.get((number, date)) {
+    quote(db, now, stay, saved.dates, date => match db.nights.get((number, date)) {
       some(night) if pricing.is_unchanged(date, night, stay, tonight) => some(night)
       else => pricing.offer(db, now, stay, date)
     })
@@ -79,7 +80,7 @@ export query for_change(
 }
 
 // `had` is the dates of the stay before the change, if it is one.
-fn quote(db: State, tonight: Date, stay: Stay, had: Dates?, night_on: fn(Date) -> Night?) -> Quote {
+fn quote(db: State, now: Moment, stay: Stay, had: Dates?, night_on: fn(Date) -> Night?) -> Quote {
   room = access.room_type(db, stay.room_type)
   var made = Quote { room_type: stay.room_type, name: room.name, description: room.description }
   var added = List<Night>()
@@ -93,8 +94,21 @@ fn quote(db: State, tonight: Date, stay: Stay, had: Dates?, night_on: fn(Date) -
   }
 
   if made.sold_out.is_empty() {
-    made.too_short = minimums.unmet(db, tonight, stay.dates, added)
+    made.too_short = minimums.unmet(db, db.tonight(now), stay.dates, added)
+  } else {
+    made.held_for = weddings_in_the_way(db, now, stay.room_type, made.sold_out)
   }
 
   made
+}
+
+// The weddings that hold such a room on these nights, with the soonest deadline first. It names
+// none if some night has no room held, since the caller would then have nothing to wait for.
+fn weddings_in_the_way(db: State, now: Moment, room_type: Str, nights: [Date]) -> List<BlockHead> {
+  if nights.any(date => db.tally(room_type, date).blocked == 0) { return [] }
+  holding = blocks.heads(db, now).filter(block => {
+    block.is_open and nights.any(date => db.held_by(block.id, room_type, date) > 0)
+  })
+
+  holding.sorted_by(block => block.deadline)
 }

@@ -1,8 +1,10 @@
 import server/scenarios { wait }
 import ../share/bill
+import ./blocks { Terms }
 import ./deadlines { until_deadline }
 import ./inn { march, open_inn }
 import ./main { play }
+import ./stays { booked }
 
 // Writes each night as its day of the month, its stock and its price.
 pub fn in_brief(items: [Item]) -> List<Text> {
@@ -34,6 +36,43 @@ test "blocked rooms are for the party alone, and after the deadline for everyone
       expect in_brief(inn.manager.send(asking)[0].items)
         == ["11 general 100.00", "12 general 100.00"]
     }
+  })
+}
+
+test "a stay is only called held if every night that lacks a room has one of its type held"
+    with scenarios {
+  play(() => {
+    inn = open_inn()
+    (desk, lee) = (inn.manager, inn.add_wedding(rooms: 1))
+    kim = Terms {
+      ..inn.wedding_terms(rooms: 2),
+      name: "Kim wedding",
+      arrival: march(13),
+      departure: march(16),
+      deadline_date: march(3),
+    }
+
+    _ = desk.send(Server.blocks.add(kim))
+    for _ in 0..2 { _ = booked(desk, inn.double, 11, 13) }
+    _ = (booked(desk, inn.double, 11, 12), booked(desk, inn.suite, 12, 13))
+
+    // The 11th is all booked. Lee holds the last room on the 12th, and both hold the 13th.
+    cases: List<(Int, Int, Text?, Text)> = [
+      (12, 13, none, "Lee wedding"),
+      (12, 17, none, "Kim wedding, Lee wedding"),
+      (11, 14, none, ""),
+      (14, 16, none, ""),
+      (12, 14, lee, ""),
+    ]
+    for (arrival, departure, party, names) in cases {
+      offered = desk.send(Server.quotes.for_booking(march(arrival), march(departure), party))
+      expect offered.map(it => it.held_for.map(block => block.name).join(", ")) == [names, ""]
+    }
+
+    // Once Lee's room is taken, its next guest is only kept out by Kim's.
+    _ = booked(desk, inn.double, 13, 14, lee)
+    offered = desk.send(Server.quotes.for_booking(march(13), march(14), lee))
+    expect offered[0].held_for.map(block => block.name) == ["Kim wedding"]
   })
 }
 

@@ -18,3 +18,19 @@ test "only a manager loads the sample, and only into an empty book" with scenari
     expect manager.send(Server.sample.load()) fails e and e.message.contains("empty book")
   })
 }
+
+test "the sample has a stay that's only held, and one that's sold out" with scenarios, test_tabs {
+  play(() => {
+    manager = signed_in("manager")
+    manager.send(Server.sample.load())
+    tab = manager.open_tab("/book?arrival=2027-03-11&departure=2027-03-15")
+    tab.click("Garden Double")
+    expect tab.texts(css(".offer:has(:checked) :is(.offer-price, .held-for)"))
+      == ["Held Mar 12 and 1 more", "for Okafor & Lind until Mar 3, 2027, 6:00 PM"]
+    expect not tab.is_visible("Book this stay")
+
+    tab.visit("/book?arrival=2027-03-05&departure=2027-03-06")
+    tab.click("Lake View King")
+    expect tab.texts(css(".offer:has(:checked) :is(.offer-price, .held-for)")) == ["Sold out Mar 5"]
+  })
+}

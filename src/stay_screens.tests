@@ -2,6 +2,7 @@
 import test_tabs { BrowserTab, css }
 import server/scenarios { wait }
 import ./blocks { edit_block }
+import ./deadlines { until_deadline }
 import ./history
 import ./hotel { set_hotel }
 import ./inn { march, open_inn }
@@ -231,6 +232,24 @@ test "a change into a full night is explained, and can't be saved" with scenario
     tab.click("One more night")
     expect tab.has_text(css("aside"), "No Suite room is free on Fri, Mar 5.")
     expect not tab.is_visible("Save the change")
+  })
+}
+
+test "a change into a night that's held names the wedding, until its deadline"
+    with scenarios, test_tabs {
+  play(() => {
+    inn = open_inn()
+    set_hotel(inn.manager, "America/New_York")
+    _ = (inn.add_wedding(rooms: 3), booked(inn.manager, inn.double, 11, 12))
+    wait(until_deadline + 5h - 1m)
+    tab = inn.manager.open_tab("/stays/1001/change")
+    tab.click("One more night")
+    expect tab.texts(css(".offer-price, .held-for"))[..2]
+      == ["Held Mar 12", "for Lee wedding until Mar 5, 2027, 6:00 PM"]
+    expect tab.has_text(css("aside"), "Held for Lee wedding until Mar 5, 2027, 6:00 PM.")
+    expect not tab.is_visible("Save the change")
+    wait(65s)
+    expect not tab.has_text(css("main"), "Held") and not tab.is_disabled("Save the change")
   })
 }
 

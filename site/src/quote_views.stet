@@ -2,8 +2,9 @@
 import calls { CallError }
 import locale
 import ../../share/bill
+import ../../src/blocks { BlockHead }
 import ../../src/quotes { Quote }
-import ./parts { Amount }
+import ./parts { Amount, HotelTime }
 import ./words
 
 pub view RoomPicker(offered: List<Quote>, edit room_type: Text) {
@@ -23,6 +24,9 @@ pub view RoomPicker(offered: List<Quote>, edit room_type: Text) {
         />
         <span><strong>{quote.name}</strong><small class="under">{quote.description}</small></span>
         <span class="offer-price"><OfferPrice quote={quote}/></span>
+        if not quote.held_for.is_empty() {
+          <small class="held-for"><HeldFor weddings={quote.held_for}/></small>
+        }
       </label>
     }
   </fieldset>
@@ -30,7 +34,9 @@ pub view RoomPicker(offered: List<Quote>, edit room_type: Text) {
 
 view OfferPrice(quote: Quote) {
   if quote.sold_out.first() is some(date) {
-    <strong>"Sold out"</strong>
+    <strong>
+      if quote.held_for.is_empty() { "Sold out" } else { "Held" }
+    </strong>
     <small class="under">
       {locale.date(date, :month_and_day)}
       if quote.sold_out.size > 1 { " and {quote.sold_out.size - 1} more" }
@@ -49,12 +55,27 @@ view OfferPrice(quote: Quote) {
   }
 }
 
+view HeldFor(weddings: List<BlockHead>) {
+  for i, wedding in weddings {
+    if i > 0 { ", and " }
+    "for {wedding.name} until " <HotelTime at={wedding.deadline}/>
+  }
+}
+
 // Says why there's nothing to save yet, or else draws `children`.
 pub view WhenBookable(quote: Quote?, failure: CallError?, children: view()) {
   if failure is some(refusal) {
     <p class="alert warning" role="alert">{refusal.message}</p>
   } else if quote is none {
     <p class="empty">"Choose the dates and a room type to see each night's price."</p>
+  } else if quote is some(held) and not held.held_for.is_empty() {
+    <p class="alert warning" role="alert">
+      <span>
+        "Held "
+        <HeldFor weddings={held.held_for}/>
+        ". Any {held.name} room that's still held then goes back on sale."
+      </span>
+    </p>
   } else if quote?.sold_out.first() is some(date) {
     <p class="alert warning" role="alert">
       "No {quote?.name else ""} room is free on {words.day(date)}. Try other dates, or another room type."
