@@ -1,9 +1,11 @@
 import test_tabs { css }
 import server/scenarios { becomes_true, wait }
+import ./account { signed_in }
 import ./blocks { Terms }
 import ./inn { march, open_inn }
 import ./listing { busy_inn }
 import ./main { play }
+import ./sample
 import ./stays { booked }
 
 test "today has who comes, goes and stays, and follows another clerk's booking"
@@ -53,5 +55,22 @@ test "the next deadlines are those still ahead, soonest first" with scenarios, t
 
     wait(24h)
     expect inn.manager.open_tab("/").texts(css(".tile h2")) == ["Sooner", "Later"]
+  })
+}
+
+test "each arrival's second line is shown whole" with scenarios, test_tabs {
+  set_time_limit(2m)
+  play(() => {
+    manager = signed_in("manager")
+    manager.send(Server.sample.load())
+    tab = manager.open_tab("/")
+    for width in [1280, 360] {
+      tab.resize(width, 800)
+      for n in 1..=6 {
+        expect not tab.overflows_horizontally(
+          css("[aria-label=Arriving] li:nth-child({n}) a + small")
+        )
+      }
+    }
   })
 }

@@ -18,7 +18,7 @@ view StayRow(stay: ListedStay) {
   <li>
     <div>
       <a href="/stays/{stay.number}">{stay.guest}</a>
-      <small>
+      <small class="summary">
         "{stay.room_name} · {words.nights(stay.arrival, stay.departure)} from {locale.date(stay.arrival, :month_and_day)}"
       </small>
       if not stay.notes.is_blank() { <small class="notes"><em>{stay.notes}</em></small> }
