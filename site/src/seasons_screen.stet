@@ -39,7 +39,14 @@ fn columns(is_manager: Bool) -> List<data_table.Column> {
     data_table.column("name", "Season", cell_class: "wrap"),
     data_table.column("first_night", "Nights"),
     data_table.column("minimum", "Minimum stay"),
-    data_table.column("rooms", "Prices", sortable: false, cell_class: "wrap", has_data: false),
+    data_table.column(
+      "rooms",
+      "Prices",
+      sortable: false,
+      width: 320,
+      cell_class: "wrap",
+      has_data: false,
+    ),
   ]
   if is_manager { shown.push(data_table.actions_column("Actions", width: 104)) }
   shown
@@ -50,7 +57,7 @@ view SeasonCell(season: ListedSeason, field: Text) {
     "name" => <strong>{season.name}</strong>
     "first_night" => "{words.span(season.first_night, season.last_night)}"
     "minimum" => "{season.minimum.with_noun("night", "nights")}"
-    "rooms" => <div>
+    "rooms" => <div class="prices">
       for room in season.rooms { <RoomPrices room={room}/> }
     </div>
     else => <SeasonButtons season={season}/>

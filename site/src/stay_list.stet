@@ -19,7 +19,10 @@ view StayRow(stay: ListedStay) {
     <div>
       <a href="/stays/{stay.number}">{stay.guest}</a>
       <small class="summary">
-        "{stay.room_name} · {words.nights(stay.arrival, stay.departure)} from {locale.date(stay.arrival, :month_and_day)}"
+        "{stay.room_name} · "
+        <span>
+          "{words.nights(stay.arrival, stay.departure)} from {locale.date(stay.arrival, :month_and_day)}"
+        </span>
       </small>
       if not stay.notes.is_blank() { <small class="notes"><em>{stay.notes}</em></small> }
     </div>
