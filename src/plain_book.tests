@@ -1,25 +1,34 @@
 // Compares the server with a plain reservation book, written from NOTES.md, over long runs of
 // random work. This book keeps no holds, and works out every count from its list of stays.
+import calls { Edit, Seen }
 import random
 import server/scenarios { wait }
-import ../share/values { Money }
+import ../share/values { Money, Price }
 import ./blocks { TermsLine, edit_block }
 import ./inn { Inn, march, open_inn }
 import ./main { play }
-import ./rooms { set_room }
+import ./quotes
+import ./rooms { set_room, set_weekend_price }
+import ./seasons { SeasonLine, SeasonTerms }
 import ./stays { booked, nights_of, to_cancel, to_change }
 import ./calendar
+import ./today
 
 const last_day = 18
 
 // A room type is 0 for the Doubles or 1 for the Suites, and a date is a day of March.
-data PlainNight { day: Int, room: Int, is_from_block: Bool, price: Int }
+data PlainNight { day: Int, room: Int, is_from_block: Bool, price: Int, wording: Text = "" }
 data PlainStay { is_party: Bool, nights: List<PlainNight> = [] }
+
+// It has a nightly and a weekend price for each room type, and only prices those with the first.
+data PlainSeason { name: Text, days: List<Int>, minimum: Int, prices: List<(Int?, Int?)> }
 
 data Book {
   today: Int = 1,
   totals: List<List<Int>> = [List.filled(last_day + 1, 3), List.filled(last_day + 1, 1)],
   prices: List<Int> = [100, 250],
+  weekend_prices: List<Int?> = [none, none],
+  seasons: List<PlainSeason> = [],
   block_rooms: Int = 2,
   rate: Int = 80,
   deadline: Int = 5,
@@ -58,16 +67,65 @@ fn Book.fits(self) -> Bool {
   true
 }
 
-// Gives a stay these nights. Returns false if that would alter the past.
+fn Book.seasons_on(self, room: Int, day: Int) -> List<PlainSeason> {
+  found = @seasons.filter(season => season.days.has(day) and season.prices[room].0 is not none)
+  found.sorted_by(season => season.days.size)
+}
+
+// On each night, a season has to be shorter than the next, and have no night that it lacks.
+fn Book.seasons_nest(self) -> Bool {
+  for room in 0..2 {
+    for day in 1..=last_day {
+      found = @seasons_on(room, day)
+      for i in 1..max(found.size, 1) {
+        (inner, outer) = (found[i - 1].days, found[i].days)
+        if inner == outer or inner.any(it => not outer.has(it)) { return false }
+      }
+    }
+  }
+
+  true
+}
+
+// March 5 is a Friday.
+fn Book.general_night(self, room: Int, day: Int) -> PlainNight {
+  found = @seasons_on(room, day)
+  (nightly, weekend) = if found.is_empty() {
+    (some(@prices[room]), @weekend_prices[room])
+  } else {
+    found[0].prices[room]
+  }
+
+  name = found.first()?.name else ""
+  if day % 7 >= 5 and weekend is some(price) {
+    wording: Text = if name == "" { "Weekend" } else { "{name}, weekend" }
+    return PlainNight { day, room, is_from_block: false, price, wording }
+  }
+
+  PlainNight { day, room, is_from_block: false, price: nightly else never, wording: name }
+}
+
+// Gives a stay these nights. Returns false if that would alter the past, or miss a minimum.
 fn Book.set_nights(edit self, index: Int, room: Int, arrival: Int, departure: Int) -> Bool {
   stay = copy @stays[index]
   var nights = List<PlainNight>()
   for day in arrival..departure {
     is_from_block = stay.is_party and @blocked(room, day) > 0
-    price = if is_from_block { @rate } else { @prices[room] }
+    is_added = not stay.nights.any(night => night.day == day)
+    minimum = @seasons_on(room, day).first()?.minimum else 1
+    if is_added and day > @today and not is_from_block and departure - arrival < minimum {
+      return false
+    }
+
+    fresh = if is_from_block {
+      PlainNight { day, room, is_from_block, price: @rate }
+    } else {
+      @general_night(room, day)
+    }
+
     kept =
       stay.nights.first_where(night => night.day == day and (night.room == room or day < @today))
-    nights.push(kept else PlainNight { day, room, is_from_block, price })
+    nights.push(kept else fresh)
   }
 
   @stays[index].nights = nights
@@ -80,6 +138,9 @@ type Step =
   | cancel(index: Int)
   | set_room(room: Int, count: Int, price: Int)
   | set_block(rooms: Int, rate: Int, deadline: Int)
+  | set_weekend(room: Int, price: Int?)
+  | set_season(PlainSeason)
+  | delete_season(name: Text)
 
 // Returns whether the step is allowed. If it isn't, the caller throws this book away.
 fn Book.apply(edit self, step: Step) -> Bool {
@@ -104,6 +165,19 @@ fn Book.apply(edit self, step: Step) -> Bool {
       (@block_rooms, @rate, @deadline) = (rooms, rate, deadline)
       @today <= deadline <= 12 and @fits()
     }
+    :set_weekend(room, price) => {
+      @weekend_prices[room] = price
+      true
+    }
+    :set_season(season) => {
+      @seasons.retain(it => it.name != season.name)
+      @seasons.push(season)
+      season.prices.any(it => it.0 is not none) and @seasons_nest()
+    }
+    :delete_season(name) => {
+      @seasons.retain(it => it.name != name)
+      true
+    }
   }
 }
 
@@ -121,6 +195,83 @@ fn send(inn: Inn, wedding: Str, step: Step) {
       typed.lines[0] = TermsLine { room_type: inn.double, rooms, rate: Money.units(rate * 100) }
       typed.deadline_date = march(deadline)
     })
+    :set_weekend(room, price) => set_weekend_price(client, ids[room], dollars(price))
+    :set_season(season) => send_season(inn, season)
+    :delete_season(name) => for listed in client.send(Server.seasons.list()) {
+      if listed.name == name { client.send(Server.seasons.delete(Seen.of(listed))) }
+    }
+  }
+}
+
+fn dollars(price: Int?) -> Price? { Price.of(Money.units((try price) * 100)) }
+
+// Edits the season that has this name, or else adds it.
+fn send_season(inn: Inn, season: PlainSeason) {
+  (client, ids) = (inn.manager, [inn.double, inn.suite])
+  typed = SeasonTerms {
+    name: season.name,
+    first_night: march(season.days[0]),
+    last_night: march(season.days[season.days.size - 1]),
+    minimum: season.minimum,
+    lines: List.filled_by(2, room => SeasonLine {
+      room_type: ids[room],
+      nightly: dollars(season.prices[room].0),
+      weekend: dollars(season.prices[room].1),
+    }),
+  }
+
+  if client.send(Server.seasons.list()).first_where(it => it.name == season.name) is some(listed) {
+    saved = client.send(Server.seasons.terms(listed.id))
+    _ = client.send(Server.seasons.update(listed.id, Edit.of(saved, typed)))
+  } else {
+    _ = client.send(Server.seasons.add(typed))
+  }
+}
+
+// Whether the clerk would be offered this booking or change, or none for any other step.
+fn is_offered(inn: Inn, wedding: Str, book: Book, step: Step) -> Bool? {
+  (room, asking) = match step {
+    :book(room, arrival, departure, is_party) => {
+      party = if is_party { some(Text(wedding)) } else { none }
+      (room, Server.quotes.for_booking(march(arrival), march(departure), party))
+    }
+    :change(index, room, arrival, departure) if not book.stays[index].nights.is_empty() =>
+      (room, Server.quotes.for_change(1001 + index, march(arrival), march(departure)))
+    else => return none
+  }
+
+  offered = inn.manager.send(asking) catch refusal {
+    return if refusal.kind is :invalid { false } else { panic("{refusal.message}") }
+  }
+
+  offered[room].sold_out.is_empty() and offered[room].too_short is none
+}
+
+fn random_weekend_price(edit rng: random.Rng) -> Int? {
+  if rng.below(2) == 0 { none } else { rng.below(3) * 60 }
+}
+
+fn random_pricing(edit rng: random.Rng) -> Step {
+  name: Text = "Season {rng.below(4)}"
+  match rng.below(6) {
+    0 => :set_weekend(rng.below(2), random_weekend_price(edit rng))
+    1 => :delete_season(name)
+    else => {
+      first = 9 + rng.below(6)
+      days = List.filled_by(1 + rng.below(last_day - first), i => first + i)
+      var prices = List<(Int?, Int?)>()
+      for _ in 0..2 {
+        prices.push(
+          if rng.below(3) == 0 {
+            (none, none)
+          } else {
+            (some(rng.below(300)), random_weekend_price(edit rng))
+          }
+        )
+      }
+
+      :set_season(PlainSeason { name, days, minimum: 1 + rng.below(3), prices })
+    }
   }
 }
 
@@ -152,13 +303,25 @@ fn expect_same_rooms(inn: Inn, book: Book) {
       i => (book.free(room, 5 + i), book.blocked(room, 5 + i), book.booked(room, 5 + i)),
     )
     expect row.tallies.map(tally => (tally.free, tally.blocked, tally.booked)) == plain
+    prices = List.filled_by(14, i => if 5 + i < book.today {
+      none
+    } else {
+      dollars(book.general_night(room, 5 + i).price)
+    })
+
+    expect row.prices.map(it => it?.price) == prices
   }
 }
 
 fn expect_same_prices(inn: Inn, book: Book) {
+  for room, shown in inn.manager.send(Server.today.summary()).rooms {
+    expect shown.price == dollars(book.general_night(room, book.today).price)
+  }
+
   for index, stay in book.stays {
     plain = stay.nights.map(night => {
-      "{night.day} {if night.is_from_block { "Lee wedding" } else { "general" }} {night.price}.00"
+      stock = if night.is_from_block { "Lee wedding" } else { "general" }
+      Text("{night.day} {stock} {night.price}.00 {night.wording}".trim())
     })
 
     expect nights_of(inn.manager, 1001 + index) == plain
@@ -174,10 +337,11 @@ test "the server allows, counts and charges just what a plain book does" with sc
     for day in [4, 6, 9, 10, 11, 12, 13, 14] {
       wait(24h * (day - book.today))
       book.today = day
-      for _ in 0..25 {
-        step = random_step(edit rng, book)
+      for turn in 0..35 {
+        step = if turn % 7 < 2 { random_pricing(edit rng) } else { random_step(edit rng, book) }
         var next = copy book
         is_allowed = next.apply(step)
+        if is_offered(inn, wedding, book, step) is some(answer) { expect answer == is_allowed }
         expect is_allowed != (send(inn, wedding, step) fails e and e.kind is :invalid)
         if is_allowed { book = next }
         expect_same_rooms(inn, book)

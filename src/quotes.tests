@@ -6,9 +6,12 @@ import ./inn { march, open_inn }
 import ./main { play }
 import ./stays { booked }
 
-// Writes each night as its day of the month, its stock and its price.
+// Writes each night as its day of the month, its stock, its price and any wording.
 pub fn in_brief(items: [Item]) -> List<Text> {
-  items.map(night => "{night.date.day} {night.block_name else "general"} {night.price}")
+  items.map(night => {
+    basis = night.basis.in_words() else ""
+    Text("{night.date.day} {night.block_name else "general"} {night.price} {basis}".trim())
+  })
 }
 
 test "a wedding guest's nights beyond the block come from general stock" with scenarios {
