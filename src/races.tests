@@ -10,6 +10,7 @@ import ./history
 import ./inn { Inn, march, open_inn }
 import ./main { play }
 import ./rooms { RoomDetails, listed_room, set_room }
+import ./seasons { season }
 import ./stays { booked, nights_of, to_book, to_cancel }
 
 // Returns "ok", or why the call was refused. Signing a clerk in would leave time for fewer orders,
@@ -221,5 +222,57 @@ test "a block is released even if the server crashes or its disk fails at the de
     expect becomes_true(2m, () => inn.doubles(12, 13) == ["2 0 1", "3 0 0"])
     wait(2m)
     expect is_release_saved(inn)
+  })
+}
+
+// ## Against a season
+
+test "a booking races the manager, who is setting a minimum that it doesn't meet" with scenarios {
+  set_time_limit(2m)
+  play(() => {
+    inn = open_inn()
+    adding = Server.seasons.add(season("Fair", "03-12", "03-14", inn.double, minimum: 2))
+    booking = to_book(inn.manager, inn.double, 12, 13)
+
+    answers = simulate(only: [], () => inn.race(booking, adding))
+    if answers == ["ok", "ok"] {
+      expect nights_of(inn.manager, 1001) == ["12 general 100.00"]
+    } else {
+      expect answers == ["That stay is too short. Fair has a minimum of 2 nights.", "ok"]
+      expect inn.doubles(12, 12) == ["3 0 0"]
+    }
+  })
+}
+
+test "of two overlapping seasons that are added at once, just one is saved" with scenarios {
+  set_time_limit(2m)
+  play(() => {
+    inn = open_inn()
+    fair = Server.seasons.add(season("Fair", "03-12", "03-14", inn.double))
+    races = Server.seasons.add(season("Races", "03-14", "03-16", inn.double))
+
+    answers = simulate(only: [], () => inn.race(fair, races))
+    saved = inn.manager.send(Server.seasons.list()).map(it => it.name)
+    if answers[0] == "ok" {
+      expect answers[1].contains("overlaps Fair") and saved == ["Fair"]
+    } else {
+      expect answers[0].contains("overlaps Races") and answers[1] == "ok" and saved == ["Races"]
+    }
+  })
+}
+
+test "a new season races the removal of its room type" with scenarios {
+  set_time_limit(2m)
+  play(() => {
+    inn = open_inn()
+    adding = Server.seasons.add(season("Fair", "03-12", "03-14", inn.suite))
+    removing = Server.rooms.remove(Seen.of(listed_room(inn.manager, inn.suite)))
+
+    answers = simulate(only: [], () => inn.race(adding, removing))
+    if answers[0] == "ok" {
+      expect answers[1].contains("Fair prices that room type")
+    } else {
+      expect answers == ["That room type has been removed.", "ok"]
+    }
   })
 }
