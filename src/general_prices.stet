@@ -24,8 +24,10 @@ fn priced_by(rates: Rates, season_name: Text?, date: Date) -> GeneralPrice {
 
 // The shortest season that covers this night for this room type.
 pub fn State.season_on(self, room_type: Str, date: Date) -> Season? {
-  covering = @seasons.all_with_key(it => it.night, date).values()
-  covering.filter(season => season.rates.has(room_type)).min_by(season => season.night_count())
+  // A quote asks this for every night of every room type, so it only copies the season that wins.
+  covering = @seasons.all_with_key(it => it.night, date).keys()
+  pricing = covering.filter(id => @seasons.read(id, it => it.rates.has(room_type)) == true)
+  @seasons.get(try pricing.min_by(id => @seasons.read(id, it => it.night_count()) else never))
 }
 
 // Returns a season that would leave some night with two prices, if `season` were saved under `id`.

@@ -1,5 +1,5 @@
 #!/usr/bin/env python3
-"""Runs the built server with the largest block and the longest stay that it allows, and then has
+"""Runs the built server with the largest block, season and stay that it allows, and then has
 many real threads race for a few rooms, against each other and against the manager."""
 import json
 import os
@@ -85,6 +85,22 @@ def check_that_any_block_can_be_released():
         assert first_night(wings[0]) == (500, 0, 0)
 
 
+def check_deepest_seasons():
+    """Nests 183 seasons, from 366 nights down to 2, that each price every room type."""
+    lodge = add_rooms("Lodge", 1, 100)
+    room_types = [room["id"] for room in call("rooms/list")]
+    for depth in range(183):
+        lines = [{"room_type": room_type, "nightly": depth} for room_type in room_types]
+        nights = {"first_night": day(depth), "last_night": day(365 - depth)}
+        call("seasons/add", typed={"name": f"Ring {depth}", **nights, "minimum": 14, "lines": lines})
+
+    prices = [min(night, 365 - night) for night in range(365)]
+    number = call("stays/book", **quoted_booking(lodge, 365))
+    assert [item["price"] for item in call("stays/booking", number=number)["items"]] == prices
+    shown = call("calendar/fortnight", start=day(176))["rows"][-1]["prices"]
+    assert [general["price"] for general in shown] == prices[176:190]
+
+
 def check_race():
     suite = add_rooms("Suite", 3, 250)
     booking = quoted_booking(suite, 2)
@@ -128,5 +144,6 @@ with subprocess.Popen([os.environ["PROGRAM"]], env=settings) as server:
         for head_start in range(10):
             check_race_with_manager(head_start)
         check_that_any_block_can_be_released()
+        check_deepest_seasons()
     finally:
         server.terminate()
