@@ -24,6 +24,16 @@ pub data CalendarRow { key id: Text, name: Text, tallies: List<Tally>, prices: L
 
 // Begins with tonight, unless it's given another night.
 export query fortnight(_: User, stored: State, now: Now, start: Date?) -> Calendar {
+  claim if succeeds {
+    every row in result.rows {
+      every i, date in result.nights {
+        row.prices.get(i) is some(shown)
+          and shown
+            == if date < stored.tonight(now) { none } else { stored.general_price(row.id, date) }
+      }
+    }
+  }
+
   db = deadlines.caught_up(stored, now)
   tonight = db.tonight(now)
   first = start else tonight

@@ -75,6 +75,8 @@ pub spec fn is_priced_afresh(db: State, now: Moment, stay: Stay, date: Date, nig
 }
 
 spec fn has_general_price(db: State, night: Night) -> Bool {
+  opaque
+
   db.general_price(night.room_type, night.date) is some(general)
     and general.price == night.price
     and general.basis == night.basis

@@ -55,6 +55,7 @@ export mutation update(
   }
 
   claim if succeeds { is_as_typed(db, id, result, db.tonight(tx.now)) }
+  claim identical(db.nights, (old db).nights)
 
   saved = access.room_type(db, id)
   details = change.over(RoomDetails(saved))

@@ -59,16 +59,7 @@ pub fn Season.covers(self, date: Date) -> Bool { @first_night <= date <= @last_n
 
 pub fn Season.night_count(self) -> Int { time.days_between(@first_night, @last_night) + 1 }
 
-// Whether they'd both price some room type on some night, with neither giving way to the other.
-pub fn Season.clashes_with(self, other: Season) -> Bool {
-  @first_night <= other.last_night
-    and other.first_night <= @last_night
-    and not @is_inside(other)
-    and not other.is_inside(self)
-    and @rates.any((room_type, _) => other.rates.has(room_type))
-}
-
-fn Season.is_inside(self, other: Season) -> Bool {
+pub fn Season.is_inside(self, other: Season) -> Bool {
   other.covers(@first_night) and other.covers(@last_night) and @night_count() < other.night_count()
 }
 
@@ -76,7 +67,18 @@ pub data SeasonIndexes { night: store.Index<Date> }
 
 pub SeasonIndexes is store.Indexes<Text, Season> {
   fn add_keys(edit self, _id: Text, season: Season) {
-    for date in season.first_night.through(season.last_night) { @night.add(date) }
+    claim every date: Date {
+      @night.has(date) == ((old @night).has(date) or season.covers(date))
+    }
+
+    nights = season.first_night.through(season.last_night)
+    for done, night in nights {
+      invariant every date: Date {
+        @night.has(date) == ((old @night).has(date) or nights[..done].has(date))
+      }
+
+      @night.add(night)
+    }
   }
 }
 

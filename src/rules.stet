@@ -39,6 +39,7 @@ pub State is saved_state.Stored {
         after.stays_are_in_their_rooms(tonight)
       }
 
+      proved require if before.seasons_nest() { after.seasons_nest() }
       proved require counts_apply_from(before, after, tonight)
       proved require if before.totals_are_current(old_tonight) { after.totals_are_current(tonight) }
     }
@@ -85,12 +86,10 @@ pub State is saved_state.Stored {
       tx.keeps_rule("only its party books from a block, and before its deadline", from_own_stock)
     proved require kept_stock
 
-    long_enough = nights.all_changes(before.nights, (key, old_night, night) => {
-      old_night is not none or after.meets_minimum(tonight, key, night else return true)
-    })
-
-    kept_minimums =
-      tx.keeps_rule("a date is only added to a stay that meets its minimum", long_enough)
+    kept_minimums = tx.keeps_rule(
+      "a date is only added to a stay that meets its minimum",
+      minimums_are_met(before, after, tonight),
+    )
     proved require kept_minimums
 
     same_past = nights.all_changes(before.nights, (key, _, _) => key.1 >= tonight)
@@ -200,7 +199,15 @@ fn State.may_use_stock(self, now: Moment, number: Int, night: Night) -> Bool {
     and stay.party == id
 }
 
-fn State.meets_minimum(self, tonight: Date, key: (Int, Date), night: Night) -> Bool {
+fn minimums_are_met(before: State, after: State, tonight: Date) -> Bool {
+  claim if added_dates_meet_minimums(before, after, tonight) { result }
+
+  after.nights.all_changes(before.nights, (key, old_night, night) => {
+    old_night is not none or after.meets_minimum(tonight, key, night else return true)
+  })
+}
+
+pub fn State.meets_minimum(self, tonight: Date, key: (Int, Date), night: Night) -> Bool {
   if key.1 <= tonight or night.stock != :general { return true }
   season = @season_on(night.room_type, key.1) else return true
   @stays.get(key.0) is some(stay) and stay.dates.night_count() >= season.minimum

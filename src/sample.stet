@@ -59,11 +59,15 @@ export mutation load(_: Staff, edit db: State, edit tx: Tx) {
     every id: Text { (old db).room_types.row(id) is none }
   }
 
+  claim if succeeds {
+    every id: Text { db.seasons.row(id) is none }
+  }
+
   claim if succeeds { only_adds_to(old db, db, tx.now, db.tonight(tx.now)) }
   claim if succeeds { only_adds_history(old db, db, tx.user_id) }
   claim if succeeds { db.totals_are_current(db.tonight(tx.now)) }
 
-  if db.room_types.size() > 0 or db.nights.size() > 0 {
+  if db.room_types.size() > 0 or db.seasons.size() > 0 or db.nights.size() > 0 {
     fail calls.invalid("The sample can only be loaded into an empty book.")
   }
 

@@ -84,6 +84,8 @@ export query terms(_: Staff, db: State, id: Text) -> SeasonTerms {
 }
 
 export mutation add(_: Staff, edit db: State, edit tx: Tx, typed: SeasonTerms) -> Text {
+  claim changes_only_seasons(old db, db)
+
   id = tx.new_id()
   season = season_from(db, typed)
   save(edit db, id, season)
@@ -96,18 +98,33 @@ export mutation update(
   id: Text,
   change: Edit<SeasonTerms>,
 ) -> SeasonTerms {
+  claim changes_only_seasons(old db, db)
+
   season = season_from(db, change.over(terms_of(db, access.season(db, id))))
   save(edit db, id, season)
   terms_of(db, season)
 }
 
 export mutation delete(_: Staff, edit db: State, seen: Seen<ListedSeason>) {
+  claim changes_only_seasons(old db, db)
+
   id = seen.value.id
   seen.check_unchanged(listed(db, id, access.season(db, id)))
   db.seasons.remove(id)
 }
 
+spec fn changes_only_seasons(was: State, db: State) -> Bool {
+  identical(db, State { ..was, seasons: db.seasons })
+}
+
 fn save(edit db: State, id: Str, season: Season) {
+  // It's refused just when it would overlap another season in a way that isn't allowed.
+  claim succeeds == every other_id: Text {
+    if other_id != id and (old db).seasons.row(other_id) is some(other) {
+      state.can_coexist(season, other)
+    }
+  }
+
   if db.clashing_season(id, season) is some(other) {
     nights = "{wording.day(other.first_night)} to {wording.day(other.last_night)}"
     fail calls.invalid(

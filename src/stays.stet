@@ -68,6 +68,10 @@ export mutation book(
       and stay.party == party
   }
 
+  claim if succeeds {
+    state.added_dates_meet_minimums(old db, db, db.tonight(tx.now))
+  }
+
   dates = stay_dates.for_booking(request.arrival, request.departure, db.tonight(tx.now))
   _ = access.room_type(db, request.room_type)
   if party is some(id) { _ = access.block(db, id) }
@@ -96,6 +100,10 @@ export mutation change(
   claim if succeeds {
     db.stays.row(seen.value.number) is some(changed)
       and is_as_requested(changed, request, db.tonight(tx.now))
+  }
+
+  claim if succeeds {
+    state.added_dates_meet_minimums(old db, db, db.tonight(tx.now))
   }
 
   (number, tonight) = (seen.value.number, db.tonight(tx.now))
@@ -163,28 +171,41 @@ fn save(edit db: State, edit tx: Tx, number: Int, stay: Stay, event: Event) {
     has_nights_for(old db, db, tx.now, db.tonight(tx.now), number, stay)
   }
 
+  claim if succeeds {
+    state.added_dates_meet_minimums(old db, db, db.tonight(tx.now))
+  }
+
   claim if succeeds and (old db).rooms_fit() { db.rooms_fit() }
   claim if succeeds and (old db).blocks_are_held() { db.blocks_are_held() }
   claim if succeeds and (old db).nights_match_stays() { db.nights_match_stays() }
 
   new_dates = stay.dates.nights().filter(date => not db.nights.has((number, date)))
+  prove every date: Date {
+    new_dates.has(date) == (stay.dates.has_night(date) and db.nights.row((number, date)) is none)
+  }
+
   deadlines.catch_up(edit db, tx.now)
   stock.give_back_nights(edit db, edit tx, number, stay)
   stock.take_nights(edit db, tx.now, number, stay)
+  prove has_nights_for(old db, db, tx.now, db.tonight(tx.now), number, stay)
 
   // Only now is it known which stock supplies each night, and that none lacks a room.
-  added = new_dates.filter_map(date => db.nights.get((number, date)))
-  if minimums.unmet(db, db.tonight(tx.now), stay.dates, added) is some(minimum) {
-    fail calls.invalid(minimum.refusal())
+  minimums.check(db, db.tonight(tx.now), number, stay.dates, new_dates)
+  db.stays.put(number, stay)
+  prove every date in new_dates {
+    if db.nights.row((number, date)) is some(night) {
+      db.meets_minimum(db.tonight(tx.now), (number, date), night)
+    }
   }
 
-  db.stays.put(number, stay)
   history.record(edit db, edit tx, number, stay, event)
 }
 
 // The date is new to the stay, is after tonight, and would come from general stock in a season
 // whose minimum is longer than the whole stay.
 spec fn is_too_short_for(was: State, now: Moment, number: Int, stay: Stay, date: Date) -> Bool {
+  opaque
+
   was.nights.row((number, date)) is none
     and date > was.tonight(now)
     and not pricing.has_room_waiting(was, now, stay, date)

@@ -22,6 +22,12 @@ pub data RoomTonight { key id: Text, name: Text, price: Price, tally: Tally }
 const deadlines_shown = 3
 
 export query summary(user: User, stored: State, now: Now) -> Today {
+  claim if succeeds {
+    every room in result.rooms {
+      stored.general_price(room.id, stored.tonight(now))?.price == room.price
+    }
+  }
+
   db = deadlines.caught_up(stored, now)
   tonight = db.tonight(now)
   rooms = db.room_types.all().to_list().map(((id, room)) => {

@@ -107,6 +107,53 @@ pub spec fn State.stays_are_in_their_rooms(self, tonight: Date) -> Bool {
   }
 }
 
+pub spec fn State.seasons_nest(self) -> Bool {
+  every id: Text {
+    every other_id: Text {
+      if id != other_id
+          and @seasons.row(id) is some(season)
+          and @seasons.row(other_id) is some(other) {
+        can_coexist(season, other)
+      }
+    }
+  }
+}
+
+// If both price a room type on a night, one lies wholly within the other and is shorter.
+pub spec fn can_coexist(season: Season, other: Season) -> Bool {
+  every room_type: Text {
+    every date: Date {
+      if prices(season, room_type, date) and prices(other, room_type, date) {
+        lies_within(season, other) or lies_within(other, season)
+      }
+    }
+  }
+}
+
+spec fn prices(season: Season, room_type: Text, date: Date) -> Bool {
+  season.rates.has(room_type) and season.first_night <= date <= season.last_night
+}
+
+spec fn lies_within(inner: Season, outer: Season) -> Bool {
+  outer.first_night <= inner.first_night
+    and inner.last_night <= outer.last_night
+    and length(inner) < length(outer)
+}
+
+spec fn length(season: Season) -> Int {
+  time.days_between(season.first_night, season.last_night) + 1
+}
+
+pub spec fn added_dates_meet_minimums(was: State, db: State, tonight: Date) -> Bool {
+  opaque
+
+  every key: (Int, Date) {
+    if was.nights.row(key) is none and db.nights.row(key) is some(night) {
+      db.meets_minimum(tonight, key, night)
+    }
+  }
+}
+
 pub spec fn past_nights_stand(was: State, db: State, tonight: Date) -> Bool {
   every key: (Int, Date) {
     key.1 >= tonight or identical(db.nights.row(key), was.nights.row(key))
@@ -114,7 +161,7 @@ pub spec fn past_nights_stand(was: State, db: State, tonight: Date) -> Bool {
 }
 
 pub proof fn new_state_is_valid(tonight: Date) {
-  claim State {}.rooms_fit() and State {}.blocks_are_held()
+  claim State {}.rooms_fit() and State {}.blocks_are_held() and State {}.seasons_nest()
   claim State {}.totals_are_current(tonight)
   claim State {}.nights_match_stays() and State {}.stays_are_in_their_rooms(tonight)
 }
