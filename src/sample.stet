@@ -64,7 +64,7 @@ export mutation load(_: Staff, edit db: State, edit tx: Tx) {
   }
 
   claim if succeeds { only_adds_to(old db, db, tx.now, db.tonight(tx.now)) }
-  claim if succeeds { only_adds_history(old db, db, tx.user_id) }
+  claim if succeeds { state.only_adds_history(old db, db, tx.user_id) }
   claim if succeeds { db.totals_are_current(db.tonight(tx.now)) }
 
   if db.room_types.size() > 0 or db.seasons.size() > 0 or db.nights.size() > 0 {
@@ -89,7 +89,7 @@ export mutation load(_: Staff, edit db: State, edit tx: Tx) {
 
 fn add_wedding(edit db: State, edit tx: Tx, name: Str, arrival: Date, deadline: Date, guests: Int) {
   claim if succeeds { only_adds_to(old db, db, tx.now, db.tonight(tx.now)) }
-  claim if succeeds { only_adds_history(old db, db, tx.user_id) }
+  claim if succeeds { state.only_adds_history(old db, db, tx.user_id) }
 
   ids = db.room_types.all().keys()
   terms = Terms {
@@ -122,7 +122,7 @@ fn add_wedding(edit db: State, edit tx: Tx, name: Str, arrival: Date, deadline: 
 
 fn add_other_guests(edit db: State, edit tx: Tx, tonight: Date) {
   claim if succeeds { only_adds_to(old db, db, tx.now, db.tonight(tx.now)) }
-  claim if succeeds { only_adds_history(old db, db, tx.user_id) }
+  claim if succeeds { state.only_adds_history(old db, db, tx.user_id) }
 
   ids = db.room_types.all().keys()
   var rng = random.new(7)
@@ -143,7 +143,7 @@ fn add_other_guests(edit db: State, edit tx: Tx, tonight: Date) {
 
 fn book_if_free(edit db: State, edit tx: Tx, stay: Stay) {
   claim if succeeds { only_adds_to(old db, db, tx.now, db.tonight(tx.now)) }
-  claim if succeeds { only_adds_history(old db, db, tx.user_id) }
+  claim if succeeds { state.only_adds_history(old db, db, tx.user_id) }
 
   if stay.dates.arrival < db.tonight(tx.now) { panic("the sample begins tonight") }
   if stay.dates.nights().any(date => pricing.offer(db, tx.now, stay, date) is none) { return }
@@ -180,12 +180,5 @@ spec fn is_all_in_time(db: State, now: Moment) -> Bool {
         and db.stays.row(key.0) is some(stay)
         and stay.party == id
     }
-  }
-}
-
-spec fn only_adds_history(was: State, db: State, user_id: Text) -> Bool {
-  every key: (Int, Text) {
-    identical(db.history.row(key), was.history.row(key))
-      or (was.history.row(key) is none and db.history.row(key)?.user_id == user_id)
   }
 }

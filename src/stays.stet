@@ -1,5 +1,7 @@
 // How a clerk books, changes and cancels a stay. Each mutation is one transaction, so two clerks
 // can't both take the last room, and a refusal saves nothing, however late it comes.
+part stay_effects
+
 import calls { Edit, Seen }
 import time { Date }
 import server/backend { Tx, User }
@@ -11,7 +13,7 @@ import ./deadlines
 import ./history
 import ./minimums
 import ./quotes
-import ./rows { Event, Guest, Stay }
+import ./rows { Block, Event, Guest, Stay }
 import ./state { State }
 import ./stay_dates
 import ./stock
@@ -68,9 +70,8 @@ export mutation book(
       and stay.party == party
   }
 
-  claim if succeeds {
-    state.added_dates_meet_minimums(old db, db, db.tonight(tx.now))
-  }
+  claim if succeeds { keeps_the_rules(old db, db, tx.now, db.tonight(tx.now)) }
+  claim if succeeds { state.only_adds_history(old db, db, tx.user_id) }
 
   dates = stay_dates.for_booking(request.arrival, request.departure, db.tonight(tx.now))
   _ = access.room_type(db, request.room_type)
@@ -102,9 +103,8 @@ export mutation change(
       and is_as_requested(changed, request, db.tonight(tx.now))
   }
 
-  claim if succeeds {
-    state.added_dates_meet_minimums(old db, db, db.tonight(tx.now))
-  }
+  claim if succeeds { keeps_the_rules(old db, db, tx.now, db.tonight(tx.now)) }
+  claim if succeeds { state.only_adds_history(old db, db, tx.user_id) }
 
   (number, tonight) = (seen.value.number, db.tonight(tx.now))
   saved = stay_as_seen(db, seen)
@@ -173,6 +173,13 @@ fn save(edit db: State, edit tx: Tx, number: Int, stay: Stay, event: Event) {
 
   claim if succeeds {
     state.added_dates_meet_minimums(old db, db, db.tonight(tx.now))
+  }
+
+  claim if succeeds { only_releases_due_blocks(old db, db, tx.now) }
+  claim if succeeds { only_books_new_nights(old db, db, tx.now) }
+  claim if succeeds { state.only_adds_history(old db, db, tx.user_id) }
+  claim if succeeds {
+    db.stays.differs_only_at((old db).stays, number) and db.stays.row(number) == stay
   }
 
   claim if succeeds and (old db).rooms_fit() { db.rooms_fit() }

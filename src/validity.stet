@@ -160,6 +160,13 @@ pub spec fn past_nights_stand(was: State, db: State, tonight: Date) -> Bool {
   }
 }
 
+pub spec fn only_adds_history(was: State, db: State, user_id: Text) -> Bool {
+  every key: (Int, Text) {
+    identical(db.history.row(key), was.history.row(key))
+      or (was.history.row(key) is none and db.history.row(key)?.user_id == user_id)
+  }
+}
+
 pub proof fn new_state_is_valid(tonight: Date) {
   claim State {}.rooms_fit() and State {}.blocks_are_held() and State {}.seasons_nest()
   claim State {}.totals_are_current(tonight)
