@@ -1,16 +1,16 @@
 # Notes
 
 ## Open questions
-The ticket on prices is silent on these. Each says what the app does today.
-- **Does an outer season's minimum apply inside a shorter one?** No. A night has only the minimum of the season that prices it, so a regatta with a minimum of 1 lifts the summer's 7 on its nights.
-- **Can two seasons share a name?** Yes, so that each year can have its Summer. A refused overlap gives the other season's nights as well as its name.
-- **Does renaming a season stop a booking that's half made?** For one press, as a new price does, since the wording is part of what's agreed.
+The ticket on bringing back a stay is silent on these. Each says what the app does today.
+- **Does a wedding guest come back if their block no longer has a room for them,** because it's released, used up or made smaller? Yes, if a room is free. Nobody books from a block after its deadline, so that night comes from general stock, and the bill says so. It keeps the wedding's price that was agreed.
+- **Does a minimum stay apply to a stay that's brought back?** Yes, as to a new booking, since no booking gets past a minimum. So a stay that was shortened below one, or booked before one was set, stays canceled unless the manager lowers it.
+- **Can a stay come back once its first night has passed?** No, since a night that has passed is never booked, and it has to return with all its nights. The guest needs a new booking for the rest.
 
 ## Rules that always hold
 
 ### Who may do what
 - A visitor sees nothing but the sign-in form. Nobody joins without a manager's invitation.
-- A clerk sees the whole book, seasons included, and books, changes and cancels any stay.
+- A clerk sees the whole book, seasons included, and books, changes, cancels and brings back any stay.
 - A manager does all that a clerk does. Only a manager changes room types, seasons, blocks, the hotel's settings and other people's accounts.
 
 ### Rooms
@@ -21,10 +21,12 @@ The ticket on prices is silent on these. Each says what the app does today.
 - Once the deadline passes, a block's unbooked rooms are on general sale, and nobody books from it.
 
 ### Prices and changes
-- Each room type has exactly one general price on each night, whatever order the seasons were entered in. The calendar, Today, a quote and a newly booked night agree on it.
+- Each room type has exactly one general price on each night, whatever order the seasons were entered in. The calendar, Today, a quote and a newly booked night agree on it. A night that's brought back has its agreed price instead.
 - Two seasons that price the same room type share a night only if one lies wholly within the other and is shorter.
 - Changing a stay keeps the agreed price of its unchanged nights, and their wording. Nothing done to a room type's prices, a season or a block alters a night that's already booked.
-- No booking or change gets past a minimum that applies to it, even one that was set while the clerk's form was open.
+- A stay that's brought back has the same nights, at the same prices and with the same wording, as when it was last canceled. It keeps its number, guest, wedding and room type.
+- However many clerks press at once, a stay comes back once. One that can't be brought back stays canceled.
+- No booking, change or bringing back gets past a minimum that applies to it, even one that was set while the clerk's form was open.
 - A refused change leaves the stay as it was.
 - A stay is saved at the price that the clerk was shown, or not at all.
 - A night that has passed is never booked, changed or given back, and a new time zone never brings back one that was booked.
@@ -42,6 +44,9 @@ The ticket on prices is silent on these. Each says what the app does today.
 
 ### Seasons and minimum stays
 - A season has a name, a first and a last night, a minimum stay, and prices for one or more room types. It doesn't affect the others. The manager can add, edit or delete one at any time.
+- Two seasons can share a name, so that each year can have its Summer. A refused overlap gives the other season's name, and its first and last nights with their years.
+- Renaming a season stops a booking that's half made for one press, as a new price does, since the wording is part of what's agreed.
+- A night has only the minimum of the season that prices it, so a regatta with a minimum of 1 lifts the summer's 7 on its nights.
 - A minimum applies through each date that a booking or a change adds to a stay, if that's after tonight, comes from general stock and is priced by the season. All the stay's nights count toward it, including past ones and those from a block.
 - So a minimum never stops a walk-in for tonight alone, shortening, canceling, or a new room type on the same dates, and a new one leaves booked stays alone.
 - An offer that's too short names the season and its minimum, the longest if there are several. If a night has no room, it says that instead.
@@ -49,11 +54,17 @@ The ticket on prices is silent on these. Each says what the app does today.
 ### Stays
 - A stay's nights run from its arrival up to the night before its departure. A stay is for one room.
 - The hotel's day turns at 4:00 in the morning, in its own time zone, so that someone who walks in after midnight can have that night.
-- A stay can be changed until the end of its day of departure. Once its first night has passed, its arrival is fixed, and a new room type applies from tonight. A canceled stay can't be brought back.
+- A stay can be changed until the end of its day of departure. Once its first night has passed, its arrival is fixed, and a new room type applies from tonight.
 - If a guest never comes, their first night stays on the bill once it has passed, since the stay can then be shortened but not canceled.
 - A stay can't join or leave a wedding party later. Cancel it and book again.
 - An offer says "Held" in place of "Sold out" if every night that lacks a room has one of that type held. It names each wedding that holds one on those nights, with its deadline.
 - A half-made booking is still there after Back or a reload. A half-made change starts over from the stay as it's saved.
+
+### Bringing back a canceled stay
+- The clerk is shown the nights and the total, and is asked first. The history says "Brought back", and from then on it's an ordinary stay.
+- A night from a block goes back into it if that's open and holds such a room, and otherwise needs a free room. A night from general stock always needs a free room.
+- A stay can't be brought back if its first night has passed, if a night has no room for it, or if it's too short for a minimum, for which all its dates count as added. Nor can one that was canceled before the app kept their prices. Its screen says why, in place of the button.
+- A press that was made before the stay was last brought back does nothing, so a screen that's behind can't undo a colleague's canceling or bringing back.
 
 ### Blocks and room types
 - A night that's given up goes back to the block that supplied it, or to general stock if that has been released. A night from general stock doesn't move into a block when the block gets a room back.
@@ -69,5 +80,5 @@ The ticket on prices is silent on these. Each says what the app does today.
 - The sample hotel can only be loaded into an empty book, and can't be taken out again.
 - A new time zone brings back last night only if nobody had booked it. That night can then be booked, up to today's counts, and a guest who left the day before can be extended into it. Otherwise the manager has to wait until it has passed in the new zone too.
 - A new time zone where it's already tomorrow ends tonight early. Tonight's rooms then can't be sold, and its arrivals can't be canceled. If anyone had booked it, the manager can't go back until it has really passed.
-- If the server's clock is put back past 4:00, last night is tonight again. It can be canceled, and if a guest has moved to another room type, their next change prices it afresh. The clerk sees that price first.
+- If the server's clock is put back past 4:00, last night is tonight again. It can be canceled, and if a guest has moved to another room type, their next change prices it afresh. The clerk sees that price first. If such a stay is canceled instead, it can't be brought back, since its nights were in two room types.
 - People choose their own names, and the history shows the name that they have now. One that's in use is refused, but not one that only looks like it, or that a colleague has given up.
