@@ -63,7 +63,7 @@ test "two seasons for a room type only overlap if one is within the other, and s
     resort = open_resort()
     _ = add_seasons(resort, is_regatta_first: each(false, true))
     for (first, last, other) in [
-      ("08-25", "09-05", "Summer (Thu, Jul 1 to Tue, Aug 31)"),
+      ("08-25", "09-05", "Summer (Thu, Jul 1, 2027 to Tue, Aug 31, 2027)"),
       ("08-31", "09-01", "Summer"),
       ("06-30", "07-01", "Summer"),
       ("07-01", "08-31", "Summer"),
@@ -80,6 +80,17 @@ test "two seasons for a room type only overlap if one is within the other, and s
     ] {
       _ = add_season(resort, season("New", first, last, resort.double))
     }
+  })
+}
+
+test "a refused overlap gives each of the other season's years" with scenarios {
+  play(() => {
+    resort = open_resort()
+    var year = season("All year", "01-08", "01-08", resort.double)
+    year.last_night = Date { year: 2028, month: 1, day: 8 }
+    _ = add_season(resort, year)
+    expect add_season(resort, season("New", "01-01", "01-09", resort.double)) fails e
+      and e.message.contains("overlaps All year (Fri, Jan 8, 2027 to Sat, Jan 8, 2028).")
   })
 }
 

@@ -4,6 +4,8 @@ import zone
 
 pub fn day(date: Date) -> Text { zone.format("%a, %b %-d", date.start_of_day()) }
 
+pub fn day_and_year(date: Date) -> Text { "{day(date)}, {date.year}" }
+
 pub fn rooms(count: Int, room_name: Str) -> Text {
   count.with_noun("{room_name} room", "{room_name} rooms")
 }
