@@ -96,3 +96,17 @@ test "a season's form follows the room types that are added and removed" with sc
     expect rows(tab)[0] == "Harvest Aug 25 – Sep 5, 2027 1 night Twin $80.00"
   })
 }
+
+test "on a phone, the edit and delete icons are a finger apart" with scenarios, test_tabs {
+  set_time_limit(2m)
+  play(() => {
+    resort = open_resort()
+    _ = add_seasons(resort)
+    tab = resort.manager.open_tab(each("/rooms", "/seasons"))
+    tab.resize(360, 800)
+    icons = tab.bounding_boxes(css(".row-buttons svg"))
+    expect icons.size == 4 and icons[1].x - (icons[0].x + icons[0].width) >= 44.0
+    expect tab.bounding_boxes(css(".row-buttons > *")).all(it => min(it.width, it.height) >= 44.0)
+    expect not tab.overflows_horizontally(css("main"))
+  })
+}

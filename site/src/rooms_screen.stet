@@ -67,20 +67,22 @@ view RoomButtons(room: ListedRoom) {
   live name = room.details.name
   var is_editing = false
 
-  <button class="ghost icon" aria-label="Edit {@name}" on.click={@is_editing = true}>
-    <Icon name={icons.pencil}/>
-  </button>
-  <button
-    class="ghost icon"
-    aria-label="Remove {@name}"
-    on.click={
-      if await dialog.confirm("Remove {@name}?", accept: "Remove", is_destructive: true) {
-        await Server.rooms.remove(@decision.seen)
+  <span class="row-buttons">
+    <button class="ghost icon" aria-label="Edit {@name}" on.click={@is_editing = true}>
+      <Icon name={icons.pencil}/>
+    </button>
+    <button
+      class="ghost icon"
+      aria-label="Remove {@name}"
+      on.click={
+        if await dialog.confirm("Remove {@name}?", accept: "Remove", is_destructive: true) {
+          await Server.rooms.remove(@decision.seen)
+        }
       }
-    }
-  >
-    <Icon name={icons.trash_2}/>
-  </button>
+    >
+      <Icon name={icons.trash_2}/>
+    </button>
+  </span>
   if @is_editing {
     <EditRoomDialog room={room} on.close={@is_editing = false}/>
   }

@@ -76,24 +76,26 @@ view RoomPrices(room: PricedRoom) {
 view SeasonButtons(season: ListedSeason) {
   live decision = calls.deciding_on(season)
 
-  <a class="button ghost icon" aria-label="Edit {season.name}" href="/seasons/{season.id}/edit">
-    <Icon name={icons.pencil}/>
-  </a>
-  <button
-    class="ghost icon"
-    aria-label="Delete {season.name}"
-    on.click={
-      detail = "Nights that are already booked keep their prices."
-      if await dialog.confirm(
-        "Delete {season.name}?",
-        detail: detail,
-        accept: "Delete",
-        is_destructive: true,
-      ) {
-        await Server.seasons.delete(@decision.seen)
+  <span class="row-buttons">
+    <a class="button ghost icon" aria-label="Edit {season.name}" href="/seasons/{season.id}/edit">
+      <Icon name={icons.pencil}/>
+    </a>
+    <button
+      class="ghost icon"
+      aria-label="Delete {season.name}"
+      on.click={
+        detail = "Nights that are already booked keep their prices."
+        if await dialog.confirm(
+          "Delete {season.name}?",
+          detail: detail,
+          accept: "Delete",
+          is_destructive: true,
+        ) {
+          await Server.seasons.delete(@decision.seen)
+        }
       }
-    }
-  >
-    <Icon name={icons.trash_2}/>
-  </button>
+    >
+      <Icon name={icons.trash_2}/>
+    </button>
+  </span>
 }
