@@ -74,6 +74,9 @@ h1 { font-size: 1.9rem }
 @media (width <= 48rem) {
   .row-buttons { display: inline-flex; gap: 1.25rem; margin-block: -0.75rem; vertical-align: middle }
   .row-buttons > .icon { width: 2.75rem; height: 2.75rem; margin: 0 }
+
+  /* The cell is the table's, so seasons_screen.css can't reach it. */
+  td:has(.prices) { flex-basis: 100% }
 }
 
 /* A dialog that opens from a table's cell would otherwise inherit the cell's alignment. */

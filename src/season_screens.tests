@@ -110,3 +110,15 @@ test "on a phone, the edit and delete icons are a finger apart" with scenarios, 
     expect not tab.overflows_horizontally(css("main"))
   })
 }
+
+test "on a phone, a season's prices have the whole width" with scenarios, test_tabs {
+  set_time_limit(2m)
+  play(() => {
+    resort = open_resort()
+    _ = add_seasons(resort)
+    tab = resort.manager.open_tab("/seasons")
+    tab.resize(360, 800)
+    whole = tab.bounding_box(css("table")).width
+    expect tab.bounding_boxes(css(".prices")).map(it => it.width) == [whole, whole]
+  })
+}
