@@ -20,6 +20,7 @@ pub State is saved_state.Stored {
       guests: _,
       nights,
       history: _,
+      canceled_nights: _,
     } = after
 
     is_manager = tx.role >= Role.manager.rank()
@@ -122,6 +123,10 @@ pub State is saved_state.Stored {
     kept_standing = tx.keeps_rule("a stay keeps its party, and stays canceled", same_standing)
     proved require kept_standing
 
+    kept_bills =
+      tx.keeps_rule("a canceled stay's nights are kept as they were", bills_are_kept(before, after))
+    proved require kept_bills
+
     tx.guard_rule("every change to a stay is recorded", changes_are_recorded(before, after))
     kept_history = tx.keeps_rule(
       "the history is only added to, in one's own name",
@@ -211,6 +216,21 @@ pub fn State.meets_minimum(self, tonight: Date, key: (Int, Date), night: Night) 
   if key.1 <= tonight or night.stock != :general { return true }
   season = @season_on(night.room_type, key.1) else return true
   @stays.get(key.0) is some(stay) and stay.dates.night_count() >= season.minimum
+}
+
+// They're copied when the stay is canceled, and nothing touches them while it stays so.
+fn bills_are_kept(before: State, after: State) -> Bool {
+  are_copied = after.stays.all_changes(before.stays, (number, old_stay, new_stay) => {
+    (some(was), some(stay)) = (old_stay, new_stay) else return true
+    if was.is_canceled or not stay.is_canceled { return true }
+    stay == Stay { ..was, is_canceled: true } and was.dates.nights().all(date => {
+      after.canceled_nights.get((number, date)) == before.nights.get((number, date))
+    })
+  })
+
+  are_copied and after.canceled_nights.all_changes(before.canceled_nights, (key, _, _) => {
+    before.stays.get(key.0)?.is_canceled != after.stays.get(key.0)?.is_canceled
+  })
 }
 
 fn changes_are_recorded(before: State, after: State) -> Bool {

@@ -38,6 +38,9 @@ pub type State {
   pub guests: store.Table<Int, Private<Guest>> = store.Table(),
   pub nights: store.Table<(Int, Date), Night, store.InMemory, NightIndexes> = store.Table(),
   pub history: store.Table<(Int, Text), Entry> = store.Table(),
+
+  // The nights that each canceled stay had, which take no rooms. Earlier releases didn't keep them.
+  pub canceled_nights: store.Table<(Int, Date), Night> = store.Table(),
 }
 
 pub State is store.Tables

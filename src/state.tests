@@ -1,6 +1,7 @@
 // These tests break each rule on purpose. The mutations never do, so nothing else would notice if a
 // rule were weakened or removed.
 import ../share/dates { Dates }
+import ./canceled
 import ./inn { march }
 import ./rows { Allotment, Rates, Stock }
 
@@ -36,6 +37,13 @@ fn put_night(edit db: State, number: Int, stock: Stock, price: Int = 100) {
   note(edit db, number)
 }
 
+fn force_cancel(edit db: State, number: Int) {
+  canceled.keep_nights(edit db, number, one_night())
+  _ = db.stays.update(number, stay => { stay.is_canceled = true })
+  db.nights.remove((number, march(12)))
+  note(edit db, number)
+}
+
 fn force_stay(edit db: State, number: Int, stock: Stock = :general, party: Text? = none) {
   db.stays.put(number, Stay { room_type: "double", dates: one_night(), party })
   put_night(edit db, number, stock)
@@ -49,7 +57,8 @@ pub fn sample_state() -> State {
   db.blocks.insert("lee", wedding(1))
   db.holds.insert("first", hold())
   force_stay(edit db, 1)
-  db.stays.put(9, Stay { room_type: "double", dates: one_night(), party: none, is_canceled: true })
+  force_stay(edit db, 9)
+  force_cancel(edit db, 9)
   db
 }
 
@@ -311,6 +320,21 @@ test "a stay doesn't join a party later, or come back once it's canceled" {
   expect broken_by(:manager, db => force_stay(edit db, 9)).contains("stays canceled")
 }
 
+test "a stay isn't canceled without keeping its nights, and those aren't altered later" {
+  expect broken_by(:clerk, db => force_cancel(edit db, 1)) == ""
+  key = (each(1, 9), march(12))
+  rule = broken_by(:manager, db => {
+    force_cancel(edit db, 1)
+    match each(0..3) {
+      0 => db.canceled_nights.remove(key)
+      1 => _ = db.canceled_nights.update(key, night => { night.price = 1 })
+      else => _ = db.canceled_nights.update(key, night => { night.basis.is_weekend = true })
+    }
+  })
+
+  expect rule.contains("kept as they were")
+}
+
 test "a night that has passed isn't booked" {
   expect broken_by(:clerk, 12, db => force_stay(edit db, 2)) == ""
   expect broken_by(:clerk, 13, db => force_stay(edit db, 2)).contains("has passed")
@@ -327,6 +351,7 @@ test "a stay has a room on each of its nights, and none once it's canceled" {
   edit_stay = each(true, false)
   rule = broken_by(:clerk, db => {
     if edit_stay {
+      canceled.keep_nights(edit db, 1, one_night())
       _ = db.stays.update(1, stay => { stay.is_canceled = true })
     } else {
       db.nights.remove((1, march(12)))
@@ -352,9 +377,7 @@ test "a room type isn't removed from under a stay, even a canceled one" {
   rule = broken_by(:manager, db => {
     release(edit db)
     db.blocks.remove("lee")
-    _ = db.stays.update(1, stay => { stay.is_canceled = true })
-    db.nights.remove((1, march(12)))
-    note(edit db, 1)
+    force_cancel(edit db, 1)
     db.room_types.remove("double")
   })
 

@@ -9,6 +9,7 @@ import ../share/bill { Item }
 import ../share/dates { Dates, days_after }
 import ../share/values { Line, Name, Notes }
 import ./access
+import ./canceled
 import ./deadlines
 import ./history
 import ./minimums
@@ -140,6 +141,7 @@ export mutation cancel(_: User, edit db: State, edit tx: Tx, seen: Seen<Booking>
     fail calls.invalid("That stay has begun, so it can't be canceled. Shorten it instead.")
   }
 
+  canceled.keep_nights(edit db, number, saved.dates)
   save(edit db, edit tx, number, Stay { ..saved, is_canceled: true }, :canceled)
 }
 
