@@ -12,7 +12,7 @@ import ./quotes
 import ./rooms { set_room }
 import ./rows { Stay }
 import ./state { sample_state }
-import ./stays { GuestDetails, booked }
+import ./stays { GuestDetails, booked, to_cancel }
 import ./today
 import ./weddings
 
@@ -137,7 +137,7 @@ fn Inn.reply<T: Owned>(self, call: ExportCall<T>) -> Text {
 }
 
 // All that the desk can ask about the rooms of March 5.
-fn Inn.every_answer(self, wedding: Str, number: Int) -> List<Text> {
+fn Inn.every_answer(self, wedding: Str, number: Int, canceled: Int) -> List<Text> {
   [
     @reply(Server.today.summary()),
     @reply(Server.calendar.fortnight(march(5))),
@@ -145,6 +145,7 @@ fn Inn.every_answer(self, wedding: Str, number: Int) -> List<Text> {
     @reply(Server.quotes.for_booking(march(5), march(7), none)),
     @reply(Server.quotes.for_booking(march(5), march(7), wedding)),
     @reply(Server.quotes.for_change(number, march(5), march(7))),
+    @reply(Server.quotes.for_bringing_back(canceled)),
     @reply(Server.blocks.upcoming()),
     @reply(Server.weddings.list()),
     @reply(Server.weddings.one(wedding)),
@@ -156,12 +157,14 @@ test "nobody can tell whether the job has got to an overdue block yet" with scen
     inn = open_inn()
     terms = Terms { ..inn.wedding_terms(rooms: each(1, 2, 3)), arrival: march(5) }
     wedding = inn.manager.send(Server.blocks.add(terms))
+    canceled = booked(inn.manager, inn.double, 5, 7, wedding)
+    inn.manager.send(to_cancel(inn.manager, canceled))
     number = booked(inn.manager, inn.double, 6, 7, wedding)
 
     move_clock(until_deadline + each(0s, 1h))
-    before_the_job = inn.every_answer(wedding, number)
+    before_the_job = inn.every_answer(wedding, number, canceled)
     wait(4s)
-    expect before_the_job == inn.every_answer(wedding, number)
+    expect before_the_job == inn.every_answer(wedding, number, canceled)
   })
 }
 

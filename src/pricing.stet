@@ -48,6 +48,21 @@ pub fn offer(db: State, now: Moment, stay: Stay, date: Date) -> Night? {
   Night { date, room_type, stock: :general, price, basis }
 }
 
+// What a canceled stay would get if it took this night back now, or none if there's no room for it.
+// If its block has no room for it any more, it gets a free one, and still at the agreed price.
+pub fn offer_again(db: State, now: Moment, number: Int, stay: Stay, date: Date) -> Night? {
+  Night { stock, price, basis, .. } = try db.canceled_nights.get((number, date))
+  room_type = stay.room_type
+  if stay.party is some(id)
+      and stock == :block(id)
+      and block_rate(db, now, id, room_type, date) is not none {
+    return Night { date, room_type, stock, price, basis }
+  }
+
+  if db.free(room_type, date) < 1 { return none }
+  Night { date, room_type, stock: :general, price, basis }
+}
+
 pub spec fn has_room(db: State, now: Moment, stay: Stay, date: Date) -> Bool {
   db.on_sale(stay.room_type, date) >= 1 or has_room_waiting(db, now, stay, date)
 }

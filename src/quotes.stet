@@ -6,6 +6,7 @@ import ../share/dates { Dates }
 import ../share/minimum { Minimum }
 import ./access
 import ./blocks { BlockHead }
+import ./canceled
 import ./deadlines
 import ./minimums
 import ./pricing
@@ -77,6 +78,13 @@ export query for_change(
       else => pricing.offer(db, now, stay, date)
     })
   })
+}
+
+// What a canceled stay would come back with. This is refused if no room could bring it back.
+export query for_bringing_back(_: User, stored: State, now: Now, number: Int) -> Quote {
+  db = deadlines.caught_up(stored, now)
+  stay = canceled.returning_stay(db, number, db.tonight(now))
+  quote(db, now, stay, none, date => pricing.offer_again(db, now, number, stay, date))
 }
 
 // `had` is the dates of the stay before the change, if it is one.

@@ -19,14 +19,14 @@ pub fn open_resort() -> Resort {
   Resort { manager, double, suite }
 }
 
-// The Lee wedding holds one Double from July 9 to 11 at $90, until June 1.
-pub fn Resort.add_wedding(self) -> Text {
+// The Lee wedding holds Doubles from July 9 to 11 at $90, until June 1.
+pub fn Resort.add_wedding(self, rooms: Int = 1) -> Text {
   terms = Terms {
     name: "Lee wedding",
     arrival: on("07-09"),
     departure: on("07-11"),
     deadline_date: on("06-01"),
-    lines: [TermsLine { room_type: @double, rooms: 1, rate: 90 }],
+    lines: [TermsLine { room_type: @double, rooms, rate: 90 }],
   }
 
   @manager.send(Server.blocks.add(terms))

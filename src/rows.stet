@@ -165,7 +165,7 @@ pub NightIndexes is store.Indexes<(Int, Date), Night> {
   }
 }
 
-pub type Event = booked | changed | canceled | guest_edited
+pub type Event = booked | changed | canceled | guest_edited | brought_back
 
 // A line of a stay's history.
 pub data Entry {

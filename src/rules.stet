@@ -115,13 +115,15 @@ pub State is saved_state.Stored {
 
     same_standing = after.stays.all_changes(before.stays, (_, old_stay, stay) => {
       was = old_stay else return true
-      stay is some(saved)
-        and saved.party == was.party
-        and (saved.is_canceled or not was.is_canceled)
+      stay is some(saved) and saved.party == was.party
     })
 
-    kept_standing = tx.keeps_rule("a stay keeps its party, and stays canceled", same_standing)
+    kept_standing = tx.keeps_rule("a stay keeps its party", same_standing)
     proved require kept_standing
+
+    kept_returns =
+      tx.keeps_rule("a canceled stay only comes back as it was", come_back_as_agreed(before, after))
+    proved require kept_returns
 
     kept_bills =
       tx.keeps_rule("a canceled stay's nights are kept as they were", bills_are_kept(before, after))
@@ -231,6 +233,25 @@ fn bills_are_kept(before: State, after: State) -> Bool {
   are_copied and after.canceled_nights.all_changes(before.canceled_nights, (key, _, _) => {
     before.stays.get(key.0)?.is_canceled != after.stays.get(key.0)?.is_canceled
   })
+}
+
+fn come_back_as_agreed(before: State, after: State) -> Bool {
+  after.stays.all_changes(before.stays, (number, old_stay, stay) => {
+    was = old_stay else return true
+    if not was.is_canceled or stay == was { return true }
+    stay == Stay { ..was, is_canceled: false } and was.dates.nights().all(date => {
+      is_as_agreed(after.nights.get((number, date)), before.canceled_nights.get((number, date)))
+    })
+  })
+}
+
+// Only its stock may differ, and only by leaving a block.
+pub fn is_as_agreed(returned: Night?, kept: Night?) -> Bool {
+  (some(night), some(agreed)) = (returned, kept) else return false
+  night.room_type == agreed.room_type
+    and night.price == agreed.price
+    and night.basis == agreed.basis
+    and (night.stock == agreed.stock or night.stock is :general)
 }
 
 fn changes_are_recorded(before: State, after: State) -> Bool {

@@ -315,9 +315,22 @@ test "a stay and its nights from tonight move to another room type together" {
   expect in_the_wrong_room.contains("in its room type")
 }
 
-test "a stay doesn't join a party later, or come back once it's canceled" {
+test "a stay doesn't join a party later" {
   expect broken_by(:manager, db => force_stay(edit db, 1, party: "lee")).contains("keeps its party")
-  expect broken_by(:manager, db => force_stay(edit db, 9)).contains("stays canceled")
+}
+
+test "a canceled stay only comes back with its nights, their prices and their wording" {
+  expect broken_by(:clerk, db => force_stay(edit db, 9)) == ""
+  rule = broken_by(:manager, db => {
+    force_stay(edit db, 9)
+    match each(0..3) {
+      0 => _ = db.nights.update((9, march(12)), night => { night.price = 130 })
+      1 => _ = db.nights.update((9, march(12)), night => { night.basis.season_name = "Spring" })
+      else => _ = db.stays.update(9, stay => { stay.dates.departure = march(14) })
+    }
+  })
+
+  expect rule.contains("comes back as it was")
 }
 
 test "a stay isn't canceled without keeping its nights, and those aren't altered later" {

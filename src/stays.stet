@@ -1,5 +1,5 @@
-// How a clerk books, changes and cancels a stay. Each mutation is one transaction, so two clerks
-// can't both take the last room, and a refusal saves nothing, however late it comes.
+// How a clerk books, changes, cancels and brings back a stay. Each mutation is one transaction, so
+// two clerks can't both take the last room, and a refusal saves nothing, however late it comes.
 part stay_effects
 
 import calls { Edit, Seen }
@@ -145,14 +145,38 @@ export mutation cancel(_: User, edit db: State, edit tx: Tx, seen: Seen<Booking>
   save(edit db, edit tx, number, Stay { ..saved, is_canceled: true }, :canceled)
 }
 
+export mutation bring_back(
+  _: User,
+  edit db: State,
+  edit tx: Tx,
+  seen: Seen<Booking>,
+  quoted: Seen<List<Item>>,
+) {
+  (number, tonight) = (seen.value.number, db.tonight(tx.now))
+  stay = canceled.returning_stay(db, number, tonight)
+  check_as_seen(db, seen)
+
+  deadlines.catch_up(edit db, tx.now)
+  stock.take_nights_back(edit db, tx.now, number, stay)
+  minimums.check(db, tonight, number, stay.dates, stay.dates.nights())
+  _ = db.canceled_nights.remove_range(:under(number))
+  db.stays.put(number, stay)
+  history.record(edit db, edit tx, number, stay, :brought_back)
+  check_as_quoted(db, number, quoted)
+}
+
 fn stay_as_seen(db: State, seen: Seen<Booking>) -> Stay {
   saved = access.stay(db, seen.value.number)
   if saved.is_canceled { fail calls.invalid("That stay has been canceled.") }
+  check_as_seen(db, seen)
+  saved
+}
+
+fn check_as_seen(db: State, seen: Seen<Booking>) {
   seen.check_unchanged(
     booking_of(db, seen.value.number),
     message: "Someone has changed this stay since you saw it. Check it, and try again.",
   )
-  saved
 }
 
 fn save(edit db: State, edit tx: Tx, number: Int, stay: Stay, event: Event) {

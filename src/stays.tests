@@ -71,6 +71,13 @@ pub fn to_cancel(client: TestClient, number: Int) -> ExportCall<()> {
   Server.stays.cancel(Seen.of(client.send(Server.stays.booking(number))))
 }
 
+// Asks what a canceled stay would come back with, and returns the call that would bring it back.
+pub fn to_bring_back(client: TestClient, number: Int) -> ExportCall<()> {
+  offered = client.send(Server.quotes.for_bringing_back(number))
+  seen = Seen.of(client.send(Server.stays.booking(number)))
+  Server.stays.bring_back(seen, Seen.of(offered.items))
+}
+
 pub fn nights_of(client: TestClient, number: Int) -> List<Text> {
   in_brief(client.send(Server.stays.booking(number)).items)
 }

@@ -154,6 +154,15 @@ pub fn take_nights(edit db: State, now: Moment, number: Int, stay: Stay) {
   }
 }
 
+// Books each night of a canceled stay again, as it was agreed.
+pub fn take_nights_back(edit db: State, now: Moment, number: Int, stay: Stay) {
+  for date in stay.dates.nights() {
+    night = pricing.offer_again(db, now, number, stay, date)
+      else fail sold_out(db, stay.room_type, date)
+    take_night(edit db, number, night)
+  }
+}
+
 fn take_night(edit db: State, number: Int, night: Night) {
   proved require night.stock is :block(_) or db.free(night.room_type, night.date) >= 1
   claim db.nights.differs_only_at((old db).nights, (number, night.date))

@@ -90,13 +90,14 @@ table verb(event: Event) -> Str {
   :changed      => "Changed"
   :canceled     => "Canceled"
   :guest_edited => "Guest's details edited"
+  :brought_back => "Brought back"
 }
 
 view HistoryRow(entry: ShownEntry) {
   <li>
     <div>
       "{verb(entry.event)} by {entry.clerk}"
-      if entry.event is :booked | :changed {
+      if entry.event is :booked | :changed | :brought_back {
         <small>
           "{entry.room_name}, {words.span(entry.dates.arrival, entry.dates.departure)}, "
           <Amount of={entry.total}/>
