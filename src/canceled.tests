@@ -1,10 +1,12 @@
-import server/scenarios { TestClient, move_clock, wait }
+import tasks
+import server/scenarios { TestClient, kill, move_clock, start, wait }
 import ./blocks { edit_block }
 import ./calendar
 import ./deadlines { until_deadline }
 import ./history
 import ./inn { Inn, march, open_inn }
 import ./main { play }
+import ./people { clerk }
 import ./resort { Resort, on, open_resort }
 import ./rooms { set_room }
 import ./seasons { SeasonLine, add_season, edit_season, season, to_delete_season }
@@ -34,9 +36,13 @@ pub fn canceled_stay(inn: Inn, room_type: Str, first: Int, end: Int, party: Text
   number
 }
 
+// Gives the newest first.
+pub fn events(client: TestClient, number: Int) -> List<Text> {
+  client.send(Server.history.of_stay(number)).map(entry => Text(entry.event.name))
+}
+
 fn is_left_canceled(client: TestClient, number: Int) -> Bool {
-  client.send(Server.stays.booking(number)).is_canceled
-    and client.send(Server.history.of_stay(number))[0].event is :canceled
+  client.send(Server.stays.booking(number)).is_canceled and events(client, number)[0] == "canceled"
 }
 
 // ## Its bill
@@ -220,5 +226,54 @@ test "a guest who had moved, and was canceled after the clock was put back, stay
     move_clock(-2h)
     cancel(desk, number)
     expect bring_back(desk, number) fails e and e.message.contains("more than one room type")
+  })
+}
+
+// ## Several clerks
+
+test "four clerks bring a stay back at once, and it comes back once" with scenarios {
+  set_time_limit(2m)
+  play(() => {
+    inn = open_inn()
+    number = canceled_stay(inn, inn.double, 11, 13, inn.add_wedding())
+    clerks = ["ann", "bo", "cy", "di"].map(name => clerk(name))
+    call = to_bring_back(inn.manager, number)
+    replies = simulate(only: [], () => tasks.map_index(clerks.size, i => clerks[i].post_call(call)))
+    expect replies.count(reply => reply.status() == 200) == 1
+    expect replies.count(reply => reply.contains("Someone may have just brought it back.")) == 3
+    expect events(inn.manager, number) == ["brought_back", "canceled", "booked"]
+    expect inn.doubles(11, 12) == ["2 0 1", "1 1 1"]
+  })
+}
+
+test "a stay comes back once, even if the server crashes or its disk fails" with scenarios {
+  set_time_limit(3m)
+  play(() => {
+    inn = open_inn()
+    number = canceled_stay(inn, inn.double, 3, 4)
+    (client, call) =
+      (inn.manager.with_header("idempotency-key", "k1"), to_bring_back(inn.manager, number))
+    _ = simulate(() => client.post_call(call))
+    client.send(call)
+    kill()
+    start([])
+    expect events(inn.manager, number) == ["brought_back", "canceled", "booked"]
+    expect inn.doubles(3, 4) == ["2 0 1", "3 0 0"]
+  })
+}
+
+test "a late press can't undo a newer bringing back, or a newer canceling" with scenarios {
+  play(() => {
+    inn = open_inn()
+    (desk, number) = (inn.manager, booked(inn.manager, inn.double, 3, 4))
+    late_canceling = to_cancel(desk, number)
+    cancel(desk, number)
+    late_bringing_back = to_bring_back(desk, number)
+    bring_back(desk, number)
+    expect desk.send(late_canceling) fails e and e.message.contains("Someone has changed")
+
+    cancel(desk, number)
+    expect desk.send(late_bringing_back) fails e and e.message.contains("Someone has changed")
+    expect is_left_canceled(desk, number)
   })
 }

@@ -5,13 +5,14 @@ import sim
 import tasks
 import server/scenarios { becomes_true, checkpoint, move_clock, wait }
 import ./blocks { Terms }
+import ./canceled { canceled_stay }
 import ./deadlines { is_release_saved }
 import ./history
 import ./inn { Inn, march, open_inn }
 import ./main { play }
 import ./rooms { RoomDetails, listed_room, set_room }
 import ./seasons { season }
-import ./stays { booked, nights_of, to_book, to_cancel }
+import ./stays { booked, nights_of, to_book, to_bring_back, to_cancel }
 
 // Returns "ok", or why the call was refused. Signing a clerk in would leave time for fewer orders,
 // so the manager makes every call.
@@ -273,6 +274,25 @@ test "a new season races the removal of its room type" with scenarios {
       expect answers[1].contains("Fair prices that room type")
     } else {
       expect answers == ["That room type has been removed.", "ok"]
+    }
+  })
+}
+
+// ## Against a stay that's coming back
+
+test "a canceled stay races a new booking for its room" with scenarios {
+  set_time_limit(2m)
+  play(() => {
+    inn = open_inn()
+    _ = inn.add_wedding(rooms: 2)
+    returning = to_bring_back(inn.manager, canceled_stay(inn, inn.double, 11, 13))
+    booking = to_book(inn.manager, inn.double, 12, 13)
+
+    answers = simulate(only: [], () => inn.race(returning, booking))
+    if answers[0] == "ok" {
+      expect answers[1] == sold_out and inn.doubles(11, 12) == ["2 0 1", "0 2 1"]
+    } else {
+      expect answers == [sold_out, "ok"] and inn.doubles(11, 12) == ["3 0 0", "0 2 1"]
     }
   })
 }

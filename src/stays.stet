@@ -33,19 +33,22 @@ pub fn GuestDetails.new(saved: Guest) -> GuestDetails {
 
 fn GuestDetails.to_save(self) -> Guest { Guest { name: @name, contact: @contact, notes: @notes } }
 
-// A stay as a clerk sees it. They can only change or cancel it while this is still true.
+// A stay as a clerk sees it. They can only change it, cancel it or bring it back while this is
+// still true.
 pub data Booking {
   number: Int,
   room_type: Text,
   dates: Dates,
   is_canceled: Bool,
   items: List<Item>,
+  times_brought_back: Int = 0,  // so that a late press can't undo what has been done since
 }
 
 pub fn booking_of(db: State, number: Int) -> Booking {
   Stay { room_type, dates, is_canceled, .. } = access.stay(db, number)
   items = db.nights.all().under(number).values().map(night => quotes.item(db, night))
-  Booking { number, room_type, dates, is_canceled, items }
+  times_brought_back = db.history.all().under(number).values().count(it => it.event is :brought_back)
+  Booking { number, room_type, dates, is_canceled, items, times_brought_back }
 }
 
 export query booking(_: User, db: State, number: Int) -> Booking { booking_of(db, number) }
