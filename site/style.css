@@ -82,6 +82,11 @@ h1 { font-size: 1.9rem }
 /* A dialog that opens from a table's cell would otherwise inherit the cell's alignment. */
 dialog { text-align: start; white-space: normal }
 
+/* On a phone, a dialog has less room for a bill than a card has. */
+@media (width <= 30rem) {
+  dialog table.bill :is(td, th) { padding-inline: 0 }
+}
+
 @media print {
   .screen-only { display: none }
   .shell > header { background: none }

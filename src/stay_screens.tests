@@ -40,6 +40,7 @@ test "a clerk corrects a guest's details, and then cancels the stay" with scenar
     expect tab.texts(css("h1")) == ["Ida March"]
 
     tab.click("Cancel stay")
+    expect tab.has_text(css("dialog"), "its agreed prices are kept")
     tab.click("Keep it")
     expect inn.doubles(3, 3) == ["2 0 1"]
     tab.click("Cancel stay")

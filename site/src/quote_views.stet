@@ -55,7 +55,7 @@ view OfferPrice(quote: Quote) {
   }
 }
 
-view HeldFor(weddings: List<BlockHead>) {
+pub view HeldFor(weddings: List<BlockHead>) {
   for i, wedding in weddings {
     if i > 0 { ", and " }
     "for {wedding.name} until " <HotelTime at={wedding.deadline}/>

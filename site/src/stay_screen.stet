@@ -6,6 +6,7 @@ import ../../src/history { Event, ShownEntry }
 import ../../src/listing { ListedStay }
 import ../../src/stays { Booking }
 import ./bill_table { BillTable }
+import ./canceled_stay { CanceledStay }
 import ./guest_card { GuestCard }
 import ./layout { Desk }
 import ./parts { Amount, HotelTime, StatusBadge }
@@ -30,7 +31,7 @@ view StayScreen(number: Int) at "/stays/{number}" in Desk {
     <div class="card stack">
       <h2>"Nights and price"</h2>
       if @booking.is_canceled {
-        <p class="empty">"This stay was canceled, and its rooms were given back."</p>
+        <CanceledStay guest_name={@stay.guest} booking={@booking}/>
       } else {
         <BillTable items={@booking.items}/>
       }
@@ -68,7 +69,7 @@ view StayButtons(stay: ListedStay, booking: Booking) {
         on.click={
           is_sure = await dialog.confirm(
             "Cancel {stay.guest}'s stay?",
-            detail: "Its rooms are given back, and its agreed prices are lost.",
+            detail: "Its rooms are given back, and its agreed prices are kept in case it's brought back.",
             accept: "Cancel it",
             decline: "Keep it",
             is_destructive: true,

@@ -1,0 +1,157 @@
+// What a clerk sees and does on a canceled stay's screen.
+import test_tabs { BrowserTab, css }
+import server/scenarios { kill, start, wait }
+import ./canceled { add_summer_and_wedding, bring_back, cancel, canceled_stay, events, rooms_on }
+import ./deadlines { until_deadline }
+import ./inn { open_inn }
+import ./main { play }
+import ./people { clerk }
+import ./resort { on, open_resort }
+import ./seasons { season }
+import ./stays { Request, booked, to_book_as }
+
+fn bill_rows(tab: BrowserTab) -> List<Text> { tab.texts(css(".bill tbody tr, .bill tfoot tr")) }
+
+test "a second clerk is shown a canceled stay's bill, and brings it back"
+    with scenarios, test_tabs {
+  play(() => {
+    (resort, ann) = (open_resort(), clerk("ann"))
+    _ = add_summer_and_wedding(resort)
+    request = Request { room_type: resort.double, arrival: on("06-30"), departure: on("07-03") }
+    address = "/stays/{ann.send(to_book_as(ann, request, none))}"
+    first = ann.open_tab(address)
+    first.click("Edit guest")
+    first.type("Phone or email", "555-0199")
+    first.click("Save")
+    expect not first.is_visible("Bring back")
+    first.click("Cancel stay")
+    first.click("Cancel it")
+    nights = ["06-30", "07-01", "07-02"]
+    expect nights.all(day => rooms_on(resort, resort.double, day) == "4 free, 0 blocked, 0 booked")
+
+    tab = clerk("bo").open_tab(address)
+    tab.click("Bring back")
+    agreed: List<Text> = [
+      "Wed, Jun 30 Double General stock $100.00",
+      "Thu, Jul 1 Double General stock Summer $150.00",
+      "Fri, Jul 2 Double General stock Summer, weekend $180.00",
+      "Total for 3 nights $430.00",
+    ]
+    expect bill_rows(tab) == agreed
+    tab.click("Leave it canceled")
+    expect tab.is_visible("Canceled") and bill_rows(tab) == []
+
+    tab.click("Bring back")
+    tab.set_network(each(:ok, :lost_reply(1)))
+    tab.click("Bring it back")
+    wait(45s)
+    expect tab.texts(css("h1, hgroup p")) == ["Ida Marsh", "Stay 1001 Upcoming"]
+    expect tab.has_text(css(".guest"), "555-0199") and bill_rows(tab) == agreed
+    expect nights.all(day => rooms_on(resort, resort.double, day) == "3 free, 0 blocked, 1 booked")
+    expect tab.texts(css(".history li")) == [
+      "Brought back by bo Double, Jun 30 – Jul 3, 2027, $430.00 Mar 1, 2027, 9:00 AM",
+      "Canceled by ann Mar 1, 2027, 9:00 AM",
+      "Guest's details edited by ann Mar 1, 2027, 9:00 AM",
+      "Booked by ann Double, Jun 30 – Jul 3, 2027, $430.00 Mar 1, 2027, 9:00 AM",
+    ]
+    expect tab.is_visible("Extend or change") and not tab.is_visible("Bring back")
+
+    // Canceling it again doesn't bring the old question back.
+    tab.click("Cancel stay")
+    tab.click("Cancel it")
+    expect tab.is_visible("Bring back") and not tab.is_visible("Bring it back")
+  })
+}
+
+test "after a restart, two clerks bring a stay back at once, and the guest arrives once"
+    with scenarios, test_tabs {
+  play(() => {
+    (resort, ann, bo) = (open_resort(), clerk("ann"), clerk("bo"))
+    _ = add_summer_and_wedding(resort)
+    number = resort.book(resort.suite, "03-01", "03-03")
+    cancel(ann, number)
+    kill()
+    start([])
+
+    tabs = [ann.open_tab("/stays/{number}"), bo.open_tab("/stays/{number}")]
+    for tab in tabs {
+      tab.click("Bring back")
+      tab.set_network(:late_request(2s), only: "bring_back")
+    }
+
+    for tab in tabs { tab.click("Bring it back") }
+    wait(4s)
+    for tab in tabs {
+      expect tab.is_visible("Arriving") and tab.texts(css(".total")) == ["$500.00"]
+    }
+
+    expect tabs.count(tab => tab.is_visible("Stay 1001 has been brought back.")) == 1
+    expect tabs.count(tab => tab.has_text(css("body"), "may have just brought it back")) == 1
+    expect events(ann, number) == ["brought_back", "canceled", "booked"]
+    expect rooms_on(resort, resort.suite, "03-01") == "1 free, 0 blocked, 1 booked"
+    expect ann.open_tab("/").texts(css("[aria-label=Arriving] a")) == ["Ida Marsh"]
+  })
+}
+
+test "a stay that can't come back says why, in place of the button" with scenarios, test_tabs {
+  play(() => {
+    inn = open_inn()
+    (desk, number) = (inn.manager, canceled_stay(inn, inn.double, 12, 13))
+    reason = match each(0..4) {
+      0 => {
+        for _ in 0..3 { _ = booked(desk, inn.double, 12, 13) }
+        "No Double room is free on Fri, Mar 12."
+      }
+      1 => {
+        _ = inn.add_wedding(rooms: 3)
+        "No Double room is free on Fri, Mar 12. Held for Lee wedding until Mar 5, 2027, 6:00 PM."
+      }
+      2 => {
+        _ = desk.send(Server.seasons.add(season("Fair", "03-12", "03-14", inn.double, minimum: 2)))
+        "That stay is too short. Fair has a minimum of 2 nights."
+      }
+      else => {
+        wait(24h * 12)
+        "Its first night has already passed."
+      }
+    }
+
+    tab = desk.open_tab("/stays/{number}")
+    expect tab.texts(css(".alert")) == ["It can't be brought back. {reason}"]
+    expect tab.is_visible("Canceled") and not tab.is_visible("Bring back")
+  })
+}
+
+test "if the room is sold while the clerk is being asked, they're told, until it's free again"
+    with scenarios, test_tabs {
+  play(() => {
+    inn = open_inn()
+    tab = clerk("ann").open_tab("/stays/{canceled_stay(inn, inn.suite, 3, 4)}")
+    tab.click("Bring back")
+    other = booked(inn.manager, inn.suite, 3, 4)
+    wait(3s)
+    expect tab.is_visible("It can't be brought back. No Suite room is free on Wed, Mar 3.")
+    expect not tab.is_visible("Bring it back")
+    cancel(inn.manager, other)
+    wait(3s)
+    expect tab.is_visible("Bring back") and not tab.is_visible("Bring it back")
+  })
+}
+
+test "a deadline that passes while the clerk is being asked stops one press"
+    with scenarios, test_tabs {
+  play(() => {
+    inn = open_inn()
+    number = canceled_stay(inn, inn.double, 12, 13, inn.add_wedding())
+    wait(until_deadline - 1m)
+    tab = inn.manager.open_tab("/stays/{number}")
+    tab.click("Bring back")
+    expect bill_rows(tab)[0] == "Fri, Mar 12 Double Lee wedding $80.00"
+    wait(65s)
+    tab.click("Bring it back")
+    expect tab.has_text(css("dialog"), "has changed since") and inn.doubles(12, 12) == ["3 0 0"]
+    tab.click("Bring it back")
+    expect bill_rows(tab)[0] == "Fri, Mar 12 Double General stock $80.00"
+    expect inn.doubles(12, 12) == ["2 0 1"]
+  })
+}
