@@ -1,12 +1,15 @@
 // What a clerk sees and does on a canceled stay's screen.
+import calls { Seen }
 import test_tabs { BrowserTab, css }
 import server/scenarios { kill, start, wait }
+import ../share/bill { Item }
 import ./canceled { add_summer_and_wedding, bring_back, cancel, canceled_stay, events, rooms_on }
 import ./deadlines { until_deadline }
 import ./inn { open_inn }
-import ./main { play }
+import ./main { play, play_with_old_book }
 import ./people { clerk }
 import ./resort { on, open_resort }
+import ./rooms { set_room }
 import ./seasons { season }
 import ./stays { Request, booked, to_book_as }
 
@@ -153,5 +156,29 @@ test "a deadline that passes while the clerk is being asked stops one press"
     tab.click("Bring it back")
     expect bill_rows(tab)[0] == "Fri, Mar 12 Double General stock $80.00"
     expect inn.doubles(12, 12) == ["2 0 1"]
+  })
+}
+
+test "in a book from before, a canceled stay says that its prices weren't kept, and others come back"
+    with scenarios, test_tabs {
+  play_with_old_book(() => {
+    inn = open_inn()
+    kill()
+    start(["OLD_BOOK=1"])
+    tab = inn.manager.open_tab("/stays/1001")
+    expect tab.texts(css(".alert"))
+      == ["It can't be brought back. Its prices weren't kept when it was canceled."]
+    expect tab.is_visible("Canceled") and not tab.is_visible("Bring back")
+    seen = Seen.of(inn.manager.send(Server.stays.booking(1001)))
+    expect inn.manager.send(Server.stays.bring_back(seen, Seen.of(List<Item>()))) fails e
+      and e.message.contains("weren't kept")
+
+    tab.visit("/stays/1002")
+    as_it_was = bill_rows(tab)
+    cancel(inn.manager, 1002)
+    set_room(inn.manager, inn.double, 3, 130)
+    bring_back(inn.manager, 1002)
+    tab.reload()
+    expect bill_rows(tab) == as_it_was and tab.texts(css(".total")) == ["$200.00"]
   })
 }

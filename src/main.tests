@@ -1,6 +1,11 @@
 // Scenes run the real main on a simulated network, disk and clock.
+import server/rules
 import server/scenarios
+import ../share/dates { Dates }
 import ./account { signed_in }  // so that stet eval has it
+import ./inn { march }
+import ./rows { Stay }
+import ./stays { GuestDetails }
 
 // Starts the server and runs a scene. Put any settings that the server needs here, as in "LIMIT=5".
 pub fn play(scene: fn()) {
@@ -13,4 +18,29 @@ pub fn play(scene: fn()) {
   ]
 
   scenarios.run(main, settings: settings, scene)
+}
+
+// Saves the rows that the release before "Bring back" would have. Stay 1001 has been canceled, and
+// its nights are gone. Stay 1002 has a Double on March 3 and 4, for $200.
+fn save_old_book() {
+  with saved_state.Store = database.open(state.store_options) {
+    database.change(rules.no_caller(), (db, tx) => {
+      dates = Dates { arrival: march(3), departure: march(5) }
+      stay = Stay { room_type: db.room_types.all().keys()[0], dates, party: none }
+      for is_canceled in [true, false] {
+        _ = stays.add(edit db, edit tx, Stay { ..stay, is_canceled }, GuestDetails { name: "Ida" })
+      }
+    })
+  }
+}
+
+fn main_or_old_book() -> u8 {
+  if Env.get("OLD_BOOK") == "1" { save_old_book() catch e { panic("{e}") } }
+  main()
+}
+
+// In such a scene, `start(["OLD_BOOK=1"])` adds those rows before the server starts.
+pub fn play_with_old_book(scene: fn()) {
+  settings: [Str] = ["ADMIN_EMAIL=manager@example.com", "ADMIN_PASSWORD=a-password"]
+  scenarios.run(main_or_old_book, settings: settings, scene)
 }
