@@ -10,7 +10,7 @@ import ./main { play }
 import ./quotes
 import ./rooms { set_room, set_weekend_price }
 import ./seasons { SeasonLine, SeasonTerms }
-import ./stays { booked, nights_of, to_cancel, to_change }
+import ./stays { booked, nights_of, to_bring_back, to_cancel, to_change }
 import ./calendar
 import ./today
 
@@ -18,7 +18,7 @@ const last_day = 18
 
 // A room type is 0 for the Doubles or 1 for the Suites, and a date is a day of March.
 data PlainNight { day: Int, room: Int, is_from_block: Bool, price: Int, wording: Text = "" }
-data PlainStay { is_party: Bool, nights: List<PlainNight> = [] }
+data PlainStay { is_party: Bool, nights: List<PlainNight> = [], last_bill: List<PlainNight> = [] }
 
 // It has a nightly and a weekend price for each room type, and only prices those with the first.
 data PlainSeason { name: Text, days: List<Int>, minimum: Int, prices: List<(Int?, Int?)> }
@@ -132,10 +132,28 @@ fn Book.set_nights(edit self, index: Int, room: Int, arrival: Int, departure: In
   nights.filter(night => night.day < @today) == stay.nights.filter(night => night.day < @today)
 }
 
+// Gives a canceled stay the bill that it last had. Returns false if that would alter the past, or
+// miss a minimum.
+fn Book.bring_back(edit self, index: Int) -> Bool {
+  var nights = copy @stays[index].last_bill
+  length = nights.size
+  for edit night in nights {
+    if @blocked(night.room, night.day) == 0 { night.is_from_block = false }
+    minimum = @seasons_on(night.room, night.day).first()?.minimum else 1
+    if night.day < @today or (night.day > @today and not night.is_from_block and length < minimum) {
+      return false
+    }
+  }
+
+  @stays[index].nights = nights
+  true
+}
+
 type Step =
   | book(room: Int, arrival: Int, departure: Int, is_party: Bool)
   | change(index: Int, room: Int, arrival: Int, departure: Int)
   | cancel(index: Int)
+  | bring_back(index: Int)
   | set_room(room: Int, count: Int, price: Int)
   | set_block(rooms: Int, rate: Int, deadline: Int)
   | set_weekend(room: Int, price: Int?)
@@ -155,7 +173,11 @@ fn Book.apply(edit self, step: Step) -> Bool {
         and departure >= @today
         and @fits()
     }
-    :cancel(index) => not @stays[index].nights.is_empty() and @set_nights(index, 0, 0, 0)
+    :cancel(index) => {
+      @stays[index].last_bill = copy @stays[index].nights
+      not @stays[index].nights.is_empty() and @set_nights(index, 0, 0, 0)
+    }
+    :bring_back(index) => @stays[index].nights.is_empty() and @bring_back(index) and @fits()
     :set_room(room, count, price) => {
       for day in @today..=last_day { @totals[room][day] = count }
       @prices[room] = price
@@ -190,6 +212,7 @@ fn send(inn: Inn, wedding: Str, step: Step) {
     :change(index, room, arrival, departure) =>
       client.send(to_change(client, 1001 + index, ids[room], arrival, departure))
     :cancel(index) => client.send(to_cancel(client, 1001 + index))
+    :bring_back(index) => client.send(to_bring_back(client, 1001 + index))
     :set_room(room, count, price) => set_room(client, ids[room], count, Money.units(price * 100))
     :set_block(rooms, rate, deadline) => edit_block(inn, wedding, typed => {
       typed.lines[0] = TermsLine { room_type: inn.double, rooms, rate: Money.units(rate * 100) }
@@ -228,8 +251,16 @@ fn send_season(inn: Inn, season: PlainSeason) {
   }
 }
 
-// Whether the clerk would be offered this booking or change, or none for any other step.
+// Whether the clerk would be offered this step, or none if it's one that has no quote.
 fn is_offered(inn: Inn, wedding: Str, book: Book, step: Step) -> Bool? {
+  if step is :bring_back(index) {
+    quote = inn.manager.send(Server.quotes.for_bringing_back(1001 + index)) catch refusal {
+      return if refusal.kind is :invalid { false } else { panic("{refusal.message}") }
+    }
+
+    return quote.sold_out.is_empty() and quote.too_short is none
+  }
+
   (room, asking) = match step {
     :book(room, arrival, departure, is_party) => {
       party = if is_party { some(Text(wedding)) } else { none }
@@ -278,11 +309,16 @@ fn random_pricing(edit rng: random.Rng) -> Step {
 fn random_step(edit rng: random.Rng, book: Book) -> Step {
   (room, arrival, price) = (rng.below(4) / 3, 9 + rng.below(6), 50 + rng.below(200))
   departure = arrival + 1 + rng.below(3)
-  match rng.below(if book.stays.is_empty() { 5 } else { 11 }) {
+  match rng.below(if book.stays.is_empty() { 5 } else { 14 }) {
     0 => :set_room(room, rng.below(7), price)
     1 => :set_block(1 + rng.below(4), price, book.today - 1 + rng.below(3))
     2..=4 => :book(room, arrival, departure, rng.below(2) == 0)
     5..=6 => :cancel(rng.below(book.stays.size))
+    7..=9 => {
+      // This is the first canceled stay from some place on, or else one that isn't canceled.
+      from = rng.below(book.stays.size)
+      :bring_back(from + (book.stays[from..].find_where(stay => stay.nights.is_empty()) else 0))
+    }
     else => {
       index = rng.below(book.stays.size)
       first = if rng.below(2) == 0 {
@@ -337,7 +373,7 @@ test "the server allows, counts and charges just what a plain book does" with sc
     for day in [4, 6, 9, 10, 11, 12, 13, 14] {
       wait(24h * (day - book.today))
       book.today = day
-      for turn in 0..35 {
+      for turn in 0..42 {
         step = if turn % 7 < 2 { random_pricing(edit rng) } else { random_step(edit rng, book) }
         var next = copy book
         is_allowed = next.apply(step)
