@@ -56,12 +56,29 @@ def first_night(room_type):
     return tally["free"], tally["blocked"], tally["booked"]
 
 
+def check_bringing_back(number):
+    """Cancels a stay, and has twelve clerks bring it back at once."""
+    booking = call("stays/booking", number=number)
+    call("stays/cancel", seen=booking)
+    quoted = call("quotes/for_bringing_back", number=number)["items"]
+    seen = call("stays/booking", number=number)
+
+    def is_brought_back(_):
+        return is_accepted("stays/bring_back", "just brought it back", seen=seen, quoted=quoted)
+
+    with ThreadPoolExecutor(12) as clerks:
+        assert sum(clerks.map(is_brought_back, range(12))) == 1
+    assert call("stays/booking", number=number)["items"] == booking["items"]
+
+
 def check_largest_input():
     tower = add_rooms("Tower", 500, 1_000_000)
     terms = {"name": "Royal", "arrival": day(0), "departure": day(31), "deadline_date": day(0)}
     party = call("blocks/add", typed={**terms, "lines": [{"room_type": tower, "rooms": 500, "rate": 1}]})
     number = call("stays/book", **quoted_booking(tower, 365, party))
     assert float(call("listing/one", number=number)["total"]) == 31 + 334 * 1_000_000
+    assert first_night(tower) == (0, 499, 1)
+    check_bringing_back(number)
     assert first_night(tower) == (0, 499, 1)
 
 
@@ -99,6 +116,7 @@ def check_deepest_seasons():
     assert [item["price"] for item in call("stays/booking", number=number)["items"]] == prices
     shown = call("calendar/fortnight", start=day(176))["rows"][-1]["prices"]
     assert [general["price"] for general in shown] == prices[176:190]
+    check_bringing_back(number)
 
 
 def check_race():
