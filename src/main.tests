@@ -35,7 +35,10 @@ fn save_old_book() {
 }
 
 fn main_or_old_book() -> u8 {
-  if Env.get("OLD_BOOK") == "1" { save_old_book() catch e { panic("{e}") } }
+  if Env.get("OLD_BOOK") == "1" {
+    save_old_book() catch e { panic("{e}") }
+  }
+
   main()
 }
 

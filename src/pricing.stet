@@ -51,6 +51,13 @@ pub fn offer(db: State, now: Moment, stay: Stay, date: Date) -> Night? {
 // What a canceled stay would get if it took this night back now, or none if there's no room for it.
 // If its block has no room for it any more, it gets a free one, and still at the agreed price.
 pub fn offer_again(db: State, now: Moment, number: Int, stay: Stay, date: Date) -> Night? {
+  claim if result is some(night) {
+    is_booked_again(db, now, number, stay, date, night)
+      and (night.stock is :block(_) or db.free(stay.room_type, date) >= 1)
+  }
+
+  claim (result is none) == not has_room_again(db, now, number, stay, date)
+
   Night { stock, price, basis, .. } = try db.canceled_nights.get((number, date))
   room_type = stay.room_type
   if stay.party is some(id)
@@ -95,6 +102,33 @@ spec fn has_general_price(db: State, night: Night) -> Bool {
   db.general_price(night.room_type, night.date) is some(general)
     and general.price == night.price
     and general.basis == night.basis
+}
+
+pub spec fn has_room_again(db: State, now: Moment, number: Int, stay: Stay, date: Date) -> Bool {
+  db.canceled_nights.row((number, date)) is some(agreed)
+    and (db.on_sale(stay.room_type, date) >= 1 or fits_its_block(db, now, stay, date, agreed))
+}
+
+// The night has its agreed price and wording. It's from a block just if it was, and still fits.
+pub spec fn is_booked_again(
+  db: State,
+  now: Moment,
+  number: Int,
+  stay: Stay,
+  date: Date,
+  night: Night,
+) -> Bool {
+  db.canceled_nights.row((number, date)) is some(agreed)
+    and night.date == date
+    and night.room_type == stay.room_type
+    and night.price == agreed.price
+    and night.basis == agreed.basis
+    and night.stock
+      == if fits_its_block(db, now, stay, date, agreed) { agreed.stock } else { :general }
+}
+
+pub spec fn fits_its_block(db: State, now: Moment, stay: Stay, date: Date, agreed: Night) -> Bool {
+  agreed.stock is :block(id) and stay.party == id and has_room_waiting(db, now, stay, date)
 }
 
 // Returns none unless the block is open and still holds such a room.

@@ -1,5 +1,5 @@
-// What booking or changing a stay does to the book, for the claims of stays.stet. None of this
-// runs.
+// What booking, changing or bringing back a stay does to the book, for the claims of stays.stet.
+// None of this runs.
 part of stays
 
 // All that the rules ask of such a change. With this their proofs needn't follow it step by step,
@@ -14,7 +14,7 @@ spec fn keeps_the_rules(was: State, db: State, now: Moment, tonight: Date) -> Bo
     and state.added_dates_meet_minimums(was, db, tonight)
     and only_releases_due_blocks(was, db, now)
     and only_books_new_nights(was, db, now)
-    and stays_keep_their_standing(was, db)
+    and stays_keep_their_party(was, db)
 }
 
 spec fn only_releases_due_blocks(was: State, db: State, now: Moment) -> Bool {
@@ -41,12 +41,57 @@ spec fn only_books_new_nights(was: State, db: State, now: Moment) -> Bool {
   }
 }
 
-spec fn stays_keep_their_standing(was: State, db: State) -> Bool {
+spec fn stays_keep_their_party(was: State, db: State) -> Bool {
   every number: Int {
     if was.stays.row(number) is some(saved) {
-      db.stays.row(number) is some(stay)
-        and stay.party == saved.party
-        and (stay.is_canceled or not saved.is_canceled)
+      db.stays.row(number) is some(stay) and stay.party == saved.party
     }
   }
+}
+
+spec fn cancels_and_brings_back_nothing(was: State, db: State) -> Bool {
+  identical(db.canceled_nights, was.canceled_nights) and every number: Int {
+    if was.stays.row(number) is some(saved) {
+      db.stays.row(number) is some(stay)
+        and if saved.is_canceled { identical(stay, saved) } else { not stay.is_canceled }
+    }
+  }
+}
+
+// The stay was canceled and no longer is, so a second call for it can't succeed. It has the nights
+// that were kept, and no other stay is touched.
+spec fn brings_back_just(was: State, db: State, number: Int) -> Bool {
+  was.stays.row(number) is some(saved)
+    and saved.is_canceled
+    and identical(db.stays.row(number), some(Stay { ..saved, is_canceled: false }))
+    and db.stays.differs_only_at(was.stays, number)
+    and identical(db.guests, was.guests)
+    and every key: (Int, Date) {
+      if key.0 != number {
+        identical(db.nights.row(key), was.nights.row(key))
+          and identical(db.canceled_nights.row(key), was.canceled_nights.row(key))
+      } else if saved.dates.has_night(key.1) {
+        state.is_as_agreed(db.nights.row(key), was.canceled_nights.row(key))
+      }
+    }
+}
+
+spec fn has_its_nights_again(was: State, db: State, now: Moment, number: Int, stay: Stay) -> Bool {
+  stock.adds_agreed_nights(was, db, now, number, stay, date => stay.dates.has_night(date))
+}
+
+// The date is after tonight, and would come from general stock in a season whose minimum is longer
+// than the whole stay.
+spec fn is_too_short_to_return(
+  was: State,
+  now: Moment,
+  number: Int,
+  stay: Stay,
+  date: Date,
+) -> Bool {
+  date > was.tonight(now)
+    and was.canceled_nights.row((number, date)) is some(agreed)
+    and not pricing.fits_its_block(was, now, stay, date, agreed)
+    and was.season_on(stay.room_type, date) is some(season)
+    and stay.dates.night_count() < season.minimum
 }

@@ -47,7 +47,8 @@ pub data Booking {
 pub fn booking_of(db: State, number: Int) -> Booking {
   Stay { room_type, dates, is_canceled, .. } = access.stay(db, number)
   items = db.nights.all().under(number).values().map(night => quotes.item(db, night))
-  times_brought_back = db.history.all().under(number).values().count(it => it.event is :brought_back)
+  times_brought_back =
+    db.history.all().under(number).values().count(it => it.event is :brought_back)
   Booking { number, room_type, dates, is_canceled, items, times_brought_back }
 }
 
@@ -75,6 +76,7 @@ export mutation book(
   }
 
   claim if succeeds { keeps_the_rules(old db, db, tx.now, db.tonight(tx.now)) }
+  claim if succeeds { cancels_and_brings_back_nothing(old db, db) }
   claim if succeeds { state.only_adds_history(old db, db, tx.user_id) }
 
   dates = stay_dates.for_booking(request.arrival, request.departure, db.tonight(tx.now))
@@ -108,6 +110,7 @@ export mutation change(
   }
 
   claim if succeeds { keeps_the_rules(old db, db, tx.now, db.tonight(tx.now)) }
+  claim if succeeds { cancels_and_brings_back_nothing(old db, db) }
   claim if succeeds { state.only_adds_history(old db, db, tx.user_id) }
 
   (number, tonight) = (seen.value.number, db.tonight(tx.now))
@@ -125,6 +128,8 @@ export mutation change(
 
   stay = Stay { ..saved, room_type, dates }
   if stay != saved { save(edit db, edit tx, number, stay, :changed) }
+  prove if (old db).nights_match_stays() { state.past_nights_stand(old db, db, tonight) }
+  prove if (old db).stays_are_in_their_rooms(tonight) { db.stays_are_in_their_rooms(tonight) }
   check_as_quoted(db, number, quoted)
 }
 
@@ -155,17 +160,57 @@ export mutation bring_back(
   seen: Seen<Booking>,
   quoted: Seen<List<Item>>,
 ) {
-  (number, tonight) = (seen.value.number, db.tonight(tx.now))
-  stay = canceled.returning_stay(db, number, tonight)
-  check_as_seen(db, seen)
+  claim if succeeds { brings_back_just(old db, db, seen.value.number) }
+  claim if succeeds { keeps_the_rules(old db, db, tx.now, db.tonight(tx.now)) }
+  claim if succeeds { state.only_adds_history(old db, db, tx.user_id) }
 
+  number = seen.value.number
+  stay = canceled.returning_stay(db, number, db.tonight(tx.now))
+  check_as_seen(db, seen)
   deadlines.catch_up(edit db, tx.now)
-  stock.take_nights_back(edit db, tx.now, number, stay)
-  minimums.check(db, tonight, number, stay.dates, stay.dates.nights())
-  _ = db.canceled_nights.remove_range(:under(number))
-  db.stays.put(number, stay)
-  history.record(edit db, edit tx, number, stay, :brought_back)
+  restore(edit db, edit tx, number, stay)
   check_as_quoted(db, number, quoted)
+}
+
+fn restore(edit db: State, edit tx: Tx, number: Int, stay: Stay) {
+  proved require not stay.is_canceled
+  proved require identical(db.stays.row(number), some(Stay { ..stay, is_canceled: true }))
+
+  // It's only refused for a night that has no room for it, or has a minimum that it doesn't meet.
+  claim if fails {
+    any date: Date {
+      stay.dates.has_night(date)
+        and (not pricing.has_room_again(old db, tx.now, number, stay, date)
+          or is_too_short_to_return(old db, tx.now, number, stay, date))
+    }
+  }
+
+  claim if succeeds { has_its_nights_again(old db, db, tx.now, number, stay) }
+  claim if succeeds {
+    state.added_dates_meet_minimums(old db, db, db.tonight(tx.now))
+  }
+
+  claim every key: (Int, Date) {
+    key.0 == number or identical(db.canceled_nights.row(key), (old db).canceled_nights.row(key))
+  }
+
+  claim if succeeds { only_books_new_nights(old db, db, tx.now) }
+  claim if succeeds { state.only_adds_history(old db, db, tx.user_id) }
+  claim if succeeds {
+    db.stays.differs_only_at((old db).stays, number) and db.stays.row(number) == stay
+  }
+
+  claim if succeeds and (old db).rooms_fit() { db.rooms_fit() }
+  claim if succeeds and (old db).blocks_are_held() { db.blocks_are_held() }
+  claim if succeeds and (old db).nights_match_stays() { db.nights_match_stays() }
+
+  stock.take_nights_back(edit db, tx.now, number, stay)
+  dates = stay.dates.nights()
+  prove every date in dates { db.nights.row((number, date))?.date == date }
+  minimums.check(db, db.tonight(tx.now), number, stay.dates, dates)
+  db.stays.put(number, stay)
+  _ = db.canceled_nights.remove_range(:under(number))
+  history.record(edit db, edit tx, number, stay, :brought_back)
 }
 
 fn stay_as_seen(db: State, seen: Seen<Booking>) -> Stay {

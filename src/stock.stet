@@ -156,15 +156,43 @@ pub fn take_nights(edit db: State, now: Moment, number: Int, stay: Stay) {
 
 // Books each night of a canceled stay again, as it was agreed.
 pub fn take_nights_back(edit db: State, now: Moment, number: Int, stay: Stay) {
-  for date in stay.dates.nights() {
-    night = pricing.offer_again(db, now, number, stay, date)
-      else fail sold_out(db, stay.room_type, date)
+  claim if fails {
+    any date: Date {
+      stay.dates.has_night(date) and not pricing.has_room_again(old db, now, number, stay, date)
+    }
+  }
+
+  claim if succeeds {
+    adds_agreed_nights(old db, db, now, number, stay, it => stay.dates.has_night(it))
+  }
+
+  claim if succeeds and (old db).blocks_are_held() { db.blocks_are_held() }
+  claim if succeeds and (old db).rooms_fit() { db.rooms_fit() }
+
+  dates = stay.dates.nights()
+  for done, date in dates {
+    invariant every later: Date {
+      dates[..done].has(later) or has_same_rooms(old db, db, later)
+    }
+
+    invariant adds_agreed_nights(old db, db, now, number, stay, it => dates[..done].has(it))
+    invariant if (old db).blocks_are_held() { db.blocks_are_held() }
+    invariant if (old db).rooms_fit() { db.rooms_fit() }
+
+    prove not dates[..done].has(date)
+    night =
+      pricing.offer_again(db, now, number, stay, date) else fail sold_out(db, stay.room_type, date)
+    prove pricing.is_booked_again(old db, now, number, stay, date, night)
     take_night(edit db, number, night)
+    prove every it: Date {
+      dates[..done + 1].has(it) == (it == date or dates[..done].has(it))
+    }
   }
 }
 
 fn take_night(edit db: State, number: Int, night: Night) {
   proved require night.stock is :block(_) or db.free(night.room_type, night.date) >= 1
+  claim (old db).nights.row((number, night.date)) is none
   claim db.nights.differs_only_at((old db).nights, (number, night.date))
   claim identical(db.nights.row((number, night.date)), some(night))
   claim every date: Date { date == night.date or has_same_rooms(old db, db, date) }

@@ -121,6 +121,26 @@ spec fn adds_missing_nights(
   }
 }
 
+// Each of the stay's nights that's done is booked as it was agreed. The rest are as they were.
+pub spec fn adds_agreed_nights(
+  was: State,
+  db: State,
+  now: Moment,
+  number: Int,
+  stay: Stay,
+  is_done: fn(Date) -> Bool,
+) -> Bool {
+  every key: (Int, Date) {
+    if key.0 == number and is_done(key.1) {
+      was.nights.row(key) is none
+        and db.nights.row(key) is some(night)
+        and pricing.is_booked_again(was, now, number, stay, key.1, night)
+    } else {
+      identical(db.nights.row(key), was.nights.row(key))
+    }
+  }
+}
+
 spec fn drops_changed_nights(
   was: State,
   db: State,

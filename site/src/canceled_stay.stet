@@ -44,7 +44,12 @@ view BringBackButton(guest_name: Str, booking: Booking, items: List<Item>) {
 
   <button class="primary bring-back screen-only" on.click={@is_asking = true}>"Bring back"</button>
   if @is_asking {
-    <Question guest_name={guest_name} booking={booking} items={items} on.close={@is_asking = false}/>
+    <Question
+      guest_name={guest_name}
+      booking={booking}
+      items={items}
+      on.close={@is_asking = false}
+    />
   }
 }
 
