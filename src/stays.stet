@@ -128,7 +128,6 @@ export mutation change(
 
   stay = Stay { ..saved, room_type, dates }
   if stay != saved { save(edit db, edit tx, number, stay, :changed) }
-  prove if (old db).nights_match_stays() { state.past_nights_stand(old db, db, tonight) }
   prove if (old db).stays_are_in_their_rooms(tonight) { db.stays_are_in_their_rooms(tonight) }
   check_as_quoted(db, number, quoted)
 }

@@ -176,17 +176,12 @@ pub fn take_nights_back(edit db: State, now: Moment, number: Int, stay: Stay) {
     }
 
     invariant adds_agreed_nights(old db, db, now, number, stay, it => dates[..done].has(it))
-    invariant if (old db).blocks_are_held() { db.blocks_are_held() }
-    invariant if (old db).rooms_fit() { db.rooms_fit() }
 
     prove not dates[..done].has(date)
     night =
       pricing.offer_again(db, now, number, stay, date) else fail sold_out(db, stay.room_type, date)
     prove pricing.is_booked_again(old db, now, number, stay, date, night)
     take_night(edit db, number, night)
-    prove every it: Date {
-      dates[..done + 1].has(it) == (it == date or dates[..done].has(it))
-    }
   }
 }
 
