@@ -1,10 +1,7 @@
 # Notes
 
 ## Open questions
-The ticket on bringing back a stay is silent on these. Each says what the app does today.
-- **Does a wedding guest come back if their block no longer has a room for them,** because it's released, used up or made smaller? Yes, if a room is free. Nobody books from a block after its deadline, so that night comes from general stock, and the bill says so. It keeps the wedding's price that was agreed.
-- **Does a minimum stay apply to a stay that's brought back?** Yes, as to a new booking, since no booking gets past a minimum. So a stay that was shortened below one, or booked before one was set, stays canceled unless the manager lowers it.
-- **Can a stay come back once its first night has passed?** No, since a night that has passed is never booked, and it has to return with all its nights. The guest needs a new booking for the rest.
+None.
 
 ## Rules that always hold
 
@@ -58,12 +55,14 @@ The ticket on bringing back a stay is silent on these. Each says what the app do
 - If a guest never comes, their first night stays on the bill once it has passed, since the stay can then be shortened but not canceled.
 - A stay can't join or leave a wedding party later. Cancel it and book again.
 - An offer says "Held" in place of "Sold out" if every night that lacks a room has one of that type held. It names each wedding that holds one on those nights, with its deadline.
-- A half-made booking is still there after Back or a reload. A half-made change starts over from the stay as it's saved.
+- A half-made booking is still there after Back or a reload. A half-made change may be too, but it starts over when the saved stay changes.
 
 ### Bringing back a canceled stay
 - The clerk is shown the nights and the total, and is asked first. The history says "Brought back", and from then on it's an ordinary stay.
-- A night from a block goes back into it if that's open and holds such a room, and otherwise needs a free room. A night from general stock always needs a free room.
-- A stay can't be brought back if its first night has passed, if a night has no room for it, or if it's too short for a minimum, for which all its dates count as added. Nor can one that was canceled before the app kept their prices. Its screen says why, in place of the button.
+- A night from a block goes back into it if that's open and holds such a room, and otherwise needs a free room. It then comes from general stock, and the bill says so, but it keeps the wedding's price that was agreed. A night from general stock always needs a free room.
+- A minimum applies as it does to a new booking. So a stay that was shortened below one, or booked before one was set, stays canceled unless the manager lowers it.
+- A stay comes back with all its nights or not at all. Once its first night has passed, the guest needs a new booking for the rest.
+- A stay can't be brought back if its first night has passed, if a night has no room for it, or if it's too short for a minimum. Nor can one that was canceled before the app kept their prices. Its screen says why, in place of the button.
 - A press that was made before the stay was last brought back does nothing, so a screen that's behind can't undo a colleague's canceling or bringing back.
 
 ### Blocks and room types
