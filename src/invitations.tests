@@ -1,7 +1,8 @@
 // What becomes of a manager's invitations when she leaves, or is made a clerk.
+import random
 import server/scenarios { TestClient, anonymous, checkpoint, kill, start, wait }
 import ./account { mailed_code, signed_in }
-import ./main { play }
+import ./main { play, play_with_old_book }
 import ./people { id_of, invited }
 import ./reset
 import ./roles { Role }
@@ -86,5 +87,110 @@ test "an invitation can be deleted, whichever role it's for" with scenarios {
     link = invite(owner, "bo", each(Role.clerk, Role.manager))
     owner.send(Server.people.withdraw(id_of(owner, "bo")))
     expect names_on_people(owner) == ["Manager"] and not lets_in(link)
+  })
+}
+
+// ## Against a plain list of people, which is written from NOTES.md
+
+// Returns its link.
+fn add_old_invitation() -> Text {
+  since = checkpoint()
+  kill()
+  start(["OLD_INVITATION=1"])
+  link = mailed_code("old", since)
+  kill()
+  start(["OLD_INVITATION=0"])
+  link
+}
+
+// `link` is the newest that they were sent, until they've used it.
+data PlainPerson { role: Role, sender: Text?, link: Text?, is_disabled: Bool = false }
+
+data Payroll { people: Map<Text, PlainPerson>, links: List<Text> }
+
+fn Payroll.managers(self) -> List<Text> {
+  @people.keys().filter(name => {
+    @people.get(name) is some(it) and it.role is :manager and it.link is none and not it.is_disabled
+  })
+}
+
+fn Payroll.remove(edit self, name: Str, how: Removal) {
+  var person = copy (@people.get(name) else never)
+  if person.role is :manager and person.link is none {
+    @people.retain((_, it) => it.link is none or (it.sender is some(sender) and sender != name))
+  }
+
+  match how {
+    :disable => person.is_disabled = true
+    :demote => person.role = :clerk
+  }
+
+  @people[name] = person
+}
+
+// Some manager does something to someone else, or they follow their link.
+fn take_step(edit rng: random.Rng, edit payroll: Payroll) {
+  managers = payroll.managers()
+  sender = managers[rng.below(managers.size)]
+  name: Text = ["manager", "old", "ann", "bo", "cy", "di"][rng.below(6)]
+  if name == sender { return }
+
+  (client, known) = (signed_in(sender), copy payroll.people.get(name))
+  choice = rng.below(8)
+  if known is none or (choice == 0 and known?.link is not none and known?.is_disabled == false) {
+    role = if rng.below(3) == 0 { Role.clerk } else { Role.manager }
+    link = invite(client, name, role)
+    payroll.people[name] = PlainPerson { role, sender, link }
+    payroll.links.push(link)
+    return
+  }
+
+  (person, id) = (known else never, id_of(client, name))
+  match choice {
+    1 | 2 => {
+      how = if choice == 1 { Removal.disable } else { Removal.demote }
+      remove(client, id, how)
+      payroll.remove(name, how)
+    }
+    3 | 4 => {
+      client.send(Server.people.set_role(id, :manager))
+      payroll.people[name] = PlainPerson { ..person, role: :manager }
+    }
+    else => if person.is_disabled {
+      client.send(Server.people.set_disabled(id, false))
+
+      // Disabling an invitee ended their link, so they're left waiting for another.
+      link = person.link.map(_ => Text(""))
+      payroll.people[name] = PlainPerson { ..person, link, is_disabled: false }
+    } else if person.link is some(link) and link != "" and choice > 5 {
+      expect lets_in(link)
+      payroll.people[name] = PlainPerson { ..person, link: none }
+    }
+  }
+}
+
+test "whatever the managers do to each other, just the right invitations let anyone in"
+    with scenarios {
+  set_time_limit(3m)
+  play_with_old_book(() => {
+    old_link = add_old_invitation()
+    var rng = random.new(each(0..12)), payroll = Payroll { people: Map(), links: [old_link] }
+    payroll.people["manager"] = PlainPerson { role: :manager, sender: none, link: none }
+    payroll.people["old"] = PlainPerson { role: :clerk, sender: none, link: old_link }
+    for _ in 0..40 {
+      wait(1m)
+      take_step(edit rng, edit payroll)
+      listed = signed_in(payroll.managers()[0]).send(Server.people.list())
+      expect listed.map(it => (it.email, it.role.name, it.is_invited, it.is_disabled)).sorted()
+        == payroll.people
+          .map((name, it) => {
+            (Text("{name}@example.com"), it.role.name, it.link is not none, it.is_disabled)
+          })
+          .sorted()
+    }
+
+    for link in payroll.links {
+      expect lets_in(link) == payroll.people.any((_, it) => it.link == link and not it.is_disabled)
+    }
   })
 }
