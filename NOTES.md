@@ -7,6 +7,7 @@ None.
 
 ### Who may do what
 - A visitor sees nothing but the sign-in form. Nobody joins without a manager's invitation.
+- An invitation lets nobody in once its sender has been disabled or made a clerk. Its sender is the manager who sent it last.
 - A clerk sees the whole book, seasons included, and books, changes, cancels and brings back any stay.
 - A manager does all that a clerk does. Only a manager changes room types, seasons, blocks, the hotel's settings and other people's accounts.
 
@@ -30,6 +31,10 @@ None.
 - Every change to a stay is recorded under the name of whoever made it, and the record is never rewritten. Nobody can take a name that someone else has, even someone who has left.
 
 ## Other rules
+
+### Invitations
+- Disabling a manager, or making her a clerk, ends for good each of her invitations that hasn't been accepted. It leaves People, and neither its link nor "Forgot your password?" works. The address can be invited afresh. Accounts that were accepted stay.
+- An invitation from before the app kept senders ends when any manager is disabled or made a clerk, unless it has been sent again since. Someone who is only invited as a manager doesn't count as one for that.
 
 ### A night's price
 - A new night from general stock is priced by the shortest season that covers it for that room type, or else by the room type. That gives its weekend price on Friday and Saturday if it has one, and otherwise its nightly price. A blank weekend price is none, and 0 is a price.

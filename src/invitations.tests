@@ -1,5 +1,6 @@
 // What becomes of a manager's invitations when she leaves, or is made a clerk.
 import random
+import tasks
 import server/scenarios { TestClient, anonymous, checkpoint, kill, start, wait }
 import ./account { mailed_code, signed_in }
 import ./main { play, play_with_old_book }
@@ -87,6 +88,63 @@ test "an invitation can be deleted, whichever role it's for" with scenarios {
     link = invite(owner, "bo", each(Role.clerk, Role.manager))
     owner.send(Server.people.withdraw(id_of(owner, "bo")))
     expect names_on_people(owner) == ["Manager"] and not lets_in(link)
+  })
+}
+
+test "an older invitation ends when any manager is disabled or demoted, and not before"
+    with scenarios {
+  play_with_old_book(() => {
+    (owner, (_, ann_id), (_, bo_id)) =
+      (signed_in("manager"), invited("ann", :manager), invited("bo"))
+    (link, how) = (add_old_invitation(), each(Removal.disable, Removal.demote))
+    _ = invite(owner, "cy", :manager)
+    for id in [bo_id, id_of(owner, "cy")] { remove(owner, id, how) }
+    expect owner.send(Server.people.list()).any(it => it.email == "old@example.com")
+
+    remove(owner, ann_id, how)
+    expect names_on_people(owner) == ["Manager", "ann", "bo", "cy"]
+    expect not lets_in(link) and not is_mailed_a_link("old")
+  })
+}
+
+// ## At the same time
+
+test "an invitation that's sent as its sender is removed doesn't outlast her" with scenarios {
+  set_time_limit(2m)
+  play(() => {
+    (owner, (ann, ann_id)) = (signed_in("manager"), invited("ann", :manager))
+    how = each(Removal.disable, Removal.demote)
+    statuses = simulate(only: [], () => tasks.map_index(2, i => {
+      if i == 0 {
+        return ann.post_call(Server.people.invite("spare", "spare@example.com", :manager)).status()
+      }
+
+      remove(owner, ann_id, how)
+      200
+    }))
+
+    expect statuses[0] is 200 | 401 | 403
+    expect names_on_people(owner) == ["Manager", "ann"] and not is_mailed_a_link("spare")
+  })
+}
+
+test "a link that's used as its sender is disabled gives an account just if it says so"
+    with scenarios {
+  set_time_limit(2m)
+  play(() => {
+    (owner, (ann, ann_id)) = (signed_in("manager"), invited("ann", :manager))
+    link = invite(ann, "bo", :clerk)
+    answers = simulate(only: [], () => tasks.map_index(2, i => {
+      if i == 0 { return lets_in(link) }
+      remove(owner, ann_id, :disable)
+      true
+    }))
+
+    if answers[0] {
+      expect signed_in("bo").send(Server.account.my_name()) == "bo"
+    } else {
+      expect names_on_people(owner) == ["Manager", "ann"]
+    }
   })
 }
 

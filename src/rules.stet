@@ -21,6 +21,7 @@ pub State is saved_state.Stored {
       nights,
       history: _,
       canceled_nights: _,
+      senders,
     } = after
 
     is_manager = tx.role >= Role.manager.rank()
@@ -78,6 +79,17 @@ pub State is saved_state.Stored {
     })
 
     tx.guard_rule("nobody is given a name that's in use", names_differ)
+
+    // Disabling someone changes no row of ours, so this looks at them all.
+    senders_remain = senders.all().to_list().all(((id, sender_id)) => {
+      is_accepted = tx.members.get(id)?.invited == false
+      is_accepted
+        or (tx.members.get(sender_id) is some(sender)
+          and sender.role >= Role.manager.rank()
+          and not sender.disabled)
+    })
+
+    tx.guard_rule("an invitation only waits while its sender is a manager", senders_remain)
 
     from_own_stock = nights.all_changes(before.nights, (key, _, night) => {
       after.may_use_stock(tx.now, key.0, night else return true)

@@ -41,6 +41,9 @@ pub type State {
 
   // The nights that each canceled stay had, which take no rooms. Earlier releases didn't keep them.
   pub canceled_nights: store.Table<(Int, Date), Night> = store.Table(),
+
+  // Who last sent each invitation, by the invitee's id. Earlier releases didn't keep that.
+  pub senders: store.Table<Text, Text> = store.Table(),
 }
 
 pub State is store.Tables

@@ -88,6 +88,10 @@ test "nobody is given a name that's in use, however it's typed" {
   expect if name == "Ann B." { rule == "" } else { rule.contains("in use") }
 }
 
+test "no invitation is left waiting whose sender isn't a manager" {
+  expect broken_by(:manager, db => db.senders.put("spare", "gone")).contains("its sender")
+}
+
 test "only a manager changes room types" {
   cheaper = RoomType { ..double, price: 1 }
   expect broken_by(:clerk, db => db.room_types.put("double", cheaper)).contains("only a manager")
