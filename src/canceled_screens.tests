@@ -3,14 +3,15 @@ import calls { Seen }
 import test_tabs { BrowserTab, css }
 import server/scenarios { kill, start, wait }
 import ../share/bill { Item }
+import ./account { signed_in }
 import ./canceled { add_summer_and_wedding, bring_back, cancel, canceled_stay, events, rooms_on }
 import ./deadlines { until_deadline }
 import ./inn { open_inn }
 import ./main { play, play_with_old_book }
 import ./people { clerk }
-import ./resort { on, open_resort }
+import ./resort { Resort, on, open_resort }
 import ./rooms { set_room }
-import ./seasons { season }
+import ./seasons { add_season, edit_season, season }
 import ./stays { Request, booked, to_book_as }
 
 fn bill_rows(tab: BrowserTab) -> List<Text> { tab.texts(css(".bill tbody tr, .bill tfoot tr")) }
@@ -156,6 +157,56 @@ test "a deadline that passes while the clerk is being asked stops one press"
     tab.click("Bring it back")
     expect bill_rows(tab)[0] == "Fri, Mar 12 Double General stock $80.00"
     expect inn.doubles(12, 12) == ["2 0 1"]
+  })
+}
+
+// Summer has a minimum of 3, and Doubles at $200. Stay 1001 is a Lee guest's, until July 11, and is
+// canceled on June 2, after the deadline. This also returns the ids of Summer and the wedding.
+fn cancel_lee_guest(arrival: Str) -> (Resort, Text, Text) {
+  var resort = open_resort()
+  summer = add_season(resort, season("Summer", "07-01", "08-31", resort.double, minimum: 3))
+  wedding = resort.add_wedding(rooms: 2)
+  number = resort.book(resort.double, arrival, "07-11", wedding)
+  wait(24h * 93)
+  resort.manager = signed_in("manager")
+  cancel(resort.manager, number)
+  (resort, summer, wedding)
+}
+
+test "after the deadline, no minimum keeps a guest from their wedding's nights"
+    with scenarios, test_tabs {
+  play(() => {
+    (resort, _, wedding) = cancel_lee_guest("07-09")
+    tab = resort.manager.open_tab("/stays/1001")
+    for _ in 0..2 {
+      expect tab.texts(css(".alert")) == []
+      tab.click("Bring back")
+      tab.click("Bring it back")
+      expect resort.bill(1001) == "90, 90 = 180"
+      expect rooms_on(resort, resort.double, "07-09") == "3 free, 0 blocked, 1 booked"
+      tab.click("Cancel stay")
+      tab.click("Cancel it")
+    }
+
+    expect resort.book(resort.double, "07-09", "07-11", wedding) fails e
+      and e.message.contains("Summer has a minimum of 3 nights")
+  })
+}
+
+test "a wedding guest's other nights still bring their minimum" with scenarios, test_tabs {
+  play(() => {
+    (resort, summer, _) = cancel_lee_guest("07-08")
+    edit_season(resort, summer, typed => { typed.minimum = 4 })
+    tab = resort.manager.open_tab("/stays/1001")
+    expect tab.texts(css(".alert"))
+      == ["It can't be brought back. That stay is too short. Summer has a minimum of 4 nights."]
+    expect bring_back(resort.manager, 1001) fails e and e.message.contains("a minimum of 4")
+
+    edit_season(resort, summer, typed => { typed.minimum = 3 })
+    wait(3s)
+    tab.click("Bring back")
+    tab.click("Bring it back")
+    expect resort.bill(1001) == "200 (Summer), 90, 90 = 380"
   })
 }
 
