@@ -140,7 +140,8 @@ fn Book.bring_back(edit self, index: Int) -> Bool {
   for edit night in nights {
     if @blocked(night.room, night.day) == 0 { night.is_from_block = false }
     minimum = @seasons_on(night.room, night.day).first()?.minimum else 1
-    if night.day < @today or (night.day > @today and not night.is_from_block and length < minimum) {
+    is_for_wedding = @stays[index].is_party and 12 <= night.day <= 13
+    if night.day < @today or (night.day > @today and not is_for_wedding and length < minimum) {
       return false
     }
   }

@@ -80,6 +80,13 @@ spec fn has_its_nights_again(was: State, db: State, now: Moment, number: Int, st
   stock.adds_agreed_nights(was, db, now, number, stay, date => stay.dates.has_night(date))
 }
 
+spec fn is_within_its_wedding(db: State, stay: Stay) -> Bool {
+  stay.party is some(id)
+    and db.blocks.row(id) is some(block)
+    and block.dates.arrival <= stay.dates.arrival
+    and stay.dates.departure <= block.dates.departure
+}
+
 // The date is after tonight, and would come from general stock in a season whose minimum is longer
 // than the whole stay.
 spec fn is_too_short_to_return(

@@ -184,6 +184,13 @@ fn restore(edit db: State, edit tx: Tx, number: Int, stay: Stay) {
     }
   }
 
+  // A guest who only has their wedding's nights is never turned away while there's a room.
+  claim if fails and is_within_its_wedding(old db, stay) {
+    any date: Date {
+      stay.dates.has_night(date) and not pricing.has_room_again(old db, tx.now, number, stay, date)
+    }
+  }
+
   claim if succeeds { has_its_nights_again(old db, db, tx.now, number, stay) }
   claim if succeeds {
     state.added_dates_meet_minimums(old db, db, db.tonight(tx.now))
