@@ -25,6 +25,7 @@ None.
 - A stay that's brought back has the same nights, at the same prices and with the same wording, as when it was last canceled. It keeps its number, guest, wedding and room type.
 - However many clerks press at once, a stay comes back once. One that can't be brought back stays canceled.
 - No booking, change or bringing back gets past a minimum that applies to it, even one that was set while the clerk's form was open.
+- A minimum never keeps a wedding guest from coming back for nights that are all within their wedding's dates.
 - A refused change leaves the stay as it was.
 - A stay is saved at the price that the clerk was shown, or not at all.
 - A night that has passed is never booked, changed or given back, and a new time zone never brings back one that was booked.
@@ -65,7 +66,7 @@ None.
 ### Bringing back a canceled stay
 - The clerk is shown the nights and the total, and is asked first. The history says "Brought back", and from then on it's an ordinary stay.
 - A night from a block goes back into it if that's open and holds such a room, and otherwise needs a free room. It then comes from general stock, and the bill says so, but it keeps the wedding's price that was agreed. A night from general stock always needs a free room.
-- A minimum applies as it does to a new booking. So a stay that was shortened below one, or booked before one was set, stays canceled unless the manager lowers it.
+- Its nights within its own wedding's dates, as the block has them now, bring no minimum, whichever stock supplies them. Its other nights do, as in a new booking. So a stay that was shortened below one, or booked before one was set, may stay canceled unless the manager lowers it.
 - A stay comes back with all its nights or not at all. Once its first night has passed, the guest needs a new booking for the rest.
 - A stay can't be brought back if its first night has passed, if a night has no room for it, or if it's too short for a minimum. Nor can one that was canceled before the app kept their prices. Its screen says why, in place of the button.
 - A press that was made before the stay was last brought back does nothing, so a screen that's behind can't undo a colleague's canceling or bringing back.

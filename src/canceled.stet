@@ -32,6 +32,9 @@ spec fn copies_nights(was: State, db: State, number: Int, is_done: fn(Date) -> B
   }
 }
 
+// The dates that bring no minimum when a stay comes back, whichever stock supplies them.
+pub fn wedding_dates(db: State, stay: Stay) -> Dates? { db.blocks.get(try stay.party)?.dates }
+
 // The stay as it would be if it came back. Whether there are rooms for it is left to the caller.
 pub fn returning_stay(db: State, number: Int, tonight: Date) -> Stay {
   claim succeeds

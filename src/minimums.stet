@@ -18,7 +18,7 @@ pub fn check(db: State, tonight: Date, number: Int, dates: Dates, new_dates: [Da
 }
 
 // Returns the longest minimum that applies, if the stay is shorter than that. `added` has its
-// nights on the dates that it didn't have before.
+// nights on the dates that it didn't have before, apart from those of a wedding it comes back for.
 pub fn unmet(db: State, tonight: Date, dates: Dates, added: [Night]) -> Minimum? {
   // No minimum that applies is missed, and none is longer than the one that's named.
   claim every night in added {

@@ -84,18 +84,19 @@ export query for_change(
 export query for_bringing_back(_: User, stored: State, now: Now, number: Int) -> Quote {
   db = deadlines.caught_up(stored, now)
   stay = canceled.returning_stay(db, number, db.tonight(now))
-  quote(db, now, stay, none, date => pricing.offer_again(db, now, number, stay, date))
+  wedding = canceled.wedding_dates(db, stay)
+  quote(db, now, stay, wedding, date => pricing.offer_again(db, now, number, stay, date))
 }
 
-// `had` is the dates of the stay before the change, if it is one.
-fn quote(db: State, now: Moment, stay: Stay, had: Dates?, night_on: fn(Date) -> Night?) -> Quote {
+// The `exempt` dates bring no minimum. For a change, they're those that the stay already has.
+fn quote(db: State, now: Moment, stay: Stay, exempt: Dates?, night_on: fn(Date) -> Night?) -> Quote {
   room = access.room_type(db, stay.room_type)
   var made = Quote { room_type: stay.room_type, name: room.name, description: room.description }
   var added = List<Night>()
   for date in stay.dates.nights() {
     if night_on(date) is some(night) {
       made.items.push(item(db, night))
-      if had?.has_night(date) != true { added.push(night) }
+      if exempt?.has_night(date) != true { added.push(night) }
     } else {
       made.sold_out.push(date)
     }

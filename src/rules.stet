@@ -222,8 +222,18 @@ fn minimums_are_met(before: State, after: State, tonight: Date) -> Bool {
   claim if added_dates_meet_minimums(before, after, tonight) { result }
 
   after.nights.all_changes(before.nights, (key, old_night, night) => {
-    old_night is not none or after.meets_minimum(tonight, key, night else return true)
+    old_night is not none
+      or comes_back_for_its_wedding(before, after, key)
+      or after.meets_minimum(tonight, key, night else return true)
   })
+}
+
+fn comes_back_for_its_wedding(before: State, after: State, key: (Int, Date)) -> Bool {
+  before.stays.get(key.0) is some(stay)
+    and stay.is_canceled
+    and stay.party is some(id)
+    and after.blocks.get(id) is some(block)
+    and block.dates.has_night(key.1)
 }
 
 pub fn State.meets_minimum(self, tonight: Date, key: (Int, Date), night: Night) -> Bool {

@@ -64,7 +64,10 @@ pub fn sample_state() -> State {
 
 // Returns the rule that stops Ann from making this edit on a day in March, or "" if none does.
 fn broken_by(role: Role, day: Int = 1, make_edit: fn(edit State)) -> Text {
-  before = sample_state()
+  broken_in(sample_state(), role, day, make_edit)
+}
+
+fn broken_in(before: State, role: Role, day: Int, make_edit: fn(edit State)) -> Text {
   var after = copy before
   var tx = saved_state.fake_tx("ann", march(day).start_of_day() + 12h, role.rank())
   make_edit(edit after)
@@ -277,6 +280,23 @@ test "a date is only added to a stay that meets its minimum, unless it's tonight
   })
 
   expect if is_from_block or day == 12 { rule == "" } else { rule.contains("its minimum") }
+}
+
+test "only a stay that comes back for its own wedding's night is let off a minimum" {
+  (number, party, wedding_day) =
+    each((9, "lee", 12), (9, "lee", 13), (9, "kim", 12), (2, "lee", 12))
+  var before = sample_state()
+  before.seasons.put("spring", season(12, 12))
+  before.holds.remove("first")
+  for (id, day) in [("lee", wedding_day), ("kim", 20)] {
+    dates = Dates { arrival: march(day), departure: march(day + 1) }
+    before.blocks.put(id, Block { ..wedding(1), dates, is_released: true })
+  }
+
+  _ = before.stays.update(9, stay => { stay.party = party })
+  rule = broken_in(before, :clerk, 6, db => force_stay(edit db, number, party: party))
+  is_let_off = number == 9 and party == "lee" and wedding_day == 12
+  expect if is_let_off { rule == "" } else { rule.contains("its minimum") }
 }
 
 test "an agreed price doesn't change, and nor does its currency" {

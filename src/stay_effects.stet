@@ -87,8 +87,8 @@ spec fn is_within_its_wedding(db: State, stay: Stay) -> Bool {
     and stay.dates.departure <= block.dates.departure
 }
 
-// The date is after tonight, and would come from general stock in a season whose minimum is longer
-// than the whole stay.
+// The date is after tonight and isn't one of the stay's wedding's, and would come from general
+// stock in a season whose minimum is longer than the whole stay.
 spec fn is_too_short_to_return(
   was: State,
   now: Moment,
@@ -97,6 +97,7 @@ spec fn is_too_short_to_return(
   date: Date,
 ) -> Bool {
   date > was.tonight(now)
+    and not (stay.party is some(id) and was.blocks.row(id) is some(block) and block.dates.has_night(date))
     and was.canceled_nights.row((number, date)) is some(agreed)
     and not pricing.fits_its_block(was, now, stay, date, agreed)
     and was.season_on(stay.room_type, date) is some(season)

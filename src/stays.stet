@@ -211,7 +211,8 @@ fn restore(edit db: State, edit tx: Tx, number: Int, stay: Stay) {
   claim if succeeds and (old db).nights_match_stays() { db.nights_match_stays() }
 
   stock.take_nights_back(edit db, tx.now, number, stay)
-  dates = stay.dates.nights()
+  wedding = canceled.wedding_dates(db, stay)
+  dates = stay.dates.nights().filter(date => wedding?.has_night(date) != true)
   prove every date in dates { db.nights.row((number, date))?.date == date }
   minimums.check(db, db.tonight(tx.now), number, stay.dates, dates)
   db.stays.put(number, stay)

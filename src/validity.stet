@@ -149,7 +149,7 @@ pub spec fn added_dates_meet_minimums(was: State, db: State, tonight: Date) -> B
 
   every key: (Int, Date) {
     if was.nights.row(key) is none and db.nights.row(key) is some(night) {
-      db.meets_minimum(tonight, key, night)
+      comes_back_for_its_wedding(was, db, key) or db.meets_minimum(tonight, key, night)
     }
   }
 }
