@@ -1,9 +1,10 @@
 // What someone enters isn't lost, and isn't taken for something else.
-import test_tabs { BrowserTab }
+import test_tabs { BrowserTab, css }
+import time { Date }
 import server/scenarios { wait }
 import ./inn { open_inn }
 import ./main { play }
-import ./stays { booked }
+import ./stays { Request, booked, to_book_as }
 
 data Form { address: Text, entries: List<(Text, Text)>, choice: Text? = none }
 
@@ -88,5 +89,46 @@ test "no form is saved until each of its dates is whole" with scenarios, test_ta
     tab.type(label, whole)
     tab.click(button)
     expect not tab.is_visible(button)
+  })
+}
+
+// ## On a slow line
+
+// Types in Chromium, where the reply to each key's call of `query` takes `delay`.
+fn type_slowly(tab: BrowserTab, label: Str, keys: Str, query: Str, delay: Duration, gap: Duration) {
+  _ = tab.bounding_box(label)
+  tab.focus(label)
+  for key in keys.chars {
+    tab.set_network(:late_reply(delay), only: query, optional: true)
+    tab.press("{key}")
+    wait(gap)
+  }
+
+  tab.set_network(:ok)
+  wait(3s)
+}
+
+test "the calendar goes to the date that's typed, though replies are slower than keys"
+    with scenarios, test_tabs {
+  set_time_limit(3m)
+  play(() => {
+    inn = open_inn()
+    (arrival, departure) =
+      (Date { year: 2028, month: 11, day: 25 }, Date { year: 2028, month: 11, day: 26 })
+    _ = inn.manager.send(
+      to_book_as(inn.manager, Request { room_type: inn.suite, arrival, departure }, none)
+    )
+    tab = inn.manager.open_tab("/calendar")
+
+    // A press takes a while in a scene, so it's with the last that a reply comes amid the year.
+    (delay, gap) = each((250ms, 200ms), (120ms, 100ms), (400ms, 300ms), (500ms, 200ms))
+    type_slowly(tab, "First night", "11252028", "fortnight", delay, gap)
+    expect tab.value("First night") == "2028-11-25"
+    expect tab.is_visible("The nights of Nov 25 – Dec 8, 2028")
+    expect tab.texts(css(".room td:nth-child(2) .figures > .free")) == ["3", "0"]
+
+    tab.click("A week later")
+    expect tab.value("First night") == "2028-12-02"
+    expect tab.is_visible("The nights of Dec 2 – Dec 15, 2028")
   })
 }
