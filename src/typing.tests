@@ -2,7 +2,8 @@
 import test_tabs { BrowserTab, css }
 import time { Date }
 import server/scenarios { wait }
-import ./inn { open_inn }
+import ../share/dates { days_after }
+import ./inn { march, open_inn }
 import ./main { play }
 import ./stays { Request, booked, to_book_as }
 
@@ -130,5 +131,42 @@ test "the calendar goes to the date that's typed, though replies are slower than
     tab.click("A week later")
     expect tab.value("First night") == "2028-12-02"
     expect tab.is_visible("The nights of Dec 2 – Dec 15, 2028")
+  })
+}
+
+// Each of these fields makes a call as it's typed in.
+test "a date field ends with what was typed, whichever key a reply comes after"
+    with scenarios, test_tabs {
+  set_time_limit(5m)
+  play(() => {
+    inn = open_inn()
+    change = "/stays/{booked(inn.manager, inn.double, 3, 5)}/change"
+    fields: List<(Text, Text, Text, Text)> = [
+      ("/calendar", "First night", "fortnight", "Jan 25 – Feb 7, 2028"),
+      ("/book?room={inn.double}", "Departure", "for_booking", "Total for 330 nights"),
+      (change, "Departure", "for_change", "Total for 328 nights"),
+    ]
+    (address, label, query, outcome) = fields[each(0..fields.size)]
+    tab = inn.manager.open_tab(address)
+    type_slowly(tab, label, "01252028", query, each(300ms, 500ms, 700ms, 900ms), 200ms)
+    expect tab.value(label) == "2028-01-25" and tab.has_text(css("main"), outcome)
+  })
+}
+
+test "each press of the calendar's arrows moves it a week, even before the last is answered"
+    with scenarios, test_tabs {
+  play(() => {
+    tab = open_inn().manager.open_tab("/calendar")
+    var first = march(1)
+    for _ in 0..3 {
+      (label, days) = each(("A week later", 7), ("A week earlier", -7))
+      tab.set_network(:late_reply(1500ms), only: "fortnight", optional: true)
+      tab.click(label)
+      first = days_after(first, days)
+    }
+
+    wait(5s)
+    expect tab.value("First night") == "{first}"
+    expect tab.texts(css("thead b"))[0] == "{first.day}"
   })
 }
