@@ -17,14 +17,16 @@ import ./words
 view CalendarScreen(edit start: Date? = none) at "/calendar" in Desk {
   live shown = await Server.calendar.fortnight(@start)
   live tonight = await Server.hotel.tonight()
-  live first = @shown.nights[0]
+
+  // The controls go by what was asked for. A late reply would otherwise undo the keys since.
+  live first = @start else @tonight
   var picked: PickedNight? = none
 
   <title>"Calendar"</title>
   <header>
     <hgroup>
       <h1>"Calendar"</h1>
-      <p>"The nights of {words.span(@first, @shown.nights.last() else @first)}"</p>
+      <p>"The nights of {words.span(@shown.nights[0], @shown.nights[@shown.nights.size - 1])}"</p>
     </hgroup>
     <BookLink/>
   </header>
