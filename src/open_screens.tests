@@ -1,10 +1,14 @@
 // A screen that's left open stops offering what can no longer be saved.
-import test_tabs { css }
-import server/scenarios { wait }
-import ./canceled { canceled_stay }
-import ./inn { open_inn }
+import calls { Seen }
+import test_tabs { BrowserTab, css }
+import server/scenarios { move_clock, wait }
+import ./blocks { Terms }
+import ./canceled { bring_back, cancel, canceled_stay }
+import ./inn { Inn, march, open_inn }
 import ./main { play }
-import ./people { clerk }
+import ./people { clerk, invited }
+import ./rooms { add_room, listed_room }
+import ./seasons { season }
 import ./stays { booked }
 
 // From the start of a scene to 3:55 on March 2.
@@ -64,5 +68,108 @@ test "at 4:00, the reason takes the place of \"Bring back\"" with scenarios, tes
     expect tab.texts(css("[role=alert]"))
       == ["It can't be brought back. Its first night has already passed."]
     expect not tab.is_visible("Bring back") and not tab.is_visible("Bring it back")
+  })
+}
+
+// ## Every screen, and whatever happens to the book
+
+data Scene { inn: Inn, twin: Text, wedding: Text, fair: Text, ann: Text }
+
+// At 3:55 on March 2, stay 1001 has a Double from March 1 to 4, and stay 1002 is canceled. The
+// wedding's deadline is at 4:00.
+fn set_scene(ann: Str) -> Scene {
+  inn = open_inn()
+  _ = (booked(inn.manager, inn.double, 1, 4), canceled_stay(inn, inn.suite, 1, 4))
+  var terms = Terms { ..inn.wedding_terms(), deadline_date: march(2) }
+  terms.deadline_time.hour = 4
+  wedding = inn.manager.send(Server.blocks.add(terms))
+  fair = inn.manager.send(Server.seasons.add(season("Fair", "03-20", "03-22", inn.double)))
+  twin = add_room(inn.manager, "Twin", 1, 70)
+  wait(until_small_hours)
+  Scene { inn, twin, wedding, fair, ann }
+}
+
+type Happening =
+  | day_turns
+  | stay_is_over
+  | stay_is_canceled
+  | stay_comes_back
+  | suite_is_sold
+  | guest_books
+  | block_is_deleted
+  | season_is_deleted
+  | room_is_removed
+  | ann_is_demoted
+
+fn Scene.play_out(self, happening: Happening) {
+  desk = @inn.manager
+  match happening {
+    :day_turns => move_clock(5m)
+    :stay_is_over => move_clock(72h + 5m)
+    :stay_is_canceled => cancel(desk, 1001)
+    :stay_comes_back => bring_back(desk, 1002)
+    :suite_is_sold => _ = booked(desk, @inn.suite, 2, 4)
+    :guest_books => _ = booked(desk, @inn.double, 12, 14, @wedding)
+    :block_is_deleted => desk.send(Server.blocks.delete(Seen.of(@inn.wedding_head())))
+    :season_is_deleted =>
+      desk.send(Server.seasons.delete(Seen.of(desk.send(Server.seasons.list())[0])))
+    :room_is_removed => desk.send(Server.rooms.remove(Seen.of(listed_room(desk, @twin))))
+    :ann_is_demoted => desk.send(Server.people.set_role(@ann, :clerk))
+  }
+
+  wait(3s)
+}
+
+// Each screen's address, and a button to press on it.
+fn Scene.screens(self) -> List<(Text, Text?)> {
+  booking = "/book?arrival=2027-03-01&departure=2027-03-04"
+  [
+    ("/", none),
+    ("/calendar?start=2027-03-01", css("[aria-label^='Suite, Mon, Mar 1:']")),
+    ("{booking}&room={@inn.suite}", none),
+    ("{booking}&room={@twin}&wedding={@wedding}", none),
+    ("/stays/1001", "Cancel stay"),
+    ("/stays/1001/change", "One more night"),
+    ("/stays/1002", "Bring back"),
+    ("/weddings/{@wedding}", "Release now"),
+    ("/weddings/{@wedding}", "Delete"),
+    ("/weddings/{@wedding}/edit", none),
+    ("/seasons", "Delete Fair"),
+    ("/seasons/{@fair}/edit", none),
+    ("/rooms", "Edit Twin"),
+    ("/rooms", "Add room type"),
+    ("/settings/people", none),
+  ]
+}
+
+// The page says so when it takes a question away, which a new screen has no need to.
+fn shown_on(tab: BrowserTab) -> List<Text> {
+  lines = tab.screen().lines().map(line => Text(line))
+  lines.filter(line => not line.starts_with("This page changed before you could answer"))
+}
+
+const stories: List<List<Happening>> = [
+  [:guest_books, :day_turns, :suite_is_sold, :stay_is_over, :ann_is_demoted],
+  [:stay_is_canceled, :stay_comes_back, :block_is_deleted, :season_is_deleted, :room_is_removed],
+]
+
+test "whatever happens, a screen that's left open offers just what a new one does"
+    with scenarios, test_tabs {
+  set_time_limit(9m)
+  play(() => {
+    (ann, ann_id) = invited("ann", :manager)
+    scene = set_scene(ann_id)
+    screens = scene.screens()
+    (address, button) = screens[each(0..screens.size)]
+    left_open = ann.open_tab(address)
+    if button is some(label) { left_open.click(label) }
+
+    for happening in stories[each(0..stories.size)] {
+      scene.play_out(happening)
+      fresh = ann.open_tab(address, browser: happening.name)
+      if button is some(label) and fresh.is_visible(label) { fresh.click(label) }
+      expect shown_on(left_open) == shown_on(fresh)
+      fresh.close()
+    }
   })
 }
