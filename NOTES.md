@@ -28,6 +28,7 @@ None.
 - A minimum never keeps a wedding guest from coming back for nights that are all within their wedding's dates.
 - A refused change leaves the stay as it was.
 - A stay is saved at the price that the clerk was shown, or not at all.
+- No screen that's in touch with the server goes on offering what can no longer be saved. The reason takes the offer's place, as if the screen had just been opened, and what was typed stays.
 - A night that has passed is never booked, changed or given back, and a new time zone never brings back one that was booked.
 - Every change to a stay is recorded under the name of whoever made it, and the record is never rewritten. Nobody can take a name that someone else has, even someone who has left.
 
@@ -57,7 +58,7 @@ None.
 ### Stays
 - A stay's nights run from its arrival up to the night before its departure. A stay is for one room.
 - The hotel's day turns at 4:00 in the morning, in its own time zone, so that someone who walks in after midnight can have that night.
-- A stay can be changed until the end of its day of departure. Once its first night has passed, its arrival is fixed, and a new room type applies from tonight.
+- A stay can be changed until the end of its day of departure. Once its first night has passed, its arrival is fixed, and a new room type applies from tonight. An open form then goes back to the saved arrival, and keeps the rest.
 - If a guest never comes, their first night stays on the bill once it has passed, since the stay can then be shortened but not canceled.
 - A stay can't join or leave a wedding party later. Cancel it and book again.
 - An offer says "Held" in place of "Sold out" if every night that lacks a room has one of that type held. It names each wedding that holds one on those nights, with its deadline.

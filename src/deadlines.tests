@@ -8,7 +8,7 @@ import ./hotel { set_hotel }
 import ./inn { Inn, march, open_inn }
 import ./main { play }
 import ./people { clerk }
-import ./quotes
+import ./quotes { ask }
 import ./rooms { set_room }
 import ./rows { Stay }
 import ./state { sample_state }
@@ -125,14 +125,14 @@ test "a quote offers an overdue block's rooms, even if the job hasn't released t
     inn = open_inn()
     _ = inn.add_wedding(rooms: 3)
     move_clock(until_deadline)
-    offered = inn.manager.send(Server.quotes.for_booking(march(12), march(14), none))
+    offered = ask(inn.manager, Server.quotes.for_booking(march(12), march(14), none))
     expect offered[0].sold_out == []
   })
 }
 
 fn Inn.reply<T: Owned>(self, call: ExportCall<T>) -> Text {
   reply = @manager.post_call(call)
-  expect reply.status() == 200
+  expect reply.status() == 200 and not reply.contains("refusal")
   copy reply.body
 }
 

@@ -10,6 +10,7 @@ import ./people { clerk, invited }
 import ./rooms { add_room, listed_room }
 import ./seasons { season }
 import ./stays { booked }
+import ./typing { press_keys }
 
 // From the start of a scene to 3:55 on March 2.
 const until_small_hours = 18h + 55m
@@ -38,17 +39,26 @@ test "at 4:00, the reason takes the place of a booking's offer" with scenarios, 
 
 test "once a stay has begun, its change form goes back to the saved arrival"
     with scenarios, test_tabs {
+  set_time_limit(3m)
   play(() => {
     (inn, ann) = (open_inn(), clerk("ann"))
     number = booked(ann, inn.double, 1, 4)
     wait(until_small_hours)
     tab = ann.open_tab("/stays/{number}/change")
-    tab.type("Arrival", "2027-03-02")
+    if each(false, true) {
+      press_keys(tab, "Arrival", ["0", "3", "0", "2"])  // This leaves the clerk in the field.
+    } else {
+      tab.type("Arrival", "2027-03-02")
+    }
+
     expect tab.has_text(css("aside"), "Given up")
 
     wait(10m)
+    if each(false, true) { tab.reload() }
     expect tab.value("Arrival") == "2027-03-01" and tab.is_disabled("Arrival")
-    expect not tab.has_text(css("aside"), "Given up") and tab.count(css("[role=alert]")) == 0
+
+    // The page quotes the date that was typed in a notice, which is outside `main`.
+    expect not tab.has_text(css("aside"), "Given up") and tab.count(css("main [role=alert]")) == 0
     tab.click("One more night")
     expect tab.texts(css(".total")) == ["$400.00"]
     tab.click("Save the change")

@@ -7,7 +7,7 @@ import ../share/values { Money, Price }
 import ./blocks { TermsLine, edit_block }
 import ./inn { Inn, march, open_inn }
 import ./main { play }
-import ./quotes
+import ./quotes { ask }
 import ./rooms { set_room, set_weekend_price }
 import ./seasons { SeasonLine, SeasonTerms }
 import ./stays { booked, nights_of, to_bring_back, to_cancel, to_change }
@@ -255,7 +255,7 @@ fn send_season(inn: Inn, season: PlainSeason) {
 // Whether the clerk would be offered this step, or none if it's one that has no quote.
 fn is_offered(inn: Inn, wedding: Str, book: Book, step: Step) -> Bool? {
   if step is :bring_back(index) {
-    quote = inn.manager.send(Server.quotes.for_bringing_back(1001 + index)) catch refusal {
+    quote = ask(inn.manager, Server.quotes.for_bringing_back(1001 + index)) catch refusal {
       return if refusal.kind is :invalid { false } else { panic("{refusal.message}") }
     }
 
@@ -272,7 +272,7 @@ fn is_offered(inn: Inn, wedding: Str, book: Book, step: Step) -> Bool? {
     else => return none
   }
 
-  offered = inn.manager.send(asking) catch refusal {
+  offered = ask(inn.manager, asking) catch refusal {
     return if refusal.kind is :invalid { false } else { panic("{refusal.message}") }
   }
 

@@ -1,6 +1,8 @@
 // What a stay would cost, night by night, before the clerk commits to it.
+import calls { CallError }
 import time { Date }
 import server/backend { Now, User }
+import ../share/answer { Answer }
 import ../share/bill { Item }
 import ../share/dates { Dates }
 import ../share/minimum { Minimum }
@@ -41,6 +43,14 @@ pub fn item(db: State, night: Night) -> Item {
   }
 }
 
+// If a query fails as `invalid`, an open screen goes on showing its last result. So a reason that
+// can arise while it's open, as when the day turns, has to be sent as a result too.
+fn answer<T: Owned + Copy>(make_offer: fn() -> T fails CallError) -> Answer<T> {
+  :offer(make_offer()) catch refusal {
+    if refusal.kind is :invalid { :refusal(refusal.message) } else { fail refusal }
+  }
+}
+
 // Gives a quote for each room type.
 export query for_booking(
   _: User,
@@ -49,13 +59,15 @@ export query for_booking(
   arrival: Date,
   departure: Date,
   party: Text?,
-) -> List<Quote> {
-  db = deadlines.caught_up(stored, now)
-  dates = stay_dates.for_booking(arrival, departure, db.tonight(now))
-  if party is some(id) { _ = access.block(db, id) }
-  db.room_types.all().keys().map(room_type => {
-    stay = Stay { room_type, dates, party }
-    quote(db, now, stay, none, date => pricing.offer(db, now, stay, date))
+) -> Answer<List<Quote>> {
+  answer(() => {
+    db = deadlines.caught_up(stored, now)
+    dates = stay_dates.for_booking(arrival, departure, db.tonight(now))
+    if party is some(id) { _ = access.block(db, id) }
+    db.room_types.all().keys().map(room_type => {
+      stay = Stay { room_type, dates, party }
+      quote(db, now, stay, none, date => pricing.offer(db, now, stay, date))
+    })
   })
 }
 
@@ -67,29 +79,39 @@ export query for_change(
   number: Int,
   arrival: Date,
   departure: Date,
-) -> List<Quote> {
-  db = deadlines.caught_up(stored, now)
-  (saved, tonight) = (access.stay(db, number), db.tonight(now))
-  dates = stay_dates.for_change(saved.dates, arrival, departure, tonight)
-  db.room_types.all().keys().map(room_type => {
-    stay = Stay { ..saved, room_type, dates }
-    quote(db, now, stay, saved.dates, date => match db.nights.get((number, date)) {
-      some(night) if pricing.is_unchanged(date, night, stay, tonight) => some(night)
-      else => pricing.offer(db, now, stay, date)
+) -> Answer<List<Quote>> {
+  answer(() => {
+    db = deadlines.caught_up(stored, now)
+    (saved, tonight) = (access.stay(db, number), db.tonight(now))
+    dates = stay_dates.for_change(saved.dates, arrival, departure, tonight)
+    db.room_types.all().keys().map(room_type => {
+      stay = Stay { ..saved, room_type, dates }
+      quote(db, now, stay, saved.dates, date => match db.nights.get((number, date)) {
+        some(night) if pricing.is_unchanged(date, night, stay, tonight) => some(night)
+        else => pricing.offer(db, now, stay, date)
+      })
     })
   })
 }
 
-// What a canceled stay would come back with. This is refused if no room could bring it back.
-export query for_bringing_back(_: User, stored: State, now: Now, number: Int) -> Quote {
-  db = deadlines.caught_up(stored, now)
-  stay = canceled.returning_stay(db, number, db.tonight(now))
-  wedding = canceled.wedding_dates(db, stay)
-  quote(db, now, stay, wedding, date => pricing.offer_again(db, now, number, stay, date))
+// What a canceled stay would come back with. It's a refusal if no room could bring it back.
+export query for_bringing_back(_: User, stored: State, now: Now, number: Int) -> Answer<Quote> {
+  answer(() => {
+    db = deadlines.caught_up(stored, now)
+    stay = canceled.returning_stay(db, number, db.tonight(now))
+    wedding = canceled.wedding_dates(db, stay)
+    quote(db, now, stay, wedding, date => pricing.offer_again(db, now, number, stay, date))
+  })
 }
 
 // The `exempt` dates bring no minimum. For a change, they're those that the stay already has.
-fn quote(db: State, now: Moment, stay: Stay, exempt: Dates?, night_on: fn(Date) -> Night?) -> Quote {
+fn quote(
+  db: State,
+  now: Moment,
+  stay: Stay,
+  exempt: Dates?,
+  night_on: fn(Date) -> Night?,
+) -> Quote {
   room = access.room_type(db, stay.room_type)
   var made = Quote { room_type: stay.room_type, name: room.name, description: room.description }
   var added = List<Night>()

@@ -1,10 +1,19 @@
-import server/scenarios { wait }
+import calls { ExportCall }
+import server/scenarios { TestClient, wait }
 import ../share/bill
 import ./blocks { Terms }
 import ./deadlines { until_deadline }
 import ./inn { march, open_inn }
 import ./main { play }
 import ./stays { booked }
+
+// Returns the offer, or fails with the reason why there's none, as saving would.
+pub fn ask<T: Owned + Copy>(client: TestClient, call: ExportCall<Answer<T>>) -> T {
+  match client.send(call) {
+    :offer(offered) => offered
+    :refusal(reason) => fail calls.invalid(reason)
+  }
+}
 
 // Writes each night as its day of the month, its stock, its price and any wording.
 pub fn in_brief(items: [Item]) -> List<Text> {
@@ -17,7 +26,7 @@ pub fn in_brief(items: [Item]) -> List<Text> {
 test "a wedding guest's nights beyond the block come from general stock" with scenarios {
   play(() => {
     inn = open_inn()
-    quotes = inn.manager.send(Server.quotes.for_booking(march(11), march(15), inn.add_wedding()))
+    quotes = ask(inn.manager, Server.quotes.for_booking(march(11), march(15), inn.add_wedding()))
     expect in_brief(quotes[0].items)
       == ["11 general 100.00", "12 Lee wedding 80.00", "13 Lee wedding 80.00", "14 general 100.00"]
     expect bill.total(quotes[0].items) == 360
@@ -32,11 +41,11 @@ test "blocked rooms are for the party alone, and after the deadline for everyone
     inn = open_inn()
     wedding = inn.add_wedding(rooms: 3)
     for_anyone = Server.quotes.for_booking(march(11), march(13), none)
-    expect inn.manager.send(for_anyone)[0].sold_out == [march(12)]
+    expect ask(inn.manager, for_anyone)[0].sold_out == [march(12)]
 
     wait(until_deadline + 1s)
     for asking in [for_anyone, Server.quotes.for_booking(march(11), march(13), wedding)] {
-      expect in_brief(inn.manager.send(asking)[0].items)
+      expect in_brief(ask(inn.manager, asking)[0].items)
         == ["11 general 100.00", "12 general 100.00"]
     }
   })
@@ -68,13 +77,13 @@ test "a stay is only called held if every night that lacks a room has one of its
       (12, 14, lee, ""),
     ]
     for (arrival, departure, party, names) in cases {
-      offered = desk.send(Server.quotes.for_booking(march(arrival), march(departure), party))
+      offered = ask(desk, Server.quotes.for_booking(march(arrival), march(departure), party))
       expect offered.map(it => it.held_for.map(block => block.name).join(", ")) == [names, ""]
     }
 
     // Once Lee's room is taken, its next guest is only kept out by Kim's.
     _ = booked(desk, inn.double, 13, 14, lee)
-    offered = desk.send(Server.quotes.for_booking(march(13), march(14), lee))
+    offered = ask(desk, Server.quotes.for_booking(march(13), march(14), lee))
     expect offered[0].held_for.map(block => block.name) == ["Kim wedding"]
   })
 }
@@ -89,8 +98,8 @@ test "dates that can't be booked are explained" with scenarios {
       (march(3), Date { year: 9999, month: 12, day: 31 }, "A stay can be up to 365 nights long."),
     ]
     for (arrival, departure, reason) in mistakes {
-      expect inn.manager.send(Server.quotes.for_booking(arrival, departure, none)) fails e
-        and e.message == reason
+      expect inn.manager.send(Server.quotes.for_booking(arrival, departure, none)).reason()
+        == reason
     }
   })
 }

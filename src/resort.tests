@@ -5,7 +5,7 @@ import server/scenarios { TestClient }
 import ../share/bill { Item }
 import ./account { signed_in }
 import ./blocks { Terms, TermsLine }
-import ./quotes { Quote }
+import ./quotes { Quote, ask }
 import ./rooms { add_room, set_weekend_price }
 import ./stays { Request, to_book_as, to_change_as }
 
@@ -46,7 +46,7 @@ pub fn Resort.quote(
   departure: Str,
   party: Text? = none,
 ) -> Quote {
-  offered = @manager.send(Server.quotes.for_booking(on(arrival), on(departure), party))
+  offered = ask(@manager, Server.quotes.for_booking(on(arrival), on(departure), party))
   offered.first_where(it => it.room_type == room_type) else panic("not quoted")
 }
 

@@ -97,7 +97,9 @@ spec fn is_too_short_to_return(
   date: Date,
 ) -> Bool {
   date > was.tonight(now)
-    and not (stay.party is some(id) and was.blocks.row(id) is some(block) and block.dates.has_night(date))
+    and not (stay.party is some(id)
+      and was.blocks.row(id) is some(block)
+      and block.dates.has_night(date))
     and was.canceled_nights.row((number, date)) is some(agreed)
     and not pricing.fits_its_block(was, now, stay, date, agreed)
     and was.season_on(stay.room_type, date) is some(season)

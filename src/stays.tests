@@ -6,7 +6,7 @@ import ./hotel { set_hotel }
 import ./inn { march, open_inn }
 import ./main { play }
 import ./people { clerk }
-import ./quotes { Quote, in_brief }
+import ./quotes { Quote, ask, in_brief }
 import ./rooms { listed_room, set_room }
 
 fn items_for(room_type: Str, offered: [Quote]) -> Seen<List<Item>> {
@@ -34,7 +34,7 @@ pub fn to_book_as(
   party: Text?,
   name: Str = "Ida Marsh",
 ) -> ExportCall<Int> {
-  offered = client.send(Server.quotes.for_booking(request.arrival, request.departure, party))
+  offered = ask(client, Server.quotes.for_booking(request.arrival, request.departure, party))
   Server.stays.book(request, party, items_for(request.room_type, offered), GuestDetails { name })
 }
 
@@ -62,7 +62,7 @@ pub fn to_change(
 }
 
 pub fn to_change_as(client: TestClient, number: Int, request: Request) -> ExportCall<()> {
-  offered = client.send(Server.quotes.for_change(number, request.arrival, request.departure))
+  offered = ask(client, Server.quotes.for_change(number, request.arrival, request.departure))
   seen = Seen.of(client.send(Server.stays.booking(number)))
   Server.stays.change(seen, request, items_for(request.room_type, offered))
 }
@@ -73,7 +73,7 @@ pub fn to_cancel(client: TestClient, number: Int) -> ExportCall<()> {
 
 // Asks what a canceled stay would come back with, and returns the call that would bring it back.
 pub fn to_bring_back(client: TestClient, number: Int) -> ExportCall<()> {
-  offered = client.send(Server.quotes.for_bringing_back(number))
+  offered = ask(client, Server.quotes.for_bringing_back(number))
   seen = Seen.of(client.send(Server.stays.booking(number)))
   Server.stays.bring_back(seen, Seen.of(offered.items))
 }

@@ -5,7 +5,7 @@ import server/scenarios { wait }
 import ../share/dates { days_after }
 import ./inn { march, open_inn }
 import ./main { play }
-import ./stays { Request, booked, to_book_as }
+import ./stays { Request, booked, to_book_as, to_change }
 
 data Form { address: Text, entries: List<(Text, Text)>, choice: Text? = none }
 
@@ -47,8 +47,31 @@ test "each form is as it was left, after Back or a reload" with scenarios, test_
   })
 }
 
+test "a half-made change starts over if the stay is changed while the clerk is away"
+    with scenarios, test_tabs {
+  play(() => {
+    inn = open_inn()
+    number = booked(inn.manager, inn.double, 3, 5)
+    tab = inn.manager.open_tab("/stays/{number}/change")
+    tab.type("Departure", "2027-03-09")
+    wait(2s)
+
+    is_reloaded = each(true, false)
+    if is_reloaded { tab.set_network(:offline) } else { tab.click("Calendar") }
+    (room_type, arrival, departure) =
+      each((inn.double, 2, 5), (inn.double, 3, 6), (inn.suite, 3, 5))
+    inn.manager.send(to_change(inn.manager, number, room_type, arrival, departure))
+    tab.set_network(:ok)
+    if is_reloaded { tab.reload() } else { tab.back() }
+    wait(3s)
+    expect [tab.value("Arrival"), tab.value("Departure")]
+      == ["{march(arrival)}", "{march(departure)}"]
+    expect tab.is_disabled("Save the change")
+  })
+}
+
 // Asking for a box moves the test to Chromium, whose date fields take one key at a time.
-fn press_keys(tab: BrowserTab, label: Str, keys: [Str]) {
+pub fn press_keys(tab: BrowserTab, label: Str, keys: [Str]) {
   _ = tab.bounding_box(label)
   tab.press_in(label, keys[0])
   for key in keys[1..] { tab.press(key) }

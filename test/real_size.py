@@ -45,7 +45,7 @@ def add_rooms(name, count, price):
 
 def quoted_booking(room_type, nights, party=None):
     dates = {"arrival": day(0), "departure": day(nights)}
-    quotes = call("quotes/for_booking", party=party, **dates)
+    quotes = call("quotes/for_booking", party=party, **dates)["offer"]
     items = next(quote["items"] for quote in quotes if quote["room_type"] == room_type)
     request = {"room_type": room_type, **dates}
     return {"request": request, "party": party, "quoted": items, "details": {"name": "Ida"}}
@@ -60,7 +60,7 @@ def check_bringing_back(number):
     """Cancels a stay, and has twelve clerks bring it back at once."""
     booking = call("stays/booking", number=number)
     call("stays/cancel", seen=booking)
-    quoted = call("quotes/for_bringing_back", number=number)["items"]
+    quoted = call("quotes/for_bringing_back", number=number)["offer"]["items"]
     seen = call("stays/booking", number=number)
 
     def is_brought_back(_):

@@ -29,7 +29,9 @@ view BookScreen(
   live request = Request { room_type: @room, arrival: @first, departure: @last }
   live latest = Server.quotes.for_booking(@first, @last, @wedding)
   live offered = calls.keep_previous(@latest)
-  live quote = @offered.value?.first_where(it => it.room_type == @room)
+  live quotes = @offered.value?.offered() else []
+  live refusal = @latest.failure?.message else @offered.value?.reason()
+  live quote = @quotes.first_where(it => it.room_type == @room)
 
   <title>"Book a stay"</title>
   <h1>"Book a stay"</h1>
@@ -55,8 +57,8 @@ view BookScreen(
         />
       </div>
       <PartyField party={edit @wedding} weddings={@weddings}/>
-      if @latest.failure is none {
-        <RoomPicker offered={@offered.value else []} room_type={edit @room}/>
+      if @refusal is none {
+        <RoomPicker offered={@quotes} room_type={edit @room}/>
       }
       <div class="fields">
         <Field label="Guest's name" form="booking" name="name" required autocomplete="off"/>
@@ -66,7 +68,7 @@ view BookScreen(
     </div>
     <aside class="card stack">
       <h2>"Nights and price"</h2>
-      <WhenBookable quote={@quote} failure={@latest.failure}>
+      <WhenBookable quote={@quote} refusal={@refusal}>
         <Confirmation
           key={(@request, @wedding)}
           request={@request}

@@ -10,16 +10,14 @@ import ./quote_views { HeldFor }
 import ./words
 
 pub view CanceledStay(guest_name: Str, booking: Booking) {
-  live offer = Server.quotes.for_bringing_back(booking.number)
+  live answer = Server.quotes.for_bringing_back(booking.number)
 
   <p class="empty">"This stay was canceled, and its rooms were given back."</p>
-  if @offer.failure is some(failure) {
-    if failure.kind is :invalid {
-      <Refusal>{failure.message}</Refusal>
-    } else {
-      <p class="alert warning screen-only" role="alert">{failure.message}</p>
-    }
-  } else if @offer is some(quote) {
+  if @answer.failure is some(failure) {
+    <p class="alert warning screen-only" role="alert">{failure.message}</p>
+  } else if @answer is some(:refusal(reason)) {
+    <Refusal>{reason}</Refusal>
+  } else if @answer is some(:offer(quote)) {
     if quote.sold_out.first() is some(date) {
       <Refusal>
         "No {quote.name} room is free on {words.day(date)}."

@@ -43,7 +43,7 @@ view ChangeScreen(number: Int) at "/stays/{number}/change" in Desk {
   <ChangeForm
     key={as_booked(@booking)}
     booking={@booking}
-    has_begun={@stay.status is :staying | :leaving}
+    has_begun={@stay.status is :staying | :leaving | :past}
   />
 }
 
@@ -56,10 +56,20 @@ fn as_booked(booking: Booking) -> Request {
 }
 
 view ChangeForm(booking: Booking, has_begun: Bool) {
-  var request = as_booked(booking)
+  var typed = as_booked(booking)
+
+  // An arrival that was typed before the stay began can no longer be saved.
+  live request = if has_begun {
+    Request { ..@typed, arrival: booking.dates.arrival }
+  } else {
+    @typed
+  }
+
   live latest = Server.quotes.for_change(booking.number, @request.arrival, @request.departure)
   live offered = calls.keep_previous(@latest)
-  live quote = @offered.value?.first_where(it => it.room_type == @request.room_type)
+  live quotes = @offered.value?.offered() else []
+  live refusal = @latest.failure?.message else @offered.value?.reason()
+  live quote = @quotes.first_where(it => it.room_type == @request.room_type)
 
   <div class="with-aside with-quote">
     <div class="stack">
@@ -70,24 +80,19 @@ view ChangeForm(booking: Booking, has_begun: Bool) {
           type="date"
           required
           disabled={has_begun}
-          value={edit @request.arrival}
+          value={@request.arrival}
+          on.change={@typed.arrival = value}
         />
-        <Field
-          label="Departure"
-          form="change"
-          type="date"
-          required
-          value={edit @request.departure}
-        />
+        <Field label="Departure" form="change" type="date" required value={edit @typed.departure}/>
       </div>
-      <NightButtons arrival={@request.arrival} departure={edit @request.departure}/>
-      if @latest.failure is none {
-        <RoomPicker offered={@offered.value else []} room_type={edit @request.room_type}/>
+      <NightButtons arrival={@request.arrival} departure={edit @typed.departure}/>
+      if @refusal is none {
+        <RoomPicker offered={@quotes} room_type={edit @typed.room_type}/>
       }
     </div>
     <aside class="card stack">
       <h2>"Nights and price"</h2>
-      <WhenBookable quote={@quote} failure={@latest.failure}>
+      <WhenBookable quote={@quote} refusal={@refusal}>
         <Confirmation
           key={@request}
           booking={booking}

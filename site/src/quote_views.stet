@@ -1,5 +1,4 @@
 // The parts of a quote that booking and changing a stay both show.
-import calls { CallError }
 import locale
 import ../../share/bill
 import ../../src/blocks { BlockHead }
@@ -63,9 +62,9 @@ pub view HeldFor(weddings: List<BlockHead>) {
 }
 
 // Says why there's nothing to save yet, or else draws `children`.
-pub view WhenBookable(quote: Quote?, failure: CallError?, children: view()) {
-  if failure is some(refusal) {
-    <p class="alert warning" role="alert">{refusal.message}</p>
+pub view WhenBookable(quote: Quote?, refusal: Text?, children: view()) {
+  if refusal is some(reason) {
+    <p class="alert warning" role="alert">{reason}</p>
   } else if quote is none {
     <p class="empty">"Choose the dates and a room type to see each night's price."</p>
   } else if quote is some(held) and not held.held_for.is_empty() {

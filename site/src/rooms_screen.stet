@@ -48,7 +48,7 @@ view RoomsScreen() at "/rooms" in Desk {
       }
     }
   </data_table.Table>
-  if @is_adding { <NewRoomDialog on.close={@is_adding = false}/> }
+  if @is_adding and @is_manager { <NewRoomDialog on.close={@is_adding = false}/> }
 }
 
 fn columns(is_manager: Bool) -> List<data_table.Column> {
