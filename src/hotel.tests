@@ -32,6 +32,40 @@ test "a manager names the hotel, and picks its zone and currency" with scenarios
   })
 }
 
+test "typing narrows the list of zones, and Down and Enter pick the one that's left"
+    with scenarios, test_tabs {
+  set_time_limit(2m)
+  play(() => {
+    manager = signed_in("manager")
+    tab = manager.open_tab("/settings")
+    tab.type("Time zone", each("New York", "new york", "America/New", "America/New_York"))
+    expect tab.texts(css("[role=option]")) == ["America/New York"]
+    tab.press("down")
+    tab.press("enter")
+    tab.click("Save")
+    expect manager.send(Server.hotel.settings()).zone == "America/New_York"
+    expect tab.value("Time zone") == "America/New York"
+  })
+}
+
+test "if no zone has what's typed, the list says so, and nothing is saved"
+    with scenarios, test_tabs {
+  set_time_limit(2m)
+  play(() => {
+    manager = signed_in("manager")
+    set_hotel(manager, "Europe/Rome")
+    tab = manager.open_tab("/settings")
+    tab.type("Time zone", "Atlantis")
+    expect tab.count(css("[role=option]")) == 0
+    expect tab.is_visible("No time zone has that in its name.")
+    tab.press("down")
+    tab.press("enter")
+    tab.click("Save")
+    expect tab.is_visible("Choose one of the options.")
+    expect manager.send(Server.hotel.settings()).zone == "Europe/Rome"
+  })
+}
+
 test "a zone has to exist, and only a manager sets it" with scenarios {
   play(() => {
     expect set_hotel(signed_in("manager"), "Mars/Olympus") fails e
