@@ -1,3 +1,4 @@
+import random
 import test_tabs { css, role }
 import server/scenarios { TestClient, wait }
 import ./account { signed_in }
@@ -45,6 +46,23 @@ test "typing narrows the list of zones, and Down and Enter pick the one that's l
     tab.click("Save")
     expect manager.send(Server.hotel.settings()).zone == "America/New_York"
     expect tab.value("Time zone") == "America/New York"
+  })
+}
+
+test "for any piece of a zone's name, in capitals or not, just the zones that have it are listed"
+    with scenarios, test_tabs {
+  set_time_limit(2m)
+  play(() => {
+    tab = signed_in("manager").open_tab("/settings")
+    names = tzdata.names().map(zone => zone.replace("_", " "))
+    var rng = random.new(1)
+    for _ in 0..25 {
+      name = names[rng.below(names.size)].lower_ascii()
+      start = rng.below(name.size)
+      piece = name[start..min(name.size, start + 2 + rng.below(8))].trim()
+      tab.type("Time zone", if rng.below(2) == 0 { piece.upper_ascii() } else { Text(piece) })
+      expect tab.texts(css("[role=option]")) == names.filter(it => it.lower_ascii().contains(piece))
+    }
   })
 }
 
