@@ -80,6 +80,9 @@ None.
 - Two room types can't share a name, and one that a stay or a block uses, or that a season prices, can't be removed.
 - A room type's count also shows on the nights before it was listed, and one that's removed is gone from those. So listing a new wing raises last month's total on the calendar.
 
+### Settings
+- "Time zone" lists the zones whose names contain what's typed, in capitals or not, and with a space or an underscore. If there are none, it says so.
+
 ### Limits
 - The currency is fixed once a stay has been booked.
 - A stay has up to 365 nights, a block up to 31, a season up to 366, and a room type up to 500 rooms. A minimum stay is 1 to 14 nights. A block holds up to 15,500 room nights in all. A night costs up to 1,000,000.
