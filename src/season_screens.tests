@@ -1,12 +1,14 @@
 // What the manager and a clerk see and do on the screens for seasons.
 import calls { Seen }
 import test_tabs { BrowserTab, css }
-import server/scenarios { wait }
+import server/scenarios { TestClient, wait }
+import ./account { signed_in }
 import ./main { play }
 import ./people { clerk }
 import ./resort { open_resort }
 import ./rooms { add_room, listed_room }
-import ./seasons { add_season, add_seasons, season }
+import ./sample
+import ./seasons { SeasonLine, SeasonTerms, add_season, add_seasons, season }
 
 fn rows(tab: BrowserTab) -> List<Text> { tab.texts(css("tbody tr")) }
 
@@ -120,5 +122,42 @@ test "on a phone, a season's prices have the whole width" with scenarios, test_t
     tab.resize(360, 800)
     whole = tab.bounding_box(css("table")).width
     expect tab.bounding_boxes(css(".prices")).map(it => it.width) == [whole, whole]
+  })
+}
+
+// Loads the sample hotel, and gives it a June with each room type at $149, or $189 on weekends.
+fn sample_with_june() -> TestClient {
+  manager = signed_in("manager")
+  manager.send(Server.sample.load())
+  lines = manager.send(Server.rooms.list())
+    .map(room => SeasonLine { room_type: room.id, nightly: 149, weekend: 189 })
+  _ = manager.send(Server.seasons.add(SeasonTerms {
+    ..season("June", "06-01", "06-30", ""),
+    lines,
+  }))
+
+  manager
+}
+
+// Whether a heading or a cell is cut short, or something has to be scrolled to sideways.
+fn is_cut_off(tab: BrowserTab) -> Bool {
+  tab.overflows_horizontally(css("html, .data-table, td, .table-sort span"))
+}
+
+test "a season's dates, prices and icons all show, on a phone, a tablet or a desk"
+    with scenarios, test_tabs {
+  set_time_limit(2m)
+  play(() => {
+    tab = sample_with_june().open_tab("/seasons")
+    for width in [390, 820, 1024, 1280] {
+      tab.resize(width, 1000)
+      expect not is_cut_off(tab) and tab.has_text(css("tbody"), "Jun 1 – Jun 30, 2027")
+      expect tab.texts(css(".prices p"))
+        == ["Garden Double", "Twin", "Lake View King", "Attic Suite"].map(
+          name => Text("{name} $149.00, weekends $189.00")
+        )
+      boxes = tab.bounding_boxes(css(".prices p, .row-buttons svg"))
+      expect boxes.size == 6 and boxes.all(it => it.x >= 0.0 and it.x + it.width <= F64(width))
+    }
   })
 }
