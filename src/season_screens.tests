@@ -1,6 +1,7 @@
 // What the manager and a clerk see and do on the screens for seasons.
 import calls { Seen }
 import test_tabs { BrowserTab, css }
+import time { Date }
 import server/scenarios { TestClient, wait }
 import ./account { signed_in }
 import ./main { play }
@@ -159,5 +160,26 @@ test "a season's dates, prices and icons all show, on a phone, a tablet or a des
       boxes = tab.bounding_boxes(css(".prices p, .row-buttons svg"))
       expect boxes.size == 6 and boxes.all(it => it.x >= 0.0 and it.x + it.width <= F64(width))
     }
+  })
+}
+
+test "no table is cut off at any width, even with long names and dates" with scenarios, test_tabs {
+  set_time_limit(4m)
+  play(() => {
+    manager = sample_with_june()
+    attic = add_room(manager, "Panoramic penthouse with a terrace", 1, 12_500)
+    var holidays = season("Christmas and New Year holidays", "12-20", "12-31", attic, minimum: 14)
+    holidays.last_night = Date { year: 2028, month: 1, day: 30 }
+    holidays.lines[0] = SeasonLine { room_type: attic, nightly: 14_900, weekend: 18_900 }
+    _ = manager.send(Server.seasons.add(holidays))
+
+    tab = manager.open_tab(each("/seasons", "/rooms", "/stays"))
+    var cut_off_at = List<Int>()
+    for width in 330..1400 by 40 {
+      tab.resize(width, 1000)
+      if is_cut_off(tab) { cut_off_at.push(width) }
+    }
+
+    expect cut_off_at == []
   })
 }
