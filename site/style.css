@@ -70,8 +70,8 @@ h1 { font-size: 1.9rem }
   .with-aside { grid-template-columns: minmax(0, 1fr) var(--aside-width, 21rem) }
 }
 
-/* On a phone a table's rows are cards. Their icons are a finger wide, and a finger apart. */
-@media (width <= 48rem) {
+/* A narrow table's rows are cards. Their icons are a finger wide, and a finger apart. */
+@container (width < 48rem) {
   .row-buttons { display: inline-flex; gap: 1.25rem; margin-block: -0.75rem; vertical-align: middle }
   .row-buttons > .icon { width: 2.75rem; height: 2.75rem; margin: 0 }
 

@@ -175,7 +175,7 @@ test "no table is cut off at any width, even with long names and dates" with sce
 
     tab = manager.open_tab(each("/seasons", "/rooms", "/stays"))
     var cut_off_at = List<Int>()
-    for width in 330..1400 by 40 {
+    for width in 330..1400 by 20 {
       tab.resize(width, 1000)
       if is_cut_off(tab) { cut_off_at.push(width) }
     }

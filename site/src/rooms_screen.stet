@@ -30,7 +30,12 @@ view RoomsScreen() at "/rooms" in Desk {
       </button>
     }
   </header>
-  <data_table.Table table={@table} label="Room types" empty="No room types have been listed yet.">
+  <data_table.Table
+    table={@table}
+    label="Room types"
+    class="in-pane"
+    empty="No room types have been listed yet."
+  >
     view cell(room, field) {
       match field {
         "details.name" => {

@@ -1,5 +1,5 @@
 .prices { display: grid; gap: 0.15rem }
 .prices p { margin: 0 }
-@media (width >= 48rem) {
+@container (width >= 48rem) {
   .prices { padding-block: 0.5rem }
 }

@@ -29,21 +29,23 @@ view SeasonsScreen() at "/seasons" in Desk {
   <data_table.Table
     table={@table}
     label="Seasons"
+    class="in-pane"
     empty="No seasons have been added yet."
     cell={SeasonCell}
   />
 }
 
+// These have to fit in 768 pixels, below which the rows are cards. One with no width needs 120.
 fn columns(is_manager: Bool) -> List<data_table.Column> {
   var shown: List<data_table.Column> = [
     data_table.column("name", "Season", cell_class: "wrap"),
-    data_table.column("first_night", "Nights"),
-    data_table.column("minimum", "Minimum stay"),
+    data_table.column("first_night", "Nights", cell_class: "wrap"),
+    data_table.column("minimum", "Minimum stay", width: 144),
     data_table.column(
       "rooms",
       "Prices",
       sortable: false,
-      width: 320,
+      width: 280,
       cell_class: "wrap",
       has_data: false,
     ),

@@ -47,7 +47,13 @@ view StaysScreen(
     </hgroup>
     <BookLink/>
   </header>
-  <DataTable table={@table} label="Stays" empty="No stays have been booked yet." cell={StayCell}/>
+  <DataTable
+    table={@table}
+    label="Stays"
+    class="in-pane"
+    empty="No stays have been booked yet."
+    cell={StayCell}
+  />
 }
 
 fn columns() -> List<data_table.Column> {
