@@ -228,7 +228,7 @@ fn minimums_are_met(before: State, after: State, tonight: Date) -> Bool {
   })
 }
 
-fn comes_back_for_its_wedding(before: State, after: State, key: (Int, Date)) -> Bool {
+pub fn comes_back_for_its_wedding(before: State, after: State, key: (Int, Date)) -> Bool {
   before.stays.get(key.0) is some(stay)
     and stay.is_canceled
     and stay.party is some(id)

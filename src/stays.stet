@@ -216,6 +216,12 @@ fn restore(edit db: State, edit tx: Tx, number: Int, stay: Stay) {
   prove every date in dates { db.nights.row((number, date))?.date == date }
   minimums.check(db, db.tonight(tx.now), number, stay.dates, dates)
   db.stays.put(number, stay)
+  prove every date: Date {
+    if stay.dates.has_night(date) {
+      dates.has(date) or state.comes_back_for_its_wedding(old db, db, (number, date))
+    }
+  }
+
   _ = db.canceled_nights.remove_range(:under(number))
   history.record(edit db, edit tx, number, stay, :brought_back)
 }
