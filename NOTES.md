@@ -1,7 +1,9 @@
 # Notes
 
 ## Open questions
-None.
+Each says what the app does today.
+- **Should the manager's forms also give a reason before she presses?** They don't, whether they've just been opened or were left open. A deadline that has passed, a count that's too low, a new currency once there's a stay, and removing a room type that's in use are each refused when she presses.
+- **What of an older invitation, if a manager was disabled or demoted before the app kept senders?** It works until the next manager is, since nothing says who sent it. README.md says to look through People.
 
 ## Rules that always hold
 
@@ -80,7 +82,8 @@ None.
 - Two room types can't share a name, and one that a stay or a block uses, or that a season prices, can't be removed.
 - A room type's count also shows on the nights before it was listed, and one that's removed is gone from those. So listing a new wing raises last month's total on the calendar.
 
-### Settings
+### Screens
+- Seasons, Rooms and Stays show each row as a card where a table wouldn't fit, as on a phone or an upright tablet.
 - "Time zone" lists the zones whose names contain what's typed, in capitals or not, and with a space or an underscore. If there are none, it says so.
 
 ### Limits
