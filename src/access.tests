@@ -1,11 +1,9 @@
 import server/access_test { Customer }
 import server/scenarios { anonymous }
 import server/two_worlds
-import ./account { signed_in }
-import ./inn { open_inn }
+import ./helpers { clerk, invited, open_inn, signed_in, to_book }
 import ./main { play }
-import ./people { clerk, invited }
-import ./stays { to_book }
+import ./people
 
 // This finds each export by itself, and fails if a visitor or a former employee can use one, or if
 // a clerk can use one that's for managers. Everything is `:shared`, since they all keep one book.

@@ -1,18 +1,11 @@
 import server/scenarios { wait }
 import ../share/dates { days_after }
-import ./deadlines { until_deadline }
-import ./inn { Inn, march, open_inn }
-import ./main { play }
-import ./people { clerk }
-import ./rooms { add_room, listed_room, set_room }
-import ./stays { booked, nights_of }
-
-pub fn edit_block(inn: Inn, id: Str, make_edit: fn(edit Terms)) {
-  saved = inn.manager.send(Server.blocks.terms(id))
-  var typed = copy saved
-  make_edit(edit typed)
-  _ = inn.manager.send(Server.blocks.update(id, Edit.of(saved, typed)))
+import ./helpers {
+  add_room, booked, clerk, edit_block, listed_room, march, nights_of, open_inn, set_room,
+  until_deadline,
 }
+import ./main { play }
+import ./rooms
 
 test "two weddings can't hold the same room" with scenarios {
   play(() => {

@@ -1,13 +1,9 @@
 import test_tabs { BrowserTab, css }
 import server/scenarios { wait }
-import ./deadlines { until_deadline }
-import ./inn { open_inn }
+import ./helpers {
+  add_season, add_seasons, booked, clerk, open_inn, open_resort, season, set_room, until_deadline,
+}
 import ./main { play }
-import ./people { clerk }
-import ./resort { open_resort }
-import ./rooms { set_room }
-import ./seasons { add_season, add_seasons, season }
-import ./stays { booked }
 
 // The figures of one kind that a row draws for its first four nights.
 fn figures(tab: BrowserTab, row: Str, kind: Str) -> Text {

@@ -1,45 +1,14 @@
 import tasks
 import server/scenarios { TestClient, kill, move_clock, start, wait }
-import ./blocks { edit_block }
-import ./calendar
-import ./deadlines { until_deadline }
-import ./history
-import ./inn { Inn, march, open_inn }
+import ./helpers {
+  add_summer_and_wedding, booked, bring_back, cancel, canceled_stay, clerk, edit_block, edit_season,
+  events, march, nights_of, on, open_inn, open_resort, rooms_on, season, set_room, to_bring_back,
+  to_cancel, to_change, to_delete_season, until_deadline,
+}
 import ./main { play }
-import ./people { clerk }
-import ./resort { Resort, on, open_resort }
-import ./rooms { set_room }
-import ./seasons { SeasonLine, add_season, edit_season, season, to_delete_season }
-import ./stays { booked, nights_of, to_bring_back, to_cancel, to_change }
+import ./seasons { SeasonLine }
+import ./stays
 import ./weddings
-
-// Gives the resort its Summer, with Doubles at $150, or $180 on weekends, and the Lee wedding, with
-// two Doubles. This returns their ids.
-pub fn add_summer_and_wedding(resort: Resort) -> (Text, Text) {
-  var summer = season("Summer", "07-01", "08-31", resort.double)
-  summer.lines[0] = SeasonLine { room_type: resort.double, nightly: 150, weekend: 180 }
-  (add_season(resort, summer), resort.add_wedding(rooms: 2))
-}
-
-pub fn rooms_on(resort: Resort, room_type: Str, day: Str) -> Text {
-  resort.manager.send(Server.calendar.night(room_type, on(day))).tally.in_words()
-}
-
-pub fn cancel(client: TestClient, number: Int) { client.send(to_cancel(client, number)) }
-
-pub fn bring_back(client: TestClient, number: Int) { client.send(to_bring_back(client, number)) }
-
-// Books a stay and cancels it.
-pub fn canceled_stay(inn: Inn, room_type: Str, first: Int, end: Int, party: Text? = none) -> Int {
-  number = booked(inn.manager, room_type, first, end, party)
-  cancel(inn.manager, number)
-  number
-}
-
-// Gives the newest first.
-pub fn events(client: TestClient, number: Int) -> List<Text> {
-  client.send(Server.history.of_stay(number)).map(entry => Text(entry.event.name))
-}
 
 fn is_left_canceled(client: TestClient, number: Int) -> Bool {
   client.send(Server.stays.booking(number)).is_canceled and events(client, number)[0] == "canceled"

@@ -1,20 +1,16 @@
 // What a clerk sees and does on a canceled stay's screen.
 import calls { Seen }
-import test_tabs { BrowserTab, css }
+import test_tabs { css }
 import server/scenarios { kill, start, wait }
 import ../share/bill { Item }
-import ./account { signed_in }
-import ./canceled { add_summer_and_wedding, bring_back, cancel, canceled_stay, events, rooms_on }
-import ./deadlines { until_deadline }
-import ./inn { open_inn }
+import ./helpers {
+  Resort, add_season, add_summer_and_wedding, bill_rows, booked, bring_back, cancel, canceled_stay,
+  clerk, edit_season, events, on, open_inn, open_resort, rooms_on, season, set_room, signed_in,
+  to_book_as, until_deadline,
+}
 import ./main { play, play_with_old_book }
-import ./people { clerk }
-import ./resort { Resort, on, open_resort }
-import ./rooms { set_room }
-import ./seasons { add_season, edit_season, season }
-import ./stays { Request, booked, to_book_as }
-
-fn bill_rows(tab: BrowserTab) -> List<Text> { tab.texts(css(".bill tbody tr, .bill tfoot tr")) }
+import ./seasons
+import ./stays { Request }
 
 test "a second clerk is shown a canceled stay's bill, and brings it back"
     with scenarios, test_tabs {

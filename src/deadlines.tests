@@ -2,28 +2,19 @@ import calls { ExportCall, Seen }
 import server/saved_state
 import server/scenarios { kill, move_clock, start, wait }
 import ../share/dates { Dates }
-import ./blocks { Terms, edit_block }
+import ./blocks { Terms }
 import ./calendar
-import ./hotel { set_hotel }
-import ./inn { Inn, march, open_inn }
+import ./helpers {
+  Inn, ask, booked, clerk, edit_block, is_release_saved, march, open_inn, set_hotel, set_room,
+  to_cancel, until_deadline,
+}
 import ./main { play }
-import ./people { clerk }
-import ./quotes { ask }
-import ./rooms { set_room }
+import ./quotes
 import ./rows { Stay }
 import ./state { sample_state }
-import ./stays { GuestDetails, booked, to_cancel }
+import ./stays { GuestDetails }
 import ./today
 import ./weddings
-
-// A scene starts at 09:00 on March 1, and the wedding's deadline is at 18:00 on March 5.
-pub const until_deadline = 105h
-
-// A query counts an overdue block as released, so this asks from before the deadline.
-pub fn is_release_saved(inn: Inn) -> Bool {
-  move_clock(-2h)
-  not inn.wedding_head().is_open
-}
 
 test "a block's rooms go on sale at its deadline, and no sooner" with scenarios {
   play(() => {

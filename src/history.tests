@@ -1,10 +1,9 @@
 import calls { Edit }
 import server/scenarios
 import ./account
-import ./inn { open_inn }
+import ./helpers { booked, clerk, open_inn, to_cancel, to_change }
 import ./main { play }
-import ./people { clerk }
-import ./stays { GuestDetails, booked, to_cancel, to_change }
+import ./stays { GuestDetails }
 
 test "a stay's history has each change, but not a save that changed nothing" with scenarios {
   play(() => {

@@ -1,18 +1,9 @@
 import random
 import test_tabs { css, role }
-import server/scenarios { TestClient, wait }
-import ./account { signed_in }
-import ./inn { open_inn }
+import server/scenarios { wait }
+import ./helpers { add_room, booked, clerk, open_inn, set_hotel, set_room, signed_in, to_cancel }
 import ./main { play }
-import ./people { clerk }
-import ./rooms { add_room, set_room }
-import ./stays { booked, to_cancel }
 import ./today
-
-pub fn set_hotel(client: TestClient, zone: Str, currency: Currency = :usd) {
-  saved = client.send(Server.hotel.settings())
-  _ = client.send(Server.hotel.update(Edit.of(saved, Settings { ..saved, zone, currency })))
-}
 
 test "a manager names the hotel, and picks its zone and currency" with scenarios, test_tabs {
   play(() => {

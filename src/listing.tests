@@ -1,22 +1,7 @@
 import test_tabs { css }
-import server/scenarios { wait }
-import ./inn { Inn, open_inn }
+import server/scenarios
+import ./helpers { busy_inn }
 import ./main { play }
-import ./stays { booked, to_cancel }
-
-// It's then March 4, and there's a stay with each status.
-pub fn busy_inn() -> Inn {
-  inn = open_inn()
-  desk = inn.manager
-  _ = booked(desk, inn.double, 1, 3, name: "Pat Past")
-  _ = booked(desk, inn.double, 2, 4, name: "Lou Leaving")
-  _ = booked(desk, inn.suite, 3, 6, name: "Sam Staying")
-  _ = booked(desk, inn.double, 4, 5, name: "Áda Arriving")
-  _ = booked(desk, inn.double, 11, 13, inn.add_wedding(), name: "Uma Upcoming")
-  desk.send(to_cancel(desk, booked(desk, inn.double, 4, 7, name: "Cal Canceled")))
-  wait(72h)
-  inn
-}
 
 test "the list has every stay, newest first, with its status and total" with scenarios, test_tabs {
   play(() => {

@@ -4,8 +4,7 @@ import server/password_reset
 import server/rules
 import server/scenarios
 import ../share/dates { Dates }
-import ./account { signed_in }  // so that stet eval has it
-import ./inn { march }
+import ./helpers { march, signed_in }  // so that stet eval has signed_in
 import ./rows { Stay }
 import ./stays { GuestDetails }
 

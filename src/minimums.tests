@@ -1,11 +1,9 @@
 import test_tabs { css }
 import server/scenarios { wait }
-import ./account { signed_in }
+import ./helpers {
+  Resort, add_season, add_seasons, clerk, edit_season, open_resort, season, signed_in, to_cancel,
+}
 import ./main { play }
-import ./people { clerk }
-import ./resort { Resort, open_resort }
-import ./seasons { add_season, add_seasons, edit_season, season }
-import ./stays { to_cancel }
 
 const too_short = "That stay is too short. Regatta has a minimum of 3 nights."
 

@@ -3,14 +3,15 @@ import calls { Seen }
 import test_tabs { BrowserTab, css }
 import server/scenarios { move_clock, wait }
 import ./blocks { Terms }
-import ./canceled { bring_back, cancel, canceled_stay }
-import ./inn { Inn, march, open_inn }
+import ./helpers {
+  Inn, add_room, booked, bring_back, cancel, canceled_stay, clerk, invited, listed_room, march,
+  open_inn, press_keys, season,
+}
 import ./main { play }
-import ./people { clerk, invited }
-import ./rooms { add_room, listed_room }
-import ./seasons { season }
-import ./stays { booked }
-import ./typing { press_keys }
+import ./people
+import ./rooms
+import ./seasons
+import ./stays
 
 // From the start of a scene to 3:55 on March 2.
 const until_small_hours = 18h + 55m

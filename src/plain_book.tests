@@ -4,14 +4,15 @@ import calls { Edit, Seen }
 import random
 import server/scenarios { wait }
 import ../share/values { Money, Price }
-import ./blocks { TermsLine, edit_block }
-import ./inn { Inn, march, open_inn }
-import ./main { play }
-import ./quotes { ask }
-import ./rooms { set_room, set_weekend_price }
-import ./seasons { SeasonLine, SeasonTerms }
-import ./stays { booked, nights_of, to_bring_back, to_cancel, to_change }
+import ./blocks { TermsLine }
 import ./calendar
+import ./helpers {
+  Inn, ask, booked, bring_back, cancel, edit_block, march, nights_of, open_inn, set_room,
+  set_weekend_price, to_bring_back, to_cancel, to_change,
+}
+import ./main { play }
+import ./quotes
+import ./seasons { SeasonLine, SeasonTerms }
 import ./today
 
 const last_day = 18

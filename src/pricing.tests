@@ -1,10 +1,10 @@
 import test_tabs { css }
 import server/scenarios { wait }
+import ./helpers {
+  add_seasons, clerk, edit_season, itemized, open_resort, set_weekend_price, to_delete_season,
+}
 import ./main { play }
-import ./resort { itemized, open_resort }
-import ./people { clerk }
-import ./rooms { set_weekend_price }
-import ./seasons { SeasonLine, add_seasons, edit_season, to_delete_season }
+import ./seasons { SeasonLine }
 import ./stays
 
 // ## Weekends

@@ -1,27 +1,8 @@
-import calls { ExportCall }
-import server/scenarios { TestClient, wait }
+import server/scenarios { wait }
 import ../share/bill
 import ./blocks { Terms }
-import ./deadlines { until_deadline }
-import ./inn { march, open_inn }
+import ./helpers { ask, booked, in_brief, march, open_inn, until_deadline }
 import ./main { play }
-import ./stays { booked }
-
-// Returns the offer, or fails with the reason why there's none, as saving would.
-pub fn ask<T: Owned + Copy>(client: TestClient, call: ExportCall<Answer<T>>) -> T {
-  match client.send(call) {
-    :offer(offered) => offered
-    :refusal(reason) => fail calls.invalid(reason)
-  }
-}
-
-// Writes each night as its day of the month, its stock, its price and any wording.
-pub fn in_brief(items: [Item]) -> List<Text> {
-  items.map(night => {
-    basis = night.basis.in_words() else ""
-    Text("{night.date.day} {night.block_name else "general"} {night.price} {basis}".trim())
-  })
-}
 
 test "a wedding guest's nights beyond the block come from general stock" with scenarios {
   play(() => {

@@ -5,14 +5,14 @@ import sim
 import tasks
 import server/scenarios { becomes_true, checkpoint, move_clock, wait }
 import ./blocks { Terms }
-import ./canceled { canceled_stay }
-import ./deadlines { is_release_saved }
+import ./helpers {
+  Inn, booked, canceled_stay, is_release_saved, listed_room, march, nights_of, open_inn, season,
+  set_room, to_book, to_bring_back, to_cancel,
+}
 import ./history
-import ./inn { Inn, march, open_inn }
 import ./main { play }
-import ./rooms { RoomDetails, listed_room, set_room }
-import ./seasons { season }
-import ./stays { booked, nights_of, to_book, to_bring_back, to_cancel }
+import ./rooms { RoomDetails }
+import ./seasons
 
 // Returns "ok", or why the call was refused. Signing a clerk in would leave time for fewer orders,
 // so the manager makes every call.

@@ -1,28 +1,7 @@
 import test_tabs { css, role }
-import server/scenarios { TestClient, wait }
-import ./account { signed_in }
-import ./hotel { set_hotel }
-import ./inn { open_inn }
+import server/scenarios { wait }
+import ./helpers { add_room, clerk, listed_room, open_inn, set_hotel, set_room, signed_in }
 import ./main { play }
-import ./people { clerk }
-
-pub fn add_room(manager: TestClient, name: Str, count: Int, price: Price) -> Text {
-  manager.send(Server.rooms.add(RoomDetails { name, description: "", count, price }))
-}
-
-pub fn listed_room(client: TestClient, id: Str) -> ListedRoom {
-  client.send(Server.rooms.list()).first_where(room => room.id == id) else panic("not listed")
-}
-
-pub fn set_room(manager: TestClient, id: Str, count: Int, price: Price) {
-  saved = listed_room(manager, id).details
-  _ = manager.send(Server.rooms.update(id, Edit.of(saved, RoomDetails { ..saved, count, price })))
-}
-
-pub fn set_weekend_price(manager: TestClient, id: Str, weekend_price: Price?) {
-  saved = listed_room(manager, id).details
-  _ = manager.send(Server.rooms.update(id, Edit.of(saved, RoomDetails { ..saved, weekend_price })))
-}
 
 test "a manager adds, edits and removes a room type" with scenarios, test_tabs {
   play(() => {

@@ -1,8 +1,7 @@
 import test_tabs { css }
 import server/scenarios
-import ./account { signed_in }
+import ./helpers { clerk, signed_in }
 import ./main { play }
-import ./people { clerk }
 
 test "only a manager loads the sample, and only into an empty book" with scenarios, test_tabs {
   play(() => {

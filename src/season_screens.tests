@@ -3,13 +3,13 @@ import calls { Seen }
 import test_tabs { BrowserTab, css }
 import time { Date }
 import server/scenarios { TestClient, wait }
-import ./account { signed_in }
+import ./helpers {
+  add_room, add_season, add_seasons, clerk, listed_room, open_resort, season, signed_in,
+}
 import ./main { play }
-import ./people { clerk }
-import ./resort { open_resort }
-import ./rooms { add_room, listed_room }
+import ./rooms
 import ./sample
-import ./seasons { SeasonLine, SeasonTerms, add_season, add_seasons, season }
+import ./seasons { SeasonLine, SeasonTerms }
 
 fn rows(tab: BrowserTab) -> List<Text> { tab.texts(css("tbody tr")) }
 

@@ -1,61 +1,10 @@
-import calls { ExportCall }
 import server/scenarios
+import ./helpers {
+  add_season, add_seasons, clerk, edit_season, listed_room, on, open_resort, season,
+  to_delete_season, to_edit_season,
+}
 import ./main { play }
-import ./people { clerk }
-import ./resort { Resort, on, open_resort }
-import ./rooms { listed_room }
-
-// A season in which one room type is $200 a night.
-pub fn season(
-  name: Name,
-  first: Str,
-  last: Str,
-  room_type: Str,
-  minimum: MinimumStay = 1,
-) -> SeasonTerms {
-  lines: List<SeasonLine> = [SeasonLine { room_type, nightly: 200 }]
-  SeasonTerms { name, first_night: on(first), last_night: on(last), minimum, lines }
-}
-
-pub fn add_season(resort: Resort, typed: SeasonTerms) -> Text {
-  resort.manager.send(Server.seasons.add(typed))
-}
-
-// Summer is July and August, with Doubles at $150, or $180 on weekends. Within it, the Regatta has
-// the nights of July 9 to 11, a Friday to a Sunday, at $220 and with a minimum of 3. This returns
-// their ids. The order shouldn't matter, so it can be turned round.
-pub fn add_seasons(resort: Resort, is_regatta_first: Bool = false) -> (Text, Text) {
-  var summer = season("Summer", "07-01", "08-31", resort.double)
-  var regatta = season("Regatta", "07-09", "07-11", resort.double, minimum: 3)
-  summer.lines[0] = SeasonLine { room_type: resort.double, nightly: 150, weekend: 180 }
-  regatta.lines[0].nightly = 220
-  if not is_regatta_first {
-    return (add_season(resort, summer), add_season(resort, regatta))
-  }
-
-  regatta_id = add_season(resort, regatta)
-  (add_season(resort, summer), regatta_id)
-}
-
-pub fn to_edit_season(
-  resort: Resort,
-  id: Str,
-  make_edit: fn(edit SeasonTerms),
-) -> ExportCall<SeasonTerms> {
-  saved = resort.manager.send(Server.seasons.terms(id))
-  var typed = copy saved
-  make_edit(edit typed)
-  Server.seasons.update(id, Edit.of(saved, typed))
-}
-
-pub fn edit_season(resort: Resort, id: Str, make_edit: fn(edit SeasonTerms)) {
-  _ = resort.manager.send(to_edit_season(resort, id, make_edit))
-}
-
-pub fn to_delete_season(resort: Resort, id: Str) -> ExportCall<()> {
-  all = resort.manager.send(Server.seasons.list())
-  Server.seasons.delete(Seen.of(all.first_where(it => it.id == id) else panic("not listed")))
-}
+import ./rooms
 
 test "two seasons for a room type only overlap if one is within the other, and shorter"
     with scenarios {

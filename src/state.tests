@@ -2,7 +2,7 @@
 // rule were weakened or removed.
 import ../share/dates { Dates }
 import ./canceled
-import ./inn { march }
+import ./helpers { march }
 import ./rows { Allotment, Rates, Stock }
 
 const double = RoomType { name: "Double", description: "", count: 3, price: 100 }

@@ -1,17 +1,12 @@
 // What a clerk sees and does on the screens for one stay.
 import test_tabs { BrowserTab, css }
 import server/scenarios { wait }
-import ./blocks { edit_block }
-import ./deadlines { until_deadline }
+import ./helpers {
+  bill_rows, booked, clerk, edit_block, march, open_inn, set_hotel, set_room, to_change,
+  until_deadline,
+}
 import ./history
-import ./hotel { set_hotel }
-import ./inn { march, open_inn }
 import ./main { play }
-import ./people { clerk }
-import ./rooms { set_room }
-import ./stays { booked, to_change }
-
-fn bill_rows(tab: BrowserTab) -> List<Text> { tab.texts(css(".bill tbody tr, .bill tfoot tr")) }
 
 test "a stay's screen itemizes its price, and says which stock supplies each night"
     with scenarios, test_tabs {

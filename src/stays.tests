@@ -1,86 +1,11 @@
-import calls { ExportCall }
 import tasks
-import server/scenarios { TestClient, anonymous, kill, start, wait }
-import ./deadlines { until_deadline }
-import ./hotel { set_hotel }
-import ./inn { march, open_inn }
+import server/scenarios { anonymous, kill, start, wait }
+import ./helpers {
+  booked, clerk, listed_room, nights_of, open_inn, set_hotel, set_room, to_book, to_cancel,
+  to_change, until_deadline,
+}
 import ./main { play }
-import ./people { clerk }
-import ./quotes { Quote, ask, in_brief }
-import ./rooms { listed_room, set_room }
-
-fn items_for(room_type: Str, offered: [Quote]) -> Seen<List<Item>> {
-  Seen.of(
-    copy (offered.first_where(it => it.room_type == room_type) else panic("not quoted")).items
-  )
-}
-
-// Gets a quote for two days in March, and returns the call that would book it.
-pub fn to_book(
-  client: TestClient,
-  room_type: Str,
-  arrival: Int,
-  departure: Int,
-  party: Text? = none,
-  name: Str = "Ida Marsh",
-) -> ExportCall<Int> {
-  request = Request { room_type, arrival: march(arrival), departure: march(departure) }
-  to_book_as(client, request, party, name)
-}
-
-pub fn to_book_as(
-  client: TestClient,
-  request: Request,
-  party: Text?,
-  name: Str = "Ida Marsh",
-) -> ExportCall<Int> {
-  offered = ask(client, Server.quotes.for_booking(request.arrival, request.departure, party))
-  Server.stays.book(request, party, items_for(request.room_type, offered), GuestDetails { name })
-}
-
-pub fn booked(
-  client: TestClient,
-  room_type: Str,
-  arrival: Int,
-  departure: Int,
-  party: Text? = none,
-  name: Str = "Ida Marsh",
-) -> Int {
-  client.send(to_book(client, room_type, arrival, departure, party, name))
-}
-
-// Gets a quote for new dates, and returns the call that would change the stay.
-pub fn to_change(
-  client: TestClient,
-  number: Int,
-  room_type: Str,
-  arrival: Int,
-  departure: Int,
-) -> ExportCall<()> {
-  request = Request { room_type, arrival: march(arrival), departure: march(departure) }
-  to_change_as(client, number, request)
-}
-
-pub fn to_change_as(client: TestClient, number: Int, request: Request) -> ExportCall<()> {
-  offered = ask(client, Server.quotes.for_change(number, request.arrival, request.departure))
-  seen = Seen.of(client.send(Server.stays.booking(number)))
-  Server.stays.change(seen, request, items_for(request.room_type, offered))
-}
-
-pub fn to_cancel(client: TestClient, number: Int) -> ExportCall<()> {
-  Server.stays.cancel(Seen.of(client.send(Server.stays.booking(number))))
-}
-
-// Asks what a canceled stay would come back with, and returns the call that would bring it back.
-pub fn to_bring_back(client: TestClient, number: Int) -> ExportCall<()> {
-  offered = ask(client, Server.quotes.for_bringing_back(number))
-  seen = Seen.of(client.send(Server.stays.booking(number)))
-  Server.stays.bring_back(seen, Seen.of(offered.items))
-}
-
-pub fn nights_of(client: TestClient, number: Int) -> List<Text> {
-  in_brief(client.send(Server.stays.booking(number)).items)
-}
+import ./rooms
 
 // ## Booking
 

@@ -1,12 +1,9 @@
 import test_tabs { css }
 import server/scenarios { becomes_true, wait }
-import ./account { signed_in }
 import ./blocks { Terms }
-import ./inn { march, open_inn }
-import ./listing { busy_inn }
+import ./helpers { booked, busy_inn, march, open_inn, signed_in }
 import ./main { play }
 import ./sample
-import ./stays { booked }
 
 test "today has who comes, goes and stays, and follows another clerk's booking"
     with scenarios, test_tabs {

@@ -3,9 +3,9 @@ import test_tabs { BrowserTab, css }
 import time { Date }
 import server/scenarios { wait }
 import ../share/dates { days_after }
-import ./inn { march, open_inn }
+import ./helpers { booked, march, open_inn, press_keys, to_book_as, to_change }
 import ./main { play }
-import ./stays { Request, booked, to_book_as, to_change }
+import ./stays { Request }
 
 data Form { address: Text, entries: List<(Text, Text)>, choice: Text? = none }
 
@@ -68,13 +68,6 @@ test "a half-made change starts over if the stay is changed while the clerk is a
       == ["{march(arrival)}", "{march(departure)}"]
     expect tab.is_disabled("Save the change")
   })
-}
-
-// Asking for a box moves the test to Chromium, whose date fields take one key at a time.
-pub fn press_keys(tab: BrowserTab, label: Str, keys: [Str]) {
-  _ = tab.bounding_box(label)
-  tab.press_in(label, keys[0])
-  for key in keys[1..] { tab.press(key) }
 }
 
 test "a departure of April 31 isn't booked as April 3" with scenarios, test_tabs {

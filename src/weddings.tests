@@ -1,12 +1,9 @@
 import calls { Seen }
 import test_tabs { BrowserTab, css }
 import server/scenarios { wait }
-import ./blocks { edit_block }
-import ./inn { open_inn }
+import ./helpers { add_room, booked, clerk, edit_block, listed_room, open_inn, to_cancel }
 import ./main { play }
-import ./people { clerk }
-import ./rooms { add_room, listed_room }
-import ./stays { booked, to_cancel }
+import ./rooms
 
 test "a wedding shows how much of its block is booked, and by whom" with scenarios, test_tabs {
   play(() => {
