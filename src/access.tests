@@ -1,7 +1,7 @@
 import server/access_test { Customer }
 import server/scenarios { anonymous }
 import server/two_worlds
-import ./helpers { clerk, invited, open_inn, signed_in, to_book }
+import ./helpers { clerk, invited, march, open_inn, signed_in }
 import ./main { play }
 import ./people
 
@@ -35,8 +35,8 @@ test "a visitor can't tell who is staying" with scenarios {
     _ = worlds.secretly_either(
       owner: desk,
       outsiders: [anonymous()],
-      () => desk.post_call(to_book(desk, inn.double, 1, 2, name: "Ida Marsh")),
-      () => desk.post_call(to_book(desk, inn.double, 1, 2, name: "Eve Stone")),
+      () => desk.post_call(inn.to_book(inn.double, march(1), march(2), name: "Ida Marsh")),
+      () => desk.post_call(inn.to_book(inn.double, march(1), march(2), name: "Eve Stone")),
     )
   })
 }

@@ -1,8 +1,7 @@
 import server/scenarios { wait }
 import ../share/dates { days_after }
 import ./helpers {
-  add_room, booked, clerk, edit_block, listed_room, march, nights_of, open_inn, set_room,
-  until_deadline,
+  add_room, clerk, december, february, listed_room, march, open_inn, set_room, until_deadline,
 }
 import ./main { play }
 import ./rooms
@@ -14,9 +13,9 @@ test "two weddings can't hold the same room" with scenarios {
     expect inn.add_wedding(rooms: 2) fails e
       and e.message
         == "The hotel has 1 Double room to spare on Fri, Mar 12, and this block needs 2."
-    edit_block(inn, first, typed => { typed.lines[0].rooms = 1 })
+    inn.edit_block(first, typed => { typed.lines[0].rooms = 1 })
     _ = inn.add_wedding(rooms: 2)
-    expect edit_block(inn, first, typed => { typed.lines[0].rooms = 2 }) fails e
+    expect inn.edit_block(first, typed => { typed.lines[0].rooms = 2 }) fails e
       and e.message.contains("to spare")
   })
 }
@@ -27,8 +26,8 @@ test "each mistake in a block is explained" with scenarios {
     usual = inn.wedding_terms()
     mistakes = [
       (Terms { ..usual, departure: march(12) }, "after the arrival"),
-      (Terms { ..usual, departure: Date { year: 9999, month: 12, day: 31 } }, "up to 31 nights"),
-      (Terms { ..usual, deadline_date: Date { year: 2027, month: 2, day: 28 } }, "already passed"),
+      (Terms { ..usual, departure: december(31, year: 9999) }, "up to 31 nights"),
+      (Terms { ..usual, deadline_date: february(28) }, "already passed"),
       (Terms { ..usual, deadline_date: march(13) }, "after the day of arrival"),
       (Terms { ..usual, lines: usual.lines + usual.lines }, "listed twice"),
       (Terms { ..usual, lines: [TermsLine { room_type: "attic", rooms: 1, rate: 5 }] }, "removed"),
@@ -67,22 +66,23 @@ test "a block can't shrink, move or go from under its guests, who keep their rat
   play(() => {
     inn = open_inn()
     id = inn.add_wedding()
-    (number, _) =
-      (booked(inn.manager, inn.double, 12, 13, id), booked(inn.manager, inn.double, 12, 13, id))
+    (number, _) = (
+      inn.book(inn.double, march(12), march(13), id),
+      inn.book(inn.double, march(12), march(13), id),
+    )
     reason = "The party has already booked 2 Double rooms from this block on Fri, Mar 12."
-    expect edit_block(inn, id, typed => { typed.lines[0].rooms = 1 }) fails e
-      and e.message == reason
-    expect edit_block(inn, id, typed => { typed.arrival = march(13) }) fails e
+    expect inn.edit_block(id, typed => { typed.lines[0].rooms = 1 }) fails e and e.message == reason
+    expect inn.edit_block(id, typed => { typed.arrival = march(13) }) fails e
       and e.message == reason
     expect inn.manager.send(Server.blocks.delete(Seen.of(inn.wedding_head()))) fails e
       and e.message.contains("can't be deleted")
 
-    edit_block(inn, id, typed => {
+    inn.edit_block(id, typed => {
       typed.lines[0] = TermsLine { room_type: inn.double, rooms: 3, rate: 95 }
     })
 
     expect inn.doubles(12, 13) == ["0 1 2", "0 3 0"]
-    expect nights_of(inn.manager, number) == ["12 Lee wedding 80.00"]
+    expect inn.nights_of(number) == ["12 Lee wedding 80.00"]
   })
 }
 
@@ -91,8 +91,8 @@ test "a released block can't take back rooms that have been sold" with scenarios
     inn = open_inn()
     id = inn.add_wedding(rooms: 3)
     wait(until_deadline)
-    _ = booked(inn.manager, inn.double, 13, 14)
-    expect edit_block(inn, id, typed => { typed.deadline_date = march(9) }) fails e
+    _ = inn.book(inn.double, march(13), march(14))
+    expect inn.edit_block(id, typed => { typed.deadline_date = march(9) }) fails e
       and e.message.contains("to spare on Sat, Mar 13")
     expect inn.doubles(12, 13) == ["3 0 0", "2 0 1"]
   })

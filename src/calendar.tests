@@ -1,7 +1,7 @@
 import test_tabs { BrowserTab, css }
 import server/scenarios { wait }
 import ./helpers {
-  add_season, add_seasons, booked, clerk, open_inn, open_resort, season, set_room, until_deadline,
+  clerk, july, june, march, open_inn, open_resort, season, set_room, until_deadline,
 }
 import ./main { play }
 
@@ -15,7 +15,10 @@ test "the calendar draws each night's rooms, and frees a block at its deadline"
   set_time_limit(2m)
   play(() => {
     (inn, ann) = (open_inn(), clerk("ann"))
-    _ = (booked(ann, inn.double, 11, 13, inn.add_wedding(rooms: 3)), booked(ann, inn.suite, 12, 15))
+    _ = (
+      inn.book(inn.double, march(11), march(13), inn.add_wedding(rooms: 3), by: ann),
+      inn.book(inn.suite, march(12), march(15), by: ann),
+    )
     wait(until_deadline - 1m)
     tab = ann.open_tab("/calendar?start=2027-03-11")
     expect tab.texts(css(".room th, tfoot th"))
@@ -45,10 +48,10 @@ test "the calendar draws each night's rooms, and frees a block at its deadline"
 test "a night lists who has its rooms, and leads to booking it" with scenarios, test_tabs {
   play(() => {
     (inn, ann) = (open_inn(), clerk("ann"))
-    _ = booked(ann, inn.double, 12, 13, inn.add_wedding())
+    _ = inn.book(inn.double, march(12), march(13), inn.add_wedding(), by: ann)
     _ = (
-      booked(ann, inn.double, 11, 12, name: "Gone"),
-      booked(ann, inn.suite, 12, 13, name: "Upstairs"),
+      inn.book(inn.double, march(11), march(12), name: "Gone", by: ann),
+      inn.book(inn.suite, march(12), march(13), name: "Upstairs", by: ann),
     )
     tab = ann.open_tab("/calendar")
     tab.click("A week later")
@@ -67,11 +70,14 @@ test "the calendar has the seasons in view, and each night's general price"
     with scenarios, test_tabs {
   play(() => {
     resort = open_resort()
-    _ = (add_seasons(resort, is_regatta_first: each(false, true)), resort.add_wedding())
+    _ = (
+      resort.add_summer_and_regatta(is_regatta_first: each(false, true)),
+      resort.add_july_wedding(),
+    )
     for (name, first, last) in [
-      ("Gone", "07-01", "07-07"), ("Ending", "06-01", "07-08"), ("To come", "07-22", "07-23"),
+      ("Gone", july(1), july(7)), ("Ending", june(1), july(8)), ("To come", july(22), july(23)),
     ] {
-      _ = add_season(resort, season(name, first, last, resort.suite))
+      _ = resort.add_season(season(name, first, last, resort.suite))
     }
 
     tab = clerk("ann").open_tab("/calendar?start=2027-07-08")

@@ -1,17 +1,15 @@
 import tasks
-import server/scenarios { TestClient, kill, move_clock, start, wait }
+import server/scenarios { kill, move_clock, start, wait }
 import ./helpers {
-  add_summer_and_wedding, booked, bring_back, cancel, canceled_stay, clerk, edit_block, edit_season,
-  events, march, nights_of, on, open_inn, open_resort, rooms_on, season, set_room, to_bring_back,
-  to_cancel, to_change, to_delete_season, until_deadline,
+  Inn, clerk, july, june, march, open_inn, open_resort, season, set_room, until_deadline,
 }
 import ./main { play }
 import ./seasons { SeasonLine }
 import ./stays
 import ./weddings
 
-fn is_left_canceled(client: TestClient, number: Int) -> Bool {
-  client.send(Server.stays.booking(number)).is_canceled and events(client, number)[0] == "canceled"
+fn Inn.is_left_canceled(self, number: Int) -> Bool {
+  @manager.send(Server.stays.booking(number)).is_canceled and @events(number)[0] == "canceled"
 }
 
 // ## Its bill
@@ -20,27 +18,27 @@ test "a stay comes back with the bill that it last had, whatever has become of t
     with scenarios {
   play(() => {
     resort = open_resort()
-    (desk, (summer, _)) = (resort.manager, add_summer_and_wedding(resort))
-    number = resort.book(resort.double, "06-30", "07-03")
-    cancel(desk, number)
-    set_room(desk, resort.double, 4, 110)
-    edit_season(resort, summer, typed => {
+    (summer, _) = (resort.add_summer(), resort.add_july_wedding(rooms: 2))
+    number = resort.book(resort.double, june(30), july(3))
+    resort.cancel(number)
+    set_room(resort.manager, resort.double, 4, 110)
+    resort.edit_season(summer, typed => {
       typed.name = "High Summer"
       typed.lines[0] = SeasonLine { room_type: resort.double, nightly: 160, weekend: 200 }
     })
 
-    bring_back(desk, number)
+    resort.bring_back(number)
     expect resort.bill(number) == "100, 150 (Summer), 180 (Summer, weekend) = 430"
-    resort.change(number, resort.double, "06-30", "07-05")
+    resort.change(number, resort.double, june(30), july(5))
     extended = "100, 150 (Summer), 180 (Summer, weekend), 200 (High Summer, weekend), 160 (High Summer) = 790"
     expect resort.bill(number) == extended
 
-    cancel(desk, number)
-    desk.send(to_delete_season(resort, summer))
-    bring_back(desk, number)
+    resort.cancel(number)
+    resort.manager.send(resort.to_delete_season(summer))
+    resort.bring_back(number)
     expect resort.bill(number) == extended
-    expect desk.send(Server.stays.booking(number)).dates
-      == Dates { arrival: on("06-30"), departure: on("07-05") }
+    expect resort.manager.send(Server.stays.booking(number)).dates
+      == Dates { arrival: june(30), departure: july(5) }
   })
 }
 
@@ -48,12 +46,12 @@ test "a stay that was moved between two cancelings comes back as it was at the s
     with scenarios {
   play(() => {
     inn = open_inn()
-    (desk, number) = (inn.manager, canceled_stay(inn, inn.double, 3, 6))
-    bring_back(desk, number)
-    desk.send(to_change(desk, number, inn.suite, 4, 5))
-    cancel(desk, number)
-    bring_back(desk, number)
-    expect nights_of(desk, number) == ["4 general 250.00"]
+    number = inn.book_and_cancel(inn.double, march(3), march(6))
+    inn.bring_back(number)
+    inn.change(number, inn.suite, march(4), march(5))
+    inn.cancel(number)
+    inn.bring_back(number)
+    expect inn.nights_of(number) == ["4 general 250.00"]
     expect inn.doubles(3, 5) == ["3 0 0", "3 0 0", "3 0 0"]
   })
 }
@@ -63,16 +61,17 @@ test "a stay that was moved between two cancelings comes back as it was at the s
 test "a wedding guest comes back into the block" with scenarios {
   play(() => {
     resort = open_resort()
-    (desk, (_, wedding)) = (resort.manager, add_summer_and_wedding(resort))
-    number = resort.book(resort.double, "07-08", "07-11", wedding)
-    cancel(desk, number)
-    expect rooms_on(resort, resort.double, "07-09") == "2 free, 2 blocked, 0 booked"
+    (_, wedding) = (resort.add_summer(), resort.add_july_wedding(rooms: 2))
+    number = resort.book(resort.double, july(8), july(11), wedding)
+    resort.cancel(number)
+    expect resort.rooms_on(resort.double, july(9)) == "2 free, 2 blocked, 0 booked"
 
-    bring_back(desk, number)
+    resort.bring_back(number)
     expect resort.bill(number) == "150 (Summer), 90, 90 = 330"
-    expect desk.send(Server.weddings.one(wedding)).guests.map(it => (it.number, it.status.name))
+    expect resort.manager.send(Server.weddings.one(wedding)).guests
+        .map(it => (it.number, it.status.name))
       == [(number, "upcoming")]
-    expect rooms_on(resort, resort.double, "07-09") == "2 free, 1 blocked, 1 booked"
+    expect resort.rooms_on(resort.double, july(9)) == "2 free, 1 blocked, 1 booked"
   })
 }
 
@@ -80,9 +79,9 @@ test "if the block has no room for a night any more, a free one is taken, at the
     with scenarios {
   play(() => {
     inn = open_inn()
-    (desk, wedding) = (inn.manager, inn.add_wedding(rooms: 1))
-    number = canceled_stay(inn, inn.double, 12, 13, wedding)
-    as_first_shown = to_bring_back(desk, number)
+    wedding = inn.add_wedding(rooms: 1)
+    number = inn.book_and_cancel(inn.double, march(12), march(13), wedding)
+    as_first_shown = inn.to_bring_back(number)
     rooms: List<Text> = match each(0..4) {
       0 => {
         wait(until_deadline)
@@ -94,18 +93,18 @@ test "if the block has no room for a night any more, a free one is taken, at the
         ["2 0 1", "3 0 0"]
       }
       2 => {
-        _ = booked(desk, inn.double, 12, 13, wedding)
+        _ = inn.book(inn.double, march(12), march(13), wedding)
         ["1 0 2", "2 1 0"]
       }
       else => {
-        edit_block(inn, wedding, typed => { typed.arrival = march(13) })
+        inn.edit_block(wedding, typed => { typed.arrival = march(13) })
         ["2 0 1", "2 1 0"]
       }
     }
 
-    expect desk.send(as_first_shown) fails e and e.message.contains("the stock has changed")
-    bring_back(desk, number)
-    expect nights_of(desk, number) == ["12 general 80.00"] and inn.doubles(12, 13) == rooms
+    expect inn.manager.send(as_first_shown) fails e and e.message.contains("the stock has changed")
+    inn.bring_back(number)
+    expect inn.nights_of(number) == ["12 general 80.00"] and inn.doubles(12, 13) == rooms
   })
 }
 
@@ -114,10 +113,10 @@ test "a block's new rate doesn't reach a night that comes back, and nor do its n
   play(() => {
     inn = open_inn()
     wedding = inn.add_wedding()
-    number = canceled_stay(inn, inn.double, 11, 13, wedding)
-    edit_block(inn, wedding, typed => { (typed.arrival, typed.lines[0].rate) = (march(11), 95) })
-    bring_back(inn.manager, number)
-    expect nights_of(inn.manager, number) == ["11 general 100.00", "12 Lee wedding 80.00"]
+    number = inn.book_and_cancel(inn.double, march(11), march(13), wedding)
+    inn.edit_block(wedding, typed => { (typed.arrival, typed.lines[0].rate) = (march(11), 95) })
+    inn.bring_back(number)
+    expect inn.nights_of(number) == ["11 general 100.00", "12 Lee wedding 80.00"]
     expect inn.doubles(11, 12) == ["0 2 1", "1 1 1"]
   })
 }
@@ -128,25 +127,25 @@ test "a stay is left canceled if a night has been sold, held or given up" with s
   play(() => {
     inn = open_inn()
     set_room(inn.manager, inn.double, 1, 100)
-    (desk, number) = (inn.manager, canceled_stay(inn, inn.double, 11, 13))
-    (call, cause) = (to_bring_back(desk, number), each(0..3))
+    number = inn.book_and_cancel(inn.double, march(11), march(13))
+    (call, cause) = (inn.to_bring_back(number), each(0..3))
     match cause {
-      0 => _ = booked(desk, inn.double, 12, 13)
+      0 => _ = inn.book(inn.double, march(12), march(13))
       1 => _ = inn.add_wedding(rooms: 1)
-      else => set_room(desk, inn.double, 0, 100)
+      else => set_room(inn.manager, inn.double, 0, 100)
     }
 
     (rooms, day) = (inn.doubles(11, 12), if cause == 2 { "Thu, Mar 11" } else { "Fri, Mar 12" })
-    expect desk.send(call) fails e and e.message == "No Double room is free on {day}."
-    expect is_left_canceled(desk, number) and inn.doubles(11, 12) == rooms
+    expect inn.manager.send(call) fails e and e.message == "No Double room is free on {day}."
+    expect inn.is_left_canceled(number) and inn.doubles(11, 12) == rooms
   })
 }
 
 test "a stay gets an overdue block's room, even if the job hasn't released it yet" with scenarios {
   play(() => {
     inn = open_inn()
-    number = canceled_stay(inn, inn.double, 12, 13)
-    call = to_bring_back(inn.manager, number)
+    number = inn.book_and_cancel(inn.double, march(12), march(13))
+    call = inn.to_bring_back(number)
     _ = inn.add_wedding(rooms: 3)
     move_clock(until_deadline)
     inn.manager.send(call)
@@ -157,14 +156,14 @@ test "a stay gets an overdue block's room, even if the job hasn't released it ye
 test "a stay can come back until its first night has passed, at 4:00" with scenarios {
   play(() => {
     inn = open_inn()
-    (desk, early) = (inn.manager, canceled_stay(inn, inn.double, 1, 3))
-    late = canceled_stay(inn, inn.double, 1, 3)
-    call = to_bring_back(desk, late)
+    early = inn.book_and_cancel(inn.double, march(1), march(3))
+    late = inn.book_and_cancel(inn.double, march(1), march(3))
+    call = inn.to_bring_back(late)
     wait(18h + 59m)
-    bring_back(desk, early)
+    inn.bring_back(early)
     wait(1m)
-    expect desk.send(call) fails e and e.message == "Its first night has already passed."
-    expect is_left_canceled(desk, late) and inn.doubles(1, 2) == ["2 0 1", "2 0 1"]
+    expect inn.manager.send(call) fails e and e.message == "Its first night has already passed."
+    expect inn.is_left_canceled(late) and inn.doubles(1, 2) == ["2 0 1", "2 0 1"]
   })
 }
 
@@ -172,16 +171,21 @@ test "a new minimum stops a stay from coming back just where it would stop a boo
     with scenarios {
   play(() => {
     inn = open_inn()
-    (desk, wedding) = (inn.manager, inn.add_wedding())
-    (short, long) = (canceled_stay(inn, inn.double, 3, 4), canceled_stay(inn, inn.double, 3, 5))
-    (walk_in, guest) =
-      (canceled_stay(inn, inn.double, 1, 2), canceled_stay(inn, inn.double, 12, 13, wedding))
-    call = to_bring_back(desk, short)
-    _ = desk.send(Server.seasons.add(season("Fair", "03-01", "03-14", inn.double, minimum: 2)))
+    wedding = inn.add_wedding()
+    (short, long) = (
+      inn.book_and_cancel(inn.double, march(3), march(4)),
+      inn.book_and_cancel(inn.double, march(3), march(5)),
+    )
+    (walk_in, guest) = (
+      inn.book_and_cancel(inn.double, march(1), march(2)),
+      inn.book_and_cancel(inn.double, march(12), march(13), wedding),
+    )
+    call = inn.to_bring_back(short)
+    _ = inn.add_season(season("Fair", march(1), march(14), inn.double, minimum: 2))
 
-    expect desk.send(call) fails e and e.message.contains("Fair has a minimum of 2 nights")
-    expect is_left_canceled(desk, short)
-    for number in [long, walk_in, guest] { bring_back(desk, number) }
+    expect inn.manager.send(call) fails e and e.message.contains("Fair has a minimum of 2 nights")
+    expect inn.is_left_canceled(short)
+    for number in [long, walk_in, guest] { inn.bring_back(number) }
   })
 }
 
@@ -189,12 +193,12 @@ test "a guest who had moved, and was canceled after the clock was put back, stay
     with scenarios {
   play(() => {
     inn = open_inn()
-    (desk, number) = (inn.manager, booked(inn.manager, inn.double, 1, 3))
+    number = inn.book(inn.double, march(1), march(3))
     wait(20h)
-    desk.send(to_change(desk, number, inn.suite, 1, 3))
+    inn.change(number, inn.suite, march(1), march(3))
     move_clock(-2h)
-    cancel(desk, number)
-    expect bring_back(desk, number) fails e and e.message.contains("more than one room type")
+    inn.cancel(number)
+    expect inn.bring_back(number) fails e and e.message.contains("more than one room type")
   })
 }
 
@@ -204,13 +208,13 @@ test "four clerks bring a stay back at once, and it comes back once" with scenar
   set_time_limit(2m)
   play(() => {
     inn = open_inn()
-    number = canceled_stay(inn, inn.double, 11, 13, inn.add_wedding())
+    number = inn.book_and_cancel(inn.double, march(11), march(13), inn.add_wedding())
     clerks = ["ann", "bo", "cy", "di"].map(name => clerk(name))
-    call = to_bring_back(inn.manager, number)
+    call = inn.to_bring_back(number)
     replies = simulate(only: [], () => tasks.map_index(clerks.size, i => clerks[i].post_call(call)))
     expect replies.count(reply => reply.status() == 200) == 1
     expect replies.count(reply => reply.contains("Someone may have just brought it back.")) == 3
-    expect events(inn.manager, number) == ["brought_back", "canceled", "booked"]
+    expect inn.events(number) == ["brought_back", "canceled", "booked"]
     expect inn.doubles(11, 12) == ["2 0 1", "1 1 1"]
   })
 }
@@ -219,14 +223,13 @@ test "a stay comes back once, even if the server crashes or its disk fails" with
   set_time_limit(3m)
   play(() => {
     inn = open_inn()
-    number = canceled_stay(inn, inn.double, 3, 4)
-    (client, call) =
-      (inn.manager.with_header("idempotency-key", "k1"), to_bring_back(inn.manager, number))
+    number = inn.book_and_cancel(inn.double, march(3), march(4))
+    (client, call) = (inn.manager.with_header("idempotency-key", "k1"), inn.to_bring_back(number))
     _ = simulate(() => client.post_call(call))
     client.send(call)
     kill()
     start([])
-    expect events(inn.manager, number) == ["brought_back", "canceled", "booked"]
+    expect inn.events(number) == ["brought_back", "canceled", "booked"]
     expect inn.doubles(3, 4) == ["2 0 1", "3 0 0"]
   })
 }
@@ -234,15 +237,16 @@ test "a stay comes back once, even if the server crashes or its disk fails" with
 test "a late press can't undo a newer bringing back, or a newer canceling" with scenarios {
   play(() => {
     inn = open_inn()
-    (desk, number) = (inn.manager, booked(inn.manager, inn.double, 3, 4))
-    late_canceling = to_cancel(desk, number)
-    cancel(desk, number)
-    late_bringing_back = to_bring_back(desk, number)
-    bring_back(desk, number)
-    expect desk.send(late_canceling) fails e and e.message.contains("Someone has changed")
+    number = inn.book(inn.double, march(3), march(4))
+    late_canceling = inn.to_cancel(number)
+    inn.cancel(number)
+    late_bringing_back = inn.to_bring_back(number)
+    inn.bring_back(number)
+    expect inn.manager.send(late_canceling) fails e and e.message.contains("Someone has changed")
 
-    cancel(desk, number)
-    expect desk.send(late_bringing_back) fails e and e.message.contains("Someone has changed")
-    expect is_left_canceled(desk, number)
+    inn.cancel(number)
+    expect inn.manager.send(late_bringing_back) fails e
+      and e.message.contains("Someone has changed")
+    expect inn.is_left_canceled(number)
   })
 }

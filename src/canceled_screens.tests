@@ -1,24 +1,22 @@
 // What a clerk sees and does on a canceled stay's screen.
 import calls { Seen }
 import test_tabs { css }
+import time { Date }
 import server/scenarios { kill, start, wait }
 import ../share/bill { Item }
 import ./helpers {
-  Resort, add_season, add_summer_and_wedding, bill_rows, booked, bring_back, cancel, canceled_stay,
-  clerk, edit_season, events, on, open_inn, open_resort, rooms_on, season, set_room, signed_in,
-  to_book_as, until_deadline,
+  Inn, august, bill_rows, clerk, july, june, march, open_inn, open_resort, season, set_room,
+  signed_in, until_deadline,
 }
 import ./main { play, play_with_old_book }
-import ./seasons
-import ./stays { Request }
+import ./stays
 
 test "a second clerk is shown a canceled stay's bill, and brings it back"
     with scenarios, test_tabs {
   play(() => {
     (resort, ann) = (open_resort(), clerk("ann"))
-    _ = add_summer_and_wedding(resort)
-    request = Request { room_type: resort.double, arrival: on("06-30"), departure: on("07-03") }
-    address = "/stays/{ann.send(to_book_as(ann, request, none))}"
+    _ = (resort.add_summer(), resort.add_july_wedding(rooms: 2))
+    address = "/stays/{resort.book(resort.double, june(30), july(3), by: ann)}"
     first = ann.open_tab(address)
     first.click("Edit guest")
     first.type("Phone or email", "555-0199")
@@ -26,8 +24,8 @@ test "a second clerk is shown a canceled stay's bill, and brings it back"
     expect not first.is_visible("Bring back")
     first.click("Cancel stay")
     first.click("Cancel it")
-    nights = ["06-30", "07-01", "07-02"]
-    expect nights.all(day => rooms_on(resort, resort.double, day) == "4 free, 0 blocked, 0 booked")
+    nights = [june(30), july(1), july(2)]
+    expect nights.all(day => resort.rooms_on(resort.double, day) == "4 free, 0 blocked, 0 booked")
 
     tab = clerk("bo").open_tab(address)
     tab.click("Bring back")
@@ -47,7 +45,7 @@ test "a second clerk is shown a canceled stay's bill, and brings it back"
     wait(45s)
     expect tab.texts(css("h1, hgroup p")) == ["Ida Marsh", "Stay 1001 Upcoming"]
     expect tab.has_text(css(".guest"), "555-0199") and bill_rows(tab) == agreed
-    expect nights.all(day => rooms_on(resort, resort.double, day) == "3 free, 0 blocked, 1 booked")
+    expect nights.all(day => resort.rooms_on(resort.double, day) == "3 free, 0 blocked, 1 booked")
     expect tab.texts(css(".history li")) == [
       "Brought back by bo Double, Jun 30 – Jul 3, 2027, $430.00 Mar 1, 2027, 9:00 AM",
       "Canceled by ann Mar 1, 2027, 9:00 AM",
@@ -67,9 +65,9 @@ test "after a restart, two clerks bring a stay back at once, and the guest arriv
     with scenarios, test_tabs {
   play(() => {
     (resort, ann, bo) = (open_resort(), clerk("ann"), clerk("bo"))
-    _ = add_summer_and_wedding(resort)
-    number = resort.book(resort.suite, "03-01", "03-03")
-    cancel(ann, number)
+    _ = (resort.add_summer(), resort.add_july_wedding(rooms: 2))
+    number = resort.book(resort.suite, march(1), march(3))
+    resort.cancel(number, by: ann)
     kill()
     start([])
 
@@ -87,8 +85,8 @@ test "after a restart, two clerks bring a stay back at once, and the guest arriv
 
     expect tabs.count(tab => tab.is_visible("Stay 1001 has been brought back.")) == 1
     expect tabs.count(tab => tab.has_text(css("body"), "may have just brought it back")) == 1
-    expect events(ann, number) == ["brought_back", "canceled", "booked"]
-    expect rooms_on(resort, resort.suite, "03-01") == "1 free, 0 blocked, 1 booked"
+    expect resort.events(number) == ["brought_back", "canceled", "booked"]
+    expect resort.rooms_on(resort.suite, march(1)) == "1 free, 0 blocked, 1 booked"
     expect ann.open_tab("/").texts(css("[aria-label=Arriving] a")) == ["Ida Marsh"]
   })
 }
@@ -96,10 +94,10 @@ test "after a restart, two clerks bring a stay back at once, and the guest arriv
 test "a stay that can't come back says why, in place of the button" with scenarios, test_tabs {
   play(() => {
     inn = open_inn()
-    (desk, number) = (inn.manager, canceled_stay(inn, inn.double, 12, 13))
+    number = inn.book_and_cancel(inn.double, march(12), march(13))
     reason = match each(0..4) {
       0 => {
-        for _ in 0..3 { _ = booked(desk, inn.double, 12, 13) }
+        for _ in 0..3 { _ = inn.book(inn.double, march(12), march(13)) }
         "No Double room is free on Fri, Mar 12."
       }
       1 => {
@@ -107,7 +105,7 @@ test "a stay that can't come back says why, in place of the button" with scenari
         "No Double room is free on Fri, Mar 12. Held for Lee wedding until Mar 5, 2027, 6:00 PM."
       }
       2 => {
-        _ = desk.send(Server.seasons.add(season("Fair", "03-12", "03-14", inn.double, minimum: 2)))
+        _ = inn.add_season(season("Fair", march(12), march(14), inn.double, minimum: 2))
         "That stay is too short. Fair has a minimum of 2 nights."
       }
       else => {
@@ -116,7 +114,7 @@ test "a stay that can't come back says why, in place of the button" with scenari
       }
     }
 
-    tab = desk.open_tab("/stays/{number}")
+    tab = inn.manager.open_tab("/stays/{number}")
     expect tab.texts(css(".alert")) == ["It can't be brought back. {reason}"]
     expect tab.is_visible("Canceled") and not tab.is_visible("Bring back")
   })
@@ -126,13 +124,13 @@ test "if the room is sold while the clerk is being asked, they're told, until it
     with scenarios, test_tabs {
   play(() => {
     inn = open_inn()
-    tab = clerk("ann").open_tab("/stays/{canceled_stay(inn, inn.suite, 3, 4)}")
+    tab = clerk("ann").open_tab("/stays/{inn.book_and_cancel(inn.suite, march(3), march(4))}")
     tab.click("Bring back")
-    other = booked(inn.manager, inn.suite, 3, 4)
+    other = inn.book(inn.suite, march(3), march(4))
     wait(3s)
     expect tab.is_visible("It can't be brought back. No Suite room is free on Wed, Mar 3.")
     expect not tab.is_visible("Bring it back")
-    cancel(inn.manager, other)
+    inn.cancel(other)
     wait(3s)
     expect tab.is_visible("Bring back") and not tab.is_visible("Bring it back")
   })
@@ -142,7 +140,7 @@ test "a deadline that passes while the clerk is being asked stops one press"
     with scenarios, test_tabs {
   play(() => {
     inn = open_inn()
-    number = canceled_stay(inn, inn.double, 12, 13, inn.add_wedding())
+    number = inn.book_and_cancel(inn.double, march(12), march(13), inn.add_wedding())
     wait(until_deadline - 1m)
     tab = inn.manager.open_tab("/stays/{number}")
     tab.click("Bring back")
@@ -158,47 +156,47 @@ test "a deadline that passes while the clerk is being asked stops one press"
 
 // Summer has a minimum of 3, and Doubles at $200. Stay 1001 is a Lee guest's, until July 11, and is
 // canceled on June 2, after the deadline. This also returns the ids of Summer and the wedding.
-fn cancel_lee_guest(arrival: Str) -> (Resort, Text, Text) {
+fn cancel_lee_guest(arrival: Date) -> (Inn, Text, Text) {
   var resort = open_resort()
-  summer = add_season(resort, season("Summer", "07-01", "08-31", resort.double, minimum: 3))
-  wedding = resort.add_wedding(rooms: 2)
-  number = resort.book(resort.double, arrival, "07-11", wedding)
+  summer = resort.add_season(season("Summer", july(1), august(31), resort.double, minimum: 3))
+  wedding = resort.add_july_wedding(rooms: 2)
+  number = resort.book(resort.double, arrival, july(11), wedding)
   wait(24h * 93)
   resort.manager = signed_in("manager")
-  cancel(resort.manager, number)
+  resort.cancel(number)
   (resort, summer, wedding)
 }
 
 test "after the deadline, no minimum keeps a guest from their wedding's nights"
     with scenarios, test_tabs {
   play(() => {
-    (resort, _, wedding) = cancel_lee_guest("07-09")
+    (resort, _, wedding) = cancel_lee_guest(july(9))
     tab = resort.manager.open_tab("/stays/1001")
     for _ in 0..2 {
       expect tab.texts(css(".alert")) == []
       tab.click("Bring back")
       tab.click("Bring it back")
       expect resort.bill(1001) == "90, 90 = 180"
-      expect rooms_on(resort, resort.double, "07-09") == "3 free, 0 blocked, 1 booked"
+      expect resort.rooms_on(resort.double, july(9)) == "3 free, 0 blocked, 1 booked"
       tab.click("Cancel stay")
       tab.click("Cancel it")
     }
 
-    expect resort.book(resort.double, "07-09", "07-11", wedding) fails e
+    expect resort.book(resort.double, july(9), july(11), wedding) fails e
       and e.message.contains("Summer has a minimum of 3 nights")
   })
 }
 
 test "a wedding guest's other nights still bring their minimum" with scenarios, test_tabs {
   play(() => {
-    (resort, summer, _) = cancel_lee_guest("07-08")
-    edit_season(resort, summer, typed => { typed.minimum = 4 })
+    (resort, summer, _) = cancel_lee_guest(july(8))
+    resort.edit_season(summer, typed => { typed.minimum = 4 })
     tab = resort.manager.open_tab("/stays/1001")
     expect tab.texts(css(".alert"))
       == ["It can't be brought back. That stay is too short. Summer has a minimum of 4 nights."]
-    expect bring_back(resort.manager, 1001) fails e and e.message.contains("a minimum of 4")
+    expect resort.bring_back(1001) fails e and e.message.contains("a minimum of 4")
 
-    edit_season(resort, summer, typed => { typed.minimum = 3 })
+    resort.edit_season(summer, typed => { typed.minimum = 3 })
     wait(3s)
     tab.click("Bring back")
     tab.click("Bring it back")
@@ -222,9 +220,9 @@ test "in a book from before, a canceled stay says that its prices weren't kept, 
 
     tab.visit("/stays/1002")
     as_it_was = bill_rows(tab)
-    cancel(inn.manager, 1002)
+    inn.cancel(1002)
     set_room(inn.manager, inn.double, 3, 130)
-    bring_back(inn.manager, 1002)
+    inn.bring_back(1002)
     tab.reload()
     expect bill_rows(tab) == as_it_was and tab.texts(css(".total")) == ["$200.00"]
   })

@@ -4,10 +4,7 @@ import server/scenarios { kill, move_clock, start, wait }
 import ../share/dates { Dates }
 import ./blocks { Terms }
 import ./calendar
-import ./helpers {
-  Inn, ask, booked, clerk, edit_block, is_release_saved, march, open_inn, set_hotel, set_room,
-  to_cancel, until_deadline,
-}
+import ./helpers { Inn, clerk, march, open_inn, set_hotel, set_room, until_deadline }
 import ./main { play }
 import ./quotes
 import ./rows { Stay }
@@ -25,7 +22,7 @@ test "a block's rooms go on sale at its deadline, and no sooner" with scenarios 
     expect inn.doubles(12, 13) == ["1 2 0", "1 2 0"]
     wait(1m)
     expect inn.doubles(12, 13) == ["3 0 0", "3 0 0"]
-    expect is_release_saved(inn)
+    expect inn.is_release_saved()
   })
 }
 
@@ -50,7 +47,7 @@ test "a deadline that passes while the server is down is kept when it starts" wi
     start([])
     wait(1s)
     expect inn.doubles(12, 13) == ["3 0 0", "3 0 0"]
-    expect is_release_saved(inn)
+    expect inn.is_release_saved()
   })
 }
 
@@ -69,7 +66,7 @@ test "a later deadline keeps the rooms for longer, or holds them again" with sce
     inn = open_inn()
     id = inn.add_wedding()
     wait(until_deadline + each(-1h, 1h))
-    edit_block(inn, id, typed => { typed.deadline_date = march(6) })
+    inn.edit_block(id, typed => { typed.deadline_date = march(6) })
     wait(20h)
     expect inn.doubles(12, 12) == ["1 2 0"]
     wait(6h)
@@ -116,7 +113,7 @@ test "a quote offers an overdue block's rooms, even if the job hasn't released t
     inn = open_inn()
     _ = inn.add_wedding(rooms: 3)
     move_clock(until_deadline)
-    offered = ask(inn.manager, Server.quotes.for_booking(march(12), march(14), none))
+    offered = inn.ask(Server.quotes.for_booking(march(12), march(14), none))
     expect offered[0].sold_out == []
   })
 }
@@ -148,9 +145,9 @@ test "nobody can tell whether the job has got to an overdue block yet" with scen
     inn = open_inn()
     terms = Terms { ..inn.wedding_terms(rooms: each(1, 2, 3)), arrival: march(5) }
     wedding = inn.manager.send(Server.blocks.add(terms))
-    canceled = booked(inn.manager, inn.double, 5, 7, wedding)
-    inn.manager.send(to_cancel(inn.manager, canceled))
-    number = booked(inn.manager, inn.double, 6, 7, wedding)
+    canceled = inn.book(inn.double, march(5), march(7), wedding)
+    inn.cancel(canceled)
+    number = inn.book(inn.double, march(6), march(7), wedding)
 
     move_clock(until_deadline + each(0s, 1h))
     before_the_job = inn.every_answer(wedding, number, canceled)
@@ -173,7 +170,7 @@ test "the manager can use an overdue block's rooms in any way, before the job ge
         "1 2 0"
       }
       2 => {
-        edit_block(inn, other_id, typed => { typed.lines[0].rooms = 3 })
+        inn.edit_block(other_id, typed => { typed.lines[0].rooms = 3 })
         "0 3 0"
       }
       else => {

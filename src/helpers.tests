@@ -1,4 +1,7 @@
 // What scenes share. A scene starts on Monday, March 1, 2027, just after 9:00 UTC.
+//
+// The manager does whatever an Inn is asked to, unless `by` names someone else. A method that
+// begins with `to_` looks at the book and returns a call, to be sent later or by anyone.
 import calls { Edit, ExportCall, Seen }
 import test_tabs { BrowserTab, css }
 import time { Date }
@@ -20,7 +23,23 @@ import ./reset
 import ./roles { Role }
 import ./rooms { ListedRoom, RoomDetails }
 import ./seasons { SeasonLine, SeasonTerms }
-import ./stays { GuestDetails, Request }
+import ./stays { Booking, GuestDetails, Request }
+
+// ## Dates
+
+pub fn january(day: Int, year: Int = 2027) -> Date { date(year, 1, day) }
+pub fn february(day: Int, year: Int = 2027) -> Date { date(year, 2, day) }
+pub fn march(day: Int, year: Int = 2027) -> Date { date(year, 3, day) }
+pub fn june(day: Int, year: Int = 2027) -> Date { date(year, 6, day) }
+pub fn july(day: Int, year: Int = 2027) -> Date { date(year, 7, day) }
+pub fn august(day: Int, year: Int = 2027) -> Date { date(year, 8, day) }
+pub fn september(day: Int, year: Int = 2027) -> Date { date(year, 9, day) }
+pub fn november(day: Int, year: Int = 2027) -> Date { date(year, 11, day) }
+pub fn december(day: Int, year: Int = 2027) -> Date { date(year, 12, day) }
+
+fn date(year: Int, month: Int, day: Int) -> Date {
+  Date.of(year, month, day) else panic("there's no such day")
+}
 
 // ## People
 
@@ -54,128 +73,37 @@ pub fn mailed_code(name: Str, since: Checkpoint) -> Text {
   Text(line.cut('#').1 else line)
 }
 
-// ## The hotels
+// ## The hotel
 
 pub data Inn { manager: TestClient, double: Text, suite: Text }
 
-// It has three Doubles at $100, and one Suite at $250.
-pub fn open_inn() -> Inn {
+// Most scenes are played here. It has three Doubles at $100, and one Suite at $250.
+pub fn open_inn() -> Inn { open_with(doubles: 3, suites: 1) }
+
+// The scenes about prices have four Doubles at $100, or $130 on weekends, and two Suites at $250.
+pub fn open_resort() -> Inn {
+  resort = open_with(doubles: 4, suites: 2)
+  set_weekend_price(resort.manager, resort.double, 130)
+  resort
+}
+
+fn open_with(doubles: Int, suites: Int) -> Inn {
   manager = signed_in("manager")
-  (double, suite) = (add_room(manager, "Double", 3, 100), add_room(manager, "Suite", 1, 250))
-  Inn { manager, double, suite }
-}
-
-pub fn march(day: Int) -> Date { Date.of(2027, 3, day) else panic("March has no such day") }
-
-// Doubles at $80 on the nights of March 12 and 13, held until 18:00 on March 5.
-pub fn Inn.wedding_terms(self, rooms: Int = 2) -> Terms {
-  Terms {
-    name: "Lee wedding",
-    arrival: march(12),
-    departure: march(14),
-    deadline_date: march(5),
-    lines: [TermsLine { room_type: @double, rooms, rate: 80 }],
-  }
-}
-
-pub fn Inn.add_wedding(self, rooms: Int = 2) -> Text {
-  @manager.send(Server.blocks.add(@wedding_terms(rooms)))
-}
-
-pub fn Inn.wedding_head(self) -> BlockHead {
-  copy @manager.send(Server.calendar.fortnight(march(12))).blocks[0]
-}
-
-// The Doubles that are "free blocked booked" on each night from `first` through `last` of March.
-pub fn Inn.doubles(self, first: Int, last: Int) -> List<Text> {
-  tallies = copy @manager.send(Server.calendar.fortnight(march(first))).rows[0].tallies
-  tallies[..last - first + 1].map(tally => "{tally.free} {tally.blocked} {tally.booked}")
+  double = add_room(manager, "Double", doubles, 100)
+  Inn { manager, double, suite: add_room(manager, "Suite", suites, 250) }
 }
 
 // It's then March 4, and there's a stay with each status.
 pub fn busy_inn() -> Inn {
   inn = open_inn()
-  desk = inn.manager
-  _ = booked(desk, inn.double, 1, 3, name: "Pat Past")
-  _ = booked(desk, inn.double, 2, 4, name: "Lou Leaving")
-  _ = booked(desk, inn.suite, 3, 6, name: "Sam Staying")
-  _ = booked(desk, inn.double, 4, 5, name: "Áda Arriving")
-  _ = booked(desk, inn.double, 11, 13, inn.add_wedding(), name: "Uma Upcoming")
-  desk.send(to_cancel(desk, booked(desk, inn.double, 4, 7, name: "Cal Canceled")))
+  _ = inn.book(inn.double, march(1), march(3), name: "Pat Past")
+  _ = inn.book(inn.double, march(2), march(4), name: "Lou Leaving")
+  _ = inn.book(inn.suite, march(3), march(6), name: "Sam Staying")
+  _ = inn.book(inn.double, march(4), march(5), name: "Áda Arriving")
+  _ = inn.book(inn.double, march(11), march(13), inn.add_wedding(), name: "Uma Upcoming")
+  inn.cancel(inn.book(inn.double, march(4), march(7), name: "Cal Canceled"))
   wait(72h)
   inn
-}
-
-pub data Resort { manager: TestClient, double: Text, suite: Text }
-
-// It has four Doubles at $100, or $130 on weekends, and two Suites at $250.
-pub fn open_resort() -> Resort {
-  manager = signed_in("manager")
-  (double, suite) = (add_room(manager, "Double", 4, 100), add_room(manager, "Suite", 2, 250))
-  set_weekend_price(manager, double, 130)
-  Resort { manager, double, suite }
-}
-
-// The Lee wedding holds Doubles from July 9 to 11 at $90, until June 1.
-pub fn Resort.add_wedding(self, rooms: Int = 1) -> Text {
-  terms = Terms {
-    name: "Lee wedding",
-    arrival: on("07-09"),
-    departure: on("07-11"),
-    deadline_date: on("06-01"),
-    lines: [TermsLine { room_type: @double, rooms, rate: 90 }],
-  }
-
-  @manager.send(Server.blocks.add(terms))
-}
-
-// Takes a month and a day of 2027, as in "07-09".
-pub fn on(day: Str) -> Date { Date.parse("2027-{day}") else panic("2027 has no such day") }
-
-fn request(room_type: Str, arrival: Str, departure: Str) -> Request {
-  Request { room_type, arrival: on(arrival), departure: on(departure) }
-}
-
-pub fn Resort.quote(
-  self,
-  room_type: Str,
-  arrival: Str,
-  departure: Str,
-  party: Text? = none,
-) -> Quote {
-  offered = ask(@manager, Server.quotes.for_booking(on(arrival), on(departure), party))
-  offered.first_where(it => it.room_type == room_type) else panic("not quoted")
-}
-
-pub fn Resort.to_book(
-  self,
-  room_type: Str,
-  arrival: Str,
-  departure: Str,
-  party: Text? = none,
-) -> ExportCall<Int> {
-  to_book_as(@manager, request(room_type, arrival, departure), party)
-}
-
-pub fn Resort.book(self, room_type: Str, arrival: Str, departure: Str, party: Text? = none) -> Int {
-  @manager.send(@to_book(room_type, arrival, departure, party))
-}
-
-pub fn Resort.change(self, number: Int, room_type: Str, arrival: Str, departure: Str) {
-  @manager.send(to_change_as(@manager, number, request(room_type, arrival, departure)))
-}
-
-pub fn Resort.bill(self, number: Int) -> Text {
-  itemized(@manager.send(Server.stays.booking(number)).items)
-}
-
-// As in "100, 150 (Summer), 180 (Summer, weekend) = 430".
-pub fn itemized(items: [Item]) -> Text {
-  nights = items.map(item => {
-    if item.basis.in_words() is some(words) { "{item.price} ({words})" } else { "{item.price}" }
-  })
-
-  "{nights.join(", ")} = {bill.total(items)}".replace(".00", "")
 }
 
 pub fn set_hotel(client: TestClient, zone: Str, currency: Currency = :usd) {
@@ -201,22 +129,62 @@ pub fn set_weekend_price(manager: TestClient, id: Str, weekend_price: Price?) {
   _ = manager.send(Server.rooms.update(id, Edit.of(saved, RoomDetails { ..saved, weekend_price })))
 }
 
+// The Doubles that are "free blocked booked" on each night from `first` through `last` of March.
+pub fn Inn.doubles(self, first: Int, last: Int) -> List<Text> {
+  tallies = copy @manager.send(Server.calendar.fortnight(march(first))).rows[0].tallies
+  tallies[..last - first + 1].map(tally => "{tally.free} {tally.blocked} {tally.booked}")
+}
+
+pub fn Inn.rooms_on(self, room_type: Str, night: Date) -> Text {
+  @manager.send(Server.calendar.night(room_type, night)).tally.in_words()
+}
+
 // ## Blocks
 
 // A scene starts at 09:00 on March 1, and the wedding's deadline is at 18:00 on March 5.
 pub const until_deadline = 105h
 
-// A query counts an overdue block as released, so this asks from before the deadline.
-pub fn is_release_saved(inn: Inn) -> Bool {
-  move_clock(-2h)
-  not inn.wedding_head().is_open
+// Doubles at $80 on the nights of March 12 and 13, held until 18:00 on March 5.
+pub fn Inn.wedding_terms(self, rooms: Int = 2) -> Terms {
+  Terms {
+    name: "Lee wedding",
+    arrival: march(12),
+    departure: march(14),
+    deadline_date: march(5),
+    lines: [TermsLine { room_type: @double, rooms, rate: 80 }],
+  }
 }
 
-pub fn edit_block(inn: Inn, id: Str, make_edit: fn(edit Terms)) {
-  saved = inn.manager.send(Server.blocks.terms(id))
+pub fn Inn.add_wedding(self, rooms: Int = 2) -> Text {
+  @manager.send(Server.blocks.add(@wedding_terms(rooms)))
+}
+
+// The same wedding in summer, with Doubles at $90 on the nights of July 9 and 10, until June 1.
+pub fn Inn.add_july_wedding(self, rooms: Int = 1) -> Text {
+  var terms = Terms { ..@wedding_terms(rooms), arrival: july(9), departure: july(11) }
+  (terms.deadline_date, terms.lines[0].rate) = (june(1), 90)
+  @manager.send(Server.blocks.add(terms))
+}
+
+pub fn Inn.wedding_head(self) -> BlockHead {
+  copy @manager.send(Server.calendar.fortnight(march(12))).blocks[0]
+}
+
+// A query counts an overdue block as released, so this asks from before the deadline.
+pub fn Inn.is_release_saved(self) -> Bool {
+  move_clock(-2h)
+  not @wedding_head().is_open
+}
+
+pub fn Inn.to_edit_block(self, id: Str, make_edit: fn(edit Terms)) -> ExportCall<Terms> {
+  saved = @manager.send(Server.blocks.terms(id))
   var typed = copy saved
   make_edit(edit typed)
-  _ = inn.manager.send(Server.blocks.update(id, Edit.of(saved, typed)))
+  Server.blocks.update(id, Edit.of(saved, typed))
+}
+
+pub fn Inn.edit_block(self, id: Str, make_edit: fn(edit Terms)) {
+  _ = @manager.send(@to_edit_block(id, make_edit))
 }
 
 // ## Seasons
@@ -224,71 +192,165 @@ pub fn edit_block(inn: Inn, id: Str, make_edit: fn(edit Terms)) {
 // A season in which one room type is $200 a night.
 pub fn season(
   name: Name,
-  first: Str,
-  last: Str,
+  first_night: Date,
+  last_night: Date,
   room_type: Str,
   minimum: MinimumStay = 1,
 ) -> SeasonTerms {
   lines: List<SeasonLine> = [SeasonLine { room_type, nightly: 200 }]
-  SeasonTerms { name, first_night: on(first), last_night: on(last), minimum, lines }
+  SeasonTerms { name, first_night, last_night, minimum, lines }
 }
 
-pub fn add_season(resort: Resort, typed: SeasonTerms) -> Text {
-  resort.manager.send(Server.seasons.add(typed))
+pub fn Inn.add_season(self, typed: SeasonTerms) -> Text { @manager.send(Server.seasons.add(typed)) }
+
+// July and August, with Doubles at $150, or $180 on weekends.
+pub fn Inn.add_summer(self) -> Text {
+  var summer = season("Summer", july(1), august(31), @double)
+  summer.lines[0] = SeasonLine { room_type: @double, nightly: 150, weekend: 180 }
+  @add_season(summer)
 }
 
-// Summer is July and August, with Doubles at $150, or $180 on weekends. Within it, the Regatta has
-// the nights of July 9 to 11, a Friday to a Sunday, at $220 and with a minimum of 3. This returns
-// their ids. The order shouldn't matter, so it can be turned round.
-pub fn add_seasons(resort: Resort, is_regatta_first: Bool = false) -> (Text, Text) {
-  var summer = season("Summer", "07-01", "08-31", resort.double)
-  var regatta = season("Regatta", "07-09", "07-11", resort.double, minimum: 3)
-  summer.lines[0] = SeasonLine { room_type: resort.double, nightly: 150, weekend: 180 }
+// Within Summer, the Regatta has the nights of July 9 to 11, a Friday to a Sunday, at $220 and with
+// a minimum of 3. This returns Summer's id. The order shouldn't matter, so it can be turned round.
+pub fn Inn.add_summer_and_regatta(self, is_regatta_first: Bool = false) -> Text {
+  var regatta = season("Regatta", july(9), july(11), @double, minimum: 3)
   regatta.lines[0].nightly = 220
-  if not is_regatta_first {
-    return (add_season(resort, summer), add_season(resort, regatta))
-  }
-
-  regatta_id = add_season(resort, regatta)
-  (add_season(resort, summer), regatta_id)
+  if is_regatta_first { _ = @add_season(regatta) }
+  summer = @add_summer()
+  if not is_regatta_first { _ = @add_season(regatta) }
+  summer
 }
 
-pub fn to_edit_season(
-  resort: Resort,
+pub fn Inn.to_edit_season(
+  self,
   id: Str,
   make_edit: fn(edit SeasonTerms),
 ) -> ExportCall<SeasonTerms> {
-  saved = resort.manager.send(Server.seasons.terms(id))
+  saved = @manager.send(Server.seasons.terms(id))
   var typed = copy saved
   make_edit(edit typed)
   Server.seasons.update(id, Edit.of(saved, typed))
 }
 
-pub fn edit_season(resort: Resort, id: Str, make_edit: fn(edit SeasonTerms)) {
-  _ = resort.manager.send(to_edit_season(resort, id, make_edit))
+pub fn Inn.edit_season(self, id: Str, make_edit: fn(edit SeasonTerms)) {
+  _ = @manager.send(@to_edit_season(id, make_edit))
 }
 
-pub fn to_delete_season(resort: Resort, id: Str) -> ExportCall<()> {
-  all = resort.manager.send(Server.seasons.list())
+pub fn Inn.to_delete_season(self, id: Str) -> ExportCall<()> {
+  all = @manager.send(Server.seasons.list())
   Server.seasons.delete(Seen.of(all.first_where(it => it.id == id) else panic("not listed")))
-}
-
-// Gives the resort its Summer, with Doubles at $150, or $180 on weekends, and the Lee wedding, with
-// two Doubles. This returns their ids.
-pub fn add_summer_and_wedding(resort: Resort) -> (Text, Text) {
-  var summer = season("Summer", "07-01", "08-31", resort.double)
-  summer.lines[0] = SeasonLine { room_type: resort.double, nightly: 150, weekend: 180 }
-  (add_season(resort, summer), resort.add_wedding(rooms: 2))
 }
 
 // ## Stays
 
 // Returns the offer, or fails with the reason why there's none, as saving would.
-pub fn ask<T: Owned + Copy>(client: TestClient, call: ExportCall<Answer<T>>) -> T {
-  match client.send(call) {
+pub fn Inn.ask<T: Owned + Copy>(self, call: ExportCall<Answer<T>>) -> T {
+  match @manager.send(call) {
     :offer(offered) => offered
     :refusal(reason) => fail calls.invalid(reason)
   }
+}
+
+fn quote_for(room_type: Str, all: [Quote]) -> Quote {
+  all.first_where(it => it.room_type == room_type) else panic("not quoted")
+}
+
+pub fn Inn.quote(
+  self,
+  room_type: Str,
+  arrival: Date,
+  departure: Date,
+  party: Text? = none,
+) -> Quote {
+  quote_for(room_type, @ask(Server.quotes.for_booking(arrival, departure, party)))
+}
+
+pub fn Inn.to_book(
+  self,
+  room_type: Str,
+  arrival: Date,
+  departure: Date,
+  party: Text? = none,
+  name: Str = "Ida Marsh",
+) -> ExportCall<Int> {
+  quoted = Seen.of(@quote(room_type, arrival, departure, party).items)
+  Server.stays.book(Request { room_type, arrival, departure }, party, quoted, GuestDetails { name })
+}
+
+pub fn Inn.book(
+  self,
+  room_type: Str,
+  arrival: Date,
+  departure: Date,
+  party: Text? = none,
+  name: Str = "Ida Marsh",
+  by: TestClient? = none,
+) -> Int {
+  (by else @manager).send(@to_book(room_type, arrival, departure, party, name))
+}
+
+fn Inn.seen(self, number: Int) -> Seen<Booking> {
+  Seen.of(@manager.send(Server.stays.booking(number)))
+}
+
+pub fn Inn.to_change(
+  self,
+  number: Int,
+  room_type: Str,
+  arrival: Date,
+  departure: Date,
+) -> ExportCall<()> {
+  quote = quote_for(room_type, @ask(Server.quotes.for_change(number, arrival, departure)))
+  Server.stays.change(
+    @seen(number),
+    Request { room_type, arrival, departure },
+    Seen.of(quote.items),
+  )
+}
+
+pub fn Inn.change(
+  self,
+  number: Int,
+  room_type: Str,
+  arrival: Date,
+  departure: Date,
+  by: TestClient? = none,
+) {
+  (by else @manager).send(@to_change(number, room_type, arrival, departure))
+}
+
+pub fn Inn.to_cancel(self, number: Int) -> ExportCall<()> { Server.stays.cancel(@seen(number)) }
+
+pub fn Inn.cancel(self, number: Int, by: TestClient? = none) {
+  (by else @manager).send(@to_cancel(number))
+}
+
+pub fn Inn.book_and_cancel(
+  self,
+  room_type: Str,
+  arrival: Date,
+  departure: Date,
+  party: Text? = none,
+) -> Int {
+  number = @book(room_type, arrival, departure, party)
+  @cancel(number)
+  number
+}
+
+pub fn Inn.to_bring_back(self, number: Int) -> ExportCall<()> {
+  quote = @ask(Server.quotes.for_bringing_back(number))
+  Server.stays.bring_back(@seen(number), Seen.of(quote.items))
+}
+
+pub fn Inn.bring_back(self, number: Int) { @manager.send(@to_bring_back(number)) }
+
+// Gives the newest first.
+pub fn Inn.events(self, number: Int) -> List<Text> {
+  @manager.send(Server.history.of_stay(number)).map(entry => Text(entry.event.name))
+}
+
+pub fn Inn.nights_of(self, number: Int) -> List<Text> {
+  in_brief(@manager.send(Server.stays.booking(number)).items)
 }
 
 // Writes each night as its day of the month, its stock, its price and any wording.
@@ -299,97 +361,17 @@ pub fn in_brief(items: [Item]) -> List<Text> {
   })
 }
 
-fn items_for(room_type: Str, offered: [Quote]) -> Seen<List<Item>> {
-  Seen.of(
-    copy (offered.first_where(it => it.room_type == room_type) else panic("not quoted")).items
-  )
+pub fn Inn.bill(self, number: Int) -> Text {
+  itemized(@manager.send(Server.stays.booking(number)).items)
 }
 
-// Gets a quote for two days in March, and returns the call that would book it.
-pub fn to_book(
-  client: TestClient,
-  room_type: Str,
-  arrival: Int,
-  departure: Int,
-  party: Text? = none,
-  name: Str = "Ida Marsh",
-) -> ExportCall<Int> {
-  request = Request { room_type, arrival: march(arrival), departure: march(departure) }
-  to_book_as(client, request, party, name)
-}
+// As in "100, 150 (Summer), 180 (Summer, weekend) = 430".
+pub fn itemized(items: [Item]) -> Text {
+  nights = items.map(item => {
+    if item.basis.in_words() is some(words) { "{item.price} ({words})" } else { "{item.price}" }
+  })
 
-pub fn to_book_as(
-  client: TestClient,
-  request: Request,
-  party: Text?,
-  name: Str = "Ida Marsh",
-) -> ExportCall<Int> {
-  offered = ask(client, Server.quotes.for_booking(request.arrival, request.departure, party))
-  Server.stays.book(request, party, items_for(request.room_type, offered), GuestDetails { name })
-}
-
-pub fn booked(
-  client: TestClient,
-  room_type: Str,
-  arrival: Int,
-  departure: Int,
-  party: Text? = none,
-  name: Str = "Ida Marsh",
-) -> Int {
-  client.send(to_book(client, room_type, arrival, departure, party, name))
-}
-
-// Gets a quote for new dates, and returns the call that would change the stay.
-pub fn to_change(
-  client: TestClient,
-  number: Int,
-  room_type: Str,
-  arrival: Int,
-  departure: Int,
-) -> ExportCall<()> {
-  request = Request { room_type, arrival: march(arrival), departure: march(departure) }
-  to_change_as(client, number, request)
-}
-
-pub fn to_change_as(client: TestClient, number: Int, request: Request) -> ExportCall<()> {
-  offered = ask(client, Server.quotes.for_change(number, request.arrival, request.departure))
-  seen = Seen.of(client.send(Server.stays.booking(number)))
-  Server.stays.change(seen, request, items_for(request.room_type, offered))
-}
-
-pub fn to_cancel(client: TestClient, number: Int) -> ExportCall<()> {
-  Server.stays.cancel(Seen.of(client.send(Server.stays.booking(number))))
-}
-
-// Asks what a canceled stay would come back with, and returns the call that would bring it back.
-pub fn to_bring_back(client: TestClient, number: Int) -> ExportCall<()> {
-  offered = ask(client, Server.quotes.for_bringing_back(number))
-  seen = Seen.of(client.send(Server.stays.booking(number)))
-  Server.stays.bring_back(seen, Seen.of(offered.items))
-}
-
-pub fn nights_of(client: TestClient, number: Int) -> List<Text> {
-  in_brief(client.send(Server.stays.booking(number)).items)
-}
-
-pub fn rooms_on(resort: Resort, room_type: Str, day: Str) -> Text {
-  resort.manager.send(Server.calendar.night(room_type, on(day))).tally.in_words()
-}
-
-pub fn cancel(client: TestClient, number: Int) { client.send(to_cancel(client, number)) }
-
-pub fn bring_back(client: TestClient, number: Int) { client.send(to_bring_back(client, number)) }
-
-// Books a stay and cancels it.
-pub fn canceled_stay(inn: Inn, room_type: Str, first: Int, end: Int, party: Text? = none) -> Int {
-  number = booked(inn.manager, room_type, first, end, party)
-  cancel(inn.manager, number)
-  number
-}
-
-// Gives the newest first.
-pub fn events(client: TestClient, number: Int) -> List<Text> {
-  client.send(Server.history.of_stay(number)).map(entry => Text(entry.event.name))
+  "{nights.join(", ")} = {bill.total(items)}".replace(".00", "")
 }
 
 // ## Screens

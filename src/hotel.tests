@@ -1,7 +1,7 @@
 import random
 import test_tabs { css, role }
 import server/scenarios { wait }
-import ./helpers { add_room, booked, clerk, open_inn, set_hotel, set_room, signed_in, to_cancel }
+import ./helpers { add_room, clerk, march, open_inn, set_hotel, set_room, signed_in }
 import ./main { play }
 import ./today
 
@@ -86,7 +86,7 @@ test "a zone has to exist, and only a manager sets it" with scenarios {
 test "a new time zone can't be used to cancel a night that has passed" with scenarios {
   play(() => {
     inn = open_inn()
-    number = booked(inn.manager, inn.double, 1, 3)
+    number = inn.book(inn.double, march(1), march(3))
 
     // At 09:00 on March 2 in UTC, the night of March 1 has three hours left in Los Angeles.
     wait(24h)
@@ -95,8 +95,7 @@ test "a new time zone can't be used to cancel a night that has passed" with scen
 
     wait(3h)
     set_hotel(inn.manager, "America/Los_Angeles")
-    expect inn.manager.send(to_cancel(inn.manager, number)) fails e
-      and e.message.contains("has begun")
+    expect inn.cancel(number) fails e and e.message.contains("has begun")
   })
 }
 

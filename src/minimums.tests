@@ -1,8 +1,6 @@
 import test_tabs { css }
 import server/scenarios { wait }
-import ./helpers {
-  Resort, add_season, add_seasons, clerk, edit_season, open_resort, season, signed_in, to_cancel,
-}
+import ./helpers { Inn, clerk, july, open_resort, season, signed_in }
 import ./main { play }
 
 const too_short = "That stay is too short. Regatta has a minimum of 3 nights."
@@ -10,12 +8,12 @@ const too_short = "That stay is too short. Regatta has a minimum of 3 nights."
 test "a stay with a night in the regatta needs three, which may lie outside it" with scenarios {
   play(() => {
     resort = open_resort()
-    _ = add_seasons(resort)
-    for (arrival, departure) in [("07-10", "07-12"), ("07-08", "07-10"), ("07-11", "07-12")] {
+    _ = resort.add_summer_and_regatta()
+    for (arrival, departure) in [(july(10), july(12)), (july(8), july(10)), (july(11), july(12))] {
       expect resort.book(resort.double, arrival, departure) fails e and e.message == too_short
     }
 
-    for (arrival, departure) in [("07-11", "07-14"), ("07-08", "07-09"), ("07-12", "07-13")] {
+    for (arrival, departure) in [(july(11), july(14)), (july(8), july(9)), (july(12), july(13))] {
       _ = resort.book(resort.double, arrival, departure)
     }
   })
@@ -25,10 +23,10 @@ test "a night has the minimum of the season that prices it, and the longest is n
     with scenarios {
   play(() => {
     resort = open_resort()
-    (summer, _) = add_seasons(resort)
-    edit_season(resort, summer, typed => { typed.minimum = 7 })
-    _ = resort.book(resort.double, "07-09", "07-12")
-    for (arrival, departure) in [("07-08", "07-10"), ("07-11", "07-13")] {
+    summer = resort.add_summer_and_regatta()
+    resort.edit_season(summer, typed => { typed.minimum = 7 })
+    _ = resort.book(resort.double, july(9), july(12))
+    for (arrival, departure) in [(july(8), july(10)), (july(11), july(13))] {
       expect resort.quote(resort.double, arrival, departure).too_short
         == Minimum { season_name: "Summer", nights: 7 }
       expect resort.book(resort.double, arrival, departure) fails e
@@ -40,13 +38,14 @@ test "a night has the minimum of the season that prices it, and the longest is n
 test "a block's nights have no minimum, but count toward one" with scenarios {
   play(() => {
     resort = open_resort()
-    (double, wedding, _) = (resort.double, resort.add_wedding(), add_seasons(resort))
-    first = resort.book(double, "07-09", "07-11", wedding)
+    (double, wedding, _) =
+      (resort.double, resort.add_july_wedding(), resort.add_summer_and_regatta())
+    first = resort.book(double, july(9), july(11), wedding)
     expect resort.bill(first) == "90, 90 = 180"
-    expect resort.book(double, "07-09", "07-11", wedding) fails e and e.message == too_short
-    expect resort.bill(resort.book(double, "07-09", "07-12", wedding))
+    expect resort.book(double, july(9), july(11), wedding) fails e and e.message == too_short
+    expect resort.bill(resort.book(double, july(9), july(12), wedding))
       == "220 (Regatta), 220 (Regatta), 220 (Regatta) = 660"
-    resort.change(first, double, "07-09", "07-12")
+    resort.change(first, double, july(9), july(12))
     expect resort.bill(first) == "90, 90, 220 (Regatta) = 400"
   })
 }
@@ -55,19 +54,19 @@ test "a minimum stops an extension, but not shortening, a new room type or cance
     with scenarios {
   play(() => {
     resort = open_resort()
-    (double, _) = (resort.double, add_seasons(resort))
-    number = resort.book(double, "07-09", "07-12")
-    resort.change(number, double, "07-09", "07-10")
-    expect resort.change(number, double, "07-09", "07-11") fails e and e.message == too_short
+    (double, _) = (resort.double, resort.add_summer_and_regatta())
+    number = resort.book(double, july(9), july(12))
+    resort.change(number, double, july(9), july(10))
+    expect resort.change(number, double, july(9), july(11)) fails e and e.message == too_short
     expect resort.bill(number) == "220 (Regatta) = 220"
 
     // The date that this adds is Summer's.
-    resort.change(number, double, "07-08", "07-10")
-    resort.manager.send(to_cancel(resort.manager, number))
+    resort.change(number, double, july(8), july(10))
+    resort.cancel(number)
 
-    moved = resort.book(resort.suite, "07-10", "07-11")
-    expect resort.change(moved, double, "07-10", "07-12") fails e and e.message == too_short
-    resort.change(moved, double, "07-10", "07-11")
+    moved = resort.book(resort.suite, july(10), july(11))
+    expect resort.change(moved, double, july(10), july(12)) fails e and e.message == too_short
+    resort.change(moved, double, july(10), july(11))
     expect resort.bill(moved) == "220 (Regatta) = 220"
   })
 }
@@ -76,27 +75,27 @@ test "a walk-in can have tonight alone, and past nights count when they stay on"
     with scenarios, test_tabs {
   play(() => {
     resort = open_resort()
-    _ = add_seasons(resort)
-    early = resort.book(resort.double, "07-08", "07-11")
-    resort.change(early, resort.double, "07-08", "07-10")
+    _ = resort.add_summer_and_regatta()
+    early = resort.book(resort.double, july(8), july(11))
+    resort.change(early, resort.double, july(8), july(10))
 
     // It's now 2:00 on Sunday, July 11, and the manager's session has ended.
     wait(24h * 132 - 7h)
-    desk = Resort { ..resort, manager: signed_in("manager") }
+    desk = Inn { ..resort, manager: signed_in("manager") }
     expect desk.manager.open_tab("/").texts(css(".room-line .number")) == ["$220.00", "$250.00"]
-    expect desk.bill(desk.book(desk.double, "07-10", "07-11")) == "220 (Regatta) = 220"
-    expect desk.book(desk.double, "07-10", "07-12") fails e and e.message == too_short
-    desk.change(early, desk.double, "07-08", "07-12")
+    expect desk.bill(desk.book(desk.double, july(10), july(11))) == "220 (Regatta) = 220"
+    expect desk.book(desk.double, july(10), july(12)) fails e and e.message == too_short
+    desk.change(early, desk.double, july(8), july(12))
   })
 }
 
 test "a night with no room is named ahead of a minimum" with scenarios {
   play(() => {
     resort = open_resort()
-    for _ in 0..2 { _ = resort.book(resort.suite, "07-10", "07-11") }
-    _ = add_season(resort, season("Regatta", "07-09", "07-11", resort.suite, minimum: 3))
-    expect resort.quote(resort.suite, "07-09", "07-11").too_short is none
-    expect resort.book(resort.suite, "07-09", "07-11") fails e
+    for _ in 0..2 { _ = resort.book(resort.suite, july(10), july(11)) }
+    _ = resort.add_season(season("Regatta", july(9), july(11), resort.suite, minimum: 3))
+    expect resort.quote(resort.suite, july(9), july(11)).too_short is none
+    expect resort.book(resort.suite, july(9), july(11)) fails e
       and e.message == "No Suite room is free on Sat, Jul 10."
   })
 }
@@ -105,7 +104,7 @@ test "an offer says that the stay is too short, and can't be booked or saved"
     with scenarios, test_tabs {
   play(() => {
     resort = open_resort()
-    _ = (resort.book(resort.double, "07-10", "07-11"), add_seasons(resort))
+    _ = (resort.book(resort.double, july(10), july(11)), resort.add_summer_and_regatta())
     (address, button) = each(
       ("/book?arrival=2027-07-10&room={resort.double}", "Book this stay"),
       ("/stays/1001/change", "Save the change"),
@@ -123,13 +122,13 @@ test "a minimum that's set while the clerk's form is open stops their press"
     with scenarios, test_tabs {
   play(() => {
     resort = open_resort()
-    (summer, _) = add_seasons(resort)
+    summer = resort.add_summer_and_regatta()
     tab = clerk("ann")
       .open_tab("/book?arrival=2027-07-01&departure=2027-07-03&room={resort.double}")
     tab.type("Guest's name", "Ida")
     tab.set_network(:late_request(2s))
     tab.click("Book this stay")
-    edit_season(resort, summer, typed => { typed.minimum = 3 })
+    resort.edit_season(summer, typed => { typed.minimum = 3 })
     tab.set_network(:ok)
     wait(5s)
     expect tab.has_text(css("aside"), "Summer has a minimum of 3 nights.")

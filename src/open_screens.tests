@@ -3,14 +3,10 @@ import calls { Seen }
 import test_tabs { BrowserTab, css }
 import server/scenarios { move_clock, wait }
 import ./blocks { Terms }
-import ./helpers {
-  Inn, add_room, booked, bring_back, cancel, canceled_stay, clerk, invited, listed_room, march,
-  open_inn, press_keys, season,
-}
+import ./helpers { Inn, add_room, clerk, invited, listed_room, march, open_inn, press_keys, season }
 import ./main { play }
 import ./people
 import ./rooms
-import ./seasons
 import ./stays
 
 // From the start of a scene to 3:55 on March 2.
@@ -43,7 +39,7 @@ test "once a stay has begun, its change form goes back to the saved arrival"
   set_time_limit(3m)
   play(() => {
     (inn, ann) = (open_inn(), clerk("ann"))
-    number = booked(ann, inn.double, 1, 4)
+    number = inn.book(inn.double, march(1), march(4), by: ann)
     wait(until_small_hours)
     tab = ann.open_tab("/stays/{number}/change")
     if each(false, true) {
@@ -71,7 +67,7 @@ test "once a stay has begun, its change form goes back to the saved arrival"
 test "at 4:00, the reason takes the place of \"Bring back\"" with scenarios, test_tabs {
   play(() => {
     inn = open_inn()
-    number = canceled_stay(inn, inn.double, 1, 4)
+    number = inn.book_and_cancel(inn.double, march(1), march(4))
     wait(until_small_hours)
     tab = inn.manager.open_tab("/stays/{number}")
     if each(false, true) { tab.click("Bring back") }
@@ -90,11 +86,11 @@ data Scene { inn: Inn, twin: Text, wedding: Text, fair: Text, ann: Text }
 // wedding's deadline is at 4:00.
 fn set_scene(ann: Str) -> Scene {
   inn = open_inn()
-  _ = (booked(inn.manager, inn.double, 1, 4), canceled_stay(inn, inn.suite, 1, 4))
+  _ = (inn.book(inn.double, march(1), march(4)), inn.book_and_cancel(inn.suite, march(1), march(4)))
   var terms = Terms { ..inn.wedding_terms(), deadline_date: march(2) }
   terms.deadline_time.hour = 4
   wedding = inn.manager.send(Server.blocks.add(terms))
-  fair = inn.manager.send(Server.seasons.add(season("Fair", "03-20", "03-22", inn.double)))
+  fair = inn.add_season(season("Fair", march(20), march(22), inn.double))
   twin = add_room(inn.manager, "Twin", 1, 70)
   wait(until_small_hours)
   Scene { inn, twin, wedding, fair, ann }
@@ -117,13 +113,12 @@ fn Scene.play_out(self, happening: Happening) {
   match happening {
     :day_turns => move_clock(5m)
     :stay_is_over => move_clock(72h + 5m)
-    :stay_is_canceled => cancel(desk, 1001)
-    :stay_comes_back => bring_back(desk, 1002)
-    :suite_is_sold => _ = booked(desk, @inn.suite, 2, 4)
-    :guest_books => _ = booked(desk, @inn.double, 12, 14, @wedding)
+    :stay_is_canceled => @inn.cancel(1001)
+    :stay_comes_back => @inn.bring_back(1002)
+    :suite_is_sold => _ = @inn.book(@inn.suite, march(2), march(4))
+    :guest_books => _ = @inn.book(@inn.double, march(12), march(14), @wedding)
     :block_is_deleted => desk.send(Server.blocks.delete(Seen.of(@inn.wedding_head())))
-    :season_is_deleted =>
-      desk.send(Server.seasons.delete(Seen.of(desk.send(Server.seasons.list())[0])))
+    :season_is_deleted => desk.send(@inn.to_delete_season(@fair))
     :room_is_removed => desk.send(Server.rooms.remove(Seen.of(listed_room(desk, @twin))))
     :ann_is_demoted => desk.send(Server.people.set_role(@ann, :clerk))
   }

@@ -6,10 +6,7 @@ import server/scenarios { wait }
 import ../share/values { Money, Price }
 import ./blocks { TermsLine }
 import ./calendar
-import ./helpers {
-  Inn, ask, booked, bring_back, cancel, edit_block, march, nights_of, open_inn, set_room,
-  set_weekend_price, to_bring_back, to_cancel, to_change,
-}
+import ./helpers { Inn, march, open_inn, set_room, set_weekend_price }
 import ./main { play }
 import ./quotes
 import ./seasons { SeasonLine, SeasonTerms }
@@ -209,14 +206,19 @@ fn send(inn: Inn, wedding: Str, step: Step) {
   (client, ids) = (inn.manager, [inn.double, inn.suite])
   match step {
     :book(room, arrival, departure, is_party) => {
-      _ = booked(client, ids[room], arrival, departure, if is_party { Text(wedding) } else { none })
+      _ = inn.book(
+        ids[room],
+        march(arrival),
+        march(departure),
+        if is_party { Text(wedding) } else { none },
+      )
     }
     :change(index, room, arrival, departure) =>
-      client.send(to_change(client, 1001 + index, ids[room], arrival, departure))
-    :cancel(index) => client.send(to_cancel(client, 1001 + index))
-    :bring_back(index) => client.send(to_bring_back(client, 1001 + index))
+      inn.change(1001 + index, ids[room], march(arrival), march(departure))
+    :cancel(index) => inn.cancel(1001 + index)
+    :bring_back(index) => inn.bring_back(1001 + index)
     :set_room(room, count, price) => set_room(client, ids[room], count, Money.units(price * 100))
-    :set_block(rooms, rate, deadline) => edit_block(inn, wedding, typed => {
+    :set_block(rooms, rate, deadline) => inn.edit_block(wedding, typed => {
       typed.lines[0] = TermsLine { room_type: inn.double, rooms, rate: Money.units(rate * 100) }
       typed.deadline_date = march(deadline)
     })
@@ -249,14 +251,14 @@ fn send_season(inn: Inn, season: PlainSeason) {
     saved = client.send(Server.seasons.terms(listed.id))
     _ = client.send(Server.seasons.update(listed.id, Edit.of(saved, typed)))
   } else {
-    _ = client.send(Server.seasons.add(typed))
+    _ = inn.add_season(typed)
   }
 }
 
 // Whether the clerk would be offered this step, or none if it's one that has no quote.
 fn is_offered(inn: Inn, wedding: Str, book: Book, step: Step) -> Bool? {
   if step is :bring_back(index) {
-    quote = ask(inn.manager, Server.quotes.for_bringing_back(1001 + index)) catch refusal {
+    quote = inn.ask(Server.quotes.for_bringing_back(1001 + index)) catch refusal {
       return if refusal.kind is :invalid { false } else { panic("{refusal.message}") }
     }
 
@@ -273,7 +275,7 @@ fn is_offered(inn: Inn, wedding: Str, book: Book, step: Step) -> Bool? {
     else => return none
   }
 
-  offered = ask(inn.manager, asking) catch refusal {
+  offered = inn.ask(asking) catch refusal {
     return if refusal.kind is :invalid { false } else { panic("{refusal.message}") }
   }
 
@@ -362,7 +364,7 @@ fn expect_same_prices(inn: Inn, book: Book) {
       Text("{night.day} {stock} {night.price}.00 {night.wording}".trim())
     })
 
-    expect nights_of(inn.manager, 1001 + index) == plain
+    expect inn.nights_of(1001 + index) == plain
   }
 }
 

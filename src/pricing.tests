@@ -1,8 +1,6 @@
 import test_tabs { css }
 import server/scenarios { wait }
-import ./helpers {
-  add_seasons, clerk, edit_season, itemized, open_resort, set_weekend_price, to_delete_season,
-}
+import ./helpers { august, clerk, itemized, july, june, open_resort, september, set_weekend_price }
 import ./main { play }
 import ./seasons { SeasonLine }
 import ./stays
@@ -16,8 +14,8 @@ test "Friday and Saturday cost the weekend price, if the room type has one" with
       (resort.double, "100, 130 (Weekend), 130 (Weekend), 100 = 460"),
       (resort.suite, "250, 250, 250, 250 = 1000"),
     ] {
-      expect itemized(resort.quote(room_type, "06-24", "06-28").items) == nights
-      expect resort.bill(resort.book(room_type, "06-24", "06-28")) == nights
+      expect itemized(resort.quote(room_type, june(24), june(28)).items) == nights
+      expect resort.bill(resort.book(room_type, june(24), june(28))) == nights
     }
   })
 }
@@ -26,9 +24,9 @@ test "a weekend price of 0 is a price, and a new one leaves booked nights alone"
   play(() => {
     resort = open_resort()
     set_weekend_price(resort.manager, resort.double, 0)
-    number = resort.book(resort.double, "06-24", "06-26")
+    number = resort.book(resort.double, june(24), june(26))
     set_weekend_price(resort.manager, resort.double, none)
-    resort.change(number, resort.double, "06-24", "06-27")
+    resort.change(number, resort.double, june(24), june(27))
     set_weekend_price(resort.manager, resort.double, 130)
     expect resort.bill(number) == "100, 0 (Weekend), 100 = 200"
   })
@@ -64,23 +62,23 @@ test "a quote and a bill say which nights are at a weekend price" with scenarios
 test "the shortest season prices a night, whichever was entered first" with scenarios {
   play(() => {
     resort = open_resort()
-    _ = add_seasons(resort, is_regatta_first: each(false, true))
+    _ = resort.add_summer_and_regatta(is_regatta_first: each(false, true))
     for (arrival, departure, nights) in [
-      ("06-24", "06-28", "100, 130 (Weekend), 130 (Weekend), 100 = 460"),
-      ("06-30", "07-03", "100, 150 (Summer), 180 (Summer, weekend) = 430"),
-      ("08-31", "09-02", "150 (Summer), 100 = 250"),
+      (june(24), june(28), "100, 130 (Weekend), 130 (Weekend), 100 = 460"),
+      (june(30), july(3), "100, 150 (Summer), 180 (Summer, weekend) = 430"),
+      (august(31), september(2), "150 (Summer), 100 = 250"),
       (
-        "07-08",
-        "07-13",
+        july(8),
+        july(13),
         "150 (Summer), 220 (Regatta), 220 (Regatta), 220 (Regatta), 150 (Summer) = 960",
       ),
-      ("07-11", "07-14", "220 (Regatta), 150 (Summer), 150 (Summer) = 520"),
+      (july(11), july(14), "220 (Regatta), 150 (Summer), 150 (Summer) = 520"),
     ] {
       expect itemized(resort.quote(resort.double, arrival, departure).items) == nights
       expect resort.bill(resort.book(resort.double, arrival, departure)) == nights
     }
 
-    expect resort.bill(resort.book(resort.suite, "07-10", "07-11")) == "250 = 250"
+    expect resort.bill(resort.book(resort.suite, july(10), july(11))) == "250 = 250"
   })
 }
 
@@ -88,10 +86,10 @@ test "a booked night keeps its price and its wording when its season is edited o
     with scenarios {
   play(() => {
     (resort, bo) = (open_resort(), clerk("bo"))
-    (double, (summer, _)) = (resort.double, add_seasons(resort))
-    number = resort.book(double, "07-01", "07-03")
-    shown_at_330 = resort.to_book(double, "07-01", "07-03")
-    edit_season(resort, summer, typed => {
+    (double, summer) = (resort.double, resort.add_summer_and_regatta())
+    number = resort.book(double, july(1), july(3))
+    shown_at_330 = resort.to_book(double, july(1), july(3))
+    resort.edit_season(summer, typed => {
       typed.name = "High Summer"
       typed.lines[0] = SeasonLine { room_type: double, nightly: 160, weekend: 200 }
     })
@@ -100,10 +98,10 @@ test "a booked night keeps its price and its wording when its season is edited o
     expect bo.send(Server.stays.booking(number + 1)) fails e and e.kind is :not_found
 
     agreed = "150 (Summer), 180 (Summer, weekend), 200 (High Summer, weekend), 160 (High Summer)"
-    resort.change(number, double, "07-01", "07-05")
+    resort.change(number, double, july(1), july(5))
     expect resort.bill(number) == "{agreed} = 690"
-    resort.manager.send(to_delete_season(resort, summer))
-    resort.change(number, double, "07-01", "07-06")
+    resort.manager.send(resort.to_delete_season(summer))
+    resort.change(number, double, july(1), july(6))
     expect resort.bill(number) == "{agreed}, 100 = 790"
   })
 }
@@ -112,9 +110,9 @@ test "a night that was booked before its season gets no wording, and nor does on
     with scenarios {
   play(() => {
     resort = open_resort()
-    number = resort.book(resort.double, "07-08", "07-09", resort.add_wedding())
-    _ = add_seasons(resort)
-    resort.change(number, resort.double, "07-08", "07-12")
+    number = resort.book(resort.double, july(8), july(9), resort.add_july_wedding())
+    _ = resort.add_summer_and_regatta()
+    resort.change(number, resort.double, july(8), july(12))
     expect resort.bill(number) == "100, 90, 90, 220 (Regatta) = 500"
   })
 }

@@ -1,13 +1,13 @@
 import server/scenarios { wait }
 import ../share/bill
 import ./blocks { Terms }
-import ./helpers { ask, booked, in_brief, march, open_inn, until_deadline }
+import ./helpers { december, in_brief, march, open_inn, until_deadline }
 import ./main { play }
 
 test "a wedding guest's nights beyond the block come from general stock" with scenarios {
   play(() => {
     inn = open_inn()
-    quotes = ask(inn.manager, Server.quotes.for_booking(march(11), march(15), inn.add_wedding()))
+    quotes = inn.ask(Server.quotes.for_booking(march(11), march(15), inn.add_wedding()))
     expect in_brief(quotes[0].items)
       == ["11 general 100.00", "12 Lee wedding 80.00", "13 Lee wedding 80.00", "14 general 100.00"]
     expect bill.total(quotes[0].items) == 360
@@ -22,12 +22,11 @@ test "blocked rooms are for the party alone, and after the deadline for everyone
     inn = open_inn()
     wedding = inn.add_wedding(rooms: 3)
     for_anyone = Server.quotes.for_booking(march(11), march(13), none)
-    expect ask(inn.manager, for_anyone)[0].sold_out == [march(12)]
+    expect inn.ask(for_anyone)[0].sold_out == [march(12)]
 
     wait(until_deadline + 1s)
     for asking in [for_anyone, Server.quotes.for_booking(march(11), march(13), wedding)] {
-      expect in_brief(ask(inn.manager, asking)[0].items)
-        == ["11 general 100.00", "12 general 100.00"]
+      expect in_brief(inn.ask(asking)[0].items) == ["11 general 100.00", "12 general 100.00"]
     }
   })
 }
@@ -36,7 +35,7 @@ test "a stay is only called held if every night that lacks a room has one of its
     with scenarios {
   play(() => {
     inn = open_inn()
-    (desk, lee) = (inn.manager, inn.add_wedding(rooms: 1))
+    lee = inn.add_wedding(rooms: 1)
     kim = Terms {
       ..inn.wedding_terms(rooms: 2),
       name: "Kim wedding",
@@ -45,9 +44,9 @@ test "a stay is only called held if every night that lacks a room has one of its
       deadline_date: march(3),
     }
 
-    _ = desk.send(Server.blocks.add(kim))
-    for _ in 0..2 { _ = booked(desk, inn.double, 11, 13) }
-    _ = (booked(desk, inn.double, 11, 12), booked(desk, inn.suite, 12, 13))
+    _ = inn.manager.send(Server.blocks.add(kim))
+    for _ in 0..2 { _ = inn.book(inn.double, march(11), march(13)) }
+    _ = (inn.book(inn.double, march(11), march(12)), inn.book(inn.suite, march(12), march(13)))
 
     // The 11th is all booked. Lee holds the last room on the 12th, and both hold the 13th.
     cases: List<(Int, Int, Text?, Text)> = [
@@ -58,13 +57,13 @@ test "a stay is only called held if every night that lacks a room has one of its
       (12, 14, lee, ""),
     ]
     for (arrival, departure, party, names) in cases {
-      offered = ask(desk, Server.quotes.for_booking(march(arrival), march(departure), party))
+      offered = inn.ask(Server.quotes.for_booking(march(arrival), march(departure), party))
       expect offered.map(it => it.held_for.map(block => block.name).join(", ")) == [names, ""]
     }
 
     // Once Lee's room is taken, its next guest is only kept out by Kim's.
-    _ = booked(desk, inn.double, 13, 14, lee)
-    offered = ask(desk, Server.quotes.for_booking(march(13), march(14), lee))
+    _ = inn.book(inn.double, march(13), march(14), lee)
+    offered = inn.ask(Server.quotes.for_booking(march(13), march(14), lee))
     expect offered[0].held_for.map(block => block.name) == ["Kim wedding"]
   })
 }
@@ -76,7 +75,7 @@ test "dates that can't be booked are explained" with scenarios {
     mistakes = [
       (march(1), march(3), "That arrival date has already passed."),
       (march(3), march(3), "The departure has to be after the arrival."),
-      (march(3), Date { year: 9999, month: 12, day: 31 }, "A stay can be up to 365 nights long."),
+      (march(3), december(31, year: 9999), "A stay can be up to 365 nights long."),
     ]
     for (arrival, departure, reason) in mistakes {
       expect inn.manager.send(Server.quotes.for_booking(arrival, departure, none)).reason()

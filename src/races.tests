@@ -4,11 +4,8 @@ import calls { Edit, ExportCall, Seen }
 import sim
 import tasks
 import server/scenarios { becomes_true, checkpoint, move_clock, wait }
-import ./blocks { Terms }
-import ./helpers {
-  Inn, booked, canceled_stay, is_release_saved, listed_room, march, nights_of, open_inn, season,
-  set_room, to_book, to_bring_back, to_cancel,
-}
+import ./blocks
+import ./helpers { Inn, listed_room, march, open_inn, season, set_room }
 import ./history
 import ./main { play }
 import ./rooms { RoomDetails }
@@ -25,10 +22,6 @@ fn Inn.race<A: Owned, B: Owned>(self, first: ExportCall<A>, second: ExportCall<B
   tasks.map_index(2, i => if i == 0 { @answer(first) } else { @answer(second) })
 }
 
-fn Inn.to_edit_block(self, id: Str, typed: Terms) -> ExportCall<Terms> {
-  Server.blocks.update(id, Edit.of(@manager.send(Server.blocks.terms(id)), typed))
-}
-
 const sold_out = "No Double room is free on Fri, Mar 12."
 
 const quote_is_old =
@@ -43,7 +36,7 @@ test "a booking races the manager, who is giving up its room" with scenarios {
     _ = inn.add_wedding(rooms: 2)
     saved = listed_room(inn.manager, inn.double).details
     lowering = Server.rooms.update(inn.double, Edit.of(saved, RoomDetails { ..saved, count: 2 }))
-    booking = to_book(inn.manager, inn.double, 12, 13)
+    booking = inn.to_book(inn.double, march(12), march(13))
 
     answers = simulate(only: [], () => inn.race(booking, lowering))
     if answers[0] == "ok" {
@@ -60,8 +53,8 @@ test "a booking races the manager, who is adding its room to a block" with scena
   set_time_limit(2m)
   play(() => {
     inn = open_inn()
-    growing = inn.to_edit_block(inn.add_wedding(rooms: 2), inn.wedding_terms(rooms: 3))
-    booking = to_book(inn.manager, inn.double, 12, 13)
+    growing = inn.to_edit_block(inn.add_wedding(rooms: 2), typed => { typed.lines[0].rooms = 3 })
+    booking = inn.to_book(inn.double, march(12), march(13))
 
     answers = simulate(only: [], () => inn.race(booking, growing))
     if answers[0] == "ok" {
@@ -80,8 +73,8 @@ test "a wedding guest races the manager, who is taking their night out of the bl
   play(() => {
     inn = open_inn()
     wedding = inn.add_wedding()
-    shrinking = inn.to_edit_block(wedding, Terms { ..inn.wedding_terms(), arrival: march(13) })
-    booking = to_book(inn.manager, inn.double, 12, 13, wedding)
+    shrinking = inn.to_edit_block(wedding, typed => { typed.arrival = march(13) })
+    booking = inn.to_book(inn.double, march(12), march(13), wedding)
 
     answers = simulate(only: [], () => inn.race(booking, shrinking))
     if answers[0] == "ok" {
@@ -99,14 +92,12 @@ test "a wedding guest races the manager, who is raising the block's rate" with s
   play(() => {
     inn = open_inn()
     wedding = inn.add_wedding()
-    var dearer = inn.wedding_terms()
-    dearer.lines[0].rate = 95
-    raising = inn.to_edit_block(wedding, dearer)
-    booking = to_book(inn.manager, inn.double, 12, 13, wedding)
+    raising = inn.to_edit_block(wedding, typed => { typed.lines[0].rate = 95 })
+    booking = inn.to_book(inn.double, march(12), march(13), wedding)
 
     answers = simulate(only: [], () => inn.race(booking, raising))
     if answers == ["ok", "ok"] {
-      expect nights_of(inn.manager, 1001) == ["12 Lee wedding 80.00"]
+      expect inn.nights_of(1001) == ["12 Lee wedding 80.00"]
       expect inn.doubles(12, 13) == ["1 1 1", "1 2 0"]
     } else {
       expect answers == [quote_is_old, "ok"]
@@ -119,7 +110,7 @@ test "a wedding guest races the manager, who is deleting the block" with scenari
   set_time_limit(2m)
   play(() => {
     inn = open_inn()
-    booking = to_book(inn.manager, inn.double, 12, 13, inn.add_wedding())
+    booking = inn.to_book(inn.double, march(12), march(13), inn.add_wedding())
     deleting = Server.blocks.delete(Seen.of(inn.wedding_head()))
 
     answers = simulate(only: [], () => inn.race(booking, deleting))
@@ -152,8 +143,8 @@ test "at the deadline, a wedding guest and a stranger race for the only room" wi
   play(() => {
     inn = open_inn()
     set_room(inn.manager, inn.double, 1, 100)
-    stranger = to_book(inn.manager, inn.double, 12, 13)
-    guest = to_book(inn.manager, inn.double, 12, 13, inn.add_wedding(rooms: 1))
+    stranger = inn.to_book(inn.double, march(12), march(13))
+    guest = inn.to_book(inn.double, march(12), march(13), inn.add_wedding(rooms: 1))
 
     lead = each(1s, 3ms, 2ms, 1ms, 0ms)
     go_to(deadline() - lead, each(3s, 0s))
@@ -165,10 +156,10 @@ test "at the deadline, a wedding guest and a stranger race for the only room" wi
     wait(4s)
     if answers[0] == "ok" {
       expect answers[1] == sold_out and inn.booked_at(1001) < deadline()
-      expect nights_of(inn.manager, 1001) == ["12 Lee wedding 80.00"]
+      expect inn.nights_of(1001) == ["12 Lee wedding 80.00"]
     } else if answers[1] == "ok" {
       expect [sold_out, quote_is_old].has(answers[0]) and inn.booked_at(1001) >= deadline()
-      expect nights_of(inn.manager, 1001) == ["12 general 100.00"]
+      expect inn.nights_of(1001) == ["12 general 100.00"]
     } else {
       expect answers == [quote_is_old, sold_out]  // One came too late, and the other too soon.
     }
@@ -181,8 +172,8 @@ test "a room that's given back at the deadline ends up on sale" with scenarios {
   set_time_limit(3m)
   play(() => {
     inn = open_inn()
-    number = booked(inn.manager, inn.double, 12, 14, inn.add_wedding())
-    (canceling, other) = (to_cancel(inn.manager, number), to_book(inn.manager, inn.double, 12, 13))
+    number = inn.book(inn.double, march(12), march(14), inn.add_wedding())
+    (canceling, other) = (inn.to_cancel(number), inn.to_book(inn.double, march(12), march(13)))
 
     go_to(deadline() - each(1s, 2ms, 0ms), each(3s, 0s))
     expect simulate(only: [], () => inn.race(canceling, other)) == ["ok", "ok"]
@@ -195,9 +186,9 @@ test "at the deadline, a stranger races the manager, who is putting it off" with
   set_time_limit(3m)
   play(() => {
     inn = open_inn()
-    stranger = to_book(inn.manager, inn.double, 12, 13)
-    later = Terms { ..inn.wedding_terms(rooms: 3), deadline_date: march(6) }
-    postponing = inn.to_edit_block(inn.add_wedding(rooms: 3), later)
+    stranger = inn.to_book(inn.double, march(12), march(13))
+    wedding = inn.add_wedding(rooms: 3)
+    postponing = inn.to_edit_block(wedding, typed => { typed.deadline_date = march(6) })
 
     go_to(deadline(), each(3s, 0s))
     answers = simulate(only: [], () => inn.race(stranger, postponing))
@@ -217,12 +208,12 @@ test "a block is released even if the server crashes or its disk fails at the de
   set_time_limit(3m)
   play(() => {
     inn = open_inn()
-    _ = booked(inn.manager, inn.double, 12, 13, inn.add_wedding())
+    _ = inn.book(inn.double, march(12), march(13), inn.add_wedding())
     go_to(deadline() - 1s, 3s)
     simulate(() => wait(2s))
     expect becomes_true(2m, () => inn.doubles(12, 13) == ["2 0 1", "3 0 0"])
     wait(2m)
-    expect is_release_saved(inn)
+    expect inn.is_release_saved()
   })
 }
 
@@ -232,12 +223,12 @@ test "a booking races the manager, who is setting a minimum that it doesn't meet
   set_time_limit(2m)
   play(() => {
     inn = open_inn()
-    adding = Server.seasons.add(season("Fair", "03-12", "03-14", inn.double, minimum: 2))
-    booking = to_book(inn.manager, inn.double, 12, 13)
+    adding = Server.seasons.add(season("Fair", march(12), march(14), inn.double, minimum: 2))
+    booking = inn.to_book(inn.double, march(12), march(13))
 
     answers = simulate(only: [], () => inn.race(booking, adding))
     if answers == ["ok", "ok"] {
-      expect nights_of(inn.manager, 1001) == ["12 general 100.00"]
+      expect inn.nights_of(1001) == ["12 general 100.00"]
     } else {
       expect answers == ["That stay is too short. Fair has a minimum of 2 nights.", "ok"]
       expect inn.doubles(12, 12) == ["3 0 0"]
@@ -249,8 +240,8 @@ test "of two overlapping seasons that are added at once, just one is saved" with
   set_time_limit(2m)
   play(() => {
     inn = open_inn()
-    fair = Server.seasons.add(season("Fair", "03-12", "03-14", inn.double))
-    races = Server.seasons.add(season("Races", "03-14", "03-16", inn.double))
+    fair = Server.seasons.add(season("Fair", march(12), march(14), inn.double))
+    races = Server.seasons.add(season("Races", march(14), march(16), inn.double))
 
     answers = simulate(only: [], () => inn.race(fair, races))
     saved = inn.manager.send(Server.seasons.list()).map(it => it.name)
@@ -266,7 +257,7 @@ test "a new season races the removal of its room type" with scenarios {
   set_time_limit(2m)
   play(() => {
     inn = open_inn()
-    adding = Server.seasons.add(season("Fair", "03-12", "03-14", inn.suite))
+    adding = Server.seasons.add(season("Fair", march(12), march(14), inn.suite))
     removing = Server.rooms.remove(Seen.of(listed_room(inn.manager, inn.suite)))
 
     answers = simulate(only: [], () => inn.race(adding, removing))
@@ -285,8 +276,8 @@ test "a canceled stay races a new booking for its room" with scenarios {
   play(() => {
     inn = open_inn()
     _ = inn.add_wedding(rooms: 2)
-    returning = to_bring_back(inn.manager, canceled_stay(inn, inn.double, 11, 13))
-    booking = to_book(inn.manager, inn.double, 12, 13)
+    returning = inn.to_bring_back(inn.book_and_cancel(inn.double, march(11), march(13)))
+    booking = inn.to_book(inn.double, march(12), march(13))
 
     answers = simulate(only: [], () => inn.race(returning, booking))
     if answers[0] == "ok" {

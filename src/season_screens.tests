@@ -1,10 +1,10 @@
 // What the manager and a clerk see and do on the screens for seasons.
 import calls { Seen }
 import test_tabs { BrowserTab, css }
-import time { Date }
 import server/scenarios { TestClient, wait }
 import ./helpers {
-  add_room, add_season, add_seasons, clerk, listed_room, open_resort, season, signed_in,
+  add_room, clerk, december, february, january, june, listed_room, open_resort, season, september,
+  signed_in,
 }
 import ./main { play }
 import ./rooms
@@ -24,7 +24,7 @@ test "a manager adds a season, is told of mistakes, and edits and deletes it"
     with scenarios, test_tabs {
   play(() => {
     resort = open_resort()
-    _ = add_seasons(resort)
+    _ = resort.add_summer_and_regatta()
     tab = resort.manager.open_tab("/")
     tab.click("Seasons")
     tab.click("Add season")
@@ -59,7 +59,10 @@ test "a clerk reads the seasons, with those that are over at the end" with scena
     resort = open_resort()
     tab = clerk("ann").open_tab("/seasons")
     expect tab.is_visible("No seasons have been added yet.")
-    _ = (add_season(resort, season("Winter", "01-01", "02-28", resort.suite)), add_seasons(resort))
+    _ = (
+      resort.add_season(season("Winter", january(1), february(28), resort.suite)),
+      resort.add_summer_and_regatta(),
+    )
     wait(3s)
     expect rows(tab) == [
       "Summer Jul 1 – Aug 31, 2027 1 night Double $150.00, weekends $180.00",
@@ -76,7 +79,7 @@ test "a season's form follows the room types that are added and removed" with sc
   play(() => {
     resort = open_resort()
     edit_address =
-      "/seasons/{add_season(resort, season("Fall", "09-01", "09-05", resort.double))}/edit"
+      "/seasons/{resort.add_season(season("Fall", september(1), september(5), resort.double))}/edit"
     tab = resort.manager.open_tab(each("/seasons/new", edit_address))
     fill_in(tab)
     _ = add_room(resort.manager, "Twin", 2, 70)
@@ -104,7 +107,7 @@ test "on a phone, the edit and delete icons are a finger apart" with scenarios, 
   set_time_limit(2m)
   play(() => {
     resort = open_resort()
-    _ = add_seasons(resort)
+    _ = resort.add_summer_and_regatta()
     tab = resort.manager.open_tab(each("/rooms", "/seasons"))
     tab.resize(360, 800)
     icons = tab.bounding_boxes(css(".row-buttons svg"))
@@ -118,7 +121,7 @@ test "on a phone, a season's prices have the whole width" with scenarios, test_t
   set_time_limit(2m)
   play(() => {
     resort = open_resort()
-    _ = add_seasons(resort)
+    _ = resort.add_summer_and_regatta()
     tab = resort.manager.open_tab("/seasons")
     tab.resize(360, 800)
     whole = tab.bounding_box(css("table")).width
@@ -133,7 +136,7 @@ fn sample_with_june() -> TestClient {
   lines = manager.send(Server.rooms.list())
     .map(room => SeasonLine { room_type: room.id, nightly: 149, weekend: 189 })
   _ = manager.send(Server.seasons.add(SeasonTerms {
-    ..season("June", "06-01", "06-30", ""),
+    ..season("June", june(1), june(30), ""),
     lines,
   }))
 
@@ -168,8 +171,9 @@ test "no table is cut off at any width, even with long names and dates" with sce
   play(() => {
     manager = sample_with_june()
     attic = add_room(manager, "Panoramic penthouse with a terrace", 1, 12_500)
-    var holidays = season("Christmas and New Year holidays", "12-20", "12-31", attic, minimum: 14)
-    holidays.last_night = Date { year: 2028, month: 1, day: 30 }
+    var holidays =
+      season("Christmas and New Year holidays", december(20), december(31), attic, minimum: 14)
+    holidays.last_night = january(30, year: 2028)
     holidays.lines[0] = SeasonLine { room_type: attic, nightly: 14_900, weekend: 18_900 }
     _ = manager.send(Server.seasons.add(holidays))
 

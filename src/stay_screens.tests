@@ -1,10 +1,7 @@
 // What a clerk sees and does on the screens for one stay.
 import test_tabs { BrowserTab, css }
 import server/scenarios { wait }
-import ./helpers {
-  bill_rows, booked, clerk, edit_block, march, open_inn, set_hotel, set_room, to_change,
-  until_deadline,
-}
+import ./helpers { bill_rows, clerk, march, open_inn, set_hotel, set_room, until_deadline }
 import ./history
 import ./main { play }
 
@@ -12,7 +9,9 @@ test "a stay's screen itemizes its price, and says which stock supplies each nig
     with scenarios, test_tabs {
   play(() => {
     (inn, ann) = (open_inn(), clerk("ann"))
-    tab = ann.open_tab("/stays/{booked(ann, inn.double, 11, 13, inn.add_wedding())}")
+    tab = ann.open_tab(
+      "/stays/{inn.book(inn.double, march(11), march(13), inn.add_wedding(), by: ann)}"
+    )
     expect tab.texts(css(".facts dd"))
       == ["Thu, Mar 11, 2027", "Sat, Mar 13, 2027", "Double", "Lee wedding"]
     expect bill_rows(tab) == [
@@ -28,7 +27,7 @@ test "a stay's screen itemizes its price, and says which stock supplies each nig
 test "a clerk corrects a guest's details, and then cancels the stay" with scenarios, test_tabs {
   play(() => {
     (inn, ann) = (open_inn(), clerk("ann"))
-    tab = ann.open_tab("/stays/{booked(ann, inn.double, 3, 4)}")
+    tab = ann.open_tab("/stays/{inn.book(inn.double, march(3), march(4), by: ann)}")
     tab.click("Edit guest")
     tab.type("Guest's name", "Ida March")
     tab.click("Save")
@@ -49,10 +48,10 @@ test "a cancellation is stopped if the stay was extended while the clerk was bei
     with scenarios, test_tabs {
   play(() => {
     (inn, ann) = (open_inn(), clerk("ann"))
-    number = booked(ann, inn.double, 3, 4)
+    number = inn.book(inn.double, march(3), march(4), by: ann)
     tab = ann.open_tab("/stays/{number}")
     tab.click("Cancel stay")
-    inn.manager.send(to_change(inn.manager, number, inn.double, 3, 5))
+    inn.change(number, inn.double, march(3), march(5))
     wait(3s)
     tab.click("Cancel it")
     expect tab.has_text(css("body"), "has changed since")
@@ -73,7 +72,7 @@ test "a clerk books a wedding guest who stays on, once, even if the reply is los
     with scenarios, test_tabs {
   play(() => {
     inn = open_inn()
-    _ = (inn.add_wedding(), booked(inn.manager, inn.suite, 14, 15))
+    _ = (inn.add_wedding(), inn.book(inn.suite, march(14), march(15)))
     tab = clerk("ann").open_tab("/book")
     fill_in(tab, 13, 15, "Double")
     tab.type("Wedding party", "Lee wedding")
@@ -141,9 +140,9 @@ test "whatever the manager changes, a press books just if the bill still reads t
       1 => set_hotel(inn.manager, "Europe/Rome")
       2 => set_room(inn.manager, inn.double, 3, 130)
       3 => set_room(inn.manager, inn.double, 4, 100)
-      4 => edit_block(inn, wedding, typed => { typed.lines[0].rate = 95 })
-      5 => edit_block(inn, wedding, typed => { typed.lines[0].rooms = 1 })
-      else => edit_block(inn, wedding, typed => { typed.arrival = march(13) })
+      4 => inn.edit_block(wedding, typed => { typed.lines[0].rate = 95 })
+      5 => inn.edit_block(wedding, typed => { typed.lines[0].rooms = 1 })
+      else => inn.edit_block(wedding, typed => { typed.arrival = march(13) })
     }
 
     wait(3s)
@@ -200,7 +199,7 @@ test "a change shows which nights are kept, added and given up, and the differen
     with scenarios, test_tabs {
   play(() => {
     (inn, ann) = (open_inn(), clerk("ann"))
-    tab = ann.open_tab("/stays/{booked(ann, inn.double, 3, 5)}")
+    tab = ann.open_tab("/stays/{inn.book(inn.double, march(3), march(5), by: ann)}")
     set_room(inn.manager, inn.double, 3, 130)
     tab.click("Extend or change")
     expect tab.is_disabled("Save the change")
@@ -223,7 +222,10 @@ test "a change shows which nights are kept, added and given up, and the differen
 test "a change into a full night is explained, and can't be saved" with scenarios, test_tabs {
   play(() => {
     (inn, ann) = (open_inn(), clerk("ann"))
-    (number, _) = (booked(ann, inn.suite, 3, 5), booked(ann, inn.suite, 5, 6))
+    (number, _) = (
+      inn.book(inn.suite, march(3), march(5), by: ann),
+      inn.book(inn.suite, march(5), march(6), by: ann),
+    )
     tab = ann.open_tab("/stays/{number}/change")
     tab.click("One more night")
     expect tab.has_text(css("aside"), "No Suite room is free on Fri, Mar 5.")
@@ -236,7 +238,7 @@ test "a change into a night that's held names the wedding, until its deadline"
   play(() => {
     inn = open_inn()
     set_hotel(inn.manager, "America/New_York")
-    _ = (inn.add_wedding(rooms: 3), booked(inn.manager, inn.double, 11, 12))
+    _ = (inn.add_wedding(rooms: 3), inn.book(inn.double, march(11), march(12)))
     wait(until_deadline + 5h - 1m)
     tab = inn.manager.open_tab("/stays/1001/change")
     tab.click("One more night")
@@ -253,9 +255,9 @@ test "an open change form follows another clerk's change, and doesn't undo it"
     with scenarios, test_tabs {
   play(() => {
     (inn, ann) = (open_inn(), clerk("ann"))
-    number = booked(ann, inn.double, 3, 5)
+    number = inn.book(inn.double, march(3), march(5), by: ann)
     tab = ann.open_tab("/stays/{number}/change")
-    inn.manager.send(to_change(inn.manager, number, inn.double, 2, 5))
+    inn.change(number, inn.double, march(2), march(5))
     wait(3s)
     expect tab.has_text(css("main"), "This stay has just been changed")
     tab.click("One more night")
@@ -268,7 +270,7 @@ test "a new room type for a guest who leaves today is no change, and can't be sa
     with scenarios, test_tabs {
   play(() => {
     inn = open_inn()
-    number = booked(inn.manager, inn.double, 1, 2)
+    number = inn.book(inn.double, march(1), march(2))
     wait(24h)
     tab = inn.manager.open_tab("/stays/{number}/change")
     tab.click("Suite")
@@ -282,22 +284,22 @@ test "the clerk is told that a stay has been changed just when its history says 
     with scenarios, test_tabs {
   play(() => {
     inn = open_inn()
-    (desk, wedding) = (inn.manager, inn.add_wedding())
-    number = booked(desk, inn.double, 12, 13, wedding)
+    wedding = inn.add_wedding()
+    number = inn.book(inn.double, march(12), march(13), wedding)
     step = each(0..5)
     if step >= 3 { wait(24h * 12) }
-    tab = desk.open_tab("/stays/{number}/change")
+    tab = inn.manager.open_tab("/stays/{number}/change")
     match step {
-      0 => edit_block(inn, wedding, typed => { typed.name = "Li wedding" })
-      1 => set_room(desk, inn.double, 4, 130)
-      2 => desk.send(to_change(desk, number, inn.suite, 12, 13))
+      0 => inn.edit_block(wedding, typed => { typed.name = "Li wedding" })
+      1 => set_room(inn.manager, inn.double, 4, 130)
+      2 => inn.change(number, inn.suite, march(12), march(13))
       3 => tab.click("Suite")
       else => tab.click("One more night")
     }
 
     wait(3s)
     if not tab.is_disabled("Save the change") { tab.click("Save the change") }
-    is_changed = desk.send(Server.history.of_stay(number)).size > 1
+    is_changed = inn.manager.send(Server.history.of_stay(number)).size > 1
     expect tab.has_text(css("body"), "been changed") == is_changed
   })
 }
@@ -306,7 +308,7 @@ test "a stay that has begun has no Cancel, and one that's over has no Change"
     with scenarios, test_tabs {
   play(() => {
     inn = open_inn()
-    address = "/stays/{booked(inn.manager, inn.double, 1, 2)}"
+    address = "/stays/{inn.book(inn.double, march(1), march(2))}"
     wait(24h)
     tab = inn.manager.open_tab(address)
     expect tab.is_visible("Extend or change") and not tab.is_visible("Cancel stay")

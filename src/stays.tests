@@ -1,9 +1,6 @@
 import tasks
 import server/scenarios { anonymous, kill, start, wait }
-import ./helpers {
-  booked, clerk, listed_room, nights_of, open_inn, set_hotel, set_room, to_book, to_cancel,
-  to_change, until_deadline,
-}
+import ./helpers { clerk, listed_room, march, open_inn, set_hotel, set_room, until_deadline }
 import ./main { play }
 import ./rooms
 
@@ -13,11 +10,11 @@ test "a wedding guest takes blocked rooms while they last, and then free ones" w
   play(() => {
     (inn, ann) = (open_inn(), clerk("ann"))
     wedding = inn.add_wedding(rooms: 1)
-    _ = booked(ann, inn.double, 11, 13, wedding)
+    _ = inn.book(inn.double, march(11), march(13), wedding, by: ann)
     expect inn.doubles(11, 14) == ["2 0 1", "2 0 1", "2 1 0", "3 0 0"]
 
-    second = booked(ann, inn.double, 12, 15, wedding)
-    expect nights_of(ann, second)
+    second = inn.book(inn.double, march(12), march(15), wedding, by: ann)
+    expect inn.nights_of(second)
       == ["12 general 100.00", "13 Lee wedding 80.00", "14 general 100.00"]
     expect inn.doubles(11, 14) == ["2 0 1", "1 0 2", "2 0 1", "2 0 1"]
   })
@@ -29,7 +26,7 @@ test "four clerks race for the last free room, and one gets it" with scenarios {
     inn = open_inn()
     _ = inn.add_wedding(rooms: 2)
     clerks = ["ann", "bo", "cy", "di"].map(name => clerk(name))
-    call = to_book(inn.manager, inn.double, 11, 13)
+    call = inn.to_book(inn.double, march(11), march(13))
     replies = simulate(only: [], () => tasks.map_index(clerks.size, i => clerks[i].post_call(call)))
     expect replies.count(reply => reply.status() == 200) == 1
     expect replies.count(reply => reply.contains("No Double room is free on Fri, Mar 12.")) == 3
@@ -40,7 +37,7 @@ test "four clerks race for the last free room, and one gets it" with scenarios {
 test "a stay isn't booked at a price that the clerk wasn't shown" with scenarios {
   play(() => {
     (inn, ann) = (open_inn(), clerk("ann"))
-    call = to_book(ann, inn.double, 11, 13, inn.add_wedding())
+    call = inn.to_book(inn.double, march(11), march(13), inn.add_wedding())
     if each(true, false) { set_room(inn.manager, inn.double, 3, 130) } else { wait(until_deadline) }
     expect ann.send(call) fails e and e.message.contains("has changed since you saw it")
     expect inn.doubles(11, 11) == ["3 0 0"]
@@ -50,7 +47,7 @@ test "a stay isn't booked at a price that the clerk wasn't shown" with scenarios
 test "a stay that was quoted in dollars isn't booked in rupees" with scenarios {
   play(() => {
     inn = open_inn()
-    call = to_book(inn.manager, inn.double, 3, 4)
+    call = inn.to_book(inn.double, march(3), march(4))
     set_hotel(inn.manager, "UTC", :inr)
     expect inn.manager.send(call) fails e and e.message.contains("has changed since you saw it")
   })
@@ -60,8 +57,10 @@ test "a stay is booked once, even if the server crashes or its disk fails" with 
   set_time_limit(3m)
   play(() => {
     inn = open_inn()
-    (client, call) =
-      (inn.manager.with_header("idempotency-key", "k1"), to_book(inn.manager, inn.double, 3, 4))
+    (client, call) = (
+      inn.manager.with_header("idempotency-key", "k1"),
+      inn.to_book(inn.double, march(3), march(4)),
+    )
     _ = simulate(() => client.post_call(call))
     expect client.send(call) == 1001
     kill()
@@ -73,9 +72,9 @@ test "a stay is booked once, even if the server crashes or its disk fails" with 
 test "a stranger can't read a guest's details, or book" with scenarios {
   play(() => {
     inn = open_inn()
-    number = booked(inn.manager, inn.double, 3, 4)
+    number = inn.book(inn.double, march(3), march(4))
     expect anonymous().send(Server.stays.guest(number)) fails e and e.kind is :signed_out
-    expect anonymous().send(to_book(inn.manager, inn.double, 3, 4)) fails e
+    expect anonymous().send(inn.to_book(inn.double, march(3), march(4))) fails e
       and e.kind is :signed_out
   })
 }
@@ -83,7 +82,7 @@ test "a stranger can't read a guest's details, or book" with scenarios {
 test "the currency is fixed once a price has been agreed" with scenarios {
   play(() => {
     inn = open_inn()
-    _ = booked(inn.manager, inn.double, 3, 4)
+    _ = inn.book(inn.double, march(3), march(4))
     expect set_hotel(inn.manager, "UTC", :eur) fails e and e.message.contains("currency")
   })
 }
@@ -94,16 +93,16 @@ test "unchanged nights keep their price, and a night that comes back is priced a
     with scenarios {
   play(() => {
     (inn, ann) = (open_inn(), clerk("ann"))
-    number = booked(ann, inn.double, 11, 13, inn.add_wedding())
+    number = inn.book(inn.double, march(11), march(13), inn.add_wedding(), by: ann)
     set_room(inn.manager, inn.double, 3, 130)
     wait(until_deadline)
-    ann.send(to_change(ann, number, inn.double, 10, 14))
-    expect nights_of(ann, number)
+    inn.change(number, inn.double, march(10), march(14), by: ann)
+    expect inn.nights_of(number)
       == ["10 general 130.00", "11 general 100.00", "12 Lee wedding 80.00", "13 general 130.00"]
 
-    ann.send(to_change(ann, number, inn.double, 12, 13))
-    ann.send(to_change(ann, number, inn.double, 11, 13))
-    expect nights_of(ann, number) == ["11 general 130.00", "12 Lee wedding 80.00"]
+    inn.change(number, inn.double, march(12), march(13), by: ann)
+    inn.change(number, inn.double, march(11), march(13), by: ann)
+    expect inn.nights_of(number) == ["11 general 130.00", "12 Lee wedding 80.00"]
   })
 }
 
@@ -111,15 +110,17 @@ test "a move that's refused at its last night leaves the stay and the rooms as t
     with scenarios {
   play(() => {
     (inn, ann) = (open_inn(), clerk("ann"))
-    number = booked(ann, inn.double, 11, 14, inn.add_wedding())
-    (as_it_was, moving) =
-      (ann.send(Server.stays.booking(number)), to_change(ann, number, inn.suite, 12, 16))
-    _ = booked(inn.manager, inn.suite, 15, 16)
+    number = inn.book(inn.double, march(11), march(14), inn.add_wedding(), by: ann)
+    (as_it_was, moving) = (
+      ann.send(Server.stays.booking(number)),
+      inn.to_change(number, inn.suite, march(12), march(16)),
+    )
+    _ = inn.book(inn.suite, march(15), march(16))
 
     expect ann.send(moving) fails e and e.message == "No Suite room is free on Mon, Mar 15."
     expect ann.send(Server.stays.booking(number)) == as_it_was
     expect inn.doubles(11, 13) == ["2 0 1", "1 1 1", "1 1 1"]
-    _ = booked(ann, inn.suite, 12, 15)
+    _ = inn.book(inn.suite, march(12), march(15), by: ann)
   })
 }
 
@@ -127,13 +128,16 @@ test "of an extension and a booking that race for one room, just one is saved" w
   set_time_limit(2m)
   play(() => {
     inn = open_inn()
-    (ann, bo, number) = (clerk("ann"), clerk("bo"), booked(inn.manager, inn.suite, 3, 4))
-    (extending, other) = (to_change(ann, number, inn.suite, 3, 5), to_book(bo, inn.suite, 4, 5))
+    (ann, bo, number) = (clerk("ann"), clerk("bo"), inn.book(inn.suite, march(3), march(4)))
+    (extending, other) = (
+      inn.to_change(number, inn.suite, march(3), march(5)),
+      inn.to_book(inn.suite, march(4), march(5)),
+    )
     replies = simulate(only: [], () => {
       tasks.map_index(2, i => if i == 0 { ann.post_call(extending) } else { bo.post_call(other) })
     })
 
-    is_extended = nights_of(ann, number).size == 2
+    is_extended = inn.nights_of(number).size == 2
     expect replies.map(reply => reply.status() == 200) == [is_extended, not is_extended]
   })
 }
@@ -143,16 +147,18 @@ test "a canceled room returns to its block before the deadline, and to sale afte
   play(() => {
     (inn, ann) = (open_inn(), clerk("ann"))
     wedding = inn.add_wedding()
-    (early, late) =
-      (booked(ann, inn.double, 11, 13, wedding), booked(ann, inn.double, 12, 13, wedding))
-    ann.send(to_cancel(ann, early))
+    (early, late) = (
+      inn.book(inn.double, march(11), march(13), wedding, by: ann),
+      inn.book(inn.double, march(12), march(13), wedding, by: ann),
+    )
+    inn.cancel(early, by: ann)
     expect inn.doubles(11, 12) == ["3 0 0", "1 1 1"]
-    expect ann.send(to_cancel(ann, early)) fails e and e.message == "That stay has been canceled."
-    expect ann.send(to_change(ann, early, inn.double, 3, 4)) fails e
+    expect inn.cancel(early, by: ann) fails e and e.message == "That stay has been canceled."
+    expect inn.change(early, inn.double, march(3), march(4), by: ann) fails e
       and e.message == "That stay has been canceled."
 
     wait(until_deadline)
-    ann.send(to_cancel(ann, late))
+    inn.cancel(late, by: ann)
     expect inn.doubles(11, 12) == ["3 0 0", "3 0 0"]
   })
 }
@@ -160,9 +166,9 @@ test "a canceled room returns to its block before the deadline, and to sale afte
 test "a screen that's behind can't undo or cancel another clerk's change" with scenarios {
   play(() => {
     (inn, ann) = (open_inn(), clerk("ann"))
-    number = booked(ann, inn.double, 3, 5)
-    stale = [to_change(ann, number, inn.double, 2, 5), to_cancel(ann, number)]
-    inn.manager.send(to_change(inn.manager, number, inn.double, 3, 6))
+    number = inn.book(inn.double, march(3), march(5), by: ann)
+    stale = [inn.to_change(number, inn.double, march(2), march(5)), inn.to_cancel(number)]
+    inn.change(number, inn.double, march(3), march(6))
     for call in stale {
       expect ann.send(call) fails e and e.message.contains("Someone has changed")
     }
@@ -174,19 +180,21 @@ test "a screen that's behind can't undo or cancel another clerk's change" with s
 test "a guest who has arrived can move or leave early, but their past nights stand" with scenarios {
   play(() => {
     (inn, ann) = (open_inn(), clerk("ann"))
-    number = booked(ann, inn.double, 1, 6)
+    number = inn.book(inn.double, march(1), march(6), by: ann)
     wait(48h)
-    expect ann.send(to_cancel(ann, number)) fails e and e.message.contains("Shorten it instead")
-    expect to_change(ann, number, inn.double, 2, 6) fails e and e.message.contains("has begun")
-    expect to_change(ann, number, inn.double, 1, 2) fails e and e.message.contains("already passed")
+    expect inn.cancel(number, by: ann) fails e and e.message.contains("Shorten it instead")
+    expect inn.to_change(number, inn.double, march(2), march(6)) fails e
+      and e.message.contains("has begun")
+    expect inn.to_change(number, inn.double, march(1), march(2)) fails e
+      and e.message.contains("already passed")
 
-    ann.send(to_change(ann, number, inn.suite, 1, 4))
-    expect nights_of(ann, number) == ["1 general 100.00", "2 general 100.00", "3 general 250.00"]
+    inn.change(number, inn.suite, march(1), march(4), by: ann)
+    expect inn.nights_of(number) == ["1 general 100.00", "2 general 100.00", "3 general 250.00"]
 
     removing = Server.rooms.remove(Seen.of(listed_room(ann, inn.double)))
     expect inn.manager.send(removing) fails e and e.message.contains("can't be removed")
 
-    extending = to_change(ann, number, inn.suite, 1, 9)
+    extending = inn.to_change(number, inn.suite, march(1), march(9))
     wait(48h)
     expect ann.send(extending) fails e and e.message.contains("is over")
   })
@@ -196,19 +204,19 @@ test "a guest who was to move today, but leaves instead, is listed in the room t
     with scenarios {
   play(() => {
     inn = open_inn()
-    (desk, number) = (inn.manager, booked(inn.manager, inn.double, 1, 5))
+    number = inn.book(inn.double, march(1), march(5))
     wait(48h)
-    desk.send(to_change(desk, number, inn.suite, 1, 5))
-    desk.send(to_change(desk, number, each(inn.suite, inn.double), 1, 3))
-    expect desk.send(Server.stays.booking(number)).room_type == inn.double
-    expect nights_of(desk, number) == ["1 general 100.00", "2 general 100.00"]
+    inn.change(number, inn.suite, march(1), march(5))
+    inn.change(number, each(inn.suite, inn.double), march(1), march(3))
+    expect inn.manager.send(Server.stays.booking(number)).room_type == inn.double
+    expect inn.nights_of(number) == ["1 general 100.00", "2 general 100.00"]
   })
 }
 
 test "a past night keeps its total when the hotel gives up rooms" with scenarios {
   play(() => {
     inn = open_inn()
-    _ = booked(inn.manager, inn.double, 1, 2)
+    _ = inn.book(inn.double, march(1), march(2))
     expect set_room(inn.manager, inn.double, 0, 100) fails e
       and e.message.contains("needs 1 Double room on")
     wait(24h)

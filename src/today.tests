@@ -1,7 +1,7 @@
 import test_tabs { css }
 import server/scenarios { becomes_true, wait }
 import ./blocks { Terms }
-import ./helpers { booked, busy_inn, march, open_inn, signed_in }
+import ./helpers { busy_inn, march, open_inn, signed_in }
 import ./main { play }
 import ./sample
 
@@ -21,7 +21,7 @@ test "today has who comes, goes and stays, and follows another clerk's booking"
     expect tab.texts(css(".room-line .number")) == ["$100.00", "$250.00"]
     expect tab.texts(css(".tile h2")) == ["Lee wedding"]
 
-    _ = booked(inn.manager, inn.double, 4, 5)
+    _ = inn.book(inn.double, march(4), march(5))
     expect becomes_true(3s, () => tab.texts(css(".stats dd")) == ["2", "1", "3 of 4", "1"])
   })
 }
@@ -30,9 +30,9 @@ test "a guest who walks in after midnight can have that night, until 4:00" with 
   play(() => {
     inn = open_inn()
     wait(18h + 59m)
-    _ = booked(inn.manager, inn.double, 1, 2)
+    _ = inn.book(inn.double, march(1), march(2))
     wait(1m)
-    expect booked(inn.manager, inn.double, 1, 2) fails e and e.message.contains("already passed")
+    expect inn.book(inn.double, march(1), march(2)) fails e and e.message.contains("already passed")
   })
 }
 

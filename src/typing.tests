@@ -1,11 +1,9 @@
 // What someone enters isn't lost, and isn't taken for something else.
 import test_tabs { BrowserTab, css }
-import time { Date }
 import server/scenarios { wait }
 import ../share/dates { days_after }
-import ./helpers { booked, march, open_inn, press_keys, to_book_as, to_change }
+import ./helpers { march, november, open_inn, press_keys }
 import ./main { play }
-import ./stays { Request }
 
 data Form { address: Text, entries: List<(Text, Text)>, choice: Text? = none }
 
@@ -51,7 +49,7 @@ test "a half-made change starts over if the stay is changed while the clerk is a
     with scenarios, test_tabs {
   play(() => {
     inn = open_inn()
-    number = booked(inn.manager, inn.double, 3, 5)
+    number = inn.book(inn.double, march(3), march(5))
     tab = inn.manager.open_tab("/stays/{number}/change")
     tab.type("Departure", "2027-03-09")
     wait(2s)
@@ -60,7 +58,7 @@ test "a half-made change starts over if the stay is changed while the clerk is a
     if is_reloaded { tab.set_network(:offline) } else { tab.click("Calendar") }
     (room_type, arrival, departure) =
       each((inn.double, 2, 5), (inn.double, 3, 6), (inn.suite, 3, 5))
-    inn.manager.send(to_change(inn.manager, number, room_type, arrival, departure))
+    inn.change(number, room_type, march(arrival), march(departure))
     tab.set_network(:ok)
     if is_reloaded { tab.reload() } else { tab.back() }
     wait(3s)
@@ -87,7 +85,7 @@ test "no form is saved until each of its dates is whole" with scenarios, test_ta
   play(() => {
     inn = open_inn()
     screens: List<(Text, Text)> = [
-      ("/stays/{booked(inn.manager, inn.double, 3, 5)}/change", "Save the change"),
+      ("/stays/{inn.book(inn.double, march(3), march(5))}/change", "Save the change"),
       ("/book?room={inn.double}", "Book this stay"),
       ("/weddings/{inn.add_wedding()}/edit", "Hold these rooms"),
     ]
@@ -130,11 +128,7 @@ test "the calendar goes to the date that's typed, though replies are slower than
   set_time_limit(3m)
   play(() => {
     inn = open_inn()
-    (arrival, departure) =
-      (Date { year: 2028, month: 11, day: 25 }, Date { year: 2028, month: 11, day: 26 })
-    _ = inn.manager.send(
-      to_book_as(inn.manager, Request { room_type: inn.suite, arrival, departure }, none)
-    )
+    _ = inn.book(inn.suite, november(25, year: 2028), november(26, year: 2028))
     tab = inn.manager.open_tab("/calendar")
 
     // A press takes a while in a scene, so it's with the last that a reply comes amid the year.
@@ -156,7 +150,7 @@ test "a date field ends with what was typed, whichever key a reply comes after"
   set_time_limit(5m)
   play(() => {
     inn = open_inn()
-    change = "/stays/{booked(inn.manager, inn.double, 3, 5)}/change"
+    change = "/stays/{inn.book(inn.double, march(3), march(5))}/change"
     fields: List<(Text, Text, Text, Text)> = [
       ("/calendar", "First night", "fortnight", "Jan 25 – Feb 7, 2028"),
       ("/book?room={inn.double}", "Departure", "for_booking", "Total for 330 nights"),

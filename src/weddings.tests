@@ -1,7 +1,7 @@
 import calls { Seen }
 import test_tabs { BrowserTab, css }
 import server/scenarios { wait }
-import ./helpers { add_room, booked, clerk, edit_block, listed_room, open_inn, to_cancel }
+import ./helpers { add_room, clerk, listed_room, march, open_inn }
 import ./main { play }
 import ./rooms
 
@@ -9,8 +9,11 @@ test "a wedding shows how much of its block is booked, and by whom" with scenari
   play(() => {
     (inn, ann) = (open_inn(), clerk("ann"))
     id = inn.add_wedding()
-    _ = (booked(ann, inn.double, 11, 13, id), booked(ann, inn.double, 12, 14, name: "A Stranger"))
-    ann.send(to_cancel(ann, booked(ann, inn.double, 12, 14, id, name: "Cal")))
+    _ = (
+      inn.book(inn.double, march(11), march(13), id, by: ann),
+      inn.book(inn.double, march(12), march(14), name: "A Stranger", by: ann),
+    )
+    inn.cancel(inn.book(inn.double, march(12), march(14), id, name: "Cal", by: ann), by: ann)
 
     tab = ann.open_tab("/weddings")
     expect tab.texts(css(".tile")) == [
@@ -149,7 +152,7 @@ test "an old list of room types doesn't take a line out of a block" with scenari
     tab = inn.manager.open_tab("/weddings/{id}/edit")
     tab.click("Weddings")
     _ = add_room(inn.manager, "Twin", 2, 70)
-    edit_block(inn, id, typed => { typed.lines[2].rooms = 2 })
+    inn.edit_block(id, typed => { typed.lines[2].rooms = 2 })
     wait(each(0s, 3s))
 
     tab.set_network(:late_request(2s), only: each("rooms/list", "blocks/terms"))
