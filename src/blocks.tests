@@ -81,8 +81,8 @@ test "a block can't shrink, move or go from under its guests, who keep their rat
       typed.lines[0] = TermsLine { room_type: inn.double, rooms: 3, rate: 95 }
     })
 
-    expect inn.doubles(12, 13) == ["0 1 2", "0 3 0"]
-    expect inn.nights_of(number) == ["12 Lee wedding 80.00"]
+    expect inn.rooms(inn.double, march(12), march(13)) == ["0 1 2", "0 3 0"]
+    expect inn.bill(number) == "12: $80 from Lee wedding = $80"
   })
 }
 
@@ -94,7 +94,7 @@ test "a released block can't take back rooms that have been sold" with scenarios
     _ = inn.book(inn.double, march(13), march(14))
     expect inn.edit_block(id, typed => { typed.deadline_date = march(9) }) fails e
       and e.message.contains("to spare on Sat, Mar 13")
-    expect inn.doubles(12, 13) == ["3 0 0", "2 0 1"]
+    expect inn.rooms(inn.double, march(12), march(13)) == ["3 0 0", "2 0 1"]
   })
 }
 

@@ -66,6 +66,24 @@ test "a night lists who has its rooms, and leads to booking it" with scenarios, 
   })
 }
 
+test "a night's details count its rooms as the calendar does" with scenarios {
+  play(() => {
+    inn = open_inn()
+    number = inn.book(inn.double, march(11), march(13), inn.add_wedding())
+    _ = inn.book(inn.suite, march(12), march(13))
+    for step in 0..3 {
+      if step == 1 { inn.cancel(number) }
+      if step == 2 { inn.bring_back(number) }
+      calendar = inn.manager.send(Server.calendar.fortnight(march(11)))
+      for row in calendar.rows {
+        for i, night in calendar.nights {
+          expect inn.manager.send(Server.calendar.night(row.id, night)).tally == row.tallies[i]
+        }
+      }
+    }
+  })
+}
+
 test "the calendar has the seasons in view, and each night's general price"
     with scenarios, test_tabs {
   play(() => {

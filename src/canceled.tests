@@ -28,9 +28,9 @@ test "a stay comes back with the bill that it last had, whatever has become of t
     })
 
     resort.bring_back(number)
-    expect resort.bill(number) == "100, 150 (Summer), 180 (Summer, weekend) = 430"
+    expect resort.bill(number) == "30: $100, 1: $150 (Summer), 2: $180 (Summer, weekend) = $430"
     resort.change(number, resort.double, june(30), july(5))
-    extended = "100, 150 (Summer), 180 (Summer, weekend), 200 (High Summer, weekend), 160 (High Summer) = 790"
+    extended = "30: $100, 1: $150 (Summer), 2: $180 (Summer, weekend), 3: $200 (High Summer, weekend), 4: $160 (High Summer) = $790"
     expect resort.bill(number) == extended
 
     resort.cancel(number)
@@ -51,8 +51,8 @@ test "a stay that was moved between two cancelings comes back as it was at the s
     inn.change(number, inn.suite, march(4), march(5))
     inn.cancel(number)
     inn.bring_back(number)
-    expect inn.nights_of(number) == ["4 general 250.00"]
-    expect inn.doubles(3, 5) == ["3 0 0", "3 0 0", "3 0 0"]
+    expect inn.bill(number) == "4: $250 = $250"
+    expect inn.rooms(inn.double, march(3), march(5)) == ["3 0 0", "3 0 0", "3 0 0"]
   })
 }
 
@@ -64,14 +64,15 @@ test "a wedding guest comes back into the block" with scenarios {
     (_, wedding) = (resort.add_summer(), resort.add_july_wedding(rooms: 2))
     number = resort.book(resort.double, july(8), july(11), wedding)
     resort.cancel(number)
-    expect resort.rooms_on(resort.double, july(9)) == "2 free, 2 blocked, 0 booked"
+    expect resort.rooms(resort.double, july(9)) == ["2 2 0"]
 
     resort.bring_back(number)
-    expect resort.bill(number) == "150 (Summer), 90, 90 = 330"
+    expect resort.bill(number)
+      == "8: $150 (Summer), 9: $90 from Lee wedding, 10: $90 from Lee wedding = $330"
     expect resort.manager.send(Server.weddings.one(wedding)).guests
         .map(it => (it.number, it.status.name))
       == [(number, "upcoming")]
-    expect resort.rooms_on(resort.double, july(9)) == "2 free, 1 blocked, 1 booked"
+    expect resort.rooms(resort.double, july(9)) == ["2 1 1"]
   })
 }
 
@@ -104,7 +105,8 @@ test "if the block has no room for a night any more, a free one is taken, at the
 
     expect inn.manager.send(as_first_shown) fails e and e.message.contains("the stock has changed")
     inn.bring_back(number)
-    expect inn.nights_of(number) == ["12 general 80.00"] and inn.doubles(12, 13) == rooms
+    expect inn.bill(number) == "12: $80 = $80"
+      and inn.rooms(inn.double, march(12), march(13)) == rooms
   })
 }
 
@@ -116,8 +118,8 @@ test "a block's new rate doesn't reach a night that comes back, and nor do its n
     number = inn.book_and_cancel(inn.double, march(11), march(13), wedding)
     inn.edit_block(wedding, typed => { (typed.arrival, typed.lines[0].rate) = (march(11), 95) })
     inn.bring_back(number)
-    expect inn.nights_of(number) == ["11 general 100.00", "12 Lee wedding 80.00"]
-    expect inn.doubles(11, 12) == ["0 2 1", "1 1 1"]
+    expect inn.bill(number) == "11: $100, 12: $80 from Lee wedding = $180"
+    expect inn.rooms(inn.double, march(11), march(12)) == ["0 2 1", "1 1 1"]
   })
 }
 
@@ -135,9 +137,12 @@ test "a stay is left canceled if a night has been sold, held or given up" with s
       else => set_room(inn.manager, inn.double, 0, 100)
     }
 
-    (rooms, day) = (inn.doubles(11, 12), if cause == 2 { "Thu, Mar 11" } else { "Fri, Mar 12" })
+    (rooms, day) = (
+      inn.rooms(inn.double, march(11), march(12)),
+      if cause == 2 { "Thu, Mar 11" } else { "Fri, Mar 12" },
+    )
     expect inn.manager.send(call) fails e and e.message == "No Double room is free on {day}."
-    expect inn.is_left_canceled(number) and inn.doubles(11, 12) == rooms
+    expect inn.is_left_canceled(number) and inn.rooms(inn.double, march(11), march(12)) == rooms
   })
 }
 
@@ -149,7 +154,7 @@ test "a stay gets an overdue block's room, even if the job hasn't released it ye
     _ = inn.add_wedding(rooms: 3)
     move_clock(until_deadline)
     inn.manager.send(call)
-    expect inn.doubles(12, 13) == ["2 0 1", "3 0 0"]
+    expect inn.rooms(inn.double, march(12), march(13)) == ["2 0 1", "3 0 0"]
   })
 }
 
@@ -163,7 +168,8 @@ test "a stay can come back until its first night has passed, at 4:00" with scena
     inn.bring_back(early)
     wait(1m)
     expect inn.manager.send(call) fails e and e.message == "Its first night has already passed."
-    expect inn.is_left_canceled(late) and inn.doubles(1, 2) == ["2 0 1", "2 0 1"]
+    expect inn.is_left_canceled(late)
+      and inn.rooms(inn.double, march(1), march(2)) == ["2 0 1", "2 0 1"]
   })
 }
 
@@ -215,7 +221,7 @@ test "four clerks bring a stay back at once, and it comes back once" with scenar
     expect replies.count(reply => reply.status() == 200) == 1
     expect replies.count(reply => reply.contains("Someone may have just brought it back.")) == 3
     expect inn.events(number) == ["brought_back", "canceled", "booked"]
-    expect inn.doubles(11, 12) == ["2 0 1", "1 1 1"]
+    expect inn.rooms(inn.double, march(11), march(12)) == ["2 0 1", "1 1 1"]
   })
 }
 
@@ -230,7 +236,7 @@ test "a stay comes back once, even if the server crashes or its disk fails" with
     kill()
     start([])
     expect inn.events(number) == ["brought_back", "canceled", "booked"]
-    expect inn.doubles(3, 4) == ["2 0 1", "3 0 0"]
+    expect inn.rooms(inn.double, march(3), march(4)) == ["2 0 1", "3 0 0"]
   })
 }
 

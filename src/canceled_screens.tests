@@ -24,8 +24,7 @@ test "a second clerk is shown a canceled stay's bill, and brings it back"
     expect not first.is_visible("Bring back")
     first.click("Cancel stay")
     first.click("Cancel it")
-    nights = [june(30), july(1), july(2)]
-    expect nights.all(day => resort.rooms_on(resort.double, day) == "4 free, 0 blocked, 0 booked")
+    expect resort.rooms(resort.double, june(30), july(2)) == ["4 0 0", "4 0 0", "4 0 0"]
 
     tab = clerk("bo").open_tab(address)
     tab.click("Bring back")
@@ -45,7 +44,7 @@ test "a second clerk is shown a canceled stay's bill, and brings it back"
     wait(45s)
     expect tab.texts(css("h1, hgroup p")) == ["Ida Marsh", "Stay 1001 Upcoming"]
     expect tab.has_text(css(".guest"), "555-0199") and bill_rows(tab) == agreed
-    expect nights.all(day => resort.rooms_on(resort.double, day) == "3 free, 0 blocked, 1 booked")
+    expect resort.rooms(resort.double, june(30), july(2)) == ["3 0 1", "3 0 1", "3 0 1"]
     expect tab.texts(css(".history li")) == [
       "Brought back by bo Double, Jun 30 – Jul 3, 2027, $430.00 Mar 1, 2027, 9:00 AM",
       "Canceled by ann Mar 1, 2027, 9:00 AM",
@@ -86,7 +85,7 @@ test "after a restart, two clerks bring a stay back at once, and the guest arriv
     expect tabs.count(tab => tab.is_visible("Stay 1001 has been brought back.")) == 1
     expect tabs.count(tab => tab.has_text(css("body"), "may have just brought it back")) == 1
     expect resort.events(number) == ["brought_back", "canceled", "booked"]
-    expect resort.rooms_on(resort.suite, march(1)) == "1 free, 0 blocked, 1 booked"
+    expect resort.rooms(resort.suite, march(1)) == ["1 0 1"]
     expect ann.open_tab("/").texts(css("[aria-label=Arriving] a")) == ["Ida Marsh"]
   })
 }
@@ -147,10 +146,11 @@ test "a deadline that passes while the clerk is being asked stops one press"
     expect bill_rows(tab)[0] == "Fri, Mar 12 Double Lee wedding $80.00"
     wait(65s)
     tab.click("Bring it back")
-    expect tab.has_text(css("dialog"), "has changed since") and inn.doubles(12, 12) == ["3 0 0"]
+    expect tab.has_text(css("dialog"), "has changed since")
+      and inn.rooms(inn.double, march(12)) == ["3 0 0"]
     tab.click("Bring it back")
     expect bill_rows(tab)[0] == "Fri, Mar 12 Double General stock $80.00"
-    expect inn.doubles(12, 12) == ["2 0 1"]
+    expect inn.rooms(inn.double, march(12)) == ["2 0 1"]
   })
 }
 
@@ -176,8 +176,8 @@ test "after the deadline, no minimum keeps a guest from their wedding's nights"
       expect tab.texts(css(".alert")) == []
       tab.click("Bring back")
       tab.click("Bring it back")
-      expect resort.bill(1001) == "90, 90 = 180"
-      expect resort.rooms_on(resort.double, july(9)) == "3 free, 0 blocked, 1 booked"
+      expect resort.bill(1001) == "9: $90, 10: $90 = $180"
+      expect resort.rooms(resort.double, july(9)) == ["3 0 1"]
       tab.click("Cancel stay")
       tab.click("Cancel it")
     }
@@ -200,7 +200,7 @@ test "a wedding guest's other nights still bring their minimum" with scenarios, 
     wait(3s)
     tab.click("Bring back")
     tab.click("Bring it back")
-    expect resort.bill(1001) == "200 (Summer), 90, 90 = 380"
+    expect resort.bill(1001) == "8: $200 (Summer), 9: $90, 10: $90 = $380"
   })
 }
 

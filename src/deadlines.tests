@@ -17,11 +17,11 @@ test "a block's rooms go on sale at its deadline, and no sooner" with scenarios 
   play(() => {
     inn = open_inn()
     _ = inn.add_wedding()
-    expect inn.doubles(11, 14) == ["3 0 0", "1 2 0", "1 2 0", "3 0 0"]
+    expect inn.rooms(inn.double, march(11), march(14)) == ["3 0 0", "1 2 0", "1 2 0", "3 0 0"]
     wait(until_deadline - 1m)
-    expect inn.doubles(12, 13) == ["1 2 0", "1 2 0"]
+    expect inn.rooms(inn.double, march(12), march(13)) == ["1 2 0", "1 2 0"]
     wait(1m)
-    expect inn.doubles(12, 13) == ["3 0 0", "3 0 0"]
+    expect inn.rooms(inn.double, march(12), march(13)) == ["3 0 0", "3 0 0"]
     expect inn.is_release_saved()
   })
 }
@@ -32,9 +32,9 @@ test "a deadline goes by the hotel's clock" with scenarios {
     set_hotel(inn.manager, "America/New_York")
     _ = inn.add_wedding()
     wait(until_deadline + 5h - 1m)
-    expect inn.doubles(12, 12) == ["1 2 0"]
+    expect inn.rooms(inn.double, march(12)) == ["1 2 0"]
     wait(1m)
-    expect inn.doubles(12, 12) == ["3 0 0"]
+    expect inn.rooms(inn.double, march(12)) == ["3 0 0"]
   })
 }
 
@@ -46,7 +46,7 @@ test "a deadline that passes while the server is down is kept when it starts" wi
     wait(until_deadline + 1h)
     start([])
     wait(1s)
-    expect inn.doubles(12, 13) == ["3 0 0", "3 0 0"]
+    expect inn.rooms(inn.double, march(12), march(13)) == ["3 0 0", "3 0 0"]
     expect inn.is_release_saved()
   })
 }
@@ -57,7 +57,8 @@ test "released rooms aren't blocked again if the server's clock is put back" wit
     _ = inn.add_wedding()
     wait(until_deadline + 1m)
     move_clock(-1h)
-    expect inn.doubles(12, 13) == ["3 0 0", "3 0 0"] and not inn.wedding_head().is_open
+    expect inn.rooms(inn.double, march(12), march(13)) == ["3 0 0", "3 0 0"]
+      and not inn.wedding_head().is_open
   })
 }
 
@@ -68,9 +69,9 @@ test "a later deadline keeps the rooms for longer, or holds them again" with sce
     wait(until_deadline + each(-1h, 1h))
     inn.edit_block(id, typed => { typed.deadline_date = march(6) })
     wait(20h)
-    expect inn.doubles(12, 12) == ["1 2 0"]
+    expect inn.rooms(inn.double, march(12)) == ["1 2 0"]
     wait(6h)
-    expect inn.doubles(12, 12) == ["3 0 0"]
+    expect inn.rooms(inn.double, march(12)) == ["3 0 0"]
   })
 }
 
@@ -87,7 +88,7 @@ test "only a manager releases a block early, or deletes it" with scenarios {
 
     expect clerk("ann").send(ending) fails e and e.kind is :forbidden
     inn.manager.send(ending)
-    expect inn.doubles(12, 13) == ["3 0 0", "3 0 0"]
+    expect inn.rooms(inn.double, march(12), march(13)) == ["3 0 0", "3 0 0"]
   })
 }
 
@@ -179,6 +180,6 @@ test "the manager can use an overdue block's rooms in any way, before the job ge
       }
     }
 
-    expect inn.doubles(12, 12) == [rooms]
+    expect inn.rooms(inn.double, march(12)) == [rooms]
   })
 }

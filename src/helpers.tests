@@ -129,14 +129,12 @@ pub fn set_weekend_price(manager: TestClient, id: Str, weekend_price: Price?) {
   _ = manager.send(Server.rooms.update(id, Edit.of(saved, RoomDetails { ..saved, weekend_price })))
 }
 
-// The Doubles that are "free blocked booked" on each night from `first` through `last` of March.
-pub fn Inn.doubles(self, first: Int, last: Int) -> List<Text> {
-  tallies = copy @manager.send(Server.calendar.fortnight(march(first))).rows[0].tallies
-  tallies[..last - first + 1].map(tally => "{tally.free} {tally.blocked} {tally.booked}")
-}
-
-pub fn Inn.rooms_on(self, room_type: Str, night: Date) -> Text {
-  @manager.send(Server.calendar.night(room_type, night)).tally.in_words()
+// The calendar's "free blocked booked" for the night of `first`, or for each one through `last`.
+pub fn Inn.rooms(self, room_type: Str, first: Date, last: Date? = none) -> List<Text> {
+  rows = @manager.send(Server.calendar.fortnight(first)).rows
+  row = rows.first_where(it => it.id == room_type) else panic("not listed")
+  tallies = row.tallies[..time.days_between(first, last else first) + 1]
+  tallies.map(tally => "{tally.free} {tally.blocked} {tally.booked}")
 }
 
 // ## Blocks
@@ -349,29 +347,21 @@ pub fn Inn.events(self, number: Int) -> List<Text> {
   @manager.send(Server.history.of_stay(number)).map(entry => Text(entry.event.name))
 }
 
-pub fn Inn.nights_of(self, number: Int) -> List<Text> {
-  in_brief(@manager.send(Server.stays.booking(number)).items)
-}
-
-// Writes each night as its day of the month, its stock, its price and any wording.
-pub fn in_brief(items: [Item]) -> List<Text> {
-  items.map(night => {
-    basis = night.basis.in_words() else ""
-    Text("{night.date.day} {night.block_name else "general"} {night.price} {basis}".trim())
-  })
-}
-
 pub fn Inn.bill(self, number: Int) -> Text {
   itemized(@manager.send(Server.stays.booking(number)).items)
 }
 
-// As in "100, 150 (Summer), 180 (Summer, weekend) = 430".
+// Gives each night's day of the month, its price, any block that it's from and any wording, as in
+// "8: $150 (Summer), 9: $90 from Lee wedding = $240".
 pub fn itemized(items: [Item]) -> Text {
   nights = items.map(item => {
-    if item.basis.in_words() is some(words) { "{item.price} ({words})" } else { "{item.price}" }
+    var line: Text = "{item.date.day}: ${item.price}"
+    if item.block_name is some(name) { line += " from {name}" }
+    if item.basis.in_words() is some(words) { line += " ({words})" }
+    line
   })
 
-  "{nights.join(", ")} = {bill.total(items)}".replace(".00", "")
+  "{nights.join(", ")} = ${bill.total(items)}".replace(".00", "")
 }
 
 // ## Screens

@@ -41,12 +41,13 @@ test "a block's nights have no minimum, but count toward one" with scenarios {
     (double, wedding, _) =
       (resort.double, resort.add_july_wedding(), resort.add_summer_and_regatta())
     first = resort.book(double, july(9), july(11), wedding)
-    expect resort.bill(first) == "90, 90 = 180"
+    expect resort.bill(first) == "9: $90 from Lee wedding, 10: $90 from Lee wedding = $180"
     expect resort.book(double, july(9), july(11), wedding) fails e and e.message == too_short
     expect resort.bill(resort.book(double, july(9), july(12), wedding))
-      == "220 (Regatta), 220 (Regatta), 220 (Regatta) = 660"
+      == "9: $220 (Regatta), 10: $220 (Regatta), 11: $220 (Regatta) = $660"
     resort.change(first, double, july(9), july(12))
-    expect resort.bill(first) == "90, 90, 220 (Regatta) = 400"
+    expect resort.bill(first)
+      == "9: $90 from Lee wedding, 10: $90 from Lee wedding, 11: $220 (Regatta) = $400"
   })
 }
 
@@ -58,7 +59,7 @@ test "a minimum stops an extension, but not shortening, a new room type or cance
     number = resort.book(double, july(9), july(12))
     resort.change(number, double, july(9), july(10))
     expect resort.change(number, double, july(9), july(11)) fails e and e.message == too_short
-    expect resort.bill(number) == "220 (Regatta) = 220"
+    expect resort.bill(number) == "9: $220 (Regatta) = $220"
 
     // The date that this adds is Summer's.
     resort.change(number, double, july(8), july(10))
@@ -67,7 +68,7 @@ test "a minimum stops an extension, but not shortening, a new room type or cance
     moved = resort.book(resort.suite, july(10), july(11))
     expect resort.change(moved, double, july(10), july(12)) fails e and e.message == too_short
     resort.change(moved, double, july(10), july(11))
-    expect resort.bill(moved) == "220 (Regatta) = 220"
+    expect resort.bill(moved) == "10: $220 (Regatta) = $220"
   })
 }
 
@@ -83,7 +84,7 @@ test "a walk-in can have tonight alone, and past nights count when they stay on"
     wait(24h * 132 - 7h)
     desk = Inn { ..resort, manager: signed_in("manager") }
     expect desk.manager.open_tab("/").texts(css(".room-line .number")) == ["$220.00", "$250.00"]
-    expect desk.bill(desk.book(desk.double, july(10), july(11))) == "220 (Regatta) = 220"
+    expect desk.bill(desk.book(desk.double, july(10), july(11))) == "10: $220 (Regatta) = $220"
     expect desk.book(desk.double, july(10), july(12)) fails e and e.message == too_short
     desk.change(early, desk.double, july(8), july(12))
   })

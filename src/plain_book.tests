@@ -360,11 +360,12 @@ fn expect_same_prices(inn: Inn, book: Book) {
 
   for index, stay in book.stays {
     plain = stay.nights.map(night => {
-      stock = if night.is_from_block { "Lee wedding" } else { "general" }
-      Text("{night.day} {stock} {night.price}.00 {night.wording}".trim())
+      stock = if night.is_from_block { " from Lee wedding" } else { "" }
+      wording: Text = if night.wording == "" { "" } else { " ({night.wording})" }
+      Text("{night.day}: ${night.price}{stock}{wording}")
     })
 
-    expect inn.nights_of(1001 + index) == plain
+    expect inn.bill(1001 + index) == "{plain.join(", ")} = ${stay.nights.sum(it => it.price)}"
   }
 }
 

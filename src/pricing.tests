@@ -11,8 +11,8 @@ test "Friday and Saturday cost the weekend price, if the room type has one" with
   play(() => {
     resort = open_resort()
     for (room_type, nights) in [
-      (resort.double, "100, 130 (Weekend), 130 (Weekend), 100 = 460"),
-      (resort.suite, "250, 250, 250, 250 = 1000"),
+      (resort.double, "24: $100, 25: $130 (Weekend), 26: $130 (Weekend), 27: $100 = $460"),
+      (resort.suite, "24: $250, 25: $250, 26: $250, 27: $250 = $1000"),
     ] {
       expect itemized(resort.quote(room_type, june(24), june(28)).items) == nights
       expect resort.bill(resort.book(room_type, june(24), june(28))) == nights
@@ -28,7 +28,7 @@ test "a weekend price of 0 is a price, and a new one leaves booked nights alone"
     set_weekend_price(resort.manager, resort.double, none)
     resort.change(number, resort.double, june(24), june(27))
     set_weekend_price(resort.manager, resort.double, 130)
-    expect resort.bill(number) == "100, 0 (Weekend), 100 = 200"
+    expect resort.bill(number) == "24: $100, 25: $0 (Weekend), 26: $100 = $200"
   })
 }
 
@@ -64,21 +64,21 @@ test "the shortest season prices a night, whichever was entered first" with scen
     resort = open_resort()
     _ = resort.add_summer_and_regatta(is_regatta_first: each(false, true))
     for (arrival, departure, nights) in [
-      (june(24), june(28), "100, 130 (Weekend), 130 (Weekend), 100 = 460"),
-      (june(30), july(3), "100, 150 (Summer), 180 (Summer, weekend) = 430"),
-      (august(31), september(2), "150 (Summer), 100 = 250"),
+      (june(24), june(28), "24: $100, 25: $130 (Weekend), 26: $130 (Weekend), 27: $100 = $460"),
+      (june(30), july(3), "30: $100, 1: $150 (Summer), 2: $180 (Summer, weekend) = $430"),
+      (august(31), september(2), "31: $150 (Summer), 1: $100 = $250"),
       (
         july(8),
         july(13),
-        "150 (Summer), 220 (Regatta), 220 (Regatta), 220 (Regatta), 150 (Summer) = 960",
+        "8: $150 (Summer), 9: $220 (Regatta), 10: $220 (Regatta), 11: $220 (Regatta), 12: $150 (Summer) = $960",
       ),
-      (july(11), july(14), "220 (Regatta), 150 (Summer), 150 (Summer) = 520"),
+      (july(11), july(14), "11: $220 (Regatta), 12: $150 (Summer), 13: $150 (Summer) = $520"),
     ] {
       expect itemized(resort.quote(resort.double, arrival, departure).items) == nights
       expect resort.bill(resort.book(resort.double, arrival, departure)) == nights
     }
 
-    expect resort.bill(resort.book(resort.suite, july(10), july(11))) == "250 = 250"
+    expect resort.bill(resort.book(resort.suite, july(10), july(11))) == "10: $250 = $250"
   })
 }
 
@@ -97,12 +97,12 @@ test "a booked night keeps its price and its wording when its season is edited o
     expect bo.send(shown_at_330) fails e and e.message.contains("has changed since you saw it")
     expect bo.send(Server.stays.booking(number + 1)) fails e and e.kind is :not_found
 
-    agreed = "150 (Summer), 180 (Summer, weekend), 200 (High Summer, weekend), 160 (High Summer)"
+    agreed = "1: $150 (Summer), 2: $180 (Summer, weekend), 3: $200 (High Summer, weekend), 4: $160 (High Summer)"
     resort.change(number, double, july(1), july(5))
-    expect resort.bill(number) == "{agreed} = 690"
+    expect resort.bill(number) == "{agreed} = $690"
     resort.manager.send(resort.to_delete_season(summer))
     resort.change(number, double, july(1), july(6))
-    expect resort.bill(number) == "{agreed}, 100 = 790"
+    expect resort.bill(number) == "{agreed}, 5: $100 = $790"
   })
 }
 
@@ -113,6 +113,7 @@ test "a night that was booked before its season gets no wording, and nor does on
     number = resort.book(resort.double, july(8), july(9), resort.add_july_wedding())
     _ = resort.add_summer_and_regatta()
     resort.change(number, resort.double, july(8), july(12))
-    expect resort.bill(number) == "100, 90, 90, 220 (Regatta) = 500"
+    expect resort.bill(number)
+      == "8: $100, 9: $90 from Lee wedding, 10: $90 from Lee wedding, 11: $220 (Regatta) = $500"
   })
 }

@@ -1,15 +1,15 @@
 import server/scenarios { wait }
 import ../share/bill
 import ./blocks { Terms }
-import ./helpers { december, in_brief, march, open_inn, until_deadline }
+import ./helpers { december, itemized, march, open_inn, until_deadline }
 import ./main { play }
 
 test "a wedding guest's nights beyond the block come from general stock" with scenarios {
   play(() => {
     inn = open_inn()
     quotes = inn.ask(Server.quotes.for_booking(march(11), march(15), inn.add_wedding()))
-    expect in_brief(quotes[0].items)
-      == ["11 general 100.00", "12 Lee wedding 80.00", "13 Lee wedding 80.00", "14 general 100.00"]
+    expect itemized(quotes[0].items)
+      == "11: $100, 12: $80 from Lee wedding, 13: $80 from Lee wedding, 14: $100 = $360"
     expect bill.total(quotes[0].items) == 360
 
     // The block has no Suites.
@@ -26,7 +26,7 @@ test "blocked rooms are for the party alone, and after the deadline for everyone
 
     wait(until_deadline + 1s)
     for asking in [for_anyone, Server.quotes.for_booking(march(11), march(13), wedding)] {
-      expect in_brief(inn.ask(asking)[0].items) == ["11 general 100.00", "12 general 100.00"]
+      expect itemized(inn.ask(asking)[0].items) == "11: $100, 12: $100 = $200"
     }
   })
 }

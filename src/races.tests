@@ -41,10 +41,10 @@ test "a booking races the manager, who is giving up its room" with scenarios {
     answers = simulate(only: [], () => inn.race(booking, lowering))
     if answers[0] == "ok" {
       expect answers[1] == "The hotel needs 3 Double rooms on Fri, Mar 12 for its stays and blocks."
-      expect inn.doubles(12, 13) == ["0 2 1", "1 2 0"]
+      expect inn.rooms(inn.double, march(12), march(13)) == ["0 2 1", "1 2 0"]
     } else {
       expect answers == [sold_out, "ok"]
-      expect inn.doubles(12, 13) == ["0 2 0", "0 2 0"]
+      expect inn.rooms(inn.double, march(12), march(13)) == ["0 2 0", "0 2 0"]
     }
   })
 }
@@ -59,10 +59,10 @@ test "a booking races the manager, who is adding its room to a block" with scena
     answers = simulate(only: [], () => inn.race(booking, growing))
     if answers[0] == "ok" {
       expect answers[1].contains("2 Double rooms to spare on Fri, Mar 12")
-      expect inn.doubles(12, 13) == ["0 2 1", "1 2 0"]
+      expect inn.rooms(inn.double, march(12), march(13)) == ["0 2 1", "1 2 0"]
     } else {
       expect answers == [sold_out, "ok"]
-      expect inn.doubles(12, 13) == ["0 3 0", "0 3 0"]
+      expect inn.rooms(inn.double, march(12), march(13)) == ["0 3 0", "0 3 0"]
     }
   })
 }
@@ -79,10 +79,10 @@ test "a wedding guest races the manager, who is taking their night out of the bl
     answers = simulate(only: [], () => inn.race(booking, shrinking))
     if answers[0] == "ok" {
       expect answers[1].contains("already booked 1 Double room from this block on Fri, Mar 12")
-      expect inn.doubles(12, 13) == ["1 1 1", "1 2 0"]
+      expect inn.rooms(inn.double, march(12), march(13)) == ["1 1 1", "1 2 0"]
     } else {
       expect answers == [quote_is_old, "ok"]
-      expect inn.doubles(12, 13) == ["3 0 0", "1 2 0"]
+      expect inn.rooms(inn.double, march(12), march(13)) == ["3 0 0", "1 2 0"]
     }
   })
 }
@@ -97,11 +97,11 @@ test "a wedding guest races the manager, who is raising the block's rate" with s
 
     answers = simulate(only: [], () => inn.race(booking, raising))
     if answers == ["ok", "ok"] {
-      expect inn.nights_of(1001) == ["12 Lee wedding 80.00"]
-      expect inn.doubles(12, 13) == ["1 1 1", "1 2 0"]
+      expect inn.bill(1001) == "12: $80 from Lee wedding = $80"
+      expect inn.rooms(inn.double, march(12), march(13)) == ["1 1 1", "1 2 0"]
     } else {
       expect answers == [quote_is_old, "ok"]
-      expect inn.doubles(12, 13) == ["1 2 0", "1 2 0"]
+      expect inn.rooms(inn.double, march(12), march(13)) == ["1 2 0", "1 2 0"]
     }
   })
 }
@@ -116,10 +116,10 @@ test "a wedding guest races the manager, who is deleting the block" with scenari
     answers = simulate(only: [], () => inn.race(booking, deleting))
     if answers[0] == "ok" {
       expect answers[1].contains("its block can't be deleted")
-      expect inn.doubles(12, 13) == ["1 1 1", "1 2 0"]
+      expect inn.rooms(inn.double, march(12), march(13)) == ["1 1 1", "1 2 0"]
     } else {
       expect answers == ["That block has been deleted.", "ok"]
-      expect inn.doubles(12, 13) == ["3 0 0", "3 0 0"]
+      expect inn.rooms(inn.double, march(12), march(13)) == ["3 0 0", "3 0 0"]
     }
   })
 }
@@ -156,15 +156,16 @@ test "at the deadline, a wedding guest and a stranger race for the only room" wi
     wait(4s)
     if answers[0] == "ok" {
       expect answers[1] == sold_out and inn.booked_at(1001) < deadline()
-      expect inn.nights_of(1001) == ["12 Lee wedding 80.00"]
+      expect inn.bill(1001) == "12: $80 from Lee wedding = $80"
     } else if answers[1] == "ok" {
       expect [sold_out, quote_is_old].has(answers[0]) and inn.booked_at(1001) >= deadline()
-      expect inn.nights_of(1001) == ["12 general 100.00"]
+      expect inn.bill(1001) == "12: $100 = $100"
     } else {
       expect answers == [quote_is_old, sold_out]  // One came too late, and the other too soon.
     }
 
-    expect inn.doubles(12, 13) == [if answers.has("ok") { "0 0 1" } else { "1 0 0" }, "1 0 0"]
+    expect inn.rooms(inn.double, march(12), march(13))
+      == [if answers.has("ok") { "0 0 1" } else { "1 0 0" }, "1 0 0"]
   })
 }
 
@@ -178,7 +179,7 @@ test "a room that's given back at the deadline ends up on sale" with scenarios {
     go_to(deadline() - each(1s, 2ms, 0ms), each(3s, 0s))
     expect simulate(only: [], () => inn.race(canceling, other)) == ["ok", "ok"]
     wait(4s)
-    expect inn.doubles(12, 13) == ["2 0 1", "3 0 0"]
+    expect inn.rooms(inn.double, march(12), march(13)) == ["2 0 1", "3 0 0"]
   })
 }
 
@@ -195,10 +196,12 @@ test "at the deadline, a stranger races the manager, who is putting it off" with
     wait(4s)
     if answers[0] == "ok" {
       expect answers[1].contains("2 Double rooms to spare on Fri, Mar 12")
-      expect inn.doubles(12, 13) == ["2 0 1", "3 0 0"] and not inn.wedding_head().is_open
+      expect inn.rooms(inn.double, march(12), march(13)) == ["2 0 1", "3 0 0"]
+        and not inn.wedding_head().is_open
     } else {
       expect answers == [sold_out, "ok"]
-      expect inn.doubles(12, 13) == ["0 3 0", "0 3 0"] and inn.wedding_head().is_open
+      expect inn.rooms(inn.double, march(12), march(13)) == ["0 3 0", "0 3 0"]
+        and inn.wedding_head().is_open
     }
   })
 }
@@ -211,7 +214,7 @@ test "a block is released even if the server crashes or its disk fails at the de
     _ = inn.book(inn.double, march(12), march(13), inn.add_wedding())
     go_to(deadline() - 1s, 3s)
     simulate(() => wait(2s))
-    expect becomes_true(2m, () => inn.doubles(12, 13) == ["2 0 1", "3 0 0"])
+    expect becomes_true(2m, () => inn.rooms(inn.double, march(12), march(13)) == ["2 0 1", "3 0 0"])
     wait(2m)
     expect inn.is_release_saved()
   })
@@ -228,10 +231,10 @@ test "a booking races the manager, who is setting a minimum that it doesn't meet
 
     answers = simulate(only: [], () => inn.race(booking, adding))
     if answers == ["ok", "ok"] {
-      expect inn.nights_of(1001) == ["12 general 100.00"]
+      expect inn.bill(1001) == "12: $100 = $100"
     } else {
       expect answers == ["That stay is too short. Fair has a minimum of 2 nights.", "ok"]
-      expect inn.doubles(12, 12) == ["3 0 0"]
+      expect inn.rooms(inn.double, march(12)) == ["3 0 0"]
     }
   })
 }
@@ -281,9 +284,11 @@ test "a canceled stay races a new booking for its room" with scenarios {
 
     answers = simulate(only: [], () => inn.race(returning, booking))
     if answers[0] == "ok" {
-      expect answers[1] == sold_out and inn.doubles(11, 12) == ["2 0 1", "0 2 1"]
+      expect answers[1] == sold_out
+        and inn.rooms(inn.double, march(11), march(12)) == ["2 0 1", "0 2 1"]
     } else {
-      expect answers == [sold_out, "ok"] and inn.doubles(11, 12) == ["3 0 0", "0 2 1"]
+      expect answers == [sold_out, "ok"]
+        and inn.rooms(inn.double, march(11), march(12)) == ["3 0 0", "0 2 1"]
     }
   })
 }

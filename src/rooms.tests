@@ -1,6 +1,6 @@
 import test_tabs { css, role }
 import server/scenarios { wait }
-import ./helpers { add_room, clerk, listed_room, open_inn, set_hotel, set_room, signed_in }
+import ./helpers { add_room, clerk, listed_room, march, open_inn, set_hotel, set_room, signed_in }
 import ./main { play }
 
 test "a manager adds, edits and removes a room type" with scenarios, test_tabs {
@@ -78,12 +78,12 @@ test "a new count applies from tonight, even if a new time zone has turned the d
     inn = open_inn()
     wait(48h)
     set_room(inn.manager, inn.double, 5, 100)
-    expect inn.doubles(1, 3) == ["3 0 0", "3 0 0", "5 0 0"]
+    expect inn.rooms(inn.double, march(1), march(3)) == ["3 0 0", "3 0 0", "5 0 0"]
 
     // It's 09:00 on March 3 in UTC, which is still the night of March 2 in Los Angeles.
     set_hotel(inn.manager, "America/Los_Angeles")
     count = each(1, 5)
     set_room(inn.manager, inn.double, count, 100)
-    expect inn.doubles(1, 3) == ["3 0 0", "{count} 0 0", "{count} 0 0"]
+    expect inn.rooms(inn.double, march(1), march(3)) == ["3 0 0", "{count} 0 0", "{count} 0 0"]
   })
 }

@@ -36,10 +36,10 @@ test "a clerk corrects a guest's details, and then cancels the stay" with scenar
     tab.click("Cancel stay")
     expect tab.has_text(css("dialog"), "its agreed prices are kept")
     tab.click("Keep it")
-    expect inn.doubles(3, 3) == ["2 0 1"]
+    expect inn.rooms(inn.double, march(3)) == ["2 0 1"]
     tab.click("Cancel stay")
     tab.click("Cancel it")
-    expect inn.doubles(3, 3) == ["3 0 0"]
+    expect inn.rooms(inn.double, march(3)) == ["3 0 0"]
     expect tab.is_visible("Canceled") and not tab.is_visible("Cancel stay")
   })
 }
@@ -55,7 +55,7 @@ test "a cancellation is stopped if the stay was extended while the clerk was bei
     wait(3s)
     tab.click("Cancel it")
     expect tab.has_text(css("body"), "has changed since")
-    expect inn.doubles(3, 4) == ["2 0 1", "2 0 1"]
+    expect inn.rooms(inn.double, march(3), march(4)) == ["2 0 1", "2 0 1"]
   })
 }
 
@@ -88,7 +88,7 @@ test "a clerk books a wedding guest who stays on, once, even if the reply is los
     tab.click("Book this stay")
     wait(45s)
     expect tab.address() == "/stays/1002" and bill_rows(tab) == quoted
-    expect inn.doubles(13, 14) == ["1 1 1", "2 0 1"]
+    expect inn.rooms(inn.double, march(13), march(14)) == ["1 1 1", "2 0 1"]
   })
 }
 
@@ -121,7 +121,8 @@ test "a price that changes while the clerk is typing stops the booking until the
     set_room(inn.manager, inn.double, 3, 130)
     wait(3s)
     tab.click("Book this stay")
-    expect tab.has_text(css("body"), "has changed since") and inn.doubles(3, 3) == ["3 0 0"]
+    expect tab.has_text(css("body"), "has changed since")
+      and inn.rooms(inn.double, march(3)) == ["3 0 0"]
     tab.click("Book this stay")
     expect tab.address() == "/stays/1001" and tab.texts(css(".total")) == ["$130.00"]
   })
@@ -262,7 +263,8 @@ test "an open change form follows another clerk's change, and doesn't undo it"
     expect tab.has_text(css("main"), "This stay has just been changed")
     tab.click("One more night")
     tab.click("Save the change")
-    expect inn.doubles(2, 6) == ["2 0 1", "2 0 1", "2 0 1", "2 0 1", "3 0 0"]
+    expect inn.rooms(inn.double, march(2), march(6))
+      == ["2 0 1", "2 0 1", "2 0 1", "2 0 1", "3 0 0"]
   })
 }
 

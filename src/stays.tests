@@ -11,12 +11,11 @@ test "a wedding guest takes blocked rooms while they last, and then free ones" w
     (inn, ann) = (open_inn(), clerk("ann"))
     wedding = inn.add_wedding(rooms: 1)
     _ = inn.book(inn.double, march(11), march(13), wedding, by: ann)
-    expect inn.doubles(11, 14) == ["2 0 1", "2 0 1", "2 1 0", "3 0 0"]
+    expect inn.rooms(inn.double, march(11), march(14)) == ["2 0 1", "2 0 1", "2 1 0", "3 0 0"]
 
     second = inn.book(inn.double, march(12), march(15), wedding, by: ann)
-    expect inn.nights_of(second)
-      == ["12 general 100.00", "13 Lee wedding 80.00", "14 general 100.00"]
-    expect inn.doubles(11, 14) == ["2 0 1", "1 0 2", "2 0 1", "2 0 1"]
+    expect inn.bill(second) == "12: $100, 13: $80 from Lee wedding, 14: $100 = $280"
+    expect inn.rooms(inn.double, march(11), march(14)) == ["2 0 1", "1 0 2", "2 0 1", "2 0 1"]
   })
 }
 
@@ -30,7 +29,7 @@ test "four clerks race for the last free room, and one gets it" with scenarios {
     replies = simulate(only: [], () => tasks.map_index(clerks.size, i => clerks[i].post_call(call)))
     expect replies.count(reply => reply.status() == 200) == 1
     expect replies.count(reply => reply.contains("No Double room is free on Fri, Mar 12.")) == 3
-    expect inn.doubles(11, 13) == ["2 0 1", "0 2 1", "1 2 0"]
+    expect inn.rooms(inn.double, march(11), march(13)) == ["2 0 1", "0 2 1", "1 2 0"]
   })
 }
 
@@ -40,7 +39,7 @@ test "a stay isn't booked at a price that the clerk wasn't shown" with scenarios
     call = inn.to_book(inn.double, march(11), march(13), inn.add_wedding())
     if each(true, false) { set_room(inn.manager, inn.double, 3, 130) } else { wait(until_deadline) }
     expect ann.send(call) fails e and e.message.contains("has changed since you saw it")
-    expect inn.doubles(11, 11) == ["3 0 0"]
+    expect inn.rooms(inn.double, march(11)) == ["3 0 0"]
   })
 }
 
@@ -65,7 +64,7 @@ test "a stay is booked once, even if the server crashes or its disk fails" with 
     expect client.send(call) == 1001
     kill()
     start([])
-    expect inn.doubles(3, 4) == ["2 0 1", "3 0 0"]
+    expect inn.rooms(inn.double, march(3), march(4)) == ["2 0 1", "3 0 0"]
   })
 }
 
@@ -97,12 +96,11 @@ test "unchanged nights keep their price, and a night that comes back is priced a
     set_room(inn.manager, inn.double, 3, 130)
     wait(until_deadline)
     inn.change(number, inn.double, march(10), march(14), by: ann)
-    expect inn.nights_of(number)
-      == ["10 general 130.00", "11 general 100.00", "12 Lee wedding 80.00", "13 general 130.00"]
+    expect inn.bill(number) == "10: $130, 11: $100, 12: $80 from Lee wedding, 13: $130 = $440"
 
     inn.change(number, inn.double, march(12), march(13), by: ann)
     inn.change(number, inn.double, march(11), march(13), by: ann)
-    expect inn.nights_of(number) == ["11 general 130.00", "12 Lee wedding 80.00"]
+    expect inn.bill(number) == "11: $130, 12: $80 from Lee wedding = $210"
   })
 }
 
@@ -119,7 +117,7 @@ test "a move that's refused at its last night leaves the stay and the rooms as t
 
     expect ann.send(moving) fails e and e.message == "No Suite room is free on Mon, Mar 15."
     expect ann.send(Server.stays.booking(number)) == as_it_was
-    expect inn.doubles(11, 13) == ["2 0 1", "1 1 1", "1 1 1"]
+    expect inn.rooms(inn.double, march(11), march(13)) == ["2 0 1", "1 1 1", "1 1 1"]
     _ = inn.book(inn.suite, march(12), march(15), by: ann)
   })
 }
@@ -137,7 +135,7 @@ test "of an extension and a booking that race for one room, just one is saved" w
       tasks.map_index(2, i => if i == 0 { ann.post_call(extending) } else { bo.post_call(other) })
     })
 
-    is_extended = inn.nights_of(number).size == 2
+    is_extended = ann.send(Server.stays.booking(number)).items.size == 2
     expect replies.map(reply => reply.status() == 200) == [is_extended, not is_extended]
   })
 }
@@ -152,14 +150,14 @@ test "a canceled room returns to its block before the deadline, and to sale afte
       inn.book(inn.double, march(12), march(13), wedding, by: ann),
     )
     inn.cancel(early, by: ann)
-    expect inn.doubles(11, 12) == ["3 0 0", "1 1 1"]
+    expect inn.rooms(inn.double, march(11), march(12)) == ["3 0 0", "1 1 1"]
     expect inn.cancel(early, by: ann) fails e and e.message == "That stay has been canceled."
     expect inn.change(early, inn.double, march(3), march(4), by: ann) fails e
       and e.message == "That stay has been canceled."
 
     wait(until_deadline)
     inn.cancel(late, by: ann)
-    expect inn.doubles(11, 12) == ["3 0 0", "3 0 0"]
+    expect inn.rooms(inn.double, march(11), march(12)) == ["3 0 0", "3 0 0"]
   })
 }
 
@@ -173,7 +171,7 @@ test "a screen that's behind can't undo or cancel another clerk's change" with s
       expect ann.send(call) fails e and e.message.contains("Someone has changed")
     }
 
-    expect inn.doubles(2, 5) == ["3 0 0", "2 0 1", "2 0 1", "2 0 1"]
+    expect inn.rooms(inn.double, march(2), march(5)) == ["3 0 0", "2 0 1", "2 0 1", "2 0 1"]
   })
 }
 
@@ -189,7 +187,7 @@ test "a guest who has arrived can move or leave early, but their past nights sta
       and e.message.contains("already passed")
 
     inn.change(number, inn.suite, march(1), march(4), by: ann)
-    expect inn.nights_of(number) == ["1 general 100.00", "2 general 100.00", "3 general 250.00"]
+    expect inn.bill(number) == "1: $100, 2: $100, 3: $250 = $450"
 
     removing = Server.rooms.remove(Seen.of(listed_room(ann, inn.double)))
     expect inn.manager.send(removing) fails e and e.message.contains("can't be removed")
@@ -209,7 +207,7 @@ test "a guest who was to move today, but leaves instead, is listed in the room t
     inn.change(number, inn.suite, march(1), march(5))
     inn.change(number, each(inn.suite, inn.double), march(1), march(3))
     expect inn.manager.send(Server.stays.booking(number)).room_type == inn.double
-    expect inn.nights_of(number) == ["1 general 100.00", "2 general 100.00"]
+    expect inn.bill(number) == "1: $100, 2: $100 = $200"
   })
 }
 
@@ -221,6 +219,6 @@ test "a past night keeps its total when the hotel gives up rooms" with scenarios
       and e.message.contains("needs 1 Double room on")
     wait(24h)
     set_room(inn.manager, inn.double, 0, 100)
-    expect inn.doubles(1, 2) == ["2 0 1", "0 0 0"]
+    expect inn.rooms(inn.double, march(1), march(2)) == ["2 0 1", "0 0 0"]
   })
 }
