@@ -1,7 +1,8 @@
-import server/scenarios { wait }
+import server/scenarios
 import ../share/dates { days_after }
 import ./helpers {
-  add_room, clerk, december, february, listed_room, march, open_inn, set_room, until_deadline,
+  add_room, clerk, december, february, lee_deadline, listed_room, march, open_inn, set_room,
+  wait_until,
 }
 import ./main { play }
 import ./rooms
@@ -90,7 +91,7 @@ test "a released block can't take back rooms that have been sold" with scenarios
   play(() => {
     inn = open_inn()
     id = inn.add_wedding(rooms: 3)
-    wait(until_deadline)
+    wait_until(lee_deadline())
     _ = inn.book(inn.double, march(13), march(14))
     expect inn.edit_block(id, typed => { typed.deadline_date = march(9) }) fails e
       and e.message.contains("to spare on Sat, Mar 13")

@@ -1,7 +1,7 @@
 import test_tabs { BrowserTab, css }
 import server/scenarios { wait }
 import ./helpers {
-  clerk, july, june, march, open_inn, open_resort, season, set_room, until_deadline,
+  at, clerk, july, june, lee_deadline, march, open_inn, open_resort, season, set_room, wait_until,
 }
 import ./main { play }
 
@@ -19,7 +19,7 @@ test "the calendar draws each night's rooms, and frees a block at its deadline"
       inn.book(inn.double, march(11), march(13), inn.add_wedding(rooms: 3), by: ann),
       inn.book(inn.suite, march(12), march(15), by: ann),
     )
-    wait(until_deadline - 1m)
+    wait_until(lee_deadline() - 1m)
     tab = ann.open_tab("/calendar?start=2027-03-11")
     expect tab.texts(css(".room th, tfoot th"))
       == ["Double 3 rooms", "Suite 1 room", "Whole hotel 4 rooms"]
@@ -114,7 +114,7 @@ test "the calendar has the seasons in view, and each night's general price"
 test "a night that has passed has no price" with scenarios, test_tabs {
   play(() => {
     resort = open_resort()
-    wait(24h * 4)
+    wait_until(at(march(5)))
     tab = resort.manager.open_tab("/calendar?start=2027-03-01")
     expect tab.count(css(".room .price")) == 20
     expect tab.texts(css(".room td:nth-child(6) .price")) == ["$130.00", "$250.00"]

@@ -1,7 +1,8 @@
 import tasks
-import server/scenarios { kill, move_clock, start, wait }
+import server/scenarios { kill, start }
 import ./helpers {
-  Inn, clerk, july, june, march, open_inn, open_resort, season, set_room, until_deadline,
+  Inn, at, clerk, july, june, lee_deadline, march, move_clock_to, open_inn, open_resort, season,
+  set_room, wait_until,
 }
 import ./main { play }
 import ./seasons { SeasonLine }
@@ -85,12 +86,12 @@ test "if the block has no room for a night any more, a free one is taken, at the
     as_first_shown = inn.to_bring_back(number)
     rooms: List<Text> = match each(0..4) {
       0 => {
-        wait(until_deadline)
+        wait_until(lee_deadline())
         ["2 0 1", "3 0 0"]
       }
       // The job is late.
       1 => {
-        move_clock(until_deadline)
+        move_clock_to(lee_deadline())
         ["2 0 1", "3 0 0"]
       }
       2 => {
@@ -152,7 +153,7 @@ test "a stay gets an overdue block's room, even if the job hasn't released it ye
     number = inn.book_and_cancel(inn.double, march(12), march(13))
     call = inn.to_bring_back(number)
     _ = inn.add_wedding(rooms: 3)
-    move_clock(until_deadline)
+    move_clock_to(lee_deadline())
     inn.manager.send(call)
     expect inn.rooms(inn.double, march(12), march(13)) == ["2 0 1", "3 0 0"]
   })
@@ -164,9 +165,9 @@ test "a stay can come back until its first night has passed, at 4:00" with scena
     early = inn.book_and_cancel(inn.double, march(1), march(3))
     late = inn.book_and_cancel(inn.double, march(1), march(3))
     call = inn.to_bring_back(late)
-    wait(18h + 59m)
+    wait_until(at(march(2), "03:59"))
     inn.bring_back(early)
-    wait(1m)
+    wait_until(at(march(2), "04:00"))
     expect inn.manager.send(call) fails e and e.message == "Its first night has already passed."
     expect inn.is_left_canceled(late)
       and inn.rooms(inn.double, march(1), march(2)) == ["2 0 1", "2 0 1"]
@@ -200,9 +201,9 @@ test "a guest who had moved, and was canceled after the clock was put back, stay
   play(() => {
     inn = open_inn()
     number = inn.book(inn.double, march(1), march(3))
-    wait(20h)
+    wait_until(at(march(2), "05:00"))
     inn.change(number, inn.suite, march(1), march(3))
-    move_clock(-2h)
+    move_clock_to(at(march(2), "03:00"))
     inn.cancel(number)
     expect inn.bring_back(number) fails e and e.message.contains("more than one room type")
   })

@@ -5,8 +5,8 @@ import time { Date }
 import server/scenarios { kill, start, wait }
 import ../share/bill { Item }
 import ./helpers {
-  Inn, august, bill_rows, clerk, july, june, march, open_inn, open_resort, season, set_room,
-  signed_in, until_deadline,
+  Inn, at, august, bill_rows, clerk, july, june, lee_deadline, march, open_inn, open_resort, season,
+  set_room, signed_in, wait_until,
 }
 import ./main { play, play_with_old_book }
 import ./stays
@@ -108,7 +108,7 @@ test "a stay that can't come back says why, in place of the button" with scenari
         "That stay is too short. Fair has a minimum of 2 nights."
       }
       else => {
-        wait(24h * 12)
+        wait_until(at(march(13)))
         "Its first night has already passed."
       }
     }
@@ -140,7 +140,7 @@ test "a deadline that passes while the clerk is being asked stops one press"
   play(() => {
     inn = open_inn()
     number = inn.book_and_cancel(inn.double, march(12), march(13), inn.add_wedding())
-    wait(until_deadline - 1m)
+    wait_until(lee_deadline() - 1m)
     tab = inn.manager.open_tab("/stays/{number}")
     tab.click("Bring back")
     expect bill_rows(tab)[0] == "Fri, Mar 12 Double Lee wedding $80.00"
@@ -161,7 +161,7 @@ fn cancel_lee_guest(arrival: Date) -> (Inn, Text, Text) {
   summer = resort.add_season(season("Summer", july(1), august(31), resort.double, minimum: 3))
   wedding = resort.add_july_wedding(rooms: 2)
   number = resort.book(resort.double, arrival, july(11), wedding)
-  wait(24h * 93)
+  wait_until(at(june(2)))
   resort.manager = signed_in("manager")
   resort.cancel(number)
   (resort, summer, wedding)

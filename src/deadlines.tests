@@ -1,10 +1,12 @@
 import calls { ExportCall, Seen }
 import server/saved_state
-import server/scenarios { kill, move_clock, start, wait }
+import server/scenarios { kill, start, wait }
 import ../share/dates { Dates }
 import ./blocks { Terms }
 import ./calendar
-import ./helpers { Inn, clerk, march, open_inn, set_hotel, set_room, until_deadline }
+import ./helpers {
+  Inn, at, clerk, lee_deadline, march, move_clock_to, open_inn, set_hotel, set_room, wait_until,
+}
 import ./main { play }
 import ./quotes
 import ./rows { Stay }
@@ -18,9 +20,9 @@ test "a block's rooms go on sale at its deadline, and no sooner" with scenarios 
     inn = open_inn()
     _ = inn.add_wedding()
     expect inn.rooms(inn.double, march(11), march(14)) == ["3 0 0", "1 2 0", "1 2 0", "3 0 0"]
-    wait(until_deadline - 1m)
+    wait_until(lee_deadline() - 1m)
     expect inn.rooms(inn.double, march(12), march(13)) == ["1 2 0", "1 2 0"]
-    wait(1m)
+    wait_until(lee_deadline())
     expect inn.rooms(inn.double, march(12), march(13)) == ["3 0 0", "3 0 0"]
     expect inn.is_release_saved()
   })
@@ -31,9 +33,9 @@ test "a deadline goes by the hotel's clock" with scenarios {
     inn = open_inn()
     set_hotel(inn.manager, "America/New_York")
     _ = inn.add_wedding()
-    wait(until_deadline + 5h - 1m)
+    wait_until(at(march(5), "22:59"))  // 17:59 in New York
     expect inn.rooms(inn.double, march(12)) == ["1 2 0"]
-    wait(1m)
+    wait_until(at(march(5), "23:00"))
     expect inn.rooms(inn.double, march(12)) == ["3 0 0"]
   })
 }
@@ -43,7 +45,7 @@ test "a deadline that passes while the server is down is kept when it starts" wi
     inn = open_inn()
     _ = inn.add_wedding()
     kill()
-    wait(until_deadline + 1h)
+    wait_until(lee_deadline() + 1h)
     start([])
     wait(1s)
     expect inn.rooms(inn.double, march(12), march(13)) == ["3 0 0", "3 0 0"]
@@ -55,8 +57,8 @@ test "released rooms aren't blocked again if the server's clock is put back" wit
   play(() => {
     inn = open_inn()
     _ = inn.add_wedding()
-    wait(until_deadline + 1m)
-    move_clock(-1h)
+    wait_until(lee_deadline() + 1m)
+    move_clock_to(lee_deadline() - 59m)
     expect inn.rooms(inn.double, march(12), march(13)) == ["3 0 0", "3 0 0"]
       and not inn.wedding_head().is_open
   })
@@ -66,11 +68,11 @@ test "a later deadline keeps the rooms for longer, or holds them again" with sce
   play(() => {
     inn = open_inn()
     id = inn.add_wedding()
-    wait(until_deadline + each(-1h, 1h))
+    wait_until(lee_deadline() + each(-1h, 1h))
     inn.edit_block(id, typed => { typed.deadline_date = march(6) })
-    wait(20h)
+    wait_until(at(march(6), "17:59"))
     expect inn.rooms(inn.double, march(12)) == ["1 2 0"]
-    wait(6h)
+    wait_until(at(march(6), "18:00"))
     expect inn.rooms(inn.double, march(12)) == ["3 0 0"]
   })
 }
@@ -113,7 +115,7 @@ test "a quote offers an overdue block's rooms, even if the job hasn't released t
   play(() => {
     inn = open_inn()
     _ = inn.add_wedding(rooms: 3)
-    move_clock(until_deadline)
+    move_clock_to(lee_deadline())
     offered = inn.ask(Server.quotes.for_booking(march(12), march(14), none))
     expect offered[0].sold_out == []
   })
@@ -150,7 +152,7 @@ test "nobody can tell whether the job has got to an overdue block yet" with scen
     inn.cancel(canceled)
     number = inn.book(inn.double, march(6), march(7), wedding)
 
-    move_clock(until_deadline + each(0s, 1h))
+    move_clock_to(lee_deadline() + each(0s, 1h))
     before_the_job = inn.every_answer(wedding, number, canceled)
     wait(4s)
     expect before_the_job == inn.every_answer(wedding, number, canceled)
@@ -164,7 +166,7 @@ test "the manager can use an overdue block's rooms in any way, before the job ge
     other = Terms { ..inn.wedding_terms(rooms: 1), name: "Kim wedding", deadline_date: march(9) }
     (_, other_id) = (inn.add_wedding(rooms: 2), inn.manager.send(Server.blocks.add(other)))
 
-    move_clock(until_deadline)
+    move_clock_to(lee_deadline())
     rooms = match each(1, 2, 3) {
       1 => {
         _ = inn.manager.send(Server.blocks.add(other))

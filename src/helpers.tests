@@ -4,7 +4,7 @@
 // begins with `to_` looks at the book and returns a call, to be sent later or by anyone.
 import calls { Edit, ExportCall, Seen }
 import test_tabs { BrowserTab, css }
-import time { Date }
+import time { Date, TimeOfDay }
 import server/scenarios {
   Checkpoint, TestClient, anonymous, as_user, becomes_true, checkpoint, last_as_reply, move_clock,
   wait,
@@ -25,7 +25,7 @@ import ./rooms { ListedRoom, RoomDetails }
 import ./seasons { SeasonLine, SeasonTerms }
 import ./stays { Booking, GuestDetails, Request }
 
-// ## Dates
+// ## Dates and times
 
 pub fn january(day: Int, year: Int = 2027) -> Date { date(year, 1, day) }
 pub fn february(day: Int, year: Int = 2027) -> Date { date(year, 2, day) }
@@ -40,6 +40,19 @@ pub fn december(day: Int, year: Int = 2027) -> Date { date(year, 12, day) }
 fn date(year: Int, month: Int, day: Int) -> Date {
   Date.of(year, month, day) else panic("there's no such day")
 }
+
+// A moment in UTC, which is the hotel's zone unless the scene has set another.
+pub fn at(day: Date, clock: Str = "09:00") -> Moment {
+  time_of_day = TimeOfDay.parse(clock) else panic("there's no such time")
+  day.start_of_day() + Duration.from_ms(time_of_day.ms_since_midnight())
+}
+
+pub fn wait_until(moment: Moment) { wait(time_until(moment)) }
+
+// No time passes, so the job that watches deadlines takes up to 2 s to notice.
+pub fn move_clock_to(moment: Moment) { move_clock(time_until(moment)) }
+
+fn time_until(moment: Moment) -> Duration { Duration.from_ms(moment.ms() - checkpoint().at) }
 
 // ## People
 
@@ -93,7 +106,7 @@ fn open_with(doubles: Int, suites: Int) -> Inn {
   Inn { manager, double, suite: add_room(manager, "Suite", suites, 250) }
 }
 
-// It's then March 4, and there's a stay with each status.
+// On March 4, there's a stay with each status.
 pub fn busy_inn() -> Inn {
   inn = open_inn()
   _ = inn.book(inn.double, march(1), march(3), name: "Pat Past")
@@ -102,7 +115,7 @@ pub fn busy_inn() -> Inn {
   _ = inn.book(inn.double, march(4), march(5), name: "Áda Arriving")
   _ = inn.book(inn.double, march(11), march(13), inn.add_wedding(), name: "Uma Upcoming")
   inn.cancel(inn.book(inn.double, march(4), march(7), name: "Cal Canceled"))
-  wait(72h)
+  wait_until(at(march(4)))
   inn
 }
 
@@ -139,9 +152,6 @@ pub fn Inn.rooms(self, room_type: Str, first: Date, last: Date? = none) -> List<
 
 // ## Blocks
 
-// A scene starts at 09:00 on March 1, and the wedding's deadline is at 18:00 on March 5.
-pub const until_deadline = 105h
-
 // Doubles at $80 on the nights of March 12 and 13, held until 18:00 on March 5.
 pub fn Inn.wedding_terms(self, rooms: Int = 2) -> Terms {
   Terms {
@@ -152,6 +162,8 @@ pub fn Inn.wedding_terms(self, rooms: Int = 2) -> Terms {
     lines: [TermsLine { room_type: @double, rooms, rate: 80 }],
   }
 }
+
+pub fn lee_deadline() -> Moment { at(march(5), "18:00") }
 
 pub fn Inn.add_wedding(self, rooms: Int = 2) -> Text {
   @manager.send(Server.blocks.add(@wedding_terms(rooms)))
@@ -170,7 +182,7 @@ pub fn Inn.wedding_head(self) -> BlockHead {
 
 // A query counts an overdue block as released, so this asks from before the deadline.
 pub fn Inn.is_release_saved(self) -> Bool {
-  move_clock(-2h)
+  move_clock_to(lee_deadline() - 1h)
   not @wedding_head().is_open
 }
 

@@ -1,7 +1,9 @@
 import random
 import test_tabs { css, role }
-import server/scenarios { wait }
-import ./helpers { add_room, clerk, march, open_inn, set_hotel, set_room, signed_in }
+import server/scenarios
+import ./helpers {
+  add_room, at, clerk, march, open_inn, set_hotel, set_room, signed_in, wait_until,
+}
 import ./main { play }
 import ./today
 
@@ -89,11 +91,11 @@ test "a new time zone can't be used to cancel a night that has passed" with scen
     number = inn.book(inn.double, march(1), march(3))
 
     // At 09:00 on March 2 in UTC, the night of March 1 has three hours left in Los Angeles.
-    wait(24h)
+    wait_until(at(march(2)))
     expect set_hotel(inn.manager, "America/Los_Angeles") fails e
       and e.message.contains("The night of Mon, Mar 1 has passed here")
 
-    wait(3h)
+    wait_until(at(march(2), "12:00"))
     set_hotel(inn.manager, "America/Los_Angeles")
     expect inn.cancel(number) fails e and e.message.contains("has begun")
   })

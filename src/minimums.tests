@@ -1,6 +1,6 @@
 import test_tabs { css }
 import server/scenarios { wait }
-import ./helpers { Inn, clerk, july, open_resort, season, signed_in }
+import ./helpers { Inn, at, clerk, july, open_resort, season, signed_in, wait_until }
 import ./main { play }
 
 const too_short = "That stay is too short. Regatta has a minimum of 3 nights."
@@ -80,8 +80,8 @@ test "a walk-in can have tonight alone, and past nights count when they stay on"
     early = resort.book(resort.double, july(8), july(11))
     resort.change(early, resort.double, july(8), july(10))
 
-    // It's now 2:00 on Sunday, July 11, and the manager's session has ended.
-    wait(24h * 132 - 7h)
+    // It's still the night of July 10, and the manager's session has ended.
+    wait_until(at(july(11), "02:00"))
     desk = Inn { ..resort, manager: signed_in("manager") }
     expect desk.manager.open_tab("/").texts(css(".room-line .number")) == ["$220.00", "$250.00"]
     expect desk.bill(desk.book(desk.double, july(10), july(11))) == "10: $220 (Regatta) = $220"

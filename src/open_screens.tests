@@ -1,28 +1,28 @@
 // A screen that's left open stops offering what can no longer be saved.
 import calls { Seen }
 import test_tabs { BrowserTab, css }
-import server/scenarios { move_clock, wait }
+import server/scenarios { wait }
 import ./blocks { Terms }
-import ./helpers { Inn, add_room, clerk, invited, listed_room, march, open_inn, press_keys, season }
+import ./helpers {
+  Inn, add_room, at, clerk, invited, listed_room, march, move_clock_to, open_inn, press_keys,
+  season, wait_until,
+}
 import ./main { play }
 import ./people
 import ./rooms
 import ./stays
 
-// From the start of a scene to 3:55 on March 2.
-const until_small_hours = 18h + 55m
-
 test "at 4:00, the reason takes the place of a booking's offer" with scenarios, test_tabs {
   play(() => {
     (inn, ann) = (open_inn(), clerk("ann"))
-    wait(until_small_hours)
+    wait_until(at(march(2), "03:55"))
     tab = ann.open_tab("/book")
     tab.type("Departure", "2027-03-04")
     tab.click("Suite")
     tab.type("Guest's name", "Ida Marsh")
     expect tab.texts(css(".total")) == ["$750.00"]
 
-    wait(10m)
+    wait_until(at(march(2), "04:05"))
     expect tab.texts(css("aside")) == ["Nights and price That arrival date has already passed."]
     expect tab.count(css("[role=alert]")) == 1 and not tab.has_text(css("main"), "$750")
     expect tab.value("Guest's name") == "Ida Marsh"
@@ -40,7 +40,7 @@ test "once a stay has begun, its change form goes back to the saved arrival"
   play(() => {
     (inn, ann) = (open_inn(), clerk("ann"))
     number = inn.book(inn.double, march(1), march(4), by: ann)
-    wait(until_small_hours)
+    wait_until(at(march(2), "03:55"))
     tab = ann.open_tab("/stays/{number}/change")
     if each(false, true) {
       press_keys(tab, "Arrival", ["0", "3", "0", "2"])  // This leaves the clerk in the field.
@@ -50,7 +50,7 @@ test "once a stay has begun, its change form goes back to the saved arrival"
 
     expect tab.has_text(css("aside"), "Given up")
 
-    wait(10m)
+    wait_until(at(march(2), "04:05"))
     if each(false, true) { tab.reload() }
     expect tab.value("Arrival") == "2027-03-01" and tab.is_disabled("Arrival")
 
@@ -68,10 +68,10 @@ test "at 4:00, the reason takes the place of \"Bring back\"" with scenarios, tes
   play(() => {
     inn = open_inn()
     number = inn.book_and_cancel(inn.double, march(1), march(4))
-    wait(until_small_hours)
+    wait_until(at(march(2), "03:55"))
     tab = inn.manager.open_tab("/stays/{number}")
     if each(false, true) { tab.click("Bring back") }
-    wait(10m)
+    wait_until(at(march(2), "04:05"))
     expect tab.texts(css("[role=alert]"))
       == ["It can't be brought back. Its first night has already passed."]
     expect not tab.is_visible("Bring back") and not tab.is_visible("Bring it back")
@@ -92,7 +92,7 @@ fn set_scene(ann: Str) -> Scene {
   wedding = inn.manager.send(Server.blocks.add(terms))
   fair = inn.add_season(season("Fair", march(20), march(22), inn.double))
   twin = add_room(inn.manager, "Twin", 1, 70)
-  wait(until_small_hours)
+  wait_until(at(march(2), "03:55"))
   Scene { inn, twin, wedding, fair, ann }
 }
 
@@ -111,8 +111,8 @@ type Happening =
 fn Scene.play_out(self, happening: Happening) {
   desk = @inn.manager
   match happening {
-    :day_turns => move_clock(5m)
-    :stay_is_over => move_clock(72h + 5m)
+    :day_turns => move_clock_to(at(march(2), "04:00"))
+    :stay_is_over => move_clock_to(at(march(5), "04:05"))
     :stay_is_canceled => @inn.cancel(1001)
     :stay_comes_back => @inn.bring_back(1002)
     :suite_is_sold => _ = @inn.book(@inn.suite, march(2), march(4))

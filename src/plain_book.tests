@@ -2,11 +2,11 @@
 // random work. This book keeps no holds, and works out every count from its list of stays.
 import calls { Edit, Seen }
 import random
-import server/scenarios { wait }
+import server/scenarios
 import ../share/values { Money, Price }
 import ./blocks { TermsLine }
 import ./calendar
-import ./helpers { Inn, march, open_inn, set_room, set_weekend_price }
+import ./helpers { Inn, at, march, open_inn, set_room, set_weekend_price, wait_until }
 import ./main { play }
 import ./quotes
 import ./seasons { SeasonLine, SeasonTerms }
@@ -376,7 +376,7 @@ test "the server allows, counts and charges just what a plain book does" with sc
     wedding = inn.add_wedding()
     var rng = random.new(each(1, 2, 3, 4, 5, 6)), book = Book {}
     for day in [4, 6, 9, 10, 11, 12, 13, 14] {
-      wait(24h * (day - book.today))
+      wait_until(at(march(day)))
       book.today = day
       for turn in 0..42 {
         step = if turn % 7 < 2 { random_pricing(edit rng) } else { random_step(edit rng, book) }

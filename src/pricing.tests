@@ -1,6 +1,9 @@
 import test_tabs { css }
-import server/scenarios { wait }
-import ./helpers { august, clerk, itemized, july, june, open_resort, september, set_weekend_price }
+import server/scenarios
+import ./helpers {
+  at, august, clerk, itemized, july, june, march, open_resort, september, set_weekend_price,
+  wait_until,
+}
 import ./main { play }
 import ./seasons { SeasonLine }
 import ./stays
@@ -36,8 +39,13 @@ test "Today has the weekend price from 4:00 on Friday until 4:00 on Sunday"
     with scenarios, test_tabs {
   play(() => {
     resort = open_resort()
-    (hours, price) = each((90, "$100.00"), (91, "$130.00"), (138, "$130.00"), (139, "$100.00"))
-    wait(1h * hours)
+    (moment, price) = each(
+      (at(march(5), "03:00"), "$100.00"),
+      (at(march(5), "04:00"), "$130.00"),
+      (at(march(7), "03:00"), "$130.00"),
+      (at(march(7), "04:00"), "$100.00"),
+    )
+    wait_until(moment)
     expect resort.manager.open_tab("/").texts(css(".room-line .number")) == [price, "$250.00"]
   })
 }

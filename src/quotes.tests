@@ -1,7 +1,7 @@
-import server/scenarios { wait }
+import server/scenarios
 import ../share/bill
 import ./blocks { Terms }
-import ./helpers { december, itemized, march, open_inn, until_deadline }
+import ./helpers { at, december, itemized, lee_deadline, march, open_inn, wait_until }
 import ./main { play }
 
 test "a wedding guest's nights beyond the block come from general stock" with scenarios {
@@ -24,7 +24,7 @@ test "blocked rooms are for the party alone, and after the deadline for everyone
     for_anyone = Server.quotes.for_booking(march(11), march(13), none)
     expect inn.ask(for_anyone)[0].sold_out == [march(12)]
 
-    wait(until_deadline + 1s)
+    wait_until(lee_deadline() + 1s)
     for asking in [for_anyone, Server.quotes.for_booking(march(11), march(13), wedding)] {
       expect itemized(inn.ask(asking)[0].items) == "11: $100, 12: $100 = $200"
     }
@@ -71,7 +71,7 @@ test "a stay is only called held if every night that lacks a room has one of its
 test "dates that can't be booked are explained" with scenarios {
   play(() => {
     inn = open_inn()
-    wait(24h)
+    wait_until(at(march(2)))
     mistakes = [
       (march(1), march(3), "That arrival date has already passed."),
       (march(3), march(3), "The departure has to be after the arrival."),

@@ -3,9 +3,11 @@
 import calls { Edit, ExportCall, Seen }
 import sim
 import tasks
-import server/scenarios { becomes_true, checkpoint, move_clock, wait }
+import server/scenarios { becomes_true, wait }
 import ./blocks
-import ./helpers { Inn, listed_room, march, open_inn, season, set_room }
+import ./helpers {
+  Inn, lee_deadline, listed_room, march, move_clock_to, open_inn, season, set_room,
+}
 import ./history
 import ./main { play }
 import ./rooms { RoomDetails }
@@ -126,11 +128,9 @@ test "a wedding guest races the manager, who is deleting the block" with scenari
 
 // ## Against a deadline
 
-fn deadline() -> Moment { march(5).start_of_day() + 18h }
-
 // The job takes up to 2 s to notice that the clock has moved. So with no warning, it's late.
 fn go_to(moment: Moment, warning: Duration) {
-  move_clock(Duration.from_ms(moment.ms() - checkpoint().at) - warning)
+  move_clock_to(moment - warning)
   wait(warning)
 }
 
@@ -147,7 +147,7 @@ test "at the deadline, a wedding guest and a stranger race for the only room" wi
     guest = inn.to_book(inn.double, march(12), march(13), inn.add_wedding(rooms: 1))
 
     lead = each(1s, 3ms, 2ms, 1ms, 0ms)
-    go_to(deadline() - lead, each(3s, 0s))
+    go_to(lee_deadline() - lead, each(3s, 0s))
     sim.set_max_delay(2ms)
     answers = simulate(only: [], () => inn.race(guest, stranger))
     if lead == 1s { expect answers[0] == "ok" }
@@ -155,10 +155,10 @@ test "at the deadline, a wedding guest and a stranger race for the only room" wi
 
     wait(4s)
     if answers[0] == "ok" {
-      expect answers[1] == sold_out and inn.booked_at(1001) < deadline()
+      expect answers[1] == sold_out and inn.booked_at(1001) < lee_deadline()
       expect inn.bill(1001) == "12: $80 from Lee wedding = $80"
     } else if answers[1] == "ok" {
-      expect [sold_out, quote_is_old].has(answers[0]) and inn.booked_at(1001) >= deadline()
+      expect [sold_out, quote_is_old].has(answers[0]) and inn.booked_at(1001) >= lee_deadline()
       expect inn.bill(1001) == "12: $100 = $100"
     } else {
       expect answers == [quote_is_old, sold_out]  // One came too late, and the other too soon.
@@ -176,7 +176,7 @@ test "a room that's given back at the deadline ends up on sale" with scenarios {
     number = inn.book(inn.double, march(12), march(14), inn.add_wedding())
     (canceling, other) = (inn.to_cancel(number), inn.to_book(inn.double, march(12), march(13)))
 
-    go_to(deadline() - each(1s, 2ms, 0ms), each(3s, 0s))
+    go_to(lee_deadline() - each(1s, 2ms, 0ms), each(3s, 0s))
     expect simulate(only: [], () => inn.race(canceling, other)) == ["ok", "ok"]
     wait(4s)
     expect inn.rooms(inn.double, march(12), march(13)) == ["2 0 1", "3 0 0"]
@@ -191,7 +191,7 @@ test "at the deadline, a stranger races the manager, who is putting it off" with
     wedding = inn.add_wedding(rooms: 3)
     postponing = inn.to_edit_block(wedding, typed => { typed.deadline_date = march(6) })
 
-    go_to(deadline(), each(3s, 0s))
+    go_to(lee_deadline(), each(3s, 0s))
     answers = simulate(only: [], () => inn.race(stranger, postponing))
     wait(4s)
     if answers[0] == "ok" {
@@ -212,7 +212,7 @@ test "a block is released even if the server crashes or its disk fails at the de
   play(() => {
     inn = open_inn()
     _ = inn.book(inn.double, march(12), march(13), inn.add_wedding())
-    go_to(deadline() - 1s, 3s)
+    go_to(lee_deadline() - 1s, 3s)
     simulate(() => wait(2s))
     expect becomes_true(2m, () => inn.rooms(inn.double, march(12), march(13)) == ["2 0 1", "3 0 0"])
     wait(2m)

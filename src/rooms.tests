@@ -1,6 +1,8 @@
 import test_tabs { css, role }
-import server/scenarios { wait }
-import ./helpers { add_room, clerk, listed_room, march, open_inn, set_hotel, set_room, signed_in }
+import server/scenarios
+import ./helpers {
+  add_room, at, clerk, listed_room, march, open_inn, set_hotel, set_room, signed_in, wait_until,
+}
 import ./main { play }
 
 test "a manager adds, edits and removes a room type" with scenarios, test_tabs {
@@ -76,7 +78,7 @@ test "a new count applies from tonight, even if a new time zone has turned the d
     with scenarios {
   play(() => {
     inn = open_inn()
-    wait(48h)
+    wait_until(at(march(3)))
     set_room(inn.manager, inn.double, 5, 100)
     expect inn.rooms(inn.double, march(1), march(3)) == ["3 0 0", "3 0 0", "5 0 0"]
 

@@ -1,7 +1,7 @@
 // What a clerk sees and does on the screens for one stay.
 import test_tabs { BrowserTab, css }
 import server/scenarios { wait }
-import ./helpers { bill_rows, clerk, march, open_inn, set_hotel, set_room, until_deadline }
+import ./helpers { at, bill_rows, clerk, march, open_inn, set_hotel, set_room, wait_until }
 import ./history
 import ./main { play }
 
@@ -240,7 +240,7 @@ test "a change into a night that's held names the wedding, until its deadline"
     inn = open_inn()
     set_hotel(inn.manager, "America/New_York")
     _ = (inn.add_wedding(rooms: 3), inn.book(inn.double, march(11), march(12)))
-    wait(until_deadline + 5h - 1m)
+    wait_until(at(march(5), "22:59"))  // 17:59 in New York
     tab = inn.manager.open_tab("/stays/1001/change")
     tab.click("One more night")
     expect tab.texts(css(".offer-price, .held-for"))[..2]
@@ -273,7 +273,7 @@ test "a new room type for a guest who leaves today is no change, and can't be sa
   play(() => {
     inn = open_inn()
     number = inn.book(inn.double, march(1), march(2))
-    wait(24h)
+    wait_until(at(march(2)))
     tab = inn.manager.open_tab("/stays/{number}/change")
     tab.click("Suite")
     expect tab.is_disabled("Save the change")
@@ -289,7 +289,7 @@ test "the clerk is told that a stay has been changed just when its history says 
     wedding = inn.add_wedding()
     number = inn.book(inn.double, march(12), march(13), wedding)
     step = each(0..5)
-    if step >= 3 { wait(24h * 12) }
+    if step >= 3 { wait_until(at(march(13))) }
     tab = inn.manager.open_tab("/stays/{number}/change")
     match step {
       0 => inn.edit_block(wedding, typed => { typed.name = "Li wedding" })
@@ -311,11 +311,11 @@ test "a stay that has begun has no Cancel, and one that's over has no Change"
   play(() => {
     inn = open_inn()
     address = "/stays/{inn.book(inn.double, march(1), march(2))}"
-    wait(24h)
+    wait_until(at(march(2)))
     tab = inn.manager.open_tab(address)
     expect tab.is_visible("Extend or change") and not tab.is_visible("Cancel stay")
     tab.close()
-    wait(24h)
+    wait_until(at(march(3)))
     expect not inn.manager.open_tab(address).is_visible("Extend or change")
   })
 }

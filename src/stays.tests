@@ -1,6 +1,8 @@
 import tasks
-import server/scenarios { anonymous, kill, start, wait }
-import ./helpers { clerk, listed_room, march, open_inn, set_hotel, set_room, until_deadline }
+import server/scenarios { anonymous, kill, start }
+import ./helpers {
+  at, clerk, lee_deadline, listed_room, march, open_inn, set_hotel, set_room, wait_until,
+}
 import ./main { play }
 import ./rooms
 
@@ -37,7 +39,12 @@ test "a stay isn't booked at a price that the clerk wasn't shown" with scenarios
   play(() => {
     (inn, ann) = (open_inn(), clerk("ann"))
     call = inn.to_book(inn.double, march(11), march(13), inn.add_wedding())
-    if each(true, false) { set_room(inn.manager, inn.double, 3, 130) } else { wait(until_deadline) }
+    if each(true, false) {
+      set_room(inn.manager, inn.double, 3, 130)
+    } else {
+      wait_until(lee_deadline())
+    }
+
     expect ann.send(call) fails e and e.message.contains("has changed since you saw it")
     expect inn.rooms(inn.double, march(11)) == ["3 0 0"]
   })
@@ -94,7 +101,7 @@ test "unchanged nights keep their price, and a night that comes back is priced a
     (inn, ann) = (open_inn(), clerk("ann"))
     number = inn.book(inn.double, march(11), march(13), inn.add_wedding(), by: ann)
     set_room(inn.manager, inn.double, 3, 130)
-    wait(until_deadline)
+    wait_until(lee_deadline())
     inn.change(number, inn.double, march(10), march(14), by: ann)
     expect inn.bill(number) == "10: $130, 11: $100, 12: $80 from Lee wedding, 13: $130 = $440"
 
@@ -155,7 +162,7 @@ test "a canceled room returns to its block before the deadline, and to sale afte
     expect inn.change(early, inn.double, march(3), march(4), by: ann) fails e
       and e.message == "That stay has been canceled."
 
-    wait(until_deadline)
+    wait_until(lee_deadline())
     inn.cancel(late, by: ann)
     expect inn.rooms(inn.double, march(11), march(12)) == ["3 0 0", "3 0 0"]
   })
@@ -179,7 +186,7 @@ test "a guest who has arrived can move or leave early, but their past nights sta
   play(() => {
     (inn, ann) = (open_inn(), clerk("ann"))
     number = inn.book(inn.double, march(1), march(6), by: ann)
-    wait(48h)
+    wait_until(at(march(3)))
     expect inn.cancel(number, by: ann) fails e and e.message.contains("Shorten it instead")
     expect inn.to_change(number, inn.double, march(2), march(6)) fails e
       and e.message.contains("has begun")
@@ -193,7 +200,7 @@ test "a guest who has arrived can move or leave early, but their past nights sta
     expect inn.manager.send(removing) fails e and e.message.contains("can't be removed")
 
     extending = inn.to_change(number, inn.suite, march(1), march(9))
-    wait(48h)
+    wait_until(at(march(5)))
     expect ann.send(extending) fails e and e.message.contains("is over")
   })
 }
@@ -203,7 +210,7 @@ test "a guest who was to move today, but leaves instead, is listed in the room t
   play(() => {
     inn = open_inn()
     number = inn.book(inn.double, march(1), march(5))
-    wait(48h)
+    wait_until(at(march(3)))
     inn.change(number, inn.suite, march(1), march(5))
     inn.change(number, each(inn.suite, inn.double), march(1), march(3))
     expect inn.manager.send(Server.stays.booking(number)).room_type == inn.double
@@ -217,7 +224,7 @@ test "a past night keeps its total when the hotel gives up rooms" with scenarios
     _ = inn.book(inn.double, march(1), march(2))
     expect set_room(inn.manager, inn.double, 0, 100) fails e
       and e.message.contains("needs 1 Double room on")
-    wait(24h)
+    wait_until(at(march(2)))
     set_room(inn.manager, inn.double, 0, 100)
     expect inn.rooms(inn.double, march(1), march(2)) == ["2 0 1", "0 0 0"]
   })

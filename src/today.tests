@@ -1,7 +1,7 @@
 import test_tabs { css }
-import server/scenarios { becomes_true, wait }
+import server/scenarios { becomes_true }
 import ./blocks { Terms }
-import ./helpers { busy_inn, march, open_inn, signed_in }
+import ./helpers { at, busy_inn, march, open_inn, signed_in, wait_until }
 import ./main { play }
 import ./sample
 
@@ -29,9 +29,9 @@ test "today has who comes, goes and stays, and follows another clerk's booking"
 test "a guest who walks in after midnight can have that night, until 4:00" with scenarios {
   play(() => {
     inn = open_inn()
-    wait(18h + 59m)
+    wait_until(at(march(2), "03:59"))
     _ = inn.book(inn.double, march(1), march(2))
-    wait(1m)
+    wait_until(at(march(2), "04:00"))
     expect inn.book(inn.double, march(1), march(2)) fails e and e.message.contains("already passed")
   })
 }
@@ -50,7 +50,7 @@ test "the next deadlines are those still ahead, soonest first" with scenarios, t
       _ = inn.manager.send(Server.blocks.add(terms))
     }
 
-    wait(24h)
+    wait_until(at(march(2)))
     expect inn.manager.open_tab("/").texts(css(".tile h2")) == ["Sooner", "Later"]
   })
 }
