@@ -1,11 +1,7 @@
 import server/scenarios
 import ../share/dates { days_after }
-import ./helpers {
-  add_room, clerk, december, february, lee_deadline, listed_room, march, open_inn, set_room,
-  wait_until,
-}
+import ./helpers { add_room, clerk, december, february, lee_deadline, march, open_inn, wait_until }
 import ./main { play }
-import ./rooms
 
 test "two weddings can't hold the same room" with scenarios {
   play(() => {
@@ -48,18 +44,6 @@ test "a block's limit counts the rooms of all its types" with scenarios {
     typed.lines.push(TermsLine { room_type: tower, rooms: 500, rate: 80 })
     expect inn.manager.send(Server.blocks.add(typed)) fails e
       and e.message == "A block can hold up to 15,500 room nights."
-  })
-}
-
-test "rooms that are blocked can't be taken off the list" with scenarios {
-  play(() => {
-    inn = open_inn()
-    _ = inn.add_wedding(rooms: 2)
-    expect set_room(inn.manager, inn.double, 1, 100) fails e
-      and e.message == "The hotel needs 2 Double rooms on Fri, Mar 12 for its stays and blocks."
-    removing = Server.rooms.remove(Seen.of(listed_room(inn.manager, inn.double)))
-    expect inn.manager.send(removing) fails e and e.message.contains("can't be removed")
-    set_room(inn.manager, inn.double, 2, 100)
   })
 }
 

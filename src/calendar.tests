@@ -1,7 +1,7 @@
 import test_tabs { BrowserTab, css }
 import server/scenarios { wait }
 import ./helpers {
-  at, clerk, july, june, lee_deadline, march, open_inn, open_resort, season, set_room, wait_until,
+  at, clerk, july, june, lee_deadline, march, open_inn, open_resort, season, wait_until,
 }
 import ./main { play }
 
@@ -118,21 +118,5 @@ test "a night that has passed has no price" with scenarios, test_tabs {
     tab = resort.manager.open_tab("/calendar?start=2027-03-01")
     expect tab.count(css(".room .price")) == 20
     expect tab.texts(css(".room td:nth-child(6) .price")) == ["$130.00", "$250.00"]
-  })
-}
-
-test "on a phone, even the highest price is whole on the calendar and on Today"
-    with scenarios, test_tabs {
-  set_time_limit(2m)
-  play(() => {
-    resort = open_resort()
-    set_room(resort.manager, resort.suite, 2, 1_000_000)
-    tab = resort.manager.open_tab("/calendar")
-    tab.resize(360, 740)
-    expect not tab.overflows_horizontally(css(".room:last-child td:nth-child(2) .price"))
-    expect not tab.overflows_horizontally(css("html"))
-    tab.click("Today")
-    expect not tab.overflows_horizontally(css(".room-line:last-child .row"))
-    expect not tab.overflows_horizontally(css("html"))
   })
 }

@@ -1,17 +1,12 @@
 import tasks
 import server/scenarios { kill, start }
 import ./helpers {
-  Inn, at, clerk, july, june, lee_deadline, march, move_clock_to, open_inn, open_resort, season,
-  set_room, wait_until,
+  at, july, june, lee_deadline, march, move_clock_to, open_inn, open_resort, set_room, wait_until,
 }
 import ./main { play }
 import ./seasons { SeasonLine }
 import ./stays
 import ./weddings
-
-fn Inn.is_left_canceled(self, number: Int) -> Bool {
-  @manager.send(Server.stays.booking(number)).is_canceled and @events(number)[0] == "canceled"
-}
 
 // ## Its bill
 
@@ -174,28 +169,6 @@ test "a stay can come back until its first night has passed, at 4:00" with scena
   })
 }
 
-test "a new minimum stops a stay from coming back just where it would stop a booking"
-    with scenarios {
-  play(() => {
-    inn = open_inn()
-    wedding = inn.add_wedding()
-    (short, long) = (
-      inn.book_and_cancel(inn.double, march(3), march(4)),
-      inn.book_and_cancel(inn.double, march(3), march(5)),
-    )
-    (walk_in, guest) = (
-      inn.book_and_cancel(inn.double, march(1), march(2)),
-      inn.book_and_cancel(inn.double, march(12), march(13), wedding),
-    )
-    call = inn.to_bring_back(short)
-    _ = inn.add_season(season("Fair", march(1), march(14), inn.double, minimum: 2))
-
-    expect inn.manager.send(call) fails e and e.message.contains("Fair has a minimum of 2 nights")
-    expect inn.is_left_canceled(short)
-    for number in [long, walk_in, guest] { inn.bring_back(number) }
-  })
-}
-
 test "a guest who had moved, and was canceled after the clock was put back, stays canceled"
     with scenarios {
   play(() => {
@@ -209,22 +182,7 @@ test "a guest who had moved, and was canceled after the clock was put back, stay
   })
 }
 
-// ## Several clerks
-
-test "four clerks bring a stay back at once, and it comes back once" with scenarios {
-  set_time_limit(2m)
-  play(() => {
-    inn = open_inn()
-    number = inn.book_and_cancel(inn.double, march(11), march(13), inn.add_wedding())
-    clerks = ["ann", "bo", "cy", "di"].map(name => clerk(name))
-    call = inn.to_bring_back(number)
-    replies = simulate(only: [], () => tasks.map_index(clerks.size, i => clerks[i].post_call(call)))
-    expect replies.count(reply => reply.status() == 200) == 1
-    expect replies.count(reply => reply.contains("Someone may have just brought it back.")) == 3
-    expect inn.events(number) == ["brought_back", "canceled", "booked"]
-    expect inn.rooms(inn.double, march(11), march(12)) == ["2 0 1", "1 1 1"]
-  })
-}
+// ## Only once
 
 test "a stay comes back once, even if the server crashes or its disk fails" with scenarios {
   set_time_limit(3m)

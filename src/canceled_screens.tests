@@ -1,12 +1,11 @@
 // What a clerk sees and does on a canceled stay's screen.
 import calls { Seen }
 import test_tabs { css }
-import time { Date }
 import server/scenarios { kill, start, wait }
 import ../share/bill { Item }
 import ./helpers {
-  Inn, at, august, bill_rows, clerk, july, june, lee_deadline, march, open_inn, open_resort, season,
-  set_room, signed_in, wait_until,
+  at, bill_rows, clerk, july, june, lee_deadline, march, open_inn, open_resort, season, set_room,
+  wait_until,
 }
 import ./main { play, play_with_old_book }
 import ./stays
@@ -151,56 +150,6 @@ test "a deadline that passes while the clerk is being asked stops one press"
     tab.click("Bring it back")
     expect bill_rows(tab)[0] == "Fri, Mar 12 Double General stock $80.00"
     expect inn.rooms(inn.double, march(12)) == ["2 0 1"]
-  })
-}
-
-// Summer has a minimum of 3, and Doubles at $200. Stay 1001 is a Lee guest's, until July 11, and is
-// canceled on June 2, after the deadline. This also returns the ids of Summer and the wedding.
-fn cancel_lee_guest(arrival: Date) -> (Inn, Text, Text) {
-  var resort = open_resort()
-  summer = resort.add_season(season("Summer", july(1), august(31), resort.double, minimum: 3))
-  wedding = resort.add_july_wedding(rooms: 2)
-  number = resort.book(resort.double, arrival, july(11), wedding)
-  wait_until(at(june(2)))
-  resort.manager = signed_in("manager")
-  resort.cancel(number)
-  (resort, summer, wedding)
-}
-
-test "after the deadline, no minimum keeps a guest from their wedding's nights"
-    with scenarios, test_tabs {
-  play(() => {
-    (resort, _, wedding) = cancel_lee_guest(july(9))
-    tab = resort.manager.open_tab("/stays/1001")
-    for _ in 0..2 {
-      expect tab.texts(css(".alert")) == []
-      tab.click("Bring back")
-      tab.click("Bring it back")
-      expect resort.bill(1001) == "9: $90, 10: $90 = $180"
-      expect resort.rooms(resort.double, july(9)) == ["3 0 1"]
-      tab.click("Cancel stay")
-      tab.click("Cancel it")
-    }
-
-    expect resort.book(resort.double, july(9), july(11), wedding) fails e
-      and e.message.contains("Summer has a minimum of 3 nights")
-  })
-}
-
-test "a wedding guest's other nights still bring their minimum" with scenarios, test_tabs {
-  play(() => {
-    (resort, summer, _) = cancel_lee_guest(july(8))
-    resort.edit_season(summer, typed => { typed.minimum = 4 })
-    tab = resort.manager.open_tab("/stays/1001")
-    expect tab.texts(css(".alert"))
-      == ["It can't be brought back. That stay is too short. Summer has a minimum of 4 nights."]
-    expect resort.bring_back(1001) fails e and e.message.contains("a minimum of 4")
-
-    resort.edit_season(summer, typed => { typed.minimum = 3 })
-    wait(3s)
-    tab.click("Bring back")
-    tab.click("Bring it back")
-    expect resort.bill(1001) == "8: $200 (Summer), 9: $90, 10: $90 = $380"
   })
 }
 

@@ -359,6 +359,10 @@ pub fn Inn.events(self, number: Int) -> List<Text> {
   @manager.send(Server.history.of_stay(number)).map(entry => Text(entry.event.name))
 }
 
+pub fn Inn.is_left_canceled(self, number: Int) -> Bool {
+  @manager.send(Server.stays.booking(number)).is_canceled and @events(number)[0] == "canceled"
+}
+
 pub fn Inn.bill(self, number: Int) -> Text {
   itemized(@manager.send(Server.stays.booking(number)).items)
 }

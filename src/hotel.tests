@@ -111,3 +111,11 @@ test "a new time zone doesn't put rooms on sale that the hotel doesn't have" wit
     expect inn.manager.send(Server.today.summary()).rooms[0].tally.free == 1
   })
 }
+
+test "the currency is fixed once a price has been agreed" with scenarios {
+  play(() => {
+    inn = open_inn()
+    _ = inn.book(inn.double, march(3), march(4))
+    expect set_hotel(inn.manager, "UTC", :eur) fails e and e.message.contains("currency")
+  })
+}

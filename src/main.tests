@@ -8,7 +8,7 @@ import ./helpers { march, signed_in }  // so that stet eval has signed_in
 import ./rows { Stay }
 import ./stays { GuestDetails }
 
-// Put any settings that the server needs here, as in "LIMIT=5".
+// The server starts with one manager, and with a relay that keeps its mail for the scene to read.
 fn scene_settings() -> List<Text> {
   [
     "ADMIN_EMAIL=manager@example.com",

@@ -1,9 +1,13 @@
 import test_tabs { css }
 import server/scenarios { wait }
-import ./helpers { Inn, at, clerk, july, open_resort, season, signed_in, wait_until }
+import ./helpers {
+  Inn, at, august, clerk, july, june, march, open_inn, open_resort, season, signed_in, wait_until,
+}
 import ./main { play }
 
 const too_short = "That stay is too short. Regatta has a minimum of 3 nights."
+
+// ## Booking and changing
 
 test "a stay with a night in the regatta needs three, which may lie outside it" with scenarios {
   play(() => {
@@ -134,5 +138,79 @@ test "a minimum that's set while the clerk's form is open stops their press"
     wait(5s)
     expect tab.has_text(css("aside"), "Summer has a minimum of 3 nights.")
     expect resort.bill(1001) fails e and e.kind is :not_found
+  })
+}
+
+// ## Bringing back
+
+test "a new minimum stops a stay from coming back just where it would stop a booking"
+    with scenarios {
+  play(() => {
+    inn = open_inn()
+    wedding = inn.add_wedding()
+    (short, long) = (
+      inn.book_and_cancel(inn.double, march(3), march(4)),
+      inn.book_and_cancel(inn.double, march(3), march(5)),
+    )
+    (walk_in, guest) = (
+      inn.book_and_cancel(inn.double, march(1), march(2)),
+      inn.book_and_cancel(inn.double, march(12), march(13), wedding),
+    )
+    call = inn.to_bring_back(short)
+    _ = inn.add_season(season("Fair", march(1), march(14), inn.double, minimum: 2))
+
+    expect inn.manager.send(call) fails e and e.message.contains("Fair has a minimum of 2 nights")
+    expect inn.is_left_canceled(short)
+    for number in [long, walk_in, guest] { inn.bring_back(number) }
+  })
+}
+
+// Summer has a minimum of 3, and Doubles at $200. Stay 1001 is a Lee guest's, until July 11, and is
+// canceled on June 2, after the deadline. This also returns the ids of Summer and the wedding.
+fn cancel_lee_guest(arrival: Date) -> (Inn, Text, Text) {
+  var resort = open_resort()
+  summer = resort.add_season(season("Summer", july(1), august(31), resort.double, minimum: 3))
+  wedding = resort.add_july_wedding(rooms: 2)
+  number = resort.book(resort.double, arrival, july(11), wedding)
+  wait_until(at(june(2)))
+  resort.manager = signed_in("manager")
+  resort.cancel(number)
+  (resort, summer, wedding)
+}
+
+test "after the deadline, no minimum keeps a guest from their wedding's nights"
+    with scenarios, test_tabs {
+  play(() => {
+    (resort, _, wedding) = cancel_lee_guest(july(9))
+    tab = resort.manager.open_tab("/stays/1001")
+    for _ in 0..2 {
+      expect tab.texts(css(".alert")) == []
+      tab.click("Bring back")
+      tab.click("Bring it back")
+      expect resort.bill(1001) == "9: $90, 10: $90 = $180"
+      expect resort.rooms(resort.double, july(9)) == ["3 0 1"]
+      tab.click("Cancel stay")
+      tab.click("Cancel it")
+    }
+
+    expect resort.book(resort.double, july(9), july(11), wedding) fails e
+      and e.message.contains("Summer has a minimum of 3 nights")
+  })
+}
+
+test "a wedding guest's other nights still bring their minimum" with scenarios, test_tabs {
+  play(() => {
+    (resort, summer, _) = cancel_lee_guest(july(8))
+    resort.edit_season(summer, typed => { typed.minimum = 4 })
+    tab = resort.manager.open_tab("/stays/1001")
+    expect tab.texts(css(".alert"))
+      == ["It can't be brought back. That stay is too short. Summer has a minimum of 4 nights."]
+    expect resort.bring_back(1001) fails e and e.message.contains("a minimum of 4")
+
+    resort.edit_season(summer, typed => { typed.minimum = 3 })
+    wait(3s)
+    tab.click("Bring back")
+    tab.click("Bring it back")
+    expect resort.bill(1001) == "8: $200 (Summer), 9: $90, 10: $90 = $380"
   })
 }

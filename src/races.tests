@@ -1,17 +1,19 @@
-// A clerk races a deadline or the manager. Whichever comes first, each caller's answer has to fit
-// the book that's left. Each outcome has its own `expect`, so `stet test` says if one is never met.
+// A clerk races a colleague, the manager or a deadline. Whichever comes first, each caller's answer
+// has to fit the book that's left. Each outcome has its own `expect`, so `stet test` says if one is
+// never met.
 import calls { Edit, ExportCall, Seen }
 import sim
 import tasks
 import server/scenarios { becomes_true, wait }
 import ./blocks
 import ./helpers {
-  Inn, lee_deadline, listed_room, march, move_clock_to, open_inn, season, set_room,
+  Inn, clerk, lee_deadline, listed_room, march, move_clock_to, open_inn, season, set_room,
 }
 import ./history
 import ./main { play }
 import ./rooms { RoomDetails }
 import ./seasons
+import ./stays
 
 // Returns "ok", or why the call was refused. Signing a clerk in would leave time for fewer orders,
 // so the manager makes every call.
@@ -28,6 +30,74 @@ const sold_out = "No Double room is free on Fri, Mar 12."
 
 const quote_is_old =
   "The price or the stock has changed since you saw it. Check the nights, and try again."
+
+// ## Against another clerk
+
+test "four clerks race for the last free room, and one gets it" with scenarios {
+  set_time_limit(2m)
+  play(() => {
+    inn = open_inn()
+    _ = inn.add_wedding(rooms: 2)
+    clerks = ["ann", "bo", "cy", "di"].map(name => clerk(name))
+    call = inn.to_book(inn.double, march(11), march(13))
+    replies = simulate(only: [], () => tasks.map_index(clerks.size, i => clerks[i].post_call(call)))
+    expect replies.count(reply => reply.status() == 200) == 1
+    expect replies.count(reply => reply.contains("No Double room is free on Fri, Mar 12.")) == 3
+    expect inn.rooms(inn.double, march(11), march(13)) == ["2 0 1", "0 2 1", "1 2 0"]
+  })
+}
+
+test "of an extension and a booking that race for one room, just one is saved" with scenarios {
+  set_time_limit(2m)
+  play(() => {
+    inn = open_inn()
+    (ann, bo, number) = (clerk("ann"), clerk("bo"), inn.book(inn.suite, march(3), march(4)))
+    (extending, other) = (
+      inn.to_change(number, inn.suite, march(3), march(5)),
+      inn.to_book(inn.suite, march(4), march(5)),
+    )
+    replies = simulate(only: [], () => {
+      tasks.map_index(2, i => if i == 0 { ann.post_call(extending) } else { bo.post_call(other) })
+    })
+
+    is_extended = ann.send(Server.stays.booking(number)).items.size == 2
+    expect replies.map(reply => reply.status() == 200) == [is_extended, not is_extended]
+  })
+}
+
+test "four clerks bring a stay back at once, and it comes back once" with scenarios {
+  set_time_limit(2m)
+  play(() => {
+    inn = open_inn()
+    number = inn.book_and_cancel(inn.double, march(11), march(13), inn.add_wedding())
+    clerks = ["ann", "bo", "cy", "di"].map(name => clerk(name))
+    call = inn.to_bring_back(number)
+    replies = simulate(only: [], () => tasks.map_index(clerks.size, i => clerks[i].post_call(call)))
+    expect replies.count(reply => reply.status() == 200) == 1
+    expect replies.count(reply => reply.contains("Someone may have just brought it back.")) == 3
+    expect inn.events(number) == ["brought_back", "canceled", "booked"]
+    expect inn.rooms(inn.double, march(11), march(12)) == ["2 0 1", "1 1 1"]
+  })
+}
+
+test "a canceled stay races a new booking for its room" with scenarios {
+  set_time_limit(2m)
+  play(() => {
+    inn = open_inn()
+    _ = inn.add_wedding(rooms: 2)
+    returning = inn.to_bring_back(inn.book_and_cancel(inn.double, march(11), march(13)))
+    booking = inn.to_book(inn.double, march(12), march(13))
+
+    answers = simulate(only: [], () => inn.race(returning, booking))
+    if answers[0] == "ok" {
+      expect answers[1] == sold_out
+        and inn.rooms(inn.double, march(11), march(12)) == ["2 0 1", "0 2 1"]
+    } else {
+      expect answers == [sold_out, "ok"]
+        and inn.rooms(inn.double, march(11), march(12)) == ["3 0 0", "0 2 1"]
+    }
+  })
+}
 
 // ## Against the manager
 
@@ -268,27 +338,6 @@ test "a new season races the removal of its room type" with scenarios {
       expect answers[1].contains("Fair prices that room type")
     } else {
       expect answers == ["That room type has been removed.", "ok"]
-    }
-  })
-}
-
-// ## Against a stay that's coming back
-
-test "a canceled stay races a new booking for its room" with scenarios {
-  set_time_limit(2m)
-  play(() => {
-    inn = open_inn()
-    _ = inn.add_wedding(rooms: 2)
-    returning = inn.to_bring_back(inn.book_and_cancel(inn.double, march(11), march(13)))
-    booking = inn.to_book(inn.double, march(12), march(13))
-
-    answers = simulate(only: [], () => inn.race(returning, booking))
-    if answers[0] == "ok" {
-      expect answers[1] == sold_out
-        and inn.rooms(inn.double, march(11), march(12)) == ["2 0 1", "0 2 1"]
-    } else {
-      expect answers == [sold_out, "ok"]
-        and inn.rooms(inn.double, march(11), march(12)) == ["3 0 0", "0 2 1"]
     }
   })
 }

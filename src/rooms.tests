@@ -1,7 +1,8 @@
 import test_tabs { css, role }
 import server/scenarios
 import ./helpers {
-  add_room, at, clerk, listed_room, march, open_inn, set_hotel, set_room, signed_in, wait_until,
+  add_room, at, clerk, january, listed_room, march, open_inn, open_resort, season, set_hotel,
+  set_room, signed_in, wait_until,
 }
 import ./main { play }
 
@@ -87,5 +88,41 @@ test "a new count applies from tonight, even if a new time zone has turned the d
     count = each(1, 5)
     set_room(inn.manager, inn.double, count, 100)
     expect inn.rooms(inn.double, march(1), march(3)) == ["3 0 0", "{count} 0 0", "{count} 0 0"]
+  })
+}
+
+test "a past night keeps its total when the hotel gives up rooms" with scenarios {
+  play(() => {
+    inn = open_inn()
+    _ = inn.book(inn.double, march(1), march(2))
+    expect set_room(inn.manager, inn.double, 0, 100) fails e
+      and e.message.contains("needs 1 Double room on")
+    wait_until(at(march(2)))
+    set_room(inn.manager, inn.double, 0, 100)
+    expect inn.rooms(inn.double, march(1), march(2)) == ["2 0 1", "0 0 0"]
+  })
+}
+
+test "rooms that are blocked can't be taken off the list" with scenarios {
+  play(() => {
+    inn = open_inn()
+    _ = inn.add_wedding(rooms: 2)
+    expect set_room(inn.manager, inn.double, 1, 100) fails e
+      and e.message == "The hotel needs 2 Double rooms on Fri, Mar 12 for its stays and blocks."
+    removing = Server.rooms.remove(Seen.of(listed_room(inn.manager, inn.double)))
+    expect inn.manager.send(removing) fails e and e.message.contains("can't be removed")
+    set_room(inn.manager, inn.double, 2, 100)
+  })
+}
+
+test "a room type can't be removed while a season prices it" with scenarios {
+  play(() => {
+    resort = open_resort()
+    id = resort.add_season(season("Winter", january(1), january(31), resort.suite))
+    removing = Server.rooms.remove(Seen.of(listed_room(resort.manager, resort.suite)))
+    expect resort.manager.send(removing) fails e
+      and e.message.contains("Winter prices that room type")
+    resort.manager.send(resort.to_delete_season(id))
+    resort.manager.send(removing)
   })
 }

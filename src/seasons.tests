@@ -1,9 +1,6 @@
 import server/scenarios
-import ./helpers {
-  august, clerk, december, january, july, june, listed_room, open_resort, season, september,
-}
+import ./helpers { august, clerk, december, january, july, june, open_resort, season, september }
 import ./main { play }
-import ./rooms
 
 test "two seasons for a room type only overlap if one is within the other, and shorter"
     with scenarios {
@@ -108,17 +105,5 @@ test "a screen that's behind can't undo an edit to a season, or delete it" with 
     resort.edit_season(summer, typed => { typed.lines[0].weekend = none })
     expect resort.manager.send(renaming) fails e and e.message.contains("changed")
     expect resort.manager.send(deleting) fails e and e.message.contains("changed")
-  })
-}
-
-test "a room type can't be removed while a season prices it" with scenarios {
-  play(() => {
-    resort = open_resort()
-    id = resort.add_season(season("Winter", january(1), january(31), resort.suite))
-    removing = Server.rooms.remove(Seen.of(listed_room(resort.manager, resort.suite)))
-    expect resort.manager.send(removing) fails e
-      and e.message.contains("Winter prices that room type")
-    resort.manager.send(resort.to_delete_season(id))
-    resort.manager.send(removing)
   })
 }

@@ -21,20 +21,6 @@ test "a wedding guest takes blocked rooms while they last, and then free ones" w
   })
 }
 
-test "four clerks race for the last free room, and one gets it" with scenarios {
-  set_time_limit(2m)
-  play(() => {
-    inn = open_inn()
-    _ = inn.add_wedding(rooms: 2)
-    clerks = ["ann", "bo", "cy", "di"].map(name => clerk(name))
-    call = inn.to_book(inn.double, march(11), march(13))
-    replies = simulate(only: [], () => tasks.map_index(clerks.size, i => clerks[i].post_call(call)))
-    expect replies.count(reply => reply.status() == 200) == 1
-    expect replies.count(reply => reply.contains("No Double room is free on Fri, Mar 12.")) == 3
-    expect inn.rooms(inn.double, march(11), march(13)) == ["2 0 1", "0 2 1", "1 2 0"]
-  })
-}
-
 test "a stay isn't booked at a price that the clerk wasn't shown" with scenarios {
   play(() => {
     (inn, ann) = (open_inn(), clerk("ann"))
@@ -85,11 +71,13 @@ test "a stranger can't read a guest's details, or book" with scenarios {
   })
 }
 
-test "the currency is fixed once a price has been agreed" with scenarios {
+test "a guest who walks in after midnight can have that night, until 4:00" with scenarios {
   play(() => {
     inn = open_inn()
-    _ = inn.book(inn.double, march(3), march(4))
-    expect set_hotel(inn.manager, "UTC", :eur) fails e and e.message.contains("currency")
+    wait_until(at(march(2), "03:59"))
+    _ = inn.book(inn.double, march(1), march(2))
+    wait_until(at(march(2), "04:00"))
+    expect inn.book(inn.double, march(1), march(2)) fails e and e.message.contains("already passed")
   })
 }
 
@@ -126,24 +114,6 @@ test "a move that's refused at its last night leaves the stay and the rooms as t
     expect ann.send(Server.stays.booking(number)) == as_it_was
     expect inn.rooms(inn.double, march(11), march(13)) == ["2 0 1", "1 1 1", "1 1 1"]
     _ = inn.book(inn.suite, march(12), march(15), by: ann)
-  })
-}
-
-test "of an extension and a booking that race for one room, just one is saved" with scenarios {
-  set_time_limit(2m)
-  play(() => {
-    inn = open_inn()
-    (ann, bo, number) = (clerk("ann"), clerk("bo"), inn.book(inn.suite, march(3), march(4)))
-    (extending, other) = (
-      inn.to_change(number, inn.suite, march(3), march(5)),
-      inn.to_book(inn.suite, march(4), march(5)),
-    )
-    replies = simulate(only: [], () => {
-      tasks.map_index(2, i => if i == 0 { ann.post_call(extending) } else { bo.post_call(other) })
-    })
-
-    is_extended = ann.send(Server.stays.booking(number)).items.size == 2
-    expect replies.map(reply => reply.status() == 200) == [is_extended, not is_extended]
   })
 }
 
@@ -215,17 +185,5 @@ test "a guest who was to move today, but leaves instead, is listed in the room t
     inn.change(number, each(inn.suite, inn.double), march(1), march(3))
     expect inn.manager.send(Server.stays.booking(number)).room_type == inn.double
     expect inn.bill(number) == "1: $100, 2: $100 = $200"
-  })
-}
-
-test "a past night keeps its total when the hotel gives up rooms" with scenarios {
-  play(() => {
-    inn = open_inn()
-    _ = inn.book(inn.double, march(1), march(2))
-    expect set_room(inn.manager, inn.double, 0, 100) fails e
-      and e.message.contains("needs 1 Double room on")
-    wait_until(at(march(2)))
-    set_room(inn.manager, inn.double, 0, 100)
-    expect inn.rooms(inn.double, march(1), march(2)) == ["2 0 1", "0 0 0"]
   })
 }

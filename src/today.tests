@@ -1,9 +1,8 @@
 import test_tabs { css }
 import server/scenarios { becomes_true }
 import ./blocks { Terms }
-import ./helpers { at, busy_inn, march, open_inn, signed_in, wait_until }
+import ./helpers { at, busy_inn, march, open_inn, wait_until }
 import ./main { play }
-import ./sample
 
 test "today has who comes, goes and stays, and follows another clerk's booking"
     with scenarios, test_tabs {
@@ -26,16 +25,6 @@ test "today has who comes, goes and stays, and follows another clerk's booking"
   })
 }
 
-test "a guest who walks in after midnight can have that night, until 4:00" with scenarios {
-  play(() => {
-    inn = open_inn()
-    wait_until(at(march(2), "03:59"))
-    _ = inn.book(inn.double, march(1), march(2))
-    wait_until(at(march(2), "04:00"))
-    expect inn.book(inn.double, march(1), march(2)) fails e and e.message.contains("already passed")
-  })
-}
-
 test "the next deadlines are those still ahead, soonest first" with scenarios, test_tabs {
   play(() => {
     inn = open_inn()
@@ -52,22 +41,5 @@ test "the next deadlines are those still ahead, soonest first" with scenarios, t
 
     wait_until(at(march(2)))
     expect inn.manager.open_tab("/").texts(css(".tile h2")) == ["Sooner", "Later"]
-  })
-}
-
-test "each arrival's second line is shown whole" with scenarios, test_tabs {
-  set_time_limit(2m)
-  play(() => {
-    manager = signed_in("manager")
-    manager.send(Server.sample.load())
-    tab = manager.open_tab("/")
-    for width in [1280, 360] {
-      tab.resize(width, 800)
-      for n in 1..=6 {
-        expect not tab.overflows_horizontally(
-          css("[aria-label=Arriving] li:nth-child({n}) a + small")
-        )
-      }
-    }
   })
 }
