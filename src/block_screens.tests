@@ -2,7 +2,7 @@
 import calls { Seen }
 import test_tabs { BrowserTab, css }
 import server/scenarios { wait }
-import ./helpers { add_room, listed_room, open_inn }
+import ./helpers { add_room, listed_room, open_inn, signed_in }
 import ./main { play }
 import ./rooms
 
@@ -121,5 +121,35 @@ test "an old list of room types doesn't take a line out of a block" with scenari
 
     wait(10s)
     expect tab.value("Twin rooms") == "2"
+  })
+}
+
+test "\"Cancel\" leaves a block's form, and saves nothing" with scenarios, test_tabs {
+  play(() => {
+    inn = open_inn()
+    id = inn.add_wedding()
+    tab = inn.manager.open_tab("/new-block")
+    tab.click("Cancel")
+    expect tab.address() == "/weddings"
+
+    tab.visit("/weddings/{id}/edit")
+    tab.type("Double rooms", "3")
+    tab.click("Cancel")
+    expect tab.address() == "/weddings/{id}"
+    expect tab.texts(css(".pickup tbody th")) == ["Double 2 at $80.00"]
+  })
+}
+
+test "in an empty book, a new block's form asks for rooms, and gains a line for the first"
+    with scenarios, test_tabs {
+  play(() => {
+    manager = signed_in("manager")
+    tab = manager.open_tab("/new-block")
+    expect tab.is_visible("List the hotel's rooms first.")
+    if each(false, true) { tab.type("Wedding", "Okafor") }
+    _ = add_room(manager, "Twin", 2, 70)
+    wait(3s)
+    expect [tab.value("Twin rooms"), tab.value("Twin rate")] == ["0", "70.00"]
+    expect not tab.is_visible("List the hotel's rooms first.")
   })
 }

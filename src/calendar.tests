@@ -1,7 +1,7 @@
 import test_tabs { BrowserTab, css }
 import server/scenarios { wait }
 import ./helpers {
-  at, clerk, july, june, lee_deadline, march, open_inn, open_resort, season, wait_until,
+  at, clerk, july, june, lee_deadline, march, open_inn, open_resort, season, set_room, wait_until,
 }
 import ./main { play }
 
@@ -118,5 +118,20 @@ test "a night that has passed has no price" with scenarios, test_tabs {
     tab = resort.manager.open_tab("/calendar?start=2027-03-01")
     expect tab.count(css(".room .price")) == 20
     expect tab.texts(css(".room td:nth-child(6) .price")) == ["$130.00", "$250.00"]
+  })
+}
+
+test "a row's heading gives the range of a count that changes in view" with scenarios, test_tabs {
+  play(() => {
+    inn = open_inn()
+    _ = inn.add_wedding()
+    wait_until(at(march(3)))
+    set_room(inn.manager, inn.double, 5, 100)
+    tab = inn.manager.open_tab("/calendar?start=2027-03-01")
+    headings = css(".room th, tfoot th")
+    expect tab.texts(headings)
+      == ["Double 3 to 5 rooms", "Suite 1 room", "Whole hotel 4 to 6 rooms"]
+    tab.click("Tonight")
+    expect tab.texts(headings) == ["Double 5 rooms", "Suite 1 room", "Whole hotel 6 rooms"]
   })
 }

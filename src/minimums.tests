@@ -1,11 +1,19 @@
 import test_tabs { css }
 import server/scenarios { wait }
+import ./blocks { Terms }
 import ./helpers {
-  Inn, at, august, clerk, july, june, march, open_inn, open_resort, season, signed_in, wait_until,
+  Inn, at, august, clerk, july, june, march, move_clock_to, open_inn, open_resort, season,
+  signed_in, wait_until,
 }
 import ./main { play }
+import ./quotes
 
 const too_short = "That stay is too short. Regatta has a minimum of 3 nights."
+
+// Doubles at $200 on the nights of March 10 to 20, with a minimum of 3.
+fn Inn.add_fair(self) {
+  _ = @add_season(season("Fair", march(10), march(20), @double, minimum: 3))
+}
 
 // ## Booking and changing
 
@@ -141,6 +149,39 @@ test "a minimum that's set while the clerk's form is open stops their press"
   })
 }
 
+test "after the deadline, a wedding's night brings a minimum to a guest who stays on"
+    with scenarios, test_tabs {
+  play(() => {
+    inn = open_inn()
+    number = inn.book(inn.double, march(12), march(13), inn.add_wedding())
+    inn.add_fair()
+    wait_until(at(march(6)))
+    tab = inn.manager.open_tab("/stays/{number}/change")
+    tab.click("One more night")
+    expect tab.texts(css("aside .alert"))
+      == ["That stay is too short. Fair has a minimum of 3 nights."]
+    expect inn.change(number, inn.double, march(12), march(14)) fails e
+      and e.message.contains("Fair has a minimum")
+
+    tab.click("One more night")
+    expect tab.texts(css(".bill .price, .total")) == ["$80.00", "$200.00", "$200.00", "$480.00"]
+    expect tab.texts(css(".difference")) == ["$400.00 more than the $80.00 that was agreed."]
+  })
+}
+
+// No screen asks this, but the server answers it.
+test "a quote for changing a canceled stay goes by its own dates, and not its wedding's"
+    with scenarios {
+  play(() => {
+    inn = open_inn()
+    number = inn.book_and_cancel(inn.double, march(11), march(12), inn.add_wedding())
+    inn.add_fair()
+    wait_until(at(march(6)))
+    expect inn.ask(Server.quotes.for_change(number, march(11), march(12)))[0].too_short is none
+    expect inn.ask(Server.quotes.for_change(number, march(12), march(13)))[0].too_short?.nights == 3
+  })
+}
+
 // ## Bringing back
 
 test "a new minimum stops a stay from coming back just where it would stop a booking"
@@ -212,5 +253,54 @@ test "a wedding guest's other nights still bring their minimum" with scenarios, 
     tab.click("Bring back")
     tab.click("Bring it back")
     expect resort.bill(1001) == "8: $200 (Summer), 9: $90, 10: $90 = $380"
+  })
+}
+
+test "a wedding's nights are those that its block has now" with scenarios, test_tabs {
+  play(() => {
+    inn = open_inn()
+    wedding = inn.add_wedding()
+    number = inn.book_and_cancel(inn.double, march(12), march(14), wedding)
+    inn.add_fair()
+    inn.edit_block(wedding, typed => { typed.arrival = march(13) })
+    tab = inn.manager.open_tab("/stays/{number}")
+    expect tab.texts(css(".alert"))
+      == ["It can't be brought back. That stay is too short. Fair has a minimum of 3 nights."]
+    expect inn.bring_back(number) fails e and e.message.contains("Fair has a minimum")
+
+    inn.edit_block(wedding, typed => { typed.arrival = march(12) })
+    wait(3s)
+    tab.click("Bring back")
+    tab.click("Bring it back")
+    expect inn.bill(number) == "12: $80 from Lee wedding, 13: $80 from Lee wedding = $160"
+    expect inn.rooms(inn.double, march(12), march(13)) == ["1 1 1", "1 1 1"]
+  })
+}
+
+test "bringing back and booking both name the weddings in the way, and only then a minimum"
+    with scenarios, test_tabs {
+  play(() => {
+    inn = open_inn()
+    (_, number) = (inn.add_wedding(), inn.book_and_cancel(inn.double, march(12), march(14)))
+    kim = Terms { ..inn.wedding_terms(rooms: 1), name: "Kim wedding", deadline_date: march(3) }
+    _ = inn.manager.send(Server.blocks.add(kim))
+    inn.add_fair()
+    stay = inn.manager.open_tab("/stays/{number}")
+    form = inn.manager.open_tab("/book?arrival=2027-03-12&departure=2027-03-14&room={inn.double}")
+    held =
+      "for Kim wedding until Mar 3, 2027, 6:00 PM, and for Lee wedding until Mar 5, 2027, 6:00 PM"
+    expect stay.texts(css(".alert"))
+      == ["It can't be brought back. No Double room is free on Fri, Mar 12. Held {held}."]
+    expect form.texts(css(".offer-price, .held-for"))[..2] == ["Held Mar 12 and 1 more", held]
+    expect form.texts(css(".alert"))
+      == ["Held {held}. Any Double room that's still held then goes back on sale."]
+    for tab in [stay, form] { expect not tab.has_text(css("main"), "Fair") }
+
+    move_clock_to(at(march(3), "19:00"))
+    wait(3s)
+    for tab in [stay, form] {
+      expect tab.has_text(css(".alert"), "Fair has a minimum of 3 nights.")
+      expect not tab.has_text(css("main"), "Held")
+    }
   })
 }

@@ -2,7 +2,9 @@
 import calls { Seen }
 import test_tabs { BrowserTab, css }
 import server/scenarios { wait }
-import ./helpers { add_room, clerk, february, january, listed_room, open_resort, season, september }
+import ./helpers {
+  add_room, clerk, february, january, listed_room, open_resort, season, september, signed_in,
+}
 import ./main { play }
 import ./rooms
 
@@ -95,5 +97,21 @@ test "a season's form follows the room types that are added and removed" with sc
 
     tab.click("Save")
     expect rows(tab)[0] == "Harvest Aug 25 – Sep 5, 2027 1 night Twin $80.00"
+  })
+}
+
+test "in an empty book, a new season's form asks for rooms, and gains a line for the first"
+    with scenarios, test_tabs {
+  play(() => {
+    manager = signed_in("manager")
+    tab = manager.open_tab("/seasons/new")
+    expect tab.is_visible("List the hotel's rooms first.")
+    if each(false, true) { tab.type("Name", "Harvest") }
+    _ = add_room(manager, "Twin", 2, 70)
+    wait(3s)
+    expect tab.value("Twin nightly price") == ""
+    expect not tab.is_visible("List the hotel's rooms first.")
+    tab.click("Cancel")
+    expect tab.address() == "/seasons"
   })
 }

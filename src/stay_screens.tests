@@ -1,9 +1,13 @@
 // What a clerk sees and does on the screens for one stay.
+import calls { Edit }
 import test_tabs { BrowserTab, css }
 import server/scenarios { wait }
-import ./helpers { at, bill_rows, clerk, march, open_inn, set_hotel, set_room, wait_until }
+import ./helpers {
+  at, bill_rows, clerk, listed_room, march, open_inn, set_hotel, set_room, wait_until,
+}
 import ./history
 import ./main { play }
+import ./rooms { RoomDetails }
 
 test "a stay's screen itemizes its price, and says which stock supplies each night"
     with scenarios, test_tabs {
@@ -21,6 +25,27 @@ test "a stay's screen itemizes its price, and says which stock supplies each nig
     ]
     expect tab.texts(css(".history li"))
       == ["Booked by ann Double, Mar 11 – Mar 13, 2027, $180.00 Mar 1, 2027, 9:00 AM"]
+  })
+}
+
+test "a bill has today's names for a room type and a wedding, and the history has the old one"
+    with scenarios, test_tabs {
+  play(() => {
+    inn = open_inn()
+    wedding = inn.add_wedding()
+    number = inn.book(inn.double, march(11), march(13), wedding)
+    saved = listed_room(inn.manager, inn.double).details
+    renaming = Edit.of(saved, RoomDetails { ..saved, name: "Queen" })
+    _ = inn.manager.send(Server.rooms.update(inn.double, renaming))
+    inn.edit_block(wedding, typed => { typed.name = "Li wedding" })
+
+    tab = inn.manager.open_tab("/stays/{number}")
+    expect bill_rows(tab) == [
+      "Thu, Mar 11 Queen General stock $100.00",
+      "Fri, Mar 12 Queen Li wedding $80.00",
+      "Total for 2 nights $180.00",
+    ]
+    expect tab.has_text(css(".history"), "Double, Mar 11 – Mar 13, 2027, $180.00")
   })
 }
 

@@ -43,3 +43,21 @@ test "the next deadlines are those still ahead, soonest first" with scenarios, t
     expect inn.manager.open_tab("/").texts(css(".tile h2")) == ["Sooner", "Later"]
   })
 }
+
+test "only three deadlines are shown, and the next moves up when one passes"
+    with scenarios, test_tabs {
+  play(() => {
+    inn = open_inn()
+    _ = inn.add_wedding()
+    later = Terms { ..inn.wedding_terms(rooms: 1), arrival: march(20), departure: march(21) }
+    for (name, deadline_date) in [("A", march(4)), ("B", march(9)), ("C", march(2))] {
+      _ = inn.manager.send(Server.blocks.add(Terms { ..later, name, deadline_date }))
+    }
+
+    tab = inn.manager.open_tab("/")
+    expect tab.texts(css(".tile h2")) == ["C", "A", "Lee wedding"]
+    tab.close()
+    wait_until(at(march(2), "19:00"))
+    expect inn.manager.open_tab("/").texts(css(".tile h2")) == ["A", "Lee wedding", "B"]
+  })
+}

@@ -1,6 +1,6 @@
 import test_tabs { css }
 import server/scenarios
-import ./helpers { clerk, march, open_inn }
+import ./helpers { at, clerk, march, open_inn, signed_in, wait_until }
 import ./main { play }
 
 test "a wedding shows how much of its block is booked, and by whom" with scenarios, test_tabs {
@@ -45,5 +45,22 @@ test "a manager releases a block early, and then deletes it" with scenarios, tes
     tab.click("Delete")
     tab.click("Delete it")
     expect tab.is_visible("No weddings are coming up.")
+  })
+}
+
+test "a wedding takes guests through its last night, and is past once its party has left"
+    with scenarios, test_tabs {
+  play(() => {
+    id = open_inn().add_wedding()
+    (day, takes_guests, is_past) = each((13, true, false), (14, false, false), (15, false, true))
+    wait_until(at(march(day)))
+    tab = signed_in("manager").open_tab("/book")
+    expect tab.texts(css("option")).has("Lee wedding") == takes_guests
+    tab.visit("/weddings/{id}")
+    expect tab.is_visible("Book a guest") == takes_guests
+    tab.click("Weddings")
+    expect tab.texts(css("main h2")).join(", ")
+      == if is_past { "Past weddings, Lee wedding" } else { "Lee wedding" }
+    expect tab.is_visible("No weddings are coming up.") == is_past
   })
 }
