@@ -6,9 +6,9 @@ import ../share/tally { Tally }
 import ./access
 import ./blocks { BlockHead }
 import ./deadlines
-import ./quotes
 import ./seasons { ListedSeason }
 import ./state { GeneralPrice, State }
+import ./stays
 
 const nights_shown = 14
 
@@ -66,7 +66,7 @@ export query night(
     .map(block => Holder { block, rooms: db.held_by(block.id, room_type, date) })
   var sleepers = List<Sleeper>()
   for row in db.nights.all_with_key(it => it.night, (room_type, date)) {
-    (number, block_name) = (row.key().0, quotes.item(db, row.value()).block_name)
+    (number, block_name) = (row.key().0, stays.item(db, row.value()).block_name)
     sleepers.push(Sleeper { number, guest: access.guest(db, user, number).name, block_name })
   }
 

@@ -8,13 +8,13 @@ import ../share/dates { Dates }
 import ../share/minimum { Minimum }
 import ./access
 import ./blocks { BlockHead }
-import ./canceled
 import ./deadlines
 import ./minimums
 import ./pricing
 import ./rows { Night, Stay }
 import ./state { State }
 import ./stay_dates
+import ./stays
 
 // One room type's offer. It can be booked if no night is `sold_out`, and it isn't `too_short`.
 pub data Quote {
@@ -25,22 +25,6 @@ pub data Quote {
   sold_out: List<Date> = [],
   held_for: List<BlockHead> = [],  // empty unless each of those nights has a room that's held
   too_short: Minimum? = none,      // none if a night is sold out
-}
-
-pub fn item(db: State, night: Night) -> Item {
-  block_name = match night.stock {
-    :general => none
-    :block(id) => db.blocks.get(id)?.name
-  }
-
-  Item {
-    date: night.date,
-    room_name: db.room_name(night.room_type),
-    block_name,
-    price: night.price,
-    basis: night.basis,
-    currency: db.hotel.currency,
-  }
 }
 
 // If a query fails as `invalid`, an open screen goes on showing its last result. So a reason that
@@ -98,8 +82,8 @@ export query for_change(
 export query for_bringing_back(_: User, stored: State, now: Now, number: Int) -> Answer<Quote> {
   answer(() => {
     db = deadlines.caught_up(stored, now)
-    stay = canceled.returning_stay(db, number, db.tonight(now))
-    wedding = canceled.wedding_dates(db, stay)
+    stay = stays.returning_stay(db, number, db.tonight(now))
+    wedding = stays.wedding_dates(db, stay)
     quote(db, now, stay, wedding, date => pricing.offer_again(db, now, number, stay, date))
   })
 }
@@ -117,7 +101,7 @@ fn quote(
   var added = List<Night>()
   for date in stay.dates.nights() {
     if night_on(date) is some(night) {
-      made.items.push(item(db, night))
+      made.items.push(stays.item(db, night))
       if exempt?.has_night(date) != true { added.push(night) }
     } else {
       made.sold_out.push(date)

@@ -1,9 +1,9 @@
 // These tests break each rule on purpose. The mutations never do, so nothing else would notice if a
 // rule were weakened or removed.
 import ../share/dates { Dates }
-import ./canceled
 import ./helpers { march }
 import ./rows { Allotment, Rates, Stock }
+import ./stays
 
 const double = RoomType { name: "Double", description: "", count: 3, price: 100 }
 
@@ -38,7 +38,7 @@ fn put_night(edit db: State, number: Int, stock: Stock, price: Int = 100) {
 }
 
 fn force_cancel(edit db: State, number: Int) {
-  canceled.keep_nights(edit db, number, one_night())
+  stays.keep_nights(edit db, number, one_night())
   _ = db.stays.update(number, stay => { stay.is_canceled = true })
   db.nights.remove((number, march(12)))
   note(edit db, number)
@@ -388,7 +388,7 @@ test "a stay has a room on each of its nights, and none once it's canceled" {
   edit_stay = each(true, false)
   rule = broken_by(:clerk, db => {
     if edit_stay {
-      canceled.keep_nights(edit db, 1, one_night())
+      stays.keep_nights(edit db, 1, one_night())
       _ = db.stays.update(1, stay => { stay.is_canceled = true })
     } else {
       db.nights.remove((1, march(12)))

@@ -1,4 +1,4 @@
-// What booking, changing or bringing back a stay does to the book, for the claims of stays.stet.
+// What booking, changing, canceling or bringing back a stay does to the book, for their claims.
 // None of this runs.
 part of stays
 
@@ -49,12 +49,75 @@ spec fn stays_keep_their_party(was: State, db: State) -> Bool {
   }
 }
 
+// ## Booking and changing
+
 spec fn cancels_and_brings_back_nothing(was: State, db: State) -> Bool {
   identical(db.canceled_nights, was.canceled_nights) and every number: Int {
     if was.stays.row(number) is some(saved) {
       db.stays.row(number) is some(stay)
         and if saved.is_canceled { identical(stay, saved) } else { not stay.is_canceled }
     }
+  }
+}
+
+spec fn is_as_requested(stay: Stay, request: Request, tonight: Date) -> Bool {
+  not stay.is_canceled
+    and stay.dates.arrival == request.arrival
+    and stay.dates.departure == request.departure
+    and (stay.room_type == request.room_type or request.departure == tonight)
+}
+
+// The stay keeps each night that it still wants, if that has passed or is in the right room type.
+// The others that it wants are booked at today's prices, and from its party's block wherever a room
+// was waiting there. No other stay's night changes.
+spec fn has_nights_for(
+  was: State,
+  db: State,
+  now: Moment,
+  tonight: Date,
+  number: Int,
+  stay: Stay,
+) -> Bool {
+  every key: (Int, Date) {
+    if key.0 != number {
+      identical(db.nights.row(key), was.nights.row(key))
+    } else if not stay.wants(key.1) {
+      db.nights.row(key) is none
+    } else if was.nights.row(key) is some(agreed)
+        and (agreed.room_type == stay.room_type or key.1 < tonight) {
+      identical(db.nights.row(key), was.nights.row(key))
+    } else {
+      db.nights.row(key) is some(night)
+        and pricing.is_priced_afresh(db, now, stay, key.1, night)
+        and if pricing.has_room_waiting(was, now, stay, key.1) { night.stock is :block(_) }
+    }
+  }
+}
+
+// The date is new to the stay, is after tonight, and would come from general stock in a season
+// whose minimum is longer than the whole stay.
+spec fn is_too_short_for(was: State, now: Moment, number: Int, stay: Stay, date: Date) -> Bool {
+  opaque
+
+  was.nights.row((number, date)) is none
+    and date > was.tonight(now)
+    and not pricing.has_room_waiting(was, now, stay, date)
+    and was.season_on(stay.room_type, date) is some(season)
+    and stay.dates.night_count() < season.minimum
+}
+
+// ## Canceling and bringing back
+
+spec fn copies_nights(was: State, db: State, number: Int, is_done: fn(Date) -> Bool) -> Bool {
+  every key: (Int, Date) {
+    identical(
+      db.canceled_nights.row(key),
+      if key.0 == number and is_done(key.1) {
+        was.nights.row(key)
+      } else {
+        was.canceled_nights.row(key)
+      },
+    )
   }
 }
 
