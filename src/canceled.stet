@@ -81,9 +81,6 @@ pub fn returning_stay(db: State, number: Int, tonight: Date) -> Stay {
   Stay { ..saved, is_canceled: false }
 }
 
-// The dates that bring no minimum when a stay comes back, whichever stock supplies them.
-pub fn wedding_dates(db: State, stay: Stay) -> Dates? { db.blocks.get(try stay.party)?.dates }
-
 fn restore(edit db: State, edit tx: Tx, number: Int, stay: Stay) {
   proved require not stay.is_canceled
   proved require identical(db.stays.row(number), some(Stay { ..stay, is_canceled: true }))
@@ -124,17 +121,8 @@ fn restore(edit db: State, edit tx: Tx, number: Int, stay: Stay) {
   claim if succeeds and (old db).nights_match_stays() { db.nights_match_stays() }
 
   stock.take_nights_back(edit db, tx.now, number, stay)
-  wedding = wedding_dates(db, stay)
-  dates = stay.dates.nights().filter(date => wedding?.has_night(date) != true)
-  prove every date in dates { db.nights.row((number, date))?.date == date }
-  minimums.check(db, db.tonight(tx.now), number, stay.dates, dates)
+  minimums.check(db, db.tonight(tx.now), number, stay, :bringing_back)
   db.stays.put(number, stay)
-  prove every date: Date {
-    if stay.dates.has_night(date) {
-      dates.has(date) or state.comes_back_for_its_wedding(old db, db, (number, date))
-    }
-  }
-
   _ = db.canceled_nights.remove_range(:under(number))
   history.record(edit db, edit tx, number, stay, :brought_back)
 }

@@ -1,54 +1,101 @@
-// Decides whether a stay is long enough for the seasons of the dates that it adds.
+// Decides which of a stay's nights bring a minimum, and whether the stay is long enough for them.
+// Quotes and saves both ask here. rules.stet then checks each save in its own way.
 import calls
 import time { Date }
-import ../share/dates { Dates }
 import ../share/minimum { Minimum }
-import ./rows { Night, Season }
+import ./rows { Night, Season, Stay }
 import ./state { State }
 
-// Refuses a stay that has just been given rooms on `new_dates`, if it's too short for one of them.
-pub fn check(db: State, tonight: Date, number: Int, dates: Dates, new_dates: [Date]) {
-  claim fails == any date in new_dates {
-    db.nights.row((number, date)) is some(night)
-      and applying_minimum(db, tonight, night) > dates.night_count()
+// Why a stay is being given its nights. `had` has the dates that it had before, if it isn't new.
+pub type Occasion = booking_or_change(had: Set<Date>) | bringing_back
+
+// The season whose minimum this night brings, if it brings one.
+fn binding_season(
+  db: State,
+  tonight: Date,
+  stay: Stay,
+  occasion: Occasion,
+  date: Date,
+  night: Night,
+) -> Season? {
+  // A walk-in can have tonight alone, and a block's rooms come on the block's terms.
+  if date <= tonight or night.stock is :block(_) { return none }
+
+  is_let_off = match occasion {
+    // So a stay can always be shortened, or moved to another room type.
+    :booking_or_change(had) => had.has(date)
+
+    // A guest can come back for their wedding, even once its block has been released.
+    :bringing_back =>
+      stay.party is some(id) and db.blocks.read(id, block => block.dates.has_night(date)) == true
   }
 
-  added = new_dates.filter_map(date => db.nights.get((number, date)))
-  if unmet(db, tonight, dates, added) is some(minimum) { fail calls.invalid(minimum.refusal()) }
+  if is_let_off { none } else { db.season_on(night.room_type, date) }
 }
 
-// Returns the longest minimum that applies, if the stay is shorter than that. `added` has its
-// nights on the dates that it didn't have before, apart from those of a wedding it comes back for.
-pub fn unmet(db: State, tonight: Date, dates: Dates, added: [Night]) -> Minimum? {
+// Returns the longest minimum that its `nights` bring, if the stay is shorter than that.
+pub fn unmet(
+  db: State,
+  tonight: Date,
+  stay: Stay,
+  occasion: Occasion,
+  nights: [(Date, Night)],
+) -> Minimum? {
   // No minimum that applies is missed, and none is longer than the one that's named.
-  claim every night in added {
-    applying_minimum(db, tonight, night)
-      <= if result is some(minimum) { minimum.nights } else { dates.night_count() }
+  claim every it in nights {
+    applying_minimum(db, tonight, stay, occasion, it.0, it.1)
+      <= if result is some(minimum) { minimum.nights } else { stay.dates.night_count() }
   }
 
   claim if result is some(minimum) {
-    dates.night_count() < minimum.nights and any night in added {
-      applying_minimum(db, tonight, night) == minimum.nights
-        and db.season_on(night.room_type, night.date) is some(season)
+    stay.dates.night_count() < minimum.nights and any it in nights {
+      applying_minimum(db, tonight, stay, occasion, it.0, it.1) == minimum.nights
+        and db.season_on(it.1.room_type, it.0) is some(season)
         and season.name == minimum.season_name
     }
   }
 
-  seasons = added.filter_map(night => binding_season(db, tonight, night))
+  seasons =
+    nights.filter_map(((date, night)) => binding_season(db, tonight, stay, occasion, date, night))
   strictest = try seasons.max_by(season => season.minimum)
-  if dates.night_count() >= strictest.minimum { return none }
+  if stay.dates.night_count() >= strictest.minimum { return none }
   Minimum { season_name: strictest.name, nights: strictest.minimum }
 }
 
-fn binding_season(db: State, tonight: Date, night: Night) -> Season? {
-  if night.date <= tonight or night.stock is :block(_) { return none }
-  db.season_on(night.room_type, night.date)
+// Refuses a stay that has just been given its rooms, if it's too short for one of its nights.
+pub fn check(db: State, tonight: Date, number: Int, stay: Stay, occasion: Occasion) {
+  claim fails == any date: Date {
+    stay.dates.has_night(date)
+      and db.nights.row((number, date)) is some(night)
+      and applying_minimum(db, tonight, stay, occasion, date, night) > stay.dates.night_count()
+  }
+
+  nights = stay.dates.nights().filter_map(date => (date, try db.nights.get((number, date))))
+  if unmet(db, tonight, stay, occasion, nights) is some(minimum) {
+    fail calls.invalid(minimum.refusal())
+  }
 }
 
-spec fn applying_minimum(db: State, tonight: Date, night: Night) -> Int {
-  if night.date > tonight
+// The claims' own statement of the rule, which mustn't call `binding_season`.
+spec fn applying_minimum(
+  db: State,
+  tonight: Date,
+  stay: Stay,
+  occasion: Occasion,
+  date: Date,
+  night: Night,
+) -> Int {
+  is_for_its_wedding = stay.party is some(id)
+    and db.blocks.row(id) is some(block)
+    and block.dates.arrival <= date < block.dates.departure
+  if date > tonight
       and night.stock is :general
-      and db.season_on(night.room_type, night.date) is some(season) {
+      and (if occasion is :booking_or_change(had) {
+        not had.has(date)
+      } else {
+        not is_for_its_wedding
+      })
+      and db.season_on(night.room_type, date) is some(season) {
     season.minimum
   } else {
     0

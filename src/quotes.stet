@@ -4,12 +4,11 @@ import time { Date }
 import server/backend { Now, User }
 import ../share/answer { Answer }
 import ../share/bill { Item }
-import ../share/dates { Dates }
 import ../share/minimum { Minimum }
 import ./access
 import ./blocks { BlockHead }
 import ./deadlines
-import ./minimums
+import ./minimums { Occasion }
 import ./pricing
 import ./rows { Night, Stay }
 import ./state { State }
@@ -50,7 +49,13 @@ export query for_booking(
     if party is some(id) { _ = access.block(db, id) }
     db.room_types.all().keys().map(room_type => {
       stay = Stay { room_type, dates, party }
-      quote(db, now, stay, none, date => pricing.offer(db, now, stay, date))
+      quote(
+        db,
+        now,
+        stay,
+        :booking_or_change(had: Set()),
+        date => pricing.offer(db, now, stay, date),
+      )
     })
   })
 }
@@ -68,9 +73,10 @@ export query for_change(
     db = deadlines.caught_up(stored, now)
     (saved, tonight) = (access.stay(db, number), db.tonight(now))
     dates = stay_dates.for_change(saved.dates, arrival, departure, tonight)
+    occasion = Occasion.booking_or_change(had: Set.of(saved.dates.nights()))
     db.room_types.all().keys().map(room_type => {
       stay = Stay { ..saved, room_type, dates }
-      quote(db, now, stay, saved.dates, date => match db.nights.get((number, date)) {
+      quote(db, now, stay, occasion, date => match db.nights.get((number, date)) {
         some(night) if pricing.is_unchanged(date, night, stay, tonight) => some(night)
         else => pricing.offer(db, now, stay, date)
       })
@@ -83,33 +89,32 @@ export query for_bringing_back(_: User, stored: State, now: Now, number: Int) ->
   answer(() => {
     db = deadlines.caught_up(stored, now)
     stay = stays.returning_stay(db, number, db.tonight(now))
-    wedding = stays.wedding_dates(db, stay)
-    quote(db, now, stay, wedding, date => pricing.offer_again(db, now, number, stay, date))
+    quote(db, now, stay, :bringing_back, date => pricing.offer_again(db, now, number, stay, date))
   })
 }
 
-// The `exempt` dates bring no minimum. For a change, they're those that the stay already has.
+// `night_on` gives the night that the stay would have on a date, or none if there's no room.
 fn quote(
   db: State,
   now: Moment,
   stay: Stay,
-  exempt: Dates?,
+  occasion: Occasion,
   night_on: fn(Date) -> Night?,
 ) -> Quote {
   room = access.room_type(db, stay.room_type)
   var made = Quote { room_type: stay.room_type, name: room.name, description: room.description }
-  var added = List<Night>()
+  var nights = List<(Date, Night)>()
   for date in stay.dates.nights() {
     if night_on(date) is some(night) {
       made.items.push(stays.item(db, night))
-      if exempt?.has_night(date) != true { added.push(night) }
+      nights.push((date, night))
     } else {
       made.sold_out.push(date)
     }
   }
 
   if made.sold_out.is_empty() {
-    made.too_short = minimums.unmet(db, db.tonight(now), stay.dates, added)
+    made.too_short = minimums.unmet(db, db.tonight(now), stay, occasion, nights)
   } else {
     made.held_for = weddings_in_the_way(db, now, stay.room_type, made.sold_out)
   }

@@ -113,24 +113,29 @@ fn save(edit db: State, edit tx: Tx, number: Int, stay: Stay, event: Event) {
   claim if succeeds and (old db).blocks_are_held() { db.blocks_are_held() }
   claim if succeeds and (old db).nights_match_stays() { db.nights_match_stays() }
 
-  new_dates = stay.dates.nights().filter(date => not db.nights.has((number, date)))
-  prove every date: Date {
-    new_dates.has(date) == (stay.dates.has_night(date) and db.nights.row((number, date)) is none)
-  }
-
+  had = booked_dates(db, number)
   deadlines.catch_up(edit db, tx.now)
   stock.give_back_nights(edit db, edit tx, number, stay)
   stock.take_nights(edit db, tx.now, number, stay)
   prove has_nights_for(old db, db, tx.now, db.tonight(tx.now), number, stay)
 
   // Only now is it known which stock supplies each night, and that none lacks a room.
-  minimums.check(db, db.tonight(tx.now), number, stay.dates, new_dates)
+  minimums.check(db, db.tonight(tx.now), number, stay, :booking_or_change(had))
   db.stays.put(number, stay)
-  prove every date in new_dates {
-    if db.nights.row((number, date)) is some(night) {
+  prove every date: Date {
+    if (old db).nights.row((number, date)) is none
+        and db.nights.row((number, date)) is some(night) {
       db.meets_minimum(db.tonight(tx.now), (number, date), night)
     }
   }
 
   history.record(edit db, edit tx, number, stay, event)
+}
+
+fn booked_dates(db: State, number: Int) -> Set<Date> {
+  claim every date: Date {
+    result.has(date) == (db.nights.row((number, date)) is not none)
+  }
+
+  Set.of(db.nights.all().under(number).keys().map(key => key.1))
 }
