@@ -13,6 +13,7 @@ import ../../src/stays { GuestDetails, Request }
 import ./bill_table { BillTable }
 import ./layout { Desk, Field }
 import ./quote_views { RoomPicker, WhenBookable }
+import ./quoting { form_quotes }
 import ./words
 
 view BookScreen(
@@ -28,10 +29,7 @@ view BookScreen(
   live last = @departure else days_after(@first, 1)
   live request = Request { room_type: @room, arrival: @first, departure: @last }
   live latest = Server.quotes.for_booking(@first, @last, @wedding)
-  live offered = calls.keep_previous(@latest)
-  live quotes = @offered.value?.offered() else []
-  live refusal = @latest.failure?.message else @offered.value?.reason()
-  live quote = @quotes.first_where(it => it.room_type == @room)
+  live quoted = form_quotes(@latest, @latest.failure, @room)
 
   <title>"Book a stay"</title>
   <h1>"Book a stay"</h1>
@@ -57,9 +55,7 @@ view BookScreen(
         />
       </div>
       <PartyField party={edit @wedding} weddings={@weddings}/>
-      if @refusal is none {
-        <RoomPicker offered={@quotes} room_type={edit @room}/>
-      }
+      <RoomPicker quoted={@quoted} room_type={edit @room}/>
       <div class="fields">
         <Field label="Guest's name" form="booking" name="name" required autocomplete="off"/>
         <Field label="Phone or email" form="booking" name="contact" autocomplete="off"/>
@@ -68,13 +64,13 @@ view BookScreen(
     </div>
     <aside class="card stack">
       <h2>"Nights and price"</h2>
-      <WhenBookable quote={@quote} refusal={@refusal}>
+      <WhenBookable quoted={@quoted}>
         <Confirmation
           key={(@request, @wedding)}
           request={@request}
           party={@wedding}
-          items={@quote?.items else []}
-          is_stale={@offered.is_stale}
+          items={@quoted.items}
+          is_stale={@quoted.is_stale}
         />
       </WhenBookable>
     </aside>

@@ -7,6 +7,7 @@ import ../../src/quotes
 import ../../src/stays { Booking }
 import ./bill_table { BillTable }
 import ./quote_views { HeldFor }
+import ./quoting { verdict }
 import ./words
 
 pub view CanceledStay(guest_name: Str, booking: Booking) {
@@ -18,15 +19,13 @@ pub view CanceledStay(guest_name: Str, booking: Booking) {
   } else if @answer is some(:refusal(reason)) {
     <Refusal>{reason}</Refusal>
   } else if @answer is some(:offer(quote)) {
-    if quote.sold_out.first() is some(date) {
-      <Refusal>
-        "No {quote.name} room is free on {words.day(date)}."
-        if not quote.held_for.is_empty() { " Held " <HeldFor weddings={quote.held_for}/> "." }
+    match verdict(quote) {
+      :sold_out(first, _) => <Refusal>{words.no_room(quote.name, first)}</Refusal>
+      :held(first, _, weddings) => <Refusal>
+        "{words.no_room(quote.name, first)} Held " <HeldFor weddings={weddings}/> "."
       </Refusal>
-    } else if quote.too_short is some(minimum) {
-      <Refusal>{minimum.refusal()}</Refusal>
-    } else {
-      <BringBackButton guest_name={guest_name} booking={booking} items={quote.items}/>
+      :too_short(minimum) => <Refusal>{minimum.refusal()}</Refusal>
+      :bookable => <BringBackButton guest_name={guest_name} booking={booking} items={quote.items}/>
     }
   }
 }

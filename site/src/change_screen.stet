@@ -12,6 +12,7 @@ import ./bill_table { BillTable }
 import ./layout { Desk, Field }
 import ./parts { Amount }
 import ./quote_views { RoomPicker, WhenBookable }
+import ./quoting { form_quotes }
 import ./words
 
 view ChangeScreen(number: Int) at "/stays/{number}/change" in Desk {
@@ -66,10 +67,7 @@ view ChangeForm(booking: Booking, has_begun: Bool) {
   }
 
   live latest = Server.quotes.for_change(booking.number, @request.arrival, @request.departure)
-  live offered = calls.keep_previous(@latest)
-  live quotes = @offered.value?.offered() else []
-  live refusal = @latest.failure?.message else @offered.value?.reason()
-  live quote = @quotes.first_where(it => it.room_type == @request.room_type)
+  live quoted = form_quotes(@latest, @latest.failure, @request.room_type)
 
   <div class="with-aside with-quote">
     <div class="stack">
@@ -86,19 +84,17 @@ view ChangeForm(booking: Booking, has_begun: Bool) {
         <Field label="Departure" form="change" type="date" required value={edit @typed.departure}/>
       </div>
       <NightButtons arrival={@request.arrival} departure={edit @typed.departure}/>
-      if @refusal is none {
-        <RoomPicker offered={@quotes} room_type={edit @typed.room_type}/>
-      }
+      <RoomPicker quoted={@quoted} room_type={edit @typed.room_type}/>
     </div>
     <aside class="card stack">
       <h2>"Nights and price"</h2>
-      <WhenBookable quote={@quote} refusal={@refusal}>
+      <WhenBookable quoted={@quoted}>
         <Confirmation
           key={@request}
           booking={booking}
           request={@request}
-          items={@quote?.items else []}
-          is_stale={@offered.is_stale}
+          items={@quoted.items}
+          is_stale={@quoted.is_stale}
         />
       </WhenBookable>
     </aside>

@@ -1,19 +1,19 @@
 // The parts of a quote that booking and changing a stay both show.
 import locale
+import time { Date }
 import ../../share/bill
 import ../../src/blocks { BlockHead }
 import ../../src/quotes { Quote }
 import ./parts { Amount, HotelTime }
+import ./quoting { form_quotes, verdict }
 import ./words
 
-pub view RoomPicker(offered: List<Quote>, edit room_type: Text) {
+pub view RoomPicker(quoted: form_quotes, edit room_type: Text) {
+  if quoted.refusal is not none { return }
   <fieldset class="offers">
     <legend>"Room type"</legend>
-    for quote in offered {
-      <label
-        class="offer"
-        class.is-refused={not quote.sold_out.is_empty() or quote.too_short is not none}
-      >
+    for quote in quoted.all {
+      <label class="offer" class.is-refused={verdict(quote) is not :bookable}>
         <input
           type="radio"
           name="room_type"
@@ -23,8 +23,8 @@ pub view RoomPicker(offered: List<Quote>, edit room_type: Text) {
         />
         <span><strong>{quote.name}</strong><small class="under">{quote.description}</small></span>
         <span class="offer-price"><OfferPrice quote={quote}/></span>
-        if not quote.held_for.is_empty() {
-          <small class="held-for"><HeldFor weddings={quote.held_for}/></small>
+        if verdict(quote) is :held(_, _, weddings) {
+          <small class="held-for"><HeldFor weddings={weddings}/></small>
         }
       </label>
     }
@@ -32,26 +32,31 @@ pub view RoomPicker(offered: List<Quote>, edit room_type: Text) {
 }
 
 view OfferPrice(quote: Quote) {
-  if quote.sold_out.first() is some(date) {
-    <strong>
-      if quote.held_for.is_empty() { "Sold out" } else { "Held" }
-    </strong>
-    <small class="under">
-      {locale.date(date, :month_and_day)}
-      if quote.sold_out.size > 1 { " and {quote.sold_out.size - 1} more" }
-    </small>
-  } else if quote.too_short is some(minimum) {
-    <strong>"Too short"</strong>
-    <small class="under">"{minimum.season_name}: at least {minimum.nights} nights"</small>
-  } else {
-    <strong><Amount of={bill.total(quote.items)}/></strong>
-    from_block = quote.items.count(item => item.block_name is not none)
-    if from_block > 0 {
-      <small class="under from-block">
-        "{from_block.with_noun("night", "nights")} from the block"
-      </small>
+  match verdict(quote) {
+    :sold_out(first, more) => <NoRoom heading="Sold out" first={first} more={more}/>
+    :held(first, more, _) => <NoRoom heading="Held" first={first} more={more}/>
+    :too_short(minimum) => {
+      <strong>"Too short"</strong>
+      <small class="under">"{minimum.season_name}: at least {minimum.nights} nights"</small>
+    }
+    :bookable => {
+      <strong><Amount of={bill.total(quote.items)}/></strong>
+      from_block = quote.items.count(item => item.block_name is not none)
+      if from_block > 0 {
+        <small class="under from-block">
+          "{from_block.with_noun("night", "nights")} from the block"
+        </small>
+      }
     }
   }
+}
+
+view NoRoom(heading: Str, first: Date, more: Int) {
+  <strong>{heading}</strong>
+  <small class="under">
+    {locale.date(first, :month_and_day)}
+    if more > 0 { " and {more} more" }
+  </small>
 }
 
 pub view HeldFor(weddings: List<BlockHead>) {
@@ -62,26 +67,27 @@ pub view HeldFor(weddings: List<BlockHead>) {
 }
 
 // Says why there's nothing to save yet, or else draws `children`.
-pub view WhenBookable(quote: Quote?, refusal: Text?, children: view()) {
-  if refusal is some(reason) {
-    <p class="alert warning" role="alert">{reason}</p>
-  } else if quote is none {
-    <p class="empty">"Choose the dates and a room type to see each night's price."</p>
-  } else if quote is some(held) and not held.held_for.is_empty() {
-    <p class="alert warning" role="alert">
-      <span>
-        "Held "
-        <HeldFor weddings={held.held_for}/>
-        ". Any {held.name} room that's still held then goes back on sale."
-      </span>
-    </p>
-  } else if quote?.sold_out.first() is some(date) {
-    <p class="alert warning" role="alert">
-      "No {quote?.name else ""} room is free on {words.day(date)}. Try other dates, or another room type."
-    </p>
-  } else if quote?.too_short is some(minimum) {
-    <p class="alert warning" role="alert">{minimum.refusal()}</p>
+pub view WhenBookable(quoted: form_quotes, children: view()) {
+  if quoted.refusal is some(reason) {
+    <Warning>{reason}</Warning>
+  } else if quoted.chosen is some(quote) {
+    match verdict(quote) {
+      :sold_out(first, _) => <Warning>
+        "{words.no_room(quote.name, first)} Try other dates, or another room type."
+      </Warning>
+      :held(_, _, weddings) => <Warning>
+        <span>
+          "Held "
+          <HeldFor weddings={weddings}/>
+          ". Any {quote.name} room that's still held then goes back on sale."
+        </span>
+      </Warning>
+      :too_short(minimum) => <Warning>{minimum.refusal()}</Warning>
+      :bookable => children()
+    }
   } else {
-    children()
+    <p class="empty">"Choose the dates and a room type to see each night's price."</p>
   }
 }
+
+view Warning(children: view()) { <p class="alert warning" role="alert">children()</p> }

@@ -1,4 +1,4 @@
-// How the screens write dates.
+// How the screens write dates, and the phrases that have them.
 import locale
 import time { Date }
 
@@ -15,4 +15,8 @@ pub fn span(first: Date, last: Date) -> Text {
 
 pub fn nights(arrival: Date, departure: Date) -> Text {
   time.days_between(arrival, departure).with_noun("night", "nights")
+}
+
+pub fn no_room(room_name: Str, night: Date) -> Text {
+  "No {room_name} room is free on {day(night)}."
 }
