@@ -1,5 +1,6 @@
-// What the clerk can have, or why they can't.
+// A query's reply to a clerk who asks for quotes.
 
+// The offer is what they asked for, and a refusal says why there's none.
 pub type Answer<T: Owned + Copy> = offer(T) | refusal(Text)
 
 pub fn Answer.offered<T: Owned + Copy>(self) -> T? {

@@ -30,7 +30,7 @@ pub fn caught_up(saved: State, now: Moment) -> State {
 // block whose deadline has passed.
 pub fn catch_up(edit db: State, now: Moment) {
   claim releases_just(old db, db, id => is_due(old db, id, now))
-  claim stock.offers_no_less(old db, db, now)
+  claim stock.loses_no_rooms(old db, db, now)
   claim if (old db).rooms_fit() { db.rooms_fit() }
   claim if (old db).blocks_are_held() { db.blocks_are_held() }
 
@@ -38,7 +38,7 @@ pub fn catch_up(edit db: State, now: Moment) {
   prove every id: Text { due.has(id) == is_due(db, id, now) }
   for done, id in due {
     invariant releases_just(old db, db, it => due[..done].has(it))
-    invariant stock.offers_no_less(old db, db, now)
+    invariant stock.loses_no_rooms(old db, db, now)
     invariant if (old db).rooms_fit() { db.rooms_fit() }
     invariant if (old db).blocks_are_held() { db.blocks_are_held() }
 
@@ -49,7 +49,7 @@ pub fn catch_up(edit db: State, now: Moment) {
 fn release_if_due(edit db: State, now: Moment, id: Str) fails nothing {
   claim releases_just(old db, db, it => it == id and has_passed(old db, id, now))
   claim if is_due(old db, id, now) { stock.frees_its_rooms(old db, db, id) }
-  claim stock.offers_no_less(old db, db, now)
+  claim stock.loses_no_rooms(old db, db, now)
   claim if (old db).rooms_fit() { db.rooms_fit() }
   claim if (old db).blocks_are_held() { db.blocks_are_held() }
 

@@ -116,8 +116,8 @@ test "a quote offers an overdue block's rooms, even if the job hasn't released t
     inn = open_inn()
     _ = inn.add_wedding(rooms: 3)
     move_clock_to(lee_deadline())
-    offered = inn.ask(Server.quotes.for_booking(march(12), march(14), none))
-    expect offered[0].sold_out == []
+    quotes = inn.ask(Server.quotes.for_booking(march(12), march(14), none))
+    expect quotes[0].sold_out == []
   })
 }
 

@@ -256,7 +256,7 @@ pub fn Inn.to_delete_season(self, id: Str) -> ExportCall<()> {
 // Returns the offer, or fails with the reason why there's none, as saving would.
 pub fn Inn.ask<T: Owned + Copy>(self, call: ExportCall<Answer<T>>) -> T {
   match @manager.send(call) {
-    :offer(offered) => offered
+    :offer(offer) => offer
     :refusal(reason) => fail calls.invalid(reason)
   }
 }

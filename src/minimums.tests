@@ -124,7 +124,7 @@ test "an offer says that the stay is too short, and can't be booked or saved"
     )
     tab = clerk("ann").open_tab(address)
     tab.type("Departure", "2027-07-12")
-    expect tab.texts(css(".offer-price")) == ["Too short Regatta: at least 3 nights", "$500.00"]
+    expect tab.texts(css(".quote-price")) == ["Too short Regatta: at least 3 nights", "$500.00"]
     expect tab.texts(css("aside .alert")) == [too_short] and not tab.is_visible(button)
     tab.type("Departure", "2027-07-13")
     expect not tab.is_disabled(button)
@@ -291,7 +291,7 @@ test "bringing back and booking both name the weddings in the way, and only then
       "for Kim wedding until Mar 3, 2027, 6:00 PM, and for Lee wedding until Mar 5, 2027, 6:00 PM"
     expect stay.texts(css(".alert"))
       == ["It can't be brought back. No Double room is free on Fri, Mar 12. Held {held}."]
-    expect form.texts(css(".offer-price, .held-for"))[..2] == ["Held Mar 12 and 1 more", held]
+    expect form.texts(css(".quote-price, .held-for"))[..2] == ["Held Mar 12 and 1 more", held]
     expect form.texts(css(".alert"))
       == ["Held {held}. Any Double room that's still held then goes back on sale."]
     for tab in [stay, form] { expect not tab.has_text(css("main"), "Fair") }

@@ -255,8 +255,8 @@ fn send_season(inn: Inn, season: PlainSeason) {
   }
 }
 
-// Whether the clerk would be offered this step, or none if it's one that has no quote.
-fn is_offered(inn: Inn, wedding: Str, book: Book, step: Step) -> Bool? {
+// Whether its quote says that this step can be saved, or none if it's one that has no quote.
+fn is_quoted_as_allowed(inn: Inn, wedding: Str, book: Book, step: Step) -> Bool? {
   if step is :bring_back(index) {
     quote = inn.ask(Server.quotes.for_bringing_back(1001 + index)) catch refusal {
       return if refusal.kind is :invalid { false } else { panic("{refusal.message}") }
@@ -275,11 +275,11 @@ fn is_offered(inn: Inn, wedding: Str, book: Book, step: Step) -> Bool? {
     else => return none
   }
 
-  offered = inn.ask(asking) catch refusal {
+  quotes = inn.ask(asking) catch refusal {
     return if refusal.kind is :invalid { false } else { panic("{refusal.message}") }
   }
 
-  offered[room].sold_out.is_empty() and offered[room].too_short is none
+  quotes[room].sold_out.is_empty() and quotes[room].too_short is none
 }
 
 fn random_weekend_price(edit rng: random.Rng) -> Int? {
@@ -382,7 +382,10 @@ test "the server allows, counts and charges just what a plain book does" with sc
         step = if turn % 7 < 2 { random_pricing(edit rng) } else { random_step(edit rng, book) }
         var next = copy book
         is_allowed = next.apply(step)
-        if is_offered(inn, wedding, book, step) is some(answer) { expect answer == is_allowed }
+        if is_quoted_as_allowed(inn, wedding, book, step) is some(answer) {
+          expect answer == is_allowed
+        }
+
         expect is_allowed != (send(inn, wedding, step) fails e and e.kind is :invalid)
         if is_allowed { book = next }
         expect_same_rooms(inn, book)

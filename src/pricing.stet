@@ -11,7 +11,7 @@ pub fn is_unchanged(date: Date, night: Night, changed: Stay, tonight: Date) -> B
 }
 
 // What a stay would get if it booked this night now, or none if there's no room for it.
-pub fn offer(db: State, now: Moment, stay: Stay, date: Date) -> Night? {
+pub fn new_night(db: State, now: Moment, stay: Stay, date: Date) -> Night? {
   claim if result is some(night) {
     night.date == date
       and night.room_type == stay.room_type
@@ -50,7 +50,7 @@ pub fn offer(db: State, now: Moment, stay: Stay, date: Date) -> Night? {
 
 // What a canceled stay would get if it took this night back now, or none if there's no room for it.
 // If its block has no room for it any more, it gets a free one, and still at the agreed price.
-pub fn offer_again(db: State, now: Moment, number: Int, stay: Stay, date: Date) -> Night? {
+pub fn returning_night(db: State, now: Moment, number: Int, stay: Stay, date: Date) -> Night? {
   claim if result is some(night) {
     is_booked_again(db, now, number, stay, date, night)
       and (night.stock is :block(_) or db.free(stay.room_type, date) >= 1)

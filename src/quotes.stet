@@ -15,7 +15,7 @@ import ./state { State }
 import ./stay_dates
 import ./stays
 
-// One room type's offer. It can be booked if no night is `sold_out`, and it isn't `too_short`.
+// The stay in one room type. It can be booked if no night is `sold_out`, and it isn't `too_short`.
 pub data Quote {
   key room_type: Text,
   name: Text,
@@ -54,7 +54,7 @@ export query for_booking(
         now,
         stay,
         :booking_or_change(had: Set()),
-        date => pricing.offer(db, now, stay, date),
+        date => pricing.new_night(db, now, stay, date),
       )
     })
   })
@@ -78,7 +78,7 @@ export query for_change(
       stay = Stay { ..saved, room_type, dates }
       quote(db, now, stay, occasion, date => match db.nights.get((number, date)) {
         some(night) if pricing.is_unchanged(date, night, stay, tonight) => some(night)
-        else => pricing.offer(db, now, stay, date)
+        else => pricing.new_night(db, now, stay, date)
       })
     })
   })
@@ -89,7 +89,13 @@ export query for_bringing_back(_: User, stored: State, now: Now, number: Int) ->
   answer(() => {
     db = deadlines.caught_up(stored, now)
     stay = stays.returning_stay(db, number, db.tonight(now))
-    quote(db, now, stay, :bringing_back, date => pricing.offer_again(db, now, number, stay, date))
+    quote(
+      db,
+      now,
+      stay,
+      :bringing_back,
+      date => pricing.returning_night(db, now, number, stay, date),
+    )
   })
 }
 

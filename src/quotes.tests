@@ -57,14 +57,14 @@ test "a stay is only called held if every night that lacks a room has one of its
       (12, 14, lee, ""),
     ]
     for (arrival, departure, party, names) in cases {
-      offered = inn.ask(Server.quotes.for_booking(march(arrival), march(departure), party))
-      expect offered.map(it => it.held_for.map(block => block.name).join(", ")) == [names, ""]
+      quotes = inn.ask(Server.quotes.for_booking(march(arrival), march(departure), party))
+      expect quotes.map(it => it.held_for.map(block => block.name).join(", ")) == [names, ""]
     }
 
     // Once Lee's room is taken, its next guest is only kept out by Kim's.
     _ = inn.book(inn.double, march(13), march(14), lee)
-    offered = inn.ask(Server.quotes.for_booking(march(13), march(14), lee))
-    expect offered[0].held_for.map(block => block.name) == ["Kim wedding"]
+    quotes = inn.ask(Server.quotes.for_booking(march(13), march(14), lee))
+    expect quotes[0].held_for.map(block => block.name) == ["Kim wedding"]
   })
 }
 

@@ -146,7 +146,7 @@ fn book_if_free(edit db: State, edit tx: Tx, stay: Stay) {
   claim if succeeds { state.only_adds_history(old db, db, tx.user_id) }
 
   if stay.dates.arrival < db.tonight(tx.now) { panic("the sample begins tonight") }
-  if stay.dates.nights().any(date => pricing.offer(db, tx.now, stay, date) is none) { return }
+  if stay.dates.nights().any(date => pricing.new_night(db, tx.now, stay, date) is none) { return }
   _ = stays.add(edit db, edit tx, stay, made_up_guest(db.stays.size()))
 }
 

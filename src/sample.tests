@@ -24,12 +24,12 @@ test "the sample has a stay that's only held, and one that's sold out" with scen
     manager.send(Server.sample.load())
     tab = manager.open_tab("/book?arrival=2027-03-11&departure=2027-03-15")
     tab.click("Garden Double")
-    expect tab.texts(css(".offer:has(:checked) :is(.offer-price, .held-for)"))
+    expect tab.texts(css(".quote:has(:checked) :is(.quote-price, .held-for)"))
       == ["Held Mar 12 and 1 more", "for Okafor & Lind until Mar 3, 2027, 6:00 PM"]
     expect not tab.is_visible("Book this stay")
 
     tab.visit("/book?arrival=2027-03-05&departure=2027-03-06")
     tab.click("Lake View King")
-    expect tab.texts(css(".offer:has(:checked) :is(.offer-price, .held-for)")) == ["Sold out Mar 5"]
+    expect tab.texts(css(".quote:has(:checked) :is(.quote-price, .held-for)")) == ["Sold out Mar 5"]
   })
 }

@@ -101,7 +101,7 @@ test "a clerk books a wedding guest who stays on, once, even if the reply is los
     tab = clerk("ann").open_tab("/book")
     fill_in(tab, 13, 15, "Double")
     tab.type("Wedding party", "Lee wedding")
-    expect tab.texts(css(".offer-price")) == ["$180.00 1 night from the block", "Sold out Mar 14"]
+    expect tab.texts(css(".quote-price")) == ["$180.00 1 night from the block", "Sold out Mar 14"]
     quoted: List<Text> = [
       "Sat, Mar 13 Double Lee wedding $80.00",
       "Sun, Mar 14 Double General stock $100.00",
@@ -268,7 +268,7 @@ test "a change into a night that's held names the wedding, until its deadline"
     wait_until(at(march(5), "22:59"))  // 17:59 in New York
     tab = inn.manager.open_tab("/stays/1001/change")
     tab.click("One more night")
-    expect tab.texts(css(".offer-price, .held-for"))[..2]
+    expect tab.texts(css(".quote-price, .held-for"))[..2]
       == ["Held Mar 12", "for Lee wedding until Mar 5, 2027, 6:00 PM"]
     expect tab.has_text(css("aside"), "Held for Lee wedding until Mar 5, 2027, 6:00 PM.")
     expect not tab.is_visible("Save the change")

@@ -144,7 +144,7 @@ pub fn take_nights(edit db: State, now: Moment, number: Int, stay: Stay) {
 
     prove not dates[..done].has(date)
     if not stay.wants(date) or db.nights.has((number, date)) { continue }
-    night = pricing.offer(db, now, stay, date) else fail sold_out(db, stay.room_type, date)
+    night = pricing.new_night(db, now, stay, date) else fail sold_out(db, stay.room_type, date)
     prove pricing.is_priced_afresh(old db, now, stay, date, night)
     prove if pricing.has_room_waiting(old db, now, stay, date) { night.stock is :block(_) }
     take_night(edit db, number, night)
@@ -179,7 +179,7 @@ pub fn take_nights_back(edit db: State, now: Moment, number: Int, stay: Stay) {
 
     prove not dates[..done].has(date)
     night =
-      pricing.offer_again(db, now, number, stay, date) else fail sold_out(db, stay.room_type, date)
+      pricing.returning_night(db, now, number, stay, date) else fail sold_out(db, stay.room_type, date)
     prove pricing.is_booked_again(old db, now, number, stay, date, night)
     take_night(edit db, number, night)
   }
@@ -196,7 +196,7 @@ fn take_night(edit db: State, number: Int, night: Night) {
 
   if night.stock is :block(block_id) {
     held = db.holds.all_with_key(it => it.block, (block_id, night.room_type, night.date)).keys()
-    db.remove_hold(held.first() else panic("a block's room is only offered while it's held"))
+    db.remove_hold(held.first() else panic("a block's room is only given while it's held"))
   }
 
   db.add_night(number, night)
@@ -209,7 +209,7 @@ fn sold_out(db: State, room_type: Str, date: Date) -> calls.CallError {
 // Gives up each night that the stay no longer needs as it is.
 pub fn give_back_nights(edit db: State, edit tx: Tx, number: Int, stay: Stay) {
   claim if (old db).rooms_fit() { succeeds }
-  claim if succeeds { offers_no_less(old db, db, tx.now) }
+  claim if succeeds { loses_no_rooms(old db, db, tx.now) }
   claim if succeeds {
     drops_changed_nights(old db, db, db.tonight(tx.now), stay, key => key.0 == number)
   }
@@ -224,7 +224,7 @@ pub fn give_back_nights(edit db: State, edit tx: Tx, number: Int, stay: Stay) {
   }
 
   for done, key in keys {
-    invariant offers_no_less(old db, db, tx.now)
+    invariant loses_no_rooms(old db, db, tx.now)
     invariant drops_changed_nights(old db, db, tonight, stay, it => keys[..done].has(it))
     invariant if (old db).blocks_are_held() { db.blocks_are_held() }
     invariant if (old db).rooms_fit() { db.rooms_fit() }
@@ -239,7 +239,7 @@ pub fn give_back_nights(edit db: State, edit tx: Tx, number: Int, stay: Stay) {
 fn give_back_night(edit db: State, edit tx: Tx, key: (Int, Date), night: Night) {
   proved require identical(db.nights.row(key), some(night))
   claim if (old db).rooms_fit() { succeeds }
-  claim if succeeds { offers_no_less(old db, db, tx.now) }
+  claim if succeeds { loses_no_rooms(old db, db, tx.now) }
   claim if succeeds and (old db).blocks_are_held() { db.blocks_are_held() }
   claim if succeeds and (old db).rooms_fit() { db.rooms_fit() }
 

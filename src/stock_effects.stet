@@ -85,7 +85,7 @@ spec fn has_same_rooms(was: State, db: State, date: Date) -> Bool {
 }
 
 // Each night has as many free rooms as it had, and so does each block whose deadline is ahead.
-pub spec fn offers_no_less(was: State, db: State, now: Moment) -> Bool {
+pub spec fn loses_no_rooms(was: State, db: State, now: Moment) -> Bool {
   every room_type: Text {
     every date: Date { db.on_sale(room_type, date) >= was.on_sale(room_type, date) }
   }

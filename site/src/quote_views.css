@@ -1,5 +1,5 @@
-.offers { display: grid; gap: 0.5rem }
-.offer {
+.quotes { display: grid; gap: 0.5rem }
+.quote {
   display: grid;
   grid-template-columns: auto 1fr auto;
   align-items: center;
@@ -11,9 +11,9 @@
   background: var(--card);
   cursor: pointer;
 }
-.offer:hover { border-color: var(--primary) }
-.offer:has(:checked) { border-color: var(--primary); box-shadow: 0 0 0 1px var(--primary) }
+.quote:hover { border-color: var(--primary) }
+.quote:has(:checked) { border-color: var(--primary); box-shadow: 0 0 0 1px var(--primary) }
 .is-refused { background: var(--muted); color: var(--muted-foreground) }
 .held-for { grid-column: 2 / -1; color: var(--blocked); font-weight: 400; text-align: end }
-.offer-price { max-width: 12rem; text-align: end; overflow-wrap: break-word; font-variant-numeric: tabular-nums }
+.quote-price { max-width: 12rem; text-align: end; overflow-wrap: break-word; font-variant-numeric: tabular-nums }
 .under.from-block { color: var(--blocked) }

@@ -10,10 +10,10 @@ import ./words
 
 pub view RoomPicker(quoted: form_quotes, edit room_type: Text) {
   if quoted.refusal is not none { return }
-  <fieldset class="offers">
+  <fieldset class="quotes">
     <legend>"Room type"</legend>
     for quote in quoted.all {
-      <label class="offer" class.is-refused={verdict(quote) is not :bookable}>
+      <label class="quote" class.is-refused={verdict(quote) is not :bookable}>
         <input
           type="radio"
           name="room_type"
@@ -22,7 +22,7 @@ pub view RoomPicker(quoted: form_quotes, edit room_type: Text) {
           on.change={@room_type = quote.room_type}
         />
         <span><strong>{quote.name}</strong><small class="under">{quote.description}</small></span>
-        <span class="offer-price"><OfferPrice quote={quote}/></span>
+        <span class="quote-price"><QuotePrice quote={quote}/></span>
         if verdict(quote) is :held(_, _, weddings) {
           <small class="held-for"><HeldFor weddings={weddings}/></small>
         }
@@ -31,7 +31,7 @@ pub view RoomPicker(quoted: form_quotes, edit room_type: Text) {
   </fieldset>
 }
 
-view OfferPrice(quote: Quote) {
+view QuotePrice(quote: Quote) {
   match verdict(quote) {
     :sold_out(first, more) => <NoRoom heading="Sold out" first={first} more={more}/>
     :held(first, more, _) => <NoRoom heading="Held" first={first} more={more}/>
