@@ -61,6 +61,7 @@ h1 { font-size: 1.9rem }
 .card.empty { padding-block: 4rem }
 .empty > .row { justify-content: center; max-width: none; margin-top: 1.25rem }
 .short-form { max-width: 30rem }
+.long-form { max-width: 38rem }
 .fields { display: grid; grid-template-columns: repeat(auto-fit, minmax(9rem, 1fr)); gap: 1rem; align-items: start }
 .with-aside { display: grid; grid-template-columns: minmax(0, 1fr); gap: 1.25rem; align-items: start }
 .with-quote { --aside-width: 28rem; column-gap: 2rem }

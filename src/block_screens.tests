@@ -87,7 +87,7 @@ test "a block's form has a line for each room type, and saves just the lines tha
 
     wait(3s)
     names = inn.manager.send(Server.rooms.list()).map(room => Text(room.details.name))
-    expect tab.texts(css(".allotment strong")) == names
+    expect tab.texts(css(".form-line strong")) == names
     for name in names { tab.type("{name} rooms", "1") }
 
     // A form that edits stops one press, and may ask about what someone else has changed.
@@ -151,5 +151,17 @@ test "in an empty book, a new block's form asks for rooms, and gains a line for 
     wait(3s)
     expect [tab.value("Twin rooms"), tab.value("Twin rate")] == ["0", "70.00"]
     expect not tab.is_visible("List the hotel's rooms first.")
+  })
+}
+
+test "a block's form keeps its other lines when the first room type is removed"
+    with scenarios, test_tabs {
+  play(() => {
+    inn = open_inn()
+    tab = inn.manager.open_tab("/new-block")
+    tab.type("Suite rate", "33")
+    inn.manager.send(Server.rooms.remove(Seen.of(listed_room(inn.manager, inn.double))))
+    wait(3s)
+    expect tab.texts(css(".form-line strong")) == ["Suite"] and tab.value("Suite rate") == "33"
   })
 }

@@ -82,7 +82,7 @@ test "a season's form follows the room types that are added and removed" with sc
     _ = add_room(resort.manager, "Twin", 2, 70)
     resort.manager.send(Server.rooms.remove(Seen.of(listed_room(resort.manager, resort.suite))))
     wait(3s)
-    expect tab.texts(css(".season-line strong")) == ["Double", "Twin"]
+    expect tab.texts(css(".form-line strong")) == ["Double", "Twin"]
 
     // The field that she was in has gone, so the page drops her keys until she picks another.
     tab.click("Double nightly price")
@@ -113,5 +113,18 @@ test "in an empty book, a new season's form asks for rooms, and gains a line for
     expect not tab.is_visible("List the hotel's rooms first.")
     tab.click("Cancel")
     expect tab.address() == "/seasons"
+  })
+}
+
+test "a season's form keeps its other lines when the first room type is removed"
+    with scenarios, test_tabs {
+  play(() => {
+    resort = open_resort()
+    tab = resort.manager.open_tab("/seasons/new")
+    tab.type("Suite nightly price", "33")
+    resort.manager.send(Server.rooms.remove(Seen.of(listed_room(resort.manager, resort.double))))
+    wait(3s)
+    expect tab.texts(css(".form-line strong")) == ["Suite"]
+      and tab.value("Suite nightly price") == "33"
   })
 }

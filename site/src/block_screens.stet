@@ -7,26 +7,16 @@ import ../../src/hotel
 import ../../src/rooms { RoomDetails }
 import ./layout { Desk, Field }
 import ./parts { Amount }
+import ./room_lines { RoomLine, RoomLines }
 
 view NewBlockScreen() at "/new-block" in Desk {
   live lines = await Server.blocks.blank_lines()
   var draft = Draft<Terms>.blank().preset((edit new) => new.lines.set(@lines))
 
-  // A new preset is ignored once she has begun, and a room type may be added after that.
-  task add_new_room_types {
-    restart on @lines
-
-    for line in @lines {
-      if not @draft.lines.any(typed => typed.room_type.text() == line.room_type) {
-        @draft.lines.push(Draft.of(line))
-      }
-    }
-  }
-
   <title>"Set rooms aside"</title>
   <h1>"Set rooms aside"</h1>
   <form
-    class="block-form"
+    class="long-form block-form"
     edits={edit @draft}
     key={1}
     on.submit={
@@ -34,11 +24,7 @@ view NewBlockScreen() at "/new-block" in Desk {
       router.push("/weddings/{id}")
     }
   >
-    <BlockFields terms={edit @draft}/>
-    <footer>
-      <button type="button" on.click={router.push("/weddings")}>"Cancel"</button>
-      <button class="primary">"Hold these rooms"</button>
-    </footer>
+    <BlockFields terms={edit @draft} blank={@lines} on.cancel={router.push("/weddings")}/>
   </form>
 }
 
@@ -51,7 +37,7 @@ view EditBlockScreen(id: Text) at "/weddings/{id}/edit" in Desk {
     <h1>"Edit block"</h1><p>"Guests who have already booked keep their rooms and their rates."</p>
   </hgroup>
   <form
-    class="block-form"
+    class="long-form block-form"
     edits={edit @draft}
     key={id}
     on.submit={
@@ -59,25 +45,12 @@ view EditBlockScreen(id: Text) at "/weddings/{id}/edit" in Desk {
       router.push("/weddings/{id}")
     }
   >
-    <BlockFields terms={edit @draft}/>
-    <footer>
-      <button type="button" on.click={router.push("/weddings/{id}")}>"Cancel"</button>
-      <button class="primary">"Hold these rooms"</button>
-    </footer>
+    <BlockFields terms={edit @draft} on.cancel={router.push("/weddings/{id}")}/>
   </form>
 }
 
-view BlockFields(edit terms: Draft<Terms>) {
-  live room_types = Server.rooms.list()
+view BlockFields(edit terms: Draft<Terms>, blank: List<TermsLine> = [], on.cancel) {
   live settings = Server.hotel.settings()
-
-  // A line that isn't drawn would still be sent, and would get the whole block refused.
-  task drop_removed_room_types {
-    restart on @room_types
-
-    listed = @room_types else return
-    @terms.lines.retain(line => listed.any(room => room.id == line.room_type.text()))
-  }
 
   <Field label="Wedding" value={edit @terms.name} required placeholder="Okafor & Lind"/>
   <Field
@@ -98,18 +71,28 @@ view BlockFields(edit terms: Draft<Terms>) {
       required
     />
   </div>
-  <fieldset class="allotments">
-    <legend>"Rooms to hold on each night"</legend>
-    if @terms.lines.is_empty() { <p><a href="/rooms">"List the hotel's rooms first."</a></p> }
-    for i, line in @terms.lines {
-      room = @room_types?.first_where(it => it.id == line.room_type.text()) else continue
-      <LineFields room={room.details} line={edit @terms.lines[i]}/>
+  <RoomLines
+    legend="Rooms to hold on each night"
+    lines={@terms.lines.map(line => Text(line.room_type.text()))}
+    blank={blank.map(line => line.room_type)}
+    on.add={@terms.lines.push(Draft.of(blank[value]))}
+    on.keep={@terms.lines.retain(line => value.has(line.room_type.text()))}
+  >
+    view rows(room_types) {
+      for i, line in @terms.lines {
+        room = room_types.first_where(it => it.id == line.room_type.text()) else continue
+        <LineFields room={room.details} line={edit @terms.lines[i]}/>
+      }
     }
-  </fieldset>
+  </RoomLines>
+  <footer>
+    <button type="button" on.click={on.cancel()}>"Cancel"</button>
+    <button class="primary">"Hold these rooms"</button>
+  </footer>
 }
 
 view LineFields(room: RoomDetails, edit line: Draft<TermsLine>) {
-  <div class="allotment">
+  <RoomLine>
     <p>
       <strong>{room.name}</strong>
       <small class="under">"{room.count} in all, usually " <Amount of={room.price}/></small>
@@ -128,5 +111,5 @@ view LineFields(room: RoomDetails, edit line: Draft<TermsLine>) {
       value={edit @line.rate}
       required
     />
-  </div>
+  </RoomLine>
 }

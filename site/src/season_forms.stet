@@ -6,26 +6,16 @@ import ../../src/rooms { RoomDetails }
 import ../../src/seasons { SeasonLine, SeasonTerms }
 import ./layout { Desk, Field }
 import ./parts { Amount }
+import ./room_lines { RoomLine, RoomLines }
 
 view NewSeasonScreen() at "/seasons/new" in Desk {
   live lines = await Server.seasons.blank_lines()
   var draft = Draft<SeasonTerms>.blank().preset((edit new) => new.lines.set(@lines))
 
-  // A new preset is ignored once she has begun, and a room type may be added after that.
-  task add_new_room_types {
-    restart on @lines
-
-    for line in @lines {
-      if not @draft.lines.any(typed => typed.room_type.text() == line.room_type) {
-        @draft.lines.push(Draft.of(line))
-      }
-    }
-  }
-
   <title>"New season"</title>
   <h1>"New season"</h1>
   <form
-    class="season-form"
+    class="long-form season-form"
     edits={edit @draft}
     key={1}
     on.submit={
@@ -33,7 +23,7 @@ view NewSeasonScreen() at "/seasons/new" in Desk {
       router.push("/seasons")
     }
   >
-    <SeasonFields terms={edit @draft}/>
+    <SeasonFields terms={edit @draft} blank={@lines}/>
   </form>
 }
 
@@ -46,7 +36,7 @@ view EditSeasonScreen(id: Text) at "/seasons/{id}/edit" in Desk {
     <h1>"Edit season"</h1><p>"Stays that are already booked keep their nights and their prices."</p>
   </hgroup>
   <form
-    class="season-form"
+    class="long-form season-form"
     edits={edit @draft}
     key={id}
     on.submit={
@@ -58,34 +48,28 @@ view EditSeasonScreen(id: Text) at "/seasons/{id}/edit" in Desk {
   </form>
 }
 
-view SeasonFields(edit terms: Draft<SeasonTerms>) {
-  live room_types = Server.rooms.list()
-
-  // A line that isn't drawn would still be sent, and would get the whole season refused.
-  task drop_removed_room_types {
-    restart on @room_types
-
-    listed = @room_types else return
-    @terms.lines.retain(line => listed.any(room => room.id == line.room_type.text()))
-  }
-
+view SeasonFields(edit terms: Draft<SeasonTerms>, blank: List<SeasonLine> = []) {
   <Field label="Name" value={edit @terms.name} required placeholder="Summer"/>
   <div class="fields">
     <Field label="First night" type="date" value={edit @terms.first_night} required/>
     <Field label="Last night" type="date" value={edit @terms.last_night} required/>
     <Field label="Minimum stay, in nights" type="number" value={edit @terms.minimum} required/>
   </div>
-  <fieldset class="season-lines">
-    <legend>"Prices"</legend>
-    <small class="under">
-      "The season doesn't affect a room type that's left blank. With no weekend price, Friday and Saturday cost the season's nightly price."
-    </small>
-    if @terms.lines.is_empty() { <p><a href="/rooms">"List the hotel's rooms first."</a></p> }
-    for i, line in @terms.lines {
-      room = @room_types?.first_where(it => it.id == line.room_type.text()) else continue
-      <LineFields room={room.details} line={edit @terms.lines[i]}/>
+  <RoomLines
+    legend="Prices"
+    hint="The season doesn't affect a room type that's left blank. With no weekend price, Friday and Saturday cost the season's nightly price."
+    lines={@terms.lines.map(line => Text(line.room_type.text()))}
+    blank={blank.map(line => line.room_type)}
+    on.add={@terms.lines.push(Draft.of(blank[value]))}
+    on.keep={@terms.lines.retain(line => value.has(line.room_type.text()))}
+  >
+    view rows(room_types) {
+      for i, line in @terms.lines {
+        room = room_types.first_where(it => it.id == line.room_type.text()) else continue
+        <LineFields room={room.details} line={edit @terms.lines[i]}/>
+      }
     }
-  </fieldset>
+  </RoomLines>
   <footer>
     <button type="button" on.click={router.push("/seasons")}>"Cancel"</button>
     <button class="primary">"Save"</button>
@@ -93,7 +77,7 @@ view SeasonFields(edit terms: Draft<SeasonTerms>) {
 }
 
 view LineFields(room: RoomDetails, edit line: Draft<SeasonLine>) {
-  <div class="season-line">
+  <RoomLine>
     <p>
       <strong>{room.name}</strong>
       <small class="under">
@@ -113,5 +97,5 @@ view LineFields(room: RoomDetails, edit line: Draft<SeasonLine>) {
       inputmode="decimal"
       value={edit @line.weekend}
     />
-  </div>
+  </RoomLine>
 }
