@@ -110,9 +110,6 @@ view RowHeading(name: Str, totals: List<Int>) {
 }
 
 view SeasonRow(season: ListedSeason, nights: List<Date>) {
-  live before = nights.count(date => date < season.first_night)
-  live after = nights.count(date => date > season.last_night)
-
   <tr class="season">
     <th scope="row">
       {season.name}
@@ -120,28 +117,31 @@ view SeasonRow(season: ListedSeason, nights: List<Date>) {
         <small class="under">"At least {season.minimum} nights"</small>
       }
     </th>
-    if @before > 0 { <td colspan={@before}></td> }
-    <td colspan={nights.size - @before - @after}>
+    <Span nights={nights} first={season.first_night} last={season.last_night}>
       <a href="/seasons">{season.rooms.map(room => room.name).join(", ")}</a>
-    </td>
-    if @after > 0 { <td colspan={@after}></td> }
+    </Span>
   </tr>
 }
 
 view WeddingRow(block: BlockHead, nights: List<Date>) {
-  live before = nights.count(date => date < block.dates.arrival)
-  live after = nights.count(date => date >= block.dates.departure)
-
   <tr class="wedding">
     <th scope="row">{block.name}</th>
-    if @before > 0 { <td colspan={@before}></td> }
-    <td colspan={nights.size - @before - @after}>
+    <Span nights={nights} first={block.dates.arrival} last={days_after(block.dates.departure, -1)}>
       <a href="/weddings/{block.id}" class.is-released={not block.is_open}>
         if block.is_open { "Held" } else { "Released" }
       </a>
-    </td>
-    if @after > 0 { <td colspan={@after}></td> }
+    </Span>
   </tr>
+}
+
+// Fills a row, with one cell across those of its `nights` from `first` through `last`.
+view Span(nights: List<Date>, first: Date, last: Date, children: view()) {
+  live before = nights.count(date => date < first)
+  live after = nights.count(date => date > last)
+
+  if @before > 0 { <td colspan={@before}></td> }
+  <td colspan={nights.size - @before - @after}>children()</td>
+  if @after > 0 { <td colspan={@after}></td> }
 }
 
 view RoomRow(row: CalendarRow, nights: List<Date>, on.pick: PickedNight) {
