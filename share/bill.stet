@@ -1,13 +1,14 @@
 // A stay's itemized price.
+import json { Json }
 import time { Date }
 import ./values { Currency, Money, Price }
 
-// Which of a room type's prices a night from general stock was given. It has the season's name and
+// A bill's note of which price a night from general stock was given. It has the season's name and
 // not its id, so that a bill reads as it was agreed, whatever becomes of the season.
-pub data Basis { season_name: Text? = none, is_weekend: Bool = false }
+pub data Wording { season_name: Text? = none, is_weekend: Bool = false }
 
 // There's nothing to say of a room type's nightly price, or of a block's rate.
-pub fn Basis.in_words(self) -> Text? {
+pub fn Wording.in_words(self) -> Text? {
   match (@season_name, @is_weekend) {
     (some(name), true) => "{name}, weekend"
     (some(name), false) => name
@@ -23,8 +24,11 @@ pub data Item {
   room_name: Text,
   block_name: Text?,
   price: Price,
-  basis: Basis,
+  wording: Wording,
   currency: Currency,
 }
+
+// Calls have always had the wording under this name.
+pub Item is Json { wording as "basis" }
 
 pub fn total(items: [Item]) -> Money { Money.units(items.sum(item => item.price.units)) }

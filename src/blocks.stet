@@ -10,7 +10,7 @@ import ./hotel_clock
 import ./rows { Allotment, Block }
 import ./state { State }
 import ./stock
-import ./wording
+import ./phrases
 
 const max_nights = 31
 
@@ -188,9 +188,9 @@ fn check_covers_bookings(db: State, id: Str, block: Block) {
 
     booked = db.booked_from(id, night.room_type, night.date)
     if booked > block.promised(night.room_type, night.date) {
-      rooms = wording.rooms(booked, db.room_name(night.room_type))
+      rooms = phrases.rooms(booked, db.room_name(night.room_type))
       fail calls.invalid(
-        "The party has already booked {rooms} from this block on {wording.day(night.date)}."
+        "The party has already booked {rooms} from this block on {phrases.day(night.date)}."
       )
     }
   }

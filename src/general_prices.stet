@@ -2,7 +2,10 @@
 // ask here, so they agree.
 part of state
 
-pub data GeneralPrice { price: Price, basis: Basis }
+pub data GeneralPrice { price: Price, wording: Wording }
+
+// Calls have always had the wording under this name.
+pub GeneralPrice is Json { wording as "basis" }
 
 // Returns none if there's no such room type.
 pub fn State.general_price(self, room_type: Str, date: Date) -> GeneralPrice? {
@@ -10,11 +13,11 @@ pub fn State.general_price(self, room_type: Str, date: Date) -> GeneralPrice? {
     season.rates.get(room_type) is some(rates)
       and result is some(general)
       and is_priced_from(general, rates.nightly, rates.weekend, date)
-      and general.basis.season_name == some(season.name)
+      and general.wording.season_name == some(season.name)
   } else if @room_types.row(room_type) is some(room) {
     result is some(general)
       and is_priced_from(general, room.price, room.weekend_price, date)
-      and general.basis.season_name is none
+      and general.wording.season_name is none
   } else {
     result is none
   }
@@ -30,18 +33,18 @@ pub fn State.general_price(self, room_type: Str, date: Date) -> GeneralPrice? {
 // Friday and Saturday have the weekend price if there is one, and just those nights say so.
 spec fn is_priced_from(general: GeneralPrice, nightly: Price, weekend: Price?, date: Date) -> Bool {
   if (date.weekday() == 5 or date.weekday() == 6) and weekend is some(price) {
-    general.price == price and general.basis.is_weekend
+    general.price == price and general.wording.is_weekend
   } else {
-    general.price == nightly and not general.basis.is_weekend
+    general.price == nightly and not general.wording.is_weekend
   }
 }
 
 fn priced_by(rates: Rates, season_name: Text?, date: Date) -> GeneralPrice {
   if is_weekend(date) and rates.weekend is some(price) {
-    return GeneralPrice { price, basis: Basis { season_name, is_weekend: true } }
+    return GeneralPrice { price, wording: Wording { season_name, is_weekend: true } }
   }
 
-  GeneralPrice { price: rates.nightly, basis: Basis { season_name } }
+  GeneralPrice { price: rates.nightly, wording: Wording { season_name } }
 }
 
 // The shortest season that covers this night for this room type.

@@ -373,7 +373,7 @@ pub fn itemized(items: [Item]) -> Text {
   nights = items.map(item => {
     var line: Text = "{item.date.day}: ${item.price}"
     if item.block_name is some(name) { line += " from {name}" }
-    if item.basis.in_words() is some(words) { line += " ({words})" }
+    if item.wording.in_words() is some(words) { line += " ({words})" }
     line
   })
 

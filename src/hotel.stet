@@ -9,7 +9,7 @@ import ./hotel_clock
 import ./rooms
 import ./rows { Hotel }
 import ./state { State }
-import ./wording
+import ./phrases
 
 // `zone` is none while its field is blank.
 pub data Settings { name: Name, zone: Text?, currency: Currency }
@@ -38,7 +38,7 @@ export mutation update(_: Staff, edit db: State, edit tx: Tx, change: Edit<Setti
   (old_tonight, new_tonight) = (db.tonight(tx.now), hotel_clock.tonight(zone, tx.now))
   if db.booked_night_in(new_tonight, old_tonight) is some(date) {
     fail calls.invalid(
-      "The night of {wording.day(date)} has passed here, but not in that time zone. Try again later."
+      "The night of {phrases.day(date)} has passed here, but not in that time zone. Try again later."
     )
   }
 

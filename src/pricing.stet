@@ -43,9 +43,9 @@ pub fn new_night(db: State, now: Moment, stay: Stay, date: Date) -> Night? {
     return Night { date, room_type, stock: :block(id), price: rate }
   }
 
-  GeneralPrice { price, basis } = try db.general_price(room_type, date)
+  GeneralPrice { price, wording } = try db.general_price(room_type, date)
   if db.free(room_type, date) < 1 { return none }
-  Night { date, room_type, stock: :general, price, basis }
+  Night { date, room_type, stock: :general, price, wording }
 }
 
 // What a canceled stay would get if it took this night back now, or none if there's no room for it.
@@ -58,16 +58,16 @@ pub fn returning_night(db: State, now: Moment, number: Int, stay: Stay, date: Da
 
   claim (result is none) == not has_room_again(db, now, number, stay, date)
 
-  Night { stock, price, basis, .. } = try db.canceled_nights.get((number, date))
+  Night { stock, price, wording, .. } = try db.canceled_nights.get((number, date))
   room_type = stay.room_type
   if stay.party is some(id)
       and stock == :block(id)
       and block_rate(db, now, id, room_type, date) is not none {
-    return Night { date, room_type, stock, price, basis }
+    return Night { date, room_type, stock, price, wording }
   }
 
   if db.free(room_type, date) < 1 { return none }
-  Night { date, room_type, stock: :general, price, basis }
+  Night { date, room_type, stock: :general, price, wording }
 }
 
 pub spec fn has_room(db: State, now: Moment, stay: Stay, date: Date) -> Bool {
@@ -101,7 +101,7 @@ spec fn has_general_price(db: State, night: Night) -> Bool {
 
   db.general_price(night.room_type, night.date) is some(general)
     and general.price == night.price
-    and general.basis == night.basis
+    and general.wording == night.wording
 }
 
 pub spec fn has_room_again(db: State, now: Moment, number: Int, stay: Stay, date: Date) -> Bool {
@@ -122,7 +122,7 @@ pub spec fn is_booked_again(
     and night.date == date
     and night.room_type == stay.room_type
     and night.price == agreed.price
-    and night.basis == agreed.basis
+    and night.wording == agreed.wording
     and night.stock
       == if fits_its_block(db, now, stay, date, agreed) { agreed.stock } else { :general }
 }

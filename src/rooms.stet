@@ -9,7 +9,7 @@ import ./access
 import ./deadlines
 import ./rows { RoomType }
 import ./state { State }
-import ./wording
+import ./phrases
 
 pub data RoomDetails {
   name: Name,
@@ -129,9 +129,9 @@ export mutation remove(_: Staff, edit db: State, seen: Seen<ListedRoom>) {
 fn check_enough_rooms(db: State, id: Str) {
   date = db.oversold_night(id) else return
   tally = db.tally(id, date)
-  needed = wording.rooms(tally.blocked + tally.booked, db.room_name(id))
+  needed = phrases.rooms(tally.blocked + tally.booked, db.room_name(id))
   fail calls.invalid(
-    "The hotel needs {needed} on {wording.day(date)} for its stays and blocks.",
+    "The hotel needs {needed} on {phrases.day(date)} for its stays and blocks.",
     field: "count",
   )
 }

@@ -1,7 +1,7 @@
 // The rows that the server saves, and how they're found. state.stet puts them in tables.
 import time { Date }
 import server/store
-import ../share/bill { Basis }
+import ../share/bill { Wording }
 import ../share/dates { Dates }
 import ../share/values { Currency, Line, MinimumStay, Money, Name, Notes, Price, RoomCount }
 
@@ -154,7 +154,16 @@ pub data Guest { name: Name, contact: Line, notes: Notes }
 pub type Stock = general | block(Text)
 
 // One room that's booked for one night, at the price that was agreed.
-pub data Night { date: Date, room_type: Text, stock: Stock, price: Price, basis: Basis = Basis {} }
+pub data Night {
+  date: Date,
+  room_type: Text,
+  stock: Stock,
+  price: Price,
+  wording: Wording = Wording {},
+}
+
+// Books have always been saved with the wording under this name.
+pub Night is store.Row { wording as "basis" }
 
 pub data NightIndexes { night: store.Index<(Text, Date)>, block: store.Index<(Text, Text, Date)> }
 

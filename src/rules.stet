@@ -296,7 +296,7 @@ pub fn is_as_agreed(returned: Night?, kept: Night?) -> Bool {
   (some(night), some(agreed)) = (returned, kept) else return false
   night.room_type == agreed.room_type
     and night.price == agreed.price
-    and night.basis == agreed.basis
+    and night.wording == agreed.wording
     and (night.stock == agreed.stock or night.stock is :general)
 }
 

@@ -7,7 +7,7 @@ import ../share/values { MinimumStay, Name, Price }
 import ./access
 import ./rows { Rates, Season }
 import ./state { State }
-import ./wording
+import ./phrases
 
 const max_nights = 366
 
@@ -126,7 +126,7 @@ fn save(edit db: State, id: Str, season: Season) {
   }
 
   if db.clashing_season(id, season) is some(other) {
-    nights = "{wording.day_and_year(other.first_night)} to {wording.day_and_year(other.last_night)}"
+    nights = "{phrases.day_and_year(other.first_night)} to {phrases.day_and_year(other.last_night)}"
     fail calls.invalid(
       "That overlaps {other.name} ({nights}). Two seasons that price the same room type can only share a night if one lies wholly within the other, and is shorter."
     )

@@ -8,13 +8,14 @@ part invariants
 part rules
 part validity
 
+import json { Json }
 import time { Date }
 import unicode
 import server/members
 import server/private_rows { Private }
 import server/saved_state
 import server/store
-import ../share/bill { Basis }
+import ../share/bill { Wording }
 import ../share/dates { is_weekend }
 import ../share/tally { Tally }
 import ../share/values { Money, Name, Price, RoomCount }

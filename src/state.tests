@@ -349,7 +349,7 @@ test "a canceled stay only comes back with its nights, their prices and their wo
     force_stay(edit db, 9)
     match each(0..3) {
       0 => _ = db.nights.update((9, march(12)), night => { night.price = 130 })
-      1 => _ = db.nights.update((9, march(12)), night => { night.basis.season_name = "Spring" })
+      1 => _ = db.nights.update((9, march(12)), night => { night.wording.season_name = "Spring" })
       else => _ = db.stays.update(9, stay => { stay.dates.departure = march(14) })
     }
   })
@@ -365,7 +365,7 @@ test "a stay isn't canceled without keeping its nights, and those aren't altered
     match each(0..3) {
       0 => db.canceled_nights.remove(key)
       1 => _ = db.canceled_nights.update(key, night => { night.price = 1 })
-      else => _ = db.canceled_nights.update(key, night => { night.basis.is_weekend = true })
+      else => _ = db.canceled_nights.update(key, night => { night.wording.is_weekend = true })
     }
   })
 

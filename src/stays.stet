@@ -54,7 +54,7 @@ pub fn item(db: State, night: Night) -> Item {
     room_name: db.room_name(night.room_type),
     block_name,
     price: night.price,
-    basis: night.basis,
+    wording: night.wording,
     currency: db.hotel.currency,
   }
 }

@@ -9,7 +9,7 @@ import ../share/values { RoomCount }
 import ./pricing
 import ./rows { Block, Hold, Night, Stay }
 import ./state { State }
-import ./wording
+import ./phrases
 
 // A block is released in one change, which the desk waits for. This many take under half a second.
 pub const max_room_nights = 15_500
@@ -58,9 +58,9 @@ fn hold_rooms(edit db: State, edit tx: Tx, hold: Hold, count: Int) {
 
   free = db.free(hold.room_type, hold.date)
   if free < count {
-    rooms = wording.rooms(free, db.room_name(hold.room_type))
+    rooms = phrases.rooms(free, db.room_name(hold.room_type))
     fail calls.invalid(
-      "The hotel has {rooms} to spare on {wording.day(hold.date)}, and this block needs {count}."
+      "The hotel has {rooms} to spare on {phrases.day(hold.date)}, and this block needs {count}."
     )
   }
 
@@ -178,8 +178,8 @@ pub fn take_nights_back(edit db: State, now: Moment, number: Int, stay: Stay) {
     invariant adds_agreed_nights(old db, db, now, number, stay, it => dates[..done].has(it))
 
     prove not dates[..done].has(date)
-    night =
-      pricing.returning_night(db, now, number, stay, date) else fail sold_out(db, stay.room_type, date)
+    night = pricing.returning_night(db, now, number, stay, date)
+      else fail sold_out(db, stay.room_type, date)
     prove pricing.is_booked_again(old db, now, number, stay, date, night)
     take_night(edit db, number, night)
   }
@@ -203,7 +203,7 @@ fn take_night(edit db: State, number: Int, night: Night) {
 }
 
 fn sold_out(db: State, room_type: Str, date: Date) -> calls.CallError {
-  calls.invalid("No {db.room_name(room_type)} room is free on {wording.day(date)}.")
+  calls.invalid("No {db.room_name(room_type)} room is free on {phrases.day(date)}.")
 }
 
 // Gives up each night that the stay no longer needs as it is.

@@ -116,6 +116,10 @@ def check_deepest_seasons():
     assert [item["price"] for item in call("stays/booking", number=number)["items"]] == prices
     shown = call("calendar/fortnight", start=day(176))["rows"][-1]["prices"]
     assert [general["price"] for general in shown] == prices[176:190]
+
+    # The code calls this a night's wording, but the calls have to keep the name that they had.
+    assert shown[0]["basis"]["season_name"] == "Ring 176"
+    assert call("stays/booking", number=number)["items"][176]["basis"] == shown[0]["basis"]
     check_bringing_back(number)
 
 

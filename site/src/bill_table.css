@@ -4,7 +4,7 @@
 .bill :is(td, th):last-child { padding-inline-end: 0 }
 tfoot :is(td, th) { border-bottom: 0 }
 .total { font-size: 1.3rem; font-weight: 650 }
-.basis { padding-inline-start: 0.5rem; overflow-wrap: anywhere }
+.wording { padding-inline-start: 0.5rem; overflow-wrap: anywhere }
 .fate { white-space: nowrap }
 .added .fate { color: var(--free); font-weight: 600 }
 .dropped { color: var(--muted-foreground) }

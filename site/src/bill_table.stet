@@ -40,7 +40,7 @@ view BillRow(item: Item, fate: Fate?) {
     <td>{words.day(item.date)}<small class="under">{item.room_name}</small></td>
     <td>
       <StockTag block_name={item.block_name}/>
-      if item.basis.in_words() is some(basis) { <small class="under basis">{basis}</small> }
+      if item.wording.in_words() is some(wording) { <small class="under wording">{wording}</small> }
     </td>
     <td class="number">
       <span class="price"><Amount of={item.price}/></span>

@@ -157,7 +157,7 @@ view RoomRow(row: CalendarRow, nights: List<Date>, on.pick: PickedNight) {
           <TallyFigures tally={row.tallies[i]}/>
         </button>
         if row.prices[i] is some(general) {
-          <span class="price" class.in-season={general.basis.season_name is not none}>
+          <span class="price" class.in-season={general.wording.season_name is not none}>
             <Amount of={general.price}/>
           </span>
         }

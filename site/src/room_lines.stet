@@ -1,8 +1,9 @@
 // What the forms for a block and for a season share. Each has a line for every room type.
 import ../../src/rooms { ListedRoom }
 
-// Frames the lines, and keeps them in step with the hotel's room types. A view can't be generic over
-// a draft, so `lines` and `blank` have just each line's room type, and the form handles its draft:
+// Frames the lines, and keeps them in step with the hotel's room types. A view can't be generic
+// over a draft, so `lines` and `blank` have just each line's room type, and the form handles its
+// draft:
 // - `on.add` asks it to add the blank line at that position. Only a form for something new has
 //   those, since one that edits follows what's saved.
 // - `on.keep` asks it to keep just the lines of those room types.
@@ -44,4 +45,4 @@ pub view RoomLines(
 }
 
 // One room type's name and its two fields. The form sets their widths, in --field-columns.
-pub view RoomLine(children: view()) {<div class="form-line">children()</div>}
+pub view RoomLine(children: view()) { <div class="form-line">children()</div> }
