@@ -3,6 +3,7 @@ part of stays
 
 export mutation cancel(_: User, edit db: State, edit tx: Tx, seen: Seen<Booking>) {
   claim if succeeds { db.stays.row(seen.value.number)?.is_canceled == true }
+  claim if succeeds { state.cancels_just(old db, db, seen.value.number) }
 
   number = seen.value.number
   saved = stay_as_seen(db, seen)

@@ -28,7 +28,26 @@ pub State is saved_state.Stored {
     is_same_zone = after.hotel.zone == before.hotel.zone
     old_tonight = if is_same_zone { tonight } else { before.tonight(tx.now) }
 
-    if not tx.skips_proof { keep_valid(before, after, old_tonight, tonight) }
+    // These are about the whole book, so they're proved but never run. They have to stand here:
+    // only a function with a `proved require` of its own hands those of its helpers on to each
+    // change.
+    if not tx.skips_proof {
+      proved require if before.rooms_fit() { after.rooms_fit() }
+      proved require if before.nights_match_stays() { after.nights_match_stays() }
+      proved require if before.nights_match_stays() and before.blocks_are_held() {
+        after.blocks_are_held()
+      }
+
+      proved require if before.nights_match_stays() { past_nights_stand(before, after, tonight) }
+      proved require if before.stays_are_in_their_rooms(old_tonight) {
+        after.stays_are_in_their_rooms(tonight)
+      }
+
+      proved require if before.seasons_nest() { after.seasons_nest() }
+      proved require counts_apply_from(before, after, tonight)
+      proved require if before.totals_are_current(old_tonight) { after.totals_are_current(tonight) }
+    }
+
     price_rules(before, after, edit tx)
     manager_rules(before, after, edit tx)
     people_rules(before, after, edit tx)
@@ -51,40 +70,6 @@ pub State is saved_state.Stored {
       "what the book refers to isn't removed",
       nothing_in_use_is_removed(before, after),
     )
-  }
-}
-
-// ## What stays true of the whole book
-
-// These are only proved, and never run. validity.stet says what each means.
-fn keep_valid(before: State, after: State, old_tonight: Date, tonight: Date) {
-  proved require if before.rooms_fit() { after.rooms_fit() }
-  proved require if before.nights_match_stays() { after.nights_match_stays() }
-  proved require if before.nights_match_stays() and before.blocks_are_held() {
-    after.blocks_are_held()
-  }
-
-  proved require if before.nights_match_stays() { past_nights_stand(before, after, tonight) }
-  proved require if before.stays_are_in_their_rooms(old_tonight) {
-    after.stays_are_in_their_rooms(tonight)
-  }
-
-  proved require if before.seasons_nest() { after.seasons_nest() }
-  proved require counts_apply_from(before, after, tonight)
-  proved require if before.totals_are_current(old_tonight) { after.totals_are_current(tonight) }
-}
-
-// When a room type is edited, past nights keep their total, and the others get its count.
-spec fn counts_apply_from(before: State, after: State, tonight: Date) -> Bool {
-  every id: Text {
-    if before.room_types.row(id) is some(was)
-        and after.room_types.row(id) is some(room)
-        and not identical(room, was) {
-      every date: Date {
-        after.capacity(id, date)
-          == if date < tonight { before.capacity(id, date) } else { room.count }
-      }
-    }
   }
 }
 
@@ -302,6 +287,10 @@ pub fn is_as_agreed(returned: Night?, kept: Night?) -> Bool {
 
 // They're copied when the stay is canceled, and nothing touches them while it stays so.
 fn bills_are_kept(before: State, after: State) -> Bool {
+  claim every number: Int {
+    if cancels_just(before, after, number) { result }
+  }
+
   are_copied = after.stays.all_changes(before.stays, (number, old_stay, new_stay) => {
     (some(was), some(stay)) = (old_stay, new_stay) else return true
     if was.is_canceled or not stay.is_canceled { return true }

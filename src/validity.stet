@@ -12,6 +12,20 @@ pub spec fn State.capacity(self, room_type: Text, date: Date) -> Int {
   if @room_types.row(room_type) is some(room) { room.count_on(date) } else { 0 }
 }
 
+// When a room type is edited, past nights keep their total, and the others get its count.
+spec fn counts_apply_from(before: State, after: State, tonight: Date) -> Bool {
+  every id: Text {
+    if before.room_types.row(id) is some(was)
+        and after.room_types.row(id) is some(room)
+        and not identical(room, was) {
+      every date: Date {
+        after.capacity(id, date)
+          == if date < tonight { before.capacity(id, date) } else { room.count }
+      }
+    }
+  }
+}
+
 // From tonight on, each room type's total is the count that the manager sees.
 pub spec fn State.totals_are_current(self, tonight: Date) -> Bool {
   every id: Text {
@@ -152,6 +166,21 @@ pub spec fn added_dates_meet_minimums(was: State, db: State, tonight: Date) -> B
       comes_back_for_its_wedding(was, db, key) or db.meets_minimum(tonight, key, night)
     }
   }
+}
+
+// The stay wasn't canceled and now is, and its nights have been kept. No other stay is touched.
+pub spec fn cancels_just(was: State, db: State, number: Int) -> Bool {
+  was.stays.row(number) is some(saved)
+    and not saved.is_canceled
+    and identical(db.stays.row(number), some(Stay { ..saved, is_canceled: true }))
+    and db.stays.differs_only_at(was.stays, number)
+    and every key: (Int, Date) {
+      if key.0 == number and saved.dates.has_night(key.1) {
+        identical(db.canceled_nights.row(key), was.nights.row(key))
+      } else {
+        identical(db.canceled_nights.row(key), was.canceled_nights.row(key))
+      }
+    }
 }
 
 pub spec fn past_nights_stand(was: State, db: State, tonight: Date) -> Bool {
