@@ -2,6 +2,10 @@
 // so there's no running total to drift.
 part of state
 
+// The store's `count_by` is only known to be exact up to this, so the claims have to say so. No
+// hotel comes near it.
+const count_limit = 1 << 50
+
 pub fn State.total(self, room_type: Str, date: Date) -> RoomCount {
   if @room_types.get(room_type) is some(room) { room.count_on(date) } else { 0 }
 }
@@ -9,8 +13,8 @@ pub fn State.total(self, room_type: Str, date: Date) -> RoomCount {
 pub fn State.tally(self, room_type: Str, date: Date) -> Tally {
   claim result.free + result.blocked + result.booked == result.total
   claim result.total == @capacity(room_type, date)
-  claim result.blocked == min(@holds_on(room_type, date).size(), 1 << 50)
-  claim result.booked == min(@nights_on(room_type, date).size(), 1 << 50)
+  claim result.blocked == min(@holds_on(room_type, date).size(), count_limit)
+  claim result.booked == min(@nights_on(room_type, date).size(), count_limit)
   claim if @on_sale(room_type, date) >= 0 { result.free == @on_sale(room_type, date) }
 
   total = @total(room_type, date)
@@ -22,13 +26,13 @@ pub fn State.tally(self, room_type: Str, date: Date) -> Tally {
 pub fn State.free(self, room_type: Str, date: Date) -> Int { @tally(room_type, date).free }
 
 pub fn State.held_by(self, block_id: Str, room_type: Str, date: Date) -> Int {
-  claim result == min(@holds_of(block_id, room_type, date).size(), 1 << 50)
+  claim result == min(@holds_of(block_id, room_type, date).size(), count_limit)
 
   @holds.count_by(it => it.block, (block_id, room_type, date))
 }
 
 pub fn State.booked_from(self, block_id: Str, room_type: Str, date: Date) -> Int {
-  claim result == min(@nights_from(block_id, room_type, date).size(), 1 << 50)
+  claim result == min(@nights_from(block_id, room_type, date).size(), count_limit)
 
   @nights.count_by(it => it.block, (block_id, room_type, date))
 }

@@ -96,6 +96,7 @@ pub spec fn is_priced_afresh(db: State, now: Moment, stay: Stay, date: Date, nig
   }
 }
 
+// The proofs about stays only pass this along, so `opaque` spares them the search through seasons.
 spec fn has_general_price(db: State, night: Night) -> Bool {
   opaque
 

@@ -106,6 +106,8 @@ pub fn Block.promised(self, room_type: Str, date: Date) -> RoomCount {
   if @dates.has_night(date) { @allotments.get(room_type)?.rooms else 0 } else { 0 }
 }
 
+// Both have the deadline of each block that isn't released. The job that watches deadlines needs a
+// `Due`, but the prover can't follow a walk through one, so `catch_up` has a plain index.
 pub data BlockIndexes { deadline: store.Due, holding_until: store.Index<Moment> }
 
 pub BlockIndexes is store.Indexes<Text, Block> {

@@ -95,7 +95,8 @@ spec fn has_nights_for(
 }
 
 // The date is new to the stay, is after tonight, and would come from general stock in a season
-// whose minimum is longer than the whole stay.
+// whose minimum is longer than the whole stay. Only the proof of `save` has to look inside, so
+// `opaque` spares those of its callers the search through seasons.
 spec fn is_too_short_for(was: State, now: Moment, number: Int, stay: Stay, date: Date) -> Bool {
   opaque
 

@@ -158,6 +158,8 @@ spec fn length(season: Season) -> Int {
   time.days_between(season.first_night, season.last_night) + 1
 }
 
+// `opaque` lets a proof pass this along whole. Once it looks inside, it also has to show that
+// `meets_minimum` can't panic, and the proof of `restore` then fails.
 pub spec fn added_dates_meet_minimums(was: State, db: State, tonight: Date) -> Bool {
   opaque
 

@@ -20,6 +20,7 @@ view StaysScreen(
     page_size: @page_size,
   }
 
+  // An awaited query runs before the view is drawn, so it can't use `query`, and repeats it.
   live found = await Server.listing.search(Query {
     search: @search,
     filter: @filter,
